@@ -1,0 +1,79 @@
+// A drying curve, which stands for a run of readings with none missing.
+//
+// Soil has two kinds of water. The excess from a watering drains away within hours, and what the
+// soil holds dries out over days. Each decays at its own rate:
+//
+//   moisture = dry + held * drying(age) + excess * draining(age)
+//
+// Amounts are in steps. The 2 * tolerance + 1 values that may stand for a reading span four steps,
+// so a looser tolerance gives smaller numbers to store.
+
+import ./decay { Rate, fraction_bits, whole }
+import ./settings { Settings }
+
+const window_height = 4 * whole
+
+// With no tolerance, the sensor's whole range is 2^18 steps.
+pub type Steps = i32 where -(1 << 19) <= it <= 1 << 19
+
+pub data Curve {
+  // The times of its first and last readings.
+  start: u32,
+  end: u32,
+
+  // A curve that doesn't start with a watering is a correction of the one before.
+  is_watering: Bool,
+
+  held: Steps,
+  excess: u8,
+  drying: Rate,
+  draining: Rate,
+} where start <= end
+
+// Returns the reading that the curve stands for at `time`.
+pub fn Curve.moisture_at(self, settings: Settings, time: u32) -> u16 {
+  require @start <= time
+
+  // The curve may stray past either end of the sensor's range, but no real reading does.
+  u16(to_moisture(settings, @height_at(time)).clamp(0, 65535))
+}
+
+// Returns the height above dry soil, in steps times `whole`.
+fn Curve.height_at(self, time: u32) -> Int {
+  require @start <= time
+
+  age = time - @start
+  held = Int(@held) * decay.remaining(decay.drying_speeds[@drying], age)
+  held + Int(@excess) * decay.remaining(decay.draining_speeds[@draining], age)
+}
+
+// Returns a curve that takes over from this one at `time`, with nothing corrected.
+pub fn Curve.continued_at(self, time: u32) -> Curve {
+  require @start <= time
+
+  age = time - @start
+  held = nearest_step(Int(@held) * decay.remaining(decay.drying_speeds[@drying], age))
+  excess = nearest_step(Int(@excess) * decay.remaining(decay.draining_speeds[@draining], age))
+  Curve {
+    ..self,
+    start: time,
+    end: time,
+    is_watering: false,
+    held: Steps(held),
+    excess: u8(excess),
+  }
+}
+
+// Returns the height of a reading, as `height_at` measures it.
+pub fn to_height(settings: Settings, moisture: u16) -> Int {
+  (Int(moisture) - Int(settings.dry)) * window_height / window(settings)
+}
+
+fn to_moisture(settings: Settings, height: Int) -> Int {
+  Int(settings.dry) + (height * window(settings) + window_height / 2).floor_div(window_height)
+}
+
+pub fn nearest_step(height: Int) -> Int { (height + whole / 2) >> fraction_bits }
+
+// Returns how many values may stand for one reading.
+fn window(settings: Settings) -> Int { 2 * Int(settings.tolerance) + 1 }

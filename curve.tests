@@ -1,0 +1,39 @@
+const hour = 3600
+
+// At this tolerance, four steps are five units.
+const fine = Settings { start: 0, interval: hour, tolerance: 2, watering_threshold: 30, dry: 100 }
+
+// It holds 200 units that halve in a day, and has 80 more that halve in an hour.
+const watered = Curve {
+  start: 0,
+  end: 0,
+  is_watering: true,
+  held: 160,
+  excess: 64,
+  drying: 0,
+  draining: 6,
+}
+
+test "a curve drains quickly, and then dries slowly" {
+  expect watered.moisture_at(fine, 0) == 100 + 200 + 80
+  expect watered.moisture_at(fine, hour) == 100 + 194 + 40
+  expect watered.moisture_at(fine, 24 * hour) == 100 + 100
+  expect watered.moisture_at(fine, 48 * hour) == 100 + 50
+  expect watered.moisture_at(fine, u32.max_value()) == 100
+}
+
+test "a curve stays inside the sensor's range" {
+  expect Curve { ..watered, held: -1000 }.moisture_at(fine, 0) == 0
+  expect Curve { ..watered, held: 100_000 }.moisture_at(fine, 0) == 65535
+}
+
+test "a continued curve has what's left of both kinds of water" {
+  expect watered.continued_at(hour)
+    == Curve { ..watered, start: hour, end: hour, is_watering: false, held: 155, excess: 32 }
+}
+
+test "the nearest step to a reading is within the tolerance" (settings: Settings, moisture: u16) {
+  held = Steps(nearest_step(to_height(settings, moisture)))
+  reproduced = Curve { ..watered, held, excess: 0 }.moisture_at(settings, 0)
+  expect (Int(reproduced) - Int(moisture)).abs() <= settings.tolerance
+}

@@ -1,0 +1,60 @@
+// Exponential decay in integers, so that every machine draws exactly the same curve.
+// These tables are part of the format. A change to one would misread every saved log.
+
+import arrays
+
+// A Fraction of `whole` is 1.
+pub const fraction_bits = 15
+pub const whole = 1 << fraction_bits
+pub type Fraction = Int where 0 <= it <= whole
+
+// Halvings for each 2^32 seconds. Speeds can be averaged, where half-lives can't.
+pub type Speed = u32 where it < 1 << 23
+
+// A position in `draining_speeds` or `drying_speeds`, which go from fast to slow.
+pub const rate_count = 16
+pub type Rate = u8 where it < rate_count
+
+const draining_half_life_minutes = [
+  10, 15, 20, 30, 40, 50, 60, 80, 100, 120, 150, 180, 240, 300, 420, 600,
+]
+
+const drying_half_life_hours = [
+  24, 36, 48, 64, 84, 108, 132, 168, 216, 276, 360, 480, 720, 1200, 2400,
+]
+
+pub const draining_speeds: [Speed; rate_count] =
+  arrays.map(draining_half_life_minutes, minutes => speed_of(minutes * 60))
+
+// The last rate is for soil that isn't drying at all.
+pub const drying_speeds: [Speed; rate_count] = arrays.filled_by(rate => {
+  if drying_half_life_hours.get(rate) is some(hours) { speed_of(hours * 3600) } else { 0 }
+})
+
+// What's left after each 32nd of a half-life.
+const halving: [u16; 33] = [
+  32768, 32066, 31379, 30706, 30048, 29405, 28774, 28158, 27554, 26964, 26386, 25821, 25268, 24726,
+  24196, 23678, 23170, 22674, 22188, 21713, 21247, 20792, 20347, 19911, 19484, 19066, 18658, 18258,
+  17867, 17484, 17109, 16743, 16384,
+]
+
+fn speed_of(half_life: Int) -> Speed {
+  require half_life >= 600
+
+  Speed((1 << 32) / half_life)
+}
+
+// Returns the share of the water that's still there after `seconds`.
+pub fn remaining(speed: Speed, seconds: u32) -> Fraction {
+  claim if seconds == 0 { result == whole }
+
+  // This has the whole halvings, then 5 bits that choose a row, and 11 to interpolate with.
+  exponent = (Int(speed) * Int(seconds)) >> 16
+  halvings = exponent >> 16
+  if halvings > fraction_bits { return 0 }
+
+  row = (exponent >> 11) % 32
+  between = exponent % 2048
+  share = (Int(halving[row]) * (2048 - between) + Int(halving[row + 1]) * between) >> 11
+  share >> halvings
+}

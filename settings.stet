@@ -1,0 +1,19 @@
+// The time from one reading to the next, in seconds.
+pub type Interval = u32 where it > 0
+
+// Times are in seconds, on any clock. Moisture is in the sensor's own units, and higher is wetter.
+pub data Settings {
+  // When the first reading is due. The others are due each `interval` after it.
+  start: u32,
+  interval: Interval,
+
+  // The most that a reproduced reading may differ from the real one. 0 loses nothing.
+  tolerance: u16,
+
+  // A reading that's more than this above the one before it is a watering.
+  watering_threshold: u16,
+
+  // About what dry soil reads. Drying curves level off here, and half-lives are measured from here.
+  // Readings may go below it.
+  dry: u16 = 0,
+}
