@@ -64,6 +64,21 @@ pub fn Curve.continued_at(self, time: u32) -> Curve {
   }
 }
 
+// A watering fits how fast the bed drains, and a correction fits how fast it dries. Each keeps the
+// other rate from the curve before.
+pub fn Curve.fitted_rate(self) -> Rate {
+  if @is_watering { @draining } else { @drying }
+}
+
+// Returns this curve with other values for the two things that are fitted, or none if it can't have
+// them. A watering keeps its peak, so whatever the soil doesn't hold is excess.
+pub fn Curve.varied(self, rate: Rate, held: Steps) -> Curve? {
+  if not @is_watering { return Curve { ..self, drying: rate, held } }
+  Curve { ..self, draining: rate, held, excess: try u8.of(@peak() - held) }
+}
+
+pub fn Curve.peak(self) -> Int { Int(@held) + Int(@excess) }
+
 // Returns the height of a reading, as `height_at` measures it.
 pub fn to_height(settings: Settings, moisture: u16) -> Int {
   (Int(moisture) - Int(settings.dry)) * window_height / window(settings)

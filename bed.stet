@@ -1,0 +1,75 @@
+// What a bed's earlier curves say about its next one. The writer and the reader of a log both keep
+// a Bed, so only the differences from what it expects are stored.
+
+import ./codes { Order }
+import ./curve { Curve, Steps }
+import ./decay { Rate }
+import ./settings { Settings }
+
+// Until it has shown otherwise, a bed drains by half in 2 hours, and dries by half in 5.5 days.
+const usual_draining: Rate = 9
+const usual_drying: Rate = 6
+
+pub type Bed {
+  pub readonly last: Curve? = none,
+
+  // What the soil held after its last watering, and what drained away.
+  settled: Steps = 0,
+  drained: u8 = 0,
+
+  // Running means of how many intervals a correction lasts, and a watering.
+  usual_lengths: [u32; 2] = [32, 32],
+}
+
+pub fn Bed.new() -> Bed { Bed {} }
+
+pub fn Bed.learn(edit self, settings: Settings, curve: Curve) {
+  claim @last == curve
+
+  if curve.is_watering or @last is none { (@settled, @drained) = (curve.held, curve.excess) }
+  kind = Int(curve.is_watering)
+  length = (curve.end - curve.start) / settings.interval
+  @usual_lengths[kind] = u32((3 * Int(@usual_lengths[kind]) + Int(length)) / 4)
+  @last = curve
+}
+
+// Returns when the reading after the last curve is due.
+pub fn Bed.due(self, settings: Settings) -> Int {
+  last = @last else return settings.start
+  Int(last.end) + Int(settings.interval)
+}
+
+pub fn Bed.is_before(self, time: u32) -> Bool {
+  last = @last else return true
+  last.end < time
+}
+
+// Returns the curve that would start at `time` if the bed went on as it has.
+pub fn Bed.expected_at(self, time: u32) -> Curve {
+  require @is_before(time)
+
+  if @last is some(before) { return before.continued_at(time) }
+  Curve {
+    start: time,
+    end: time,
+    is_watering: false,
+    held: 0,
+    excess: 0,
+    drying: usual_drying,
+    draining: usual_draining,
+  }
+}
+
+pub fn Bed.expected_peak(self) -> Int { Int(@settled) + Int(@drained) }
+
+// Turns `carried` into a watering that reaches `peak`, and settles as near as it can to where the
+// last one did.
+pub fn Bed.expected_watering(self, carried: Curve, peak: Steps) -> Curve {
+  excess = u8((Int(peak) - Int(@settled)).clamp(0, 255))
+  Curve { ..carried, is_watering: true, held: peak - excess, excess }
+}
+
+// Returns the order of code that suits the length of this kind of curve.
+pub fn Bed.length_order(self, is_watering: Bool) -> Order {
+  (@usual_lengths[Int(is_watering)] / 2).bit_width()
+}

@@ -1,0 +1,68 @@
+const hourly = Settings { start: 0, interval: 3600, tolerance: 10, watering_threshold: 30 }
+
+test "an entry, worked by hand" {
+  // Two readings are missing. Then a curve holds 3 steps, at the usual rate, for 6 readings.
+  curve = Curve { ..Bed.new().expected_at(2 * 3600), held: 3, end: 7 * 3600 }
+  var writer = Writer.new(0, 0)
+  write(edit writer, hourly, Bed.new(), curve)
+  write_end(edit writer)
+  expect writer.bytes() == [0b001_010_1_0, 0b1001_1_100, 0b101_00001]
+}
+
+type Level = i32 where -100_000 <= it <= 100_000
+data Plan { missing: u8, length: u8, is_watering: Bool, level: Level, excess: u8, rate: Rate }
+
+fn planned(bed: Bed, plan: Plan) -> Curve {
+  start = u32(bed.due(hourly) + Int(plan.missing) * 3600)
+  var expected = bed.expected_at(start)
+  if plan.is_watering and bed.last is not none {
+    expected = bed.expected_watering(expected, plan.level + plan.excess)
+  }
+
+  curve = expected.varied(plan.rate, plan.level) else panic("the excess is a byte")
+  Curve { ..curve, end: start + u32(plan.length) * 3600 }
+}
+
+test "each curve reads back, whatever came before it" (plans: List<Plan>) {
+  var bed = Bed.new()
+  for plan in plans {
+    curve = planned(bed, plan)
+    var writer = Writer.new(0, 0)
+    write(edit writer, hourly, bed, curve)
+    write_end(edit writer)
+
+    var reader = Reader.new(writer.bytes())
+    expect read(edit reader, hourly, bed) == curve
+    bed.learn(hourly, curve)
+    expect read(edit reader, hourly, bed) is none
+    expect reader.position() == writer.position
+  }
+}
+
+test "a watering that repeats the last one takes about two bytes" {
+  plan = Plan { missing: 0, length: 30, is_watering: true, level: 50, excess: 12, rate: 3 }
+  var bed = Bed.new()
+  for _ in 0..2 { bed.learn(hourly, planned(bed, plan)) }
+  var writer = Writer.new(0, 0)
+  write(edit writer, hourly, bed, planned(bed, plan))
+  expect writer.position <= 17
+}
+
+fn first_curve(settings: Settings, bytes: [u8]) -> Curve? {
+  var reader = Reader.new(bytes)
+  read(edit reader, settings, Bed.new())
+}
+
+test "impossible entries are refused" {
+  expect first_curve(hourly, [0b1_100_1_100, 0b001_00000]) is not none
+
+  // These have an unknown tag, a watering first, a gap at the end, and a rate that's below 0.
+  expect first_curve(hourly, [0b000001_00]) fails :impossible_value
+  expect first_curve(hourly, [0b01_1000_10, 0b0_1_100000]) fails :impossible_value
+  expect first_curve(hourly, [0b001_1_0000, 0b1_0000000]) fails :impossible_value
+  expect first_curve(hourly, [0b1_100_0001, 0b111_10000, 0]) fails :impossible_value
+
+  // This curve's second reading would be after the clock's last second.
+  late = Settings { ..hourly, start: u32.max_value() }
+  expect first_curve(late, [0b1_100_1_100, 0b001_00000]) fails :impossible_value
+}
