@@ -11,7 +11,8 @@
 import ./decay { Rate, fraction_bits, whole }
 import ./settings { Settings }
 
-const window_height = 4 * whole
+pub const steps_per_band = 4
+const band_height = steps_per_band * whole
 
 // With no tolerance, the sensor's whole range is 2^18 steps.
 pub type Steps = i32 where -(1 << 19) <= it <= 1 << 19
@@ -79,16 +80,45 @@ pub fn Curve.varied(self, rate: Rate, held: Steps) -> Curve? {
 
 pub fn Curve.peak(self) -> Int { Int(@held) + Int(@excess) }
 
-// Returns the height of a reading, as `height_at` measures it.
-pub fn to_height(settings: Settings, moisture: u16) -> Int {
-  (Int(moisture) - Int(settings.dry)) * window_height / window(settings)
+// Returns the height of `varied(rate, held)` at `time`, as a function of `held`.
+pub fn Curve.line_at(self, rate: Rate, time: u32) -> Line {
+  require @start <= time
+
+  age = time - @start
+  drying = decay.remaining(decay.drying_speeds[if @is_watering { @drying } else { rate }], age)
+  draining =
+    decay.remaining(decay.draining_speeds[if @is_watering { rate } else { @draining }], age)
+  if @is_watering {
+    Line { at_zero: @peak() * draining, per_step: drying - draining }
+  } else {
+    Line { at_zero: Int(@excess) * draining, per_step: drying }
+  }
 }
+
+pub data Line { at_zero: Int, per_step: Int }
+
+pub fn Line.at(self, held: Int) -> Int { @at_zero + @per_step * held }
+
+// The heights that reproduce one reading within the tolerance.
+pub data Band { bottom: Int }
+
+pub fn Band.around(settings: Settings, moisture: u16) -> Band {
+  lowest = Int(moisture) - Int(settings.tolerance) - Int(settings.dry)
+  Band { bottom: (lowest * band_height - band_height / 2).ceil_div(window(settings)) }
+}
+
+pub fn Band.has(self, height: Int) -> Bool { @bottom <= height < @bottom + band_height }
+
+// Returns the lowest of the `steps_per_band` whole steps that are in the band.
+pub fn Band.lowest_step(self) -> Int { @bottom.ceil_div(whole) }
+
+pub fn Band.middle_step(self) -> Int { nearest_step(@bottom + band_height / 2) }
 
 fn to_moisture(settings: Settings, height: Int) -> Int {
-  Int(settings.dry) + (height * window(settings) + window_height / 2).floor_div(window_height)
+  Int(settings.dry) + (height * window(settings) + band_height / 2).floor_div(band_height)
 }
 
-pub fn nearest_step(height: Int) -> Int { (height + whole / 2) >> fraction_bits }
+fn nearest_step(height: Int) -> Int { (height + whole / 2) >> fraction_bits }
 
 // Returns how many values may stand for one reading.
 fn window(settings: Settings) -> Int { 2 * Int(settings.tolerance) + 1 }

@@ -32,8 +32,18 @@ test "a continued curve has what's left of both kinds of water" {
     == Curve { ..watered, start: hour, end: hour, is_watering: false, held: 155, excess: 32 }
 }
 
-test "the nearest step to a reading is within the tolerance" (settings: Settings, moisture: u16) {
-  held = Steps(nearest_step(to_height(settings, moisture)))
-  reproduced = Curve { ..watered, held, excess: 0 }.moisture_at(settings, 0)
-  expect (Int(reproduced) - Int(moisture)).abs() <= settings.tolerance
+test "each step in a reading's band is within the tolerance" (settings: Settings, moisture: u16) {
+  band = Band.around(settings, moisture)
+  expect 0 <= band.middle_step() - band.lowest_step() < steps_per_band
+  for held in band.lowest_step()..band.lowest_step() + steps_per_band {
+    reproduced = Curve { ..watered, held: Steps(held), excess: 0 }.moisture_at(settings, 0)
+    expect (Int(reproduced) - Int(moisture)).abs() <= settings.tolerance
+  }
+}
+
+test "a band has all the heights that are close enough" (settings: Settings, moisture: u16) {
+  bottom = Band.around(settings, moisture).bottom
+  tolerance = Int(settings.tolerance)
+  expect to_moisture(settings, bottom - 1) < Int(moisture) - tolerance
+  expect to_moisture(settings, bottom + band_height) > Int(moisture) + tolerance
 }

@@ -52,6 +52,11 @@ pub fn write(edit writer: Writer, settings: Settings, bed: Bed, curve: Curve) {
   writer.put_number(length, bed.length_order(curve.is_watering))
 }
 
+// Returns the bits that an entry spends on these differences from the curve that was expected.
+pub fn cost(held_change: Signed, rate_change: Signed) -> Int {
+  codes.signed_size(held_change, held_order) + codes.signed_size(rate_change, rate_order)
+}
+
 pub fn write_end(edit writer: Writer) { put_tag(edit writer, end_tag) }
 
 fn put_tag(edit writer: Writer, tag: Int) { writer.put(1, tag + 1) }
