@@ -21,6 +21,7 @@ const correction_tag = 0
 const watering_tag = 1
 const gap_tag = 2
 const end_tag = 4
+pub const end_bits = end_tag + 1
 
 const gap_order = 0
 const peak_order = 3

@@ -1,0 +1,69 @@
+// Reads a log's bytes back. It decodes as it goes, so it needs no memory for the readings.
+
+import ./bed { Bed }
+import ./codes { Damaged, Reader }
+import ./curve { Curve }
+import ./entries
+import ./layout
+import ./settings { Settings }
+
+pub data Reading { time: u32, moisture: u16 }
+
+// What a log holds. It borrows the log's bytes.
+pub type History {
+  pub readonly settings: Settings,
+
+  // Whether the log ran out of room, and so refused a reading after the last one that's here.
+  pub readonly is_full: Bool,
+
+  first_entry: Reader,
+}
+
+// Checks the whole log, so that nothing can go wrong partway through a History.
+internal fn read(bytes: [u8]) -> History fails Damaged {
+  var reader = Reader.new(bytes)
+  settings = layout.read_header(edit reader)
+  first_entry = reader
+  var bed = Bed.new()
+  while entries.read(edit reader, settings, bed) is some(curve) { bed.learn(settings, curve) }
+  ending = layout.read_ending(edit reader)
+  History { settings, is_full: ending.is_full, first_entry }
+}
+
+// Returns the stored readings, oldest first. A time with no reading is left out.
+pub fn History.readings(self) -> Readings { Readings { curves: @curves() } }
+
+// Returns the reading that was taken at exactly `time`, or none if there wasn't one.
+pub fn History.moisture_at(self, time: u32) -> u16? {
+  curve = try @curves().first_where(curve => curve.end >= time)
+  if time < curve.start or (time - curve.start) % @settings.interval != 0 { return none }
+  curve.moisture_at(@settings, time)
+}
+
+fn History.curves(self) -> Curves { Curves { settings: @settings, reader: @first_entry } }
+
+type Curves { settings: Settings, reader: Reader, bed: Bed = Bed.new(), is_done: Bool = false }
+
+Curves is Iterator {
+  fn next(edit self) -> Curve? {
+    if @is_done { return none }
+    next = entries.read(edit @reader, @settings, @bed) catch _ { panic("a History was checked") }
+    if next is some(curve) { @bed.learn(@settings, curve) } else { @is_done = true }
+    next
+  }
+}
+
+// `rest` is a curve that has readings left, and the time of the first of them.
+pub type Readings { curves: Curves, rest: (Curve, u32)? = none }
+
+pub Readings is Iterator {
+  fn next(edit self) -> Reading? {
+    (curve, time) = @rest else {
+      next = try @curves.next()
+      (next, next.start)
+    }
+
+    @rest = if time < curve.end { (curve, time + @curves.settings.interval) } else { none }
+    Reading { time, moisture: curve.moisture_at(@curves.settings, time) }
+  }
+}

@@ -1,0 +1,58 @@
+// The bytes of a log. Numbers have their highest byte first.
+//
+//   1 byte    0xd1, which names this format
+//   14 bytes  the settings: start and interval in 4 bytes each, then tolerance, watering threshold
+//             and dry in 2 each
+//   bits      the entries, which entries.stet describes
+//   1 bit     whether the log is full, and then zeros up to a whole byte
+
+import ./codes { Damaged, Reader, Writer }
+import ./entries
+import ./settings { Interval, Settings }
+
+const format_id = 0xd1
+pub const header_size = 15
+
+// Returns the size in bytes of a log whose last entry ends at this bit.
+pub fn size_after(entries_end: Int) -> Int { (entries_end + entries.end_bits + 1 + 7) / 8 }
+
+pub fn write_header(edit buffer: [u8], settings: Settings) {
+  require buffer.size >= header_size
+
+  buffer[0] = format_id
+  buffer.store_be32(1, settings.start)
+  buffer.store_be32(5, settings.interval)
+  buffer.store_be16(9, settings.tolerance)
+  buffer.store_be16(11, settings.watering_threshold)
+  buffer.store_be16(13, settings.dry)
+}
+
+pub fn read_header(edit reader: Reader) -> Settings fails Damaged {
+  if reader.get(8) != format_id { fail :unknown_format }
+
+  Settings {
+    start: reader.get(32),
+    interval: Interval.of(reader.get(32)) else fail :impossible_value,
+    tolerance: u16(reader.get(16)),
+    watering_threshold: u16(reader.get(16)),
+    dry: u16(reader.get(16)),
+  }
+}
+
+// What follows the entries.
+pub data Ending { is_full: Bool }
+
+pub fn write_ending(edit buffer: [u8], entries_end: Size, ending: Ending) {
+  require size_after(entries_end) <= buffer.size
+
+  at = entries_end / 8
+  var writer = Writer.new(buffer[at], entries_end % 8)
+  entries.write_end(edit writer)
+  writer.put(u64(Int(ending.is_full)), 1)
+  buffer[at..at + writer.bytes().size].copy_from(writer.bytes())
+}
+
+// The reader has to be just past the tag that ends the entries.
+pub fn read_ending(edit reader: Reader) -> Ending fails Damaged {
+  Ending { is_full: reader.get(1) == 1 }
+}

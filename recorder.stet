@@ -1,0 +1,106 @@
+// Turns readings into entries. After each reading the buffer holds a whole log, because the open
+// curve's entry and the ending are written again in place.
+
+import ./bed { Bed }
+import ./codes { Writer }
+import ./entries
+import ./fit { Fit }
+import ./layout { Ending }
+import ./settings { Settings }
+
+// Why a reading wasn't stored.
+pub type Refusal = full | too_early | off_schedule
+
+Refusal is Shown {
+  fn text(self) -> Text {
+    match self {
+      :full => "the log is full"
+      :too_early => "the reading is before the log's start, or isn't after the last one"
+      :off_schedule => "the reading isn't a whole number of intervals after the log's start"
+    }
+  }
+}
+
+pub type Recorder {
+  pub readonly settings: Settings,
+
+  // The bed has learned from every curve but the open one, which is the last.
+  bed: Bed = Bed.new(),
+  open: Fit? = none,
+
+  // The open curve's entry, in bits from the start of the buffer.
+  entry_start: Size = 8 * layout.header_size,
+  entry_end: Size = 8 * layout.header_size,
+
+  last_moisture: u16 = 0,
+  pub readonly is_full: Bool = false,
+}
+
+pub const empty_size = layout.size_after(8 * layout.header_size)
+
+// Writes an empty log. Each later call has to be given the same buffer.
+pub fn Recorder.new(settings: Settings, edit buffer: [u8]) -> Recorder {
+  require buffer.size >= empty_size
+
+  recorder = Recorder { settings }
+  layout.write_header(edit buffer, settings)
+  recorder.write_ending(edit buffer)
+  recorder
+}
+
+// Returns how many bytes of the buffer are in use.
+pub fn Recorder.size(self) -> Int { layout.size_after(@entry_end) }
+
+pub fn Recorder.last_time(self) -> u32? { (try @open).curve().end }
+
+pub fn Recorder.record(edit self, edit buffer: [u8], time: u32, moisture: u16) fails Refusal {
+  require @size() <= buffer.size
+
+  if @is_full { fail :full }
+  if time < @settings.start or (@last_time() is some(last) and time <= last) { fail :too_early }
+  if (time - @settings.start) % @settings.interval != 0 { fail :off_schedule }
+
+  // The work is done on a copy, so a reading that doesn't fit leaves no trace.
+  var next = copy self
+  fit = next.fit_reading(time, moisture)
+  at = next.entry_start / 8
+  var entry = Writer.new(buffer[at], next.entry_start % 8)
+  entries.write(edit entry, @settings, next.bed, fit.curve())
+  next.entry_end = 8 * at + entry.position
+
+  // It stays full. A later reading might be cheap enough, but this one may have been a watering.
+  if next.size() > buffer.size {
+    @is_full = true
+    @write_ending(edit buffer)
+    fail :full
+  }
+
+  self = Recorder { ..next, open: fit, last_moisture: moisture }
+  buffer[at..at + entry.bytes().size].copy_from(entry.bytes())
+  @write_ending(edit buffer)
+}
+
+// Returns the open curve with the reading added. If it can't be added, closes that curve and
+// returns a new one.
+fn Recorder.fit_reading(edit self, time: u32, moisture: u16) -> Fit {
+  open = @open else return Fit.correction(@settings, @bed, time, moisture)
+  curve = open.curve()
+
+  // This compares real readings, so the tolerance can neither hide a watering nor invent one.
+  is_watering = Int(moisture) - Int(@last_moisture) > @settings.watering_threshold
+  is_next = time - curve.end == @settings.interval
+  if is_next and not is_watering and open.extended(@settings, time, moisture) is some(fit) {
+    return fit
+  }
+
+  @bed.learn(@settings, curve)
+  @entry_start = @entry_end
+  if is_watering { return Fit.watering(@settings, @bed, time, moisture) }
+  Fit.correction(@settings, @bed, time, moisture)
+}
+
+fn Recorder.write_ending(self, edit buffer: [u8]) {
+  require @size() <= buffer.size
+
+  layout.write_ending(edit buffer, @entry_end, Ending { is_full: @is_full })
+}

@@ -1,0 +1,67 @@
+import random
+import soilcurve { History, Reading, Settings }
+
+pub const hour = 3600
+
+pub const hourly = Settings {
+  start: 0,
+  interval: hour,
+  tolerance: 10,
+  watering_threshold: 30,
+  dry: 80,
+}
+
+// What happens before a reading.
+pub type Event =
+  | stay
+  | drift(i8)
+  | rise_by_threshold
+  | rise_past_threshold
+  | jump(u16)
+  | miss(u8)
+  | dry_out(u8, seed: u8)
+
+// Returns readings on the schedule, for as long as the clock lasts.
+pub fn readings_of(settings: Settings, events: [Event]) -> List<Reading> {
+  var levels = List<Int?>(), level = 300
+  for event in events {
+    match event {
+      :stay => {}
+      :drift(change) => level += change
+      :rise_by_threshold => level += settings.watering_threshold
+      :rise_past_threshold => level += Int(settings.watering_threshold) + 1
+      :jump(to) => level = to
+      :miss(count) => levels.grow_by(count, none)
+      :dry_out(count, seed) => {
+        var rng = random.new(seed)
+        for _ in 0..count {
+          level += (Int(settings.dry) - level) / 50 + rng.between(-1, 1)
+          levels.push(level)
+        }
+      }
+    }
+
+    level = level.clamp(0, 65535)
+    levels.push(level)
+  }
+
+  var readings = List<Reading>()
+  for slot, maybe in levels {
+    time = u32.of(Int(settings.start) + slot * Int(settings.interval)) else break
+    if maybe is some(moisture) {
+      readings.push(Reading { time, moisture: u16(moisture.clamp(0, 65535)) })
+    }
+  }
+
+  readings
+}
+
+// The plain version of a log is the list of readings that it took.
+pub fn expect_holds(history: History, taken: [Reading]) {
+  reproduced = history.readings().list()
+  expect reproduced.map(reading => reading.time) == taken.map(reading => reading.time)
+  for at, reading in taken {
+    expect (Int(reproduced[at].moisture) - Int(reading.moisture)).abs()
+      <= history.settings.tolerance
+  }
+}
