@@ -105,6 +105,11 @@ pub fn Reader.new(bytes: [u8]) -> Reader { Reader { input: bits.reader(bytes) } 
 // Returns how many bits have been read.
 pub fn Reader.position(self) -> Int { @input.position }
 
+pub fn Reader.bytes_read(self) -> [u8] { @input.bytes_read() }
+
+// Moves to the start of the next byte, unless it's at the start of one.
+pub fn Reader.skip_padding(edit self) { _ = @input.align() }
+
 pub fn Reader.get(edit self, width: Int) -> u32 fails Damaged {
   require 0 <= width <= 32
 

@@ -5,7 +5,9 @@
 //             and dry in 2 each
 //   bits      the entries, which entries.stet describes
 //   1 bit     whether the log is full, and then zeros up to a whole byte
+//   2 bytes   the checksum of all that's above
 
+import ./checksum
 import ./codes { Damaged, Reader, Writer }
 import ./entries
 import ./settings { Interval, Settings }
@@ -14,7 +16,7 @@ const format_id = 0xd1
 pub const header_size = 15
 
 // Returns the size in bytes of a log whose last entry ends at this bit.
-pub fn size_after(entries_end: Int) -> Int { (entries_end + entries.end_bits + 1 + 7) / 8 }
+pub fn size_after(entries_end: Int) -> Int { (entries_end + entries.end_bits + 1 + 7) / 8 + 2 }
 
 pub fn write_header(edit buffer: [u8], settings: Settings) {
   require buffer.size >= header_size
@@ -42,17 +44,33 @@ pub fn read_header(edit reader: Reader) -> Settings fails Damaged {
 // What follows the entries.
 pub data Ending { is_full: Bool }
 
-pub fn write_ending(edit buffer: [u8], entries_end: Size, ending: Ending) {
-  require size_after(entries_end) <= buffer.size
+// The checksum of a buffer's first `size` bytes, which are never written again. Keeping it means
+// that a reading takes no longer in a large log than in a small one.
+pub data Prefix { size: Size = 0, checksum: u16 = checksum.initial }
+
+pub fn Prefix.grown_to(self, buffer: [u8], size: Size) -> Prefix {
+  require @size <= size <= buffer.size
+
+  Prefix { size, checksum: checksum.extended(@checksum, buffer[@size..size]) }
+}
+
+pub fn write_ending(edit buffer: [u8], prefix: Prefix, entries_end: Size, ending: Ending) {
+  require prefix.size <= entries_end / 8, size_after(entries_end) <= buffer.size
 
   at = entries_end / 8
   var writer = Writer.new(buffer[at], entries_end % 8)
   entries.write_end(edit writer)
   writer.put(u64(Int(ending.is_full)), 1)
-  buffer[at..at + writer.bytes().size].copy_from(writer.bytes())
+  end = at + writer.bytes().size
+  buffer[at..end].copy_from(writer.bytes())
+  buffer.store_be16(end, prefix.grown_to(buffer, end).checksum)
 }
 
 // The reader has to be just past the tag that ends the entries.
 pub fn read_ending(edit reader: Reader) -> Ending fails Damaged {
-  Ending { is_full: reader.get(1) == 1 }
+  is_full = reader.get(1) == 1
+  reader.skip_padding()
+  expected = checksum.extended(checksum.initial, reader.bytes_read())
+  if reader.get(16) != expected { fail :wrong_checksum }
+  Ending { is_full }
 }

@@ -5,7 +5,7 @@ import ./bed { Bed }
 import ./codes { Writer }
 import ./entries
 import ./fit { Fit }
-import ./layout { Ending }
+import ./layout { Ending, Prefix }
 import ./settings { Settings }
 
 // Why a reading wasn't stored.
@@ -31,6 +31,9 @@ pub type Recorder {
   // The open curve's entry, in bits from the start of the buffer.
   entry_start: Size = 8 * layout.header_size,
   entry_end: Size = 8 * layout.header_size,
+
+  // The whole bytes before that entry.
+  prefix: Prefix = Prefix {},
 
   last_moisture: u16 = 0,
   pub readonly is_full: Bool = false,
@@ -64,6 +67,7 @@ pub fn Recorder.record(edit self, edit buffer: [u8], time: u32, moisture: u16) f
   var next = copy self
   fit = next.fit_reading(time, moisture)
   at = next.entry_start / 8
+  next.prefix = @prefix.grown_to(buffer, at)
   var entry = Writer.new(buffer[at], next.entry_start % 8)
   entries.write(edit entry, @settings, next.bed, fit.curve())
   next.entry_end = 8 * at + entry.position
@@ -102,5 +106,5 @@ fn Recorder.fit_reading(edit self, time: u32, moisture: u16) -> Fit {
 fn Recorder.write_ending(self, edit buffer: [u8]) {
   require @size() <= buffer.size
 
-  layout.write_ending(edit buffer, @entry_end, Ending { is_full: @is_full })
+  layout.write_ending(edit buffer, @prefix, @entry_end, Ending { is_full: @is_full })
 }
