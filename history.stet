@@ -4,10 +4,25 @@ import ./bed { Bed }
 import ./codes { Damaged, Reader }
 import ./curve { Curve }
 import ./entries
+import ./half_lives { HalfLives, Tally }
 import ./layout
 import ./settings { Settings }
 
 pub data Reading { time: u32, moisture: u16 }
+
+pub data Watering {
+  // The time of the reading that rose, and of the reading before it. They're more than an interval
+  // apart if readings are missing, and then the water may have come at any time between them.
+  time: u32,
+  previous_time: u32,
+
+  // Those two readings, within the tolerance.
+  peak: u16,
+  previous_moisture: u16,
+
+  // How the bed dried from here until the next watering.
+  half_lives: HalfLives,
+}
 
 // What a log holds. It borrows the log's bytes.
 pub type History {
@@ -40,6 +55,16 @@ pub fn History.moisture_at(self, time: u32) -> u16? {
   curve.moisture_at(@settings, time)
 }
 
+// Returns each rise above the watering threshold, oldest first.
+pub fn History.waterings(self) -> Waterings { Waterings { curves: @curves() } }
+
+// Returns how the bed dried over the whole log.
+pub fn History.half_lives(self) -> HalfLives {
+  var tally = Tally.new()
+  for curve in @curves() { tally.add(curve) }
+  tally.half_lives()
+}
+
 fn History.curves(self) -> Curves { Curves { settings: @settings, reader: @first_entry } }
 
 type Curves { settings: Settings, reader: Reader, bed: Bed = Bed.new(), is_done: Bool = false }
@@ -66,4 +91,31 @@ pub Readings is Iterator {
     @rest = if time < curve.end { (curve, time + @curves.settings.interval) } else { none }
     Reading { time, moisture: curve.moisture_at(@curves.settings, time) }
   }
+}
+
+pub type Waterings { curves: Curves }
+
+pub Waterings is Iterator {
+  fn next(edit self) -> Watering? {
+    loop {
+      previous = @curves.bed.last
+      curve = try @curves.next()
+      if not curve.is_watering { continue }
+      before = previous else panic("a log never starts with a watering")
+      return Watering {
+        time: curve.start,
+        previous_time: before.end,
+        peak: curve.moisture_at(@curves.settings, curve.start),
+        previous_moisture: before.moisture_at(@curves.settings, before.end),
+        half_lives: half_lives_after(curve, @curves),
+      }
+    }
+  }
+}
+
+fn half_lives_after(watering: Curve, take later: Curves) -> HalfLives {
+  var tally = Tally.new()
+  tally.add(watering)
+  while later.next() is some(curve) and not curve.is_watering { tally.add(curve) }
+  tally.half_lives()
 }

@@ -4,6 +4,7 @@
 pub module
 
 import ./codes
+import ./half_lives
 import ./history
 import ./recorder { Recorder }
 import ./settings
@@ -15,6 +16,9 @@ pub type Damaged = codes.Damaged
 pub type History = history.History
 pub type Reading = history.Reading
 pub type Readings = history.Readings
+pub type Watering = history.Watering
+pub type Waterings = history.Waterings
+pub type HalfLives = half_lives.HalfLives
 
 // The size of a log with no readings, and so the least capacity.
 pub const empty_size: Int = recorder.empty_size

@@ -64,4 +64,25 @@ pub fn expect_holds(history: History, taken: [Reading]) {
     expect (Int(reproduced[at].moisture) - Int(reading.moisture)).abs()
       <= history.settings.tolerance
   }
+
+  rises = find_rises(history.settings, taken)
+  waterings = history.waterings().list()
+  expect waterings.map(watering => watering.time) == rises.map(at => taken[at].time)
+  for number, at in rises {
+    watering = waterings[number]
+    expect Reading { time: watering.time, moisture: watering.peak } == reproduced[at]
+    expect Reading { time: watering.previous_time, moisture: watering.previous_moisture }
+      == reproduced[at - 1]
+  }
+}
+
+// Returns the position of each reading that's more than the threshold above the one before.
+fn find_rises(settings: Settings, readings: [Reading]) -> List<Int> {
+  var positions = List<Int>()
+  for at in 1..readings.size {
+    rise = Int(readings[at].moisture) - Int(readings[at - 1].moisture)
+    if rise > settings.watering_threshold { positions.push(at) }
+  }
+
+  positions
 }

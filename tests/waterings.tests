@@ -1,0 +1,74 @@
+import soilcurve { HalfLives, Log, Settings }
+import ./helpers { hour, hourly }
+
+// Records one reading an hour, and misses those that are none.
+fn logged(settings: Settings, levels: [u16?]) -> Log<512> {
+  var log = Log<512>.new(settings)
+  for hours, level in levels {
+    if level is some(moisture) { log.record(u32(hours * hour), moisture) }
+  }
+
+  log
+}
+
+fn watering_hours(settings: Settings, levels: [u16?]) -> List<Int> {
+  log = logged(settings, levels)
+  log.history().waterings().map(watering => Int(watering.time) / hour)
+}
+
+test "a rise has to be above the threshold" {
+  expect watering_hours(hourly, [200, 230, 230, 261, 261]) == [3]
+}
+
+test "the first reading, a fall and a slow rise aren't waterings" {
+  expect watering_hours(hourly, [900, 100, 120, 140, 160, 180]).is_empty()
+}
+
+test "each step of a long soak keeps its time" {
+  expect watering_hours(hourly, [200, 250, 300, 350, 340]) == [1, 2, 3]
+}
+
+test "a tolerance that's wider than the threshold hides no watering" {
+  loose = Settings { ..hourly, tolerance: 100, watering_threshold: 2 }
+  expect watering_hours(loose, [200, 203, 202, 204, 207]) == [1, 4]
+}
+
+test "a rise across missing readings says how long it went unseen" {
+  log = logged(hourly, [200, 199, none, none, 300])
+  [watering] = log.history().waterings().list() else panic("there's one")
+  expect watering.previous_time == hour and watering.time == 4 * hour
+}
+
+// A watering and then four days, from true exponentials.
+fn cycle(draining_hours: F64, drying_hours: F64) -> List<u16?> {
+  List.filled_by(96, hours => {
+    held = 400.0 * F64(0.5).pow(F64(hours) / drying_hours)
+    excess = 200.0 * F64(0.5).pow(F64(hours) / draining_hours)
+    u16.of((80.0 + held + excess).round().to_int_clamped(0, 65535))
+  })
+}
+
+fn is_about(seconds: Int?, hours: Int) -> Bool {
+  seconds is some(found) and (found - hours * hour).abs() <= hours * hour / 5
+}
+
+test "each watering has its own half-lives" {
+  var levels: List<u16?> = [100]
+  for _ in 0..3 { levels += cycle(1.0, 48.0) }
+  for _ in 0..3 { levels += cycle(4.0, 108.0) }
+  log = logged(Settings { ..hourly, tolerance: 3 }, levels)
+  found = log.history().waterings().map(watering => watering.half_lives)
+  expect found.size == 6
+  expect is_about(found[2].draining, 1) and is_about(found[2].drying, 48)
+  expect is_about(found[5].draining, 4) and is_about(found[5].drying, 108)
+
+  // The mean of the two drying speeds halves the water in 66 hours.
+  expect is_about(log.history().half_lives().drying, 66)
+}
+
+test "a rate that wasn't seen isn't reported" {
+  unknown = HalfLives { draining: none, drying: none }
+  expect logged(hourly, []).history().half_lives() == unknown
+  expect logged(hourly, [200, 400]).history().half_lives() == unknown
+  expect logged(hourly, List<u16?>.filled(2000, 300)).history().half_lives() == unknown
+}
