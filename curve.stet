@@ -3,13 +3,14 @@
 // Soil has two kinds of water. The excess from a watering drains away within hours, and what the
 // soil holds dries out over days. Each decays at its own rate:
 //
-//   moisture = dry + held * drying(age) + excess * draining(age)
+//   moisture = dry + held * drying(age) + excess * draining(age) + wobble(time of day)
 //
 // Amounts are in steps. The 2 * tolerance + 1 values that may stand for a reading span four steps,
 // so a looser tolerance gives smaller numbers to store.
 
 import ./decay { Rate, fraction_bits, whole }
 import ./settings { Settings }
+import ./wobble { Wobble }
 
 pub const steps_per_band = 4
 const band_height = steps_per_band * whole
@@ -29,6 +30,7 @@ pub data Curve {
   excess: u8,
   drying: Rate,
   draining: Rate,
+  wobble: Wobble = Wobble {},
 } where start <= end
 
 // Returns the reading that the curve stands for at `time`.
@@ -45,7 +47,8 @@ fn Curve.height_at(self, time: u32) -> Int {
 
   age = time - @start
   held = Int(@held) * decay.remaining(decay.drying_speeds[@drying], age)
-  held + Int(@excess) * decay.remaining(decay.draining_speeds[@draining], age)
+  excess = Int(@excess) * decay.remaining(decay.draining_speeds[@draining], age)
+  held + excess + @wobble.height_at(time)
 }
 
 // Returns a curve that takes over from this one at `time`, with nothing corrected.
@@ -80,7 +83,7 @@ pub fn Curve.varied(self, rate: Rate, held: Steps) -> Curve? {
 
 pub fn Curve.peak(self) -> Int { Int(@held) + Int(@excess) }
 
-// Returns the height of `varied(rate, held)` at `time`, as a function of `held`.
+// Returns the height of `varied(rate, held)` at `time` without its wobble, as a function of `held`.
 pub fn Curve.line_at(self, rate: Rate, time: u32) -> Line {
   require @start <= time
 
@@ -107,12 +110,20 @@ pub fn Band.around(settings: Settings, moisture: u16) -> Band {
   Band { bottom: (lowest * band_height - band_height / 2).ceil_div(window(settings)) }
 }
 
+// Returns the band that the rest of a curve has to be in, once this much of its height is known.
+pub fn Band.less(self, height: Int) -> Band { Band { bottom: @bottom - height } }
+
 pub fn Band.has(self, height: Int) -> Bool { @bottom <= height < @bottom + band_height }
 
 // Returns the lowest of the `steps_per_band` whole steps that are in the band.
 pub fn Band.lowest_step(self) -> Int { @bottom.ceil_div(whole) }
 
 pub fn Band.middle_step(self) -> Int { nearest_step(@bottom + band_height / 2) }
+
+// Returns the change in height from one reading to another.
+pub fn height_change(settings: Settings, from: u16, to: u16) -> Int {
+  (Int(to) - Int(from)) * band_height / window(settings)
+}
 
 fn to_moisture(settings: Settings, height: Int) -> Int {
   Int(settings.dry) + (height * window(settings) + band_height / 2).floor_div(band_height)

@@ -1,6 +1,7 @@
 // The entries of a log, one for each curve. An entry has these parts, in the codes of codes.stet:
 //
 //   001   number   if readings are missing before the curve: how many, less one
+//   0001  signed   if the daily wobble has changed: its sine, and then its cosine
 //   01    signed   for a watering, with its peak
 //   1              or else, for a correction
 //         signed   what the soil holds
@@ -15,20 +16,23 @@ import ./codes { Damaged, Reader, Signed, Writer }
 import ./curve { Curve, Steps }
 import ./decay { Rate }
 import ./settings { Settings }
+import ./wobble { Wobble }
 
 // A tag is this many zeros and then a one.
 const correction_tag = 0
 const watering_tag = 1
 const gap_tag = 2
+const wobble_tag = 3
 const end_tag = 4
 pub const end_bits = end_tag + 1
 
 const gap_order = 0
+const wobble_order = 0
 const peak_order = 3
 const held_order = 2
 const rate_order = 0
 
-// The curve has to be one that `varied` makes from what the bed expects.
+// The curve has to be one that `varied` makes from what the bed expects, with any wobble.
 pub fn write(edit writer: Writer, settings: Settings, bed: Bed, curve: Curve) {
   require bed.due(settings) <= curve.start
 
@@ -39,6 +43,12 @@ pub fn write(edit writer: Writer, settings: Settings, bed: Bed, curve: Curve) {
   }
 
   var expected = bed.expected_at(curve.start)
+  if curve.wobble != expected.wobble {
+    put_tag(edit writer, wobble_tag)
+    writer.put_signed(Int(curve.wobble.sine) - Int(expected.wobble.sine), wobble_order)
+    writer.put_signed(Int(curve.wobble.cosine) - Int(expected.wobble.cosine), wobble_order)
+  }
+
   if curve.is_watering {
     put_tag(edit writer, watering_tag)
     writer.put_signed(curve.peak() - bed.expected_peak(), peak_order)
@@ -75,6 +85,10 @@ pub fn read(edit reader: Reader, settings: Settings, bed: Bed) -> Curve? fails D
 
   start = time_after(settings, bed.due(settings), missing)
   var expected = bed.expected_at(start)
+  if tag == wobble_tag {
+    expected.wobble = read_wobble(edit reader, expected.wobble)
+    tag = reader.get_zeros()
+  }
 
   // The first reading has nothing to rise from.
   if tag == watering_tag and bed.last is not none {
@@ -90,6 +104,12 @@ pub fn read(edit reader: Reader, settings: Settings, bed: Bed) -> Curve? fails D
   curve = expected.varied(rate, held) else fail :impossible_value
   length = reader.get_number(bed.length_order(curve.is_watering))
   Curve { ..curve, end: time_after(settings, start, length) }
+}
+
+fn read_wobble(edit reader: Reader, before: Wobble) -> Wobble fails Damaged {
+  sine = i8.of(Int(before.sine) + reader.get_signed(wobble_order)) else fail :impossible_value
+  cosine = i8.of(Int(before.cosine) + reader.get_signed(wobble_order)) else fail :impossible_value
+  Wobble { sine, cosine }
 }
 
 fn time_after(settings: Settings, time: Int, intervals: Int) -> u32 fails Damaged {

@@ -10,11 +10,21 @@ test "an entry, worked by hand" {
 }
 
 type Level = i32 where -100_000 <= it <= 100_000
-data Plan { missing: u8, length: u8, is_watering: Bool, level: Level, excess: u8, rate: Rate }
+
+data Plan {
+  missing: u8,
+  length: u8,
+  is_watering: Bool,
+  level: Level,
+  excess: u8,
+  rate: Rate,
+  wobble: Wobble? = none,
+}
 
 fn planned(bed: Bed, plan: Plan) -> Curve {
   start = u32(bed.due(hourly) + Int(plan.missing) * 3600)
   var expected = bed.expected_at(start)
+  if plan.wobble is some(wobble) { expected.wobble = wobble }
   if plan.is_watering and bed.last is not none {
     expected = bed.expected_watering(expected, plan.level + plan.excess)
   }

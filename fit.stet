@@ -29,22 +29,22 @@ pub type Fit {
   offset: u8,
 }
 
-// Starts a curve that corrects the bed's last one.
-pub fn Fit.correction(settings: Settings, bed: Bed, time: u32, moisture: u16) -> Fit {
-  require bed.is_before(time)
-
-  expected = bed.expected_at(time)
-  base = Band.around(settings, moisture).lowest_step() - Int(expected.excess)
+// Starts a curve that corrects `expected`, with a reading at its start.
+pub fn Fit.correction(settings: Settings, expected: Curve, moisture: u16) -> Fit {
+  base = band_for(settings, expected, expected.start, moisture).lowest_step() - Int(expected.excess)
   Fit.new(expected, Steps(base), steps_per_band - 1)
 }
 
 // Starts a curve at the peak of a watering. Any of the water above dry soil may turn out to drain.
-pub fn Fit.watering(settings: Settings, bed: Bed, time: u32, moisture: u16) -> Fit {
-  require bed.is_before(time)
-
-  peak = Steps(Band.around(settings, moisture).middle_step())
+pub fn Fit.watering(settings: Settings, bed: Bed, carried: Curve, moisture: u16) -> Fit {
+  peak = Steps(band_for(settings, carried, carried.start, moisture).middle_step())
   most_excess = u8(peak.clamp(0, 255))
-  Fit.new(bed.expected_watering(bed.expected_at(time), peak), peak - most_excess, most_excess)
+  Fit.new(bed.expected_watering(carried, peak), peak - most_excess, most_excess)
+}
+
+// Returns the heights that the curve's water may have, given its wobble.
+fn band_for(settings: Settings, curve: Curve, time: u32, moisture: u16) -> Band {
+  Band.around(settings, moisture).less(curve.wobble.height_at(time))
 }
 
 fn Fit.new(expected: Curve, base: Steps, high: u8) -> Fit {
@@ -62,7 +62,7 @@ pub fn Fit.curve(self) -> Curve {
 pub fn Fit.extended(self, settings: Settings, time: u32, moisture: u16) -> Fit? {
   require @expected.start <= time
 
-  band = Band.around(settings, moisture)
+  band = band_for(settings, @expected, time, moisture)
   var fit = self
   fit.expected.end = time
   for rate in 0..rate_count {

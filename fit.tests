@@ -1,12 +1,20 @@
 import random
+import ./wobble { Wobble }
 
 const hour = 3600
-const hourly = Settings { start: 0, interval: hour, tolerance: 4, watering_threshold: 30, dry: 500 }
+
+const hourly = Settings {
+  start: 0,
+  interval: hour,
+  tolerance: 4,
+  watering_threshold: 30,
+  dry: 5000,
+}
 
 // A bed whose first curve was one reading, at time 0.
 fn started_bed() -> Bed {
   var bed = Bed.new()
-  bed.learn(hourly, Fit.correction(hourly, bed, 0, 700).curve())
+  bed.learn(hourly, Fit.correction(hourly, bed.expected_at(0), 5200).curve())
   bed
 }
 
@@ -21,7 +29,7 @@ fn fitted(take fit: Fit, truth: Curve, hours: Int) -> Curve {
 test "a correction finds the drying rate" {
   bed = started_bed()
   truth = Curve { ..bed.expected_at(hour), held: 400, drying: Rate(each(0..rate_count)) }
-  fit = Fit.correction(hourly, bed, hour, truth.moisture_at(hourly, hour))
+  fit = Fit.correction(hourly, bed.expected_at(hour), truth.moisture_at(hourly, hour))
   expect fitted(fit, truth, 72).drying == truth.drying
 }
 
@@ -29,7 +37,7 @@ test "a watering finds the draining rate, and where the soil settles" {
   bed = started_bed()
   draining = Rate(each(2..rate_count))
   truth = Curve { ..bed.expected_at(hour), is_watering: true, held: 150, excess: 200, draining }
-  fit = Fit.watering(hourly, bed, hour, truth.moisture_at(hourly, hour))
+  fit = Fit.watering(hourly, bed, bed.expected_at(hour), truth.moisture_at(hourly, hour))
   curve = fitted(fit, truth, 72)
   expect curve.draining == draining and (curve.held - 150).abs() <= 2
 }
@@ -38,7 +46,7 @@ test "the bed's earlier rate is reused while it fits" {
   var bed = started_bed()
   bed.learn(hourly, Curve { ..bed.expected_at(hour), drying: 11 })
   truth = Curve { ..bed.expected_at(2 * hour), drying: 10 }
-  fit = Fit.correction(hourly, bed, 2 * hour, truth.moisture_at(hourly, 2 * hour))
+  fit = Fit.correction(hourly, bed.expected_at(2 * hour), truth.moisture_at(hourly, 2 * hour))
   expect fitted(fit, truth, 12).drying == 11
   expect fitted(fit, truth, 600).drying == 10
 }
@@ -59,14 +67,15 @@ fn candidates(fit: Fit) -> List<Curve> {
 }
 
 // The plain version keeps a list of whole curves, and draws each one at each reading.
-test "a fit agrees with a plain search" (seed: u32, is_watering: Bool) {
+test "a fit agrees with a plain search" (seed: u32, is_watering: Bool, wobble: Wobble) {
   var rng = random.new(seed)
   bed = started_bed()
-  first = u16(rng.between(450, 700))
+  carried = Curve { ..bed.expected_at(hour), wobble }
+  first = u16(rng.between(4950, 5200))
   var fit = if is_watering {
-    Fit.watering(hourly, bed, hour, first)
+    Fit.watering(hourly, bed, carried, first)
   } else {
-    Fit.correction(hourly, bed, hour, first)
+    Fit.correction(hourly, carried, first)
   }
 
   var left = candidates(fit)

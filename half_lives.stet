@@ -5,7 +5,8 @@ import ./decay { Speed }
 
 // In seconds. These are estimates, which get closer with more waterings and a tighter tolerance.
 pub data HalfLives {
-  // The time for half of a watering's excess to drain. It's none if no draining was seen.
+  // The time for half of a watering's excess to drain. It's none unless the excess was more than
+  // about four times the tolerance, and it's rough until it's well above that.
   draining: Int?,
 
   // The time for the soil to get halfway to dry. It's none if no drying was seen.
@@ -17,9 +18,9 @@ pub type Tally { draining: Mean = Mean {}, drying: Mean = Mean {} }
 pub fn Tally.new() -> Tally { Tally {} }
 
 pub fn Tally.add(edit self, curve: Curve) {
-  // One reading shows no rate at all, and an excess that's within the tolerance fits any rate.
+  // One reading shows no rate at all, and an excess of a few tolerances fits almost any rate.
   if curve.start == curve.end { return }
-  if curve.is_watering and curve.excess > steps_per_band {
+  if curve.is_watering and curve.excess > 2 * steps_per_band {
     @draining.add(decay.draining_speeds[curve.draining], curve.excess)
   }
 

@@ -3,10 +3,12 @@
 
 import ./bed { Bed }
 import ./codes { Writer }
+import ./curve { Curve }
 import ./entries
 import ./fit { Fit }
 import ./layout { Ending, Prefix }
 import ./settings { Settings }
+import ./wobble { Learner, Wobble }
 
 // Why a reading wasn't stored.
 pub type Refusal = full | too_early | off_schedule
@@ -27,6 +29,7 @@ pub type Recorder {
   // The bed has learned from every curve but the open one, which is the last.
   bed: Bed = Bed.new(),
   open: Fit? = none,
+  learner: Learner = Learner.new(Wobble {}),
 
   // The open curve's entry, in bits from the start of the buffer.
   entry_start: Size = 8 * layout.header_size,
@@ -87,20 +90,22 @@ pub fn Recorder.record(edit self, edit buffer: [u8], time: u32, moisture: u16) f
 // Returns the open curve with the reading added. If it can't be added, closes that curve and
 // returns a new one.
 fn Recorder.fit_reading(edit self, time: u32, moisture: u16) -> Fit {
-  open = @open else return Fit.correction(@settings, @bed, time, moisture)
-  curve = open.curve()
+  open = @open else return Fit.correction(@settings, @bed.expected_at(time), moisture)
+  last = open.curve()
 
   // This compares real readings, so the tolerance can neither hide a watering nor invent one.
   is_watering = Int(moisture) - Int(@last_moisture) > @settings.watering_threshold
-  is_next = time - curve.end == @settings.interval
-  if is_next and not is_watering and open.extended(@settings, time, moisture) is some(fit) {
-    return fit
+  if not is_watering {
+    @learner.learn(last.end, time, curve.height_change(@settings, @last_moisture, moisture))
+    is_next = time - last.end == @settings.interval
+    if is_next and open.extended(@settings, time, moisture) is some(fit) { return fit }
   }
 
-  @bed.learn(@settings, curve)
+  @bed.learn(@settings, last)
   @entry_start = @entry_end
-  if is_watering { return Fit.watering(@settings, @bed, time, moisture) }
-  Fit.correction(@settings, @bed, time, moisture)
+  carried = Curve { ..@bed.expected_at(time), wobble: @learner.revised(last.wobble) }
+  if is_watering { return Fit.watering(@settings, @bed, carried, moisture) }
+  Fit.correction(@settings, carried, moisture)
 }
 
 fn Recorder.write_ending(self, edit buffer: [u8]) {
