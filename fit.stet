@@ -42,6 +42,14 @@ pub fn Fit.watering(settings: Settings, bed: Bed, carried: Curve, moisture: u16)
   Fit.new(bed.expected_watering(carried, peak), peak - most_excess, most_excess)
 }
 
+// Goes on with a curve that was read back. The other candidates weren't saved, so it's the only
+// one.
+pub fn Fit.only(curve: Curve) -> Fit {
+  var spans = [no_span; rate_count]
+  spans[curve.fitted_rate()] = Span { low: 0, high: 0 }
+  Fit { expected: curve, base: curve.held, spans, rate: curve.fitted_rate(), offset: 0 }
+}
+
 // Returns the heights that the curve's water may have, given its wobble.
 fn band_for(settings: Settings, curve: Curve, time: u32, moisture: u16) -> Band {
   Band.around(settings, moisture).less(curve.wobble.height_at(time))

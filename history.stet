@@ -31,18 +31,13 @@ pub type History {
   // Whether the log ran out of room, and so refused a reading after the last one that's here.
   pub readonly is_full: Bool,
 
-  first_entry: Reader,
+  bytes: [u8],
 }
 
 // Checks the whole log, so that nothing can go wrong partway through a History.
 internal fn read(bytes: [u8]) -> History fails Damaged {
-  var reader = Reader.new(bytes)
-  settings = layout.read_header(edit reader)
-  first_entry = reader
-  var bed = Bed.new()
-  while entries.read(edit reader, settings, bed) is some(curve) { bed.learn(settings, curve) }
-  ending = layout.read_ending(edit reader)
-  History { settings, is_full: ending.is_full, first_entry }
+  outline = layout.read(bytes)
+  History { settings: outline.settings, is_full: outline.ending.is_full, bytes }
 }
 
 // Returns the stored readings, oldest first. A time with no reading is left out.
@@ -65,7 +60,9 @@ pub fn History.half_lives(self) -> HalfLives {
   tally.half_lives()
 }
 
-fn History.curves(self) -> Curves { Curves { settings: @settings, reader: @first_entry } }
+fn History.curves(self) -> Curves {
+  Curves { settings: @settings, reader: Reader.new(@bytes[layout.header_size..]) }
+}
 
 type Curves { settings: Settings, reader: Reader, bed: Bed = Bed.new(), is_done: Bool = false }
 

@@ -5,18 +5,22 @@
 //             and dry in 2 each
 //   bits      the entries, which entries.stet describes
 //   1 bit     whether the log is full, and then zeros up to a whole byte
+//   2 bytes   the last reading, exactly, or 0 if there's none
 //   2 bytes   the checksum of all that's above
 
+import ./bed { Bed }
 import ./checksum
 import ./codes { Damaged, Reader, Writer }
+import ./curve { Curve }
 import ./entries
 import ./settings { Interval, Settings }
 
 const format_id = 0xd1
 pub const header_size = 15
+pub const empty_size = header_size + 5
 
 // Returns the size in bytes of a log whose last entry ends at this bit.
-pub fn size_after(entries_end: Int) -> Int { (entries_end + entries.end_bits + 1 + 7) / 8 + 2 }
+pub fn size_after(entries_end: Int) -> Int { (entries_end + entries.end_bits + 1 + 7) / 8 + 4 }
 
 pub fn write_header(edit buffer: [u8], settings: Settings) {
   require buffer.size >= header_size
@@ -29,7 +33,7 @@ pub fn write_header(edit buffer: [u8], settings: Settings) {
   buffer.store_be16(13, settings.dry)
 }
 
-pub fn read_header(edit reader: Reader) -> Settings fails Damaged {
+fn read_header(edit reader: Reader) -> Settings fails Damaged {
   if reader.get(8) != format_id { fail :unknown_format }
 
   Settings {
@@ -42,7 +46,12 @@ pub fn read_header(edit reader: Reader) -> Settings fails Damaged {
 }
 
 // What follows the entries.
-pub data Ending { is_full: Bool }
+pub data Ending {
+  is_full: Bool,
+
+  // A logger that restarts needs this to tell whether its next reading is a watering.
+  last_moisture: u16,
+}
 
 // The checksum of a buffer's first `size` bytes, which are never written again. Keeping it means
 // that a reading takes no longer in a large log than in a small one.
@@ -63,14 +72,52 @@ pub fn write_ending(edit buffer: [u8], prefix: Prefix, entries_end: Size, ending
   writer.put(u64(Int(ending.is_full)), 1)
   end = at + writer.bytes().size
   buffer[at..end].copy_from(writer.bytes())
-  buffer.store_be16(end, prefix.grown_to(buffer, end).checksum)
+  buffer.store_be16(end, ending.last_moisture)
+  buffer.store_be16(end + 2, prefix.grown_to(buffer, end + 2).checksum)
 }
 
 // The reader has to be just past the tag that ends the entries.
-pub fn read_ending(edit reader: Reader) -> Ending fails Damaged {
+fn read_ending(edit reader: Reader) -> Ending fails Damaged {
   is_full = reader.get(1) == 1
   reader.skip_padding()
+  last_moisture = u16(reader.get(16))
   expected = checksum.extended(checksum.initial, reader.bytes_read())
   if reader.get(16) != expected { fail :wrong_checksum }
-  Ending { is_full }
+  Ending { is_full, last_moisture }
+}
+
+// What one pass over a whole log finds.
+pub data Outline {
+  settings: Settings,
+
+  // The last curve, where its entry is in bits, and what the bed had learned before it.
+  last: Curve?,
+  entry_start: Size,
+  entry_end: Size,
+  bed: Bed,
+
+  ending: Ending,
+}
+
+// Checks each part of a log.
+pub fn read(bytes: [u8]) -> Outline fails Damaged {
+  var reader = Reader.new(bytes)
+  settings = read_header(edit reader)
+  var last: Curve? = none
+  var entry_start = reader.position(), entry_end = reader.position()
+  var bed = Bed.new(), bed_before = Bed.new()
+  while entries.read(edit reader, settings, bed) is some(curve) {
+    (last, bed_before) = (curve, bed)
+    (entry_start, entry_end) = (entry_end, reader.position())
+    bed.learn(settings, curve)
+  }
+
+  Outline {
+    settings,
+    last,
+    entry_start,
+    entry_end,
+    bed: bed_before,
+    ending: read_ending(edit reader),
+  }
 }

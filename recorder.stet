@@ -6,7 +6,7 @@ import ./codes { Writer }
 import ./curve { Curve }
 import ./entries
 import ./fit { Fit }
-import ./layout { Ending, Prefix }
+import ./layout { Ending, Outline, Prefix }
 import ./settings { Settings }
 import ./wobble { Learner, Wobble }
 
@@ -35,23 +35,35 @@ pub type Recorder {
   entry_start: Size = 8 * layout.header_size,
   entry_end: Size = 8 * layout.header_size,
 
-  // The whole bytes before that entry.
+  // Some of the whole bytes before that entry. Each reading brings it up to date.
   prefix: Prefix = Prefix {},
 
   last_moisture: u16 = 0,
   pub readonly is_full: Bool = false,
 }
 
-pub const empty_size = layout.size_after(8 * layout.header_size)
-
 // Writes an empty log. Each later call has to be given the same buffer.
 pub fn Recorder.new(settings: Settings, edit buffer: [u8]) -> Recorder {
-  require buffer.size >= empty_size
+  require buffer.size >= layout.empty_size
 
   recorder = Recorder { settings }
   layout.write_header(edit buffer, settings)
   recorder.write_ending(edit buffer)
   recorder
+}
+
+// Goes on with a log that's already in the buffer.
+pub fn Recorder.resume(outline: Outline) -> Recorder {
+  Recorder {
+    settings: outline.settings,
+    bed: outline.bed,
+    open: outline.last.map(last => Fit.only(last)),
+    learner: Learner.new(outline.last?.wobble else Wobble {}),
+    entry_start: outline.entry_start,
+    entry_end: outline.entry_end,
+    last_moisture: outline.ending.last_moisture,
+    is_full: outline.ending.is_full,
+  }
 }
 
 // Returns how many bytes of the buffer are in use.
@@ -111,5 +123,8 @@ fn Recorder.fit_reading(edit self, time: u32, moisture: u16) -> Fit {
 fn Recorder.write_ending(self, edit buffer: [u8]) {
   require @size() <= buffer.size
 
-  layout.write_ending(edit buffer, @prefix, @entry_end, Ending { is_full: @is_full })
+  layout.write_ending(edit buffer, @prefix, @entry_end, Ending {
+    is_full: @is_full,
+    last_moisture: @last_moisture,
+  })
 }

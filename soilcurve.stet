@@ -6,6 +6,7 @@ pub module
 import ./codes
 import ./half_lives
 import ./history
+import ./layout
 import ./recorder { Recorder }
 import ./settings
 
@@ -21,7 +22,16 @@ pub type Waterings = history.Waterings
 pub type HalfLives = half_lives.HalfLives
 
 // The size of a log with no readings, and so the least capacity.
-pub const empty_size: Int = recorder.empty_size
+pub const empty_size: Int = layout.empty_size
+
+// A saved log has more bytes than the Log that was to hold it.
+pub data TooLarge { size: Int, capacity: Int }
+
+TooLarge is Shown {
+  fn text(self) -> Text {
+    "a log of {@size} bytes doesn't fit in a capacity of {@capacity}"
+  }
+}
 
 // One bed's log, in `capacity` bytes that are stored in the Log itself.
 pub type Log<capacity> { buffer: [u8; capacity], recorder: Recorder }
@@ -31,6 +41,20 @@ pub fn Log.new<capacity>(settings: Settings) -> Log<capacity> {
 
   var buffer = [u8(0); capacity]
   recorder = Recorder.new(settings, edit buffer)
+  Log { buffer, recorder }
+}
+
+// Goes on with a saved log, as after a change of battery. A log that was full is still full.
+//
+// The fit in progress isn't saved, so each restart may cost a few bytes. Keep the Log itself in
+// memory from one reading to the next.
+pub fn Log.resume<capacity>(bytes: [u8]) -> Log<capacity> fails Damaged | TooLarge {
+  recorder = Recorder.resume(layout.read(bytes))
+  size = recorder.size()
+  if size > capacity { fail TooLarge { size, capacity } }
+
+  var buffer = [u8(0); capacity]
+  buffer[..size].copy_from(bytes[..size])
   Log { buffer, recorder }
 }
 
