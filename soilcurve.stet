@@ -24,7 +24,7 @@ pub type HalfLives = half_lives.HalfLives
 // The size of a log with no readings, and so the least capacity.
 pub const empty_size: Int = layout.empty_size
 
-// A saved log has more bytes than the Log that was to hold it.
+// A saved log has more bytes than the BedLog that was to hold it.
 pub data TooLarge { size: Int, capacity: Int }
 
 TooLarge is Shown {
@@ -33,48 +33,48 @@ TooLarge is Shown {
   }
 }
 
-// One bed's log, in `capacity` bytes that are stored in the Log itself.
-pub type Log<capacity> { buffer: [u8; capacity], recorder: Recorder }
+// One bed's log, in `capacity` bytes that are stored in the BedLog itself.
+pub type BedLog<capacity> { buffer: [u8; capacity], recorder: Recorder }
 
-pub fn Log.new<capacity>(settings: Settings) -> Log<capacity> {
+pub fn BedLog.new<capacity>(settings: Settings) -> BedLog<capacity> {
   require capacity >= empty_size
 
   var buffer = [u8(0); capacity]
   recorder = Recorder.new(settings, edit buffer)
-  Log { buffer, recorder }
+  BedLog { buffer, recorder }
 }
 
 // Goes on with a saved log, as after a change of battery. A log that was full is still full.
 //
-// The fit in progress isn't saved, so each restart may cost a few bytes. Keep the Log itself in
+// The fit in progress isn't saved, so each restart may cost a few bytes. Keep the BedLog itself in
 // memory from one reading to the next.
-pub fn Log.resume<capacity>(bytes: [u8]) -> Log<capacity> fails Damaged | TooLarge {
+pub fn BedLog.resume<capacity>(bytes: [u8]) -> BedLog<capacity> fails Damaged | TooLarge {
   recorder = Recorder.resume(layout.read(bytes))
   size = recorder.size()
   if size > capacity { fail TooLarge { size, capacity } }
 
   var buffer = [u8(0); capacity]
   buffer[..size].copy_from(bytes[..size])
-  Log { buffer, recorder }
+  BedLog { buffer, recorder }
 }
 
 // Stores a reading. `time` has to be on the schedule, and after the last reading. If the sensor
 // gave nothing, don't call this, and that time will be missing.
 //
 // Once a reading doesn't fit, the log is full for good. It keeps all that it had.
-pub fn Log.record<capacity>(edit self, time: u32, moisture: u16) fails Refusal {
+pub fn BedLog.record<capacity>(edit self, time: u32, moisture: u16) fails Refusal {
   @recorder.record(edit @buffer, time, moisture)
 }
 
-pub fn Log.is_full<capacity>(self) -> Bool { @recorder.is_full }
+pub fn BedLog.is_full<capacity>(self) -> Bool { @recorder.is_full }
 
 // Returns the whole log, up to the latest reading, to save or send.
-pub fn Log.bytes<capacity>(self) -> [u8] { @buffer[..@recorder.size()] }
+pub fn BedLog.bytes<capacity>(self) -> [u8] { @buffer[..@recorder.size()] }
 
-pub fn Log.history<capacity>(self) -> History {
+pub fn BedLog.history<capacity>(self) -> History {
   read(@bytes()) catch _ { panic("a log can read its own bytes") }
 }
 
-// Reads what `Log.bytes` returned. Anything after the log is ignored, so this can be given a whole
-// page of flash.
+// Reads what `BedLog.bytes` returned. Anything after the log is ignored, so this can be given a
+// whole page of flash.
 pub fn read(bytes: [u8]) -> History fails Damaged { history.read(bytes) }

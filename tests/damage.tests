@@ -1,9 +1,9 @@
-import soilcurve { Log }
+import soilcurve { BedLog }
 import ./helpers { hourly, readings_of }
 
 // It has waterings, corrections and a gap.
 fn sample() -> List<u8> {
-  var log = Log<256>.new(hourly)
+  var log = BedLog<256>.new(hourly)
   events = [
     helpers.Event.dry_out(60, 1),
     :jump(400),
@@ -49,7 +49,7 @@ test "what follows a log is ignored" (rest: List<u8>) {
 
 test "a save that stops partway gives the old log, the new one or an error" {
   readings = readings_of(hourly, [:dry_out(40, 1), :jump(400), :dry_out(40, 2), :miss(3), :stay])
-  var log = Log<64>.new(hourly), flash = List.filled(64, u8(0xff))
+  var log = BedLog<64>.new(hourly), flash = List.filled(64, u8(0xff))
   flash[..log.bytes().size].copy_from(log.bytes())
   for count, reading in readings {
     log.record(reading.time, reading.moisture)

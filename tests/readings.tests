@@ -1,8 +1,8 @@
-import soilcurve { Log, Reading, Settings }
+import soilcurve { BedLog, Reading, Settings }
 import ./helpers { Event, expect_holds, hour, hourly, readings_of }
 
 test "an empty log has its settings, and no readings" {
-  log = Log<64>.new(hourly)
+  log = BedLog<64>.new(hourly)
   history = soilcurve.read(log.bytes())
   expect log.bytes().size == soilcurve.empty_size
   expect history.settings == hourly and not history.is_full
@@ -11,7 +11,7 @@ test "an empty log has its settings, and no readings" {
 
 fn expect_round_trip(settings: Settings, events: [Event]) {
   readings = readings_of(settings, events)
-  var log = Log<65536>.new(settings)
+  var log = BedLog<65536>.new(settings)
   for reading in readings { log.record(reading.time, reading.moisture) }
   expect log.history().settings == settings
   expect_holds(log.history(), readings)
@@ -47,7 +47,7 @@ test "readings come back from the ends of every range" {
 
 test "the bytes are a whole log after every reading" (events: List<Event>) {
   readings = readings_of(hourly, events).first_items(100)
-  var log = Log<4096>.new(hourly)
+  var log = BedLog<4096>.new(hourly)
   for at, reading in readings {
     log.record(reading.time, reading.moisture)
     expect_holds(soilcurve.read(log.bytes()), readings[..=at])
@@ -55,7 +55,7 @@ test "the bytes are a whole log after every reading" (events: List<Event>) {
 }
 
 test "only the times that were measured have a moisture" {
-  var log = Log<64>.new(Settings { ..hourly, tolerance: 0 })
+  var log = BedLog<64>.new(Settings { ..hourly, tolerance: 0 })
   for hours in [2, 3, 4, 7, 8] { log.record(u32(hours * hour), u16(300 - hours)) }
   for time in 0..10 * hour by hour / 2 {
     was_measured = time % hour == 0 and time / hour is 2 | 3 | 4 | 7 | 8
@@ -65,7 +65,7 @@ test "only the times that were measured have a moisture" {
 }
 
 test "a gap can be as long as the clock" {
-  var log = Log<64>.new(Settings { ..hourly, interval: 1 })
+  var log = BedLog<64>.new(Settings { ..hourly, interval: 1 })
   log.record(0, 300)
   log.record(u32.max_value(), 200)
   expect_holds(log.history(), [
@@ -75,7 +75,7 @@ test "a gap can be as long as the clock" {
 }
 
 test "a reading at a wrong time is refused, and changes nothing" {
-  var log = Log<64>.new(Settings { ..hourly, start: 10 * hour })
+  var log = BedLog<64>.new(Settings { ..hourly, start: 10 * hour })
   expect log.record(9 * hour, 300) fails :too_early
   log.record(12 * hour, 300)
   before = copy log.bytes()
@@ -87,7 +87,7 @@ test "a reading at a wrong time is refused, and changes nothing" {
 }
 
 test "a full log says so, and keeps what it had" (events: List<Event>) {
-  var log = Log<40>.new(hourly), taken = List<Reading>(), was_refused = false
+  var log = BedLog<40>.new(hourly), taken = List<Reading>(), was_refused = false
   for reading in readings_of(hourly, events) {
     if was_refused {
       expect log.record(reading.time, reading.moisture) fails :full
@@ -108,7 +108,7 @@ test "a full log says so, and keeps what it had" (events: List<Event>) {
 }
 
 test "a log is only full when the next reading needs more than its capacity" (seed: u8) {
-  var small = Log<40>.new(hourly), large = Log<4096>.new(hourly)
+  var small = BedLog<40>.new(hourly), large = BedLog<4096>.new(hourly)
   for reading in readings_of(
     hourly,
     List.filled_by(40, i => Event.jump(u16(i * i * 37 % 500 + seed))),

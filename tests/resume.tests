@@ -1,4 +1,4 @@
-import soilcurve { Log, Settings, TooLarge }
+import soilcurve { BedLog, Settings, TooLarge }
 import ../demo/garden
 import ./helpers { Event, expect_holds, hour, hourly, readings_of }
 
@@ -7,11 +7,11 @@ type Period = Int where 1 <= it <= 40
 test "restarts lose nothing" (drawn: Settings, events: List<Event>, period: Period) {
   settings = each(drawn, hourly)
   readings = readings_of(settings, events).first_items(300)
-  var log = Log<8192>.new(settings)
+  var log = BedLog<8192>.new(settings)
   for at, reading in readings {
     if at % period == 0 {
       saved = copy log.bytes()
-      log = Log<8192>.resume(saved)
+      log = BedLog<8192>.resume(saved)
       expect log.bytes() == saved
     }
 
@@ -24,19 +24,19 @@ test "restarts lose nothing" (drawn: Settings, events: List<Event>, period: Peri
 test "a rise across a restart is measured from the real reading" {
   (rise, waterings) = each((30, 0), (31, 1))
   moisture = u16(each(200..210))
-  var log = Log<64>.new(hourly)
+  var log = BedLog<64>.new(hourly)
   log.record(0, 200)
   log.record(hour, moisture)
-  var resumed = Log<64>.resume(log.bytes())
+  var resumed = BedLog<64>.resume(log.bytes())
   expect resumed.record(hour, 900) fails :too_early
   resumed.record(2 * hour, moisture + u16(rise))
   expect resumed.history().waterings().count() == waterings
 }
 
 test "a restart each week costs little" {
-  var steady = Log<512>.new(hourly), restarted = Log<512>.new(hourly)
+  var steady = BedLog<512>.new(hourly), restarted = BedLog<512>.new(hourly)
   for at, reading in garden.season(garden.soils[1], 180, hour, 1) {
-    if at % 168 == 0 { restarted = Log<512>.resume(restarted.bytes()) }
+    if at % 168 == 0 { restarted = BedLog<512>.resume(restarted.bytes()) }
     steady.record(reading.time, reading.moisture)
     restarted.record(reading.time, reading.moisture)
   }
@@ -45,21 +45,21 @@ test "a restart each week costs little" {
 }
 
 test "a full log is still full after a restart" {
-  var log = Log<soilcurve.empty_size>.new(hourly)
+  var log = BedLog<soilcurve.empty_size>.new(hourly)
   expect log.record(0, 300) fails :full
-  var resumed = Log<64>.resume(log.bytes())
+  var resumed = BedLog<64>.resume(log.bytes())
   expect resumed.is_full()
   expect resumed.record(hour, 300) fails :full
 }
 
 test "a log resumes from a larger page, but only if it's whole and it fits" {
-  var log = Log<64>.new(hourly)
+  var log = BedLog<64>.new(hourly)
   log.record(0, 300)
   size = log.bytes().size
   page = concat([log.bytes(), [u8(0xff); 500]])
-  expect Log<64>.resume(page).bytes() == log.bytes()
-  expect Log<64>.resume(page[..size - 1]) fails soilcurve.Damaged.truncated
-  expect Log<soilcurve.empty_size>.resume(page) fails TooLarge {
+  expect BedLog<64>.resume(page).bytes() == log.bytes()
+  expect BedLog<64>.resume(page[..size - 1]) fails soilcurve.Damaged.truncated
+  expect BedLog<soilcurve.empty_size>.resume(page) fails TooLarge {
     size,
     capacity: soilcurve.empty_size,
   }

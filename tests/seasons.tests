@@ -1,10 +1,10 @@
 import math
-import soilcurve { Log, Reading, Settings }
+import soilcurve { BedLog, Reading, Settings }
 import ../demo/garden { day }
 import ./helpers { expect_holds, hour, hourly }
 
-fn logged(readings: [Reading], settings: Settings = hourly) -> Log<2048> {
-  var log = Log<2048>.new(settings)
+fn logged(readings: [Reading], settings: Settings = hourly) -> BedLog<2048> {
+  var log = BedLog<2048>.new(settings)
   for reading in readings { log.record(reading.time, reading.moisture) }
   log
 }

@@ -1,9 +1,9 @@
-import soilcurve { HalfLives, Log, Settings }
+import soilcurve { HalfLives, BedLog, Settings }
 import ./helpers { hour, hourly }
 
 // Records one reading an hour, and misses those that are none.
-fn logged(settings: Settings, levels: [u16?]) -> Log<512> {
-  var log = Log<512>.new(settings)
+fn logged(settings: Settings, levels: [u16?]) -> BedLog<512> {
+  var log = BedLog<512>.new(settings)
   for hours, level in levels {
     if level is some(moisture) { log.record(u32(hours * hour), moisture) }
   }
