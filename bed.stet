@@ -44,6 +44,12 @@ pub fn Bed.is_before(self, time: u32) -> Bool {
   last.end < time
 }
 
+// Whether `curve` could be the bed's next one. Only a bed with no curves may have none to come.
+pub spec fn Bed.leads_to(self, settings: Settings, curve: Curve?) -> Bool {
+  next = curve else return @last is none
+  @due(settings) <= next.start and settings.is_due(next.end)
+}
+
 // Returns the curve that would start at `time` if the bed went on as it has.
 pub fn Bed.expected_at(self, time: u32) -> Curve {
   require @is_before(time)

@@ -24,7 +24,7 @@ pub type Order = Int where 0 <= it <= 32
 pub type Signed = Int where -(1 << 31) < it < 1 << 31
 
 const max_code_bits = 65
-const writer_bits = 576
+pub const writer_bits = 576
 
 // Collects a few codes on the stack, so that their size is known before any of them is stored.
 // Its 8 spare bytes let every write be a single 64-bit store.
@@ -104,6 +104,8 @@ pub fn Reader.new(bytes: [u8]) -> Reader { Reader { input: bits.reader(bytes) } 
 
 // Returns how many bits have been read.
 pub fn Reader.position(self) -> Int { @input.position }
+
+pub spec fn Reader.bit_count(self) -> Int { @input.position + @input.remaining() }
 
 pub fn Reader.bytes_read(self) -> [u8] { @input.bytes_read() }
 

@@ -16,7 +16,11 @@ pub const steps_per_band = 4
 const band_height = steps_per_band * whole
 
 // With no tolerance, the sensor's whole range is 2^18 steps.
-pub type Steps = i32 where -(1 << 19) <= it <= 1 << 19
+const max_steps = 1 << 19
+pub type Steps = i32 where -max_steps <= it <= max_steps
+
+// A height above dry soil, in steps times `whole`.
+type Height = Int where -(1 << 36) <= it <= 1 << 36
 
 pub data Curve {
   // The times of its first and last readings.
@@ -31,7 +35,7 @@ pub data Curve {
   drying: Rate,
   draining: Rate,
   wobble: Wobble = Wobble {},
-} where start <= end
+} where start <= end, not is_watering or held + excess <= max_steps
 
 // Returns the reading that the curve stands for at `time`.
 pub fn Curve.moisture_at(self, settings: Settings, time: u32) -> u16 {
@@ -41,8 +45,7 @@ pub fn Curve.moisture_at(self, settings: Settings, time: u32) -> u16 {
   u16(to_moisture(settings, @height_at(time)).clamp(0, 65535))
 }
 
-// Returns the height above dry soil, in steps times `whole`.
-fn Curve.height_at(self, time: u32) -> Int {
+fn Curve.height_at(self, time: u32) -> Height {
   require @start <= time
 
   age = time - @start
@@ -77,8 +80,14 @@ pub fn Curve.fitted_rate(self) -> Rate {
 // Returns this curve with other values for the two things that are fitted, or none if it can't have
 // them. A watering keeps its peak, so whatever the soil doesn't hold is excess.
 pub fn Curve.varied(self, rate: Rate, held: Steps) -> Curve? {
+  claim (result is not none) == @can_hold(held)
+
   if not @is_watering { return Curve { ..self, drying: rate, held } }
   Curve { ..self, draining: rate, held, excess: try u8.of(@peak() - held) }
+}
+
+pub spec fn Curve.can_hold(self, held: Int) -> Bool {
+  -max_steps <= held <= max_steps and (not @is_watering or 0 <= @held + @excess - held <= 255)
 }
 
 pub fn Curve.peak(self) -> Int { Int(@held) + Int(@excess) }
@@ -98,20 +107,18 @@ pub fn Curve.line_at(self, rate: Rate, time: u32) -> Line {
   }
 }
 
-pub data Line { at_zero: Int, per_step: Int }
+pub data Line { at_zero: Height, per_step: Int } where -whole <= per_step <= whole
 
-pub fn Line.at(self, held: Int) -> Int { @at_zero + @per_step * held }
+pub fn Line.at(self, held: i32) -> Int { @at_zero + @per_step * held }
 
-// The heights that reproduce one reading within the tolerance.
-pub data Band { bottom: Int }
+// The heights that a curve's water may have, to reproduce one reading within the tolerance.
+pub data Band { bottom: Int } where -(1 << 35) < bottom < 1 << 35
 
-pub fn Band.around(settings: Settings, moisture: u16) -> Band {
+// `wobble` is the height of the curve's wobble at the time of the reading.
+pub fn Band.around(settings: Settings, moisture: u16, wobble: i32 = 0) -> Band {
   lowest = Int(moisture) - Int(settings.tolerance) - Int(settings.dry)
-  Band { bottom: (lowest * band_height - band_height / 2).ceil_div(window(settings)) }
+  Band { bottom: (lowest * band_height - band_height / 2).ceil_div(window(settings)) - wobble }
 }
-
-// Returns the band that the rest of a curve has to be in, once this much of its height is known.
-pub fn Band.less(self, height: Int) -> Band { Band { bottom: @bottom - height } }
 
 pub fn Band.has(self, height: Int) -> Bool { @bottom <= height < @bottom + band_height }
 
@@ -125,11 +132,11 @@ pub fn height_change(settings: Settings, from: u16, to: u16) -> Int {
   (Int(to) - Int(from)) * band_height / window(settings)
 }
 
-fn to_moisture(settings: Settings, height: Int) -> Int {
+fn to_moisture(settings: Settings, height: Height) -> Int {
   Int(settings.dry) + (height * window(settings) + band_height / 2).floor_div(band_height)
 }
 
-fn nearest_step(height: Int) -> Int { (height + whole / 2) >> fraction_bits }
+fn nearest_step(height: Height) -> Int { (height + whole / 2) >> fraction_bits }
 
 // Returns how many values may stand for one reading.
 fn window(settings: Settings) -> Int { 2 * Int(settings.tolerance) + 1 }

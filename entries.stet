@@ -34,7 +34,8 @@ const rate_order = 0
 
 // The curve has to be one that `varied` makes from what the bed expects, with any wobble.
 pub fn write(edit writer: Writer, settings: Settings, bed: Bed, curve: Curve) {
-  require bed.due(settings) <= curve.start
+  require bed.due(settings) <= curve.start, writer.position < 8
+  claim writer.position > old writer.position
 
   missing = (curve.start - bed.due(settings)) / settings.interval
   if missing > 0 {
@@ -68,12 +69,27 @@ pub fn cost(held_change: Signed, rate_change: Signed) -> Int {
   codes.signed_size(held_change, held_order) + codes.signed_size(rate_change, rate_order)
 }
 
-pub fn write_end(edit writer: Writer) { put_tag(edit writer, end_tag) }
+pub fn write_end(edit writer: Writer) {
+  require writer.position <= codes.writer_bits - end_bits
+  claim writer.position == old writer.position + end_bits
 
-fn put_tag(edit writer: Writer, tag: Int) { writer.put(1, tag + 1) }
+  put_tag(edit writer, end_tag)
+}
+
+inline fn put_tag(edit writer: Writer, tag: Int) { writer.put(1, tag + 1) }
 
 // Returns the next curve, or none at the end of the entries.
 pub fn read(edit reader: Reader, settings: Settings, bed: Bed) -> Curve? fails Damaged {
+  claim reader.bit_count() == old reader.bit_count()
+  claim if succeeds { reader.position() > old reader.position() }
+  claim if succeeds and result is none { reader.position() == old reader.position() + end_bits }
+
+  // Whatever the bytes, curves come in order, and start and end on the schedule.
+  claim if succeeds and result is some(curve) { bed.due(settings) <= curve.start }
+  claim if succeeds and result is some(curve) and settings.has_slot(bed.due(settings)) {
+    settings.is_due(curve.start) and settings.is_due(curve.end)
+  }
+
   var tag = reader.get_zeros()
   if tag == end_tag { return none }
 
@@ -112,6 +128,9 @@ fn read_wobble(edit reader: Reader, before: Wobble) -> Wobble fails Damaged {
   Wobble { sine, cosine }
 }
 
-fn time_after(settings: Settings, time: Int, intervals: Int) -> u32 fails Damaged {
+fn time_after(settings: Settings, time: Int, intervals: Size) -> u32 fails Damaged {
+  claim if succeeds { result >= time }
+  claim if succeeds and settings.has_slot(time) { settings.has_slot(result) }
+
   u32.of(i128(time) + i128(intervals) * i128(settings.interval)) else fail :impossible_value
 }

@@ -18,19 +18,25 @@ data Span { low: u8, high: u8 }
 
 const no_span = Span { low: 1, high: 0 }
 
+data Choice { rate: Rate, offset: u8 }
+
 pub type Fit {
   // The candidates are this curve, varied by each rate and each amount in that rate's span.
-  expected: Curve,
+  pub readonly expected: Curve,
   base: Steps,
   spans: [Span; rate_count],
 
-  // The cheapest of them.
-  rate: Rate,
-  offset: u8,
+  cheapest: Choice,
 }
+  claim @spans[@cheapest.rate].has(@cheapest.offset)
+  claim every span in @spans {
+    @expected.can_hold(@base) and @expected.can_hold(@base + span.high)
+  }
 
 // Starts a curve that corrects `expected`, with a reading at its start.
 pub fn Fit.correction(settings: Settings, expected: Curve, moisture: u16) -> Fit {
+  require not expected.is_watering
+
   base = band_for(settings, expected, expected.start, moisture).lowest_step() - Int(expected.excess)
   Fit.new(expected, Steps(base), steps_per_band - 1)
 }
@@ -47,23 +53,28 @@ pub fn Fit.watering(settings: Settings, bed: Bed, carried: Curve, moisture: u16)
 pub fn Fit.only(curve: Curve) -> Fit {
   var spans = [no_span; rate_count]
   spans[curve.fitted_rate()] = Span { low: 0, high: 0 }
-  Fit { expected: curve, base: curve.held, spans, rate: curve.fitted_rate(), offset: 0 }
+  Fit {
+    expected: curve,
+    base: curve.held,
+    spans,
+    cheapest: Choice { rate: curve.fitted_rate(), offset: 0 },
+  }
 }
 
-// Returns the heights that the curve's water may have, given its wobble.
 fn band_for(settings: Settings, curve: Curve, time: u32, moisture: u16) -> Band {
-  Band.around(settings, moisture).less(curve.wobble.height_at(time))
+  Band.around(settings, moisture, i32(curve.wobble.height_at(time)))
 }
 
 fn Fit.new(expected: Curve, base: Steps, high: u8) -> Fit {
-  var fit = Fit { expected, base, spans: [Span { low: 0, high }; rate_count], rate: 0, offset: 0 }
-  _ = fit.choose()
-  fit
+  proved require expected.can_hold(base), expected.can_hold(base + high)
+
+  spans = [Span { low: 0, high }; rate_count]
+  Fit { expected, base, spans, cheapest: find_cheapest(expected, base, spans) else never }
 }
 
 // Returns the cheapest curve that matches every reading so far.
 pub fn Fit.curve(self) -> Curve {
-  @expected.varied(@rate, @base + @offset) else panic("a fit only has curves that can exist")
+  @expected.varied(@cheapest.rate, @base + @cheapest.offset) else never
 }
 
 // Returns the fit with one more reading, or none if no curve that's left matches it.
@@ -71,41 +82,56 @@ pub fn Fit.extended(self, settings: Settings, time: u32, moisture: u16) -> Fit? 
   require @expected.start <= time
 
   band = band_for(settings, @expected, time, moisture)
-  var fit = self
-  fit.expected.end = time
-  for rate in 0..rate_count {
-    span = @spans[rate]
+  var spans = @spans
+  for rate, span in @spans {
+    invariant every at in 0..rate_count { spans[at].high <= @spans[at].high }
+
     if span.low > span.high { continue }
-    fit.spans[rate] = span.narrowed(@expected.line_at(Rate(rate), time), @base, band)
+    spans[rate] = span.narrowed(@expected.line_at(Rate(rate), time), @base, band)
   }
 
   // Candidates only go, so the cheapest one is still the cheapest if it's still there.
-  if fit.spans[@rate].has(@offset) or fit.choose() { fit } else { none }
+  is_left = spans[@cheapest.rate].has(@cheapest.offset)
+  cheapest = if is_left { @cheapest } else { try find_cheapest(@expected, @base, spans) }
+  Fit { expected: Curve { ..@expected, end: time }, base: @base, spans, cheapest }
 }
 
-// Chooses the cheapest candidate. Returns false if there are none.
-fn Fit.choose(edit self) -> Bool {
-  wanted = Int(@expected.held) - Int(@base)
-  var least_cost: Int? = none
-  for rate, span in @spans {
-    if span.low > span.high { continue }
-    offset = wanted.clamp(span.low, span.high)
-    cost = entries.cost(offset - wanted, rate - Int(@expected.fitted_rate()))
-    if least_cost is some(least) and least <= cost { continue }
-    least_cost = cost
-    (@rate, @offset) = (Rate(rate), u8(offset))
+fn find_cheapest(expected: Curve, base: Steps, spans: [Span; rate_count]) -> Choice? {
+  claim if result is some(choice) { spans[choice.rate].has(choice.offset) }
+  claim if result is none {
+    every span in spans { span.low > span.high }
   }
 
-  least_cost is not none
+  wanted = Int(expected.held) - Int(base)
+  var cheapest: Choice? = none
+  var least_cost = Int.max_value()
+  for rate, span in spans {
+    invariant if cheapest is some(choice) {
+      spans[choice.rate].has(choice.offset)
+    } else {
+      least_cost == Int.max_value() and every at in 0..rate { spans[at].low > spans[at].high }
+    }
+
+    if span.low > span.high { continue }
+    offset = wanted.clamp(span.low, span.high)
+    cost = entries.cost(offset - wanted, rate - Int(expected.fitted_rate()))
+    if cost < least_cost {
+      (cheapest, least_cost) = (Choice { rate: Rate(rate), offset: u8(offset) }, cost)
+    }
+  }
+
+  cheapest
 }
 
 fn Span.has(self, offset: Int) -> Bool { @low <= offset <= @high }
 
 // Each end only ever moves inward, so these loops take 256 passes at most in a whole curve.
 fn Span.narrowed(self, line: Line, base: Steps, band: Band) -> Span {
+  claim result.high <= @high
+
   var low = Int(@low), high = Int(@high)
-  while low <= high and not band.has(line.at(base + low)) { low += 1 }
+  while low <= high and not band.has(line.at(base + i32(low))) { low += 1 }
   if low > high { return no_span }
-  while high > low and not band.has(line.at(base + high)) { high -= 1 }
+  while high > low and not band.has(line.at(base + i32(high))) { high -= 1 }
   Span { low: u8(low), high: u8(high) }
 }

@@ -59,7 +59,7 @@ fn candidates(fit: Fit) -> List<Curve> {
   var curves = List<Curve>()
   for rate, span in fit.spans {
     for offset in Int(span.low)..=Int(span.high) {
-      curves.push(Fit { ..fit, rate: Rate(rate), offset: u8(offset) }.curve())
+      curves.push(Fit { ..fit, cheapest: Choice { rate: Rate(rate), offset: u8(offset) } }.curve())
     }
   }
 

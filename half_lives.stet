@@ -35,8 +35,12 @@ pub fn Tally.half_lives(self) -> HalfLives {
 type Mean { total: Int = 0, weight: Int = 0 }
 
 fn Mean.add(edit self, speed: Speed, weight: u32) {
-  @total += Int(speed) * Int(weight)
-  @weight += weight
+  @total = @total.checked_add(Int(speed) * Int(weight)) else too_heavy()
+  @weight = @weight.checked_add(weight) else too_heavy()
+}
+
+fn too_heavy() -> never {
+  panic("a log lasts under 2^32 seconds, which limits these sums")
 }
 
 fn Mean.half_life(self) -> Int? {

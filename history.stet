@@ -31,13 +31,17 @@ pub type History {
   // Whether the log ran out of room, and so refused a reading after the last one that's here.
   pub readonly is_full: Bool,
 
-  bytes: [u8],
+  entry_bytes: [u8],
 }
 
 // Checks the whole log, so that nothing can go wrong partway through a History.
 internal fn read(bytes: [u8]) -> History fails Damaged {
   outline = layout.read(bytes)
-  History { settings: outline.settings, is_full: outline.ending.is_full, bytes }
+  History {
+    settings: outline.settings,
+    is_full: outline.ending.is_full,
+    entry_bytes: bytes[layout.header_size..],
+  }
 }
 
 // Returns the stored readings, oldest first. A time with no reading is left out.
@@ -46,7 +50,7 @@ pub fn History.readings(self) -> Readings { Readings { curves: @curves() } }
 // Returns the reading that was taken at exactly `time`, or none if there wasn't one.
 pub fn History.moisture_at(self, time: u32) -> u16? {
   curve = try @curves().first_where(curve => curve.end >= time)
-  if time < curve.start or (time - curve.start) % @settings.interval != 0 { return none }
+  if time < curve.start or not @settings.is_due(time) { return none }
   curve.moisture_at(@settings, time)
 }
 
@@ -61,7 +65,7 @@ pub fn History.half_lives(self) -> HalfLives {
 }
 
 fn History.curves(self) -> Curves {
-  Curves { settings: @settings, reader: Reader.new(@bytes[layout.header_size..]) }
+  Curves { settings: @settings, reader: Reader.new(@entry_bytes) }
 }
 
 type Curves { settings: Settings, reader: Reader, bed: Bed = Bed.new(), is_done: Bool = false }
@@ -75,17 +79,19 @@ Curves is Iterator {
   }
 }
 
-// `rest` is a curve that has readings left, and the time of the first of them.
-pub type Readings { curves: Curves, rest: (Curve, u32)? = none }
+pub type Readings { curves: Curves, rest: Rest? = none }
+
+// A curve that has readings left, and the time of the first of them.
+data Rest { curve: Curve, time: u32 } where curve.start <= time <= curve.end
+
+fn Rest.whole(curve: Curve) -> Rest { Rest { curve, time: curve.start } }
 
 pub Readings is Iterator {
   fn next(edit self) -> Reading? {
-    (curve, time) = @rest else {
-      next = try @curves.next()
-      (next, next.start)
-    }
-
-    @rest = if time < curve.end { (curve, time + @curves.settings.interval) } else { none }
+    rest = @rest else Rest.whole(try @curves.next())
+    Rest { curve, time } = rest
+    interval = @curves.settings.interval
+    @rest = if curve.end - time >= interval { Rest { curve, time: time + interval } } else { none }
     Reading { time, moisture: curve.moisture_at(@curves.settings, time) }
   }
 }

@@ -20,7 +20,7 @@ pub const header_size = 15
 pub const empty_size = header_size + 5
 
 // Returns the size in bytes of a log whose last entry ends at this bit.
-pub fn size_after(entries_end: Int) -> Int { (entries_end + entries.end_bits + 1 + 7) / 8 + 4 }
+pub fn size_after(entries_end: Size) -> Int { (entries_end + entries.end_bits + 1 + 7) / 8 + 4 }
 
 pub fn write_header(edit buffer: [u8], settings: Settings) {
   require buffer.size >= header_size
@@ -78,6 +78,10 @@ pub fn write_ending(edit buffer: [u8], prefix: Prefix, entries_end: Size, ending
 
 // The reader has to be just past the tag that ends the entries.
 fn read_ending(edit reader: Reader) -> Ending fails Damaged {
+  claim if succeeds {
+    8 * ((old reader.position() + 8) / 8 + 4) <= old reader.bit_count()
+  }
+
   is_full = reader.get(1) == 1
   reader.skip_padding()
   last_moisture = u16(reader.get(16))
@@ -87,26 +91,35 @@ fn read_ending(edit reader: Reader) -> Ending fails Damaged {
 }
 
 // What one pass over a whole log finds.
-pub data Outline {
-  settings: Settings,
+pub type Outline {
+  pub readonly settings: Settings,
 
   // The last curve, where its entry is in bits, and what the bed had learned before it.
-  last: Curve?,
-  entry_start: Size,
-  entry_end: Size,
-  bed: Bed,
+  pub readonly last: Curve?,
+  pub readonly entry_start: Size,
+  pub readonly entry_end: Size,
+  pub readonly bed: Bed,
 
-  ending: Ending,
+  pub readonly ending: Ending,
 }
+  claim @entry_start <= @entry_end
+  claim @bed.leads_to(@settings, @last)
 
 // Checks each part of a log.
 pub fn read(bytes: [u8]) -> Outline fails Damaged {
+  claim if succeeds { empty_size <= size_after(result.entry_end) <= bytes.size }
+
   var reader = Reader.new(bytes)
   settings = read_header(edit reader)
   var last: Curve? = none
   var entry_start = reader.position(), entry_end = reader.position()
   var bed = Bed.new(), bed_before = Bed.new()
   while entries.read(edit reader, settings, bed) is some(curve) {
+    invariant 8 * header_size <= entry_start <= entry_end == reader.position()
+      and reader.bit_count() == 8 * bytes.size
+    invariant settings.has_slot(bed.due(settings))
+    invariant bed.last == last and bed_before.leads_to(settings, last)
+
     (last, bed_before) = (curve, bed)
     (entry_start, entry_end) = (entry_end, reader.position())
     bed.learn(settings, curve)

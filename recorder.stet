@@ -41,6 +41,8 @@ pub type Recorder {
   last_moisture: u16 = 0,
   pub readonly is_full: Bool = false,
 }
+  claim 8 * @prefix.size <= @entry_start <= @entry_end
+  claim @bed.leads_to(@settings, @open?.expected)
 
 // Writes an empty log. Each later call has to be given the same buffer.
 pub fn Recorder.new(settings: Settings, edit buffer: [u8]) -> Recorder {
@@ -69,55 +71,71 @@ pub fn Recorder.resume(outline: Outline) -> Recorder {
 // Returns how many bytes of the buffer are in use.
 pub fn Recorder.size(self) -> Int { layout.size_after(@entry_end) }
 
-pub fn Recorder.last_time(self) -> u32? { (try @open).curve().end }
+pub fn Recorder.is_before(self, time: u32) -> Bool {
+  fit = @open else return true
+  fit.expected.end < time
+}
 
 pub fn Recorder.record(edit self, edit buffer: [u8], time: u32, moisture: u16) fails Refusal {
   require @size() <= buffer.size
+  claim @size() <= buffer.size
 
   if @is_full { fail :full }
-  if time < @settings.start or (@last_time() is some(last) and time <= last) { fail :too_early }
-  if (time - @settings.start) % @settings.interval != 0 { fail :off_schedule }
+  if time < @settings.start or not @is_before(time) { fail :too_early }
+  if not @settings.is_due(time) { fail :off_schedule }
 
   // The work is done on a copy, so a reading that doesn't fit leaves no trace.
-  var next = copy self
-  fit = next.fit_reading(time, moisture)
+  var next = @with_reading(time, moisture)
   at = next.entry_start / 8
   next.prefix = @prefix.grown_to(buffer, at)
   var entry = Writer.new(buffer[at], next.entry_start % 8)
-  entries.write(edit entry, @settings, next.bed, fit.curve())
-  next.entry_end = 8 * at + entry.position
+  entries.write(edit entry, @settings, next.bed, (next.open else never).curve())
+  entry_end = 8 * at + entry.position
 
   // It stays full. A later reading might be cheap enough, but this one may have been a watering.
-  if next.size() > buffer.size {
+  if layout.size_after(entry_end) > buffer.size {
     @is_full = true
     @write_ending(edit buffer)
     fail :full
   }
 
-  self = Recorder { ..next, open: fit, last_moisture: moisture }
+  self = Recorder { ..next, entry_end }
   buffer[at..at + entry.bytes().size].copy_from(entry.bytes())
   @write_ending(edit buffer)
 }
 
-// Returns the open curve with the reading added. If it can't be added, closes that curve and
-// returns a new one.
-fn Recorder.fit_reading(edit self, time: u32, moisture: u16) -> Fit {
-  open = @open else return Fit.correction(@settings, @bed.expected_at(time), moisture)
-  last = open.curve()
+// Adds a reading to the open curve. If it can't be added, closes that curve and opens another.
+fn Recorder.with_reading(self, time: u32, moisture: u16) -> Recorder {
+  require @settings.is_due(time), @is_before(time)
+
+  next = Recorder { ..self, last_moisture: moisture }
+  open = @open else return Recorder {
+    ..next,
+    open: Fit.correction(@settings, @bed.expected_at(time), moisture),
+  }
 
   // This compares real readings, so the tolerance can neither hide a watering nor invent one.
   is_watering = Int(moisture) - Int(@last_moisture) > @settings.watering_threshold
+  last = open.curve()
+  var learner = @learner
   if not is_watering {
-    @learner.learn(last.end, time, curve.height_change(@settings, @last_moisture, moisture))
+    learner.learn(last.end, time, curve.height_change(@settings, @last_moisture, moisture))
     is_next = time - last.end == @settings.interval
-    if is_next and open.extended(@settings, time, moisture) is some(fit) { return fit }
+    if is_next and open.extended(@settings, time, moisture) is some(fit) {
+      return Recorder { ..next, open: fit, learner }
+    }
   }
 
-  @bed.learn(@settings, last)
-  @entry_start = @entry_end
-  carried = Curve { ..@bed.expected_at(time), wobble: @learner.revised(last.wobble) }
-  if is_watering { return Fit.watering(@settings, @bed, carried, moisture) }
-  Fit.correction(@settings, carried, moisture)
+  var bed = @bed
+  bed.learn(@settings, last)
+  carried = Curve { ..bed.expected_at(time), wobble: learner.revised(last.wobble) }
+  fit = if is_watering {
+    Fit.watering(@settings, bed, carried, moisture)
+  } else {
+    Fit.correction(@settings, carried, moisture)
+  }
+
+  Recorder { ..next, bed, open: fit, learner, entry_start: @entry_end }
 }
 
 fn Recorder.write_ending(self, edit buffer: [u8]) {

@@ -17,3 +17,13 @@ pub data Settings {
   // Readings may go below it.
   dry: u16 = 0,
 }
+
+// Whether a reading is due at exactly this time.
+internal fn Settings.is_due(self, time: u32) -> Bool {
+  @start <= time and (time - @start) % @interval == 0
+}
+
+// The same, for a time that may be past the end of the clock.
+internal spec fn Settings.has_slot(self, time: Int) -> Bool {
+  @start <= time and (time - @start) % @interval == 0
+}

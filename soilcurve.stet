@@ -3,6 +3,8 @@
 
 pub module
 
+must only panic explicitly
+
 import ./codes
 import ./half_lives
 import ./history
@@ -35,6 +37,7 @@ TooLarge is Shown {
 
 // One bed's log, in `capacity` bytes that are stored in the BedLog itself.
 pub type BedLog<capacity> { buffer: [u8; capacity], recorder: Recorder }
+  where recorder.size() <= capacity
 
 pub fn BedLog.new<capacity>(settings: Settings) -> BedLog<capacity> {
   require capacity >= empty_size
@@ -49,6 +52,9 @@ pub fn BedLog.new<capacity>(settings: Settings) -> BedLog<capacity> {
 // The fit in progress isn't saved, so each restart may cost a few bytes. Keep the BedLog itself in
 // memory from one reading to the next.
 pub fn BedLog.resume<capacity>(bytes: [u8]) -> BedLog<capacity> fails Damaged | TooLarge {
+  claim never panics
+  claim terminates
+
   recorder = Recorder.resume(layout.read(bytes))
   size = recorder.size()
   if size > capacity { fail TooLarge { size, capacity } }
@@ -63,6 +69,10 @@ pub fn BedLog.resume<capacity>(bytes: [u8]) -> BedLog<capacity> fails Damaged | 
 //
 // Once a reading doesn't fit, the log is full for good. It keeps all that it had.
 pub fn BedLog.record<capacity>(edit self, time: u32, moisture: u16) fails Refusal {
+  claim never panics
+  claim never allocates
+  claim terminates
+
   @recorder.record(edit @buffer, time, moisture)
 }
 
@@ -77,4 +87,10 @@ pub fn BedLog.history<capacity>(self) -> History {
 
 // Reads what `BedLog.bytes` returned. Anything after the log is ignored, so this can be given a
 // whole page of flash.
-pub fn read(bytes: [u8]) -> History fails Damaged { history.read(bytes) }
+pub fn read(bytes: [u8]) -> History fails Damaged {
+  claim never panics
+  claim never allocates
+  claim terminates
+
+  history.read(bytes)
+}
