@@ -22,6 +22,8 @@ pub type Steps = i32 where -max_steps <= it <= max_steps
 // A height above dry soil, in steps times `whole`.
 type Height = Int where -(1 << 36) <= it <= 1 << 36
 
+pub data Reading { time: u32, moisture: u16 }
+
 pub data Curve {
   // The times of its first and last readings.
   start: u32,
@@ -43,6 +45,12 @@ pub fn Curve.moisture_at(self, settings: Settings, time: u32) -> u16 {
 
   // The curve may stray past either end of the sensor's range, but no real reading does.
   u16(to_moisture(settings, @height_at(time)).clamp(0, 65535))
+}
+
+// Whether the curve covers the reading's time, and is within the tolerance of it there.
+pub spec fn Curve.reproduces(self, settings: Settings, reading: Reading) -> Bool {
+  @start <= reading.time <= @end
+    and (Int(@moisture_at(settings, reading.time)) - reading.moisture).abs() <= settings.tolerance
 }
 
 fn Curve.height_at(self, time: u32) -> Height {
@@ -126,6 +134,30 @@ pub fn Band.has(self, height: Int) -> Bool { @bottom <= height < @bottom + band_
 pub fn Band.lowest_step(self) -> Int { @bottom.ceil_div(whole) }
 
 pub fn Band.middle_step(self) -> Int { nearest_step(@bottom + band_height / 2) }
+
+// A curve whose line is in a reading's band is within the tolerance of that reading.
+pub proof fn in_band_is_near(
+  settings: Settings,
+  curve: Curve,
+  rate: Rate,
+  held: Steps,
+  reading: Reading,
+) {
+  require curve.start <= reading.time <= curve.end
+  require Band.around(settings, reading.moisture, i32(curve.wobble.height_at(reading.time)))
+    .has(curve.line_at(rate, reading.time).at(held))
+  claim if curve.varied(rate, held) is some(varied) { varied.reproduces(settings, reading) }
+
+  wobble = curve.wobble.height_at(reading.time)
+  height = curve.line_at(rate, reading.time).at(held) + wobble
+  prove if curve.varied(rate, held) is some(varied) { varied.height_at(reading.time) == height }
+  lowest =
+    (Int(reading.moisture) - settings.tolerance - settings.dry) * band_height - band_height / 2
+  bottom = lowest.ceil_div(window(settings))
+  prove bottom <= height < bottom + band_height
+  prove lowest <= bottom * window(settings) < lowest + window(settings)
+  prove lowest <= height * window(settings) < lowest + band_height * window(settings)
+}
 
 // Returns the change in height from one reading to another.
 pub fn height_change(settings: Settings, from: u16, to: u16) -> Int {

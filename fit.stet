@@ -8,7 +8,7 @@
 // left are therefore a single span, and only its two ends have to be tested.
 
 import ./bed { Bed }
-import ./curve { Band, Curve, Line, Steps, steps_per_band }
+import ./curve { Band, Curve, Line, Reading, Steps, steps_per_band }
 import ./decay { Rate, rate_count }
 import ./entries
 import ./settings { Settings }
@@ -33,9 +33,38 @@ pub type Fit {
     @expected.can_hold(@base) and @expected.can_hold(@base + span.high)
   }
 
+// Whether every candidate that's left is in the reading's band.
+pub spec fn Fit.matches(self, settings: Settings, reading: Reading) -> Bool {
+  @expected.start <= reading.time <= @expected.end and every rate in 0..rate_count {
+    @spans[rate].lies_in(
+      @expected.line_at(Rate(rate), reading.time),
+      @base,
+      band_for(settings, @expected, reading.time, reading.moisture),
+    )
+  }
+}
+
+spec fn Span.lies_in(self, line: Line, base: Steps, band: Band) -> Bool {
+  every offset in Int(@low)..=Int(@high) { band.has(line.at(i32(base + offset))) }
+}
+
+pub proof fn cheapest_reproduces(fit: Fit, settings: Settings, reading: Reading) {
+  require fit.matches(settings, reading)
+  claim fit.curve().reproduces(settings, reading)
+
+  curve.in_band_is_near(
+    settings,
+    fit.expected,
+    fit.cheapest.rate,
+    fit.base + fit.cheapest.offset,
+    reading,
+  )
+}
+
 // Starts a curve that corrects `expected`, with a reading at its start.
 pub fn Fit.correction(settings: Settings, expected: Curve, moisture: u16) -> Fit {
   require not expected.is_watering
+  claim result.matches(settings, Reading { time: expected.start, moisture })
 
   base = band_for(settings, expected, expected.start, moisture).lowest_step() - Int(expected.excess)
   Fit.new(expected, Steps(base), steps_per_band - 1)
@@ -43,6 +72,8 @@ pub fn Fit.correction(settings: Settings, expected: Curve, moisture: u16) -> Fit
 
 // Starts a curve at the peak of a watering. Any of the water above dry soil may turn out to drain.
 pub fn Fit.watering(settings: Settings, bed: Bed, carried: Curve, moisture: u16) -> Fit {
+  claim result.matches(settings, Reading { time: carried.start, moisture })
+
   peak = Steps(band_for(settings, carried, carried.start, moisture).middle_step())
   most_excess = u8(peak.clamp(0, 255))
   Fit.new(bed.expected_watering(carried, peak), peak - most_excess, most_excess)
@@ -79,12 +110,22 @@ pub fn Fit.curve(self) -> Curve {
 
 // Returns the fit with one more reading, or none if no curve that's left matches it.
 pub fn Fit.extended(self, settings: Settings, time: u32, moisture: u16) -> Fit? {
-  require @expected.start <= time
+  require @expected.end <= time
+  claim if result is some(fit) { fit.matches(settings, Reading { time, moisture }) }
+  claim if result is some(fit) {
+    every earlier: Reading {
+      if @matches(settings, earlier) { fit.matches(settings, earlier) }
+    }
+  }
 
   band = band_for(settings, @expected, time, moisture)
   var spans = @spans
   for rate, span in @spans {
-    invariant every at in 0..rate_count { spans[at].high <= @spans[at].high }
+    invariant every at in 0..rate_count { spans[at].is_within(@spans[at]) }
+    invariant every at in rate..rate_count { spans[at] == @spans[at] }
+    invariant every at in 0..rate {
+      spans[at].lies_in(@expected.line_at(Rate(at), time), @base, band)
+    }
 
     if span.low > span.high { continue }
     spans[rate] = span.narrowed(@expected.line_at(Rate(rate), time), @base, band)
@@ -123,15 +164,28 @@ fn find_cheapest(expected: Curve, base: Steps, spans: [Span; rate_count]) -> Cho
   cheapest
 }
 
+spec fn Span.is_within(self, other: Span) -> Bool {
+  @high <= other.high and (@low >= other.low or @low > @high)
+}
+
 fn Span.has(self, offset: Int) -> Bool { @low <= offset <= @high }
 
 // Each end only ever moves inward, so these loops take 256 passes at most in a whole curve.
 fn Span.narrowed(self, line: Line, base: Steps, band: Band) -> Span {
-  claim result.high <= @high
+  claim result.is_within(self) and result.lies_in(line, base, band)
 
   var low = Int(@low), high = Int(@high)
   while low <= high and not band.has(line.at(base + i32(low))) { low += 1 }
   if low > high { return no_span }
   while high > low and not band.has(line.at(base + i32(high))) { high -= 1 }
+  prove every offset in low..=high { band.has(line.at(i32(base + offset))) } by {
+    between_is_in_band(line, band, i32(base + low), i32(base + offset), i32(base + high))
+  }
+
   Span { low: u8(low), high: u8(high) }
+}
+
+proof fn between_is_in_band(line: Line, band: Band, low: i32, middle: i32, high: i32) {
+  require low <= middle <= high, band.has(line.at(low)), band.has(line.at(high))
+  claim band.has(line.at(middle)) by { cases line.per_step >= 0 }
 }

@@ -2,13 +2,11 @@
 
 import ./bed { Bed }
 import ./codes { Damaged, Reader }
-import ./curve { Curve }
+import ./curve { Curve, Reading }
 import ./entries
 import ./half_lives { HalfLives, Tally }
 import ./layout
 import ./settings { Settings }
-
-pub data Reading { time: u32, moisture: u16 }
 
 pub data Watering {
   // The time of the reading that rose, and of the reading before it. They're more than an interval

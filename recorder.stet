@@ -3,7 +3,7 @@
 
 import ./bed { Bed }
 import ./codes { Writer }
-import ./curve { Curve }
+import ./curve { Curve, Reading }
 import ./entries
 import ./fit { Fit }
 import ./layout { Ending, Outline, Prefix }
@@ -31,6 +31,9 @@ pub type Recorder {
   open: Fit? = none,
   learner: Learner = Learner.new(Wobble {}),
 
+  // The readings that have been added to the open curve, since any restart.
+  added: ProofOnly<List<Reading>> = proof_only([]),
+
   // The open curve's entry, in bits from the start of the buffer.
   entry_start: Size = 8 * layout.header_size,
   entry_end: Size = 8 * layout.header_size,
@@ -43,6 +46,7 @@ pub type Recorder {
 }
   claim 8 * @prefix.size <= @entry_start <= @entry_end
   claim @bed.leads_to(@settings, @open?.expected)
+  claim every reading in @added { @open is some(fit) and fit.matches(@settings, reading) }
 
 // Writes an empty log. Each later call has to be given the same buffer.
 pub fn Recorder.new(settings: Settings, edit buffer: [u8]) -> Recorder {
@@ -79,6 +83,23 @@ pub fn Recorder.is_before(self, time: u32) -> Bool {
 pub fn Recorder.record(edit self, edit buffer: [u8], time: u32, moisture: u16) fails Refusal {
   require @size() <= buffer.size
   claim @size() <= buffer.size
+  claim @settings == old @settings
+
+  // A reading is only refused for its time or for lack of room, and then nothing else changes.
+  claim (fails :full) == @is_full
+  claim if old @is_full { @is_full }
+  claim if not old @is_full {
+    (fails :too_early or fails :off_schedule)
+      == not (@settings.is_due(time) and (old self).is_before(time))
+  }
+
+  claim if fails { identical(self, Recorder { ..old self, is_full: @is_full }) }
+
+  // Otherwise the open curve has it, and is still within the tolerance of all its other readings.
+  claim if succeeds { @follows(old self, Reading { time, moisture }) }
+  claim if succeeds and @open is some(fit) {
+    every reading in @added { fit.curve().reproduces(@settings, reading) }
+  }
 
   if @is_full { fail :full }
   if time < @settings.start or not @is_before(time) { fail :too_early }
@@ -86,10 +107,11 @@ pub fn Recorder.record(edit self, edit buffer: [u8], time: u32, moisture: u16) f
 
   // The work is done on a copy, so a reading that doesn't fit leaves no trace.
   var next = @with_reading(time, moisture)
+  open = next.open else never
   at = next.entry_start / 8
   next.prefix = @prefix.grown_to(buffer, at)
   var entry = Writer.new(buffer[at], next.entry_start % 8)
-  entries.write(edit entry, @settings, next.bed, (next.open else never).curve())
+  entries.write(edit entry, @settings, next.bed, open.curve())
   entry_end = 8 * at + entry.position
 
   // It stays full. A later reading might be cheap enough, but this one may have been a watering.
@@ -100,18 +122,48 @@ pub fn Recorder.record(edit self, edit buffer: [u8], time: u32, moisture: u16) f
   }
 
   self = Recorder { ..next, entry_end }
+  prove every reading in @added { open.curve().reproduces(@settings, reading) } by {
+    fit.cheapest_reproduces(open, @settings, reading)
+  }
+
   buffer[at..at + entry.bytes().size].copy_from(entry.bytes())
   @write_ending(edit buffer)
+}
+
+spec fn Recorder.open_curve(self) -> Curve? {
+  if @open is some(fit) { fit.curve() } else { none }
+}
+
+// Whether this is `before` with just one more reading, which either starts a new curve or lengthens
+// the open one by an interval. It starts a watering exactly if it rose by more than the threshold.
+spec fn Recorder.follows(self, before: Recorder, reading: Reading) -> Bool {
+  now = @open_curve() else return false
+  rose = before.open is not none
+    and Int(reading.moisture) - before.last_moisture > @settings.watering_threshold
+  if now.end != reading.time or @last_moisture != reading.moisture { return false }
+  if now.start == reading.time {
+    return now.is_watering == rose and @added == [reading] and @bed.last == before.open_curve()
+  }
+
+  last = before.open_curve() else return false
+  not rose
+    and now.start == last.start
+    and now.is_watering == last.is_watering
+    and now.end == last.end + @settings.interval
+    and @added == before.added + [reading]
+    and @bed == before.bed
 }
 
 // Adds a reading to the open curve. If it can't be added, closes that curve and opens another.
 fn Recorder.with_reading(self, time: u32, moisture: u16) -> Recorder {
   require @settings.is_due(time), @is_before(time)
+  claim result.follows(self, Reading { time, moisture })
 
+  spec reading = Reading { time, moisture }
   next = Recorder { ..self, last_moisture: moisture }
-  open = @open else return Recorder {
-    ..next,
-    open: Fit.correction(@settings, @bed.expected_at(time), moisture),
+  open = @open else {
+    first = Fit.correction(@settings, @bed.expected_at(time), moisture)
+    return Recorder { ..next, open: first, added: proof_only([reading]) }
   }
 
   // This compares real readings, so the tolerance can neither hide a watering nor invent one.
@@ -121,21 +173,28 @@ fn Recorder.with_reading(self, time: u32, moisture: u16) -> Recorder {
   if not is_watering {
     learner.learn(last.end, time, curve.height_change(@settings, @last_moisture, moisture))
     is_next = time - last.end == @settings.interval
-    if is_next and open.extended(@settings, time, moisture) is some(fit) {
-      return Recorder { ..next, open: fit, learner }
+    if is_next and open.extended(@settings, time, moisture) is some(longer) {
+      return Recorder { ..next, open: longer, added: proof_only(@added + [reading]), learner }
     }
   }
 
   var bed = @bed
   bed.learn(@settings, last)
   carried = Curve { ..bed.expected_at(time), wobble: learner.revised(last.wobble) }
-  fit = if is_watering {
+  fresh = if is_watering {
     Fit.watering(@settings, bed, carried, moisture)
   } else {
     Fit.correction(@settings, carried, moisture)
   }
 
-  Recorder { ..next, bed, open: fit, learner, entry_start: @entry_end }
+  Recorder {
+    ..next,
+    open: fresh,
+    added: proof_only([reading]),
+    learner,
+    bed,
+    entry_start: @entry_end,
+  }
 }
 
 fn Recorder.write_ending(self, edit buffer: [u8]) {

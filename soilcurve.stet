@@ -6,6 +6,7 @@ pub module
 must only panic explicitly
 
 import ./codes
+import ./curve
 import ./half_lives
 import ./history
 import ./layout
@@ -17,7 +18,7 @@ pub type Interval = settings.Interval
 pub type Refusal = recorder.Refusal
 pub type Damaged = codes.Damaged
 pub type History = history.History
-pub type Reading = history.Reading
+pub type Reading = curve.Reading
 pub type Readings = history.Readings
 pub type Watering = history.Watering
 pub type Waterings = history.Waterings
