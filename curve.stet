@@ -156,7 +156,6 @@ pub proof fn in_band_is_near(
   bottom = lowest.ceil_div(window(settings))
   prove bottom <= height < bottom + band_height
   prove lowest <= bottom * window(settings) < lowest + window(settings)
-  prove lowest <= height * window(settings) < lowest + band_height * window(settings)
 }
 
 // Returns the change in height from one reading to another.

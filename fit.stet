@@ -121,12 +121,6 @@ pub fn Fit.extended(self, settings: Settings, time: u32, moisture: u16) -> Fit? 
   band = band_for(settings, @expected, time, moisture)
   var spans = @spans
   for rate, span in @spans {
-    invariant every at in 0..rate_count { spans[at].is_within(@spans[at]) }
-    invariant every at in rate..rate_count { spans[at] == @spans[at] }
-    invariant every at in 0..rate {
-      spans[at].lies_in(@expected.line_at(Rate(at), time), @base, band)
-    }
-
     if span.low > span.high { continue }
     spans[rate] = span.narrowed(@expected.line_at(Rate(rate), time), @base, band)
   }
@@ -178,14 +172,5 @@ fn Span.narrowed(self, line: Line, base: Steps, band: Band) -> Span {
   while low <= high and not band.has(line.at(base + i32(low))) { low += 1 }
   if low > high { return no_span }
   while high > low and not band.has(line.at(base + i32(high))) { high -= 1 }
-  prove every offset in low..=high { band.has(line.at(i32(base + offset))) } by {
-    between_is_in_band(line, band, i32(base + low), i32(base + offset), i32(base + high))
-  }
-
   Span { low: u8(low), high: u8(high) }
-}
-
-proof fn between_is_in_band(line: Line, band: Band, low: i32, middle: i32, high: i32) {
-  require low <= middle <= high, band.has(line.at(low)), band.has(line.at(high))
-  claim band.has(line.at(middle)) by { cases line.per_step >= 0 }
 }

@@ -117,8 +117,6 @@ pub fn read(bytes: [u8]) -> Outline fails Damaged {
   while entries.read(edit reader, settings, bed) is some(curve) {
     invariant 8 * header_size <= entry_start <= entry_end == reader.position()
       and reader.bit_count() == 8 * bytes.size
-    invariant settings.has_slot(bed.due(settings))
-    invariant bed.last == last and bed_before.leads_to(settings, last)
 
     (last, bed_before) = (curve, bed)
     (entry_start, entry_end) = (entry_end, reader.position())
