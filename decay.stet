@@ -1,8 +1,6 @@
 // Exponential decay in integers, so that every machine draws exactly the same curve.
 // These tables are part of the format. A change to one would misread every saved log.
 
-import arrays
-
 // A Fraction of `whole` is 1.
 pub const fraction_bits = 15
 pub const whole = 1 << fraction_bits
@@ -23,13 +21,10 @@ const drying_half_life_hours = [
   24, 36, 48, 64, 84, 108, 132, 168, 216, 276, 360, 480, 720, 1200, 2400,
 ]
 
-pub const draining_speeds: [Speed; rate_count] =
-  arrays.map(draining_half_life_minutes, minutes => speed_of(minutes * 60))
+pub const draining_speeds: [Speed; rate_count] = speeds_of(draining_half_life_minutes, 60)
 
-// The last rate is for soil that isn't drying at all.
-pub const drying_speeds: [Speed; rate_count] = arrays.filled_by(rate => {
-  if drying_half_life_hours.get(rate) is some(hours) { speed_of(hours * 3600) } else { 0 }
-})
+// The last rate has no half-life. It's for soil that isn't drying at all.
+pub const drying_speeds: [Speed; rate_count] = speeds_of(drying_half_life_hours, 3600)
 
 // What's left after each 32nd of a half-life.
 const halving: [u16; 33] = [
@@ -38,10 +33,13 @@ const halving: [u16; 33] = [
   17867, 17484, 17109, 16743, 16384,
 ]
 
-fn speed_of(half_life: Int) -> Speed {
-  require half_life >= 600
+fn speeds_of(half_lives: [Int], unit_seconds: Int) -> [Speed; rate_count] {
+  require half_lives.size <= rate_count, 60 <= unit_seconds <= 3600
+  require half_lives.all(half_life => 10 <= half_life <= 2400)
 
-  Speed((1 << 32) / half_life)
+  var speeds: [Speed; rate_count] = [0; rate_count]
+  for rate, half_life in half_lives { speeds[rate] = Speed((1 << 32) / (half_life * unit_seconds)) }
+  speeds
 }
 
 // Returns the share of the water that's still there after `seconds`.
