@@ -1,0 +1,54 @@
+import random
+import ./bed { Bed }
+import ./codes { Reader }
+import ./entries
+import ./layout { Ending, Prefix }
+
+// Makes a log that no logger wrote, from as many entries as can be read out of random bits. It has
+// the right checksum, so it gets further than damaged bytes do.
+fn forged(settings: Settings, seed: u32) -> List<u8> {
+  var rng = random.new(seed)
+  var bytes = rng.bytes(200)
+  layout.write_header(edit bytes, settings)
+  var reader = Reader.new(bytes[layout.header_size..150]), bed = Bed.new(), bits = 0
+  loop {
+    next = entries.read(edit reader, settings, bed) catch _ { break }
+    bed.learn(settings, next else break)
+    bits = reader.position()
+  }
+
+  ending = Ending { is_full: false, last_moisture: 300 }
+  layout.write_ending(edit bytes, Prefix {}, 8 * layout.header_size + bits, ending)
+  bytes
+}
+
+test "a forged log can be listed, and keeps its readings when it's resumed" (
+  settings: Settings,
+  seed: u32,
+  moisture: u16,
+) {
+  bytes = forged(settings, seed)
+  history = read(bytes)
+  _ = history.half_lives()
+  expect history.waterings().all(watering => watering.previous_time < watering.time)
+
+  var readings = history.readings()
+  var last: Reading? = none
+  for _ in 0..5000 { last = readings.next() else break }
+  if readings.next() is not none { return }
+
+  var log = BedLog<256>.resume(bytes)
+  due = if last is some(reading) { Int(reading.time) + settings.interval } else { settings.start }
+  time = u32.of(due) else return
+  log.record(time, moisture)
+  var resumed = log.history().readings().list()
+  added = try resumed.pop()
+  expect resumed == history.readings().list()
+  expect added.time == time and (Int(added.moisture) - moisture).abs() <= settings.tolerance
+}
+
+test "a log with no interval is refused" {
+  var bytes = forged(Settings { start: 0, interval: 1, tolerance: 0, watering_threshold: 0 }, 0)
+  bytes.store_be32(5, 0)
+  expect read(bytes) fails :impossible_value
+}

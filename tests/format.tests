@@ -1,0 +1,20 @@
+import codec
+import soilcurve
+
+// Thirty days of loam, with waterings, corrections, a gap and a wobble. If this test fails, the
+// format has changed, and it needs a new id so that saved logs aren't misread.
+const saved = "d10000000000000e10000a001e005085df7c9ee78e19e49e71fc2442e84b9526"
+  + "efc2b13560a2eca4f3a116e933179b20d32ab3a4c3d2cdf50735b02000efd645"
+
+test "a saved log still reads the same" {
+  bytes = try codec.from_hex(saved)
+  history = soilcurve.read(bytes)
+  var count = 0, weighted_sum = 0
+  for reading in history.readings() {
+    count += 1
+    weighted_sum += count * Int(reading.moisture)
+  }
+
+  expect count == 717 and weighted_sum == 68_454_966
+  expect history.waterings().map(watering => watering.time / 3600) == [114, 282, 402, 523, 643]
+}
