@@ -13,3 +13,13 @@
 4. A full log says so, and keeps all that it had. No reading is dropped in silence.
 5. The log stays inside the bytes that I gave it, and no reading can crash my logger.
 6. Bytes that were cut short or damaged are refused, and not shown to me as readings.
+
+## Other rules
+- The first reading is never a watering, and nor is a slow rise whose steps are each within the threshold.
+- Two rises in a row above the threshold are two waterings, each with its own time.
+- A full log refuses every later reading as `:full`, even one at a wrong time, and even if it's resumed with more capacity.
+- A log doesn't record readings that are missing after its last one.
+- An empty log takes 20 bytes, which is the least capacity.
+- `read` and `resume` ignore any bytes that follow the log.
+- Until a bed shows otherwise, it's taken to drain by half in 2 hours, and to dry by half in 5.5 days. Draining half-lives go from 10 minutes to 10 hours, and drying ones from 1 day to 100 days, or none.
+- The wobble takes about ten days to learn, and isn't learned from readings that are over 8 hours apart.
