@@ -109,8 +109,10 @@ pub spec fn Reader.bit_count(self) -> Int { @input.position + @input.remaining()
 
 pub fn Reader.bytes_read(self) -> [u8] { @input.bytes_read() }
 
-// Moves to the start of the next byte, unless it's at the start of one.
-pub fn Reader.skip_padding(edit self) { _ = @input.align() }
+// Moves past the zeros that fill the rest of a byte, unless it's at the start of one.
+pub fn Reader.skip_padding(edit self) fails Damaged {
+  if @input.align() != 0 { fail :impossible_value }
+}
 
 pub fn Reader.get(edit self, width: Int) -> u32 fails Damaged {
   require 0 <= width <= 32

@@ -53,6 +53,12 @@ pub data Ending {
   last_moisture: u16,
 }
 
+// Whether a logger could have ended on this reading, after this curve.
+fn Ending.suits(self, settings: Settings, last: Curve?) -> Bool {
+  curve = last else return @last_moisture == 0
+  (Int(curve.moisture_at(settings, curve.end)) - Int(@last_moisture)).abs() <= settings.tolerance
+}
+
 // The checksum of a buffer's first `size` bytes, which are never written again. Keeping it means
 // that a reading takes no longer in a large log than in a small one.
 pub data Prefix { size: Size = 0, checksum: u16 = checksum.initial }
@@ -123,12 +129,7 @@ pub fn read(bytes: [u8]) -> Outline fails Damaged {
     bed.learn(settings, curve)
   }
 
-  Outline {
-    settings,
-    last,
-    entry_start,
-    entry_end,
-    bed: bed_before,
-    ending: read_ending(edit reader),
-  }
+  ending = read_ending(edit reader)
+  if not ending.suits(settings, last) { fail :impossible_value }
+  Outline { settings, last, entry_start, entry_end, bed: bed_before, ending }
 }

@@ -1,5 +1,6 @@
 import random
 import ./bed { Bed }
+import ./checksum
 import ./codes { Reader }
 import ./entries
 import ./layout { Ending, Prefix }
@@ -17,7 +18,8 @@ fn forged(settings: Settings, seed: u32) -> List<u8> {
     bits = reader.position()
   }
 
-  ending = Ending { is_full: false, last_moisture: 300 }
+  last_moisture = bed.last.map(last => last.moisture_at(settings, last.end)) else 0
+  ending = Ending { is_full: false, last_moisture }
   layout.write_ending(edit bytes, Prefix {}, 8 * layout.header_size + bits, ending)
   bytes
 }
@@ -51,4 +53,24 @@ test "a log with no interval is refused" {
   var bytes = forged(Settings { start: 0, interval: 1, tolerance: 0, watering_threshold: 0 }, 0)
   bytes.store_be32(5, 0)
   expect read(bytes) fails :impossible_value
+}
+
+const exact = Settings { start: 0, interval: 1, tolerance: 0, watering_threshold: 0 }
+
+// Gives changed bytes the checksum that goes with them, as chance may.
+fn with_right_checksum(take bytes: List<u8>) -> List<u8> {
+  end = bytes.size - 2
+  bytes.store_be16(end, checksum.extended(checksum.initial, bytes[..end]))
+  bytes
+}
+
+test "an ending that no logger writes is refused, even with the right checksum" {
+  var log = BedLog<64>.new(exact)
+  if each(false, true) { log.record(0, 300) }
+  var bytes = copy log.bytes()
+  expect read(with_right_checksum(bytes)) succeeds
+
+  // These are the last bit of the padding, and of the last reading.
+  bytes[bytes.size - each(5, 3)] ^= 1
+  expect read(with_right_checksum(bytes)) fails :impossible_value
 }

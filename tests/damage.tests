@@ -1,3 +1,4 @@
+import codec
 import soilcurve { BedLog }
 import ./helpers { hourly, readings_of }
 
@@ -22,13 +23,29 @@ test "a log that's cut short anywhere is refused" {
   for size in 0..bytes.size { expect soilcurve.read(bytes[..size]) fails :truncated }
 }
 
-test "a log with any one bit flipped is refused" {
-  bytes = sample()
+fn expect_flips_refused(bytes: [u8]) {
+  expect soilcurve.read(bytes) succeeds
   for bit in 0..8 * bytes.size {
     var damaged = copy bytes
     damaged[bit / 8] ^= u8(1) << (bit % 8)
     expect soilcurve.read(damaged) fails _
   }
+}
+
+test "a log with any one bit flipped is refused" { expect_flips_refused(sample()) }
+
+// If the last bit of byte 46 is flipped, these entries end early, and by chance the bytes there
+// have the right checksum.
+const unlucky = "d10000000000000e10000a001e005084911b50d07847f5914d7b1a229ddf5d35"
+  + "b4f5d1704b02de68a850cbf8788bb9283d9436b54d0aa3d453cdeef2af16f3c3"
+  + "e9098c8be79eae4a6e482fcdc79a1e4b2f4bd9f63519423d64a52f73dd6e4fa7"
+  + "928bbb79edb9d9ccf6d4cdbfb52ddbc1b9b0f2e0f4900c6aced1189a8f2e8fd6"
+  + "fef4d87425c3ee4d21787ad85cb4c3da8b35b9eec5195e3dfeb52fcaba8a7b58"
+  + "6edfd62741e783df8af936ef07255f6e1e956fb876500f6b8b16402dcf079646"
+  + "355f68ea96fedce8796a625f9c9623df6c4900af29e5a95029cc408001543477"
+
+test "a flipped bit that the checksum misses is refused" {
+  expect_flips_refused(try codec.from_hex(unlucky))
 }
 
 test "a changed setting is noticed by the checksum" {
