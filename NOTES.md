@@ -19,7 +19,8 @@
 - Two rises in a row above the threshold are two waterings, each with its own time.
 - A full log refuses every later reading as `:full`, even one at a wrong time, and even if it's resumed with more capacity.
 - A log doesn't record readings that are missing after its last one.
-- An empty log takes 20 bytes, which is the least capacity.
+- An empty log takes 23 bytes, which is the least capacity. The most is 16,777,215.
+- A log in the first format, which starts with 0xd1, is still read. `resume` rewrites it in the present one, which takes 3 more bytes, and fails with `TooLarge` if those don't fit.
 - `read` and `resume` ignore any bytes that follow the log.
 - Until a bed shows otherwise, it's taken to drain by half in 2 hours, and to dry by half in 5.5 days. Draining half-lives go from 10 minutes to 10 hours, and drying ones from 1 day to 100 days, or none.
 - The wobble takes about ten days to learn, and isn't learned from readings that are over 8 hours apart.

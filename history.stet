@@ -4,6 +4,7 @@ import ./bed { Bed }
 import ./codes { Damaged, Reader }
 import ./curve { Curve, Reading }
 import ./entries
+import ./frame
 import ./half_lives { HalfLives, Tally }
 import ./layout
 import ./settings { Settings }
@@ -34,11 +35,11 @@ pub type History {
 
 // Checks the whole log, so that nothing can go wrong partway through a History.
 internal fn read(bytes: [u8]) -> History fails Damaged {
-  outline = layout.read(bytes)
+  outline = frame.read(bytes)
   History {
     settings: outline.settings,
     is_full: outline.ending.is_full,
-    entry_bytes: bytes[layout.header_size..],
+    entry_bytes: outline.body[layout.header_size..],
   }
 }
 

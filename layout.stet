@@ -1,12 +1,11 @@
-// The bytes of a log. Numbers have their highest byte first.
+// The body of a log, which follows its frame. Numbers have their highest byte first.
 //
-//   1 byte    0xd1, which names this format
 //   14 bytes  the settings: start and interval in 4 bytes each, then tolerance, watering threshold
 //             and dry in 2 each
 //   bits      the entries, which entries.stet describes
 //   1 bit     whether the log is full, and then zeros up to a whole byte
 //   2 bytes   the last reading, exactly, or 0 if there's none
-//   2 bytes   the checksum of all that's above
+//   2 bytes   the checksum of the byte 0xd1, followed by all that's above
 
 import ./bed { Bed }
 import ./checksum
@@ -15,27 +14,26 @@ import ./curve { Curve }
 import ./entries
 import ./settings { Interval, Settings }
 
-const format_id = 0xd1
-pub const header_size = 15
+pub const header_size = 14
 pub const empty_size = header_size + 5
 
-// Returns the size in bytes of a log whose last entry ends at this bit.
+// The first format's checksum covered its id. Starting from that keeps one body for both formats.
+const first_checksum: u16 = checksum.extended(checksum.initial, [0xd1])
+
+// Returns the size in bytes of a body whose last entry ends at this bit.
 pub fn size_after(entries_end: Size) -> Int { (entries_end + entries.end_bits + 1 + 7) / 8 + 4 }
 
 pub fn write_header(edit buffer: [u8], settings: Settings) {
   require buffer.size >= header_size
 
-  buffer[0] = format_id
-  buffer.store_be32(1, settings.start)
-  buffer.store_be32(5, settings.interval)
-  buffer.store_be16(9, settings.tolerance)
-  buffer.store_be16(11, settings.watering_threshold)
-  buffer.store_be16(13, settings.dry)
+  buffer.store_be32(0, settings.start)
+  buffer.store_be32(4, settings.interval)
+  buffer.store_be16(8, settings.tolerance)
+  buffer.store_be16(10, settings.watering_threshold)
+  buffer.store_be16(12, settings.dry)
 }
 
 fn read_header(edit reader: Reader) -> Settings fails Damaged {
-  if reader.get(8) != format_id { fail :unknown_format }
-
   Settings {
     start: reader.get(32),
     interval: Interval.of(reader.get(32)) else fail :impossible_value,
@@ -61,7 +59,7 @@ fn Ending.suits(self, settings: Settings, last: Curve?) -> Bool {
 
 // The checksum of a buffer's first `size` bytes, which are never written again. Keeping it means
 // that a reading takes no longer in a large log than in a small one.
-pub data Prefix { size: Size = 0, checksum: u16 = checksum.initial }
+pub data Prefix { size: Size = 0, checksum: u16 = first_checksum }
 
 pub fn Prefix.grown_to(self, buffer: [u8], size: Size) -> Prefix {
   require @size <= size <= buffer.size
@@ -91,13 +89,16 @@ fn read_ending(edit reader: Reader) -> Ending fails Damaged {
   is_full = reader.get(1) == 1
   reader.skip_padding()
   last_moisture = u16(reader.get(16))
-  expected = checksum.extended(checksum.initial, reader.bytes_read())
+  expected = checksum.extended(first_checksum, reader.bytes_read())
   if reader.get(16) != expected { fail :wrong_checksum }
   Ending { is_full, last_moisture }
 }
 
-// What one pass over a whole log finds.
+// What one pass over a whole body finds.
 pub type Outline {
+  // Its bytes, without any that follow it.
+  pub readonly body: [u8],
+
   pub readonly settings: Settings,
 
   // The last curve, where its entry is in bits, and what the bed had learned before it.
@@ -109,11 +110,12 @@ pub type Outline {
   pub readonly ending: Ending,
 }
   claim @entry_start <= @entry_end
+  claim empty_size <= @body.size == size_after(@entry_end)
   claim @bed.leads_to(@settings, @last)
 
-// Checks each part of a log.
+// Checks each part of a body.
 pub fn read(bytes: [u8]) -> Outline fails Damaged {
-  claim if succeeds { empty_size <= size_after(result.entry_end) <= bytes.size }
+  claim if succeeds { result.body.size <= bytes.size }
 
   var reader = Reader.new(bytes)
   settings = read_header(edit reader)
@@ -131,5 +133,6 @@ pub fn read(bytes: [u8]) -> Outline fails Damaged {
 
   ending = read_ending(edit reader)
   if not ending.suits(settings, last) { fail :impossible_value }
-  Outline { settings, last, entry_start, entry_end, bed: bed_before, ending }
+  body = bytes[..size_after(entry_end)]
+  Outline { body, settings, last, entry_start, entry_end, bed: bed_before, ending }
 }

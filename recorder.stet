@@ -1,4 +1,4 @@
-// Turns readings into entries. After each reading the buffer holds a whole log, because the open
+// Turns readings into entries. After each reading the buffer holds a whole body, because the open
 // curve's entry and the ending are written again in place.
 
 import ./bed { Bed }
@@ -48,7 +48,7 @@ pub type Recorder {
   claim @bed.leads_to(@settings, @open?.expected)
   claim every reading in @added { @open is some(fit) and fit.matches(@settings, reading) }
 
-// Writes an empty log. Each later call has to be given the same buffer.
+// Writes an empty log's body. Each later call has to be given the same buffer.
 pub fn Recorder.new(settings: Settings, edit buffer: [u8]) -> Recorder {
   require buffer.size >= layout.empty_size
 
@@ -58,7 +58,7 @@ pub fn Recorder.new(settings: Settings, edit buffer: [u8]) -> Recorder {
   recorder
 }
 
-// Goes on with a log that's already in the buffer.
+// Goes on with a body that's already in the buffer.
 pub fn Recorder.resume(outline: Outline) -> Recorder {
   Recorder {
     settings: outline.settings,

@@ -1,5 +1,5 @@
 // Stores a bed's soil moisture as waterings and drying curves, so that a season fits in a few
-// hundred bytes. README.md shows how to use it, and layout.stet describes the bytes.
+// hundred bytes. README.md shows how to use it, and frame.stet describes the bytes.
 
 pub module
 
@@ -7,6 +7,7 @@ must only panic explicitly
 
 import ./codes
 import ./curve
+import ./frame { body_start }
 import ./half_lives
 import ./history
 import ./layout
@@ -25,7 +26,10 @@ pub type Waterings = history.Waterings
 pub type HalfLives = half_lives.HalfLives
 
 // The size of a log with no readings, and so the least capacity.
-pub const empty_size: Int = layout.empty_size
+pub const empty_size: Int = body_start + layout.empty_size
+
+// A log stores its size in three bytes.
+pub const max_capacity: Int = frame.max_log_size
 
 // A saved log has more bytes than the BedLog that was to hold it.
 pub data TooLarge { size: Int, capacity: Int }
@@ -38,13 +42,14 @@ TooLarge is Shown {
 
 // One bed's log, in `capacity` bytes that are stored in the BedLog itself.
 pub type BedLog<capacity> { buffer: [u8; capacity], recorder: Recorder }
-  where recorder.size() <= capacity
+  where body_start + recorder.size() <= capacity <= max_capacity
 
 pub fn BedLog.new<capacity>(settings: Settings) -> BedLog<capacity> {
-  require capacity >= empty_size
+  require empty_size <= capacity <= max_capacity
 
   var buffer = [u8(0); capacity]
-  recorder = Recorder.new(settings, edit buffer)
+  recorder = Recorder.new(settings, edit buffer[body_start..])
+  frame.write(edit buffer, body_start + recorder.size())
   BedLog { buffer, recorder }
 }
 
@@ -53,16 +58,18 @@ pub fn BedLog.new<capacity>(settings: Settings) -> BedLog<capacity> {
 // The fit in progress isn't saved, so each restart may cost a few bytes. Keep the BedLog itself in
 // memory from one reading to the next.
 pub fn BedLog.resume<capacity>(bytes: [u8]) -> BedLog<capacity> fails Damaged | TooLarge {
+  require capacity <= max_capacity
   claim never panics
   claim terminates
 
-  recorder = Recorder.resume(layout.read(bytes))
-  size = recorder.size()
+  outline = frame.read(bytes)
+  size = body_start + outline.body.size
   if size > capacity { fail TooLarge { size, capacity } }
 
   var buffer = [u8(0); capacity]
-  buffer[..size].copy_from(bytes[..size])
-  BedLog { buffer, recorder }
+  buffer[body_start..size].copy_from(outline.body)
+  frame.write(edit buffer, size)
+  BedLog { buffer, recorder: Recorder.resume(outline) }
 }
 
 // Stores a reading. `time` has to be on the schedule, and after the last reading. If the sensor
@@ -74,13 +81,14 @@ pub fn BedLog.record<capacity>(edit self, time: u32, moisture: u16) fails Refusa
   claim never allocates
   claim terminates
 
-  @recorder.record(edit @buffer, time, moisture)
+  @recorder.record(edit @buffer[body_start..], time, moisture)
+  frame.write(edit @buffer, body_start + @recorder.size())
 }
 
 pub fn BedLog.is_full<capacity>(self) -> Bool { @recorder.is_full }
 
 // Returns the whole log, up to the latest reading, to save or send.
-pub fn BedLog.bytes<capacity>(self) -> [u8] { @buffer[..@recorder.size()] }
+pub fn BedLog.bytes<capacity>(self) -> [u8] { @buffer[..body_start + @recorder.size()] }
 
 pub fn BedLog.history<capacity>(self) -> History {
   read(@bytes()) catch _ { panic("a log can read its own bytes") }

@@ -1,6 +1,5 @@
 import random
 import ./bed { Bed }
-import ./checksum
 import ./codes { Reader }
 import ./entries
 import ./layout { Ending, Prefix }
@@ -21,7 +20,9 @@ fn forged(settings: Settings, seed: u32) -> List<u8> {
   last_moisture = bed.last.map(last => last.moisture_at(settings, last.end)) else 0
   ending = Ending { is_full: false, last_moisture }
   layout.write_ending(edit bytes, Prefix {}, 8 * layout.header_size + bits, ending)
-  bytes
+  var head = [u8(0); body_start]
+  frame.write(edit head, body_start + layout.size_after(8 * layout.header_size + bits))
+  concat([head, bytes])
 }
 
 test "a forged log can be listed, and keeps its readings when it's resumed" (
@@ -51,7 +52,7 @@ test "a forged log can be listed, and keeps its readings when it's resumed" (
 
 test "a log with no interval is refused" {
   var bytes = forged(Settings { start: 0, interval: 1, tolerance: 0, watering_threshold: 0 }, 0)
-  bytes.store_be32(5, 0)
+  bytes.store_be32(body_start + 4, 0)
   expect read(bytes) fails :impossible_value
 }
 
@@ -60,7 +61,7 @@ const exact = Settings { start: 0, interval: 1, tolerance: 0, watering_threshold
 // Gives changed bytes the checksum that goes with them, as chance may.
 fn with_right_checksum(take bytes: List<u8>) -> List<u8> {
   end = bytes.size - 2
-  bytes.store_be16(end, checksum.extended(checksum.initial, bytes[..end]))
+  bytes.store_be16(end, Prefix {}.grown_to(bytes[body_start..], end - body_start).checksum)
   bytes
 }
 
@@ -73,4 +74,13 @@ test "an ending that no logger writes is refused, even with the right checksum" 
   // These are the last bit of the padding, and of the last reading.
   bytes[bytes.size - each(5, 3)] ^= 1
   expect read(with_right_checksum(bytes)) fails :impossible_value
+}
+
+test "a whole body is refused if it doesn't end at the log's size" {
+  var log = BedLog<64>.new(exact)
+  log.record(0, 300)
+  var page = concat([log.bytes(), [u8(0); 10]])
+  expect read(page) succeeds
+  frame.write(edit page, log.bytes().size + each(-1, 1, 10))
+  expect read(page) fails :impossible_value
 }

@@ -1,6 +1,7 @@
 import codec
 import soilcurve { BedLog }
-import ./helpers { hourly, readings_of }
+import ../demo/garden
+import ./helpers { hour, hourly, readings_of }
 
 // It has waterings, corrections and a gap.
 fn sample() -> List<u8> {
@@ -34,8 +35,8 @@ fn expect_flips_refused(bytes: [u8]) {
 
 test "a log with any one bit flipped is refused" { expect_flips_refused(sample()) }
 
-// If the last bit of byte 46 is flipped, these entries end early, and by chance the bytes there
-// have the right checksum.
+// This has the first format. If the last bit of byte 46 is flipped, these entries end early, and by
+// chance the bytes there have the right checksum.
 const unlucky = "d10000000000000e10000a001e005084911b50d07847f5914d7b1a229ddf5d35"
   + "b4f5d1704b02de68a850cbf8788bb9283d9436b54d0aa3d453cdeef2af16f3c3"
   + "e9098c8be79eae4a6e482fcdc79a1e4b2f4bd9f63519423d64a52f73dd6e4fa7"
@@ -45,12 +46,23 @@ const unlucky = "d10000000000000e10000a001e005084911b50d07847f5914d7b1a229ddf5d3
   + "355f68ea96fedce8796a625f9c9623df6c4900af29e5a95029cc408001543477"
 
 test "a flipped bit that the checksum misses is refused" {
-  expect_flips_refused(try codec.from_hex(unlucky))
+  bytes = try codec.from_hex(unlucky)
+  expect_flips_refused(bytes)
+  expect_flips_refused(BedLog<256>.resume(bytes).bytes())
+}
+
+test "no season's log is read with a bit flipped" (seed: u32) {
+  var log = BedLog<256>.new(hourly)
+  for reading in garden.season(garden.soils[seed % 3], 20, hour, seed) {
+    log.record(reading.time, reading.moisture)
+  }
+
+  expect_flips_refused(log.bytes())
 }
 
 test "a changed setting is noticed by the checksum" {
   var bytes = sample()
-  bytes[10] += 1
+  bytes[13] += 1
   expect soilcurve.read(bytes) fails :wrong_checksum
 }
 

@@ -1,13 +1,16 @@
 import codec
-import soilcurve
+import soilcurve { BedLog, TooLarge }
 
 // Thirty days of loam, with waterings, corrections, a gap and a wobble. If this test fails, the
 // format has changed, and it needs a new id so that saved logs aren't misread.
-const saved = "d10000000000000e10000a001e005085df7c9ee78e19e49e71fc2442e84b9526"
+const body = "0000000000000e10000a001e005085df7c9ee78e19e49e71fc2442e84b9526"
   + "efc2b13560a2eca4f3a116e933179b20d32ab3a4c3d2cdf50735b02000efd645"
 
+const saved = "d2000043" + body
+const saved_in_first_format = "d1" + body
+
 test "a saved log still reads the same" {
-  bytes = try codec.from_hex(saved)
+  bytes = try codec.from_hex(each(saved, saved_in_first_format))
   history = soilcurve.read(bytes)
   var count = 0, weighted_sum = 0
   for reading in history.readings() {
@@ -17,4 +20,10 @@ test "a saved log still reads the same" {
 
   expect count == 717 and weighted_sum == 68_454_966
   expect history.waterings().map(watering => watering.time / 3600) == [114, 282, 402, 523, 643]
+}
+
+test "a log in the first format resumes in the present one, which takes three more bytes" {
+  bytes = try codec.from_hex(saved_in_first_format)
+  expect codec.hex(BedLog<67>.resume(bytes).bytes()) == saved
+  expect BedLog<66>.resume(bytes) fails TooLarge { size: 67, capacity: 66 }
 }
