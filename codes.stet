@@ -4,7 +4,10 @@
 // `k + 1`. So at order 0, the numbers 0, 1, 2 and 3 are 1, 010, 011 and 00100. A signed number is
 // first folded, so that 0, 1, -1, 2, -2… become 0, 1, 2, 3, 4… Bits fill a byte from its top.
 
-import cursor/bits
+import cursor/bits { bit_at }
+import ./bit_lists { binary, bits_of, zeros }
+
+part proofs/codes
 
 // Why bytes couldn't be read as a log.
 pub type Damaged = unknown_format | truncated | impossible_value | wrong_checksum
@@ -26,15 +29,37 @@ pub type Signed = Int where -(1 << 31) < it < 1 << 31
 const max_code_bits = 65
 pub const writer_bits = 576
 
+pub spec fn unary(count: Int) -> [Int] {
+  opaque
+
+  claim result.size == max(count, 0) + 1
+
+  zeros(count) + [1]
+}
+
+pub spec fn number_bits(number: u32, order: Order) -> [Int] {
+  opaque
+
+  claim 1 <= result.size <= max_code_bits
+
+  width = code_width(number, order) - 1
+  unary(width - order) + binary(number + (1 << order) - (1 << width), width)
+}
+
+pub spec fn signed_bits(number: Signed, order: Order) -> [Int] { number_bits(fold(number), order) }
+
 // Collects a few codes on the stack, so that their size is known before any of them is stored.
 // Its 8 spare bytes let every write be a single 64-bit store.
 pub type Writer { buffer: [u8; writer_bits / 8 + 8], pub readonly position: Int }
   where 0 <= position <= writer_bits
+  claim every at in @position..8 * @buffer.size { bit_at(@buffer, at) == 0 }
+
+pub spec fn Writer.written(self) -> [Int] { bits_of(@buffer)[..@position] }
 
 // Starts with the top `used` bits of `byte`, to carry on from a byte that's partly filled.
 pub fn Writer.new(byte: u8, used: Int) -> Writer {
   require 0 <= used < 8
-  claim result.position == used
+  claim result.position == used and result.written() == bits_of([byte])[..used]
 
   var writer = Writer { buffer: [0; writer_bits / 8 + 8], position: used }
   writer.buffer[0] = byte & ~(u8(0xff) >> used)
@@ -44,6 +69,7 @@ pub fn Writer.new(byte: u8, used: Int) -> Writer {
 // Returns what has been written, padded with zeros to a whole byte.
 pub fn Writer.bytes(self) -> [u8] {
   claim result.size == (@position + 7) / 8
+  claim bits_of(result) == @written() + zeros(8 * result.size - @position)
 
   @buffer[..(@position + 7) / 8]
 }
@@ -52,24 +78,31 @@ pub fn Writer.bytes(self) -> [u8] {
 pub fn Writer.put(edit self, value: u64, width: Int) {
   require 1 <= width <= 56, @position + width <= writer_bits
   claim @position == old @position + width
+  claim @written() == (old self).written() + binary(value, width)
 
   at = @position / 8
+  spec before = @buffer
   @buffer.store_be64(at, @buffer.load_be64(at) | ((value <<% (64 - width)) >> (@position % 8)))
+  proof stored_word_adds_bits(before, @buffer, @position, value, width)
   @position += width
 }
 
 pub fn Writer.put_number(edit self, number: u32, order: Order) {
   require @position + max_code_bits <= writer_bits
   claim old @position < @position <= old @position + max_code_bits
+  claim @written() == (old self).written() + number_bits(number, order)
 
   width = code_width(number, order)
   @position += width - 1 - order
+  prove @written() == (old self).written() + zeros(width - 1 - order)
+  proof starts_with_one(number + (1 << order), width - 1)
   @put(u64(number) + (u64(1) << order), width)
 }
 
 pub fn Writer.put_signed(edit self, number: Signed, order: Order) {
   require @position + max_code_bits <= writer_bits
   claim old @position < @position <= old @position + max_code_bits
+  claim @written() == (old self).written() + signed_bits(number, order)
 
   @put_number(fold(number), order)
 }
@@ -77,6 +110,7 @@ pub fn Writer.put_signed(edit self, number: Signed, order: Order) {
 // Returns how many bits `put_signed` would write.
 pub fn signed_size(number: Signed, order: Order) -> Int {
   claim 1 <= result <= max_code_bits
+  claim result == signed_bits(number, order).size
 
   2 * code_width(fold(number), order) - 1 - order
 }
@@ -84,6 +118,7 @@ pub fn signed_size(number: Signed, order: Order) -> Int {
 // Returns the size of a code without its leading zeros.
 fn code_width(number: u32, order: Order) -> Int {
   claim order < result <= 33
+  claim 1 << (result - 1) <= number + (1 << order) < 1 << result
 
   (u64(number) + (u64(1) << order)).bit_width()
 }

@@ -1,0 +1,71 @@
+// Bytes and numbers as lists of bits, in which claims describe the format. None of this is
+// compiled.
+
+import cursor/bits { bit_at, number_at, word_matches }
+
+// The bits of some bytes, from the top of each.
+pub spec fn bits_of(bytes: [u8]) -> [Int] {
+  opaque
+
+  claim result.size == 8 * bytes.size
+  claim every at in 0..result.size { result[at] == bit_at(bytes, at) }
+
+  range_list(0, 8 * bytes.size).map(at => bit_at(bytes, at))
+}
+
+pub spec fn zeros(count: Int) -> [Int] {
+  opaque
+
+  claim result.size == max(count, 0)
+  claim every at in 0..result.size { result[at] == 0 }
+
+  range_list(0, count).map(_ => 0)
+}
+
+// The lowest `width` bits of a number, highest first.
+pub spec fn binary(number: Int, width: Int) -> [Int] {
+  decreases width
+  claim result.size == max(width, 0)
+
+  if width <= 0 { [] } else { binary(number / 2, width - 1) + [number % 2] }
+}
+
+pub proof fn binary_has_bits(number: u64, width: Int) {
+  require 0 <= width <= 64
+  decreases width
+  claim every at in 0..width {
+    binary(number, width)[at] == Int(has_bit(number, width - 1 - at))
+  }
+
+  if width > 0 {
+    binary_has_bits(number / 2, width - 1)
+    prove every k in 0..63 { has_bit(number / 2, k) == has_bit(number, k + 1) } by bits
+    prove Int(has_bit(number, 0)) == number % 2
+  }
+}
+
+// Some bits spell the number that's read from them, and no other.
+pub proof fn binary_spells(bytes: [u8], at: Int, width: Int, number: Int) {
+  require 0 <= at, 0 <= width, at + width <= 8 * bytes.size, 0 <= number < 1 << width
+  decreases width
+  claim (bits_of(bytes)[at..at + width] == binary(number, width))
+    == (number == number_at(bytes, at, width))
+
+  if width > 0 {
+    binary_spells(bytes, at, width - 1, number / 2)
+    prove bits_of(bytes)[at..at + width]
+      == bits_of(bytes)[at..at + width - 1] + [bit_at(bytes, at + width - 1)]
+  }
+}
+
+pub proof fn word_has_bits(bytes: [u8], at: Int) {
+  require 0 <= at, at + 8 <= bytes.size
+  claim word_matches(bytes.load_be64(at), bytes, 8 * at, 64)
+
+  bits.swapped_word_matches(bytes, at)
+}
+
+pub proof fn bits_of_slice(bytes: [u8], from: Int, to: Int) {
+  require 0 <= from <= to <= bytes.size
+  claim bits_of(bytes[from..to]) == bits_of(bytes)[8 * from..8 * to]
+}
