@@ -13,6 +13,17 @@ pub spec fn bits_of(bytes: [u8]) -> [Int] {
   range_list(0, 8 * bytes.size).map(at => bit_at(bytes, at))
 }
 
+// Whether the bytes have this part, starting at bit `at`.
+pub spec fn has_bits(bytes: [u8], at: Int, part: [Int]) -> Bool {
+  0 <= at and at + part.size <= 8 * bytes.size and bits_of(bytes)[at..at + part.size] == part
+}
+
+pub proof fn has_both(bytes: [u8], at: Int, first: [Int], second: [Int]) {
+  about has_bits(bytes, at, first + second)
+  claim has_bits(bytes, at, first + second)
+    == (has_bits(bytes, at, first) and has_bits(bytes, at + first.size, second))
+}
+
 pub spec fn zeros(count: Int) -> [Int] {
   opaque
 
@@ -29,6 +40,8 @@ pub spec fn binary(number: Int, width: Int) -> [Int] {
 
   if width <= 0 { [] } else { binary(number / 2, width - 1) + [number % 2] }
 }
+
+pub proof fn zero_is_zeros(width: Int) { claim binary(0, width) == zeros(width) }
 
 pub proof fn binary_has_bits(number: u64, width: Int) {
   require 0 <= width <= 64

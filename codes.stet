@@ -5,7 +5,7 @@
 // first folded, so that 0, 1, -1, 2, -2… become 0, 1, 2, 3, 4… Bits fill a byte from its top.
 
 import cursor/bits { bit_at }
-import ./bit_lists { binary, bits_of, zeros }
+import ./bit_lists { binary, bits_of, has_bits, zeros }
 
 part proofs/codes
 
@@ -32,7 +32,8 @@ pub const writer_bits = 576
 pub spec fn unary(count: Int) -> [Int] {
   opaque
 
-  claim result.size == max(count, 0) + 1
+  claim result.size == max(count, 0) + 1 and result[result.size - 1] == 1
+  claim every at in 0..count { result[at] == 0 }
 
   zeros(count) + [1]
 }
@@ -133,40 +134,100 @@ fn unfold_sign(folded: u32) -> Int {
   if folded % 2 == 1 { Int(folded / 2) + 1 } else { -Int(folded / 2) }
 }
 
-pub type Reader { input: bits.Reader }
+// Each call that reads a code claims two things. What it returns is what the bits spell, and if
+// they spell something, it succeeds and returns that.
+pub type Reader { pub readonly bytes: [u8], pub readonly position: Int }
+  where 0 <= position <= 8 * bytes.size
+  claim every method { @bytes == old @bytes }
 
-pub fn Reader.new(bytes: [u8]) -> Reader { Reader { input: bits.reader(bytes) } }
+pub fn Reader.new(bytes: [u8]) -> Reader { Reader { bytes, position: 0 } }
 
-// Returns how many bits have been read.
-pub fn Reader.position(self) -> Int { @input.position }
+// Whether these bits come next.
+pub spec fn Reader.is_at(self, part: [Int]) -> Bool { has_bits(@bytes, @position, part) }
 
-pub spec fn Reader.bit_count(self) -> Int { @input.position + @input.remaining() }
+// Whether this is `before`, after it has read just these bits.
+pub spec fn Reader.has_read(self, before: Reader, part: [Int]) -> Bool {
+  before.is_at(part) and @position == before.position + part.size
+}
 
-pub fn Reader.bytes_read(self) -> [u8] { @input.bytes_read() }
+pub fn Reader.bytes_read(self) -> [u8] { @bytes[..(@position + 7) / 8] }
 
 // Moves past the zeros that fill the rest of a byte, unless it's at the start of one.
 pub fn Reader.skip_padding(edit self) fails Damaged {
-  if @input.align() != 0 { fail :impossible_value }
+  spec padding = zeros(padding_after(old @position))
+  claim succeeds == (old self).is_at(padding)
+  claim if succeeds { @has_read(old self, padding) }
+
+  proof bit_lists.zero_is_zeros(padding.size)
+  if @get(padding_after(@position)) != 0 { fail :impossible_value }
 }
+
+// Returns how many bits there are from `position` up to a whole byte.
+pub fn padding_after(position: Int) -> Int { (8 - position.floor_mod(8)) % 8 }
 
 pub fn Reader.get(edit self, width: Int) -> u32 fails Damaged {
   require 0 <= width <= 32
+  claim succeeds == (width <= 8 * @bytes.size - old @position)
+  claim if succeeds {
+    result < 1 << width and @has_read(old self, binary(result, width))
+  }
 
-  u32(@input.unsigned(width) catch _ { fail :truncated })
+  claim every number in 0..1 << width {
+    if (old self).is_at(binary(number, width)) { succeeds and result == number }
+  }
+
+  if width > 8 * @bytes.size - @position { fail :truncated }
+  word = bits.peek_at(@bytes, @position)
+  proof bits.top_bits_are_number(word, @bytes, @position, width)
+  prove every number in 0..1 << width {
+    @is_at(binary(number, width)) == (number == bits.number_at(@bytes, @position, width))
+  } by {
+    bit_lists.binary_spells(@bytes, @position, width, number)
+  }
+
+  @position += width
+  u32((word >> 1) >> (63 - width))
 }
 
 // Counts the zeros before the next 1, and moves past them all.
 pub fn Reader.get_zeros(edit self) -> Int fails Damaged {
-  @input.unary() catch _ { fail :truncated }
+  claim if succeeds { result >= 0 and @has_read(old self, unary(result)) }
+  claim every count: Size {
+    if (old self).is_at(unary(count)) { succeeds and result == count }
+  }
+
+  start = @position
+  for at in start..8 * @bytes.size {
+    invariant @position == start
+      and @bytes == old @bytes
+      and every k in start..at { bit_at(@bytes, k) == 0 }
+
+    if (@bytes[at / 8] >> (7 - at % 8)) % 2 == 1 {
+      @position = at + 1
+      return at - start
+    }
+  }
+
+  fail :truncated
 }
 
 pub fn Reader.get_number(edit self, order: Order) -> u32 fails Damaged {
-  zeros = @get_zeros()
-  if zeros > 32 - order { fail :impossible_value }
-  width = zeros + order
+  claim if succeeds { @has_read(old self, number_bits(result, order)) }
+  claim every number: u32 {
+    if (old self).is_at(number_bits(number, order)) { succeeds and result == number }
+  }
+
+  count = @get_zeros()
+  if count > 32 - order { fail :impossible_value }
+  width = count + order
   u32.of((1 << width) + Int(@get(width)) - (1 << order)) else fail :impossible_value
 }
 
 pub fn Reader.get_signed(edit self, order: Order) -> Signed fails Damaged {
+  claim if succeeds { @has_read(old self, signed_bits(result, order)) }
+  claim every number: Signed {
+    if (old self).is_at(signed_bits(number, order)) { succeeds and result == number }
+  }
+
   Signed.of(unfold_sign(@get_number(order))) else fail :impossible_value
 }

@@ -22,7 +22,7 @@ test "numbers read back" (used: u8, number: u32, signed: Signed, order: Order) {
   _ = reader.get(used % 8)
   expect reader.get_number(order) == number
   expect reader.get_signed(order) == signed
-  expect reader.position() == writer.position
+  expect reader.position == writer.position
 }
 
 test "the smallest and largest numbers read back at every order" {

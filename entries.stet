@@ -80,9 +80,9 @@ inline fn put_tag(edit writer: Writer, tag: Int) { writer.put(1, tag + 1) }
 
 // Returns the next curve, or none at the end of the entries.
 pub fn read(edit reader: Reader, settings: Settings, bed: Bed) -> Curve? fails Damaged {
-  claim reader.bit_count() == old reader.bit_count()
-  claim if succeeds { reader.position() > old reader.position() }
-  claim if succeeds and result is none { reader.position() == old reader.position() + end_bits }
+  claim reader.bytes == old reader.bytes
+  claim if succeeds { reader.position > old reader.position }
+  claim if succeeds and result is none { reader.position == old reader.position + end_bits }
 
   // Whatever the bytes, curves come in order, and start and end on the schedule.
   claim if succeeds and result is some(curve) { bed.due(settings) <= curve.start }

@@ -45,7 +45,7 @@ test "each curve reads back, whatever came before it" (plans: List<Plan>) {
     expect read(edit reader, hourly, bed) == curve
     bed.learn(hourly, curve)
     expect read(edit reader, hourly, bed) is none
-    expect reader.position() == writer.position
+    expect reader.position == writer.position
   }
 }
 

@@ -83,7 +83,7 @@ pub fn write_ending(edit buffer: [u8], prefix: Prefix, entries_end: Size, ending
 // The reader has to be just past the tag that ends the entries.
 fn read_ending(edit reader: Reader) -> Ending fails Damaged {
   claim if succeeds {
-    8 * ((old reader.position() + 8) / 8 + 4) <= old reader.bit_count()
+    8 * ((old reader.position + 8) / 8 + 4) <= 8 * reader.bytes.size
   }
 
   is_full = reader.get(1) == 1
@@ -120,14 +120,14 @@ pub fn read(bytes: [u8]) -> Outline fails Damaged {
   var reader = Reader.new(bytes)
   settings = read_header(edit reader)
   var last: Curve? = none
-  var entry_start = reader.position(), entry_end = reader.position()
+  var entry_start = reader.position, entry_end = reader.position
   var bed = Bed.new(), bed_before = Bed.new()
   while entries.read(edit reader, settings, bed) is some(curve) {
-    invariant 8 * header_size <= entry_start <= entry_end == reader.position()
-      and reader.bit_count() == 8 * bytes.size
+    invariant 8 * header_size <= entry_start <= entry_end == reader.position
+      and reader.bytes == bytes
 
     (last, bed_before) = (curve, bed)
-    (entry_start, entry_end) = (entry_end, reader.position())
+    (entry_start, entry_end) = (entry_end, reader.position)
     bed.learn(settings, curve)
   }
 

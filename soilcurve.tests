@@ -14,7 +14,7 @@ fn forged(settings: Settings, seed: u32) -> List<u8> {
   loop {
     next = entries.read(edit reader, settings, bed) catch _ { break }
     bed.learn(settings, next else break)
-    bits = reader.position()
+    bits = reader.position
   }
 
   last_moisture = bed.last.map(last => last.moisture_at(settings, last.end)) else 0
