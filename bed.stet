@@ -50,6 +50,22 @@ pub spec fn Bed.leads_to(self, settings: Settings, curve: Curve?) -> Bool {
   @due(settings) <= next.start and settings.is_due(next.end)
 }
 
+// Whether an entry can hold this curve, as the bed's next one. It has to be on the schedule, and to
+// have what an entry leaves out.
+pub spec fn Bed.can_store(self, settings: Settings, curve: Curve) -> Bool {
+  is_on_schedule = settings.has_slot(@due(settings))
+    and @due(settings) <= curve.start
+    and settings.is_due(curve.start)
+    and settings.is_due(curve.end)
+  if not is_on_schedule { return false }
+  carried = @expected_at(curve.start)
+  if curve.is_watering {
+    @last is not none and curve.drying == carried.drying
+  } else {
+    curve.excess == carried.excess and curve.draining == carried.draining
+  }
+}
+
 // Returns the curve that would start at `time` if the bed went on as it has.
 pub fn Bed.expected_at(self, time: u32) -> Curve {
   require @is_before(time)

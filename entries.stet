@@ -12,7 +12,7 @@
 // bit. The entries end with 00001.
 
 import ./bed { Bed }
-import ./codes { Damaged, Reader, Signed, Writer }
+import ./codes { Damaged, Reader, Signed, Writer, number_bits, signed_bits, unary }
 import ./curve { Curve, Steps }
 import ./decay { Rate }
 import ./settings { Settings }
@@ -26,16 +26,96 @@ const wobble_tag = 3
 const end_tag = 4
 pub const end_bits = end_tag + 1
 
+// No entry is longer than this.
+pub const max_bits = 464
+
 const gap_order = 0
 const wobble_order = 0
 const peak_order = 3
 const held_order = 2
 const rate_order = 0
 
-// The curve has to be one that `varied` makes from what the bed expects, with any wobble.
+// An entry's numbers, as they're stored.
+data Entry {
+  missing: u32,
+  wobble_change: WobbleChange,
+
+  // Only a watering has this.
+  peak_change: Signed?,
+
+  held_change: Signed,
+  rate_change: Signed,
+  length: u32,
+}
+
+data WobbleChange { sine: Signed, cosine: Signed }
+
+const same_wobble = WobbleChange { sine: 0, cosine: 0 }
+
+// The bits of a curve's entry.
+pub spec fn bits_for(settings: Settings, bed: Bed, curve: Curve) -> [Int] {
+  opaque
+
+  require bed.can_store(settings, curve)
+  claim 1 <= result.size <= max_bits
+
+  entry_for(settings, bed, curve).bits(bed)
+}
+
+spec fn entry_for(settings: Settings, bed: Bed, curve: Curve) -> Entry {
+  require bed.can_store(settings, curve)
+
+  carried = bed.expected_at(curve.start)
+  expected = if curve.is_watering {
+    bed.expected_watering(carried, Steps(curve.peak()))
+  } else {
+    carried
+  }
+
+  Entry {
+    missing: u32((curve.start - bed.due(settings)) / settings.interval),
+    wobble_change: WobbleChange {
+      sine: Int(curve.wobble.sine) - carried.wobble.sine,
+      cosine: Int(curve.wobble.cosine) - carried.wobble.cosine,
+    },
+    peak_change: if curve.is_watering { curve.peak() - bed.expected_peak() } else { none },
+    held_change: Int(curve.held) - expected.held,
+    rate_change: Int(curve.fitted_rate()) - expected.fitted_rate(),
+    length: u32((curve.end - curve.start) / settings.interval),
+  }
+}
+
+spec fn Entry.bits(self, bed: Bed) -> [Int] {
+  gap_bits(@missing)
+    + @wobble_change.bits()
+    + kind_bits(@peak_change)
+    + signed_bits(@held_change, held_order)
+    + signed_bits(@rate_change, rate_order)
+    + number_bits(@length, bed.length_order(@peak_change is not none))
+}
+
+spec fn gap_bits(missing: u32) -> [Int] {
+  if missing == 0 { [] } else { unary(gap_tag) + number_bits(u32(missing - 1), gap_order) }
+}
+
+spec fn WobbleChange.bits(self) -> [Int] {
+  if self == same_wobble { return [] }
+  unary(wobble_tag) + signed_bits(@sine, wobble_order) + signed_bits(@cosine, wobble_order)
+}
+
+spec fn kind_bits(peak_change: Signed?) -> [Int] {
+  change = peak_change else return unary(correction_tag)
+  unary(watering_tag) + signed_bits(change, peak_order)
+}
+
+pub spec fn ending_tag() -> [Int] { unary(end_tag) }
+
 pub fn write(edit writer: Writer, settings: Settings, bed: Bed, curve: Curve) {
   require bed.due(settings) <= curve.start, writer.position < 8
   claim writer.position > old writer.position
+  claim if bed.can_store(settings, curve) {
+    writer.written() == (old writer).written() + bits_for(settings, bed, curve)
+  }
 
   missing = (curve.start - bed.due(settings)) / settings.interval
   if missing > 0 {
@@ -72,11 +152,19 @@ pub fn cost(held_change: Signed, rate_change: Signed) -> Int {
 pub fn write_end(edit writer: Writer) {
   require writer.position <= codes.writer_bits - end_bits
   claim writer.position == old writer.position + end_bits
+  claim writer.written() == (old writer).written() + ending_tag()
 
   put_tag(edit writer, end_tag)
 }
 
-inline fn put_tag(edit writer: Writer, tag: Int) { writer.put(1, tag + 1) }
+inline fn put_tag(edit writer: Writer, tag: Int) {
+  require 0 <= tag <= end_tag, writer.position + tag < codes.writer_bits
+  claim writer.position == old writer.position + tag + 1
+  claim writer.written() == (old writer).written() + unary(tag)
+
+  proof codes.unary_is_one(tag)
+  writer.put(1, tag + 1)
+}
 
 // Returns the next curve, or none at the end of the entries.
 pub fn read(edit reader: Reader, settings: Settings, bed: Bed) -> Curve? fails Damaged {
@@ -90,42 +178,93 @@ pub fn read(edit reader: Reader, settings: Settings, bed: Bed) -> Curve? fails D
     settings.is_due(curve.start) and settings.is_due(curve.end)
   }
 
+  // It returns what the bits spell, and if they spell something, it succeeds and returns that.
+  claim if succeeds and result is none { reader.has_read(old reader, ending_tag()) }
+  claim if (old reader).is_at(ending_tag()) { succeeds and result is none }
+  claim if succeeds and result is some(curve) and settings.has_slot(bed.due(settings)) {
+    bed.can_store(settings, curve) and reader.has_read(old reader, bits_for(settings, bed, curve))
+  }
+
+  claim every curve: Curve {
+    if bed.can_store(settings, curve) and (old reader).is_at(bits_for(settings, bed, curve)) {
+      succeeds and result == curve
+    }
+  }
+
+  entry = try read_entry(edit reader, bed)
+  entry.curve(settings, bed)
+}
+
+fn read_entry(edit reader: Reader, bed: Bed) -> Entry? fails Damaged {
+  claim reader.bytes == old reader.bytes
+  claim if succeeds and result is none { reader.has_read(old reader, ending_tag()) }
+  claim if (old reader).is_at(ending_tag()) { succeeds and result is none }
+  claim if succeeds and result is some(entry) { reader.has_read(old reader, entry.bits(bed)) }
+  claim every entry: Entry {
+    if (old reader).is_at(entry.bits(bed)) { succeeds and result == entry }
+  }
+
   var tag = reader.get_zeros()
   if tag == end_tag { return none }
 
-  var missing = 0
+  var missing = u32(0)
   if tag == gap_tag {
-    missing = Int(reader.get_number(gap_order)) + 1
+    missing = reader.get_number(gap_order).checked_add(1) else fail :impossible_value
     tag = reader.get_zeros()
   }
 
-  start = time_after(settings, bed.due(settings), missing)
-  var expected = bed.expected_at(start)
+  var wobble_change = same_wobble
   if tag == wobble_tag {
-    expected.wobble = read_wobble(edit reader, expected.wobble)
+    wobble_change = WobbleChange {
+      sine: reader.get_signed(wobble_order),
+      cosine: reader.get_signed(wobble_order),
+    }
+
+    if wobble_change == same_wobble { fail :impossible_value }
     tag = reader.get_zeros()
   }
 
-  // The first reading has nothing to rise from.
-  if tag == watering_tag and bed.last is not none {
-    peak = Steps.of(bed.expected_peak() + reader.get_signed(peak_order)) else fail :impossible_value
-    expected = bed.expected_watering(expected, peak)
-  } else if tag != correction_tag {
-    fail :impossible_value
+  if tag != watering_tag and tag != correction_tag { fail :impossible_value }
+  Entry {
+    missing,
+    wobble_change,
+    peak_change: if tag == watering_tag { reader.get_signed(peak_order) } else { none },
+    held_change: reader.get_signed(held_order),
+    rate_change: reader.get_signed(rate_order),
+    length: reader.get_number(bed.length_order(tag == watering_tag)),
   }
-
-  held = Steps.of(Int(expected.held) + reader.get_signed(held_order)) else fail :impossible_value
-  rate =
-    Rate.of(Int(expected.fitted_rate()) + reader.get_signed(rate_order)) else fail :impossible_value
-  curve = expected.varied(rate, held) else fail :impossible_value
-  length = reader.get_number(bed.length_order(curve.is_watering))
-  Curve { ..curve, end: time_after(settings, start, length) }
 }
 
-fn read_wobble(edit reader: Reader, before: Wobble) -> Wobble fails Damaged {
-  sine = i8.of(Int(before.sine) + reader.get_signed(wobble_order)) else fail :impossible_value
-  cosine = i8.of(Int(before.cosine) + reader.get_signed(wobble_order)) else fail :impossible_value
-  Wobble { sine, cosine }
+fn Entry.curve(self, settings: Settings, bed: Bed) -> Curve fails Damaged {
+  claim if succeeds { bed.due(settings) <= result.start }
+  claim if succeeds and settings.has_slot(bed.due(settings)) {
+    bed.can_store(settings, result) and entry_for(settings, bed, result) == self
+  }
+
+  claim every curve: Curve {
+    if bed.can_store(settings, curve) and entry_for(settings, bed, curve) == self {
+      succeeds and result == curve
+    }
+  }
+
+  start = time_after(settings, bed.due(settings), @missing)
+  var expected = bed.expected_at(start)
+  expected.wobble = Wobble {
+    sine: i8.of(Int(expected.wobble.sine) + @wobble_change.sine) else fail :impossible_value,
+    cosine: i8.of(Int(expected.wobble.cosine) + @wobble_change.cosine) else fail :impossible_value,
+  }
+
+  if @peak_change is some(change) {
+    // The first reading has nothing to rise from.
+    if bed.last is none { fail :impossible_value }
+    peak = Steps.of(bed.expected_peak() + change) else fail :impossible_value
+    expected = bed.expected_watering(expected, peak)
+  }
+
+  held = Steps.of(Int(expected.held) + @held_change) else fail :impossible_value
+  rate = Rate.of(Int(expected.fitted_rate()) + @rate_change) else fail :impossible_value
+  curve = expected.varied(rate, held) else fail :impossible_value
+  Curve { ..curve, end: time_after(settings, start, @length) }
 }
 
 fn time_after(settings: Settings, time: Int, intervals: Size) -> u32 fails Damaged {

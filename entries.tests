@@ -72,6 +72,10 @@ test "impossible entries are refused" {
   expect first_curve(hourly, [0b001_1_0000, 0b1_0000000]) fails :impossible_value
   expect first_curve(hourly, [0b1_100_0001, 0b111_10000, 0]) fails :impossible_value
 
+  // This has a change of wobble that changes nothing.
+  expect first_curve(hourly, [0b0001_1_1_1_1, 0b00_1_10000, 0b1_0000000]) fails :impossible_value
+  expect first_curve(hourly, [0b0001_1_010, 0b1_100_1_100, 0b001_00000]) is not none
+
   // This curve's second reading would be after the clock's last second.
   late = Settings { ..hourly, start: u32.max_value() }
   expect first_curve(late, [0b1_100_1_100, 0b001_00000]) fails :impossible_value

@@ -47,3 +47,9 @@ proof fn starts_with_one(number: Int, width: Int) {
 
   if width > 0 { starts_with_one(number / 2, width - 1) }
 }
+
+pub proof fn unary_is_one(count: Size) {
+  claim binary(1, count + 1) == unary(count)
+
+  bit_lists.zero_is_zeros(count)
+}
