@@ -24,6 +24,11 @@ pub proof fn has_both(bytes: [u8], at: Int, first: [Int], second: [Int]) {
     == (has_bits(bytes, at, first) and has_bits(bytes, at + first.size, second))
 }
 
+// Whether two lists of bytes have the same bits, before bit `end`.
+pub spec fn agree_until(a: [u8], b: [u8], end: Int) -> Bool {
+  0 <= end <= 8 * min(a.size, b.size) and bits_of(a)[..end] == bits_of(b)[..end]
+}
+
 pub spec fn zeros(count: Int) -> [Int] {
   opaque
 
@@ -81,4 +86,18 @@ pub proof fn word_has_bits(bytes: [u8], at: Int) {
 pub proof fn bits_of_slice(bytes: [u8], from: Int, to: Int) {
   require 0 <= from <= to <= bytes.size
   claim bits_of(bytes[from..to]) == bits_of(bytes)[8 * from..8 * to]
+}
+
+// A part stays where it is if the bits up to its end do.
+pub proof fn has_bits_still(before: [u8], after: [u8], end: Int, at: Int, part: [Int]) {
+  require agree_until(before, after, end), has_bits(before, at, part), at + part.size <= end
+  claim has_bits(after, at, part)
+}
+
+pub proof fn same_bytes_agree(before: [u8], after: [u8], size: Int) {
+  require 0 <= size <= min(before.size, after.size), before[..size] == after[..size]
+  claim agree_until(before, after, 8 * size)
+
+  bits_of_slice(before, 0, size)
+  bits_of_slice(after, 0, size)
 }

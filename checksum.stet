@@ -4,9 +4,21 @@ pub const initial: u16 = 0xffff
 
 // Returns the checksum of the bytes that gave `checksum`, followed by `bytes`.
 pub fn extended(checksum: u16, bytes: [u8]) -> u16 {
+  claim result == after(checksum, bytes)
+
   var sum = checksum
-  for byte in bytes { sum = with_byte(sum, byte) }
+  for at, byte in bytes {
+    invariant sum == after(checksum, bytes[..at])
+
+    sum = with_byte(sum, byte)
+  }
+
   sum
+}
+
+pub spec fn after(checksum: u16, bytes: [u8]) -> u16 {
+  last = bytes.last() else return checksum
+  with_byte(after(checksum, bytes[..bytes.size - 1]), last)
 }
 
 // Divides by x^16 + x^12 + x^5 + 1, eight bits at once.

@@ -140,7 +140,11 @@ pub type Reader { pub readonly bytes: [u8], pub readonly position: Int }
   where 0 <= position <= 8 * bytes.size
   claim every method { @bytes == old @bytes }
 
-pub fn Reader.new(bytes: [u8]) -> Reader { Reader { bytes, position: 0 } }
+pub fn Reader.new(bytes: [u8], position: Int = 0) -> Reader {
+  require 0 <= position <= 8 * bytes.size
+
+  Reader { bytes, position }
+}
 
 // Whether these bits come next.
 pub spec fn Reader.is_at(self, part: [Int]) -> Bool { has_bits(@bytes, @position, part) }
@@ -149,8 +153,6 @@ pub spec fn Reader.is_at(self, part: [Int]) -> Bool { has_bits(@bytes, @position
 pub spec fn Reader.has_read(self, before: Reader, part: [Int]) -> Bool {
   before.is_at(part) and @position == before.position + part.size
 }
-
-pub fn Reader.bytes_read(self) -> [u8] { @bytes[..(@position + 7) / 8] }
 
 // Moves past the zeros that fill the rest of a byte, unless it's at the start of one.
 pub fn Reader.skip_padding(edit self) fails Damaged {

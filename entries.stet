@@ -108,7 +108,11 @@ spec fn kind_bits(peak_change: Signed?) -> [Int] {
   unary(watering_tag) + signed_bits(change, peak_order)
 }
 
-pub spec fn ending_tag() -> [Int] { unary(end_tag) }
+pub spec fn ending_tag() -> [Int] {
+  claim result.size == end_bits
+
+  unary(end_tag)
+}
 
 pub fn write(edit writer: Writer, settings: Settings, bed: Bed, curve: Curve) {
   require bed.due(settings) <= curve.start, writer.position < 8

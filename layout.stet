@@ -8,13 +8,18 @@
 //   2 bytes   the checksum of the byte 0xd1, followed by all that's above
 
 import ./bed { Bed }
+import ./bit_lists { has_bits, zeros }
+import ./chain
 import ./checksum
 import ./codes { Damaged, Reader, Writer }
 import ./curve { Curve }
 import ./entries
 import ./settings { Interval, Settings }
 
+part proofs/layout
+
 pub const header_size = 14
+pub const entries_start = 8 * header_size
 pub const empty_size = header_size + 5
 
 // The first format's checksum covered its id. Starting from that keeps one body for both formats.
@@ -22,6 +27,56 @@ const first_checksum: u16 = checksum.extended(checksum.initial, [0xd1])
 
 // Returns the size in bytes of a body whose last entry ends at this bit.
 pub fn size_after(entries_end: Size) -> Int { (entries_end + entries.end_bits + 1 + 7) / 8 + 4 }
+
+// All that a body says.
+pub spec data Contents { settings: Settings, curves: List<Curve>, ending: Ending }
+
+// Whether the bytes start with a body that says this.
+pub spec fn Contents.is_in(self, bytes: [u8]) -> Bool {
+  has_entries(bytes, @settings, @curves)
+    and has_ending(bytes, end_of(@settings, @curves), @ending)
+    and @ending.suits(@settings, @curves.last())
+}
+
+pub spec fn Contents.size(self) -> Int {
+  require chain.is_chain(@settings, @curves)
+
+  body_size(end_of(@settings, @curves))
+}
+
+// Whether the bytes start with these settings, and then the entries of these curves.
+pub spec fn has_entries(bytes: [u8], settings: Settings, curves: [Curve]) -> Bool {
+  has_header(bytes, settings)
+    and chain.is_chain(settings, curves)
+    and has_bits(bytes, entries_start, chain.bits_for(settings, curves))
+}
+
+// The bit at which those entries end.
+pub spec fn end_of(settings: Settings, curves: [Curve]) -> Int {
+  require chain.is_chain(settings, curves)
+
+  entries_start + chain.bits_for(settings, curves).size
+}
+
+pub spec fn body_size(entries_end: Int) -> Int { (entries_end + entries.end_bits + 1 + 7) / 8 + 4 }
+
+spec fn has_header(bytes: [u8], settings: Settings) -> Bool {
+  header_size <= bytes.size
+    and bytes.load_be32(0) == settings.start
+    and bytes.load_be32(4) == settings.interval
+    and bytes.load_be16(8) == settings.tolerance
+    and bytes.load_be16(10) == settings.watering_threshold
+    and bytes.load_be16(12) == settings.dry
+}
+
+pub spec fn has_ending(bytes: [u8], entries_end: Int, ending: Ending) -> Bool {
+  size = body_size(entries_end)
+  padding = zeros(8 * (size - 4) - (entries_end + entries.end_bits + 1))
+  has_bits(bytes, entries_end, entries.ending_tag() + [Int(ending.is_full)] + padding)
+    and size <= bytes.size
+    and bytes.load_be16(size - 4) == ending.last_moisture
+    and bytes.load_be16(size - 2) == checksum.after(first_checksum, bytes[..size - 2])
+}
 
 pub fn write_header(edit buffer: [u8], settings: Settings) {
   require buffer.size >= header_size
@@ -33,13 +88,20 @@ pub fn write_header(edit buffer: [u8], settings: Settings) {
   buffer.store_be16(12, settings.dry)
 }
 
-fn read_header(edit reader: Reader) -> Settings fails Damaged {
+fn read_header(bytes: [u8]) -> Settings fails Damaged {
+  claim if succeeds { has_header(bytes, result) }
+  claim every settings: Settings {
+    if has_header(bytes, settings) { succeeds and result == settings }
+  }
+
+  if bytes.size < header_size { fail :truncated }
+
   Settings {
-    start: reader.get(32),
-    interval: Interval.of(reader.get(32)) else fail :impossible_value,
-    tolerance: u16(reader.get(16)),
-    watering_threshold: u16(reader.get(16)),
-    dry: u16(reader.get(16)),
+    start: bytes.load_be32(0),
+    interval: Interval.of(bytes.load_be32(4)) else fail :impossible_value,
+    tolerance: bytes.load_be16(8),
+    watering_threshold: bytes.load_be16(10),
+    dry: bytes.load_be16(12),
   }
 }
 
@@ -81,17 +143,22 @@ pub fn write_ending(edit buffer: [u8], prefix: Prefix, entries_end: Size, ending
 }
 
 // The reader has to be just past the tag that ends the entries.
-fn read_ending(edit reader: Reader) -> Ending fails Damaged {
-  claim if succeeds {
-    8 * ((old reader.position + 8) / 8 + 4) <= 8 * reader.bytes.size
+fn read_ending(take reader: Reader) -> Ending fails Damaged {
+  spec entries_end = old reader.position - entries.end_bits
+  proved require has_bits(reader.bytes, entries_end, entries.ending_tag())
+  claim if succeeds { has_ending(reader.bytes, entries_end, result) }
+  claim every ending: Ending {
+    if has_ending(reader.bytes, entries_end, ending) { succeeds and result == ending }
   }
 
+  prove bit_lists.binary(0, 1) == [0] and bit_lists.binary(1, 1) == [1]
   is_full = reader.get(1) == 1
   reader.skip_padding()
-  last_moisture = u16(reader.get(16))
-  expected = checksum.extended(first_checksum, reader.bytes_read())
-  if reader.get(16) != expected { fail :wrong_checksum }
-  Ending { is_full, last_moisture }
+  (bytes, end) = (reader.bytes, reader.position / 8)
+  if end + 4 > bytes.size { fail :truncated }
+  expected = checksum.extended(first_checksum, bytes[..end + 2])
+  if bytes.load_be16(end + 2) != expected { fail :wrong_checksum }
+  Ending { is_full, last_moisture: bytes.load_be16(end) }
 }
 
 // What one pass over a whole body finds.
@@ -108,31 +175,84 @@ pub type Outline {
   pub readonly bed: Bed,
 
   pub readonly ending: Ending,
+  pub readonly curves: ProofOnly<List<Curve>>,
 }
   claim @entry_start <= @entry_end
   claim empty_size <= @body.size == size_after(@entry_end)
   claim @bed.leads_to(@settings, @last)
+  claim Contents { settings: @settings, curves: @curves, ending: @ending }.is_in(@body)
+  claim @last == @curves.last() and @entry_end == end_of(@settings, @curves)
+  claim chain.is_chain(@settings, all_but_last(@curves))
+    and @entry_start == end_of(@settings, all_but_last(@curves))
+    and @bed == chain.bed_after(@settings, all_but_last(@curves))
+
+pub spec fn all_but_last(curves: [Curve]) -> [Curve] { curves[..max(curves.size - 1, 0)] }
+
+pub spec fn Outline.contents(self) -> Contents {
+  Contents { settings: @settings, curves: @curves, ending: @ending }
+}
 
 // Checks each part of a body.
 pub fn read(bytes: [u8]) -> Outline fails Damaged {
-  claim if succeeds { result.body.size <= bytes.size }
+  claim if succeeds {
+    result.body.size <= bytes.size and result.body == bytes[..result.body.size]
+  }
 
-  var reader = Reader.new(bytes)
-  settings = read_header(edit reader)
+  // It returns what the bytes say, and if they say something, it succeeds and returns that.
+  claim if succeeds { result.contents().is_in(bytes) }
+  claim every contents: Contents {
+    if contents.is_in(bytes) { succeeds and result.contents() == contents }
+  }
+
+  settings = read_header(bytes)
+  var reader = Reader.new(bytes, entries_start)
   var last: Curve? = none
   var entry_start = reader.position, entry_end = reader.position
   var bed = Bed.new(), bed_before = Bed.new()
-  while entries.read(edit reader, settings, bed) is some(curve) {
-    invariant 8 * header_size <= entry_start <= entry_end == reader.position
-      and reader.bytes == bytes
+  spec var curves: List<Curve> = []
+  loop {
+    invariant entries_start <= entry_start <= entry_end == reader.position and reader.bytes == bytes
+    invariant has_entries(bytes, settings, curves) and entry_end == end_of(settings, curves)
+    invariant bed == chain.bed_after(settings, curves) and last == curves.last()
+    invariant chain.is_chain(settings, all_but_last(curves))
+      and entry_start == end_of(settings, all_but_last(curves))
+      and bed_before == chain.bed_after(settings, all_but_last(curves))
+    invariant every contents: Contents {
+      if contents.is_in(bytes) { curves.is_prefix_of(contents.curves) }
+    }
 
+    decreases 8 * bytes.size - reader.position
+
+    proof chain.next_is_on_schedule(settings, curves)
+    prove every contents: Contents {
+      if contents.is_in(bytes) and curves.size < contents.curves.size {
+        bed.can_store(settings, contents.curves[curves.size])
+          and reader.is_at(entries.bits_for(settings, bed, contents.curves[curves.size]))
+      }
+    } by {
+      chain.has_next_entry(bytes, entries_start, settings, contents.curves, curves.size)
+    }
+
+    curve = entries.read(edit reader, settings, bed) else break
     (last, bed_before) = (curve, bed)
     (entry_start, entry_end) = (entry_end, reader.position)
     bed.learn(settings, curve)
+    prove all_but_last(curves + [curve]) == curves
+    spec curves = curves + [curve]
   }
 
-  ending = read_ending(edit reader)
+  ending = read_ending(reader)
   if not ending.suits(settings, last) { fail :impossible_value }
   body = bytes[..size_after(entry_end)]
-  Outline { body, settings, last, entry_start, entry_end, bed: bed_before, ending }
+  proof is_in_copy(Contents { settings, curves, ending }, bytes, body)
+  Outline {
+    body,
+    settings,
+    last,
+    entry_start,
+    entry_end,
+    bed: bed_before,
+    ending,
+    curves: proof_only(curves),
+  }
 }
