@@ -21,6 +21,26 @@ pub spec fn after(checksum: u16, bytes: [u8]) -> u16 {
   with_byte(after(checksum, bytes[..bytes.size - 1]), last)
 }
 
+pub proof fn changed_byte_shows(checksum: u16, a: [u8], b: [u8], at: Int) {
+  require 0 <= at < a.size, a.size == b.size
+  require every other in 0..a.size { other == at or a[other] == b[other] }
+  decreases a.size
+  claim (after(checksum, a) == after(checksum, b)) == (a[at] == b[at])
+
+  last = a.size - 1
+  step_keeps_a_difference(after(checksum, a[..last]), after(checksum, b[..last]), a[last], b[last])
+  if at < last {
+    changed_byte_shows(checksum, a[..last], b[..last], at)
+  } else {
+    prove a[..last] == b[..last]
+  }
+}
+
+proof fn step_keeps_a_difference(a: u16, b: u16, byte_a: u8, byte_b: u8) {
+  claim if byte_a != byte_b { with_byte(a, byte_a) != with_byte(a, byte_b) } by bits
+  claim if a != b { with_byte(a, byte_a) != with_byte(b, byte_a) } by bits
+}
+
 // Divides by x^16 + x^12 + x^5 + 1, eight bits at once.
 fn with_byte(checksum: u16, byte: u8) -> u16 {
   top = (checksum >> 8) ^ u16(byte)

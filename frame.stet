@@ -10,7 +10,7 @@
 // The first format had 0xd1 and then the body, with no size. It's still read, but never written.
 
 import ./codes { Damaged }
-import ./layout { Outline }
+import ./layout { Contents, Outline }
 
 // The ids differ in two bits, so one flipped bit can't turn either into the other.
 const format_id = 0xd2
@@ -19,14 +19,36 @@ const first_format_id = 0xd1
 pub const body_start = 4
 pub const max_log_size = (1 << 24) - 1
 
+// Whether the bytes start with a log that says this, in the present format.
+pub spec fn has_log(bytes: [u8], contents: Contents) -> Bool {
+  body_start <= bytes.size
+    and contents.is_in(bytes[body_start..])
+    and has_frame(bytes, body_start + contents.size())
+}
+
+// The same, in either format.
+pub spec fn has_any_log(bytes: [u8], contents: Contents) -> Bool {
+  has_log(bytes, contents) or bytes.first() == first_format_id and contents.is_in(bytes[1..])
+}
+
+pub spec fn has_frame(bytes: [u8], log_size: Int) -> Bool {
+  body_start <= bytes.size and bytes[0] == format_id and bytes.load_be32(0) % (1 << 24) == log_size
+}
+
 pub fn write(edit buffer: [u8], log_size: Int) {
   require buffer.size >= body_start, 0 <= log_size <= max_log_size
+  claim has_frame(buffer, log_size) and buffer[body_start..] == (old buffer)[body_start..]
 
   buffer.store_be32(0, u32((format_id << 24) + log_size))
 }
 
 // Checks each part of a log.
 pub fn read(bytes: [u8]) -> Outline fails Damaged {
+  claim if succeeds { has_any_log(bytes, result.contents()) }
+  claim every contents: Contents {
+    if has_any_log(bytes, contents) { succeeds and result.contents() == contents }
+  }
+
   id = bytes.first() else fail :truncated
   if id == first_format_id { return layout.read(bytes[1..]) }
   if id != format_id { fail :unknown_format }
@@ -36,4 +58,34 @@ pub fn read(bytes: [u8]) -> Outline fails Damaged {
   outline = layout.read(bytes[body_start..])
   if body_start + outline.body.size != log_size { fail :impossible_value }
   outline
+}
+
+// Any change to one byte is refused, unless it turns the id into the first format's.
+pub proof fn changed_byte_is_refused(bytes: [u8], contents: Contents, at: Int, damaged: [u8]) {
+  require has_log(bytes, contents), 0 <= at < body_start + contents.size()
+  require damaged.size == bytes.size, damaged[at] != bytes[at]
+  require every other in 0..bytes.size { other == at or damaged[other] == bytes[other] }
+  require damaged[0] != first_format_id
+  claim read(damaged) fails _
+
+  if read(damaged) returns outline {
+    if at < body_start {
+      prove damaged[body_start..] == bytes[body_start..]
+      layout.says_one_thing(bytes[body_start..], contents, outline.contents())
+    } else {
+      prove outline.contents().size() == contents.size()
+      layout.changed_byte_shows(
+        bytes[body_start..],
+        damaged[body_start..],
+        contents,
+        outline.contents(),
+        at - body_start,
+      )
+    }
+  }
+}
+
+pub proof fn short_log_is_refused(bytes: [u8], contents: Contents, size: Int) {
+  require has_log(bytes, contents), 0 <= size < body_start + contents.size()
+  claim read(bytes[..size]) fails :truncated
 }

@@ -194,6 +194,8 @@ pub spec fn Outline.contents(self) -> Contents {
 
 // Checks each part of a body.
 pub fn read(bytes: [u8]) -> Outline fails Damaged {
+  claim never panics
+  claim terminates
   claim if succeeds {
     result.body.size <= bytes.size and result.body == bytes[..result.body.size]
   }
