@@ -26,6 +26,7 @@ pub spec fn bed_after(settings: Settings, curves: [Curve]) -> Bed {
 // The bits of all their entries.
 pub spec fn bits_for(settings: Settings, curves: [Curve]) -> [Int] {
   require is_chain(settings, curves)
+  claim result.size >= curves.size
 
   last = curves.last() else return []
   earlier = curves[..curves.size - 1]

@@ -13,11 +13,23 @@ pub data HalfLives {
   drying: Int?,
 }
 
-pub type Tally { draining: Mean = Mean {}, drying: Mean = Mean {} }
+pub type Tally {
+  draining: Mean = Mean {},
+  drying: Mean = Mean {},
+
+  // When the last curve ended. Curves don't overlap, so this limits the sums.
+  pub readonly until: ProofOnly<u32> = proof_only(0),
+}
+  claim @drying.weight <= @until and @draining.weight <= 255 * @until
 
 pub fn Tally.new() -> Tally { Tally {} }
 
 pub fn Tally.add(edit self, curve: Curve) {
+  proved require @until <= curve.start
+  claim @until == curve.end
+
+  @until = proof_only(curve.end)
+
   // One reading shows no rate at all, and an excess of a few tolerances fits almost any rate.
   if curve.start == curve.end { return }
   if curve.is_watering and curve.excess > 2 * steps_per_band {
@@ -33,14 +45,14 @@ pub fn Tally.half_lives(self) -> HalfLives {
 
 // A weighted mean of speeds.
 type Mean { total: Int = 0, weight: Int = 0 }
+  claim 0 <= @weight and 0 <= @total <= @weight * (1 << 23)
 
 fn Mean.add(edit self, speed: Speed, weight: u32) {
-  @total = @total.checked_add(Int(speed) * Int(weight)) else too_heavy()
-  @weight = @weight.checked_add(weight) else too_heavy()
-}
+  proved require @weight + weight < 1 << 40
+  claim @weight == old @weight + weight
 
-fn too_heavy() -> never {
-  panic("a log lasts under 2^32 seconds, which limits these sums")
+  @total += Int(speed) * Int(weight)
+  @weight += weight
 }
 
 fn Mean.half_life(self) -> Int? {

@@ -51,6 +51,12 @@ pub spec fn has_entries(bytes: [u8], settings: Settings, curves: [Curve]) -> Boo
     and has_bits(bytes, entries_start, chain.bits_for(settings, curves))
 }
 
+// The same, with no other entry after them.
+pub spec fn has_all_entries(bytes: [u8], settings: Settings, curves: [Curve]) -> Bool {
+  has_entries(bytes, settings, curves)
+    and has_bits(bytes, end_of(settings, curves), entries.ending_tag())
+}
+
 // The bit at which those entries end.
 pub spec fn end_of(settings: Settings, curves: [Curve]) -> Int {
   require chain.is_chain(settings, curves)
