@@ -42,6 +42,7 @@ pub data Curve {
 // Returns the reading that the curve stands for at `time`.
 pub fn Curve.moisture_at(self, settings: Settings, time: u32) -> u16 {
   require @start <= time
+  claim never panics
 
   // The curve may stray past either end of the sensor's range, but no real reading does.
   u16(to_moisture(settings, @height_at(time)).clamp(0, 65535))
@@ -51,6 +52,13 @@ pub fn Curve.moisture_at(self, settings: Settings, time: u32) -> u16 {
 pub spec fn Curve.reproduces(self, settings: Settings, reading: Reading) -> Bool {
   @start <= reading.time <= @end
     and (Int(@moisture_at(settings, reading.time)) - reading.moisture).abs() <= settings.tolerance
+}
+
+// Whether this is just what the curve stands for, at one of its times.
+pub spec fn Curve.gives(self, settings: Settings, reading: Reading) -> Bool {
+  @start <= reading.time <= @end
+    and settings.is_due(reading.time)
+    and reading.moisture == @moisture_at(settings, reading.time)
 }
 
 fn Curve.height_at(self, time: u32) -> Height {

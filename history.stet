@@ -9,6 +9,7 @@ import ./frame
 import ./half_lives { HalfLives, Tally }
 import ./layout
 import ./settings { Settings }
+import ./stored
 
 pub data Watering {
   // The time of the reading that rose, and of the reading before it. They're more than an interval
@@ -32,9 +33,13 @@ pub type History {
   pub readonly is_full: Bool,
 
   body: [u8],
-  stored: ProofOnly<List<Curve>>,
+  all: ProofOnly<List<Curve>>,
 }
-  claim layout.has_all_entries(@body, @settings, @stored)
+  claim layout.has_all_entries(@body, @settings, @all)
+
+// The readings that the log has, and the position among them of each watering.
+pub spec fn History.stored_readings(self) -> [Reading] { stored.readings_of(@settings, @all) }
+pub spec fn History.stored_waterings(self) -> [Int] { stored.waterings_of(@settings, @all) }
 
 // Checks the whole log, so that nothing can go wrong partway through a History.
 internal fn read(bytes: [u8]) -> History fails Damaged {
@@ -43,12 +48,13 @@ internal fn read(bytes: [u8]) -> History fails Damaged {
     settings: outline.settings,
     is_full: outline.ending.is_full,
     body: outline.body,
-    stored: outline.curves,
+    all: outline.curves,
   }
 }
 
 // Returns the stored readings, oldest first. A time with no reading is left out.
 pub fn History.readings(self) -> Readings {
+  claim result.remaining() == @stored_readings()
   claim never panics
   claim never allocates
   claim terminates
@@ -58,13 +64,26 @@ pub fn History.readings(self) -> Readings {
 
 // Returns the reading that was taken at exactly `time`, or none if there wasn't one.
 pub fn History.moisture_at(self, time: u32) -> u16? {
+  claim every moisture: u16 {
+    (result == moisture) == @stored_readings().has(Reading { time, moisture })
+  }
+
   claim never panics
   claim never allocates
   claim terminates
 
+  proof stored.is_in_order(@settings, @all)
+  prove every moisture: u16 {
+    @stored_readings().has(Reading { time, moisture })
+      == any curve in @all { curve.gives(@settings, Reading { time, moisture }) }
+  } by {
+    stored.chain_has_reading(@settings, @all, Reading { time, moisture })
+  }
+
   if not @settings.is_due(time) { return none }
   var curves = @curves()
   loop {
+    invariant curves.all == @all and every at in 0..curves.count { @all[at].end < time }
     decreases curves.remaining().size
 
     curve = try curves.next()
@@ -75,6 +94,7 @@ pub fn History.moisture_at(self, time: u32) -> u16? {
 
 // Returns each rise above the watering threshold, oldest first.
 pub fn History.waterings(self) -> Waterings {
+  claim result.lists(self) and result.listed() == 0
   claim never panics
   claim never allocates
   claim terminates
@@ -100,7 +120,7 @@ pub fn History.half_lives(self) -> HalfLives {
 }
 
 fn History.curves(self) -> Curves {
-  Curves { settings: @settings, reader: Reader.new(@body, layout.entries_start), all: @stored }
+  Curves { settings: @settings, reader: Reader.new(@body, layout.entries_start), all: @all }
 }
 
 type Curves {
@@ -159,14 +179,26 @@ data Rest { curve: Curve, time: u32 } where curve.start <= time <= curve.end
 
 fn Rest.whole(curve: Curve) -> Rest { Rest { curve, time: curve.start } }
 
+pub spec fn Readings.remaining(self) -> [Reading] {
+  later = stored.readings_of(@curves.settings, @curves.remaining())
+  rest = @rest else return later
+  stored.readings_from(@curves.settings, rest.curve, rest.time) + later
+}
+
 pub Readings is Iterator {
   fn next(edit self) -> Reading? {
+    claim if result is some(reading) { (old self).remaining() == [reading] + @remaining() }
+    claim if result is none { (old self).remaining() == [] and @remaining() == [] }
     claim never panics
     claim never allocates
     claim terminates
 
+    proof stored.starts_with_first(@curves.settings, @curves.remaining())
     rest = @rest else Rest.whole(try @curves.next())
     Rest { curve, time } = rest
+    prove (old self).remaining()
+      == stored.readings_from(@curves.settings, curve, time)
+        + stored.readings_of(@curves.settings, @curves.remaining())
     interval = @curves.settings.interval
     @rest = if curve.end - time >= interval { Rest { curve, time: time + interval } } else { none }
     Reading { time, moisture: curve.moisture_at(@curves.settings, time) }
@@ -175,19 +207,50 @@ pub Readings is Iterator {
 
 pub type Waterings { curves: Curves }
 
+// Whether these are that History's waterings.
+pub spec fn Waterings.lists(self, history: History) -> Bool {
+  @curves.settings == history.settings and @curves.all == history.all
+}
+
+// How many have been returned.
+pub spec fn Waterings.listed(self) -> Int {
+  stored.waterings_of(@curves.settings, @curves.all[..@curves.count]).size
+}
+
+// Whether this is the rise to the reading at this position, from the one before it.
+pub spec fn Watering.is_at(self, readings: [Reading], at: Int) -> Bool {
+  0 < at < readings.size
+    and readings[at - 1] == Reading { time: @previous_time, moisture: @previous_moisture }
+    and readings[at] == Reading { time: @time, moisture: @peak }
+}
+
 pub Waterings is Iterator {
   fn next(edit self) -> Watering? {
+    spec positions = stored.waterings_of(old @curves.settings, old @curves.all)
+    spec readings = stored.readings_of(old @curves.settings, old @curves.all)
+    spec number = (old self).listed()
+    claim @curves.settings == old @curves.settings and @curves.all == old @curves.all
+    claim @listed() == number + Int(result is not none)
+    claim if result is none { number == positions.size }
+    claim if result is some(watering) {
+      number < positions.size and watering.is_at(readings, positions[number])
+    }
+
     claim never panics
     claim never allocates
     claim terminates
 
     loop {
+      invariant @curves.settings == old @curves.settings and @curves.all == old @curves.all
+      invariant @listed() == number
       decreases @curves.remaining().size
 
       previous = @curves.bed.last
       curve = try @curves.next()
+      prove @curves.all[..@curves.count][..@curves.count - 1] == @curves.all[..@curves.count - 1]
       if not curve.is_watering { continue }
       before = previous else never
+      proof stored.finds_watering(@curves.settings, @curves.all, @curves.count - 1)
       return Watering {
         time: curve.start,
         previous_time: before.end,
