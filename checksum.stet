@@ -21,6 +21,14 @@ pub spec fn after(checksum: u16, bytes: [u8]) -> u16 {
   with_byte(after(checksum, bytes[..bytes.size - 1]), last)
 }
 
+pub proof fn goes_on(checksum: u16, bytes: [u8], middle: Int) {
+  require 0 <= middle <= bytes.size
+  decreases bytes.size
+  claim after(after(checksum, bytes[..middle]), bytes[middle..]) == after(checksum, bytes)
+
+  if middle < bytes.size { goes_on(checksum, bytes[..bytes.size - 1], middle) }
+}
+
 pub proof fn changed_byte_shows(checksum: u16, a: [u8], b: [u8], at: Int) {
   require 0 <= at < a.size, a.size == b.size
   require every other in 0..a.size { other == at or a[other] == b[other] }

@@ -5,7 +5,7 @@
 // first folded, so that 0, 1, -1, 2, -2… become 0, 1, 2, 3, 4… Bits fill a byte from its top.
 
 import cursor/bits { bit_at }
-import ./bit_lists { binary, bits_of, has_bits, zeros }
+import ./bit_lists { agree_until, binary, bits_of, has_bits, zeros }
 
 part proofs/codes
 
@@ -73,6 +73,27 @@ pub fn Writer.bytes(self) -> [u8] {
   claim bits_of(result) == @written() + zeros(8 * result.size - @position)
 
   @buffer[..(@position + 7) / 8]
+}
+
+// Stores what has been written, which carries on from bit `start` of these bytes.
+pub inline fn Writer.copy_to(self, edit bytes: [u8], start: Size) {
+  spec used = start % 8
+  require start / 8 + (@position + 7) / 8 <= bytes.size
+  proved require used < @position and @written()[..used] == bits_of([bytes[start / 8]])[..used]
+  claim bytes[..start / 8] == (old bytes)[..start / 8] and agree_until(old bytes, bytes, start)
+  claim has_bits(bytes, start, @written()[used..] + zeros(padding_after(@position)))
+
+  at = start / 8
+  end = at + @bytes().size
+  spec before = bytes
+  bytes[at..end].copy_from(@bytes())
+  proof {
+    bit_lists.same_bytes_agree(before, bytes, at)
+    bit_lists.bits_of_slice(bytes, at, end)
+    bit_lists.bits_of_slice(before, at, at + 1)
+    prove before[at..at + 1] == [before[at]]
+    prove bits_of(bytes)[8 * at..start] == bits_of(before)[8 * at..start]
+  }
 }
 
 // Writes the lowest `width` bits of `value`.

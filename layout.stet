@@ -8,7 +8,7 @@
 //   2 bytes   the checksum of the byte 0xd1, followed by all that's above
 
 import ./bed { Bed }
-import ./bit_lists { has_bits, zeros }
+import ./bit_lists { agree_until, has_bits, zeros }
 import ./chain
 import ./checksum
 import ./codes { Damaged, Reader, Writer }
@@ -86,6 +86,7 @@ pub spec fn has_ending(bytes: [u8], entries_end: Int, ending: Ending) -> Bool {
 
 pub fn write_header(edit buffer: [u8], settings: Settings) {
   require buffer.size >= header_size
+  claim has_header(buffer, settings)
 
   buffer.store_be32(0, settings.start)
   buffer.store_be32(4, settings.interval)
@@ -120,7 +121,7 @@ pub data Ending {
 }
 
 // Whether a logger could have ended on this reading, after this curve.
-fn Ending.suits(self, settings: Settings, last: Curve?) -> Bool {
+pub fn Ending.suits(self, settings: Settings, last: Curve?) -> Bool {
   curve = last else return @last_moisture == 0
   (Int(curve.moisture_at(settings, curve.end)) - Int(@last_moisture)).abs() <= settings.tolerance
 }
@@ -129,23 +130,40 @@ fn Ending.suits(self, settings: Settings, last: Curve?) -> Bool {
 // that a reading takes no longer in a large log than in a small one.
 pub data Prefix { size: Size = 0, checksum: u16 = first_checksum }
 
+pub spec fn Prefix.is_of(self, buffer: [u8]) -> Bool {
+  @size <= buffer.size and @checksum == checksum.after(first_checksum, buffer[..@size])
+}
+
 pub fn Prefix.grown_to(self, buffer: [u8], size: Size) -> Prefix {
   require @size <= size <= buffer.size
+  claim result.size == size
+  claim if @is_of(buffer) { result.is_of(buffer) }
 
+  proof checksum.goes_on(first_checksum, buffer[..size], @size)
   Prefix { size, checksum: checksum.extended(@checksum, buffer[@size..size]) }
 }
 
 pub fn write_ending(edit buffer: [u8], prefix: Prefix, entries_end: Size, ending: Ending) {
   require prefix.size <= entries_end / 8, size_after(entries_end) <= buffer.size
+  proved require prefix.is_of(buffer)
+  claim has_ending(buffer, entries_end, ending)
+  claim buffer[..entries_end / 8] == (old buffer)[..entries_end / 8]
+  claim agree_until(old buffer, buffer, entries_end)
 
-  at = entries_end / 8
-  var writer = Writer.new(buffer[at], entries_end % 8)
+  var writer = Writer.new(buffer[entries_end / 8], entries_end % 8)
   entries.write_end(edit writer)
   writer.put(u64(Int(ending.is_full)), 1)
-  end = at + writer.bytes().size
-  buffer[at..end].copy_from(writer.bytes())
+  prove writer.written()[entries_end % 8..] == entries.ending_tag() + [Int(ending.is_full)]
+  writer.copy_to(edit buffer, entries_end)
+
+  spec before = buffer
+  end = size_after(entries_end) - 4
   buffer.store_be16(end, ending.last_moisture)
+  prove prefix.is_of(buffer)
+  spec checked = buffer[..end + 2]
   buffer.store_be16(end + 2, prefix.grown_to(buffer, end + 2).checksum)
+  prove buffer[..end + 2] == checked
+  proof bit_lists.same_bytes_agree(before, buffer, end)
 }
 
 // The reader has to be just past the tag that ends the entries.

@@ -2,11 +2,12 @@
 // curve's entry and the ending are written again in place.
 
 import ./bed { Bed }
+import ./chain
 import ./codes { Writer }
 import ./curve { Curve, Reading }
 import ./entries
 import ./fit { Fit }
-import ./layout { Ending, Outline, Prefix }
+import ./layout { Contents, Ending, Outline, Prefix }
 import ./settings { Settings }
 import ./wobble { Learner, Wobble }
 
@@ -31,12 +32,15 @@ pub type Recorder {
   open: Fit? = none,
   learner: Learner = Learner.new(Wobble {}),
 
+  // The curves before the open one.
+  closed: ProofOnly<List<Curve>> = proof_only([]),
+
   // The readings that have been added to the open curve, since any restart.
   added: ProofOnly<List<Reading>> = proof_only([]),
 
   // The open curve's entry, in bits from the start of the buffer.
-  entry_start: Size = 8 * layout.header_size,
-  entry_end: Size = 8 * layout.header_size,
+  entry_start: Size = layout.entries_start,
+  entry_end: Size = layout.entries_start,
 
   // Some of the whole bytes before that entry. Each reading brings it up to date.
   prefix: Prefix = Prefix {},
@@ -47,10 +51,36 @@ pub type Recorder {
   claim 8 * @prefix.size <= @entry_start <= @entry_end
   claim @bed.leads_to(@settings, @open?.expected)
   claim every reading in @added { @open is some(fit) and fit.matches(@settings, reading) }
+  claim chain.is_chain(@settings, @closed)
+    and @bed == chain.bed_after(@settings, @closed)
+    and @entry_start == layout.end_of(@settings, @closed)
+  claim if @open is some(fit) {
+    @bed.can_store(@settings, fit.expected)
+  } else {
+    @entry_end == @entry_start
+  }
+
+// What the buffer should say.
+pub spec fn Recorder.contents(self) -> Contents {
+  Contents {
+    settings: @settings,
+    curves: if @open is some(fit) { @closed + [fit.curve()] } else { @closed },
+    ending: Ending { is_full: @is_full, last_moisture: @last_moisture },
+  }
+}
+
+// Whether it does, and is as this Recorder left it.
+pub spec fn Recorder.is_in(self, buffer: [u8]) -> Bool {
+  @contents().is_in(buffer)
+    and @entry_end == layout.end_of(@settings, @contents().curves)
+    and @prefix.is_of(buffer)
+}
 
 // Writes an empty log's body. Each later call has to be given the same buffer.
 pub fn Recorder.new(settings: Settings, edit buffer: [u8]) -> Recorder {
   require buffer.size >= layout.empty_size
+  claim result.is_in(buffer)
+  claim result.settings == settings and result.contents().curves == [] and not result.is_full
 
   recorder = Recorder { settings }
   layout.write_header(edit buffer, settings)
@@ -60,11 +90,18 @@ pub fn Recorder.new(settings: Settings, edit buffer: [u8]) -> Recorder {
 
 // Goes on with a body that's already in the buffer.
 pub fn Recorder.resume(outline: Outline) -> Recorder {
+  claim result.contents() == outline.contents()
+  claim result.size() == outline.body.size
+  claim every buffer: [u8] {
+    if outline.contents().is_in(buffer) { result.is_in(buffer) }
+  }
+
   Recorder {
     settings: outline.settings,
     bed: outline.bed,
     open: outline.last.map(last => Fit.only(last)),
     learner: Learner.new(outline.last?.wobble else Wobble {}),
+    closed: proof_only(layout.all_but_last(outline.curves)),
     entry_start: outline.entry_start,
     entry_end: outline.entry_end,
     last_moisture: outline.ending.last_moisture,
@@ -82,7 +119,8 @@ pub fn Recorder.is_before(self, time: u32) -> Bool {
 
 pub fn Recorder.record(edit self, edit buffer: [u8], time: u32, moisture: u16) fails Refusal {
   require @size() <= buffer.size
-  claim @size() <= buffer.size
+  proved require @is_in(buffer)
+  claim @size() <= buffer.size and @is_in(buffer)
   claim @settings == old @settings
 
   // A reading is only refused for its time or for lack of room, and then nothing else changes.
@@ -101,6 +139,11 @@ pub fn Recorder.record(edit self, edit buffer: [u8], time: u32, moisture: u16) f
     every reading in @added { fit.curve().reproduces(@settings, reading) }
   }
 
+  // It only fills up if the curves with this reading need more than the buffer.
+  claim if @is_full and not old @is_full {
+    (old self).with_reading(time, moisture).contents().size() > buffer.size
+  }
+
   if @is_full { fail :full }
   if time < @settings.start or not @is_before(time) { fail :too_early }
   if not @settings.is_due(time) { fail :off_schedule }
@@ -113,6 +156,12 @@ pub fn Recorder.record(edit self, edit buffer: [u8], time: u32, moisture: u16) f
   var entry = Writer.new(buffer[at], next.entry_start % 8)
   entries.write(edit entry, @settings, next.bed, open.curve())
   entry_end = 8 * at + entry.position
+  spec entry_bits = entries.bits_for(@settings, next.bed, open.curve())
+  prove next.bed.can_store(@settings, open.curve())
+  prove entry.written()[next.entry_start % 8..] == entry_bits
+  prove entry_end == next.entry_start + entry_bits.size
+  prove layout.has_entries(buffer, @settings, next.closed)
+  proof layout.adds_entry(@settings, next.closed, open.curve())
 
   // It stays full. A later reading might be cheap enough, but this one may have been a watering.
   if layout.size_after(entry_end) > buffer.size {
@@ -126,7 +175,9 @@ pub fn Recorder.record(edit self, edit buffer: [u8], time: u32, moisture: u16) f
     fit.cheapest_reproduces(open, @settings, reading)
   }
 
-  buffer[at..at + entry.bytes().size].copy_from(entry.bytes())
+  spec before = buffer
+  entry.copy_to(edit buffer, @entry_start)
+  proof layout.has_entries_still(before, buffer, @settings, @closed)
   @write_ending(edit buffer)
 }
 
@@ -142,7 +193,10 @@ spec fn Recorder.follows(self, before: Recorder, reading: Reading) -> Bool {
     and Int(reading.moisture) - before.last_moisture > @settings.watering_threshold
   if now.end != reading.time or @last_moisture != reading.moisture { return false }
   if now.start == reading.time {
-    return now.is_watering == rose and @added == [reading] and @bed.last == before.open_curve()
+    return now.is_watering == rose
+      and @added == [reading]
+      and @bed.last == before.open_curve()
+      and @closed == before.contents().curves
   }
 
   last = before.open_curve() else return false
@@ -152,12 +206,17 @@ spec fn Recorder.follows(self, before: Recorder, reading: Reading) -> Bool {
     and now.end == last.end + @settings.interval
     and @added == before.added + [reading]
     and @bed == before.bed
+    and @closed == before.closed
 }
 
 // Adds a reading to the open curve. If it can't be added, closes that curve and opens another.
 fn Recorder.with_reading(self, time: u32, moisture: u16) -> Recorder {
   require @settings.is_due(time), @is_before(time)
+  proved require chain.is_chain(@settings, @contents().curves)
+    and @entry_end == layout.end_of(@settings, @contents().curves)
   claim result.follows(self, Reading { time, moisture })
+  claim result.settings == @settings and result.is_full == @is_full and result.prefix == @prefix
+  claim @entry_start <= result.entry_start <= @entry_end
 
   spec reading = Reading { time, moisture }
   next = Recorder { ..self, last_moisture: moisture }
@@ -193,15 +252,25 @@ fn Recorder.with_reading(self, time: u32, moisture: u16) -> Recorder {
     added: proof_only([reading]),
     learner,
     bed,
+    closed: proof_only(@closed + [last]),
     entry_start: @entry_end,
   }
 }
 
 fn Recorder.write_ending(self, edit buffer: [u8]) {
+  spec contents = @contents()
   require @size() <= buffer.size
+  proved require layout.has_entries(buffer, @settings, contents.curves)
+    and @entry_end == layout.end_of(@settings, contents.curves)
+    and contents.ending.suits(@settings, contents.curves.last())
+    and @prefix.is_of(buffer)
+  claim @is_in(buffer)
 
+  spec before = buffer
   layout.write_ending(edit buffer, @prefix, @entry_end, Ending {
     is_full: @is_full,
     last_moisture: @last_moisture,
   })
+
+  proof layout.has_entries_still(before, buffer, @settings, contents.curves)
 }

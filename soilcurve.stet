@@ -43,6 +43,8 @@ TooLarge is Shown {
 // One bed's log, in `capacity` bytes that are stored in the BedLog itself.
 pub type BedLog<capacity> { buffer: [u8; capacity], recorder: Recorder }
   where body_start + recorder.size() <= capacity <= max_capacity
+  claim @recorder.is_in(@buffer[body_start..])
+    and frame.has_frame(@buffer, body_start + @recorder.size())
 
 pub fn BedLog.new<capacity>(settings: Settings) -> BedLog<capacity> {
   require empty_size <= capacity <= max_capacity
@@ -69,6 +71,7 @@ pub fn BedLog.resume<capacity>(bytes: [u8]) -> BedLog<capacity> fails Damaged | 
   var buffer = [u8(0); capacity]
   buffer[body_start..size].copy_from(outline.body)
   frame.write(edit buffer, size)
+  proof layout.is_in_copy(outline.contents(), outline.body, buffer[body_start..])
   BedLog { buffer, recorder: Recorder.resume(outline) }
 }
 

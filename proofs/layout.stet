@@ -32,3 +32,23 @@ pub proof fn changed_byte_shows(a: [u8], b: [u8], in_a: Contents, in_b: Contents
     prove a[..end] == b[..end]
   }
 }
+
+// Entries stay as they were if the bits up to their end do.
+pub proof fn has_entries_still(before: [u8], after: [u8], settings: Settings, curves: [Curve]) {
+  require has_entries(before, settings, curves)
+  require agree_until(before, after, end_of(settings, curves))
+  require after[..header_size] == before[..header_size]
+  claim has_entries(after, settings, curves)
+
+  prove every at in 0..header_size { after[at] == before[at] }
+}
+
+pub proof fn adds_entry(settings: Settings, curves: [Curve], curve: Curve) {
+  spec bed = chain.bed_after(settings, curves)
+
+  require chain.is_chain(settings, curves), bed.can_store(settings, curve)
+
+  claim chain.is_chain(settings, curves + [curve])
+  claim chain.bits_for(settings, curves + [curve])
+    == chain.bits_for(settings, curves) + entries.bits_for(settings, bed, curve)
+}
