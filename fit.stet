@@ -61,6 +61,42 @@ pub proof fn cheapest_reproduces(fit: Fit, settings: Settings, reading: Reading)
   )
 }
 
+// Whether every candidate that's left is within the tolerance of the reading. Unlike `matches`,
+// this can be known of a curve that was read back.
+pub spec fn Fit.keeps(self, settings: Settings, reading: Reading) -> Bool {
+  opaque
+
+  every choice: Choice {
+    if @spans[choice.rate].has(choice.offset) { @candidate(choice).reproduces(settings, reading) }
+  }
+}
+
+spec fn Fit.candidate(self, choice: Choice) -> Curve {
+  require @spans[choice.rate].has(choice.offset)
+
+  @expected.varied(choice.rate, Steps(@base + choice.offset)) else never
+}
+
+pub proof fn match_is_kept(fit: Fit, settings: Settings, reading: Reading) {
+  require fit.matches(settings, reading)
+  claim fit.keeps(settings, reading)
+
+  prove every choice: Choice {
+    if fit.spans[choice.rate].has(choice.offset) {
+      fit.candidate(choice).reproduces(settings, reading)
+    }
+  } by {
+    cheapest_reproduces(Fit { ..fit, cheapest: choice }, settings, reading)
+  }
+}
+
+pub proof fn cheapest_is_kept(fit: Fit, settings: Settings, reading: Reading) {
+  require fit.keeps(settings, reading)
+  claim fit.curve().reproduces(settings, reading)
+
+  prove fit.curve() == fit.candidate(fit.cheapest)
+}
+
 // Starts a curve that corrects `expected`, with a reading at its start.
 pub fn Fit.correction(settings: Settings, expected: Curve, moisture: u16) -> Fit {
   require not expected.is_watering
@@ -82,6 +118,13 @@ pub fn Fit.watering(settings: Settings, bed: Bed, carried: Curve, moisture: u16)
 // Goes on with a curve that was read back. The other candidates weren't saved, so it's the only
 // one.
 pub fn Fit.only(curve: Curve) -> Fit {
+  claim result.expected == curve and result.curve() == curve
+  claim every settings: Settings {
+    every reading: Reading {
+      if curve.reproduces(settings, reading) { result.keeps(settings, reading) }
+    }
+  }
+
   var spans = [no_span; rate_count]
   spans[curve.fitted_rate()] = Span { low: 0, high: 0 }
   Fit {
@@ -115,6 +158,12 @@ pub fn Fit.extended(self, settings: Settings, time: u32, moisture: u16) -> Fit? 
   claim if result is some(fit) {
     every earlier: Reading {
       if @matches(settings, earlier) { fit.matches(settings, earlier) }
+    }
+  }
+
+  claim if result is some(fit) {
+    every earlier: Reading {
+      if @keeps(settings, earlier) { fit.keeps(settings, earlier) }
     }
   }
 

@@ -12,9 +12,10 @@ import ./bit_lists { agree_until, has_bits, zeros }
 import ./chain
 import ./checksum
 import ./codes { Damaged, Reader, Writer }
-import ./curve { Curve }
+import ./curve { Curve, Reading }
 import ./entries
 import ./settings { Interval, Settings }
+import ./stored
 
 part proofs/layout
 
@@ -36,6 +37,12 @@ pub spec fn Contents.is_in(self, bytes: [u8]) -> Bool {
   has_entries(bytes, @settings, @curves)
     and has_ending(bytes, end_of(@settings, @curves), @ending)
     and @ending.suits(@settings, @curves.last())
+}
+
+// Whether this is what a log says after it has taken just these readings.
+pub spec fn Contents.holds(self, taken: [Reading]) -> Bool {
+  stored.stand_for(@settings, @curves, taken)
+    and if taken.last() is some(last) { last.moisture == @ending.last_moisture } else { true }
 }
 
 pub spec fn Contents.size(self) -> Int {

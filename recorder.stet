@@ -9,7 +9,10 @@ import ./entries
 import ./fit { Fit }
 import ./layout { Contents, Ending, Outline, Prefix }
 import ./settings { Settings }
+import ./stored
 import ./wobble { Learner, Wobble }
+
+part proofs/recorder
 
 // Why a reading wasn't stored.
 pub type Refusal = full | too_early | off_schedule
@@ -76,6 +79,18 @@ pub spec fn Recorder.is_in(self, buffer: [u8]) -> Bool {
     and @prefix.is_of(buffer)
 }
 
+// Whether it has taken just these readings. The open curve may still become any of its candidates,
+// so they all have to be within the tolerance.
+pub spec fn Recorder.holds(self, taken: [Reading]) -> Bool {
+  opaque
+
+  if not @contents().holds(taken) { return false }
+  open = @open else return true
+  every at in stored.readings_of(@settings, @closed).size..taken.size {
+    open.keeps(@settings, taken[at])
+  }
+}
+
 // Writes an empty log's body. Each later call has to be given the same buffer.
 pub fn Recorder.new(settings: Settings, edit buffer: [u8]) -> Recorder {
   require buffer.size >= layout.empty_size
@@ -137,6 +152,17 @@ pub fn Recorder.record(edit self, edit buffer: [u8], time: u32, moisture: u16) f
   claim if succeeds { @follows(old self, Reading { time, moisture }) }
   claim if succeeds and @open is some(fit) {
     every reading in @added { fit.curve().reproduces(@settings, reading) }
+  }
+
+  // It never loses a reading that it had.
+  claim every taken: List<Reading> {
+    if (old self).holds(taken) and succeeds { @holds(taken + [Reading { time, moisture }]) }
+  } by {
+    holds_one_more(old self, self, taken, Reading { time, moisture })
+  }
+
+  claim every taken: List<Reading> {
+    if (old self).holds(taken) and fails { @holds(taken) }
   }
 
   // It only fills up if the curves with this reading need more than the buffer.
@@ -207,6 +233,11 @@ spec fn Recorder.follows(self, before: Recorder, reading: Reading) -> Bool {
     and @added == before.added + [reading]
     and @bed == before.bed
     and @closed == before.closed
+    and @open is some(longer)
+    and before.open is some(shorter)
+    and every earlier: Reading {
+      if shorter.keeps(@settings, earlier) { longer.keeps(@settings, earlier) }
+    }
 }
 
 // Adds a reading to the open curve. If it can't be added, closes that curve and opens another.

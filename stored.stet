@@ -32,6 +32,28 @@ pub spec fn waterings_of(settings: Settings, curves: [Curve]) -> [Int] {
     + if last.is_watering { [readings_of(settings, earlier).size] } else { [] }
 }
 
+// Whether these curves stand for the readings that a log took. This is rules 1 to 3 of NOTES.md.
+pub spec fn stand_for(settings: Settings, curves: [Curve], taken: [Reading]) -> Bool {
+  are_near(settings, readings_of(settings, curves), taken)
+    and waterings_of(settings, curves) == rises_in(settings, taken)
+}
+
+// Whether there's one reading for each that was taken, at its time and within the tolerance.
+pub spec fn are_near(settings: Settings, readings: [Reading], taken: [Reading]) -> Bool {
+  readings.size == taken.size and every at in 0..taken.size {
+    readings[at].time == taken[at].time
+      and (Int(readings[at].moisture) - taken[at].moisture).abs() <= settings.tolerance
+  }
+}
+
+// The position of each reading that's more than the threshold above the one before.
+pub spec fn rises_in(settings: Settings, taken: [Reading]) -> [Int] {
+  at = taken.size - 1
+  if at < 1 { return [] }
+  rose = Int(taken[at].moisture) - taken[at - 1].moisture > settings.watering_threshold
+  rises_in(settings, taken[..at]) + if rose { [at] } else { [] }
+}
+
 pub proof fn starts_with_first(settings: Settings, curves: [Curve]) {
   claim if curves.first() is some(first) {
     readings_of(settings, curves)
@@ -117,4 +139,25 @@ pub proof fn ends_at_its_end(settings: Settings, curve: Curve) {
   require settings.is_due(curve.start), settings.is_due(curve.end)
 
   claim readings[readings.size - 1].time == curve.end
+}
+
+pub proof fn adds_curve(settings: Settings, curves: [Curve], curve: Curve) {
+  claim readings_of(settings, curves + [curve])
+    == readings_of(settings, curves) + readings_from(settings, curve, curve.start)
+  claim waterings_of(settings, curves + [curve])
+    == waterings_of(settings, curves)
+      + if curve.is_watering { [readings_of(settings, curves).size] } else { [] }
+}
+
+// A curve that's an interval longer has one more reading.
+pub proof fn has_one_more(settings: Settings, short: Curve, long: Curve, time: u32) {
+  require short.start <= time <= short.end,
+    long.start == short.start,
+    long.end == short.end + settings.interval
+  decreases short.end - time
+  claim readings_from(settings, long, time).size == readings_from(settings, short, time).size + 1
+
+  if short.end - time >= settings.interval {
+    has_one_more(settings, short, long, u32(time + settings.interval))
+  }
 }
