@@ -89,3 +89,10 @@ pub proof fn short_log_is_refused(bytes: [u8], contents: Contents, size: Int) {
   require has_log(bytes, contents), 0 <= size < body_start + contents.size()
   claim read(bytes[..size]) fails :truncated
 }
+
+pub proof fn log_may_be_followed(log: [u8], contents: Contents, page: [u8]) {
+  require has_log(log, contents), log.is_prefix_of(page)
+  claim has_log(page, contents)
+
+  layout.is_in_copy(contents, log[body_start..], page[body_start..])
+}

@@ -7,7 +7,7 @@ import ./curve { Curve, Reading }
 import ./entries
 import ./frame
 import ./half_lives { HalfLives, Tally }
-import ./layout
+import ./layout { Contents }
 import ./settings { Settings }
 import ./stored
 
@@ -41,8 +41,20 @@ pub type History {
 pub spec fn History.stored_readings(self) -> [Reading] { stored.readings_of(@settings, @all) }
 pub spec fn History.stored_waterings(self) -> [Int] { stored.waterings_of(@settings, @all) }
 
+// Whether those are the readings that were taken, within the tolerance, and the rises among them.
+pub spec fn History.holds(self, taken: [Reading]) -> Bool {
+  stored.stand_for(@settings, @all, taken)
+}
+
+internal spec fn History.shows(self, contents: Contents) -> Bool {
+  @settings == contents.settings and @all == contents.curves and @is_full == contents.ending.is_full
+}
+
 // Checks the whole log, so that nothing can go wrong partway through a History.
 internal fn read(bytes: [u8]) -> History fails Damaged {
+  claim succeeds == (frame.read(bytes) succeeds)
+  claim if succeeds { result.shows(frame.read(bytes).contents()) }
+
   outline = frame.read(bytes)
   History {
     settings: outline.settings,

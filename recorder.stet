@@ -170,6 +170,8 @@ pub fn Recorder.record(edit self, edit buffer: [u8], time: u32, moisture: u16) f
     (old self).with_reading(time, moisture).contents().size() > buffer.size
   }
 
+  claim if @is_full and not old @is_full { 8 * (buffer.size - old @size()) < entries.max_bits }
+
   if @is_full { fail :full }
   if time < @settings.start or not @is_before(time) { fail :too_early }
   if not @settings.is_due(time) { fail :off_schedule }

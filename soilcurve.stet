@@ -7,10 +7,11 @@ must only panic explicitly
 
 import ./codes
 import ./curve
+import ./entries
 import ./frame { body_start }
 import ./half_lives
 import ./history
-import ./layout
+import ./layout { Contents }
 import ./recorder { Recorder }
 import ./settings
 
@@ -31,6 +32,9 @@ pub const empty_size: Int = body_start + layout.empty_size
 // A log stores its size in three bytes.
 pub const max_capacity: Int = frame.max_log_size
 
+// No reading adds more bytes than this to a log.
+pub const max_reading_size: Int = entries.max_bits / 8
+
 // A saved log has more bytes than the BedLog that was to hold it.
 pub data TooLarge { size: Int, capacity: Int }
 
@@ -46,8 +50,16 @@ pub type BedLog<capacity> { buffer: [u8; capacity], recorder: Recorder }
   claim @recorder.is_in(@buffer[body_start..])
     and frame.has_frame(@buffer, body_start + @recorder.size())
 
+// What its bytes say.
+internal spec fn BedLog.contents<capacity>(self) -> Contents { @recorder.contents() }
+
+// Whether it has taken just these readings, counting those from before any restart.
+pub spec fn BedLog.holds<capacity>(self, taken: [Reading]) -> Bool { @recorder.holds(taken) }
+
 pub fn BedLog.new<capacity>(settings: Settings) -> BedLog<capacity> {
   require empty_size <= capacity <= max_capacity
+  claim result.holds([]) and result.contents().settings == settings and not result.is_full()
+  claim result.bytes().size == empty_size
 
   var buffer = [u8(0); capacity]
   recorder = Recorder.new(settings, edit buffer[body_start..])
@@ -63,6 +75,21 @@ pub fn BedLog.resume<capacity>(bytes: [u8]) -> BedLog<capacity> fails Damaged | 
   require capacity <= max_capacity
   claim never panics
   claim terminates
+
+  claim (fails Damaged(_)) == (read(bytes) fails _)
+
+  // A log that fits goes on just as it was.
+  claim every saved: Contents {
+    if frame.has_any_log(bytes, saved) and body_start + saved.size() <= capacity {
+      succeeds and result.contents() == saved
+    }
+  }
+
+  claim every taken: List<Reading> {
+    if succeeds and result.contents().holds(taken) { result.holds(taken) }
+  } by {
+    recorder.resumed_holds(frame.read(bytes), taken)
+  }
 
   outline = frame.read(bytes)
   size = body_start + outline.body.size
@@ -84,17 +111,61 @@ pub fn BedLog.record<capacity>(edit self, time: u32, moisture: u16) fails Refusa
   claim never allocates
   claim terminates
 
+  // A reading that's accepted is added to those that it had. One that's refused loses none of them.
+  claim every taken: List<Reading> {
+    if (old self).holds(taken) {
+      @holds(if succeeds { taken + [Reading { time, moisture }] } else { taken })
+    }
+  }
+
+  claim @contents().settings == (old self).contents().settings
+
+  // It's refused just for its time, or for lack of room.
+  claim (fails :full) == @is_full()
+  claim if (old self).is_full() { @is_full() }
+  claim if @is_full() and not (old self).is_full() {
+    (old self).bytes().size + max_reading_size > capacity
+  }
+
+  claim every taken: List<Reading> {
+    if (old self).holds(taken) and not (old self).is_full() {
+      (fails :too_early or fails :off_schedule) == not is_on_time(@contents().settings, taken, time)
+    }
+  } by {
+    recorder.is_before_means(old @recorder, taken, time)
+  }
+
   @recorder.record(edit @buffer[body_start..], time, moisture)
   frame.write(edit @buffer, body_start + @recorder.size())
+}
+
+// Whether a reading at this time is on the schedule, and after those that were taken.
+internal spec fn is_on_time(settings: Settings, taken: [Reading], time: u32) -> Bool {
+  settings.has_slot(time) and (taken.size == 0 or taken[taken.size - 1].time < time)
 }
 
 pub fn BedLog.is_full<capacity>(self) -> Bool { @recorder.is_full }
 
 // Returns the whole log, up to the latest reading, to save or send.
-pub fn BedLog.bytes<capacity>(self) -> [u8] { @buffer[..body_start + @recorder.size()] }
+pub fn BedLog.bytes<capacity>(self) -> [u8] {
+  claim never panics
+  claim frame.has_log(result, @contents())
+    and result.size == body_start + @contents().size() <= capacity
+
+  bytes = @buffer[..body_start + @recorder.size()]
+  proof layout.is_in_copy(@contents(), @buffer[body_start..], bytes[body_start..])
+  bytes
+}
 
 pub fn BedLog.history<capacity>(self) -> History {
-  read(@bytes()) catch _ { panic("a log can read its own bytes") }
+  claim never panics
+  claim terminates
+  claim result.shows(@contents())
+  claim every taken: List<Reading> {
+    if @holds(taken) { result.holds(taken) }
+  }
+
+  read(@bytes()) catch _ { never }
 }
 
 // Reads what `BedLog.bytes` returned. Anything after the log is ignored, so this can be given a
@@ -103,6 +174,10 @@ pub fn read(bytes: [u8]) -> History fails Damaged {
   claim never panics
   claim never allocates
   claim terminates
+  claim succeeds == (frame.read(bytes) succeeds)
+  claim every contents: Contents {
+    if frame.has_any_log(bytes, contents) { succeeds and result.shows(contents) }
+  }
 
   history.read(bytes)
 }

@@ -161,3 +161,13 @@ pub proof fn has_one_more(settings: Settings, short: Curve, long: Curve, time: u
     has_one_more(settings, short, long, u32(time + settings.interval))
   }
 }
+
+pub proof fn earlier_rises_come_first(settings: Settings, taken: [Reading], count: Int) {
+  require 0 <= count <= taken.size
+  decreases taken.size
+  claim rises_in(settings, taken[..count]).is_prefix_of(rises_in(settings, taken))
+
+  if count < taken.size {
+    earlier_rises_come_first(settings, taken[..taken.size - 1], count)
+  }
+}

@@ -57,3 +57,13 @@ pub proof fn resumed_holds(outline: Outline, taken: [Reading]) {
     }
   }
 }
+
+pub proof fn is_before_means(recorder: Recorder, taken: [Reading], time: u32) {
+  require recorder.holds(taken)
+  claim recorder.is_before(time) == (taken.size == 0 or taken[taken.size - 1].time < time)
+
+  if recorder.open is some(open) {
+    stored.adds_curve(recorder.settings, recorder.closed, open.curve())
+    stored.ends_at_its_end(recorder.settings, open.curve())
+  }
+}

@@ -1,0 +1,141 @@
+// The rules of NOTES.md, as programs that use the package as a logger would. Each returns whether
+// its rule held, and is proved to return true. The code calls only what a user can, and judges it
+// by a plain list, so a mistake in a spec function can't hide behind these claims.
+//
+// This file has no `pub module` line, so users can't import it.
+
+import ./frame
+import ./soilcurve { BedLog, History, Reading, Settings }
+import ./stored
+
+pub type Step = record(Reading) | restart
+
+// A BedLog's own methods are only proved at the capacities that something here uses.
+pub fn logs_keep_readings(settings: Settings, steps: [Step], time: u32) -> Bool {
+  claim succeeds and result
+
+  keeps_readings<soilcurve.empty_size>(settings, steps, time)
+    and keeps_readings<320>(settings, steps, time)
+    and keeps_readings<65536>(settings, steps, time)
+}
+
+// Rules 1 to 4, after any readings and restarts.
+fn keeps_readings<capacity>(settings: Settings, steps: [Step], time: u32) -> Bool {
+  require soilcurve.empty_size <= capacity <= soilcurve.max_capacity
+  claim succeeds and result
+
+  var log = BedLog<capacity>.new(settings), taken = List<Reading>(), was_full = false
+  for step in steps {
+    invariant log.holds(taken) and log.contents().settings == settings and log.is_full() == was_full
+
+    match step {
+      :restart => log = BedLog<capacity>.resume(log.bytes())
+      :record(reading) => {
+        has_room = not was_full and log.bytes().size + soilcurve.max_reading_size <= capacity
+        log.record(reading.time, reading.moisture) catch refusal {
+          if refusal is :full { was_full = true }
+          if has_room and is_next(settings, taken, reading.time) { return false }
+          continue
+        }
+
+        taken.push(reading)
+      }
+    }
+  }
+
+  history = soilcurve.read(log.bytes())
+  history.settings == settings
+    and history.is_full == was_full
+    and log.history().is_full == was_full
+    and lists_readings(history, taken)
+    and finds_reading(history, taken, time)
+    and lists_waterings(history, taken)
+}
+
+fn is_next(settings: Settings, taken: [Reading], time: u32) -> Bool {
+  if taken.last() is some(last) and time <= last.time { return false }
+  time >= settings.start and (time - settings.start) % settings.interval == 0
+}
+
+fn lists_readings(history: History, taken: [Reading]) -> Bool {
+  claim if history.holds(taken) { result }
+
+  var readings = history.readings()
+  for at, real in taken {
+    invariant at <= history.stored_readings().size
+      and readings.remaining() == history.stored_readings()[at..]
+
+    reading = readings.next() else return false
+    if reading.time != real.time or not is_near(history, reading.moisture, real) { return false }
+  }
+
+  readings.next() is none
+}
+
+fn finds_reading(history: History, taken: [Reading], time: u32) -> Bool {
+  claim if history.holds(taken) { result }
+
+  found = history.moisture_at(time)
+  prove if found is some(moisture) { history.stored_readings().has(Reading { time, moisture }) }
+  at = taken.find_where(real => real.time == time) else return found is none
+  prove if history.holds(taken) { found == history.stored_readings()[at].moisture }
+  found is some(moisture) and is_near(history, moisture, taken[at])
+}
+
+fn lists_waterings(history: History, taken: [Reading]) -> Bool {
+  claim if history.holds(taken) { result }
+
+  var waterings = history.waterings()
+  for at, real in taken {
+    invariant waterings.lists(history)
+    invariant if history.holds(taken) {
+      waterings.listed() == stored.rises_in(history.settings, taken[..at]).size
+    }
+
+    proof stored.earlier_rises_come_first(history.settings, taken, at + 1)
+    prove taken[..at + 1][..at] == taken[..at]
+    if at == 0 { continue }
+    before = taken[at - 1]
+    if Int(real.moisture) - Int(before.moisture) <= history.settings.watering_threshold { continue }
+    watering = waterings.next() else return false
+    if watering.time != real.time or watering.previous_time != before.time { return false }
+    if not is_near(history, watering.peak, real) { return false }
+    if not is_near(history, watering.previous_moisture, before) { return false }
+  }
+
+  waterings.next() is none
+}
+
+fn is_near(history: History, moisture: u16, real: Reading) -> Bool {
+  (Int(moisture) - Int(real.moisture)).abs() <= history.settings.tolerance
+}
+
+// Rule 6, for a log that's followed by any other bytes.
+pub fn refuses_flipped_bit(log: BedLog<320>, rest: [u8], at: Size, bit: Size) -> Bool {
+  require at < log.bytes().size, bit < 8
+  claim result
+
+  var page = copy log.bytes()
+  page.extend(rest)
+  spec saved = page
+  page[at] ^= u8(1) << bit
+  proof {
+    frame.log_may_be_followed(log.bytes(), log.contents(), saved)
+    frame.changed_byte_is_refused(saved, log.contents(), at, page)
+  }
+
+  is_refused(page)
+}
+
+pub fn refuses_short_log(log: BedLog<320>, size: Size) -> Bool {
+  require size < log.bytes().size
+  claim result
+
+  proof frame.short_log_is_refused(log.bytes(), log.contents(), size)
+  is_refused(log.bytes()[..size])
+}
+
+fn is_refused(bytes: [u8]) -> Bool {
+  _ = soilcurve.read(bytes) catch _ { return true }
+  false
+}
