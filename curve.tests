@@ -47,3 +47,25 @@ test "a band has all the heights that are close enough" (settings: Settings, moi
   expect to_moisture(settings, bottom - 1) < Int(moisture) - tolerance
   expect to_moisture(settings, bottom + band_height) > Int(moisture) + tolerance
 }
+
+// The proofs hold for any tables, since a log's writer and reader share them. But a log that's
+// already saved needs these ones. If this test fails, the format has changed, and needs a new id.
+test "each rate and each hour of the wobble is still drawn the same" {
+  var digest = u64(0)
+  for rate in 0..decay.rate_count {
+    curve = Curve {
+      ..watered,
+      held: 40_000,
+      excess: 255,
+      drying: Rate(rate),
+      draining: Rate(rate),
+      wobble: Wobble { sine: 127, cosine: -90 },
+    }
+
+    for time in 0..100 * 24 * hour by 421 {
+      digest = digest *% 31 +% u64.wrap(curve.height_at(u32(time)))
+    }
+  }
+
+  expect digest == 9_041_710_247_190_594_376
+}
