@@ -58,6 +58,9 @@ pub spec fn BedLog.holds<capacity>(self, taken: [Reading]) -> Bool { @recorder.h
 
 pub fn BedLog.new<capacity>(settings: Settings) -> BedLog<capacity> {
   require empty_size <= capacity <= max_capacity
+  claim never panics
+  claim never allocates
+  claim terminates
   claim result.holds([]) and result.contents().settings == settings and not result.is_full()
   claim result.bytes().size == empty_size
 
