@@ -55,11 +55,7 @@ pub proof fn binary_has_bits(number: u64, width: Int) {
     binary(number, width)[at] == Int(has_bit(number, width - 1 - at))
   }
 
-  if width > 0 {
-    binary_has_bits(number / 2, width - 1)
-    prove every k in 0..63 { has_bit(number / 2, k) == has_bit(number, k + 1) } by bits
-    prove Int(has_bit(number, 0)) == number % 2
-  }
+  if width > 0 { binary_has_bits(number / 2, width - 1) }
 }
 
 // Some bits spell the number that's read from them, and no other.
@@ -69,18 +65,12 @@ pub proof fn binary_spells(bytes: [u8], at: Int, width: Int, number: Int) {
   claim (bits_of(bytes)[at..at + width] == binary(number, width))
     == (number == number_at(bytes, at, width))
 
-  if width > 0 {
-    binary_spells(bytes, at, width - 1, number / 2)
-    prove bits_of(bytes)[at..at + width]
-      == bits_of(bytes)[at..at + width - 1] + [bit_at(bytes, at + width - 1)]
-  }
+  if width > 0 { binary_spells(bytes, at, width - 1, number / 2) }
 }
 
 pub proof fn word_has_bits(bytes: [u8], at: Int) {
   require 0 <= at, at + 8 <= bytes.size
   claim word_matches(bytes.load_be64(at), bytes, 8 * at, 64)
-
-  bits.swapped_word_matches(bytes, at)
 }
 
 pub proof fn bits_of_slice(bytes: [u8], from: Int, to: Int) {
@@ -88,16 +78,7 @@ pub proof fn bits_of_slice(bytes: [u8], from: Int, to: Int) {
   claim bits_of(bytes[from..to]) == bits_of(bytes)[8 * from..8 * to]
 }
 
-// A part stays where it is if the bits up to its end do.
-pub proof fn has_bits_still(before: [u8], after: [u8], end: Int, at: Int, part: [Int]) {
-  require agree_until(before, after, end), has_bits(before, at, part), at + part.size <= end
-  claim has_bits(after, at, part)
-}
-
 pub proof fn same_bytes_agree(before: [u8], after: [u8], size: Int) {
   require 0 <= size <= min(before.size, after.size), before[..size] == after[..size]
   claim agree_until(before, after, 8 * size)
-
-  bits_of_slice(before, 0, size)
-  bits_of_slice(after, 0, size)
 }

@@ -33,11 +33,6 @@ pub spec fn bits_for(settings: Settings, curves: [Curve]) -> [Int] {
   bits_for(settings, earlier) + entries.bits_for(settings, bed_after(settings, earlier), last)
 }
 
-pub proof fn next_is_on_schedule(settings: Settings, curves: [Curve]) {
-  require is_chain(settings, curves)
-  claim settings.has_slot(bed_after(settings, curves).due(settings))
-}
-
 // What a reader of the entries finds when it has read `count` of them.
 pub proof fn has_next_entry(bytes: [u8], at: Int, settings: Settings, curves: [Curve], count: Int) {
   spec done = curves[..count]
@@ -56,6 +51,5 @@ pub proof fn has_next_entry(bytes: [u8], at: Int, settings: Settings, curves: [C
 
   if count < curves.size - 1 {
     has_next_entry(bytes, at, settings, curves[..curves.size - 1], count)
-    prove curves[..curves.size - 1][..count] == done
   }
 }

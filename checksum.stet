@@ -7,26 +7,13 @@ pub fn extended(checksum: u16, bytes: [u8]) -> u16 {
   claim result == after(checksum, bytes)
 
   var sum = checksum
-  for at, byte in bytes {
-    invariant sum == after(checksum, bytes[..at])
-
-    sum = with_byte(sum, byte)
-  }
-
+  for byte in bytes { sum = with_byte(sum, byte) }
   sum
 }
 
 pub spec fn after(checksum: u16, bytes: [u8]) -> u16 {
   last = bytes.last() else return checksum
   with_byte(after(checksum, bytes[..bytes.size - 1]), last)
-}
-
-pub proof fn goes_on(checksum: u16, bytes: [u8], middle: Int) {
-  require 0 <= middle <= bytes.size
-  decreases bytes.size
-  claim after(after(checksum, bytes[..middle]), bytes[middle..]) == after(checksum, bytes)
-
-  if middle < bytes.size { goes_on(checksum, bytes[..bytes.size - 1], middle) }
 }
 
 pub proof fn changed_byte_shows(checksum: u16, a: [u8], b: [u8], at: Int) {
@@ -37,11 +24,7 @@ pub proof fn changed_byte_shows(checksum: u16, a: [u8], b: [u8], at: Int) {
 
   last = a.size - 1
   step_keeps_a_difference(after(checksum, a[..last]), after(checksum, b[..last]), a[last], b[last])
-  if at < last {
-    changed_byte_shows(checksum, a[..last], b[..last], at)
-  } else {
-    prove a[..last] == b[..last]
-  }
+  if at < last { changed_byte_shows(checksum, a[..last], b[..last], at) }
 }
 
 proof fn step_keeps_a_difference(a: u16, b: u16, byte_a: u8, byte_b: u8) {

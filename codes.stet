@@ -87,13 +87,7 @@ pub inline fn Writer.copy_to(self, edit bytes: [u8], start: Size) {
   end = at + @bytes().size
   spec before = bytes
   bytes[at..end].copy_from(@bytes())
-  proof {
-    bit_lists.same_bytes_agree(before, bytes, at)
-    bit_lists.bits_of_slice(bytes, at, end)
-    bit_lists.bits_of_slice(before, at, at + 1)
-    prove before[at..at + 1] == [before[at]]
-    prove bits_of(bytes)[8 * at..start] == bits_of(before)[8 * at..start]
-  }
+  proof bit_lists.bits_of_slice(before, at, at + 1)
 }
 
 // Writes the lowest `width` bits of `value`.
@@ -116,7 +110,6 @@ pub fn Writer.put_number(edit self, number: u32, order: Order) {
 
   width = code_width(number, order)
   @position += width - 1 - order
-  prove @written() == (old self).written() + zeros(width - 1 - order)
   proof starts_with_one(number + (1 << order), width - 1)
   @put(u64(number) + (u64(1) << order), width)
 }
@@ -221,10 +214,6 @@ pub fn Reader.get_zeros(edit self) -> Int fails Damaged {
 
   start = @position
   for at in start..8 * @bytes.size {
-    invariant @position == start
-      and @bytes == old @bytes
-      and every k in start..at { bit_at(@bytes, k) == 0 }
-
     if (@bytes[at / 8] >> (7 - at % 8)) % 2 == 1 {
       @position = at + 1
       return at - start

@@ -93,8 +93,6 @@ pub proof fn match_is_kept(fit: Fit, settings: Settings, reading: Reading) {
 pub proof fn cheapest_is_kept(fit: Fit, settings: Settings, reading: Reading) {
   require fit.keeps(settings, reading)
   claim fit.curve().reproduces(settings, reading)
-
-  prove fit.curve() == fit.candidate(fit.cheapest)
 }
 
 // Starts a curve that corrects `expected`, with a reading at its start.

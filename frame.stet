@@ -70,10 +70,8 @@ pub proof fn changed_byte_is_refused(bytes: [u8], contents: Contents, at: Int, d
 
   if read(damaged) returns outline {
     if at < body_start {
-      prove damaged[body_start..] == bytes[body_start..]
       layout.says_one_thing(bytes[body_start..], contents, outline.contents())
     } else {
-      prove outline.contents().size() == contents.size()
       layout.changed_byte_shows(
         bytes[body_start..],
         damaged[body_start..],

@@ -169,7 +169,6 @@ Curves is Iterator {
     if @is_done { return none }
     proof if @count < @all.size {
       chain.has_next_entry(@reader.bytes, layout.entries_start, @settings, @all, @count)
-      prove @all[..@count + 1][..@count] == @all[..@count]
     }
 
     next = entries.read(edit @reader, @settings, @bed) catch _ { never }

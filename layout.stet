@@ -146,7 +146,6 @@ pub fn Prefix.grown_to(self, buffer: [u8], size: Size) -> Prefix {
   claim result.size == size
   claim if @is_of(buffer) { result.is_of(buffer) }
 
-  proof checksum.goes_on(first_checksum, buffer[..size], @size)
   Prefix { size, checksum: checksum.extended(@checksum, buffer[@size..size]) }
 }
 
@@ -166,10 +165,7 @@ pub fn write_ending(edit buffer: [u8], prefix: Prefix, entries_end: Size, ending
   spec before = buffer
   end = size_after(entries_end) - 4
   buffer.store_be16(end, ending.last_moisture)
-  prove prefix.is_of(buffer)
-  spec checked = buffer[..end + 2]
   buffer.store_be16(end + 2, prefix.grown_to(buffer, end + 2).checksum)
-  prove buffer[..end + 2] == checked
   proof bit_lists.same_bytes_agree(before, buffer, end)
 }
 
@@ -182,7 +178,6 @@ fn read_ending(take reader: Reader) -> Ending fails Damaged {
     if has_ending(reader.bytes, entries_end, ending) { succeeds and result == ending }
   }
 
-  prove bit_lists.binary(0, 1) == [0] and bit_lists.binary(1, 1) == [1]
   is_full = reader.get(1) == 1
   reader.skip_padding()
   (bytes, end) = (reader.bytes, reader.position / 8)
@@ -256,7 +251,6 @@ pub fn read(bytes: [u8]) -> Outline fails Damaged {
 
     decreases 8 * bytes.size - reader.position
 
-    proof chain.next_is_on_schedule(settings, curves)
     prove every contents: Contents {
       if contents.is_in(bytes) and curves.size < contents.curves.size {
         bed.can_store(settings, contents.curves[curves.size])
@@ -270,7 +264,6 @@ pub fn read(bytes: [u8]) -> Outline fails Damaged {
     (last, bed_before) = (curve, bed)
     (entry_start, entry_end) = (entry_end, reader.position)
     bed.learn(settings, curve)
-    prove all_but_last(curves + [curve]) == curves
     spec curves = curves + [curve]
   }
 

@@ -87,13 +87,11 @@ fn lists_waterings(history: History, taken: [Reading]) -> Bool {
 
   var waterings = history.waterings()
   for at, real in taken {
-    invariant waterings.lists(history)
     invariant if history.holds(taken) {
       waterings.listed() == stored.rises_in(history.settings, taken[..at]).size
     }
 
     proof stored.earlier_rises_come_first(history.settings, taken, at + 1)
-    prove taken[..at + 1][..at] == taken[..at]
     if at == 0 { continue }
     before = taken[at - 1]
     if Int(real.moisture) - Int(before.moisture) <= history.settings.watering_threshold { continue }
@@ -131,6 +129,7 @@ pub fn refuses_short_log(log: BedLog<320>, size: Size) -> Bool {
   require size < log.bytes().size
   claim result
 
+  // The frame's size shows that bytes are missing.
   proof frame.short_log_is_refused(log.bytes(), log.contents(), size)
   is_refused(log.bytes()[..size])
 }

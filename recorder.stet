@@ -185,7 +185,6 @@ pub fn Recorder.record(edit self, edit buffer: [u8], time: u32, moisture: u16) f
   entries.write(edit entry, @settings, next.bed, open.curve())
   entry_end = 8 * at + entry.position
   spec entry_bits = entries.bits_for(@settings, next.bed, open.curve())
-  prove next.bed.can_store(@settings, open.curve())
   prove entry.written()[next.entry_start % 8..] == entry_bits
   prove entry_end == next.entry_start + entry_bits.size
   prove layout.has_entries(buffer, @settings, next.closed)
@@ -299,11 +298,8 @@ fn Recorder.write_ending(self, edit buffer: [u8]) {
     and @prefix.is_of(buffer)
   claim @is_in(buffer)
 
-  spec before = buffer
   layout.write_ending(edit buffer, @prefix, @entry_end, Ending {
     is_full: @is_full,
     last_moisture: @last_moisture,
   })
-
-  proof layout.has_entries_still(before, buffer, @settings, contents.curves)
 }

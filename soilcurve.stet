@@ -32,7 +32,7 @@ pub const empty_size: Int = body_start + layout.empty_size
 // A log stores its size in three bytes.
 pub const max_capacity: Int = frame.max_log_size
 
-// No reading adds more bytes than this to a log.
+// A log that has this many bytes to spare has room for any reading.
 pub const max_reading_size: Int = entries.max_bits / 8
 
 // A saved log has more bytes than the BedLog that was to hold it.

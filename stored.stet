@@ -59,8 +59,6 @@ pub proof fn starts_with_first(settings: Settings, curves: [Curve]) {
     readings_of(settings, curves)
       == readings_from(settings, first, first.start) + readings_of(settings, curves[1..])
   }
-
-  if curves.size > 0 { prove curves == [curves[0]] + curves[1..] }
 }
 
 // Curves don't overlap, and each starts and ends on the schedule.
@@ -86,7 +84,6 @@ pub proof fn curve_has_reading(settings: Settings, curve: Curve, reading: Readin
   if curve.gives(settings, reading) {
     at = (reading.time - curve.start) / settings.interval
     prove reading.time == curve.start + at * settings.interval
-    prove at < readings.size
     prove readings[at] == reading
   }
 }
@@ -124,12 +121,8 @@ pub proof fn finds_watering(settings: Settings, curves: [Curve], at: Int) {
   earlier = curves[..curves.size - 1]
   if at < earlier.size {
     finds_watering(settings, earlier, at)
-    prove earlier[..at] == curves[..at]
   } else {
-    is_in_order(settings, curves)
     ends_at_its_end(settings, before)
-    prove readings_of(settings, earlier)
-      == readings_of(settings, earlier[..at - 1]) + readings_from(settings, before, before.start)
   }
 }
 

@@ -13,7 +13,6 @@ proof fn stored_word_adds_bits(before: [u8], after: [u8], position: Int, value: 
   claim every k in position + width..8 * after.size { bit_at(after, k) == 0 }
 
   bit_lists.word_has_bits(before, at)
-  bit_lists.word_has_bits(after, at)
   bit_lists.binary_has_bits(value, width)
   prove every k in 0..8 * after.size {
     bit_at(after, k)
@@ -25,10 +24,6 @@ proof fn stored_word_adds_bits(before: [u8], after: [u8], position: Int, value: 
   } by {
     if 8 * at <= k < 8 * at + 64 {
       merged_bit(before.load_be64(at), value, width, position % 8, k - 8 * at)
-      prove bit_at(after, k) == Int(has_bit(after.load_be64(at), 63 - (k - 8 * at)))
-      prove bit_at(before, k) == Int(has_bit(before.load_be64(at), 63 - (k - 8 * at)))
-    } else {
-      prove after[k / 8] == before[k / 8]
     }
   }
 }
@@ -48,8 +43,4 @@ proof fn starts_with_one(number: Int, width: Int) {
   if width > 0 { starts_with_one(number / 2, width - 1) }
 }
 
-pub proof fn unary_is_one(count: Size) {
-  claim binary(1, count + 1) == unary(count)
-
-  bit_lists.zero_is_zeros(count)
-}
+pub proof fn unary_is_one(count: Size) { claim binary(1, count + 1) == unary(count) }

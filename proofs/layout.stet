@@ -8,8 +8,6 @@ pub proof fn is_in_copy(contents: Contents, bytes: [u8], other: [u8]) {
 
   size = contents.size()
   bit_lists.same_bytes_agree(bytes, other, size)
-  prove every at in 0..size { other[at] == bytes[at] }
-  prove other[..size - 2] == bytes[..size - 2]
 }
 
 pub proof fn says_one_thing(bytes: [u8], a: Contents, b: Contents) {
@@ -28,8 +26,6 @@ pub proof fn changed_byte_shows(a: [u8], b: [u8], in_a: Contents, in_b: Contents
   end = in_a.size() - 2
   if at < end {
     checksum.changed_byte_shows(first_checksum, a[..end], b[..end], at)
-  } else {
-    prove a[..end] == b[..end]
   }
 }
 
@@ -39,8 +35,6 @@ pub proof fn has_entries_still(before: [u8], after: [u8], settings: Settings, cu
   require agree_until(before, after, end_of(settings, curves))
   require after[..header_size] == before[..header_size]
   claim has_entries(after, settings, curves)
-
-  prove every at in 0..header_size { after[at] == before[at] }
 }
 
 pub proof fn adds_entry(settings: Settings, curves: [Curve], curve: Curve) {

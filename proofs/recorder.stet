@@ -9,7 +9,6 @@ proof fn holds_one_more(before: Recorder, after: Recorder, taken: [Reading], rea
   now = open.curve()
   all = taken + [reading]
   prove all[..taken.size] == taken
-  prove after.added[after.added.size - 1] == reading
   fit.match_is_kept(open, settings, reading)
   fit.cheapest_is_kept(open, settings, reading)
   stored.adds_curve(settings, after.closed, now)
@@ -28,9 +27,7 @@ proof fn holds_one_more(before: Recorder, after: Recorder, taken: [Reading], rea
     stored.ends_at_its_end(settings, now)
     prove first + readings.size == all.size
     prove every at in first..all.size { open.keeps(settings, all[at]) }
-    prove every at in first..all.size { now.reproduces(settings, all[at]) } by {
-      fit.cheapest_is_kept(open, settings, all[at])
-    }
+    prove every at in first..all.size { now.reproduces(settings, all[at]) }
 
     prove every at in first..taken.size {
       stored.readings_from(settings, last, now.start)[at - first].time == all[at].time
@@ -51,10 +48,7 @@ pub proof fn resumed_holds(outline: Outline, taken: [Reading]) {
   if outline.last is some(last) {
     stored.adds_curve(outline.settings, recorder.closed, last)
     first = stored.readings_of(outline.settings, recorder.closed).size
-    prove every at in first..taken.size { last.reproduces(outline.settings, taken[at]) } by {
-      prove stored.readings_from(outline.settings, last, last.start)[at - first]
-        == stored.readings_of(outline.settings, outline.curves)[at]
-    }
+    prove every at in first..taken.size { last.reproduces(outline.settings, taken[at]) }
   }
 }
 
@@ -62,8 +56,5 @@ pub proof fn is_before_means(recorder: Recorder, taken: [Reading], time: u32) {
   require recorder.holds(taken)
   claim recorder.is_before(time) == (taken.size == 0 or taken[taken.size - 1].time < time)
 
-  if recorder.open is some(open) {
-    stored.adds_curve(recorder.settings, recorder.closed, open.curve())
-    stored.ends_at_its_end(recorder.settings, open.curve())
-  }
+  if recorder.open is some(open) { stored.ends_at_its_end(recorder.settings, open.curve()) }
 }
