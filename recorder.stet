@@ -242,7 +242,7 @@ spec fn Recorder.follows(self, before: Recorder, reading: Reading) -> Bool {
 }
 
 // Adds a reading to the open curve. If it can't be added, closes that curve and opens another.
-fn Recorder.with_reading(self, time: u32, moisture: u16) -> Recorder {
+pub fn Recorder.with_reading(self, time: u32, moisture: u16) -> Recorder {
   require @settings.is_due(time), @is_before(time)
   proved require chain.is_chain(@settings, @contents().curves)
     and @entry_end == layout.end_of(@settings, @contents().curves)

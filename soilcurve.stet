@@ -128,6 +128,7 @@ pub fn BedLog.record<capacity>(edit self, time: u32, moisture: u16) fails Refusa
   claim if (old self).is_full() { @is_full() }
   claim if @is_full() and not (old self).is_full() {
     (old self).bytes().size + max_reading_size > capacity
+      and body_start + (old @recorder).with_reading(time, moisture).contents().size() > capacity
   }
 
   claim every taken: List<Reading> {
@@ -147,11 +148,17 @@ internal spec fn is_on_time(settings: Settings, taken: [Reading], time: u32) -> 
   settings.has_slot(time) and (taken.size == 0 or taken[taken.size - 1].time < time)
 }
 
-pub fn BedLog.is_full<capacity>(self) -> Bool { @recorder.is_full }
+pub fn BedLog.is_full<capacity>(self) -> Bool {
+  claim never panics
+  claim terminates
+
+  @recorder.is_full
+}
 
 // Returns the whole log, up to the latest reading, to save or send.
 pub fn BedLog.bytes<capacity>(self) -> [u8] {
   claim never panics
+  claim terminates
   claim frame.has_log(result, @contents())
     and result.size == body_start + @contents().size() <= capacity
 
