@@ -5,6 +5,7 @@
 - **Is there a thermometer?** None is assumed. The temperature wobble is learned from the moisture readings, as a wave that repeats every 24 hours.
 - **Is a rise across missing readings a watering?** Here it is, since hiding one seemed worse. It has the time of the first reading that shows it, and also gives the time of the reading before.
 - **May readings come at any time?** Here they follow a fixed schedule, because a few hundred bytes can't hold a time for each one. A reading that's off the schedule is refused, since storing it would move its time.
+- **Should logs in the first format still be read?** They don't store their size, so rule 6 can't be promised for them, even for one flipped bit. Here they're read, since refusing them would lose saved seasons.
 
 ## Rules that must always hold
 1. Every reading that the log took comes back at its own time, and within my tolerance.

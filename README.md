@@ -37,13 +37,13 @@ fn main() {
 | `waterings()` | Each rise above the threshold, with its exact time and how the bed dried after it |
 | `half_lives()` | How fast the bed drains and dries, to compare with other beds |
 
-A save that's cut off by a power failure leaves bytes that `read` refuses, so save to two places in turn.
+A save that's cut off by a power failure leaves damaged bytes, so save to two places in turn.
 
 ## The demo
 `stet build demo/main.stet -o tmp/demo && tmp/demo` logs three simulated beds for 180 days. Here's one:
 
 ```text
-loam: 4290 readings in 225 bytes
+loam: 4290 readings in 228 bytes
   drains by half in 2.7 hours
   dries by half in 4.8 days
   watered 37 times
@@ -52,34 +52,39 @@ loam: 4290 readings in 225 bytes
 ```
 
 ## How it works
-A curve is water that drains in hours, plus water that dries in days, plus a daily wave for the temperature. The log keeps all the candidate curves that match the readings so far, and stores the one that differs least from the bed's earlier curves. A watering, a gap or a reading that no candidate matches starts a new curve. fit.stet has the fitting, and layout.stet the bytes.
+A curve is water that drains in hours, plus water that dries in days, plus a daily wave for the temperature. The log keeps all the candidate curves that match the readings so far, and stores the one that differs least from the bed's earlier curves. A watering, a gap or a reading that no candidate matches starts a new curve. fit.stet has the fitting, and frame.stet and layout.stet the bytes.
 
 ## How much room it needs
 These are mean sizes in bytes for 180 days, over ten simulated seasons. No real sensor has been tried.
 
 | Readings | Tolerance | Sandy | Loam | Clay |
 |-|-|-:|-:|-:|
-| Hourly | 2% | 203 | 167 | 132 |
-| Hourly | 1% | 261 | 232 | 181 |
-| Hourly | 0.5% | 465 | 396 | 290 |
-| Every 15 minutes | 1% | 333 | 307 | 235 |
+| Hourly | 2% | 206 | 170 | 135 |
+| Hourly | 1% | 264 | 235 | 184 |
+| Hourly | 0.5% | 468 | 399 | 293 |
+| Every 15 minutes | 1% | 336 | 310 | 238 |
 
 Keep the tolerance well above the sensor's noise, or most readings will need a correction. A BedLog takes about 190 bytes more than its capacity, so a `BedLog<320>` is 512. On a server's core, bench/main.stet records a reading in about 150 ns and reproduces one in 11.
 
 Half-lives are estimates. At a tolerance of 1%, the drying ones were within 20% of the simulated soils' own. The draining ones needed 0.5% to tell loam from clay.
 
 ## What's proved
-The first three are about the curves that a log fits. Writing those as bytes and reading them back is only tested.
-- Each reading that `record` accepts ends the open curve, and is within the tolerance of it. That curve stays within the tolerance of the earlier readings that it took, until it's closed. After a restart, that covers the readings taken since.
-- A curve only grows by a reading that's one interval after its last, so it never spans a missing one.
-- A reading starts a watering exactly when it's more than the threshold above the real reading before it.
-- `log.is_full()` becomes true exactly when a reading is refused as `:full`, and stays true. Otherwise a reading is refused only for a wrong time.
-- `record` and `read` never panic, allocate or hang, whatever the reading or the bytes. A log's size never exceeds its capacity.
+These hold from `record`, through the bytes, to what a History returns, for any settings, readings and restarts. proved.stet states most of them as short programs that use the package.
+- `readings()` gives each reading that `record` accepted, in order, at its own time and within the tolerance, and gives nothing else. `moisture_at` finds each of them, and is none at any other time.
+- `waterings()` gives each rise above the threshold, at its exact time, and nothing else. Each has the time of the reading before it, and both readings within the tolerance.
+- A log and its History say that it's full exactly when a reading has been refused as `:full`. A refused reading loses nothing that the log had, and nor does a restart.
+- A reading that's on the schedule and after the last one is accepted, unless the log is full or its curves would then need more than its capacity. 58 spare bytes are always enough.
+- `read` accepts the bytes that a log gave, and refuses them if they're cut short or any one bit is flipped. It also refuses any change to one byte after the first, and `resume` refuses whatever `read` does.
+- No call on a BedLog or a History panics or hangs, whatever the readings or the bytes, and nor do `read` or `next` on the two lists. `new`, `record`, `read` and a History's calls never allocate. A log's size never exceeds its capacity.
+
+Here's where the proofs stop:
+- The capacity has to be from 23 to 16,777,215 bytes, and `new` panics for any other. So does `resume` for a larger one.
+- The code that records and reads is proved for any capacity, but BedLog's own short methods only for a few, which include 23, 320 and 65,536. The damage programs in proved.stet use 320, and rest on lemmas in frame.stet that hold for any size.
+- The proofs about damage don't cover a log in the first format, which starts with 0xd1 and doesn't store its size.
+- They assume the claims of Stet's `std` and `cursor` libraries.
 
 ## What's only tested
-- That the bytes give those same curves back, and so that a History has the right readings and waterings, that it says when the log was full, and that a full or resumed log keeps what it had. Generated readings and settings are compared with a plain list, and the fit with a plain search.
-- That a log is only full when a reading really doesn't fit.
-- That damaged bytes are refused. The checksum has 16 bits, so about one badly damaged log in 65,536 could pass.
-- The sizes, the half-lives, and the learning of rates and the wobble.
-
-A History checks at run time that its bytes still parse, and would panic if they didn't.
+- That wider damage is refused, such as a save that stopped partway. The checksum has 16 bits, so up to about one badly damaged log in 65,536 could pass.
+- That a flipped bit is refused in a log of the first format. One could still pass, if it moved the log's end to bytes that made a whole, believable ending by chance. Resuming such a log and saving it again rules that out.
+- That the format hasn't changed, so that logs which are already saved still read the same.
+- The sizes, the values of the half-lives, that the fit chooses its cheapest curve, and the learning of rates and the wobble.
