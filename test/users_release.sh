@@ -1,5 +1,5 @@
 #!/bin/sh
-# Adds the package to a new project, and releases a program there, as a user would.
+# Adds the package to a new project, and releases programs there, as a user would.
 #
 # The package's own proofs don't show that this works. A user's release checks BedLog's methods again
 # at the user's capacity, and without the package's claims.
@@ -17,3 +17,22 @@ stet add "$package" garden/soilcurve
 sed -n '/^```stet$/,/^```$/p' "$package/README.md" | sed '/^```/d' > src/main.stet
 stet release
 out/main | grep -x 'watered at 14400'
+
+# Each of BedLog's methods, at a capacity that the package's own proofs don't use.
+cat > src/main.stet <<'END'
+import garden/soilcurve { BedLog, Settings }
+
+fn main() {
+  var log = BedLog<100>.new(Settings { start: 0, interval: 60, tolerance: 0, watering_threshold: 30 })
+  log.record(0, 200)
+  log = BedLog<100>.resume(log.bytes())
+  log.record(60, 400)
+  if log.is_full() { return }
+  for reading in log.history().readings() { Console.print("{reading.time}: {reading.moisture}") }
+}
+END
+for method in $(sed -n 's/^pub fn BedLog\.\([a-z_]*\).*/\1/p' "$package/soilcurve.stet"); do
+  grep -q "\.$method(" src/main.stet || { echo "this script has to call $method too"; exit 1; }
+done
+stet release
+out/main | grep -x '60: 400'
