@@ -94,6 +94,7 @@ pub spec fn Recorder.holds(self, taken: [Reading]) -> Bool {
 // Writes an empty log's body. Each later call has to be given the same buffer.
 pub fn Recorder.new(settings: Settings, edit buffer: [u8]) -> Recorder {
   require buffer.size >= layout.empty_size
+  claim result.size() == layout.empty_size
   claim result.is_in(buffer)
   claim result.settings == settings and result.contents().curves == [] and not result.is_full
 
@@ -135,7 +136,8 @@ pub fn Recorder.is_before(self, time: u32) -> Bool {
 pub fn Recorder.record(edit self, edit buffer: [u8], time: u32, moisture: u16) fails Refusal {
   require @size() <= buffer.size
   proved require @is_in(buffer)
-  claim @size() <= buffer.size and @is_in(buffer)
+  claim @size() <= buffer.size
+  claim @is_in(buffer)
   claim @settings == old @settings
 
   // A reading is only refused for its time or for lack of room, and then nothing else changes.

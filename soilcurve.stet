@@ -175,7 +175,8 @@ pub fn BedLog.history<capacity>(self) -> History {
     if @holds(taken) { result.holds(taken) }
   }
 
-  read(@bytes()) catch _ { never }
+  // This can't fail, but a user's release would reject `never`, since it doesn't use the claims.
+  read(@bytes()) catch _ { panic("a log can read its own bytes") }
 }
 
 // Reads what `BedLog.bytes` returned. Anything after the log is ignored, so this can be given a

@@ -70,7 +70,7 @@ pub fn Learner.new(wobble: Wobble) -> Learner {
 
 // Learns from a change in height between two readings.
 pub fn Learner.learn(edit self, from: u32, to: u32, change: Int) {
-  require from < to, change.abs() < 1 << 40
+  require from < to, -(1 << 40) < change < 1 << 40
 
   if to - from > max_seconds_apart { return }
   (a, b) = (Phase.at(from), Phase.at(to))
