@@ -72,3 +72,26 @@ test "a rate that wasn't seen isn't reported" {
   expect logged(hourly, [200, 400]).history().half_lives() == unknown
   expect logged(hourly, List<u16?>.filled(2000, 300)).history().half_lives() == unknown
 }
+
+test "a bed that stays dry, stays level or only gets wetter has no drying half-life" {
+  levels = each(
+    List<u16?>.filled(2000, hourly.dry),
+    List<u16?>.filled(24, 300),
+    List<u16?>.filled_by(200, hours => u16(200 + 2 * hours)),
+    List<u16?>.filled_by(2000, hours => u16(if hours == 0 { 200 } else { 400 })),
+  )
+
+  expect logged(hourly, levels).history().half_lives().drying is none
+}
+
+test "a soak that pauses for a few minutes has no draining half-life" {
+  var log = BedLog<64>.new(Settings { ..hourly, interval: 60 })
+  for minutes, level in [200, 400, 400, 400, 500] { log.record(u32(minutes * 60), u16(level)) }
+  expect log.history().half_lives().draining is none
+}
+
+test "a bed that stood dry for two months before it was planted has its own half-life" {
+  var levels = List<u16?>.filled(60 * 24, hourly.dry)
+  for _ in 0..7 { levels += cycle(1.0, 24.0) }
+  expect is_about(logged(hourly, levels).history().half_lives().drying, 24)
+}
