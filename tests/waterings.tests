@@ -1,5 +1,5 @@
-import soilcurve { HalfLives, BedLog, Settings }
-import ./helpers { hour, hourly }
+import soilcurve { HalfLives, BedLog, History, Settings }
+import ./helpers { Event, hour, hourly, readings_of }
 
 // Records one reading an hour, and misses those that are none.
 fn logged(settings: Settings, levels: [u16?]) -> BedLog<512> {
@@ -94,4 +94,41 @@ test "a bed that stood dry for two months before it was planted has its own half
   var levels = List<u16?>.filled(60 * 24, hourly.dry)
   for _ in 0..7 { levels += cycle(1.0, 24.0) }
   expect is_about(logged(hourly, levels).history().half_lives().drying, 24)
+}
+
+fn expect_no_half_lives(history: History) {
+  unknown = HalfLives { draining: none, drying: none }
+  expect history.half_lives() == unknown
+  for watering in history.waterings() { expect watering.half_lives == unknown }
+}
+
+test "a bed whose readings never fall has no half-lives" (drawn: Settings, events: List<Event>) {
+  settings = each(drawn, hourly, Settings { ..hourly, interval: 60 })
+  var log = BedLog<65536>.new(settings), highest = u16(0)
+  for reading in readings_of(settings, events) {
+    highest = max(highest, reading.moisture)
+    log.record(reading.time, highest)
+  }
+
+  expect_no_half_lives(log.history())
+}
+
+// A rise at the same hour each day is learned as a wobble, and the curves then fall to make up for
+// it.
+test "nor has one that gets a little wetter each day" (rise: u8, hours: u8, tolerance: u8) {
+  settings = Settings { ..hourly, tolerance: tolerance % 16, watering_threshold: 255 }
+  var log = BedLog<8192>.new(settings), level = 200
+  for slot in 0..30 * 24 {
+    if slot % 24 <= hours % 24 { level += rise % 32 }
+    log.record(u32(slot * hour), u16(level))
+  }
+
+  expect_no_half_lives(log.history())
+}
+
+test "standing dry for any time doesn't change the drying half-life" (days: u8, below_dry: u8) {
+  drying_hours = each(24, 48, 276)
+  var levels = List<u16?>.filled(Int(days) * 24, hourly.dry - below_dry % 80)
+  for _ in 0..7 { levels += cycle(1.0, F64(drying_hours)) }
+  expect is_about(logged(hourly, levels).history().half_lives().drying, drying_hours)
 }
