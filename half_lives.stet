@@ -2,20 +2,24 @@
 
 import ./curve { Curve, steps_per_band }
 import ./decay { Speed }
+import ./settings { Settings }
 
 // In seconds. These are estimates, which get closer with more waterings and a tighter tolerance.
 pub data HalfLives {
   // The time for half of a watering's excess to drain. It's none unless the excess was more than
-  // about four times the tolerance, and it's rough until it's well above that.
+  // about four times the tolerance and was seen to drain, and it's rough until it's well above
+  // that.
   draining: Int?,
 
-  // The time for the soil to get halfway to dry. It's none if no drying was seen.
+  // The time for the soil to get halfway to dry. It's none if no drying was seen, which takes a
+  // fall of more than twice the tolerance. Time that the soil spent dry isn't counted.
   drying: Int?,
 }
 
 pub type Tally {
   draining: Mean = Mean {},
   drying: Mean = Mean {},
+  has_dried: Bool = false,
 
   // When the last curve ended. Curves don't overlap, so this limits the sums.
   pub readonly until: ProofOnly<u32> = proof_only(0),
@@ -24,23 +28,45 @@ pub type Tally {
 
 pub fn Tally.new() -> Tally { Tally {} }
 
-pub fn Tally.add(edit self, curve: Curve) {
+pub fn Tally.add(edit self, settings: Settings, curve: Curve) {
   proved require @until <= curve.start
   claim @until == curve.end
 
   @until = proof_only(curve.end)
 
-  // One reading shows no rate at all, and an excess of a few tolerances fits almost any rate.
-  if curve.start == curve.end { return }
-  if curve.is_watering and curve.excess > 2 * steps_per_band {
+  // An excess of a few tolerances fits almost any rate, and so does soil that's already dry.
+  loss = seen_loss(settings, curve)
+  if loss.has_drained and curve.is_watering and curve.excess > 2 * steps_per_band {
     @draining.add(decay.draining_speeds[curve.draining], curve.excess)
   }
 
-  @drying.add(decay.drying_speeds[curve.drying], curve.end - curve.start)
+  if loss.has_dried { @has_dried = true }
+  if curve.held > steps_per_band {
+    @drying.add(decay.drying_speeds[curve.drying], curve.end - curve.start)
+  }
 }
 
 pub fn Tally.half_lives(self) -> HalfLives {
-  HalfLives { draining: @draining.half_life(), drying: @drying.half_life() }
+  HalfLives {
+    draining: @draining.half_life(),
+    drying: if @has_dried { @drying.half_life() } else { none },
+  }
+}
+
+data Loss { has_drained: Bool = false, has_dried: Bool = false }
+
+// Returns which kinds of water a curve lost more of than the tolerance could hide. Every curve has
+// both rates, but without such a loss, a rate may just be inherited.
+fn seen_loss(settings: Settings, curve: Curve) -> Loss {
+  // The readings have to fall too, or the loss may only be making up for the wobble.
+  fall = Int(curve.moisture_at(settings, curve.start)) - Int(curve.moisture_at(settings, curve.end))
+  if fall <= 2 * Int(settings.tolerance) { return Loss {} }
+
+  left = curve.continued_at(curve.end)
+  Loss {
+    has_drained: Int(curve.excess) - Int(left.excess) > steps_per_band,
+    has_dried: curve.held - left.held > steps_per_band,
+  }
 }
 
 // A weighted mean of speeds.

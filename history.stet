@@ -125,7 +125,7 @@ pub fn History.half_lives(self) -> HalfLives {
     invariant curves.has_passed(tally.until)
     decreases curves.remaining().size
 
-    tally.add(curves.next() else break)
+    tally.add(@settings, curves.next() else break)
   }
 
   tally.half_lives()
@@ -277,14 +277,14 @@ fn half_lives_after(watering: Curve, take later: Curves) -> HalfLives {
   proved require later.has_passed(watering.end)
 
   var tally = Tally.new()
-  tally.add(watering)
+  tally.add(later.settings, watering)
   loop {
     invariant later.has_passed(tally.until)
     decreases later.remaining().size
 
     curve = later.next() else break
     if curve.is_watering { break }
-    tally.add(curve)
+    tally.add(later.settings, curve)
   }
 
   tally.half_lives()

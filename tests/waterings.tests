@@ -127,8 +127,10 @@ test "nor has one that gets a little wetter each day" (rise: u8, hours: u8, tole
 }
 
 test "standing dry for any time doesn't change the drying half-life" (days: u8, below_dry: u8) {
-  drying_hours = each(24, 48, 276)
+  // Over four days, curves of 216 and 276 hours both fit a tolerance of 10.
+  (drying_hours, tolerance) = each((24, 10), (48, 10), (276, 3))
   var levels = List<u16?>.filled(Int(days) * 24, hourly.dry - below_dry % 80)
   for _ in 0..7 { levels += cycle(1.0, F64(drying_hours)) }
-  expect is_about(logged(hourly, levels).history().half_lives().drying, drying_hours)
+  log = logged(Settings { ..hourly, tolerance: u16(tolerance) }, levels)
+  expect is_about(log.history().half_lives().drying, drying_hours)
 }
