@@ -8,6 +8,12 @@ import ./frame
 import ./soilcurve { BedLog, History, Reading, Settings }
 import ./stored
 
+// The claims below take these limits from the code, so this ties them to README.md.
+pub proof fn limits_are_as_promised() {
+  claim soilcurve.empty_size == 23 and soilcurve.max_capacity == 16_777_215
+  claim soilcurve.max_reading_size == 58
+}
+
 pub type Step = record(Reading) | restart
 
 // A BedLog's own methods are only proved at the capacities that something here uses.

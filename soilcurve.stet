@@ -77,6 +77,7 @@ pub fn BedLog.new<capacity>(settings: Settings) -> BedLog<capacity> {
 pub fn BedLog.resume<capacity>(bytes: [u8]) -> BedLog<capacity> fails Damaged | TooLarge {
   require capacity <= max_capacity
   claim never panics
+  claim never allocates
   claim terminates
 
   claim (fails Damaged(_)) == (read(bytes) fails _)
@@ -150,6 +151,7 @@ internal spec fn is_on_time(settings: Settings, taken: [Reading], time: u32) -> 
 
 pub fn BedLog.is_full<capacity>(self) -> Bool {
   claim never panics
+  claim never allocates
   claim terminates
 
   @recorder.is_full
@@ -158,6 +160,7 @@ pub fn BedLog.is_full<capacity>(self) -> Bool {
 // Returns the whole log, up to the latest reading, to save or send.
 pub fn BedLog.bytes<capacity>(self) -> [u8] {
   claim never panics
+  claim never allocates
   claim terminates
   claim frame.has_log(result, @contents())
     and result.size == body_start + @contents().size() <= capacity
@@ -169,6 +172,7 @@ pub fn BedLog.bytes<capacity>(self) -> [u8] {
 
 pub fn BedLog.history<capacity>(self) -> History {
   claim never panics
+  claim never allocates
   claim terminates
   claim result.shows(@contents())
   claim every taken: List<Reading> {

@@ -20,7 +20,7 @@ fn sample() -> List<u8> {
 }
 
 test "a log that's cut short anywhere is refused" {
-  bytes = sample()
+  bytes = each(sample(), try codec.from_hex(unlucky))
   for size in 0..bytes.size { expect soilcurve.read(bytes[..size]) fails :truncated }
 }
 
