@@ -59,14 +59,19 @@ These are mean sizes in bytes for 180 days, over ten simulated seasons. No real 
 
 | Readings | Tolerance | Sandy | Loam | Clay |
 |-|-|-:|-:|-:|
-| Hourly | 2% | 206 | 170 | 135 |
-| Hourly | 1% | 264 | 235 | 184 |
-| Hourly | 0.5% | 468 | 399 | 293 |
-| Every 15 minutes | 1% | 336 | 310 | 238 |
+| Hourly | 2% | 209 | 172 | 137 |
+| Hourly | 1% | 267 | 238 | 187 |
+| Hourly | 0.5% | 470 | 402 | 295 |
+| Every 15 minutes | 1% | 338 | 313 | 241 |
 
 Keep the tolerance well above the sensor's noise, or most readings will need a correction. A BedLog takes about 190 bytes more than its capacity, so a `BedLog<320>` is 512. On a server's core, bench/main.stet records a reading in about 150 ns and reproduces one in 11.
 
-Half-lives are estimates. At a tolerance of 1%, the drying ones were within 20% of the simulated soils' own. The draining ones needed 0.5% to tell loam from clay.
+Half-lives are estimates. At a tolerance of 1%, the drying ones were within 20% of the simulated soils' own. The draining ones needed 0.5% to tell loam from clay. A half-life is none unless the bed was seen to lose more of that water than twice the tolerance.
+
+Three things make the half-lives wrong, and the log larger, though the readings and waterings stay right:
+- **A tolerance below the sensor's noise.** At 0, the simulated beds seemed to dry up to about twice as fast as they did.
+- **A tolerance that's tiny beside a watering.** A curve can drain at most 64 × (2 × tolerance + 1) units. A bed that drained 1,500 units with a half-life of 4 hours gave 4 hours at a tolerance of 20, but half an hour at 2.
+- **Frequent restarts.** Rates are only fitted between restarts. Weekly ones changed the drying half-lives by under 5%, and daily ones by about 15%. With a restart before every reading, each bed gave the starting guess of 5.5 days, in a log of 600 to 850 bytes.
 
 ## What's proved
 These hold from `record`, through the bytes, to what a History returns, for any settings, readings and restarts. proved.stet states most of them as short programs that use the package.
@@ -75,16 +80,18 @@ These hold from `record`, through the bytes, to what a History returns, for any 
 - A log and its History say that it's full exactly when a reading has been refused as `:full`. A refused reading loses nothing that the log had, and nor does a restart.
 - A reading that's on the schedule and after the last one is accepted, unless the log is full or its curves would then need more than its capacity. 58 spare bytes are always enough.
 - `read` accepts the bytes that a log gave, and refuses them if they're cut short or any one bit is flipped. It also refuses any change to one byte after the first, and `resume` refuses whatever `read` does.
-- No call on a BedLog or a History panics or hangs, whatever the readings or the bytes, and nor do `read` or `next` on the two lists. `new`, `record`, `read` and a History's calls never allocate. A log's size never exceeds its capacity.
+- No call on a BedLog or a History panics or hangs, whatever the readings or the bytes, and nor do `read` or `next` on the two lists. None of them allocates. A log's size never exceeds its capacity.
 
 Here's where the proofs stop:
 - The capacity has to be from 23 to 16,777,215 bytes, and `new` panics for any other. So does `resume` for a larger one.
-- The code that records and reads is proved for any capacity, but BedLog's own short methods only for a few, which include 23, 320 and 65,536. The damage programs in proved.stet use 320, and rest on lemmas in frame.stet that hold for any size.
+- The code that records and reads is proved for any capacity, but BedLog's own short methods only for a few, which include 23, 320 and 65,536. To have them proved not to panic at yours, put `claim never panics` on the function that calls them. A release rejects them under `must not panic`, since that doesn't use a package's claims. The damage programs in proved.stet use 320, and rest on lemmas in frame.stet that hold for any size.
 - The proofs about damage don't cover a log in the first format, which starts with 0xd1 and doesn't store its size.
 - They assume the claims of Stet's `std` and `cursor` libraries.
 
 ## What's only tested
 - That wider damage is refused, such as a save that stopped partway. The checksum has 16 bits, so up to about one badly damaged log in 65,536 could pass.
-- That a flipped bit is refused in a log of the first format. One could still pass, if it moved the log's end to bytes that made a whole, believable ending by chance. Resuming such a log and saving it again rules that out.
+- That a log of the first format is refused if it's cut short or has a bit flipped. Very rarely a flip does pass, by moving the log's end to bytes that make a whole, believable ending. Resuming such a log and saving it again rules that out.
 - That the format hasn't changed, so that logs which are already saved still read the same.
+- That another project can add the package and release a program with it.
+- That a bed whose readings never fall has no half-lives.
 - The sizes, the values of the half-lives, that the fit chooses its cheapest curve, and the learning of rates and the wobble.

@@ -4,7 +4,8 @@ import ./curve { Curve, steps_per_band }
 import ./decay { Speed }
 import ./settings { Settings }
 
-// In seconds. These are estimates, which get closer with more waterings and a tighter tolerance.
+// In seconds. These are estimates, which get closer with more waterings. README.md says what
+// tolerance they need.
 pub data HalfLives {
   // The time for half of a watering's excess to drain. It's none unless the excess was more than
   // about four times the tolerance and was seen to drain, and it's rough until it's well above

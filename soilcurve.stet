@@ -72,8 +72,8 @@ pub fn BedLog.new<capacity>(settings: Settings) -> BedLog<capacity> {
 
 // Goes on with a saved log, as after a change of battery. A log that was full is still full.
 //
-// The fit in progress isn't saved, so each restart may cost a few bytes. Keep the BedLog itself in
-// memory from one reading to the next.
+// The fit in progress isn't saved, so each restart may cost a few bytes, and frequent ones stop the
+// bed's rates from being learned. Keep the BedLog itself in memory from one reading to the next.
 pub fn BedLog.resume<capacity>(bytes: [u8]) -> BedLog<capacity> fails Damaged | TooLarge {
   require capacity <= max_capacity
   claim never panics
