@@ -1,14 +1,8 @@
 # Notes
 
 ## Open questions
-- **Does one sensor serve several beds?** The spec doesn't say. A log holds one bed, so a logger with three probes keeps three logs, and each learns its own rates.
-- **Is there a thermometer?** None is assumed. The temperature wobble is learned from the moisture readings, as a wave that repeats every 24 hours.
-- **Is a rise across missing readings a watering?** Here it is, since hiding one seemed worse. It has the time of the first reading that shows it, and also gives the time of the reading before.
-- **May readings come at any time?** Here they follow a fixed schedule, because a few hundred bytes can't hold a time for each one. A reading that's off the schedule is refused, since storing it would move its time.
 - **Should logs in the first format still be read?** They don't store their size, so rule 6 can't be promised for them, even for one flipped bit. A rare flip makes one read as a shorter log with other bytes after it. Here they're read, since refusing them would lose saved seasons. Reading them only at their exact size would catch that, but would refuse one that's given with its page of flash.
-- **Is a 16-bit checksum enough for a save that stops partway?** Very rarely such a save passes it, which breaks rule 6. Here it stays. A 32-bit one would take a new format, and 2 more bytes in each log.
 - **Does the logger lose its memory between readings?** Here it's taken not to. One that resumes before every reading keeps rules 1 to 6, but never learns its bed's rates. Saving the fit too would mend that, in a new format with larger logs.
-- **Should a very tight tolerance still give true half-lives?** Here a curve can drain at most 64 × (2 × tolerance + 1) units, and a larger watering gives half-lives that are too short. Lifting that would take a new format.
 
 ## Rules that must always hold
 1. Every reading that the log took comes back at its own time, and within my tolerance.
@@ -19,6 +13,10 @@
 6. Bytes that were cut short or damaged are refused, and not shown to me as readings.
 
 ## Other rules
+- A log holds one bed, so a logger with three probes keeps three logs, and each learns its own rates.
+- There's no thermometer. The temperature wobble is learned from the moisture readings, as a wave that repeats every 24 hours.
+- Readings follow a fixed schedule. One that's off it is refused, since storing it would move its time.
+- A rise across missing readings is a watering. It has the time of the first reading that shows it, and also gives the time of the reading before.
 - The first reading is never a watering, and nor is a slow rise whose steps are each within the threshold.
 - Two rises in a row above the threshold are two waterings, each with its own time.
 - A full log refuses every later reading as `:full`, even one at a wrong time, and even if it's resumed with more capacity.
@@ -26,5 +24,7 @@
 - An empty log takes 23 bytes, which is the least capacity. The most is 16,777,215.
 - A log in the first format, which starts with 0xd1, is still read. `resume` rewrites it in the present one, which takes 3 more bytes, and fails with `TooLarge` if those don't fit.
 - `read` and `resume` ignore any bytes that follow the log.
+- A log's checksum has 16 bits. Very rarely a save that stopped partway passes it, which is the limit of rule 6.
+- A curve can drain at most 64 × (2 × tolerance + 1) units, and a larger watering gives half-lives that are too short.
 - Until a bed shows otherwise, it's taken to drain by half in 2 hours, and to dry by half in 5.5 days. Draining half-lives go from 10 minutes to 10 hours, and a curve's drying one from 1 day to 100 days, or none. A reported drying half-life is a mean over time, so it can be longer if the bed also stood level. Time spent at or below `dry` isn't counted.
 - The wobble takes about ten days to learn, and isn't learned from readings that are over 8 hours apart.
