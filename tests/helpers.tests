@@ -86,3 +86,21 @@ fn find_rises(settings: Settings, readings: [Reading]) -> List<Int> {
 
   positions
 }
+
+// Returns a reading for each hour, rounded to the nearest whole number.
+pub fn sensed(count: Int, level: fn(Int) -> F64) -> List<Reading> {
+  List.filled_by(count, hours => Reading {
+    time: u32(hours * hour),
+    moisture: u16(level(hours).round().to_int_clamped(0, 65535)),
+  })
+}
+
+pub fn left_after(hours: Int, half_life: Int) -> F64 { F64(0.5).pow(F64(hours) / F64(half_life)) }
+
+// 180 days of a bed that's watered every fourth day, and dries by half in this many hours.
+pub fn season(half_life: Int, first_age: Int = 0) -> List<Reading> {
+  sensed(180 * 24, hours => {
+    age = (hours + first_age) % 96
+    80.0 + 240.0 * left_after(age, half_life) + 80.0 * left_after(age, 3)
+  })
+}
