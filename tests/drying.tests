@@ -1,3 +1,4 @@
+import random
 import soilcurve { BedLog, HalfLives, Reading, Settings }
 import ./helpers { hour, hourly, left_after, season, sensed }
 
@@ -66,4 +67,54 @@ test "a bed whose curves keep the starting rate still has its own half-life" {
 test "a level bed has no half-lives when the nights are missing" {
   log = logged(by_day(sensed(30 * 24, _ => 300.0)))
   expect log.history().half_lives() == HalfLives { draining: none, drying: none }
+}
+
+type Gaps = unbroken | nights | all_but_noon | a_third_at_random
+type Period = Int where 1 <= it <= 200
+
+fn with_gaps(readings: [Reading], gaps: Gaps, seed: Int) -> List<Reading> {
+  var rng = random.new(seed)
+  match gaps {
+    :unbroken => copy readings
+    :nights => by_day(readings)
+    :all_but_noon => readings.filter(reading => hour_of_day(reading) == 12)
+    :a_third_at_random => readings.filter(_ => rng.below(3) > 0)
+  }
+}
+
+type HalfLife = Int where 48 <= it <= 400
+type CycleHours = Int where 96 <= it <= 200
+type Excess = Int where 0 <= it <= 200
+
+// The tolerance is small beside each fall, so the stored readings do show the half-life.
+test "however the readings are broken up, each watering has the bed's own half-life" (
+  half_life: HalfLife,
+  cycle: CycleHours,
+  excess: Excess,
+  gaps: Gaps,
+  restart_hours: Period?,
+  seed: u8,
+) {
+  readings = sensed(5 * cycle, hours => {
+    age = hours % cycle
+    80.0 + 600.0 * left_after(age, half_life) + F64(excess) * left_after(age, 3)
+  })
+
+  log = logged(with_gaps(readings, gaps, seed), restart_hours, Settings { ..hourly, tolerance: 3 })
+  expect_about(log.history().half_lives(), half_life)
+  expect log.history().waterings().count() == 4
+  for watering in log.history().waterings() { expect_about(watering.half_lives, half_life) }
+}
+
+test "a stored fall of over twice the tolerance is seen, however it's broken up" (
+  half_life: HalfLife,
+  count: u8,
+  gaps: Gaps,
+  restart_hours: Period?,
+  seed: u8,
+) {
+  log = logged(with_gaps(spell(half_life).first_items(count), gaps, seed), restart_hours)
+  stored = log.history().readings().map(reading => Int(reading.moisture))
+  fall = (stored.first() else 0) - (stored.last() else 0)
+  expect (log.history().half_lives().drying is not none) == (fall > 2 * hourly.tolerance)
 }

@@ -102,10 +102,15 @@ fn expect_no_half_lives(history: History) {
   for watering in history.waterings() { expect watering.half_lives == unknown }
 }
 
-test "a bed whose readings never fall has no half-lives" (drawn: Settings, events: List<Event>) {
+test "a bed whose readings never fall has no half-lives" (
+  drawn: Settings,
+  events: List<Event>,
+  restarts: List<u8>,
+) {
   settings = each(drawn, hourly, Settings { ..hourly, interval: 60 })
   var log = BedLog<65536>.new(settings), highest = u16(0)
-  for reading in readings_of(settings, events) {
+  for at, reading in readings_of(settings, events) {
+    if restarts.any(restart => restart == at) { log = BedLog<65536>.resume(log.bytes()) }
     highest = max(highest, reading.moisture)
     log.record(reading.time, highest)
   }
