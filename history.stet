@@ -1,10 +1,8 @@
 // Reads a log's bytes back. It decodes as it goes, so it needs no memory for the readings.
 
-import ./bed { Bed }
-import ./chain
-import ./codes { Damaged, Reader }
+import ./codes { Damaged }
 import ./curve { Curve, Reading }
-import ./entries
+import ./curves { Curves }
 import ./frame
 import ./half_lives { HalfLives, Tally }
 import ./layout { Contents }
@@ -131,57 +129,7 @@ pub fn History.half_lives(self) -> HalfLives {
   tally.half_lives()
 }
 
-fn History.curves(self) -> Curves {
-  Curves { settings: @settings, reader: Reader.new(@body, layout.entries_start), all: @all }
-}
-
-type Curves {
-  settings: Settings,
-  reader: Reader,
-  bed: Bed = Bed.new(),
-  is_done: Bool = false,
-
-  // The log's curves, and how many of them have been returned.
-  all: ProofOnly<List<Curve>>,
-  count: ProofOnly<Int> = proof_only(0),
-}
-  claim 0 <= @count <= @all.size and chain.is_chain(@settings, @all[..@count])
-  claim layout.has_all_entries(@reader.bytes, @settings, @all)
-  claim @bed == chain.bed_after(@settings, @all[..@count])
-  claim if @is_done {
-    @count == @all.size
-  } else {
-    @reader.position == layout.end_of(@settings, @all[..@count])
-  }
-
-spec fn Curves.remaining(self) -> [Curve] { @all[@count..] }
-
-// Whether no curve that's left starts before this time.
-spec fn Curves.has_passed(self, time: Int) -> Bool { time <= @bed.due(@settings) }
-
-Curves is Iterator {
-  fn next(edit self) -> Curve? {
-    claim @settings == old @settings and @all == old @all
-    claim result == (old self).remaining().first()
-      and @count == old @count + Int(result is not none)
-    claim if result is some(curve) { (old @bed).can_store(@settings, curve) }
-
-    if @is_done { return none }
-    proof if @count < @all.size {
-      chain.has_next_entry(@reader.bytes, layout.entries_start, @settings, @all, @count)
-    }
-
-    next = entries.read(edit @reader, @settings, @bed) catch _ { never }
-    if next is some(curve) {
-      @bed.learn(@settings, curve)
-      @count = proof_only(@count + 1)
-    } else {
-      @is_done = true
-    }
-
-    next
-  }
-}
+fn History.curves(self) -> Curves { Curves.new(@settings, @body, @all) }
 
 pub type Readings { curves: Curves, rest: Rest? = none }
 
