@@ -56,3 +56,24 @@ pub fn remaining(speed: Speed, seconds: u32) -> Fraction {
   share = (Int(halving[row]) * (2048 - between) + Int(halving[row + 1]) * between) >> 11
   share >> halvings
 }
+
+// A number of halvings, times 2^16.
+pub type Halvings = Int where 0 <= it < 64 << 16
+
+// Returns how many halvings take this amount down to 1. Each squaring gives one more bit of that.
+pub fn halvings_in(amount: u64) -> Halvings {
+  require amount > 0
+
+  var leading = u32((amount <<% amount.leading_zeros()) >> 32), fraction = u16(0)
+  for bit in reverse 0..16 {
+    square = u64(leading) * u64(leading)
+    if square >= 1 << 63 {
+      fraction |= u16(1) << bit
+      leading = u32(square >> 32)
+    } else {
+      leading = u32(square >> 31)
+    }
+  }
+
+  ((amount.bit_width() - 1) << 16) + Int(fraction)
+}

@@ -25,3 +25,8 @@ test "the slowest drying rate loses nothing" (seconds: u32) {
 test "water never comes back" (speed: Speed, a: u32, b: u32) {
   expect remaining(speed, max(a, b)) <= remaining(speed, min(a, b))
 }
+
+test "the halvings in an amount follow a true logarithm" (drawn: u64) {
+  amount = each(max(drawn, 1), 1, 3, 1 << 36, u64.max_value())
+  expect (F64(halvings_in(amount)) - 65536.0 * F64(amount).log2()).abs() <= 1.01
+}
