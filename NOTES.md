@@ -1,6 +1,7 @@
 # Notes
 
 ## Open questions
+- **Should a bed that only drains have a drying half-life?** The ticket counts any fall from one watering to the next, so here it has one. It's very long, and is 100 days if nothing fell after the draining. Giving none would take a second test, of just the fall after the draining.
 - **Should logs in the first format still be read?** They don't store their size, so rule 6 can't be promised for them, even for one flipped bit. A rare flip makes one read as a shorter log with other bytes after it. Here they're read, since refusing them would lose saved seasons. Reading them only at their exact size would catch that, but would refuse one that's given with its page of flash.
 - **Does the logger lose its memory between readings?** Here it's taken not to. One that resumes before every reading keeps rules 1 to 6, but never learns its bed's rates. Saving the fit too would mend that, in a new format with larger logs.
 
@@ -11,6 +12,7 @@
 4. A full log says so, and keeps all that it had. No reading is dropped in silence.
 5. The log stays inside the bytes that I gave it, and no reading can crash my logger.
 6. Bytes that were cut short or damaged are refused, and not shown to me as readings.
+7. A bed whose readings never fall has no half-lives.
 
 ## Other rules
 - A log holds one bed, so a logger with three probes keeps three logs, and each learns its own rates.
@@ -26,5 +28,10 @@
 - `read` and `resume` ignore any bytes that follow the log.
 - A log's checksum has 16 bits. Very rarely a save that stopped partway passes it, which is the limit of rule 6.
 - A curve can drain at most 64 × (2 × tolerance + 1) units, and a larger watering gives half-lives that are too short.
-- Until a bed shows otherwise, it's taken to drain by half in 2 hours, and to dry by half in 5.5 days. Draining half-lives go from 10 minutes to 10 hours, and a curve's drying one from 1 day to 100 days, or none. A reported drying half-life is a mean over time, so it can be longer if the bed also stood level. Time spent at or below `dry` isn't counted.
+- Until a bed shows otherwise, it's taken to drain by half in 2 hours, and to dry by half in 5.5 days. Draining half-lives go from 10 minutes to 10 hours, and a curve's drying one from 1 day to 100 days, or none.
+- A reported drying half-life says how the stored readings fell, from one watering to the next, across missing readings, corrections and restarts. It's none unless they fell by more than twice the tolerance over one such stretch.
+- It's a mean over time, so it's longer if the bed also stood level. It's never under 512 seconds.
+- It leaves out the first day after a watering as draining, or the first half of a stretch that's under two days.
+- Water that comes too gently to be a watering also starts a new stretch, once the bed is more than twice the tolerance wetter than a day before, or than when the stretch began.
+- Time spent dry isn't counted, and the bed is dry within twice the tolerance of `dry`. If it got dry while readings were missing, it's taken to have dried at least fast enough for that.
 - The wobble takes about ten days to learn, and isn't learned from readings that are over 8 hours apart.

@@ -13,7 +13,7 @@ import ./settings { Settings }
 import ./wobble { Wobble }
 
 pub const steps_per_band = 4
-const band_height = steps_per_band * whole
+pub const band_height = steps_per_band * whole
 
 // With no tolerance, the sensor's whole range is 2^18 steps.
 const max_steps = 1 << 19
@@ -64,10 +64,42 @@ pub spec fn Curve.gives(self, settings: Settings, reading: Reading) -> Bool {
 fn Curve.height_at(self, time: u32) -> Height {
   require @start <= time
 
+  @water_at(time) + @wobble.height_at(time)
+}
+
+// Returns the height without the wobble.
+pub fn Curve.water_at(self, time: u32) -> Int {
+  require @start <= time
+  claim result.abs() <= 1 << 35
+
   age = time - @start
   held = Int(@held) * decay.remaining(decay.drying_speeds[@drying], age)
   excess = Int(@excess) * decay.remaining(decay.draining_speeds[@draining], age)
-  held + excess + @wobble.height_at(time)
+  held + excess
+}
+
+// `dry` is only about what dry soil reads, and within twice the tolerance of it any rate fits.
+pub fn Curve.is_dry_at(self, settings: Settings, time: u32) -> Bool {
+  require @start <= time
+
+  to_moisture(settings, @water_at(time)) <= Int(settings.dry) + 2 * Int(settings.tolerance)
+}
+
+// Returns the last second before the curve gets dry, or its end if it doesn't.
+pub fn Curve.wet_until(self, settings: Settings) -> u32 {
+  claim @start <= result <= @end
+
+  if not @is_dry_at(settings, @end) { return @end }
+  var wet = @start, dry = @end
+  while dry - wet > 1 {
+    invariant @start <= wet <= dry <= @end
+    decreases dry - wet
+
+    middle = wet + (dry - wet) / 2
+    if @is_dry_at(settings, middle) { dry = middle } else { wet = middle }
+  }
+
+  wet
 }
 
 // Returns a curve that takes over from this one at `time`, with nothing corrected.

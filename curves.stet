@@ -7,6 +7,7 @@ import ./curve { Curve }
 import ./entries
 import ./layout
 import ./settings { Settings }
+import ./stored
 
 pub type Curves {
   pub readonly settings: Settings,
@@ -60,4 +61,68 @@ pub Curves is Iterator {
 
     next
   }
+}
+
+// One of a log's curves, from which the later ones can be reached.
+pub type Cursor { pub readonly curve: Curve, pub readonly later: Curves }
+  claim @later.bed.last == @curve
+
+// Returns a cursor at the curve that `curves` last returned, or none if it hasn't returned one.
+pub fn Cursor.behind(curves: Curves) -> Cursor? {
+  Cursor { curve: try curves.bed.last, later: curves }
+}
+
+pub fn Cursor.settings(self) -> Settings { @later.settings }
+
+// Whether it's in the same log as `other`, and isn't before it.
+pub spec fn Cursor.follows(self, other: Cursor) -> Bool {
+  @later.settings == other.later.settings
+    and @later.all == other.later.all
+    and @later.count >= other.later.count
+    and @curve.start >= other.curve.start
+    and @curve.end >= other.curve.end
+}
+
+pub fn Cursor.next(self) -> Cursor? {
+  claim result?.curve == @later.remaining().first()
+  claim if result is some(next) {
+    next.follows(self) and next.later.count == @later.count + 1 and next.curve.start > @curve.end
+  }
+
+  var later = @later
+  curve = try later.next()
+  Cursor { curve, later }
+}
+
+// Whether its curve is the last that has started by `time`.
+pub spec fn Cursor.is_at(self, time: u32) -> Bool {
+  if @curve.start > time { return false }
+  next = @later.remaining().first() else return true
+  time <= @curve.end or time < next.start
+}
+
+pub fn Cursor.moved_to(self, time: u32) -> Cursor {
+  require @curve.start <= time
+  claim result.follows(self)
+  claim result.is_at(time)
+
+  var cursor = self
+  while cursor.curve.end < time {
+    invariant cursor.follows(self) and cursor.curve.start <= time
+    decreases cursor.later.remaining().size
+
+    next = cursor.next() else break
+    if next.curve.start > time { break }
+    cursor = next
+  }
+
+  cursor
+}
+
+pub proof fn are_in_order(a: Cursor, b: Cursor) {
+  require a.later.settings == b.later.settings and a.later.all == b.later.all
+  require a.later.count <= b.later.count
+  claim b.follows(a)
+
+  stored.is_in_order(a.later.settings, a.later.all)
 }

@@ -7,7 +7,8 @@ pub const whole = 1 << fraction_bits
 pub type Fraction = Int where 0 <= it <= whole
 
 // Halvings for each 2^32 seconds. Speeds can be averaged, where half-lives can't.
-pub type Speed = u32 where it < 1 << 23
+pub type Speed = u32 where it <= max_speed
+pub const max_speed = (1 << 23) - 1
 
 // A position in `draining_speeds` or `drying_speeds`, which go from fast to slow.
 pub const rate_count = 16

@@ -1,8 +1,10 @@
-// Averages the rates of many curves into figures that can be compared between beds.
+// Averages a log's spells into figures that can be compared between beds.
 
 import ./curve { Curve, steps_per_band }
+import ./curves { Cursor, Curves }
 import ./decay { Speed }
 import ./settings { Settings }
+import ./spell { Spell }
 
 // In seconds. These are estimates, which get closer with more waterings. README.md says what
 // tolerance they need.
@@ -12,69 +14,89 @@ pub data HalfLives {
   // that.
   draining: Int?,
 
-  // The time for the soil to get halfway to dry. It's none if no drying was seen, which takes a
-  // fall of more than twice the tolerance. Time that the soil spent dry isn't counted.
+  // The time for the soil to get halfway to dry. It's none unless the stored readings fell by more
+  // than twice the tolerance, from one watering to the next. Time that it spent dry isn't counted.
   drying: Int?,
 }
 
-pub type Tally {
+const unknown = HalfLives { draining: none, drying: none }
+
+// For a bed whose readings did fall, but not once it had drained. It's the slowest that a curve
+// has.
+const slowest_drying = 100 * 24 * 3600
+
+pub fn of_log(take curves: Curves) -> HalfLives {
+  _ = curves.next()
+  first = Cursor.behind(curves) else return unknown
+  of_spells(Spell.starting_at(first, may_drain: false), stops_at_watering: false)
+}
+
+pub fn after_watering(watering: Cursor) -> HalfLives {
+  of_spells(Spell.starting_at(watering, may_drain: true), stops_at_watering: true)
+}
+
+fn of_spells(first: Spell, stops_at_watering: Bool) -> HalfLives {
+  var tally = Tally {}, spell = first
+  loop {
+    invariant tally.until <= spell.first.curve.start
+    decreases spell.last.later.remaining().size
+
+    tally.add(spell)
+    next = spell.last.next() else break
+    if stops_at_watering and next.curve.is_watering { break }
+    spell = Spell.starting_at(next, may_drain: true)
+  }
+
+  HalfLives {
+    draining: tally.draining.half_life(),
+    drying: if tally.has_dried { tally.drying.half_life() else slowest_drying } else { none },
+  }
+}
+
+type Tally {
   draining: Mean = Mean {},
   drying: Mean = Mean {},
   has_dried: Bool = false,
 
-  // When the last curve ended. Curves don't overlap, so this limits the sums.
-  pub readonly until: ProofOnly<u32> = proof_only(0),
+  // The second after the last spell. Spells don't overlap, so this limits the sums.
+  until: ProofOnly<Int> = proof_only(0),
 }
   claim @drying.weight <= @until and @draining.weight <= 255 * @until
 
-pub fn Tally.new() -> Tally { Tally {} }
+fn Tally.add(edit self, spell: Spell) {
+  proved require @until <= spell.first.curve.start
+  claim @until == spell.last.curve.end + 1
 
-pub fn Tally.add(edit self, settings: Settings, curve: Curve) {
-  proved require @until <= curve.start
-  claim @until == curve.end
-
-  @until = proof_only(curve.end)
-
-  // An excess of a few tolerances fits almost any rate, and so does soil that's already dry.
-  loss = seen_loss(settings, curve)
-  if loss.has_drained and curve.is_watering and curve.excess > 2 * steps_per_band {
-    @draining.add(decay.draining_speeds[curve.draining], curve.excess)
+  @until = proof_only(spell.last.curve.end + 1)
+  (first, settings) = (spell.first.curve, spell.first.settings())
+  if shows_draining(settings, first) {
+    @draining.add(decay.draining_speeds[first.draining], first.excess)
   }
 
-  if loss.has_dried { @has_dried = true }
-  if curve.held > steps_per_band {
-    @drying.add(decay.drying_speeds[curve.drying], curve.end - curve.start)
+  // A spell with no clear fall still counts, as time in which the bed hardly dried.
+  if spell.drying() is some(drying) {
+    @drying.add(drying.speed, Int(drying.wet_until - first.start) + 1)
+    if spell.fall() > 2 * Int(settings.tolerance) { @has_dried = true }
   }
 }
 
-pub fn Tally.half_lives(self) -> HalfLives {
-  HalfLives {
-    draining: @draining.half_life(),
-    drying: if @has_dried { @drying.half_life() } else { none },
-  }
-}
+// Whether a watering drained more than the tolerance could hide. If not, its rate may just be
+// inherited.
+fn shows_draining(settings: Settings, curve: Curve) -> Bool {
+  // An excess of a few tolerances fits almost any rate.
+  if not curve.is_watering or curve.excess <= 2 * steps_per_band { return false }
 
-data Loss { has_drained: Bool = false, has_dried: Bool = false }
-
-// Returns which kinds of water a curve lost more of than the tolerance could hide. Every curve has
-// both rates, but without such a loss, a rate may just be inherited.
-fn seen_loss(settings: Settings, curve: Curve) -> Loss {
   // The readings have to fall too, or the loss may only be making up for the wobble.
   fall = Int(curve.moisture_at(settings, curve.start)) - Int(curve.moisture_at(settings, curve.end))
-  if fall <= 2 * Int(settings.tolerance) { return Loss {} }
-
-  left = curve.continued_at(curve.end)
-  Loss {
-    has_drained: Int(curve.excess) - Int(left.excess) > steps_per_band,
-    has_dried: curve.held - left.held > steps_per_band,
-  }
+  fall > 2 * Int(settings.tolerance)
+    and Int(curve.excess) - Int(curve.continued_at(curve.end).excess) > steps_per_band
 }
 
 // A weighted mean of speeds.
 type Mean { total: Int = 0, weight: Int = 0 }
   claim 0 <= @weight and 0 <= @total <= @weight * (1 << 23)
 
-fn Mean.add(edit self, speed: Speed, weight: u32) {
+fn Mean.add(edit self, speed: Speed, weight: Size) {
   proved require @weight + weight < 1 << 40
   claim @weight == old @weight + weight
 

@@ -2,9 +2,9 @@
 
 import ./codes { Damaged }
 import ./curve { Curve, Reading }
-import ./curves { Curves }
+import ./curves { Cursor, Curves }
 import ./frame
-import ./half_lives { HalfLives, Tally }
+import ./half_lives { HalfLives }
 import ./layout { Contents }
 import ./settings { Settings }
 import ./stored
@@ -118,15 +118,7 @@ pub fn History.half_lives(self) -> HalfLives {
   claim never allocates
   claim terminates
 
-  var tally = Tally.new(), curves = @curves()
-  loop {
-    invariant curves.has_passed(tally.until)
-    decreases curves.remaining().size
-
-    tally.add(@settings, curves.next() else break)
-  }
-
-  tally.half_lives()
+  half_lives.of_log(@curves())
 }
 
 fn History.curves(self) -> Curves { Curves.new(@settings, @body, @all) }
@@ -215,25 +207,8 @@ pub Waterings is Iterator {
         previous_time: before.end,
         peak: curve.moisture_at(@curves.settings, curve.start),
         previous_moisture: before.moisture_at(@curves.settings, before.end),
-        half_lives: half_lives_after(curve, @curves),
+        half_lives: half_lives.after_watering(Cursor.behind(@curves) else never),
       }
     }
   }
-}
-
-fn half_lives_after(watering: Curve, take later: Curves) -> HalfLives {
-  proved require later.has_passed(watering.end)
-
-  var tally = Tally.new()
-  tally.add(later.settings, watering)
-  loop {
-    invariant later.has_passed(tally.until)
-    decreases later.remaining().size
-
-    curve = later.next() else break
-    if curve.is_watering { break }
-    tally.add(later.settings, curve)
-  }
-
-  tally.half_lives()
 }

@@ -1,3 +1,4 @@
+import math
 import random
 import soilcurve { BedLog, HalfLives, Reading, Settings }
 import ./helpers { hour, hourly, left_after, season, sensed }
@@ -117,4 +118,72 @@ test "a stored fall of over twice the tolerance is seen, however it's broken up"
   stored = log.history().readings().map(reading => Int(reading.moisture))
   fall = (stored.first() else 0) - (stored.last() else 0)
   expect (log.history().half_lives().drying is not none) == (fall > 2 * hourly.tolerance)
+}
+
+fn wave(hours: Int) -> F64 { (F64(hours - 9) / 24.0 * math.tau).sin() }
+
+test "a wobble of three times the tolerance isn't taken for drying, or for a shower" {
+  half_life = each(48, 120, 240)
+  readings = sensed(240, hours => 80.0 + 300.0 * left_after(hours, half_life) + 30.0 * wave(hours))
+  log = logged(with_gaps(readings, each(Gaps.unbroken, :nights), 0), each(none, 1, 24))
+  expect_about(log.history().half_lives(), half_life)
+}
+
+test "water that comes too gently to be a watering doesn't hide the drying" {
+  // It gains 10 an hour for 15 hours, and then dries for the rest of five days.
+  showered = sensed(600, hours => {
+    age = hours % 120
+    80.0 + if age < 15 { 150.0 + 10.0 * F64(age) } else { 300.0 * left_after(age - 15, 105) }
+  })
+
+  // It gains 12 a day for 20 days, and then dries.
+  dripped = sensed(720, hours => {
+    80.0 + if hours < 480 { 60.0 + F64(hours) / 2.0 } else { 300.0 * left_after(hours - 480, 105) }
+  })
+
+  log = logged(showered, each(none, 1))
+  expect log.history().waterings().count() == 0
+  expect_about(log.history().half_lives(), 105)
+
+  // The drip is time in which it didn't dry, so this is a mean of 0 and the bed's own speed.
+  expect_about(logged(dripped).history().half_lives(), 3 * 105)
+}
+
+test "time spent dry isn't counted, whether or not it has readings" {
+  readings = sensed(100 * 24, hours => 80.0 + 300.0 * left_after(hours, 48))
+  (from, to) = each((0, 0), (3, 99), (20, 99))
+  kept = readings.filter(reading => not (from * 24 <= Int(reading.time) / hour < to * 24))
+  expect_about(logged(kept, each(none, 24)).history().half_lives(), 48)
+}
+
+test "a bed that's dry after a gap dried at least that fast" {
+  // Ten days take 320 down to the tolerance, which is five halvings.
+  log = logged([Reading { time: 0, moisture: 400 }, Reading { time: 240 * hour, moisture: 80 }])
+  expect_about(log.history().half_lives(), 48)
+}
+
+test "a long gap that ends dry doesn't outweigh a season" {
+  readings = season(120)[..4230] + [Reading { time: 8000 * hour, moisture: 80 }]
+  expect_about(logged(readings).history().half_lives(), 120)
+}
+
+test "draining isn't taken for drying" {
+  readings = sensed(960, hours => 300.0 + 200.0 * left_after((hours + 95) % 96, 3))
+  log = logged(with_gaps(readings, each(Gaps.all), 0), each(none, 1, 24))
+  if log.history().half_lives().drying is some(seconds) { expect seconds >= 50 * 24 * hour }
+}
+
+test "a fall is seen even if it's over by the time that the bed has drained" {
+  readings =
+    sensed(100, hours => if hours == 0 { 200.0 } else if hours < 5 { 400.0 } else { 398.0 })
+  log = logged(readings, settings: Settings { ..hourly, tolerance: 0, dry: 398 - 100 })
+  expect try log.history().half_lives().drying >= 100 * 24 * hour
+}
+
+test "a spell can be as long as the clock, or as short as a second" {
+  (seconds, least, most) = each((u32.max_value(), 1 << 27, 1 << 29), (u32(1), 512, 512))
+  var log = BedLog<64>.new(Settings { start: 0, interval: 1, tolerance: 0, watering_threshold: 0 })
+  log.record(0, 65535)
+  log.record(seconds, 0)
+  expect least <= try log.history().half_lives().drying <= most
 }

@@ -1,0 +1,130 @@
+// Measures how fast a bed dried, from how its stored readings fell.
+//
+// A curve's own drying rate won't do. It's only the cheapest one that fits, so a curve that a gap,
+// a restart or a correction cut short just inherits it. This uses how much water the curves stand
+// for, which doesn't depend on where they start and end.
+
+import ./curve { Curve, band_height }
+import ./curves { Cursor }
+import ./decay { Halvings, Speed }
+
+const day = 24 * 3600
+
+// The curves from one time that the bed got water to the next.
+pub type Spell {
+  pub readonly first: Cursor,
+  pub readonly last: Cursor,
+
+  // Only a log's first spell doesn't start with water that may still drain.
+  may_drain: Bool,
+}
+  claim @last.follows(@first)
+
+pub fn Spell.starting_at(first: Cursor, may_drain: Bool) -> Spell {
+  claim identical(result.first, first)
+
+  var last = first, day_before = first
+  loop {
+    invariant last.follows(first) and day_before.follows(first)
+    decreases last.later.remaining().size
+
+    next = last.next() else break
+    if next.curve.is_watering { break }
+
+    // A shower may be too gentle for a watering, but it would still hide the drying. Looking a
+    // day back keeps a wobble that hasn't been learned from being taken for one.
+    time = u32(max(Int(next.curve.start) - day, Int(day_before.curve.start)))
+    day_before = day_before.moved_to(time)
+    earlier = day_before.curve.water_at(min(time, day_before.curve.end))
+    if first_water(next.curve) > min(earlier, first_water(first.curve)) + band_height { break }
+    last = next
+  }
+
+  Spell { first, last, may_drain }
+}
+
+fn first_water(curve: Curve) -> Int { curve.water_at(curve.start) }
+
+// Returns how far the stored readings fell, from its first to its last.
+pub fn Spell.fall(self) -> Int {
+  (first, last, settings) = (@first.curve, @last.curve, @first.settings())
+  Int(first.moisture_at(settings, first.start)) - Int(last.moisture_at(settings, last.end))
+}
+
+// How fast a bed dried, until the last time that it's known to have been wet.
+pub data Drying { speed: Speed, wet_until: u32 }
+
+// It's none if the bed was already dry, or the spell has just one reading.
+pub fn Spell.drying(self) -> Drying? {
+  claim if result is some(drying) { @first.curve.start <= drying.wet_until <= @last.curve.end }
+
+  (start, end, settings) = (@first.curve.start, @last.curve.end, @first.settings())
+  if start == end or @first.curve.is_dry_at(settings, start) { return none }
+
+  var wet = @first
+  while wet.curve.end < end and not wet.curve.is_dry_at(settings, wet.curve.end) {
+    invariant wet.follows(@first) and @last.follows(wet)
+    decreases wet.later.remaining().size
+
+    next = wet.next() else break
+    proof curves.are_in_order(next, @last)
+    if next.curve.is_dry_at(settings, next.curve.start) {
+      // It may have got dry at any time in between, so that reading only gives a least speed.
+      speed = max(@speed_until(wet.curve.end), @speed_until(next.curve.start))
+      return Drying { speed, wet_until: wet.curve.end }
+    }
+
+    wet = next
+  }
+
+  wet_until = wet.curve.wet_until(settings)
+  Drying { speed: @speed_until(wet_until), wet_until }
+}
+
+// A stored reading may be out by the tolerance, and a curve's ends often are. So the speed is the
+// slope of a least-squares line, through the halvings that are left at this many even times.
+const sample_count = 32
+
+fn Spell.speed_until(self, end: u32) -> Speed {
+  require @first.curve.start <= end
+
+  // The line leaves out the draining, which takes up to a day, but it keeps at least half the time.
+  start = @first.curve.start
+  from = if @may_drain { start + min(day, (end - start) / 2) } else { start }
+  seconds = Int(end - from)
+  if seconds == 0 { return 0 }
+
+  var cursor = @first, moment = 0
+  for sample in 0..sample_count {
+    invariant moment.abs() <= sample << 27
+    invariant cursor.curve.start <= from + seconds * sample / (sample_count - 1)
+
+    time = u32(Int(from) + seconds * sample / (sample_count - 1))
+    cursor = cursor.moved_to(time)
+    moment += (sample_count - 1 - 2 * sample) * halvings_left(cursor, time)
+  }
+
+  // A bed that got a little wetter didn't dry at all.
+  halved = moment / (sample_count * (sample_count + 1) / 6)
+  Speed(((halved << 16) / seconds).clamp(0, decay.max_speed))
+}
+
+// Where readings are missing, the bed is taken to have dried at a steady rate.
+fn halvings_left(cursor: Cursor, time: u32) -> Int {
+  proved require cursor.is_at(time)
+  claim 0 <= result < 64 << 16
+
+  curve = cursor.curve
+  if time <= curve.end { return halvings_at(curve, time) }
+  before = halvings_at(curve, curve.end)
+  next = (cursor.next() else return before).curve
+  after = halvings_at(next, next.start)
+  before + (after - before) * Int(time - curve.end) / Int(next.start - curve.end)
+}
+
+// Less water than the tolerance can't be told from none, which would take endless halvings.
+fn halvings_at(curve: Curve, time: u32) -> Halvings {
+  require curve.start <= time
+
+  decay.halvings_in(u64(max(curve.water_at(time), band_height / 2)))
+}
