@@ -39,6 +39,8 @@ pub spec fn Curves.remaining(self) -> [Curve] { @all[@count..] }
 // Whether no curve that's left starts before this time.
 pub spec fn Curves.has_passed(self, time: Int) -> Bool { time <= @bed.due(@settings) }
 
+pub spec fn Curves.hardly_fall(self) -> Bool { stored.hardly_fall(@settings, @all) }
+
 pub Curves is Iterator {
   fn next(edit self) -> Curve? {
     claim @settings == old @settings and @all == old @all

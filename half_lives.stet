@@ -19,26 +19,37 @@ pub data HalfLives {
   drying: Int?,
 }
 
-const unknown = HalfLives { draining: none, drying: none }
+pub const unknown = HalfLives { draining: none, drying: none }
 
 // For a bed whose readings did fall, but not once it had drained. It's the slowest that a curve
 // has.
 const slowest_drying = 100 * 24 * 3600
 
 pub fn of_log(take curves: Curves) -> HalfLives {
+  claim if (old curves).hardly_fall() { result == unknown }
+
   _ = curves.next()
   first = Cursor.behind(curves) else return unknown
   of_spells(Spell.starting_at(first, may_drain: false), stops_at_watering: false)
 }
 
 pub fn after_watering(watering: Cursor) -> HalfLives {
+  claim if watering.later.hardly_fall() { result == unknown }
+
   of_spells(Spell.starting_at(watering, may_drain: true), stops_at_watering: true)
 }
 
 fn of_spells(first: Spell, stops_at_watering: Bool) -> HalfLives {
+  claim if first.first.later.hardly_fall() { result == unknown }
+
   var tally = Tally {}, spell = first
   loop {
     invariant tally.until <= spell.first.curve.start
+    invariant spell.first.follows(first.first)
+    invariant if first.first.later.hardly_fall() {
+      tally.draining.weight == 0 and not tally.has_dried
+    }
+
     decreases spell.last.later.remaining().size
 
     tally.add(spell)
@@ -66,6 +77,9 @@ type Tally {
 fn Tally.add(edit self, spell: Spell) {
   proved require @until <= spell.first.curve.start
   claim @until == spell.last.curve.end + 1
+  claim if spell.first.later.hardly_fall() {
+    @draining == old @draining and @has_dried == old @has_dried
+  }
 
   @until = proof_only(spell.last.curve.end + 1)
   (first, settings) = (spell.first.curve, spell.first.settings())

@@ -44,6 +44,13 @@ pub spec fn History.holds(self, taken: [Reading]) -> Bool {
   stored.stand_for(@settings, @all, taken)
 }
 
+internal proof fn waterings_hardly_fall(history: History, taken: [Reading]) {
+  require history.holds(taken), stored.never_fall(taken)
+  claim history.waterings().hardly_fall()
+
+  stored.tolerance_hides_any_fall(history.settings, history.all, taken)
+}
+
 internal spec fn History.shows(self, contents: Contents) -> Bool {
   @settings == contents.settings and @all == contents.curves and @is_full == contents.ending.is_full
 }
@@ -114,6 +121,12 @@ pub fn History.waterings(self) -> Waterings {
 
 // Returns how the bed dried over the whole log.
 pub fn History.half_lives(self) -> HalfLives {
+  claim every taken: List<Reading> {
+    if @holds(taken) and stored.never_fall(taken) { result == half_lives.unknown }
+  } by {
+    stored.tolerance_hides_any_fall(@settings, @all, taken)
+  }
+
   claim never panics
   claim never allocates
   claim terminates
@@ -163,6 +176,8 @@ pub spec fn Waterings.lists(self, history: History) -> Bool {
   @curves.settings == history.settings and @curves.all == history.all
 }
 
+internal spec fn Waterings.hardly_fall(self) -> Bool { @curves.hardly_fall() }
+
 // How many have been returned.
 pub spec fn Waterings.listed(self) -> Int {
   stored.waterings_of(@curves.settings, @curves.all[..@curves.count]).size
@@ -185,6 +200,10 @@ pub Waterings is Iterator {
     claim if result is none { number == positions.size }
     claim if result is some(watering) {
       number < positions.size and watering.is_at(readings, positions[number])
+    }
+
+    claim if result is some(watering) and @hardly_fall() {
+      watering.half_lives == half_lives.unknown
     }
 
     claim never panics

@@ -5,7 +5,8 @@
 // This file has no `pub module` line, so users can't import it.
 
 import ./frame
-import ./soilcurve { BedLog, History, Reading, Settings }
+import ./history
+import ./soilcurve { BedLog, HalfLives, History, Reading, Settings }
 import ./stored
 
 // The claims below take these limits from the code, so this ties them to README.md.
@@ -25,7 +26,7 @@ pub fn logs_keep_readings(settings: Settings, steps: [Step], time: u32) -> Bool 
     and keeps_readings<65536>(settings, steps, time)
 }
 
-// Rules 1 to 4, after any readings and restarts.
+// Rules 1 to 4 and 7, after any readings and restarts.
 fn keeps_readings<capacity>(settings: Settings, steps: [Step], time: u32) -> Bool {
   require soilcurve.empty_size <= capacity <= soilcurve.max_capacity
   claim succeeds and result
@@ -56,6 +57,7 @@ fn keeps_readings<capacity>(settings: Settings, steps: [Step], time: u32) -> Boo
     and lists_readings(history, taken)
     and finds_reading(history, taken, time)
     and lists_waterings(history, taken)
+    and (has_fall(taken) or has_no_half_lives(history, proof_only(taken)))
 }
 
 fn is_next(settings: Settings, taken: [Reading], time: u32) -> Bool {
@@ -108,6 +110,30 @@ fn lists_waterings(history: History, taken: [Reading]) -> Bool {
   }
 
   waterings.next() is none
+}
+
+// Whether any reading is lower than an earlier one.
+fn has_fall(taken: [Reading]) -> Bool {
+  claim result == not stored.never_fall(taken)
+
+  taken.any(a => taken.any(b => a.time <= b.time and b.moisture < a.moisture))
+}
+
+fn has_no_half_lives(log: History, taken: ProofOnly<List<Reading>>) -> Bool {
+  proved require log.holds(taken) and stored.never_fall(taken)
+  claim result
+
+  proof history.waterings_hardly_fall(log, taken)
+  unknown = HalfLives { draining: none, drying: none }
+  var waterings = log.waterings()
+  loop {
+    invariant waterings.hardly_fall()
+
+    watering = waterings.next() else break
+    if watering.half_lives != unknown { return false }
+  }
+
+  log.half_lives() == unknown
 }
 
 fn is_near(history: History, moisture: u16, real: Reading) -> Bool {

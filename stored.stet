@@ -54,6 +54,49 @@ pub spec fn rises_in(settings: Settings, taken: [Reading]) -> [Int] {
   rises_in(settings, taken[..at]) + if rose { [at] } else { [] }
 }
 
+// Whether no curve ends more than twice the tolerance below where it, or an earlier one, starts.
+pub spec fn hardly_fall(settings: Settings, curves: [Curve]) -> Bool {
+  every a in curves {
+    every b in curves {
+      a.start > b.end
+        or a.moisture_at(settings, a.start) - b.moisture_at(settings, b.end)
+          <= 2 * settings.tolerance
+    }
+  }
+}
+
+pub spec fn never_fall(taken: [Reading]) -> Bool {
+  every a in taken {
+    every b in taken { a.time > b.time or a.moisture <= b.moisture }
+  }
+}
+
+pub proof fn tolerance_hides_any_fall(settings: Settings, curves: [Curve], taken: [Reading]) {
+  require is_chain(settings, curves), stand_for(settings, curves, taken), never_fall(taken)
+  claim hardly_fall(settings, curves)
+
+  is_in_order(settings, curves)
+  prove every a in curves {
+    readings_of(settings, curves)
+      .has(Reading { time: a.start, moisture: a.moisture_at(settings, a.start) })
+  } by {
+    chain_has_reading(settings, curves, Reading {
+      time: a.start,
+      moisture: a.moisture_at(settings, a.start),
+    })
+  }
+
+  prove every b in curves {
+    readings_of(settings, curves)
+      .has(Reading { time: b.end, moisture: b.moisture_at(settings, b.end) })
+  } by {
+    chain_has_reading(settings, curves, Reading {
+      time: b.end,
+      moisture: b.moisture_at(settings, b.end),
+    })
+  }
+}
+
 pub proof fn starts_with_first(settings: Settings, curves: [Curve]) {
   claim if curves.first() is some(first) {
     readings_of(settings, curves)
