@@ -45,7 +45,7 @@ A save that's cut off by a power failure leaves damaged bytes, so save to two pl
 ```text
 loam: 4290 readings in 228 bytes
   drains by half in 2.7 hours
-  dries by half in 4.8 days
+  dries by half in 4.9 days
   watered 37 times
   last on day 179 at 20:00, from 21.1% to 38.0%
   last 16 days: ▃▃▃▆▅▅▅▅▄▄▄▄▄▄▄▄▄▄▄▄▃▃▃▃▃▃▃▃▅▅▅▅▄▄▄▄▄▃▄▄▃▃▃▆▅▅▅▅▄▄▄▄▄▄▄▄▃▃▃▃▃▃▃▃
@@ -66,17 +66,33 @@ These are mean sizes in bytes for 180 days, over ten simulated seasons. No real 
 
 Keep the tolerance well above the sensor's noise, or most readings will need a correction. A BedLog takes about 190 bytes more than its capacity, so a `BedLog<320>` is 512. On a server's core, bench/main.stet records a reading in about 150 ns and reproduces one in 11.
 
-Half-lives are estimates. At a tolerance of 1%, the drying ones were within 20% of the simulated soils' own. The draining ones needed 0.5% to tell loam from clay. A half-life is none unless the bed was seen to lose more of that water than twice the tolerance.
+## How good the half-lives are
+The drying half-life says how the stored readings fell from one watering to the next, across missing readings, corrections and restarts. It leaves out the wobble, the first day's draining and any time spent dry. It's none unless the readings fell by more than twice the tolerance over such a stretch. The draining one comes from each watering's first curve, and is none unless that drained as much.
 
-Three things make the half-lives wrong, and the log larger, though the readings and waterings stay right:
-- **A tolerance below the sensor's noise.** At 0, the simulated beds seemed to dry up to about twice as fast as they did.
+Both are estimates. These are the least and greatest errors for a whole log, over 180 days of hourly readings at a tolerance of 1%, as bench/half_lives.stet measures them. The 30 simulated beds have weather, showers and noise. The 28 exact ones are watered every fourth day, drain by half in 3 hours, and dry by half in 2 to 10 days.
+
+| Readings | Drying, simulated | Drying, exact | Draining, simulated | Draining, exact |
+|-|-|-|-|-|
+| Unbroken | -8% to +17% | -30% to +10% | -50% to +159% | -53% to -33% |
+| Off from 20:00 to 6:00 | -2% to +28% | -20% to +8% | -5% to +186%, none for 11 | -33% to +33%, none for 7 |
+| One reading a day | -3% to +66% | -15% to +40% | none | none |
+| A third missing at random | -5% to +16% | -15% to +5% | -64% to +186%, none for 2 | -44% to -17% |
+| Resumed each week | -5% to +17% | -30% to +10% | -61% to +88% | -53% to -33% |
+| Resumed each day | -3% to +16% | -17% to +10% | -64% to +130% | -33% to +233% |
+| Resumed before each reading | -3% to +22% | -25% to +10% | -5% to +186%, none for 10 | -33%, none for 24 |
+
+"Resumed" is from the log alone. At a tolerance of 0.5%, drying was within 17% in every row but one reading a day, where it was within 41%. Unbroken draining was then within 36%, but gaps and daily restarts still put it out by up to 233%. So only compare draining between unbroken logs with a tight tolerance. A gap or a restart just after a watering can leave it at the starting guess of 2 hours.
+
+These make the half-lives worse, though the readings and waterings stay right:
+- **Frequent waterings.** A short stretch falls little beside the tolerance, and still has some draining in it. With the exact beds watered every second day, drying was out by up to half, and one reading a day told nothing. Watering at the same hour every day is also taken for part of the wobble, and drying was then mostly too short, by up to 89%.
+- **A tolerance below the sensor's noise.** At 0, the simulated beds' draining half-lives were too short by up to 76%.
 - **A tolerance that's tiny beside a watering.** A curve can drain at most 64 × (2 × tolerance + 1) units. A bed that drained 1,500 units with a half-life of 4 hours gave 4 hours at a tolerance of 20, but half an hour at 2.
-- **Frequent restarts.** Rates are only fitted between restarts. Weekly ones changed the drying half-lives by under 5%, and daily ones by about 15%. With a restart before every reading, each bed gave the starting guess of 5.5 days, in a log of 600 to 850 bytes.
 
 ## What's proved
 These hold from `record`, through the bytes, to what a History returns, for any settings, readings and restarts. proved.stet states most of them as short programs that use the package.
 - `readings()` gives each reading that `record` accepted, in order, at its own time and within the tolerance, and gives nothing else. `moisture_at` finds each of them, and is none at any other time.
 - `waterings()` gives each rise above the threshold, at its exact time, and nothing else. Each has the time of the reading before it, and both readings within the tolerance.
+- A bed whose readings never fall has no half-lives, for the log or for any watering.
 - A log and its History say that it's full exactly when a reading has been refused as `:full`. A refused reading loses nothing that the log had, and nor does a restart.
 - A reading that's on the schedule and after the last one is accepted, unless the log is full or its curves would then need more than its capacity. 58 spare bytes are always enough.
 - `read` accepts the bytes that a log gave, and refuses them if they're cut short or any one bit is flipped. It also refuses any change to one byte after the first, and `resume` refuses whatever `read` does.
@@ -93,5 +109,4 @@ Here's where the proofs stop:
 - That a log of the first format is refused if it's cut short or has a bit flipped. Very rarely a flip does pass, by moving the log's end to bytes that make a whole, believable ending. Resuming such a log and saving it again rules that out.
 - That the format hasn't changed, so that logs which are already saved still read the same.
 - That another project can add the package and release a program with it.
-- That a bed whose readings never fall has no half-lives.
-- The sizes, the values of the half-lives, that the fit chooses its cheapest curve, and the learning of rates and the wobble.
+- The sizes, the values of the half-lives, that a fall is seen, that the fit chooses its cheapest curve, and the learning of rates and the wobble.

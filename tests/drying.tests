@@ -1,6 +1,7 @@
 import math
 import random
 import soilcurve { BedLog, HalfLives, Reading, Settings }
+import ../demo/garden
 import ./helpers { hour, hourly, left_after, season, sensed }
 
 fn spell(half_life: Int) -> List<Reading> {
@@ -186,4 +187,12 @@ test "a spell can be as long as the clock, or as short as a second" {
   log.record(0, 65535)
   log.record(seconds, 0)
   expect least <= try log.history().half_lives().drying <= most
+}
+
+test "a simulated soil has its own half-life, with gaps or restarts" {
+  soil = garden.soils[each(0..3)]
+  (gaps, restart_hours) =
+    each<(Gaps, Int?)>((:nights, none), (:a_third_at_random, none), (:unbroken, 24))
+  log = logged(with_gaps(garden.season(soil, 180, hour, 1), gaps, 0), restart_hours)
+  expect_about(log.history().half_lives(), try (F64(2).ln() / soil.daily_loss * 24.0).to_int())
 }
