@@ -3,7 +3,6 @@
 ## Open questions
 - **Should a bed that only drains have a drying half-life?** The ticket counts any fall from one watering to the next, so here it has one. It's very long, and is 100 days if nothing fell after the draining. Giving none would take a second test, of just the fall after the draining.
 - **Should logs in the first format still be read?** They don't store their size, so rule 6 can't be promised for them, even for one flipped bit. A rare flip makes one read as a shorter log with other bytes after it. Here they're read, since refusing them would lose saved seasons. Reading them only at their exact size would catch that, but would refuse one that's given with its page of flash.
-- **Does the logger lose its memory between readings?** Here it's taken not to. One that resumes before every reading keeps rules 1 to 6, but never learns its bed's rates. Saving the fit too would mend that, in a new format with larger logs.
 
 ## Rules that must always hold
 1. Every reading that the log took comes back at its own time, and within my tolerance.
@@ -13,6 +12,7 @@
 5. The log stays inside the bytes that I gave it, and no reading can crash my logger.
 6. Bytes that were cut short or damaged are refused, and not shown to me as readings.
 7. A bed whose readings never fall has no half-lives.
+8. A restart with my saved state changes nothing in my log, and no bytes offered as a state can crash my logger.
 
 ## Other rules
 - A log holds one bed, so a logger with three probes keeps three logs, and each learns its own rates.
@@ -26,6 +26,9 @@
 - An empty log takes 23 bytes, which is the least capacity. The most is 16,777,215.
 - A log in the first format, which starts with 0xd1, is still read. `resume` rewrites it in the present one, which takes 3 more bytes, and fails with `TooLarge` if those don't fit.
 - `read` and `resume` ignore any bytes that follow the log.
+- The logger may lose its memory at any time. A log's state takes at most 96 bytes whatever the capacity, and anything after it is ignored. Reading a log never needs it.
+- A state that's cut short, damaged or from other log bytes is refused as `BadState`. A fault in the log is reported first, so after `BadState` the log alone always resumes.
+- A state goes with the bytes that its log gave, so a first-format log has to be saved again beside its first state.
 - A log's checksum has 16 bits. Very rarely a save that stopped partway passes it, which is the limit of rule 6.
 - A curve can drain at most 64 × (2 × tolerance + 1) units, and a larger watering gives half-lives that are too short.
 - Until a bed shows otherwise, it's taken to drain by half in 2 hours, and to dry by half in 5.5 days. Draining half-lives go from 10 minutes to 10 hours, and a curve's drying one from 1 day to 100 days, or none.

@@ -31,11 +31,47 @@ fn main() {
 | `BedLog<capacity>.new(settings)` | Starts one bed's log. Times are u32 seconds. Moisture is a u16 in any unit where higher is wetter |
 | `log.record(time, moisture)` | Stores a reading, or fails with `:full`, `:too_early` or `:off_schedule`. Pass the time that it was due, which is `start` plus a whole number of intervals |
 | `log.bytes()`, `log.is_full()` | The whole log up to the latest reading, and whether it has run out of room |
-| `BedLog<capacity>.resume(bytes)` | Goes on after a restart. Between ordinary readings, keep the BedLog in memory |
+| `log.state()` | The log's working state, in 63 bytes, to save beside it |
+| `BedLog<capacity>.resume_with_state(bytes, state)` | Goes on as if the log had never stopped, or fails with `Damaged`, `TooLarge` or `BadState` |
+| `BedLog<capacity>.resume(bytes)` | Goes on from the log alone. Each such restart may cost a few bytes |
 | `soilcurve.read(bytes)`, `log.history()` | Give a History. It has `is_full` and `settings`, and the calls below |
 | `readings()`, `moisture_at(time)` | The stored readings, within the tolerance. A missing one is left out, or is none |
 | `waterings()` | Each rise above the threshold, with its exact time and how the bed dried after it |
 | `half_lives()` | How fast the bed drains and dries, to compare with other beds |
+
+## A logger that powers off
+Each time it wakes, it resumes, records, and saves both the log and its state. A season then takes the same bytes as if it had stayed on. Without the state, one of 134 bytes took 705.
+
+```stet
+import garden/soilcurve { BadState, BedLog, Settings }
+
+// This stands in for the logger's flash.
+data Flash { log: [u8; 320], state: [u8; soilcurve.state_size] }
+
+fn Flash.save(edit self, log: BedLog<320>) {
+  @log[..log.bytes().size].copy_from(log.bytes())
+  @state = log.state()
+}
+
+fn wake(edit flash: Flash, time: u32, moisture: u16) {
+  var log = BedLog<320>.resume_with_state(flash.log, flash.state) catch BadState(_) {
+    // The power may have failed between the two saves. That loses no reading.
+    BedLog<320>.resume(flash.log)
+  }
+
+  // A log that has just filled up is saved too, so that it says so.
+  log.record(time, moisture) catch :full {}
+  flash.save(log)
+}
+
+fn main() {
+  settings = Settings { start: 0, interval: 3600, tolerance: 10, watering_threshold: 30, dry: 80 }
+  var flash = Flash { log: [0xff; 320], state: [0xff; soilcurve.state_size] }
+  flash.save(BedLog<320>.new(settings))
+  for hour in 0..48 { wake(edit flash, u32(hour * 3600), u16(300 - hour)) }
+  Console.print("{soilcurve.read(flash.log).readings().count()} readings")
+}
+```
 
 A save that's cut off by a power failure leaves damaged bytes, so save to two places in turn.
 

@@ -134,8 +134,8 @@ pub fn Curve.varied(self, rate: Rate, held: Steps) -> Curve? {
   Curve { ..self, draining: rate, held, excess: try u8.of(@peak() - held) }
 }
 
-pub spec fn Curve.can_hold(self, held: Int) -> Bool {
-  -max_steps <= held <= max_steps and (not @is_watering or 0 <= @held + @excess - held <= 255)
+pub fn Curve.can_hold(self, held: Int) -> Bool {
+  -max_steps <= held <= max_steps and (not @is_watering or 0 <= @peak() - held <= 255)
 }
 
 pub fn Curve.peak(self) -> Int { Int(@held) + Int(@excess) }

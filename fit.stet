@@ -113,8 +113,8 @@ pub fn Fit.watering(settings: Settings, bed: Bed, carried: Curve, moisture: u16)
   Fit.new(bed.expected_watering(carried, peak), peak - most_excess, most_excess)
 }
 
-// Goes on with a curve that was read back. The other candidates weren't saved, so it's the only
-// one.
+// Goes on with a curve that was read back. A log doesn't have the other candidates, so it's the
+// only one.
 pub fn Fit.only(curve: Curve) -> Fit {
   claim result.expected == curve and result.curve() == curve
   claim every settings: Settings {
@@ -131,6 +131,42 @@ pub fn Fit.only(curve: Curve) -> Fit {
     spans,
     cheapest: Choice { rate: curve.fitted_rate(), offset: 0 },
   }
+}
+
+// A saved Fit has what its cheapest curve doesn't show: the expected rate in 1 byte, the expected
+// amount and the base in 4 each, and then each span's two ends.
+const spans_at = 9
+pub const saved_size = spans_at + 2 * rate_count
+
+pub fn Fit.saved(self) -> [u8; saved_size] {
+  var bytes = [u8(0); saved_size]
+  bytes[0] = @expected.fitted_rate()
+  bytes.store_be32(1, u32.wrap(@expected.held))
+  bytes.store_be32(5, u32.wrap(@base))
+  for rate, span in @spans {
+    bytes[spans_at + 2 * rate] = span.low
+    bytes[spans_at + 2 * rate + 1] = span.high
+  }
+
+  bytes
+}
+
+// Returns none unless the bytes make a Fit that has `curve` among its candidates.
+pub fn Fit.from_saved(curve: Curve, bytes: [u8]) -> Fit? {
+  require bytes.size == saved_size
+
+  held = try Steps.of(i32.wrap(bytes.load_be32(1)))
+  expected = try curve.varied(try Rate.of(bytes[0]), held)
+  base = try Steps.of(i32.wrap(bytes.load_be32(5)))
+  var spans = [no_span; rate_count]
+  for rate in 0..rate_count {
+    spans[rate] = Span { low: bytes[spans_at + 2 * rate], high: bytes[spans_at + 2 * rate + 1] }
+  }
+
+  cheapest = Choice { rate: curve.fitted_rate(), offset: try u8.of(curve.held - base) }
+  if not spans[cheapest.rate].has(cheapest.offset) or not expected.can_hold(base) { return none }
+  if not spans.all(span => expected.can_hold(base + span.high)) { return none }
+  Fit { expected, base, spans, cheapest }
 }
 
 fn band_for(settings: Settings, curve: Curve, time: u32, moisture: u16) -> Band {
@@ -168,6 +204,13 @@ pub fn Fit.extended(self, settings: Settings, time: u32, moisture: u16) -> Fit? 
   band = band_for(settings, @expected, time, moisture)
   var spans = @spans
   for rate, span in @spans {
+    // A user's release proves this function with no saved proofs, and needs these to do so.
+    invariant every at in 0..rate_count { spans[at].is_within(@spans[at]) }
+    invariant every at in rate..rate_count { spans[at] == @spans[at] }
+    invariant every at in 0..rate {
+      spans[at].lies_in(@expected.line_at(Rate(at), time), @base, band)
+    }
+
     if span.low > span.high { continue }
     spans[rate] = span.narrowed(@expected.line_at(Rate(rate), time), @base, band)
   }

@@ -203,8 +203,9 @@ pub type Outline {
   pub readonly ending: Ending,
   pub readonly curves: ProofOnly<List<Curve>>,
 }
-  claim @entry_start <= @entry_end
-  claim empty_size <= @body.size == size_after(@entry_end)
+  // A user's release needs this for `BedLog.resume`, and can't count on a claim.
+  where body.size == size_after(entry_end)
+  claim @entry_start <= @entry_end and empty_size <= @body.size
   claim @bed.leads_to(@settings, @last)
   claim Contents { settings: @settings, curves: @curves, ending: @ending }.is_in(@body)
   claim @last == @curves.last() and @entry_end == end_of(@settings, @curves)

@@ -32,8 +32,8 @@ pub type Recorder {
 
   // The bed has learned from every curve but the open one, which is the last.
   bed: Bed = Bed.new(),
-  open: Fit? = none,
-  learner: Learner = Learner.new(Wobble {}),
+  pub readonly open: Fit? = none,
+  pub readonly learner: Learner = Learner.new(Wobble {}),
 
   // The curves before the open one.
   closed: ProofOnly<List<Curve>> = proof_only([]),
@@ -125,6 +125,14 @@ pub fn Recorder.resume(outline: Outline) -> Recorder {
   }
 }
 
+// Returns it with other candidates for the same open curve, and another learner.
+pub fn Recorder.with_work(self, open: Fit?, learner: Learner) -> Recorder {
+  proved require open.map(fit => fit.curve()) == @open_curve()
+  claim result.size() == @size()
+
+  Recorder { ..self, open, learner, added: proof_only([]) }
+}
+
 // Returns how many bytes of the buffer are in use.
 pub fn Recorder.size(self) -> Int { layout.size_after(@entry_end) }
 
@@ -210,7 +218,7 @@ pub fn Recorder.record(edit self, edit buffer: [u8], time: u32, moisture: u16) f
   @write_ending(edit buffer)
 }
 
-spec fn Recorder.open_curve(self) -> Curve? {
+pub spec fn Recorder.open_curve(self) -> Curve? {
   if @open is some(fit) { fit.curve() } else { none }
 }
 

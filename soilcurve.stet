@@ -14,11 +14,13 @@ import ./history
 import ./layout { Contents }
 import ./recorder { Recorder }
 import ./settings
+import ./state
 
 pub type Settings = settings.Settings
 pub type Interval = settings.Interval
 pub type Refusal = recorder.Refusal
 pub type Damaged = codes.Damaged
+pub type BadState = state.BadState
 pub type History = history.History
 pub type Reading = curve.Reading
 pub type Readings = history.Readings
@@ -34,6 +36,9 @@ pub const max_capacity: Int = frame.max_log_size
 
 // A log that has this many bytes to spare has room for any reading.
 pub const max_reading_size: Int = entries.max_bits / 8
+
+// The size of a log's working state, whatever its capacity.
+pub const state_size: Int = state.size
 
 // A saved log has more bytes than the BedLog that was to hold it.
 pub data TooLarge { size: Int, capacity: Int }
@@ -72,8 +77,8 @@ pub fn BedLog.new<capacity>(settings: Settings) -> BedLog<capacity> {
 
 // Goes on with a saved log, as after a change of battery. A log that was full is still full.
 //
-// The fit in progress isn't saved, so each restart may cost a few bytes, and frequent ones stop the
-// bed's rates from being learned. Keep the BedLog itself in memory from one reading to the next.
+// The fit in progress isn't in the log, so each restart may cost a few bytes. A logger that
+// restarts often should use `resume_with_state`.
 pub fn BedLog.resume<capacity>(bytes: [u8]) -> BedLog<capacity> fails Damaged | TooLarge {
   require capacity <= max_capacity
   claim never panics
@@ -104,6 +109,22 @@ pub fn BedLog.resume<capacity>(bytes: [u8]) -> BedLog<capacity> fails Damaged | 
   frame.write(edit buffer, size)
   proof layout.is_in_copy(outline.contents(), outline.body, buffer[body_start..])
   BedLog { buffer, recorder: Recorder.resume(outline) }
+}
+
+// Goes on exactly as if the log had never stopped, given what `bytes` and `state` returned after
+// the same reading. Anything after the state is ignored.
+//
+// If it fails with BadState, the log itself is fine, and `resume` can go on from that alone.
+pub fn BedLog.resume_with_state<capacity>(bytes: [u8], saved_state: [u8]) -> BedLog<capacity>
+    fails Damaged | TooLarge | BadState {
+  require capacity <= max_capacity
+  claim never panics
+  claim never allocates
+  claim terminates
+
+  log = BedLog<capacity>.resume(bytes)
+  recorder = state.read(log.recorder, bytes.first_items(log.bytes().size), saved_state)
+  BedLog { buffer: log.buffer, recorder }
 }
 
 // Stores a reading. `time` has to be on the schedule, and after the last reading. If the sensor
@@ -168,6 +189,15 @@ pub fn BedLog.bytes<capacity>(self) -> [u8] {
   bytes = @buffer[..body_start + @recorder.size()]
   proof layout.is_in_copy(@contents(), @buffer[body_start..], bytes[body_start..])
   bytes
+}
+
+// Returns what `resume_with_state` needs beside the bytes. It changes with every reading.
+pub fn BedLog.state<capacity>(self) -> [u8; state_size] {
+  claim never panics
+  claim never allocates
+  claim terminates
+
+  state.write(@recorder, @bytes())
 }
 
 pub fn BedLog.history<capacity>(self) -> History {

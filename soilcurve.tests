@@ -1,3 +1,4 @@
+import crc
 import random
 import ./bed { Bed }
 import ./codes { Reader }
@@ -83,4 +84,27 @@ test "a whole body is refused if it doesn't end at the log's size" {
   expect read(page) succeeds
   frame.write(edit page, log.bytes().size + each(-1, 1, 10))
   expect read(page) fails :impossible_value
+}
+
+test "a forged state with the right checksum can't crash a logger, or lose a reading's time" (
+  changes: List<(u8, u8)>,
+  is_watered: Bool,
+  later: List<u16>,
+) {
+  settings = Settings { start: 0, interval: 3600, tolerance: 10, watering_threshold: 30 }
+  var log = BedLog<4096>.new(settings)
+  log.record(0, 300)
+  log.record(3600, if is_watered { 400 } else { 299 })
+  var forged_state = log.state()
+  end = state_size - 4
+  for (at, byte) in changes { forged_state[at % end] = byte }
+  forged_state.store_be32(end, crc.crc32(crc.crc32(0, log.bytes()), forged_state[..end]))
+
+  var resumed = BedLog<4096>.resume_with_state(log.bytes(), forged_state) catch BadState(_) {
+    return
+  }
+
+  expect resumed.bytes() == log.bytes()
+  for at, moisture in later { resumed.record(u32((at + 2) * 3600), moisture) }
+  expect resumed.history().readings().count() == 2 + later.size
 }

@@ -68,6 +68,26 @@ pub fn Learner.new(wobble: Wobble) -> Learner {
   Learner { sine: limited(Int(wobble.sine) * whole), cosine: limited(Int(wobble.cosine) * whole) }
 }
 
+pub const saved_size = 12
+
+pub fn Learner.saved(self) -> [u8; saved_size] {
+  var bytes = [u8(0); saved_size]
+  bytes.store_be32(0, u32.wrap(@sine))
+  bytes.store_be32(4, u32.wrap(@cosine))
+  bytes.store_be32(8, u32.wrap(@trend))
+  bytes
+}
+
+pub fn Learner.from_saved(bytes: [u8]) -> Learner? {
+  require bytes.size == saved_size
+
+  Learner {
+    sine: try Estimate.of(i32.wrap(bytes.load_be32(0))),
+    cosine: try Estimate.of(i32.wrap(bytes.load_be32(4))),
+    trend: try Estimate.of(i32.wrap(bytes.load_be32(8))),
+  }
+}
+
 // Learns from a change in height between two readings.
 pub fn Learner.learn(edit self, from: u32, to: u32, change: Int) {
   require from < to, -(1 << 40) < change < 1 << 40

@@ -13,10 +13,16 @@ stet new "$work/logger" tool empty
 cd "$work/logger"
 stet add "$package" garden/soilcurve
 
-# The example in README.md.
-sed -n '/^```stet$/,/^```$/p' "$package/README.md" | sed '/^```/d' > src/main.stet
-stet release
+# The examples in README.md.
+release_example() {
+  awk -v wanted="$1" '/^```/ { inside = $0 == "```stet" && ++count == wanted; next } inside' \
+    "$package/README.md" > src/main.stet
+  stet release
+}
+release_example 1
 out/main | grep -x 'watered at 14400'
+release_example 2
+out/main | grep -x '48 readings'
 
 # Each of BedLog's methods, at a capacity that the package's own proofs don't use.
 cat > src/main.stet <<'END'
@@ -26,6 +32,7 @@ fn main() {
   var log = BedLog<100>.new(Settings { start: 0, interval: 60, tolerance: 0, watering_threshold: 30 })
   log.record(0, 200)
   log = BedLog<100>.resume(log.bytes())
+  log = BedLog<100>.resume_with_state(log.bytes(), log.state())
   log.record(60, 400)
   if log.is_full() { return }
   for reading in log.history().readings() { Console.print("{reading.time}: {reading.moisture}") }

@@ -27,3 +27,10 @@ test "a log in the first format resumes in the present one, which takes three mo
   expect codec.hex(BedLog<67>.resume(bytes).bytes()) == saved
   expect BedLog<66>.resume(bytes) fails TooLarge { size: 67, capacity: 66 }
 }
+
+test "a state goes with the bytes that its log gave, and not with the first format's" {
+  first = try codec.from_hex(saved_in_first_format)
+  log = BedLog<67>.resume(first)
+  expect BedLog<67>.resume_with_state(log.bytes(), log.state()) succeeds
+  expect BedLog<67>.resume_with_state(first, log.state()) fails soilcurve.BadState {}
+}
