@@ -82,3 +82,13 @@ pub proof fn same_bytes_agree(before: [u8], after: [u8], size: Int) {
   require 0 <= size <= min(before.size, after.size), before[..size] == after[..size]
   claim agree_until(before, after, 8 * size)
 }
+
+pub proof fn same_bits_make_a_byte(a: [u8], b: [u8], at: Int) {
+  require 0 <= at < min(a.size, b.size)
+  require every bit in 8 * at..8 * at + 8 { bit_at(a, bit) == bit_at(b, bit) }
+  claim a[at] == b[at]
+
+  prove every bit in 0..8 { has_bit(a[at], bit) == has_bit(b[at], bit) } by {
+    prove bit_at(a, 8 * at + 7 - bit) == bit_at(b, 8 * at + 7 - bit)
+  }
+}

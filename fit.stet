@@ -154,6 +154,10 @@ pub fn Fit.saved(self) -> [u8; saved_size] {
 // Returns none unless the bytes make a Fit that has `curve` among its candidates.
 pub fn Fit.from_saved(curve: Curve, bytes: [u8]) -> Fit? {
   require bytes.size == saved_size
+  claim if result is some(fit) { fit.curve() == curve }
+  claim every fit: Fit {
+    if curve == fit.curve() and bytes == fit.saved() { result == fit }
+  }
 
   held = try Steps.of(i32.wrap(bytes.load_be32(1)))
   expected = try curve.varied(try Rate.of(bytes[0]), held)

@@ -94,3 +94,11 @@ pub proof fn log_may_be_followed(log: [u8], contents: Contents, page: [u8]) {
 
   layout.is_in_copy(contents, log[body_start..], page[body_start..])
 }
+
+pub proof fn has_one_spelling(contents: Contents, a: [u8], b: [u8]) {
+  require has_log(a, contents), has_log(b, contents)
+  require a.size == b.size == body_start + contents.size()
+  claim a == b
+
+  layout.has_one_spelling(contents, a[body_start..], b[body_start..])
+}

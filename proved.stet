@@ -26,6 +26,40 @@ pub fn logs_keep_readings(settings: Settings, steps: [Step], time: u32) -> Bool 
     and keeps_readings<65536>(settings, steps, time)
 }
 
+pub fn logs_go_on_exactly(settings: Settings, steps: [Step]) -> Bool {
+  claim succeeds and result
+
+  goes_on_exactly<soilcurve.empty_size>(settings, steps)
+    and goes_on_exactly<320>(settings, steps)
+    and goes_on_exactly<65536>(settings, steps)
+}
+
+// Rule 8. A log that's restarted with its state always has the bytes of one that never stopped.
+fn goes_on_exactly<capacity>(settings: Settings, steps: [Step]) -> Bool {
+  require soilcurve.empty_size <= capacity <= soilcurve.max_capacity
+  claim succeeds and result
+
+  var steady = BedLog<capacity>.new(settings), solar = BedLog<capacity>.new(settings)
+  for step in steps {
+    invariant solar.is_like(steady)
+
+    match step {
+      :restart => solar = BedLog<capacity>.resume_with_state(solar.bytes(), solar.state())
+      :record(reading) => {
+        spec before = (solar, steady)
+        solar.record(reading.time, reading.moisture) catch _ {}
+        steady.record(reading.time, reading.moisture) catch _ {}
+        proof soilcurve.stay_alike(before.0, before.1, solar, steady, reading)
+      }
+    }
+
+    proof frame.has_one_spelling(steady.contents(), solar.bytes(), steady.bytes())
+    if solar.bytes() != steady.bytes() { return false }
+  }
+
+  true
+}
+
 // Rules 1 to 4 and 7, after any readings and restarts.
 fn keeps_readings<capacity>(settings: Settings, steps: [Step], time: u32) -> Bool {
   require soilcurve.empty_size <= capacity <= soilcurve.max_capacity

@@ -91,6 +91,23 @@ pub spec fn Recorder.holds(self, taken: [Reading]) -> Bool {
   }
 }
 
+// Whether the two say the same, and will do the same with every later reading.
+pub spec fn Recorder.is_like(self, other: Recorder) -> Bool {
+  @contents() == other.contents() and @open == other.open and @learner == other.learner
+}
+
+// Whether this is what `before` becomes when it's offered a reading, with `room` bytes for its
+// body.
+pub spec fn Recorder.is_after(self, before: Recorder, reading: Reading, room: Int) -> Bool {
+  opaque
+
+  if before.entry_end != layout.end_of(before.settings, before.contents().curves) { return false }
+  is_on_time = before.settings.is_due(reading.time) and before.is_before(reading.time)
+  if before.is_full or not is_on_time { return @is_like(before) }
+  next = before.with_reading(reading.time, reading.moisture)
+  @is_like(if next.contents().size() <= room { next } else { Recorder { ..before, is_full: true } })
+}
+
 // Writes an empty log's body. Each later call has to be given the same buffer.
 pub fn Recorder.new(settings: Settings, edit buffer: [u8]) -> Recorder {
   require buffer.size >= layout.empty_size
@@ -129,6 +146,10 @@ pub fn Recorder.resume(outline: Outline) -> Recorder {
 pub fn Recorder.with_work(self, open: Fit?, learner: Learner) -> Recorder {
   proved require open.map(fit => fit.curve()) == @open_curve()
   claim result.size() == @size()
+  claim result.contents() == @contents() and result.open == open and result.learner == learner
+  claim every buffer: [u8] {
+    if @is_in(buffer) { result.is_in(buffer) }
+  }
 
   Recorder { ..self, open, learner, added: proof_only([]) }
 }
@@ -174,6 +195,8 @@ pub fn Recorder.record(edit self, edit buffer: [u8], time: u32, moisture: u16) f
   claim every taken: List<Reading> {
     if (old self).holds(taken) and fails { @holds(taken) }
   }
+
+  claim @is_after(old self, Reading { time, moisture }, buffer.size)
 
   // It only fills up if the curves with this reading need more than the buffer.
   claim if @is_full and not old @is_full {

@@ -61,6 +61,40 @@ internal spec fn BedLog.contents<capacity>(self) -> Contents { @recorder.content
 // Whether it has taken just these readings, counting those from before any restart.
 pub spec fn BedLog.holds<capacity>(self, taken: [Reading]) -> Bool { @recorder.holds(taken) }
 
+// Whether the two have the same bytes, and will have after every later reading.
+internal spec fn BedLog.is_like<capacity>(self, other: BedLog<capacity>) -> Bool {
+  @recorder.is_like(other.recorder)
+}
+
+// Whether this is what `before` becomes when it's offered the reading.
+internal spec fn BedLog.is_after<capacity>(
+  self,
+  before: BedLog<capacity>,
+  reading: Reading,
+) -> Bool {
+  @recorder.is_after(before.recorder, reading, capacity - body_start)
+}
+
+internal proof fn stay_alike<capacity>(
+  a: BedLog<capacity>,
+  b: BedLog<capacity>,
+  next_a: BedLog<capacity>,
+  next_b: BedLog<capacity>,
+  reading: Reading,
+) {
+  require a.is_like(b), next_a.is_after(a, reading), next_b.is_after(b, reading)
+  claim next_a.is_like(next_b)
+
+  recorder.stay_alike(
+    a.recorder,
+    b.recorder,
+    next_a.recorder,
+    next_b.recorder,
+    reading,
+    capacity - body_start,
+  )
+}
+
 pub fn BedLog.new<capacity>(settings: Settings) -> BedLog<capacity> {
   require empty_size <= capacity <= max_capacity
   claim never panics
@@ -122,6 +156,18 @@ pub fn BedLog.resume_with_state<capacity>(bytes: [u8], saved_state: [u8]) -> Bed
   claim never allocates
   claim terminates
 
+  claim (fails Damaged(_)) == (read(bytes) fails _)
+  claim if fails BadState(_) { BedLog<capacity>.resume(bytes) succeeds }
+  claim every saved: BedLog<capacity> {
+    if saved.bytes().is_prefix_of(bytes) and saved.state().is_prefix_of(saved_state) {
+      succeeds and result.is_like(saved)
+    }
+  } by {
+    if saved.bytes().is_prefix_of(bytes) {
+      frame.log_may_be_followed(saved.bytes(), saved.contents(), bytes)
+    }
+  }
+
   log = BedLog<capacity>.resume(bytes)
   recorder = state.read(log.recorder, bytes.first_items(log.bytes().size), saved_state)
   BedLog { buffer: log.buffer, recorder }
@@ -144,6 +190,7 @@ pub fn BedLog.record<capacity>(edit self, time: u32, moisture: u16) fails Refusa
   }
 
   claim @contents().settings == (old self).contents().settings
+  claim @is_after(old self, Reading { time, moisture })
 
   // It's refused just for its time, or for lack of room.
   claim (fails :full) == @is_full()

@@ -49,6 +49,19 @@ pub fn write(recorder: Recorder, log: [u8]) -> [u8; size] {
 // Gives a recorder that was resumed from `log` the rest of what it knew.
 pub fn read(resumed: Recorder, log: [u8], bytes: [u8]) -> Recorder fails BadState {
   claim if succeeds { result.size() == resumed.size() }
+  claim if succeeds {
+    result.contents() == resumed.contents() and write(result, log).is_prefix_of(bytes)
+  }
+
+  claim every buffer: [u8] {
+    if succeeds and resumed.is_in(buffer) { result.is_in(buffer) }
+  }
+
+  claim every saved: Recorder {
+    if saved.contents() == resumed.contents() and write(saved, log).is_prefix_of(bytes) {
+      succeeds and result.is_like(saved)
+    }
+  }
 
   if bytes.size < size { fail BadState {} }
 
@@ -60,6 +73,16 @@ pub fn read(resumed: Recorder, log: [u8], bytes: [u8]) -> Recorder fails BadStat
 
   // Writing it again checks every other byte.
   recorder = resumed.with_work(open, learner)
+  prove every saved: Recorder {
+    if saved.contents() == resumed.contents() and write(saved, log).is_prefix_of(bytes) {
+      recorder.is_like(saved)
+    }
+  }
+
+  prove every saved: Recorder {
+    if recorder.is_like(saved) { write(recorder, log) == write(saved, log) }
+  }
+
   if write(recorder, log) != bytes[..size] { fail BadState {} }
   recorder
 }

@@ -80,6 +80,9 @@ pub fn Learner.saved(self) -> [u8; saved_size] {
 
 pub fn Learner.from_saved(bytes: [u8]) -> Learner? {
   require bytes.size == saved_size
+  claim every learner: Learner {
+    if bytes == learner.saved() { result == learner }
+  }
 
   Learner {
     sine: try Estimate.of(i32.wrap(bytes.load_be32(0))),

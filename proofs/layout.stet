@@ -46,3 +46,18 @@ pub proof fn adds_entry(settings: Settings, curves: [Curve], curve: Curve) {
   claim chain.bits_for(settings, curves + [curve])
     == chain.bits_for(settings, curves) + entries.bits_for(settings, bed, curve)
 }
+
+// There's only one way to write a body that says something.
+pub proof fn has_one_spelling(contents: Contents, a: [u8], b: [u8]) {
+  require contents.is_in(a), contents.is_in(b)
+  claim a[..contents.size()] == b[..contents.size()]
+
+  end = contents.size() - 4
+  prove bit_lists.bits_of(a)[entries_start..8 * end] == bit_lists.bits_of(b)[entries_start..8 * end]
+  prove every at in header_size..end { a[at] == b[at] } by {
+    bit_lists.same_bits_make_a_byte(a, b, at)
+  }
+
+  prove a[..header_size] == b[..header_size]
+  prove a[..end + 2] == b[..end + 2]
+}

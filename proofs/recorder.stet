@@ -58,3 +58,17 @@ pub proof fn is_before_means(recorder: Recorder, taken: [Reading], time: u32) {
 
   if recorder.open is some(open) { stored.ends_at_its_end(recorder.settings, open.curve()) }
 }
+
+pub proof fn stay_alike(
+  a: Recorder,
+  b: Recorder,
+  next_a: Recorder,
+  next_b: Recorder,
+  reading: Reading,
+  room: Int,
+) {
+  require a.is_like(b), next_a.is_after(a, reading, room), next_b.is_after(b, reading, room)
+  claim next_a.is_like(next_b)
+
+  prove a.closed == b.closed and a.bed == b.bed
+}
