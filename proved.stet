@@ -6,7 +6,8 @@
 
 import ./frame
 import ./history
-import ./soilcurve { BedLog, HalfLives, History, Reading, Settings }
+import ./soilcurve { BadState, BedLog, HalfLives, History, Reading, Settings }
+import ./state
 import ./stored
 
 // The claims below take these limits from the code, so this ties them to README.md.
@@ -15,7 +16,7 @@ pub proof fn limits_are_as_promised() {
   claim soilcurve.max_reading_size == 58
 }
 
-pub type Step = record(Reading) | restart
+pub type Step = record(Reading) | restart | restart_with_state
 
 // A BedLog's own methods are only proved at the capacities that something here uses.
 pub fn logs_keep_readings(settings: Settings, steps: [Step], time: u32) -> Bool {
@@ -34,7 +35,7 @@ pub fn logs_go_on_exactly(settings: Settings, steps: [Step]) -> Bool {
     and goes_on_exactly<65536>(settings, steps)
 }
 
-// Rule 8. A log that's restarted with its state always has the bytes of one that never stopped.
+// Rule 8. A log always has the bytes of one that didn't have its restarts with the state.
 fn goes_on_exactly<capacity>(settings: Settings, steps: [Step]) -> Bool {
   require soilcurve.empty_size <= capacity <= soilcurve.max_capacity
   claim succeeds and result
@@ -44,7 +45,13 @@ fn goes_on_exactly<capacity>(settings: Settings, steps: [Step]) -> Bool {
     invariant solar.is_like(steady)
 
     match step {
-      :restart => solar = BedLog<capacity>.resume_with_state(solar.bytes(), solar.state())
+      :restart => {
+        proof frame.has_one_spelling(steady.contents(), solar.bytes(), steady.bytes())
+        solar = BedLog<capacity>.resume(solar.bytes())
+        steady = BedLog<capacity>.resume(steady.bytes())
+      }
+      :restart_with_state =>
+        solar = BedLog<capacity>.resume_with_state(solar.bytes(), solar.state())
       :record(reading) => {
         spec before = (solar, steady)
         solar.record(reading.time, reading.moisture) catch _ {}
@@ -71,6 +78,11 @@ fn keeps_readings<capacity>(settings: Settings, steps: [Step], time: u32) -> Boo
 
     match step {
       :restart => log = BedLog<capacity>.resume(log.bytes())
+      :restart_with_state => {
+        spec saved = log
+        log = BedLog<capacity>.resume_with_state(log.bytes(), log.state())
+        proof soilcurve.alike_hold_the_same(log, saved, taken)
+      }
       :record(reading) => {
         has_room = not was_full and log.bytes().size + soilcurve.max_reading_size <= capacity
         log.record(reading.time, reading.moisture) catch refusal {
@@ -202,5 +214,48 @@ pub fn refuses_short_log(log: BedLog<320>, size: Size) -> Bool {
 
 fn is_refused(bytes: [u8]) -> Bool {
   _ = soilcurve.read(bytes) catch _ { return true }
+  false
+}
+
+// A state is refused if any one byte has changed, whatever follows it.
+pub fn refuses_changed_state(log: BedLog<320>, rest: [u8], at: Size, byte: u8) -> Bool {
+  require at < soilcurve.state_size, byte != log.state()[at]
+  claim succeeds and result
+
+  var page = copy log.state()[..]
+  page.extend(rest)
+  spec saved = page
+  page[at] = byte
+  prove page == saved.with_item_at(at, byte) and saved[..state.size] == log.state()
+  proof if state.is_for(page, log.bytes(), log.contents()) {
+    state.changed_byte_shows(saved, log.bytes(), log.contents(), log.contents(), at, byte)
+  }
+
+  is_state_refused(log, page)
+}
+
+pub fn refuses_short_state(log: BedLog<320>, size: Size) -> Bool {
+  require size < soilcurve.state_size
+  claim succeeds and result
+
+  is_state_refused(log, log.state()[..size])
+}
+
+// The power may fail between the two saves, whichever comes first.
+pub fn refuses_stale_state(before: BedLog<320>, reading: Reading) -> Bool {
+  claim succeeds and result
+
+  var after = copy before
+  after.record(reading.time, reading.moisture) catch _ {
+    if after.is_full() == before.is_full() { return true }
+  }
+
+  is_state_refused(after, before.state()) and is_state_refused(before, after.state())
+}
+
+fn is_state_refused(log: BedLog<320>, saved_state: [u8]) -> Bool {
+  claim succeeds and (result or state.is_for(saved_state, log.bytes(), log.contents()))
+
+  _ = BedLog<320>.resume_with_state(log.bytes(), saved_state) catch BadState(_) { return true }
   false
 }

@@ -16,6 +16,8 @@ import ./recorder { Recorder }
 import ./settings
 import ./state
 
+part proofs/soilcurve
+
 pub type Settings = settings.Settings
 pub type Interval = settings.Interval
 pub type Refusal = recorder.Refusal
@@ -75,26 +77,6 @@ internal spec fn BedLog.is_after<capacity>(
   @recorder.is_after(before.recorder, reading, capacity - body_start)
 }
 
-internal proof fn stay_alike<capacity>(
-  a: BedLog<capacity>,
-  b: BedLog<capacity>,
-  next_a: BedLog<capacity>,
-  next_b: BedLog<capacity>,
-  reading: Reading,
-) {
-  require a.is_like(b), next_a.is_after(a, reading), next_b.is_after(b, reading)
-  claim next_a.is_like(next_b)
-
-  recorder.stay_alike(
-    a.recorder,
-    b.recorder,
-    next_a.recorder,
-    next_b.recorder,
-    reading,
-    capacity - body_start,
-  )
-}
-
 pub fn BedLog.new<capacity>(settings: Settings) -> BedLog<capacity> {
   require empty_size <= capacity <= max_capacity
   claim never panics
@@ -122,6 +104,7 @@ pub fn BedLog.resume<capacity>(bytes: [u8]) -> BedLog<capacity> fails Damaged | 
   claim (fails Damaged(_)) == (read(bytes) fails _)
 
   // A log that fits goes on just as it was.
+  claim if succeeds { frame.has_any_log(bytes, result.contents()) }
   claim every saved: Contents {
     if frame.has_any_log(bytes, saved) and body_start + saved.size() <= capacity {
       succeeds and result.contents() == saved
@@ -158,6 +141,11 @@ pub fn BedLog.resume_with_state<capacity>(bytes: [u8], saved_state: [u8]) -> Bed
 
   claim (fails Damaged(_)) == (read(bytes) fails _)
   claim if fails BadState(_) { BedLog<capacity>.resume(bytes) succeeds }
+  claim if succeeds {
+    frame.has_any_log(bytes, result.contents())
+      and state.is_for(saved_state, bytes.first_items(result.bytes().size), result.contents())
+  }
+
   claim every saved: BedLog<capacity> {
     if saved.bytes().is_prefix_of(bytes) and saved.state().is_prefix_of(saved_state) {
       succeeds and result.is_like(saved)
@@ -190,6 +178,10 @@ pub fn BedLog.record<capacity>(edit self, time: u32, moisture: u16) fails Refusa
   }
 
   claim @contents().settings == (old self).contents().settings
+  claim if succeeds {
+    @contents().curves.last()?.end == time and (old self).contents().curves.last()?.end != time
+  }
+
   claim @is_after(old self, Reading { time, moisture })
 
   // It's refused just for its time, or for lack of room.
@@ -243,6 +235,8 @@ pub fn BedLog.state<capacity>(self) -> [u8; state_size] {
   claim never panics
   claim never allocates
   claim terminates
+
+  claim state.is_for(result, @bytes(), @contents())
 
   state.write(@recorder, @bytes())
 }

@@ -72,3 +72,10 @@ pub proof fn stay_alike(
 
   prove a.closed == b.closed and a.bed == b.bed
 }
+
+pub proof fn alike_hold_the_same(a: Recorder, b: Recorder, taken: [Reading]) {
+  require a.is_like(b)
+  claim a.holds(taken) == b.holds(taken)
+
+  prove a.closed == b.closed
+}
