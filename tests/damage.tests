@@ -51,6 +51,14 @@ test "a flipped bit that the checksum misses is refused" {
   expect_flips_refused(BedLog<256>.resume(bytes).bytes())
 }
 
+// If the top bit of byte 19 is flipped, this starts with a whole, shorter log in the first format.
+const two_in_one =
+  "d10000000000000001000000000000cc0af30416210000009c00b4f275cb365fec992a100006d3e2"
+
+test "a flipped bit doesn't make a first-format log read as a shorter one" {
+  expect_flips_refused(try codec.from_hex(two_in_one))
+}
+
 test "no season's log is read with a bit flipped" (seed: u32) {
   var log = BedLog<256>.new(hourly)
   for reading in garden.season(garden.soils[seed % 3], 20, hour, seed) {

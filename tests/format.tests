@@ -1,5 +1,5 @@
 import codec
-import soilcurve { BedLog, TooLarge }
+import soilcurve { BedLog, Damaged, TooLarge }
 
 // Thirty days of loam, with waterings, corrections, a gap and a wobble. If this test fails, the
 // format has changed, and it needs a new id so that saved logs aren't misread.
@@ -33,4 +33,16 @@ test "a state goes with the bytes that its log gave, and not with the first form
   log = BedLog<67>.resume(first)
   expect BedLog<67>.resume_with_state(log.bytes(), log.state()) succeeds
   expect BedLog<67>.resume_with_state(first, log.state()) fails soilcurve.BadState {}
+}
+
+test "a log in the first format is refused if anything follows it" {
+  bytes = try codec.from_hex(saved_in_first_format + each("ff", "00"))
+  expect bytes.size == 65
+  expect soilcurve.read(bytes) fails Damaged.impossible_value
+  expect BedLog<320>.resume(bytes) fails Damaged.impossible_value
+}
+
+test "the same log in the present format may be followed by anything" {
+  page = concat([try codec.from_hex(saved), [u8(0xff); 500]])
+  expect soilcurve.read(page).readings().count() == 717
 }
