@@ -212,6 +212,23 @@ pub fn refuses_short_log(log: BedLog<320>, size: Size) -> Bool {
   is_refused(log.bytes()[..size])
 }
 
+// The same two for the first format, given any bytes that are read as a log of it.
+pub fn refuses_flipped_bit_in_first_format(log: [u8], at: Size, bit: Size) -> Bool {
+  require log.first() == 0xd1, not is_refused(log), at < log.size, bit < 8
+  claim result
+
+  var damaged = copy log
+  damaged[at] ^= u8(1) << bit
+  is_refused(damaged)
+}
+
+pub fn refuses_short_log_in_first_format(log: [u8], size: Size) -> Bool {
+  require log.first() == 0xd1, not is_refused(log), size < log.size
+  claim result
+
+  is_refused(log[..size])
+}
+
 fn is_refused(bytes: [u8]) -> Bool {
   _ = soilcurve.read(bytes) catch _ { return true }
   false

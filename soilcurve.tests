@@ -108,3 +108,41 @@ test "a forged state with the right checksum can't crash a logger, or lose a rea
   for at, moisture in later { resumed.record(u32((at + 2) * 3600), moisture) }
   expect resumed.history().readings().count() == 2 + later.size
 }
+
+fn in_first_format(log: [u8]) -> List<u8> { concat([[u8(0xd1)], log[body_start..]]) }
+
+// Makes a first-format log that one flipped bit turns into `short` with other bytes after it. It
+// flips that bit of `short`, and then takes as many entries as can be read from that and random
+// bits.
+fn lengthened(short: [u8], settings: Settings, bit: Size, seed: u32) -> List<u8>? {
+  var rng = random.new(seed)
+  var body = concat([short[1..], rng.bytes(100)])
+  body[bit / 8] ^= u8(0x80) >> (bit % 8)
+  var reader = Reader.new(body[..body.size - 10], layout.entries_start), bed = Bed.new(), end = 0
+  loop {
+    next = entries.read(edit reader, settings, bed) catch _ { break }
+    bed.learn(settings, next else break)
+    end = reader.position
+  }
+
+  if end < 8 * short.size { return none }
+  last = try bed.last
+  ending = Ending { is_full: false, last_moisture: last.moisture_at(settings, last.end) }
+  layout.write_ending(edit body, Prefix {}, end, ending)
+  concat([[u8(0xd1)], body[..layout.size_after(end)]])
+}
+
+test "no first-format log reads as a shorter one when a bit is flipped" (
+  levels: [u8; 4],
+  seed: u32,
+) {
+  var log = BedLog<128>.new(exact)
+  for time, level in levels { log.record(u32(time), level) }
+  short = in_first_format(log.bytes())
+  for bit in layout.entries_start..8 * (short.size - 1) {
+    var long = lengthened(short, exact, bit, seed) else continue
+    expect read(long) succeeds
+    long[1 + bit / 8] ^= u8(0x80) >> (bit % 8)
+    expect read(long) fails _
+  }
+}
