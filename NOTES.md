@@ -2,7 +2,6 @@
 
 ## Open questions
 - **Should a bed that only drains have a drying half-life?** The ticket counts any fall from one watering to the next, so here it has one. It's very long, and is 100 days if nothing fell after the draining. Giving none would take a second test, of just the fall after the draining.
-- **Should logs in the first format still be read?** They don't store their size, so rule 6 can't be promised for them, even for one flipped bit. A rare flip makes one read as a shorter log with other bytes after it. Here they're read, since refusing them would lose saved seasons. Reading them only at their exact size would catch that, but would refuse one that's given with its page of flash.
 
 ## Rules that must always hold
 1. Every reading that the log took comes back at its own time, and within my tolerance.
@@ -13,6 +12,7 @@
 6. Bytes that were cut short or damaged are refused, and not shown to me as readings.
 7. A bed whose readings never fall has no half-lives.
 8. A restart with my saved state changes nothing in my log, and no bytes offered as a state can crash my logger.
+9. A first-format log that's cut short or has one bit flipped is always refused.
 
 ## Other rules
 - A log holds one bed, so a logger with three probes keeps three logs, and each learns its own rates.
@@ -24,8 +24,8 @@
 - A full log refuses every later reading as `:full`, even one at a wrong time, and even if it's resumed with more capacity.
 - A log doesn't record readings that are missing after its last one.
 - An empty log takes 23 bytes, which is the least capacity. The most is 16,777,215.
-- A log in the first format, which starts with 0xd1, is still read. `resume` rewrites it in the present one, which takes 3 more bytes, and fails with `TooLarge` if those don't fit.
-- `read` and `resume` ignore any bytes that follow the log.
+- A log in the first format, which starts with 0xd1, is still read, but only from exactly its bytes. If anything follows it, it's refused as damaged, with `:impossible_value`. `resume` rewrites it in the present one, which takes 3 more bytes, and fails with `TooLarge` if those don't fit.
+- `read` and `resume` ignore any bytes that follow a log in the present format.
 - The logger may lose its memory at any time. A log's state takes at most 96 bytes whatever the capacity, and anything after it is ignored. Reading a log never needs it.
 - A state that's cut short, damaged or from other log bytes is refused as `BadState`. A fault in the log is reported first, so after `BadState` the log alone always resumes.
 - A state goes with the bytes that its log gave, so a first-format log has to be saved again beside its first state.

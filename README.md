@@ -39,6 +39,8 @@ fn main() {
 | `waterings()` | Each rise above the threshold, with its exact time and how the bed dried after it |
 | `half_lives()` | How fast the bed drains and dries, to compare with other beds |
 
+Anything may follow a log, so `read` and `resume` can be given a whole page of flash. But a log in the first format, which starts with 0xd1, doesn't store its size. Give exactly its bytes, or it's refused as damaged. Resuming it and saving it again lifts that.
+
 ## A logger that powers off
 Each time it wakes, it resumes, records, and saves both the log and its state. A season then takes the same bytes as if it had stayed on. Without the state, one of 134 bytes took 705.
 
@@ -132,6 +134,7 @@ These hold from `record`, through the bytes, to what a History returns, for any 
 - A log and its History say that it's full exactly when a reading has been refused as `:full`. A refused reading loses nothing that the log had, and nor does a restart.
 - A reading that's on the schedule and after the last one is accepted, unless the log is full or its curves would then need more than its capacity. 58 spare bytes are always enough.
 - `read` accepts the bytes that a log gave, and refuses them if they're cut short or any one bit is flipped. It also refuses any change to one byte after the first, and `resume` refuses whatever `read` does.
+- A log in the first format is also refused if it's cut short or any one bit is flipped, and if anything follows it.
 - A log that's resumed from its bytes and its state has the same bytes, after every later reading, as one that never stopped. That holds for an empty log and a full one too, and whatever follows the log or the state.
 - A state is refused as `BadState` if it's cut short, has any one byte changed, or is from one reading before or after the log. After `BadState`, the log alone always resumes.
 - No call on a BedLog or a History panics or hangs, whatever the readings, the bytes or the state, and nor do `read` or `next` on the two lists. None of them allocates. A log's size never exceeds its capacity.
@@ -139,14 +142,12 @@ These hold from `record`, through the bytes, to what a History returns, for any 
 Here's where the proofs stop:
 - The capacity has to be from 23 to 16,777,215 bytes, and `new` panics for any other. So does `resume` for a larger one.
 - The code that records and reads is proved for any capacity, but BedLog's own short methods only for a few, which include 23, 320 and 65,536. To have them proved not to panic at yours, put `claim never panics` on the function that calls them. A release rejects them under `must not panic`, since that doesn't use a package's claims. The damage programs in proved.stet use 320, and rest on lemmas in frame.stet that hold for any size.
-- The proofs about damage don't cover a log in the first format, which starts with 0xd1 and doesn't store its size.
 - The readings are only proved to be within the tolerance if each state that's accepted is one that this log gave.
 - They assume the claims of Stet's `std` and `cursor` libraries.
 
 ## What's only tested
 - That wider damage is refused, such as a save that stopped partway. The checksum has 16 bits, so up to about one badly damaged log in 65,536 could pass.
 - That a state with wider damage, or from any other log, is refused. Its checksum has 32 bits, and covers the log's bytes too.
-- That a log of the first format is refused if it's cut short or has a bit flipped. Very rarely a flip does pass, by moving the log's end to bytes that make a whole, believable ending. Resuming such a log and saving it again rules that out.
 - That the format hasn't changed, so that logs which are already saved still read the same.
 - That another project can add the package and release a program with it.
 - The sizes, the values of the half-lives, that a fall is seen, that the fit chooses its cheapest curve, and the learning of rates and the wobble.

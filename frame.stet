@@ -8,6 +8,7 @@
 // checksum. The size rules that out. It needs no checksum itself, since the body has to end there.
 //
 // The first format had 0xd1 and then the body, with no size. It's still read, but never written.
+// There the caller's size does that job, so nothing may follow the log.
 
 import ./codes { Damaged }
 import ./layout { Contents, Outline }
@@ -26,9 +27,15 @@ pub spec fn has_log(bytes: [u8], contents: Contents) -> Bool {
     and has_frame(bytes, body_start + contents.size())
 }
 
-// The same, in either format.
+// Whether the bytes are just a log that says this, in the first format.
+pub spec fn is_first_log(bytes: [u8], contents: Contents) -> Bool {
+  bytes.first() == first_format_id
+    and contents.is_in(bytes[1..])
+    and bytes.size == 1 + contents.size()
+}
+
 pub spec fn has_any_log(bytes: [u8], contents: Contents) -> Bool {
-  has_log(bytes, contents) or bytes.first() == first_format_id and contents.is_in(bytes[1..])
+  has_log(bytes, contents) or is_first_log(bytes, contents)
 }
 
 pub spec fn has_frame(bytes: [u8], log_size: Int) -> Bool {
@@ -50,7 +57,12 @@ pub fn read(bytes: [u8]) -> Outline fails Damaged {
   }
 
   id = bytes.first() else fail :truncated
-  if id == first_format_id { return layout.read(bytes[1..]) }
+  if id == first_format_id {
+    outline = layout.read(bytes[1..])
+    if 1 + outline.body.size != bytes.size { fail :impossible_value }
+    return outline
+  }
+
   if id != format_id { fail :unknown_format }
 
   log_size = Int(bytes.be32(0) else fail :truncated) % (1 << 24)
@@ -86,6 +98,29 @@ pub proof fn changed_byte_is_refused(bytes: [u8], contents: Contents, at: Int, d
 pub proof fn short_log_is_refused(bytes: [u8], contents: Contents, size: Int) {
   require has_log(bytes, contents), 0 <= size < body_start + contents.size()
   claim read(bytes[..size]) fails :truncated
+}
+
+// In the first format too, unless the change turns the id into the present format's.
+pub proof fn changed_first_log_is_refused(bytes: [u8], contents: Contents, at: Int, damaged: [u8]) {
+  require is_first_log(bytes, contents), 0 <= at < bytes.size
+  require damaged.size == bytes.size, damaged[at] != bytes[at]
+  require every other in 0..bytes.size { other == at or damaged[other] == bytes[other] }
+  require damaged[0] != format_id
+  claim read(damaged) fails _
+
+  if at > 0 and read(damaged) returns outline {
+    layout.changed_byte_shows(bytes[1..], damaged[1..], contents, outline.contents(), at - 1)
+  }
+}
+
+pub proof fn short_first_log_is_refused(bytes: [u8], contents: Contents, size: Int) {
+  require is_first_log(bytes, contents), 0 <= size < bytes.size
+  claim read(bytes[..size]) fails _
+
+  if read(bytes[..size]) returns outline {
+    layout.is_in_copy(outline.contents(), bytes[..size][1..], bytes[1..])
+    layout.says_one_thing(bytes[1..], contents, outline.contents())
+  }
 }
 
 pub proof fn log_may_be_followed(log: [u8], contents: Contents, page: [u8]) {

@@ -219,6 +219,7 @@ pub fn refuses_flipped_bit_in_first_format(log: [u8], at: Size, bit: Size) -> Bo
 
   var damaged = copy log
   damaged[at] ^= u8(1) << bit
+  proof frame.changed_first_log_is_refused(log, frame.read(log).contents(), at, damaged)
   is_refused(damaged)
 }
 
@@ -226,6 +227,7 @@ pub fn refuses_short_log_in_first_format(log: [u8], size: Size) -> Bool {
   require log.first() == 0xd1, not is_refused(log), size < log.size
   claim result
 
+  proof frame.short_first_log_is_refused(log, frame.read(log).contents(), size)
   is_refused(log[..size])
 }
 

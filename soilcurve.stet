@@ -255,7 +255,7 @@ pub fn BedLog.history<capacity>(self) -> History {
 }
 
 // Reads what `BedLog.bytes` returned. Anything after the log is ignored, so this can be given a
-// whole page of flash.
+// whole page of flash. But a log in the first format has to be given at exactly its size.
 pub fn read(bytes: [u8]) -> History fails Damaged {
   claim never panics
   claim never allocates
