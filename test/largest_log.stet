@@ -1,4 +1,4 @@
-// Fills the largest log with noise, and reads it back.
+// Fills the largest log with noise, resumes it, and reads it back.
 
 import random
 import soilcurve { BedLog, Reading, Settings }
@@ -21,7 +21,13 @@ fn main() {
     panic("it had room")
   }
 
+  state = log.state()
+  resumed = BedLog<soilcurve.max_capacity>.resume_with_state(log.bytes(), state)
+  if resumed.bytes() != log.bytes() or resumed.state() != state { panic("a restart changed it") }
+
   history = soilcurve.read(log.bytes())
+  if history.half_lives().drying is none { panic("noise does fall") }
+  if history.waterings().count() < count / 3 { panic("noise rises about half the time") }
   if not history.is_full { panic("it doesn't say that it's full") }
 
   var readings = history.readings(), again = random.new(1)
