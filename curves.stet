@@ -110,7 +110,6 @@ pub fn Cursor.moved_to(self, time: u32) -> Cursor {
 
   var cursor = self
   while cursor.curve.end < time {
-    invariant cursor.follows(self) and cursor.curve.start <= time
     decreases cursor.later.remaining().size
 
     next = cursor.next() else break

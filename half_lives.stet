@@ -44,7 +44,6 @@ fn of_spells(first: Spell, stops_at_watering: Bool) -> HalfLives {
 
   var tally = Tally {}, spell = first
   loop {
-    invariant tally.until <= spell.first.curve.start
     invariant spell.first.follows(first.first)
     invariant if first.first.later.hardly_fall() {
       tally.draining.weight == 0 and not tally.has_dried

@@ -160,9 +160,6 @@ pub Readings is Iterator {
     proof stored.starts_with_first(@curves.settings, @curves.remaining())
     rest = @rest else Rest.whole(try @curves.next())
     Rest { curve, time } = rest
-    prove (old self).remaining()
-      == stored.readings_from(@curves.settings, curve, time)
-        + stored.readings_of(@curves.settings, @curves.remaining())
     interval = @curves.settings.interval
     @rest = if curve.end - time >= interval { Rest { curve, time: time + interval } } else { none }
     Reading { time, moisture: curve.moisture_at(@curves.settings, time) }
@@ -211,7 +208,6 @@ pub Waterings is Iterator {
     claim terminates
 
     loop {
-      invariant @curves.settings == old @curves.settings and @curves.all == old @curves.all
       invariant @listed() == number
       decreases @curves.remaining().size
 

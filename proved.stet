@@ -173,8 +173,6 @@ fn has_no_half_lives(log: History, taken: ProofOnly<List<Reading>>) -> Bool {
   unknown = HalfLives { draining: none, drying: none }
   var waterings = log.waterings()
   loop {
-    invariant waterings.hardly_fall()
-
     watering = waterings.next() else break
     if watering.half_lives != unknown { return false }
   }
@@ -245,7 +243,6 @@ pub fn refuses_changed_state(log: BedLog<320>, rest: [u8], at: Size, byte: u8) -
   page.extend(rest)
   spec saved = page
   page[at] = byte
-  prove page == saved.with_item_at(at, byte) and saved[..state.size] == log.state()
   proof if state.is_for(page, log.bytes(), log.contents()) {
     state.changed_byte_shows(saved, log.bytes(), log.contents(), log.contents(), at, byte)
   }

@@ -25,7 +25,6 @@ pub fn Spell.starting_at(first: Cursor, may_drain: Bool) -> Spell {
 
   var last = first, day_before = first
   loop {
-    invariant last.follows(first) and day_before.follows(first)
     decreases last.later.remaining().size
 
     next = last.next() else break
@@ -96,9 +95,6 @@ fn Spell.speed_until(self, end: u32) -> Speed {
 
   var cursor = @first, moment = 0
   for sample in 0..sample_count {
-    invariant moment.abs() <= sample << 27
-    invariant cursor.curve.start <= from + seconds * sample / (sample_count - 1)
-
     time = u32(Int(from) + seconds * sample / (sample_count - 1))
     cursor = cursor.moved_to(time)
     moment += (sample_count - 1 - 2 * sample) * halvings_left(cursor, time)

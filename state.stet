@@ -53,10 +53,7 @@ pub proof fn changed_byte_shows(
   claim byte == bytes[at]
 
   if at < checksum_at {
-    prove bytes.with_item_at(at, byte)[..checksum_at] == bytes[..checksum_at].with_item_at(at, byte)
     crc.crc32_shows_change(crc.crc32_of(0, log), bytes[..checksum_at], at, byte)
-  } else {
-    prove bytes.with_item_at(at, byte)[..checksum_at] == bytes[..checksum_at]
   }
 }
 
@@ -111,23 +108,7 @@ pub fn read(resumed: Recorder, log: [u8], bytes: [u8]) -> Recorder fails BadStat
   }
 
   prove every saved: Recorder {
-    if write(saved, log).is_prefix_of(bytes) and saved.open is some(fit) {
-      bytes[fit_at..checksum_at] == fit.saved()
-    }
-  }
-
-  prove every saved: Recorder {
     if saved.contents() == resumed.contents() { saved.open_curve() == resumed.open_curve() }
-  }
-
-  prove every saved: Recorder {
-    if saved.contents() == resumed.contents() and write(saved, log).is_prefix_of(bytes) {
-      recorder.is_like(saved)
-    }
-  }
-
-  prove every saved: Recorder {
-    if recorder.is_like(saved) { write(recorder, log) == write(saved, log) }
   }
 
   if write(recorder, log) != bytes[..size] { fail BadState {} }

@@ -53,11 +53,7 @@ pub proof fn has_one_spelling(contents: Contents, a: [u8], b: [u8]) {
   claim a[..contents.size()] == b[..contents.size()]
 
   end = contents.size() - 4
-  prove bit_lists.bits_of(a)[entries_start..8 * end] == bit_lists.bits_of(b)[entries_start..8 * end]
   prove every at in header_size..end { a[at] == b[at] } by {
     bit_lists.same_bits_make_a_byte(a, b, at)
   }
-
-  prove a[..header_size] == b[..header_size]
-  prove a[..end + 2] == b[..end + 2]
 }

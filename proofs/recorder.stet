@@ -76,6 +76,4 @@ pub proof fn stay_alike(
 pub proof fn alike_hold_the_same(a: Recorder, b: Recorder, taken: [Reading]) {
   require a.is_like(b)
   claim a.holds(taken) == b.holds(taken)
-
-  prove a.closed == b.closed
 }
