@@ -11,7 +11,7 @@ import ./entries
 import ./frame { body_start }
 import ./half_lives
 import ./history
-import ./layout { Contents }
+import ./layout { Contents, Outline }
 import ./recorder { Recorder }
 import ./settings
 import ./state
@@ -117,15 +117,8 @@ pub fn BedLog.resume<capacity>(bytes: [u8]) -> BedLog<capacity> fails Damaged | 
     recorder.resumed_holds(frame.read(bytes), taken)
   }
 
-  outline = frame.read(bytes)
-  size = body_start + outline.body.size
-  if size > capacity { fail TooLarge { size, capacity } }
-
-  var buffer = [u8(0); capacity]
-  buffer[body_start..size].copy_from(outline.body)
-  frame.write(edit buffer, size)
-  proof layout.is_in_copy(outline.contents(), outline.body, buffer[body_start..])
-  BedLog { buffer, recorder: Recorder.resume(outline) }
+  outline = read_to_fit(bytes, capacity)
+  BedLog<capacity>.with_body(outline.body, Recorder.resume(outline))
 }
 
 // Goes on exactly as if the log had never stopped, given what `bytes` and `state` returned after
@@ -156,9 +149,34 @@ pub fn BedLog.resume_with_state<capacity>(bytes: [u8], saved_state: [u8]) -> Bed
     }
   }
 
-  log = BedLog<capacity>.resume(bytes)
-  recorder = state.read(log.recorder, bytes.first_items(log.bytes().size), saved_state)
-  BedLog { buffer: log.buffer, recorder }
+  // Calling `resume` would put another whole BedLog on the stack.
+  outline = read_to_fit(bytes, capacity)
+  log = bytes.first_items(body_start + outline.body.size)
+  BedLog<capacity>.with_body(outline.body, state.read(Recorder.resume(outline), log, saved_state))
+}
+
+fn read_to_fit(bytes: [u8], capacity: Int) -> Outline fails Damaged | TooLarge {
+  claim if succeeds { body_start + result.body.size <= capacity }
+
+  outline = frame.read(bytes)
+  size = body_start + outline.body.size
+  if size > capacity { fail TooLarge { size, capacity } }
+  outline
+}
+
+fn BedLog.with_body<capacity>(body: [u8], recorder: Recorder) -> BedLog<capacity> {
+  require recorder.size() == body.size, body_start + body.size <= capacity <= max_capacity
+  proved require recorder.contents().is_in(body) and every buffer: [u8] {
+    if recorder.contents().is_in(buffer) { recorder.is_in(buffer) }
+  }
+
+  claim identical(result.recorder, recorder)
+
+  var buffer = [u8(0); capacity]
+  buffer[body_start..body_start + body.size].copy_from(body)
+  frame.write(edit buffer, body_start + body.size)
+  proof layout.is_in_copy(recorder.contents(), body, buffer[body_start..])
+  BedLog { buffer, recorder }
 }
 
 // Stores a reading. `time` has to be on the schedule, and after the last reading. If the sensor
