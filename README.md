@@ -102,7 +102,7 @@ These are mean sizes in bytes for 180 days, over ten simulated seasons. No real 
 | Hourly | 0.5% | 470 | 402 | 295 |
 | Every 15 minutes | 1% | 338 | 313 | 241 |
 
-Keep the tolerance well above the sensor's noise, or most readings will need a correction. A BedLog takes about 190 bytes more than its capacity, so a `BedLog<320>` is 512. On a server's core, bench/main.stet records a reading in about 150 ns and reproduces one in 11.
+Keep the tolerance well above the sensor's noise, or most readings will need a correction. A BedLog takes about 190 bytes more than its capacity, so a `BedLog<320>` is 512. On a server's core, bench/main.stet records a reading in about 150 ns and reproduces one in 11. Working out the half-lives takes a few microseconds for each watering.
 
 ## How good the half-lives are
 The drying half-life says how the stored readings fell from one watering to the next, across missing readings, corrections and restarts. It leaves out the wobble, the first day's draining and any time spent dry. It's none unless the readings fell by more than twice the tolerance over such a stretch. The draining one comes from each watering's first curve, and is none unless that drained as much.
@@ -140,10 +140,10 @@ These hold from `record`, through the bytes, to what a History returns, for any 
 - No call on a BedLog or a History panics or hangs, whatever the readings, the bytes or the state, and nor do `read` or `next` on the two lists. None of them allocates. A log's size never exceeds its capacity.
 
 Here's where the proofs stop:
-- The capacity has to be from 23 to 16,777,215 bytes, and `new` panics for any other. So does `resume` for a larger one.
+- The capacity has to be from 23 to 16,777,215 bytes, and `new` panics for any other. So do `resume` and `resume_with_state` for a larger one.
 - The code that records and reads is proved for any capacity, but BedLog's own short methods only for a few, which include 23, 320 and 65,536. To have them proved not to panic at yours, put `claim never panics` on the function that calls them. A release rejects them under `must not panic`, since that doesn't use a package's claims. The damage programs in proved.stet use 320, and rest on lemmas in frame.stet that hold for any size.
 - The readings are only proved to be within the tolerance if each state that's accepted is one that this log gave.
-- They assume the claims of Stet's `std` and `cursor` libraries.
+- They assume the claims of Stet's `std`, `crc` and `cursor` libraries.
 
 ## What's only tested
 - That wider damage is refused, such as a save that stopped partway. The checksum has 16 bits, so up to about one badly damaged log in 65,536 could pass.
