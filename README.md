@@ -149,5 +149,5 @@ Here's where the proofs stop:
 - That wider damage is refused, such as a save that stopped partway. The checksum has 16 bits, so up to about one badly damaged log in 65,536 could pass.
 - That a state with wider damage, or from any other log, is refused. Its checksum has 32 bits, and covers the log's bytes too.
 - That the format hasn't changed, so that logs which are already saved still read the same.
-- That another project can add the package and release a program with it.
+- That another project can add the package and release a program with it. That takes over a minute, so run `sh slow/users_release.sh` yourself after changing BedLog's methods or the examples above.
 - The sizes, the values of the half-lives, that a fall is seen, that the fit chooses its cheapest curve, and the learning of rates and the wobble.

@@ -3,6 +3,8 @@
 #
 # The package's own proofs don't show that this works. A user's release checks BedLog's methods again
 # at the user's capacity, and without the package's claims.
+#
+# The gate doesn't run this, since it takes over a minute. Run it from the project's top.
 set -eu
 
 package=$PWD
