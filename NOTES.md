@@ -1,7 +1,7 @@
 # Notes
 
 ## Open questions
-- **Should a bed that only drains have a drying half-life?** The ticket counts any fall from one watering to the next, so here it has one. It's very long, and is 100 days if nothing fell after the draining. Giving none would take a second test, of just the fall after the draining.
+None.
 
 ## Rules that must always hold
 1. Every reading that the log took comes back at its own time, and within my tolerance.
@@ -13,6 +13,8 @@
 7. A bed whose readings never fall has no half-lives.
 8. A restart with my saved state changes nothing in my log, and no bytes offered as a state can crash my logger.
 9. A first-format log that's cut short or has one bit flipped is always refused.
+10. Every soaking is listed once, with the exact times of its foot and top, and nothing else is, whatever the tolerance and however often my logger restarts.
+11. A soak step never loses me a watering, or puts a reading outside my tolerance.
 
 ## Other rules
 - A log holds one bed, so a logger with three probes keeps three logs, and each learns its own rates.
@@ -21,6 +23,11 @@
 - A rise across missing readings is a watering. It has the time of the first reading that shows it, and also gives the time of the reading before.
 - The first reading is never a watering, and nor is a slow rise whose steps are each within the threshold.
 - Two rises in a row above the threshold are two waterings, each with its own time.
+- A reading climbs if it's more than the soak step above the reading before. With no soak step, or one above the watering threshold, the threshold stands in for it. Real readings are compared, and not stored ones.
+- A climb is a whole run of such readings, and missing readings don't break it. Its foot is the reading before the run, and its top is the run's last. It's a soaking if its top is more than the watering threshold above its foot, so each watering lies in exactly one.
+- A soaking is listed as soon as it passes the threshold, and its top moves on while the readings still climb. In a full log, it ends at the last reading that was taken.
+- A soaking's half-lives are measured as a watering's are, but from its top to the next soaking's foot, or the log's end. With a soak step, the whole log's come from its soakings, and leave out the time spent climbing in them.
+- With a soak step, a steady soaking costs little more room than a sudden watering. Such a log has a format of its own, whose least capacity and spare room for a reading are each at most 16 bytes more.
 - A full log refuses every later reading as `:full`, even one at a wrong time, and even if it's resumed with more capacity.
 - A log doesn't record readings that are missing after its last one.
 - An empty log takes 23 bytes, which is the least capacity. The most is 16,777,215.
@@ -33,7 +40,8 @@
 - A curve can drain at most 64 × (2 × tolerance + 1) units, and a larger watering gives half-lives that are too short.
 - Until a bed shows otherwise, it's taken to drain by half in 2 hours, and to dry by half in 5.5 days. Draining half-lives go from 10 minutes to 10 hours, and a curve's drying one from 1 day to 100 days, or none.
 - A reported drying half-life says how the stored readings fell, from one watering to the next, across missing readings, corrections and restarts. It's none unless they fell by more than twice the tolerance over one such stretch.
-- It's a mean over time, so it's longer if the bed also stood level. It's never under 512 seconds.
+- A bed that only drains has a very long drying half-life, and not none. It's 100 days if nothing fell after the draining.
+- A drying half-life is a mean over time, so it's longer if the bed also stood level. It's never under 512 seconds.
 - It leaves out the first day after a watering as draining, or the first half of a stretch that's under two days.
 - Water that comes too gently to be a watering also starts a new stretch, once the bed is more than twice the tolerance wetter than a day before, or than when the stretch began.
 - Time spent dry isn't counted, and the bed is dry within twice the tolerance of `dry`. If it got dry while readings were missing, it's taken to have dried at least fast enough for that.
