@@ -60,9 +60,9 @@ pub spec fn Bed.can_store(self, settings: Settings, curve: Curve) -> Bool {
   if not is_on_schedule { return false }
   carried = @expected_at(curve.start)
   if curve.is_watering {
-    @last is not none and curve.drying == carried.drying
+    @last is some(last) and curve.foot == last.next_foot() and curve.drying == carried.drying
   } else {
-    curve.excess == carried.excess and curve.draining == carried.draining
+    curve.foot is none and curve.excess == carried.excess and curve.draining == carried.draining
   }
 }
 
@@ -88,7 +88,8 @@ pub fn Bed.expected_peak(self) -> Int { Int(@settled) + Int(@drained) }
 // last one did.
 pub fn Bed.expected_watering(self, carried: Curve, peak: Steps) -> Curve {
   excess = u8((Int(peak) - Int(@settled)).clamp(0, 255))
-  Curve { ..carried, is_watering: true, held: peak - excess, excess }
+  foot = @last.map(last => last.next_foot())
+  Curve { ..carried, is_watering: true, foot, held: peak - excess, excess }
 }
 
 // Returns the order of code that suits the length of this kind of curve.

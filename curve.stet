@@ -32,6 +32,9 @@ pub data Curve {
   // A curve that doesn't start with a watering is a correction of the one before.
   is_watering: Bool,
 
+  // If its first reading is in a soaking, the time of that soaking's foot.
+  foot: u32? = none,
+
   held: Steps,
   excess: u8,
   drying: Rate,
@@ -114,9 +117,18 @@ pub fn Curve.continued_at(self, time: u32) -> Curve {
     start: time,
     end: time,
     is_watering: false,
+    foot: none,
     held: Steps(held),
     excess: u8(excess),
   }
+}
+
+// Whether its last reading is in a soaking, which goes on if the next one climbs.
+pub fn Curve.ends_in_soaking(self) -> Bool { @foot is not none and @start == @end }
+
+// Returns the foot of a soaking that has the next reading, and hasn't been climbing unmarked.
+pub fn Curve.next_foot(self) -> u32 {
+  if @foot is some(foot) and @ends_in_soaking() { foot } else { @end }
 }
 
 // A watering fits how fast the bed drains, and a correction fits how fast it dries. Each keeps the

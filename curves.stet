@@ -74,6 +74,12 @@ pub fn Cursor.behind(curves: Curves) -> Cursor? {
   Cursor { curve: try curves.bed.last, later: curves }
 }
 
+// Returns a cursor at the next curve of `curves`.
+pub fn Cursor.first(take curves: Curves) -> Cursor? {
+  curve = try curves.next()
+  Cursor { curve, later: curves }
+}
+
 pub fn Cursor.settings(self) -> Settings { @later.settings }
 
 // Whether it's in the same log as `other`, and isn't before it.
@@ -94,6 +100,17 @@ pub fn Cursor.next(self) -> Cursor? {
   var later = @later
   curve = try later.next()
   Cursor { curve, later }
+}
+
+// Returns a cursor at the next curve that has a foot.
+pub fn Cursor.next_soaking(self) -> Cursor? {
+  var later = @later
+  loop {
+    decreases later.remaining().size
+
+    curve = try later.next()
+    if curve.foot is not none { return Cursor { curve, later } }
+  }
 }
 
 // Whether its curve is the last that has started by `time`.

@@ -25,11 +25,10 @@ pub const unknown = HalfLives { draining: none, drying: none }
 // has.
 const slowest_drying = 100 * 24 * 3600
 
-pub fn of_log(take curves: Curves) -> HalfLives {
-  claim if (old curves).hardly_fall() { result == unknown }
+pub fn of_log(curves: Curves) -> HalfLives {
+  claim if curves.hardly_fall() { result == unknown }
 
-  _ = curves.next()
-  first = Cursor.behind(curves) else return unknown
+  first = Cursor.first(curves) else return unknown
   of_spells(Spell.starting_at(first, may_drain: false), stops_at_watering: false)
 }
 

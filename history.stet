@@ -7,6 +7,7 @@ import ./frame
 import ./half_lives { HalfLives }
 import ./layout { Contents }
 import ./settings { Settings }
+import ./soakings { Soakings }
 import ./stored
 
 pub data Watering {
@@ -117,6 +118,15 @@ pub fn History.waterings(self) -> Waterings {
   claim terminates
 
   Waterings { curves: @curves() }
+}
+
+// Returns each climb that passed the watering threshold, oldest first.
+pub fn History.soakings(self) -> Soakings {
+  claim never panics
+  claim never allocates
+  claim terminates
+
+  Soakings.new(@curves())
 }
 
 // Returns how the bed dried over the whole log.

@@ -14,6 +14,7 @@ import ./history
 import ./layout { Contents, Outline }
 import ./recorder { Recorder }
 import ./settings
+import ./soakings
 import ./state
 
 part proofs/soilcurve
@@ -28,6 +29,8 @@ pub type Reading = curve.Reading
 pub type Readings = history.Readings
 pub type Watering = history.Watering
 pub type Waterings = history.Waterings
+pub type Soaking = soakings.Soaking
+pub type Soakings = soakings.Soakings
 pub type HalfLives = half_lives.HalfLives
 
 // The size of a log with no readings, and so the least capacity.

@@ -35,6 +35,7 @@ test "a forged log can be listed, and keeps its readings when it's resumed" (
   history = read(bytes)
   _ = history.half_lives()
   expect history.waterings().all(watering => watering.previous_time < watering.time)
+  expect history.soakings().all(soaking => soaking.foot.time < soaking.top.time)
 
   var readings = history.readings()
   var last: Reading? = none

@@ -22,6 +22,14 @@ test "a saved log still reads the same" {
   expect history.waterings().map(watering => watering.time / 3600) == [114, 282, 402, 523, 643]
 }
 
+test "a saved log lists each of its waterings as a soaking" {
+  bytes = try codec.from_hex(each(saved, saved_in_first_format))
+  history = soilcurve.read(bytes)
+  expect history.soakings().map(soaking => soaking.top.time / 3600) == [114, 282, 402, 523, 643]
+  expect history.soakings().map(soaking => (soaking.foot.time, soaking.half_lives))
+    == history.waterings().map(watering => (watering.previous_time, watering.half_lives))
+}
+
 test "a log in the first format resumes in the present one, which takes three more bytes" {
   bytes = try codec.from_hex(saved_in_first_format)
   expect codec.hex(BedLog<67>.resume(bytes).bytes()) == saved

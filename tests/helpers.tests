@@ -74,6 +74,25 @@ pub fn expect_holds(history: History, taken: [Reading]) {
     expect Reading { time: watering.previous_time, moisture: watering.previous_moisture }
       == reproduced[at - 1]
   }
+
+  expect history.soakings().map(soaking => (soaking.foot, soaking.top))
+    == find_soakings(history.settings, taken)
+      .map(((foot, top)) => (reproduced[foot], reproduced[top]))
+}
+
+// Returns the positions of each soaking's foot and top.
+pub fn find_soakings(settings: Settings, readings: [Reading]) -> List<(Int, Int)> {
+  step = settings.watering_threshold
+  levels = readings.map(reading => Int(reading.moisture))
+  var found = List<(Int, Int)>(), foot = 0
+  while foot < levels.size {
+    var top = foot
+    while top + 1 < levels.size and levels[top + 1] - levels[top] > step { top += 1 }
+    if levels[top] - levels[foot] > settings.watering_threshold { found.push((foot, top)) }
+    foot = top + 1
+  }
+
+  found
 }
 
 // Returns the position of each reading that's more than the threshold above the one before.

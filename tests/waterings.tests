@@ -100,6 +100,7 @@ fn expect_no_half_lives(history: History) {
   unknown = HalfLives { draining: none, drying: none }
   expect history.half_lives() == unknown
   for watering in history.waterings() { expect watering.half_lives == unknown }
+  for soaking in history.soakings() { expect soaking.half_lives == unknown }
 }
 
 test "a bed whose readings never fall has no half-lives" (
