@@ -31,7 +31,7 @@ pub type Curves {
 pub fn Curves.new(settings: Settings, body: [u8], all: ProofOnly<List<Curve>>) -> Curves {
   proved require layout.has_all_entries(body, settings, all)
 
-  Curves { settings, reader: Reader.new(body, layout.entries_start), all }
+  Curves { settings, reader: Reader.new(body, layout.entries_start(settings)), all }
 }
 
 pub spec fn Curves.remaining(self) -> [Curve] { @all[@count..] }
@@ -50,7 +50,7 @@ pub Curves is Iterator {
 
     if @is_done { return none }
     proof if @count < @all.size {
-      chain.has_next_entry(@reader.bytes, layout.entries_start, @settings, @all, @count)
+      chain.has_next_entry(@reader.bytes, layout.entries_start(@settings), @settings, @all, @count)
     }
 
     next = entries.read(edit @reader, @settings, @bed) catch _ { never }

@@ -2,10 +2,11 @@
 //
 //   14 bytes  the settings: start and interval in 4 bytes each, then tolerance, watering threshold
 //             and dry in 2 each
+//   2 bytes   the soak step, if the frame says that there's one
 //   bits      the entries, which entries.stet describes
 //   1 bit     whether the log is full, and then zeros up to a whole byte
 //   2 bytes   the last reading, exactly, or 0 if there's none
-//   2 bytes   the checksum of the byte 0xd1, followed by all that's above
+//   2 bytes   the checksum of the byte 0xd1, or 0xd4 with a soak step, followed by all that's above
 
 import ./bed { Bed }
 import ./bit_lists { agree_until, has_bits, zeros }
@@ -19,12 +20,28 @@ import ./stored
 
 part proofs/layout
 
-pub const header_size = 14
-pub const entries_start = 8 * header_size
-pub const empty_size = header_size + 5
+const plain_header_size = 14
+pub const empty_size = plain_header_size + 5
 
-// The first format's checksum covered its id. Starting from that keeps one body for both formats.
-const first_checksum: u16 = checksum.extended(checksum.initial, [0xd1])
+// How much larger a body is with a soak step.
+pub const soak_step_size = 2
+
+pub fn header_size(has_soak_step: Bool) -> Int { plain_header_size + 2 * Int(has_soak_step) }
+
+pub fn entries_start(settings: Settings) -> Int { 8 * header_size(settings.has_soak_step()) }
+
+pub fn least_size(settings: Settings) -> Int {
+  empty_size + if settings.has_soak_step() { soak_step_size } else { 0 }
+}
+
+// The first format's checksum covered its id. Starting from that keeps one body for it and the
+// second. The third has its own start, so a log with the wrong id has the wrong checksum.
+const plain_checksum: u16 = checksum.extended(checksum.initial, [0xd1])
+const soak_checksum: u16 = checksum.extended(checksum.initial, [0xd4])
+
+fn first_checksum(settings: Settings) -> u16 {
+  if settings.has_soak_step() { soak_checksum } else { plain_checksum }
+}
 
 // Returns the size in bytes of a body whose last entry ends at this bit.
 pub fn size_after(entries_end: Size) -> Int { (entries_end + entries.end_bits + 1 + 7) / 8 + 4 }
@@ -35,7 +52,7 @@ pub spec data Contents { settings: Settings, curves: List<Curve>, ending: Ending
 // Whether the bytes start with a body that says this.
 pub spec fn Contents.is_in(self, bytes: [u8]) -> Bool {
   has_entries(bytes, @settings, @curves)
-    and has_ending(bytes, end_of(@settings, @curves), @ending)
+    and has_ending(bytes, @settings, end_of(@settings, @curves), @ending)
     and @ending.suits(@settings, @curves.last())
 }
 
@@ -55,7 +72,7 @@ pub spec fn Contents.size(self) -> Int {
 pub spec fn has_entries(bytes: [u8], settings: Settings, curves: [Curve]) -> Bool {
   has_header(bytes, settings)
     and chain.is_chain(settings, curves)
-    and has_bits(bytes, entries_start, chain.bits_for(settings, curves))
+    and has_bits(bytes, entries_start(settings), chain.bits_for(settings, curves))
 }
 
 // The same, with no other entry after them.
@@ -68,31 +85,32 @@ pub spec fn has_all_entries(bytes: [u8], settings: Settings, curves: [Curve]) ->
 pub spec fn end_of(settings: Settings, curves: [Curve]) -> Int {
   require chain.is_chain(settings, curves)
 
-  entries_start + chain.bits_for(settings, curves).size
+  entries_start(settings) + chain.bits_for(settings, curves).size
 }
 
 pub spec fn body_size(entries_end: Int) -> Int { (entries_end + entries.end_bits + 1 + 7) / 8 + 4 }
 
 spec fn has_header(bytes: [u8], settings: Settings) -> Bool {
-  header_size <= bytes.size
+  header_size(settings.has_soak_step()) <= bytes.size
     and bytes.load_be32(0) == settings.start
     and bytes.load_be32(4) == settings.interval
     and bytes.load_be16(8) == settings.tolerance
     and bytes.load_be16(10) == settings.watering_threshold
     and bytes.load_be16(12) == settings.dry
+    and if settings.soak_step is some(step) { bytes.load_be16(14) == step } else { true }
 }
 
-pub spec fn has_ending(bytes: [u8], entries_end: Int, ending: Ending) -> Bool {
+pub spec fn has_ending(bytes: [u8], settings: Settings, entries_end: Int, ending: Ending) -> Bool {
   size = body_size(entries_end)
   padding = zeros(8 * (size - 4) - (entries_end + entries.end_bits + 1))
   has_bits(bytes, entries_end, entries.ending_tag() + [Int(ending.is_full)] + padding)
     and size <= bytes.size
     and bytes.load_be16(size - 4) == ending.last_moisture
-    and bytes.load_be16(size - 2) == checksum.after(first_checksum, bytes[..size - 2])
+    and bytes.load_be16(size - 2) == checksum.after(first_checksum(settings), bytes[..size - 2])
 }
 
 pub fn write_header(edit buffer: [u8], settings: Settings) {
-  require buffer.size >= header_size
+  require buffer.size >= header_size(settings.has_soak_step())
   claim has_header(buffer, settings)
 
   buffer.store_be32(0, settings.start)
@@ -100,15 +118,21 @@ pub fn write_header(edit buffer: [u8], settings: Settings) {
   buffer.store_be16(8, settings.tolerance)
   buffer.store_be16(10, settings.watering_threshold)
   buffer.store_be16(12, settings.dry)
+  if settings.soak_step is some(step) { buffer.store_be16(14, step) }
 }
 
-fn read_header(bytes: [u8]) -> Settings fails Damaged {
-  claim if succeeds { has_header(bytes, result) }
-  claim every settings: Settings {
-    if has_header(bytes, settings) { succeeds and result == settings }
+fn read_header(bytes: [u8], has_soak_step: Bool) -> Settings fails Damaged {
+  claim if succeeds {
+    has_header(bytes, result) and result.has_soak_step() == has_soak_step
   }
 
-  if bytes.size < header_size { fail :truncated }
+  claim every settings: Settings {
+    if has_header(bytes, settings) and settings.has_soak_step() == has_soak_step {
+      succeeds and result == settings
+    }
+  }
+
+  if bytes.size < header_size(has_soak_step) { fail :truncated }
 
   Settings {
     start: bytes.load_be32(0),
@@ -116,6 +140,7 @@ fn read_header(bytes: [u8]) -> Settings fails Damaged {
     tolerance: bytes.load_be16(8),
     watering_threshold: bytes.load_be16(10),
     dry: bytes.load_be16(12),
+    soak_step: if has_soak_step { bytes.load_be16(14) } else { none },
   }
 }
 
@@ -135,24 +160,36 @@ pub fn Ending.suits(self, settings: Settings, last: Curve?) -> Bool {
 
 // The checksum of a buffer's first `size` bytes, which are never written again. Keeping it means
 // that a reading takes no longer in a large log than in a small one.
-pub data Prefix { size: Size = 0, checksum: u16 = first_checksum }
+pub data Prefix { size: Size, checksum: u16 }
 
-pub spec fn Prefix.is_of(self, buffer: [u8]) -> Bool {
-  @size <= buffer.size and @checksum == checksum.after(first_checksum, buffer[..@size])
+pub fn Prefix.empty(settings: Settings) -> Prefix {
+  Prefix { size: 0, checksum: first_checksum(settings) }
+}
+
+pub spec fn Prefix.is_of(self, settings: Settings, buffer: [u8]) -> Bool {
+  @size <= buffer.size and @checksum == checksum.after(first_checksum(settings), buffer[..@size])
 }
 
 pub fn Prefix.grown_to(self, buffer: [u8], size: Size) -> Prefix {
   require @size <= size <= buffer.size
   claim result.size == size
-  claim if @is_of(buffer) { result.is_of(buffer) }
+  claim every settings: Settings {
+    if @is_of(settings, buffer) { result.is_of(settings, buffer) }
+  }
 
   Prefix { size, checksum: checksum.extended(@checksum, buffer[@size..size]) }
 }
 
-pub fn write_ending(edit buffer: [u8], prefix: Prefix, entries_end: Size, ending: Ending) {
+pub fn write_ending(
+  edit buffer: [u8],
+  settings: Settings,
+  prefix: Prefix,
+  entries_end: Size,
+  ending: Ending,
+) {
   require prefix.size <= entries_end / 8, size_after(entries_end) <= buffer.size
-  proved require prefix.is_of(buffer)
-  claim has_ending(buffer, entries_end, ending)
+  proved require prefix.is_of(settings, buffer)
+  claim has_ending(buffer, settings, entries_end, ending)
   claim buffer[..entries_end / 8] == (old buffer)[..entries_end / 8]
   claim agree_until(old buffer, buffer, entries_end)
 
@@ -170,19 +207,19 @@ pub fn write_ending(edit buffer: [u8], prefix: Prefix, entries_end: Size, ending
 }
 
 // The reader has to be just past the tag that ends the entries.
-fn read_ending(take reader: Reader) -> Ending fails Damaged {
+fn read_ending(take reader: Reader, settings: Settings) -> Ending fails Damaged {
   spec entries_end = old reader.position - entries.end_bits
   proved require has_bits(reader.bytes, entries_end, entries.ending_tag())
-  claim if succeeds { has_ending(reader.bytes, entries_end, result) }
+  claim if succeeds { has_ending(reader.bytes, settings, entries_end, result) }
   claim every ending: Ending {
-    if has_ending(reader.bytes, entries_end, ending) { succeeds and result == ending }
+    if has_ending(reader.bytes, settings, entries_end, ending) { succeeds and result == ending }
   }
 
   is_full = reader.get(1) == 1
   reader.skip_padding()
   (bytes, end) = (reader.bytes, reader.position / 8)
   if end + 4 > bytes.size { fail :truncated }
-  expected = checksum.extended(first_checksum, bytes[..end + 2])
+  expected = checksum.extended(first_checksum(settings), bytes[..end + 2])
   if bytes.load_be16(end + 2) != expected { fail :wrong_checksum }
   Ending { is_full, last_moisture: bytes.load_be16(end) }
 }
@@ -205,7 +242,7 @@ pub type Outline {
 }
   // A user's release needs this for `BedLog.resume`, and can't count on a claim.
   where body.size == size_after(entry_end)
-  claim @entry_start <= @entry_end and empty_size <= @body.size
+  claim @entry_start <= @entry_end and least_size(@settings) <= @body.size
   claim @bed.leads_to(@settings, @last)
   claim Contents { settings: @settings, curves: @curves, ending: @ending }.is_in(@body)
   claim @last == @curves.last() and @entry_end == end_of(@settings, @curves)
@@ -220,7 +257,7 @@ pub spec fn Outline.contents(self) -> Contents {
 }
 
 // Checks each part of a body.
-pub fn read(bytes: [u8]) -> Outline fails Damaged {
+pub fn read(bytes: [u8], has_soak_step: Bool) -> Outline fails Damaged {
   claim never panics
   claim terminates
   claim if succeeds {
@@ -228,37 +265,47 @@ pub fn read(bytes: [u8]) -> Outline fails Damaged {
   }
 
   // It returns what the bytes say, and if they say something, it succeeds and returns that.
-  claim if succeeds { result.contents().is_in(bytes) }
-  claim every contents: Contents {
-    if contents.is_in(bytes) { succeeds and result.contents() == contents }
+  claim if succeeds {
+    result.contents().is_in(bytes) and result.settings.has_soak_step() == has_soak_step
   }
 
-  settings = read_header(bytes)
-  var reader = Reader.new(bytes, entries_start)
+  claim every contents: Contents {
+    if contents.is_in(bytes) and contents.settings.has_soak_step() == has_soak_step {
+      succeeds and result.contents() == contents
+    }
+  }
+
+  settings = read_header(bytes, has_soak_step)
+  var reader = Reader.new(bytes, entries_start(settings))
   var last: Curve? = none
   var entry_start = reader.position, entry_end = reader.position
   var bed = Bed.new(), bed_before = Bed.new()
   spec var curves: List<Curve> = []
   loop {
-    invariant entries_start <= entry_start <= entry_end == reader.position and reader.bytes == bytes
+    invariant entries_start(settings) <= entry_start <= entry_end == reader.position
+      and reader.bytes == bytes
     invariant has_entries(bytes, settings, curves) and entry_end == end_of(settings, curves)
     invariant bed == chain.bed_after(settings, curves) and last == curves.last()
     invariant chain.is_chain(settings, all_but_last(curves))
       and entry_start == end_of(settings, all_but_last(curves))
       and bed_before == chain.bed_after(settings, all_but_last(curves))
     invariant every contents: Contents {
-      if contents.is_in(bytes) { curves.is_prefix_of(contents.curves) }
+      if contents.is_in(bytes) and contents.settings == settings {
+        curves.is_prefix_of(contents.curves)
+      }
     }
 
     decreases 8 * bytes.size - reader.position
 
     prove every contents: Contents {
-      if contents.is_in(bytes) and curves.size < contents.curves.size {
+      if contents.is_in(bytes)
+          and contents.settings == settings
+          and curves.size < contents.curves.size {
         bed.can_store(settings, contents.curves[curves.size])
           and reader.is_at(entries.bits_for(settings, bed, contents.curves[curves.size]))
       }
     } by {
-      chain.has_next_entry(bytes, entries_start, settings, contents.curves, curves.size)
+      chain.has_next_entry(bytes, entries_start(settings), settings, contents.curves, curves.size)
     }
 
     curve = entries.read(edit reader, settings, bed) else break
@@ -268,7 +315,7 @@ pub fn read(bytes: [u8]) -> Outline fails Damaged {
     spec curves = curves + [curve]
   }
 
-  ending = read_ending(reader)
+  ending = read_ending(reader, settings)
   if not ending.suits(settings, last) { fail :impossible_value }
   body = bytes[..size_after(entry_end)]
   proof is_in_copy(Contents { settings, curves, ending }, bytes, body)

@@ -22,7 +22,8 @@ pub type Step = record(Reading) | restart | restart_with_state
 pub fn logs_keep_readings(settings: Settings, steps: [Step], time: u32) -> Bool {
   claim succeeds and result
 
-  keeps_readings<soilcurve.empty_size>(settings, steps, time)
+  (settings.soak_step is not none or keeps_readings<soilcurve.empty_size>(settings, steps, time))
+    and keeps_readings<soilcurve.empty_size_with_soak_step>(settings, steps, time)
     and keeps_readings<320>(settings, steps, time)
     and keeps_readings<65536>(settings, steps, time)
 }
@@ -30,14 +31,23 @@ pub fn logs_keep_readings(settings: Settings, steps: [Step], time: u32) -> Bool 
 pub fn logs_go_on_exactly(settings: Settings, steps: [Step]) -> Bool {
   claim succeeds and result
 
-  goes_on_exactly<soilcurve.empty_size>(settings, steps)
+  (settings.soak_step is not none or goes_on_exactly<soilcurve.empty_size>(settings, steps))
+    and goes_on_exactly<soilcurve.empty_size_with_soak_step>(settings, steps)
     and goes_on_exactly<320>(settings, steps)
     and goes_on_exactly<65536>(settings, steps)
 }
 
+fn least_capacity(settings: Settings) -> Int {
+  if settings.soak_step is none {
+    soilcurve.empty_size
+  } else {
+    soilcurve.empty_size_with_soak_step
+  }
+}
+
 // Rule 8. A log always has the bytes of one that didn't have its restarts with the state.
 fn goes_on_exactly<capacity>(settings: Settings, steps: [Step]) -> Bool {
-  require soilcurve.empty_size <= capacity <= soilcurve.max_capacity
+  require least_capacity(settings) <= capacity <= soilcurve.max_capacity
   claim succeeds and result
 
   var steady = BedLog<capacity>.new(settings), solar = BedLog<capacity>.new(settings)
@@ -69,7 +79,7 @@ fn goes_on_exactly<capacity>(settings: Settings, steps: [Step]) -> Bool {
 
 // Rules 1 to 4 and 7, after any readings and restarts.
 fn keeps_readings<capacity>(settings: Settings, steps: [Step], time: u32) -> Bool {
-  require soilcurve.empty_size <= capacity <= soilcurve.max_capacity
+  require least_capacity(settings) <= capacity <= soilcurve.max_capacity
   claim succeeds and result
 
   var log = BedLog<capacity>.new(settings), taken = List<Reading>(), was_full = false

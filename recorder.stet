@@ -42,11 +42,11 @@ pub type Recorder {
   added: ProofOnly<List<Reading>> = proof_only([]),
 
   // The open curve's entry, in bits from the start of the buffer.
-  entry_start: Size = layout.entries_start,
-  entry_end: Size = layout.entries_start,
+  entry_start: Size,
+  entry_end: Size,
 
   // Some of the whole bytes before that entry. Each reading brings it up to date.
-  prefix: Prefix = Prefix {},
+  prefix: Prefix,
 
   last_moisture: u16 = 0,
   pub readonly is_full: Bool = false,
@@ -76,7 +76,7 @@ pub spec fn Recorder.contents(self) -> Contents {
 pub spec fn Recorder.is_in(self, buffer: [u8]) -> Bool {
   @contents().is_in(buffer)
     and @entry_end == layout.end_of(@settings, @contents().curves)
-    and @prefix.is_of(buffer)
+    and @prefix.is_of(@settings, buffer)
 }
 
 // Whether it has taken just these readings. The open curve may still become any of its candidates,
@@ -110,12 +110,19 @@ pub spec fn Recorder.is_after(self, before: Recorder, reading: Reading, room: In
 
 // Writes an empty log's body. Each later call has to be given the same buffer.
 pub fn Recorder.new(settings: Settings, edit buffer: [u8]) -> Recorder {
-  require buffer.size >= layout.empty_size
-  claim result.size() == layout.empty_size
+  require buffer.size >= layout.least_size(settings)
+  claim result.size() == layout.least_size(settings)
   claim result.is_in(buffer)
   claim result.settings == settings and result.contents().curves == [] and not result.is_full
 
-  recorder = Recorder { settings }
+  start = layout.entries_start(settings)
+  recorder = Recorder {
+    settings,
+    entry_start: start,
+    entry_end: start,
+    prefix: Prefix.empty(settings),
+  }
+
   layout.write_header(edit buffer, settings)
   recorder.write_ending(edit buffer)
   recorder
@@ -137,6 +144,7 @@ pub fn Recorder.resume(outline: Outline) -> Recorder {
     closed: proof_only(layout.all_but_last(outline.curves)),
     entry_start: outline.entry_start,
     entry_end: outline.entry_end,
+    prefix: Prefix.empty(outline.settings),
     last_moisture: outline.ending.last_moisture,
     is_full: outline.ending.is_full,
   }
@@ -328,10 +336,10 @@ fn Recorder.write_ending(self, edit buffer: [u8]) {
   proved require layout.has_entries(buffer, @settings, contents.curves)
     and @entry_end == layout.end_of(@settings, contents.curves)
     and contents.ending.suits(@settings, contents.curves.last())
-    and @prefix.is_of(buffer)
+    and @prefix.is_of(@settings, buffer)
   claim @is_in(buffer)
 
-  layout.write_ending(edit buffer, @prefix, @entry_end, Ending {
+  layout.write_ending(edit buffer, @settings, @prefix, @entry_end, Ending {
     is_full: @is_full,
     last_moisture: @last_moisture,
   })

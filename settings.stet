@@ -16,7 +16,13 @@ pub data Settings {
   // About what dry soil reads. Drying curves level off here, and half-lives are measured from here.
   // Readings may go below it.
   dry: u16 = 0,
+
+  // For water that takes several readings to soak in. A reading that's more than this above the one
+  // before it climbs. With none, or one above the watering threshold, the threshold stands in.
+  soak_step: u16? = none,
 }
+
+internal fn Settings.has_soak_step(self) -> Bool { @soak_step is not none }
 
 // Whether a reading is due at exactly this time.
 internal fn Settings.is_due(self, time: u32) -> Bool {

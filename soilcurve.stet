@@ -35,6 +35,7 @@ pub type HalfLives = half_lives.HalfLives
 
 // The size of a log with no readings, and so the least capacity.
 pub const empty_size: Int = body_start + layout.empty_size
+pub const empty_size_with_soak_step: Int = empty_size + layout.soak_step_size
 
 // A log stores its size in three bytes.
 pub const max_capacity: Int = frame.max_log_size
@@ -58,7 +59,7 @@ TooLarge is Shown {
 pub type BedLog<capacity> { buffer: [u8; capacity], recorder: Recorder }
   where body_start + recorder.size() <= capacity <= max_capacity
   claim @recorder.is_in(@buffer[body_start..])
-    and frame.has_frame(@buffer, body_start + @recorder.size())
+    and frame.has_frame(@buffer, @recorder.settings, body_start + @recorder.size())
 
 // What its bytes say.
 internal spec fn BedLog.contents<capacity>(self) -> Contents { @recorder.contents() }
@@ -82,15 +83,17 @@ internal spec fn BedLog.is_after<capacity>(
 
 pub fn BedLog.new<capacity>(settings: Settings) -> BedLog<capacity> {
   require empty_size <= capacity <= max_capacity
+  require settings.soak_step is none or empty_size_with_soak_step <= capacity
   claim never panics
   claim never allocates
   claim terminates
   claim result.holds([]) and result.contents().settings == settings and not result.is_full()
-  claim result.bytes().size == empty_size
+  claim result.bytes().size
+    == if settings.soak_step is none { empty_size } else { empty_size_with_soak_step }
 
   var buffer = [u8(0); capacity]
   recorder = Recorder.new(settings, edit buffer[body_start..])
-  frame.write(edit buffer, body_start + recorder.size())
+  frame.write(edit buffer, settings, body_start + recorder.size())
   BedLog { buffer, recorder }
 }
 
@@ -177,7 +180,7 @@ fn BedLog.with_body<capacity>(body: [u8], recorder: Recorder) -> BedLog<capacity
 
   var buffer = [u8(0); capacity]
   buffer[body_start..body_start + body.size].copy_from(body)
-  frame.write(edit buffer, body_start + body.size)
+  frame.write(edit buffer, recorder.settings, body_start + body.size)
   proof layout.is_in_copy(recorder.contents(), body, buffer[body_start..])
   BedLog { buffer, recorder }
 }
@@ -222,7 +225,7 @@ pub fn BedLog.record<capacity>(edit self, time: u32, moisture: u16) fails Refusa
   }
 
   @recorder.record(edit @buffer[body_start..], time, moisture)
-  frame.write(edit @buffer, body_start + @recorder.size())
+  frame.write(edit @buffer, @recorder.settings, body_start + @recorder.size())
 }
 
 // Whether a reading at this time is on the schedule, and after those that were taken.

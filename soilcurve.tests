@@ -11,18 +11,19 @@ fn forged(settings: Settings, seed: u32) -> List<u8> {
   var rng = random.new(seed)
   var bytes = rng.bytes(200)
   layout.write_header(edit bytes, settings)
-  var reader = Reader.new(bytes[layout.header_size..150]), bed = Bed.new(), bits = 0
+  var reader = Reader.new(bytes[..150], layout.entries_start(settings))
+  var bed = Bed.new(), end = reader.position
   loop {
     next = entries.read(edit reader, settings, bed) catch _ { break }
     bed.learn(settings, next else break)
-    bits = reader.position
+    end = reader.position
   }
 
   last_moisture = bed.last.map(last => last.moisture_at(settings, last.end)) else 0
   ending = Ending { is_full: false, last_moisture }
-  layout.write_ending(edit bytes, Prefix {}, 8 * layout.header_size + bits, ending)
+  layout.write_ending(edit bytes, settings, Prefix.empty(settings), end, ending)
   var head = [u8(0); body_start]
-  frame.write(edit head, body_start + layout.size_after(8 * layout.header_size + bits))
+  frame.write(edit head, settings, body_start + layout.size_after(end))
   concat([head, bytes])
 }
 
@@ -63,7 +64,10 @@ const exact = Settings { start: 0, interval: 1, tolerance: 0, watering_threshold
 // Gives changed bytes the checksum that goes with them, as chance may.
 fn with_right_checksum(take bytes: List<u8>) -> List<u8> {
   end = bytes.size - 2
-  bytes.store_be16(end, Prefix {}.grown_to(bytes[body_start..], end - body_start).checksum)
+  bytes.store_be16(
+    end,
+    Prefix.empty(exact).grown_to(bytes[body_start..], end - body_start).checksum,
+  )
   bytes
 }
 
@@ -83,7 +87,7 @@ test "a whole body is refused if it doesn't end at the log's size" {
   log.record(0, 300)
   var page = concat([log.bytes(), [u8(0); 10]])
   expect read(page) succeeds
-  frame.write(edit page, log.bytes().size + each(-1, 1, 10))
+  frame.write(edit page, exact, log.bytes().size + each(-1, 1, 10))
   expect read(page) fails :impossible_value
 }
 
@@ -119,7 +123,9 @@ fn lengthened(short: [u8], settings: Settings, bit: Size, seed: u32) -> List<u8>
   var rng = random.new(seed)
   var body = concat([short[1..], rng.bytes(100)])
   body[bit / 8] ^= u8(0x80) >> (bit % 8)
-  var reader = Reader.new(body[..body.size - 10], layout.entries_start), bed = Bed.new(), end = 0
+  var reader = Reader.new(body[..body.size - 10], layout.entries_start(settings))
+  var bed = Bed.new()
+  var end = 0
   loop {
     next = entries.read(edit reader, settings, bed) catch _ { break }
     bed.learn(settings, next else break)
@@ -129,7 +135,7 @@ fn lengthened(short: [u8], settings: Settings, bit: Size, seed: u32) -> List<u8>
   if end < 8 * short.size { return none }
   last = try bed.last
   ending = Ending { is_full: false, last_moisture: last.moisture_at(settings, last.end) }
-  layout.write_ending(edit body, Prefix {}, end, ending)
+  layout.write_ending(edit body, settings, Prefix.empty(settings), end, ending)
   concat([[u8(0xd1)], body[..layout.size_after(end)]])
 }
 
@@ -140,7 +146,7 @@ test "no first-format log reads as a shorter one when a bit is flipped" (
   var log = BedLog<128>.new(exact)
   for time, level in levels { log.record(u32(time), level) }
   short = in_first_format(log.bytes())
-  for bit in layout.entries_start..8 * (short.size - 1) {
+  for bit in layout.entries_start(exact)..8 * (short.size - 1) {
     var long = lengthened(short, exact, bit, seed) else continue
     expect read(long) succeeds
     long[1 + bit / 8] ^= u8(0x80) >> (bit % 8)

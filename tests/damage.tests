@@ -1,11 +1,11 @@
 import codec
-import soilcurve { BedLog }
+import soilcurve { BedLog, Settings }
 import ../demo/garden
-import ./helpers { hour, hourly, readings_of }
+import ./helpers { hour, hourly, readings_of, soaked }
 
 // It has waterings, corrections and a gap.
-fn sample() -> List<u8> {
-  var log = BedLog<256>.new(hourly)
+fn sample(settings: Settings = hourly) -> List<u8> {
+  var log = BedLog<256>.new(settings)
   events = [
     helpers.Event.dry_out(60, 1),
     :jump(400),
@@ -20,7 +20,7 @@ fn sample() -> List<u8> {
 }
 
 test "a log that's cut short anywhere is refused" {
-  bytes = each(sample(), try codec.from_hex(unlucky))
+  bytes = each(sample(), sample(soaked), try codec.from_hex(unlucky))
   for size in 0..bytes.size { expect soilcurve.read(bytes[..size]) fails :truncated }
 }
 
@@ -33,7 +33,17 @@ fn expect_flips_refused(bytes: [u8]) {
   }
 }
 
-test "a log with any one bit flipped is refused" { expect_flips_refused(sample()) }
+test "a log with any one bit flipped is refused" {
+  expect_flips_refused(sample(each(hourly, soaked)))
+}
+
+test "a log is refused if it has another format's id" {
+  var bytes = sample(each(hourly, soaked))
+  for id in [u8(0xd1), 0xd2, 0xd4].filter(id => id != bytes[0]) {
+    bytes[0] = id
+    expect soilcurve.read(bytes) fails _
+  }
+}
 
 // This has the first format. If the last bit of byte 46 is flipped, these entries end early, and by
 // chance the bytes there have the right checksum.
@@ -79,7 +89,7 @@ test "blank flash isn't a log" {
 }
 
 test "what follows a log is ignored" (rest: List<u8>) {
-  bytes = sample()
+  bytes = sample(each(hourly, soaked))
   padded = bytes + rest
   expect soilcurve.read(padded).readings().list() == soilcurve.read(bytes).readings().list()
 }

@@ -25,6 +25,7 @@ test "a saved log still reads the same" {
 test "a saved log lists each of its waterings as a soaking" {
   bytes = try codec.from_hex(each(saved, saved_in_first_format))
   history = soilcurve.read(bytes)
+  expect history.settings.soak_step is none
   expect history.soakings().map(soaking => soaking.top.time / 3600) == [114, 282, 402, 523, 643]
   expect history.soakings().map(soaking => (soaking.foot.time, soaking.half_lives))
     == history.waterings().map(watering => (watering.previous_time, watering.half_lives))

@@ -11,6 +11,8 @@ pub const hourly = Settings {
   dry: 80,
 }
 
+pub const soaked = Settings { ..hourly, soak_step: 8 }
+
 // What happens before a reading.
 pub type Event =
   | stay

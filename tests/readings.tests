@@ -1,5 +1,5 @@
 import soilcurve { BedLog, Reading, Settings }
-import ./helpers { Event, expect_holds, hour, hourly, readings_of }
+import ./helpers { Event, expect_holds, hour, hourly, readings_of, soaked }
 
 test "an empty log has its settings, and no readings" {
   log = BedLog<64>.new(hourly)
@@ -7,6 +7,14 @@ test "an empty log has its settings, and no readings" {
   expect log.bytes().size == soilcurve.empty_size
   expect history.settings == hourly and not history.is_full
   expect history.readings().count() == 0 and history.moisture_at(0) is none
+}
+
+test "a log gives back its soak step, even one of 0" {
+  settings = Settings { ..soaked, soak_step: each(u16(0), 8, 65535) }
+  log = BedLog<soilcurve.empty_size_with_soak_step>.new(settings)
+  expect log.bytes().size == soilcurve.empty_size_with_soak_step
+  expect soilcurve.read(log.bytes()).settings == settings
+  expect BedLog<64>.resume(log.bytes()).history().settings == settings
 }
 
 fn expect_round_trip(settings: Settings, events: [Event]) {
@@ -32,6 +40,7 @@ test "readings come back from the ends of every range" {
     tolerance: each(u16(0), 1, 65535),
     watering_threshold: each(u16(0), 65535),
     dry: each(u16(0), 65535),
+    soak_step: each<u16?>(none, 0, 65535),
   }
 
   expect_round_trip(settings, [
