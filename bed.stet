@@ -13,11 +13,14 @@ const usual_drying: Rate = 6
 pub type Bed {
   pub readonly last: Curve? = none,
 
-  // What the soil held after its last watering, and what drained away.
+  // What the soil held after its last soaking, and what drained away.
   settled: Steps = 0,
   drained: u8 = 0,
 
-  // Running means of how many intervals a correction lasts, and a watering.
+  // The top of its last soaking, or else its first reading. No new soaking has an earlier foot.
+  pub readonly last_top: u32 = 0,
+
+  // Running means of how many intervals a correction lasts, and a soaking's curve.
   usual_lengths: [u32; 2] = [32, 32],
 }
 
@@ -26,8 +29,11 @@ pub fn Bed.new() -> Bed { Bed {} }
 pub fn Bed.learn(edit self, settings: Settings, curve: Curve) {
   claim @last == curve
 
-  if curve.is_watering or @last is none { (@settled, @drained) = (curve.held, curve.excess) }
-  kind = Int(curve.is_watering)
+  if curve.is_soaking() or @last is none {
+    (@settled, @drained, @last_top) = (curve.held, curve.excess, curve.start)
+  }
+
+  kind = Int(curve.is_soaking())
   length = (curve.end - curve.start) / settings.interval
   @usual_lengths[kind] = u32((3 * Int(@usual_lengths[kind]) + Int(length)) / 4)
   @last = curve
@@ -59,11 +65,23 @@ pub spec fn Bed.can_store(self, settings: Settings, curve: Curve) -> Bool {
     and settings.is_due(curve.end)
   if not is_on_schedule { return false }
   carried = @expected_at(curve.start)
-  if curve.is_watering {
-    @last is some(last) and curve.foot == last.next_foot() and curve.drying == carried.drying
-  } else {
-    curve.foot is none and curve.excess == carried.excess and curve.draining == carried.draining
-  }
+  foot = curve.foot
+    else return not curve.is_watering
+      and curve.excess == carried.excess
+      and curve.draining == carried.draining
+
+  curve.drying == carried.drying
+    and settings.is_due(foot)
+    and @allows_foot(foot)
+    and (settings.has_soak_step() or (curve.is_watering and foot == @expected_foot()))
+}
+
+pub fn Bed.expected_foot(self) -> u32 { @last.map(last => last.next_foot()) else 0 }
+
+// Whether the next curve can have this foot. The first reading has nothing to rise from.
+pub fn Bed.allows_foot(self, foot: u32) -> Bool {
+  last = @last else return false
+  if last.ends_in_soaking() { last.foot == foot } else { @last_top <= foot <= last.end }
 }
 
 // Returns the curve that would start at `time` if the bed went on as it has.
@@ -84,15 +102,14 @@ pub fn Bed.expected_at(self, time: u32) -> Curve {
 
 pub fn Bed.expected_peak(self) -> Int { Int(@settled) + Int(@drained) }
 
-// Turns `carried` into a watering that reaches `peak`, and settles as near as it can to where the
+// Turns `carried` into a soaking that reaches `peak`, and settles as near as it can to where the
 // last one did.
-pub fn Bed.expected_watering(self, carried: Curve, peak: Steps) -> Curve {
+pub fn Bed.expected_soaking(self, carried: Curve, foot: u32, peak: Steps) -> Curve {
   excess = u8((Int(peak) - Int(@settled)).clamp(0, 255))
-  foot = @last.map(last => last.next_foot())
-  Curve { ..carried, is_watering: true, foot, held: peak - excess, excess }
+  Curve { ..carried, foot, held: peak - excess, excess }
 }
 
 // Returns the order of code that suits the length of this kind of curve.
-pub fn Bed.length_order(self, is_watering: Bool) -> Order {
-  (@usual_lengths[Int(is_watering)] / 2).bit_width()
+pub fn Bed.length_order(self, is_soaking: Bool) -> Order {
+  (@usual_lengths[Int(is_soaking)] / 2).bit_width()
 }

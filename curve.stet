@@ -29,10 +29,11 @@ pub data Curve {
   start: u32,
   end: u32,
 
-  // A curve that doesn't start with a watering is a correction of the one before.
+  // Whether its first reading is a watering.
   is_watering: Bool,
 
-  // If its first reading is in a soaking, the time of that soaking's foot.
+  // If that reading is in a soaking that has passed the threshold, the time of the soaking's foot.
+  // A curve with no foot is a correction of the one before.
   foot: u32? = none,
 
   held: Steps,
@@ -40,7 +41,7 @@ pub data Curve {
   drying: Rate,
   draining: Rate,
   wobble: Wobble = Wobble {},
-} where start <= end, not is_watering or held + excess <= max_steps
+} where start <= end, foot is none or held + excess <= max_steps
 
 // Returns the reading that the curve stands for at `time`.
 pub fn Curve.moisture_at(self, settings: Settings, time: u32) -> u16 {
@@ -123,31 +124,33 @@ pub fn Curve.continued_at(self, time: u32) -> Curve {
   }
 }
 
-// Whether its last reading is in a soaking, which goes on if the next one climbs.
-pub fn Curve.ends_in_soaking(self) -> Bool { @foot is not none and @start == @end }
+pub fn Curve.is_soaking(self) -> Bool { @foot is not none }
 
-// Returns the foot of a soaking that has the next reading, and hasn't been climbing unmarked.
+// Whether its last reading is in a soaking, which goes on if the next one climbs.
+pub fn Curve.ends_in_soaking(self) -> Bool { @is_soaking() and @start == @end }
+
+// Returns the latest foot that a soaking can have, if it has the next reading.
 pub fn Curve.next_foot(self) -> u32 {
   if @foot is some(foot) and @ends_in_soaking() { foot } else { @end }
 }
 
-// A watering fits how fast the bed drains, and a correction fits how fast it dries. Each keeps the
+// A soaking fits how fast the bed drains, and a correction fits how fast it dries. Each keeps the
 // other rate from the curve before.
 pub fn Curve.fitted_rate(self) -> Rate {
-  if @is_watering { @draining } else { @drying }
+  if @is_soaking() { @draining } else { @drying }
 }
 
 // Returns this curve with other values for the two things that are fitted, or none if it can't have
-// them. A watering keeps its peak, so whatever the soil doesn't hold is excess.
+// them. A soaking keeps its peak, so whatever the soil doesn't hold is excess.
 pub fn Curve.varied(self, rate: Rate, held: Steps) -> Curve? {
   claim (result is not none) == @can_hold(held)
 
-  if not @is_watering { return Curve { ..self, drying: rate, held } }
+  if not @is_soaking() { return Curve { ..self, drying: rate, held } }
   Curve { ..self, draining: rate, held, excess: try u8.of(@peak() - held) }
 }
 
 pub fn Curve.can_hold(self, held: Int) -> Bool {
-  -max_steps <= held <= max_steps and (not @is_watering or 0 <= @peak() - held <= 255)
+  -max_steps <= held <= max_steps and (not @is_soaking() or 0 <= @peak() - held <= 255)
 }
 
 pub fn Curve.peak(self) -> Int { Int(@held) + Int(@excess) }
@@ -157,10 +160,10 @@ pub fn Curve.line_at(self, rate: Rate, time: u32) -> Line {
   require @start <= time
 
   age = time - @start
-  drying = decay.remaining(decay.drying_speeds[if @is_watering { @drying } else { rate }], age)
+  drying = decay.remaining(decay.drying_speeds[if @is_soaking() { @drying } else { rate }], age)
   draining =
-    decay.remaining(decay.draining_speeds[if @is_watering { rate } else { @draining }], age)
-  if @is_watering {
+    decay.remaining(decay.draining_speeds[if @is_soaking() { rate } else { @draining }], age)
+  if @is_soaking() {
     Line { at_zero: @peak() * draining, per_step: drying - draining }
   } else {
     Line { at_zero: Int(@excess) * draining, per_step: drying }

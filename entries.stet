@@ -2,11 +2,12 @@
 //
 //   001   number   if readings are missing before the curve: how many, less one
 //   0001  signed   if the daily wobble has changed: its sine, and then its cosine
-//   01    signed   for a watering, with its peak
+//   01    signed   for a soaking, with its peak
 //   1              or else, for a correction
 //         signed   what the soil holds
 //         signed   the fitted rate
 //         number   how many readings follow the curve's first
+//         bits     with a soak step, the suffix that suffix.stet describes
 //
 // Each signed number is a difference from what the Bed expects, so a rate that's reused takes one
 // bit. The entries end with 00001.
@@ -16,18 +17,24 @@ import ./codes { Damaged, Reader, Signed, Writer, number_bits, signed_bits, unar
 import ./curve { Curve, Steps }
 import ./decay { Rate }
 import ./settings { Settings }
+import ./suffix { Suffix }
 import ./wobble { Wobble }
 
 // A tag is this many zeros and then a one.
 const correction_tag = 0
-const watering_tag = 1
+const soaking_tag = 1
 const gap_tag = 2
 const wobble_tag = 3
 const end_tag = 4
 pub const end_bits = end_tag + 1
 
 // No entry is longer than this.
-pub const max_bits = 464
+pub const max_plain_bits = 464
+pub const max_soak_bits = 536
+
+pub spec fn max_bits(settings: Settings) -> Int {
+  if settings.has_soak_step() { max_soak_bits } else { max_plain_bits }
+}
 
 const gap_order = 0
 const wobble_order = 0
@@ -40,7 +47,7 @@ data Entry {
   missing: u32,
   wobble_change: WobbleChange,
 
-  // Only a watering has this.
+  // Only a soaking has this.
   peak_change: Signed?,
 
   held_change: Signed,
@@ -57,17 +64,18 @@ pub spec fn bits_for(settings: Settings, bed: Bed, curve: Curve) -> [Int] {
   opaque
 
   require bed.can_store(settings, curve)
-  claim 1 <= result.size <= max_bits
+  claim 1 <= result.size <= max_bits(settings)
 
   entry_for(settings, bed, curve).bits(bed)
+    + if settings.has_soak_step() { Suffix.of(settings, bed, curve).bits() } else { [] }
 }
 
 spec fn entry_for(settings: Settings, bed: Bed, curve: Curve) -> Entry {
   require bed.can_store(settings, curve)
 
   carried = bed.expected_at(curve.start)
-  expected = if curve.is_watering {
-    bed.expected_watering(carried, Steps(curve.peak()))
+  expected = if curve.foot is some(foot) {
+    bed.expected_soaking(carried, foot, Steps(curve.peak()))
   } else {
     carried
   }
@@ -78,7 +86,7 @@ spec fn entry_for(settings: Settings, bed: Bed, curve: Curve) -> Entry {
       sine: Int(curve.wobble.sine) - carried.wobble.sine,
       cosine: Int(curve.wobble.cosine) - carried.wobble.cosine,
     },
-    peak_change: if curve.is_watering { curve.peak() - bed.expected_peak() } else { none },
+    peak_change: if curve.is_soaking() { curve.peak() - bed.expected_peak() } else { none },
     held_change: Int(curve.held) - expected.held,
     rate_change: Int(curve.fitted_rate()) - expected.fitted_rate(),
     length: u32((curve.end - curve.start) / settings.interval),
@@ -105,7 +113,7 @@ spec fn WobbleChange.bits(self) -> [Int] {
 
 spec fn kind_bits(peak_change: Signed?) -> [Int] {
   change = peak_change else return unary(correction_tag)
-  unary(watering_tag) + signed_bits(change, peak_order)
+  unary(soaking_tag) + signed_bits(change, peak_order)
 }
 
 pub spec fn ending_tag() -> [Int] {
@@ -134,10 +142,10 @@ pub fn write(edit writer: Writer, settings: Settings, bed: Bed, curve: Curve) {
     writer.put_signed(Int(curve.wobble.cosine) - Int(expected.wobble.cosine), wobble_order)
   }
 
-  if curve.is_watering {
-    put_tag(edit writer, watering_tag)
+  if curve.foot is some(foot) {
+    put_tag(edit writer, soaking_tag)
     writer.put_signed(curve.peak() - bed.expected_peak(), peak_order)
-    expected = bed.expected_watering(expected, Steps(curve.peak()))
+    expected = bed.expected_soaking(expected, foot, Steps(curve.peak()))
   } else {
     put_tag(edit writer, correction_tag)
   }
@@ -145,7 +153,8 @@ pub fn write(edit writer: Writer, settings: Settings, bed: Bed, curve: Curve) {
   writer.put_signed(Int(curve.held) - Int(expected.held), held_order)
   writer.put_signed(Int(curve.fitted_rate()) - Int(expected.fitted_rate()), rate_order)
   length = (curve.end - curve.start) / settings.interval
-  writer.put_number(length, bed.length_order(curve.is_watering))
+  writer.put_number(length, bed.length_order(curve.is_soaking()))
+  if settings.has_soak_step() { Suffix.of(settings, bed, curve).write(edit writer) }
 }
 
 // Returns the bits that an entry spends on these differences from the curve that was expected.
@@ -196,7 +205,14 @@ pub fn read(edit reader: Reader, settings: Settings, bed: Bed) -> Curve? fails D
   }
 
   entry = try read_entry(edit reader, bed)
-  entry.curve(settings, bed)
+  is_soaking = entry.peak_change is not none
+  rest = if settings.has_soak_step() {
+    suffix.read(edit reader, is_soaking)
+  } else {
+    Suffix.implied(is_soaking)
+  }
+
+  entry.curve(settings, bed, rest)
 }
 
 fn read_entry(edit reader: Reader, bed: Bed) -> Entry? fails Damaged {
@@ -228,18 +244,18 @@ fn read_entry(edit reader: Reader, bed: Bed) -> Entry? fails Damaged {
     tag = reader.get_zeros()
   }
 
-  if tag != watering_tag and tag != correction_tag { fail :impossible_value }
+  if tag != soaking_tag and tag != correction_tag { fail :impossible_value }
   Entry {
     missing,
     wobble_change,
-    peak_change: if tag == watering_tag { reader.get_signed(peak_order) } else { none },
+    peak_change: if tag == soaking_tag { reader.get_signed(peak_order) } else { none },
     held_change: reader.get_signed(held_order),
     rate_change: reader.get_signed(rate_order),
-    length: reader.get_number(bed.length_order(tag == watering_tag)),
+    length: reader.get_number(bed.length_order(tag == soaking_tag)),
   }
 }
 
-fn Entry.curve(self, settings: Settings, bed: Bed) -> Curve fails Damaged {
+fn Entry.curve(self, settings: Settings, bed: Bed, rest: Suffix) -> Curve fails Damaged {
   claim if succeeds { bed.due(settings) <= result.start }
   claim if succeeds and settings.has_slot(bed.due(settings)) {
     bed.can_store(settings, result) and entry_for(settings, bed, result) == self
@@ -258,11 +274,10 @@ fn Entry.curve(self, settings: Settings, bed: Bed) -> Curve fails Damaged {
     cosine: i8.of(Int(expected.wobble.cosine) + @wobble_change.cosine) else fail :impossible_value,
   }
 
-  if @peak_change is some(change) {
-    // The first reading has nothing to rise from.
-    if bed.last is none { fail :impossible_value }
+  if @peak_change is some(change) and rest.rise is some(rise) {
     peak = Steps.of(bed.expected_peak() + change) else fail :impossible_value
-    expected = bed.expected_watering(expected, peak)
+    expected = bed.expected_soaking(expected, rise.foot(settings, bed), peak)
+    expected.is_watering = rise.is_watering
   }
 
   held = Steps.of(Int(expected.held) + @held_change) else fail :impossible_value

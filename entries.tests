@@ -26,7 +26,8 @@ fn planned(bed: Bed, plan: Plan) -> Curve {
   var expected = bed.expected_at(start)
   if plan.wobble is some(wobble) { expected.wobble = wobble }
   if plan.is_watering and bed.last is not none {
-    expected = bed.expected_watering(expected, plan.level + plan.excess)
+    expected = bed.expected_soaking(expected, bed.expected_foot(), plan.level + plan.excess)
+    expected.is_watering = true
   }
 
   curve = expected.varied(plan.rate, plan.level) else panic("the excess is a byte")

@@ -97,20 +97,20 @@ pub proof fn cheapest_is_kept(fit: Fit, settings: Settings, reading: Reading) {
 
 // Starts a curve that corrects `expected`, with a reading at its start.
 pub fn Fit.correction(settings: Settings, expected: Curve, moisture: u16) -> Fit {
-  require not expected.is_watering
+  require not expected.is_soaking()
   claim result.matches(settings, Reading { time: expected.start, moisture })
 
   base = band_for(settings, expected, expected.start, moisture).lowest_step() - Int(expected.excess)
   Fit.new(expected, Steps(base), steps_per_band - 1)
 }
 
-// Starts a curve at the peak of a watering. Any of the water above dry soil may turn out to drain.
-pub fn Fit.watering(settings: Settings, bed: Bed, carried: Curve, moisture: u16) -> Fit {
+// Starts a curve at the top of a soaking. Any of the water above dry soil may turn out to drain.
+pub fn Fit.soaking(settings: Settings, bed: Bed, carried: Curve, foot: u32, moisture: u16) -> Fit {
   claim result.matches(settings, Reading { time: carried.start, moisture })
 
   peak = Steps(band_for(settings, carried, carried.start, moisture).middle_step())
   most_excess = u8(peak.clamp(0, 255))
-  Fit.new(bed.expected_watering(carried, peak), peak - most_excess, most_excess)
+  Fit.new(bed.expected_soaking(carried, foot, peak), peak - most_excess, most_excess)
 }
 
 // Goes on with a curve that was read back. A log doesn't have the other candidates, so it's the

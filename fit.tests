@@ -33,11 +33,11 @@ test "a correction finds the drying rate" {
   expect fitted(fit, truth, 72).drying == truth.drying
 }
 
-test "a watering finds the draining rate, and where the soil settles" {
+test "a soaking finds the draining rate, and where the soil settles" {
   bed = started_bed()
   draining = Rate(each(2..rate_count))
-  truth = Curve { ..bed.expected_at(hour), is_watering: true, held: 150, excess: 200, draining }
-  fit = Fit.watering(hourly, bed, bed.expected_at(hour), truth.moisture_at(hourly, hour))
+  truth = Curve { ..bed.expected_at(hour), foot: 0, held: 150, excess: 200, draining }
+  fit = Fit.soaking(hourly, bed, bed.expected_at(hour), 0, truth.moisture_at(hourly, hour))
   curve = fitted(fit, truth, 72)
   expect curve.draining == draining and (curve.held - 150).abs() <= 2
 }
@@ -67,13 +67,13 @@ fn candidates(fit: Fit) -> List<Curve> {
 }
 
 // The plain version keeps a list of whole curves, and draws each one at each reading.
-test "a fit agrees with a plain search" (seed: u32, is_watering: Bool, wobble: Wobble) {
+test "a fit agrees with a plain search" (seed: u32, is_soaking: Bool, wobble: Wobble) {
   var rng = random.new(seed)
   bed = started_bed()
   carried = Curve { ..bed.expected_at(hour), wobble }
   first = u16(rng.between(4950, 5200))
-  var fit = if is_watering {
-    Fit.watering(hourly, bed, carried, first)
+  var fit = if is_soaking {
+    Fit.soaking(hourly, bed, carried, 0, first)
   } else {
     Fit.correction(hourly, carried, first)
   }

@@ -5,6 +5,7 @@
 //   2 bytes   the soak step, if the frame says that there's one
 //   bits      the entries, which entries.stet describes
 //   1 bit     whether the log is full, and then zeros up to a whole byte
+//   bytes     with a soak step, the climb that climb.stet describes
 //   2 bytes   the last reading, exactly, or 0 if there's none
 //   2 bytes   the checksum of the byte 0xd1, or 0xd4 with a soak step, followed by all that's above
 
@@ -12,6 +13,7 @@ import ./bed { Bed }
 import ./bit_lists { agree_until, has_bits, zeros }
 import ./chain
 import ./checksum
+import ./climb { Climb }
 import ./codes { Damaged, Reader, Writer }
 import ./curve { Curve, Reading }
 import ./entries
@@ -24,7 +26,7 @@ const plain_header_size = 14
 pub const empty_size = plain_header_size + 5
 
 // How much larger a body is with a soak step.
-pub const soak_step_size = 2
+pub const soak_step_size = 2 + climb.saved_size
 
 pub fn header_size(has_soak_step: Bool) -> Int { plain_header_size + 2 * Int(has_soak_step) }
 
@@ -44,7 +46,13 @@ fn first_checksum(settings: Settings) -> u16 {
 }
 
 // Returns the size in bytes of a body whose last entry ends at this bit.
-pub fn size_after(entries_end: Size) -> Int { (entries_end + entries.end_bits + 1 + 7) / 8 + 4 }
+pub fn size_after(settings: Settings, entries_end: Size) -> Int {
+  (entries_end + entries.end_bits + 1 + 7) / 8 + climb_size(settings) + 4
+}
+
+fn climb_size(settings: Settings) -> Int {
+  if settings.has_soak_step() { climb.saved_size } else { 0 }
+}
 
 // All that a body says.
 pub spec data Contents { settings: Settings, curves: List<Curve>, ending: Ending }
@@ -53,7 +61,7 @@ pub spec data Contents { settings: Settings, curves: List<Curve>, ending: Ending
 pub spec fn Contents.is_in(self, bytes: [u8]) -> Bool {
   has_entries(bytes, @settings, @curves)
     and has_ending(bytes, @settings, end_of(@settings, @curves), @ending)
-    and @ending.suits(@settings, @curves.last())
+    and @ending.suits(@settings, chain.bed_after(@settings, @curves))
 }
 
 // Whether this is what a log says after it has taken just these readings.
@@ -65,7 +73,7 @@ pub spec fn Contents.holds(self, taken: [Reading]) -> Bool {
 pub spec fn Contents.size(self) -> Int {
   require chain.is_chain(@settings, @curves)
 
-  body_size(end_of(@settings, @curves))
+  body_size(@settings, end_of(@settings, @curves))
 }
 
 // Whether the bytes start with these settings, and then the entries of these curves.
@@ -88,7 +96,9 @@ pub spec fn end_of(settings: Settings, curves: [Curve]) -> Int {
   entries_start(settings) + chain.bits_for(settings, curves).size
 }
 
-pub spec fn body_size(entries_end: Int) -> Int { (entries_end + entries.end_bits + 1 + 7) / 8 + 4 }
+pub spec fn body_size(settings: Settings, entries_end: Int) -> Int {
+  (entries_end + entries.end_bits + 1 + 7) / 8 + climb_size(settings) + 4
+}
 
 spec fn has_header(bytes: [u8], settings: Settings) -> Bool {
   header_size(settings.has_soak_step()) <= bytes.size
@@ -101,12 +111,24 @@ spec fn has_header(bytes: [u8], settings: Settings) -> Bool {
 }
 
 pub spec fn has_ending(bytes: [u8], settings: Settings, entries_end: Int, ending: Ending) -> Bool {
-  size = body_size(entries_end)
-  padding = zeros(8 * (size - 4) - (entries_end + entries.end_bits + 1))
+  size = body_size(settings, entries_end)
+  climb_at = size - 4 - climb_size(settings)
+  padding = zeros(8 * climb_at - (entries_end + entries.end_bits + 1))
   has_bits(bytes, entries_end, entries.ending_tag() + [Int(ending.is_full)] + padding)
     and size <= bytes.size
+    and ending.climb == climb_in(settings, bytes, climb_at)
     and bytes.load_be16(size - 4) == ending.last_moisture
     and bytes.load_be16(size - 2) == checksum.after(first_checksum(settings), bytes[..size - 2])
+}
+
+fn climb_in(settings: Settings, bytes: [u8], at: Size) -> Climb {
+  require at + climb_size(settings) <= bytes.size
+
+  if settings.has_soak_step() {
+    Climb.from_saved(bytes[at..at + climb.saved_size])
+  } else {
+    Climb {}
+  }
 }
 
 pub fn write_header(edit buffer: [u8], settings: Settings) {
@@ -150,11 +172,14 @@ pub data Ending {
 
   // A logger that restarts needs this to tell whether its next reading is a watering.
   last_moisture: u16,
+
+  climb: Climb = Climb {},
 }
 
-// Whether a logger could have ended on this reading, after this curve.
-pub fn Ending.suits(self, settings: Settings, last: Curve?) -> Bool {
-  curve = last else return @last_moisture == 0
+// Whether a logger could have ended on this reading, once the bed had learned from all its curves.
+pub fn Ending.suits(self, settings: Settings, bed: Bed) -> Bool {
+  if not @climb.suits(settings, bed, @last_moisture) { return false }
+  curve = bed.last else return @last_moisture == 0
   (Int(curve.moisture_at(settings, curve.end)) - Int(@last_moisture)).abs() <= settings.tolerance
 }
 
@@ -187,7 +212,7 @@ pub fn write_ending(
   entries_end: Size,
   ending: Ending,
 ) {
-  require prefix.size <= entries_end / 8, size_after(entries_end) <= buffer.size
+  require prefix.size <= entries_end / 8, size_after(settings, entries_end) <= buffer.size
   proved require prefix.is_of(settings, buffer)
   claim has_ending(buffer, settings, entries_end, ending)
   claim buffer[..entries_end / 8] == (old buffer)[..entries_end / 8]
@@ -200,10 +225,14 @@ pub fn write_ending(
   writer.copy_to(edit buffer, entries_end)
 
   spec before = buffer
-  end = size_after(entries_end) - 4
+  end = size_after(settings, entries_end) - 4
+  if settings.has_soak_step() {
+    buffer[end - climb.saved_size..end].copy_from(ending.climb.saved())
+  }
+
   buffer.store_be16(end, ending.last_moisture)
   buffer.store_be16(end + 2, prefix.grown_to(buffer, end + 2).checksum)
-  proof bit_lists.same_bytes_agree(before, buffer, end)
+  proof bit_lists.same_bytes_agree(before, buffer, end - climb_size(settings))
 }
 
 // The reader has to be just past the tag that ends the entries.
@@ -217,11 +246,16 @@ fn read_ending(take reader: Reader, settings: Settings) -> Ending fails Damaged 
 
   is_full = reader.get(1) == 1
   reader.skip_padding()
-  (bytes, end) = (reader.bytes, reader.position / 8)
+  (bytes, climb_at) = (reader.bytes, reader.position / 8)
+  end = climb_at + climb_size(settings)
   if end + 4 > bytes.size { fail :truncated }
   expected = checksum.extended(first_checksum(settings), bytes[..end + 2])
   if bytes.load_be16(end + 2) != expected { fail :wrong_checksum }
-  Ending { is_full, last_moisture: bytes.load_be16(end) }
+  Ending {
+    is_full,
+    last_moisture: bytes.load_be16(end),
+    climb: climb_in(settings, bytes, climb_at),
+  }
 }
 
 // What one pass over a whole body finds.
@@ -241,7 +275,7 @@ pub type Outline {
   pub readonly curves: ProofOnly<List<Curve>>,
 }
   // A user's release needs this for `BedLog.resume`, and can't count on a claim.
-  where body.size == size_after(entry_end)
+  where body.size == size_after(settings, entry_end)
   claim @entry_start <= @entry_end and least_size(@settings) <= @body.size
   claim @bed.leads_to(@settings, @last)
   claim Contents { settings: @settings, curves: @curves, ending: @ending }.is_in(@body)
@@ -316,8 +350,8 @@ pub fn read(bytes: [u8], has_soak_step: Bool) -> Outline fails Damaged {
   }
 
   ending = read_ending(reader, settings)
-  if not ending.suits(settings, last) { fail :impossible_value }
-  body = bytes[..size_after(entry_end)]
+  if not ending.suits(settings, bed) { fail :impossible_value }
+  body = bytes[..size_after(settings, entry_end)]
   proof is_in_copy(Contents { settings, curves, ending }, bytes, body)
   Outline {
     body,

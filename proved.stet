@@ -45,6 +45,14 @@ fn least_capacity(settings: Settings) -> Int {
   }
 }
 
+fn spare_room(settings: Settings) -> Int {
+  if settings.soak_step is none {
+    soilcurve.max_reading_size
+  } else {
+    soilcurve.max_reading_size_with_soak_step
+  }
+}
+
 // Rule 8. A log always has the bytes of one that didn't have its restarts with the state.
 fn goes_on_exactly<capacity>(settings: Settings, steps: [Step]) -> Bool {
   require least_capacity(settings) <= capacity <= soilcurve.max_capacity
@@ -94,7 +102,7 @@ fn keeps_readings<capacity>(settings: Settings, steps: [Step], time: u32) -> Boo
         proof soilcurve.alike_hold_the_same(log, saved, taken)
       }
       :record(reading) => {
-        has_room = not was_full and log.bytes().size + soilcurve.max_reading_size <= capacity
+        has_room = not was_full and log.bytes().size + spare_room(settings) <= capacity
         log.record(reading.time, reading.moisture) catch refusal {
           if refusal is :full { was_full = true }
           if has_room and is_next(settings, taken, reading.time) { return false }

@@ -3,6 +3,7 @@
 
 import ./bed { Bed }
 import ./chain
+import ./climb { Climb }
 import ./codes { Writer }
 import ./curve { Curve, Reading }
 import ./entries
@@ -49,6 +50,7 @@ pub type Recorder {
   prefix: Prefix,
 
   last_moisture: u16 = 0,
+  climb: Climb = Climb {},
   pub readonly is_full: Bool = false,
 }
   claim 8 * @prefix.size <= @entry_start <= @entry_end
@@ -68,8 +70,12 @@ pub spec fn Recorder.contents(self) -> Contents {
   Contents {
     settings: @settings,
     curves: if @open is some(fit) { @closed + [fit.curve()] } else { @closed },
-    ending: Ending { is_full: @is_full, last_moisture: @last_moisture },
+    ending: @ending(),
   }
+}
+
+fn Recorder.ending(self) -> Ending {
+  Ending { is_full: @is_full, last_moisture: @last_moisture, climb: @climb }
 }
 
 // Whether it does, and is as this Recorder left it.
@@ -146,6 +152,7 @@ pub fn Recorder.resume(outline: Outline) -> Recorder {
     entry_end: outline.entry_end,
     prefix: Prefix.empty(outline.settings),
     last_moisture: outline.ending.last_moisture,
+    climb: outline.ending.climb,
     is_full: outline.ending.is_full,
   }
 }
@@ -163,7 +170,7 @@ pub fn Recorder.with_work(self, open: Fit?, learner: Learner) -> Recorder {
 }
 
 // Returns how many bytes of the buffer are in use.
-pub fn Recorder.size(self) -> Int { layout.size_after(@entry_end) }
+pub fn Recorder.size(self) -> Int { layout.size_after(@settings, @entry_end) }
 
 pub fn Recorder.is_before(self, time: u32) -> Bool {
   fit = @open else return true
@@ -211,7 +218,9 @@ pub fn Recorder.record(edit self, edit buffer: [u8], time: u32, moisture: u16) f
     (old self).with_reading(time, moisture).contents().size() > buffer.size
   }
 
-  claim if @is_full and not old @is_full { 8 * (buffer.size - old @size()) < entries.max_bits }
+  claim if @is_full and not old @is_full {
+    8 * (buffer.size - old @size()) < entries.max_bits(@settings)
+  }
 
   if @is_full { fail :full }
   if time < @settings.start or not @is_before(time) { fail :too_early }
@@ -232,7 +241,7 @@ pub fn Recorder.record(edit self, edit buffer: [u8], time: u32, moisture: u16) f
   proof layout.adds_entry(@settings, next.closed, open.curve())
 
   // It stays full. A later reading might be cheap enough, but this one may have been a watering.
-  if layout.size_after(entry_end) > buffer.size {
+  if layout.size_after(@settings, entry_end) > buffer.size {
     @is_full = true
     @write_ending(edit buffer)
     fail :full
@@ -291,18 +300,25 @@ pub fn Recorder.with_reading(self, time: u32, moisture: u16) -> Recorder {
   claim result.settings == @settings and result.is_full == @is_full and result.prefix == @prefix
   claim @entry_start <= result.entry_start <= @entry_end
 
-  spec reading = Reading { time, moisture }
-  next = Recorder { ..self, last_moisture: moisture }
-  open = @open else {
-    first = Fit.correction(@settings, @bed.expected_at(time), moisture)
-    return Recorder { ..next, open: first, added: proof_only([reading]) }
+  reading = Reading { time, moisture }
+  open = @open else return Recorder {
+    ..self,
+    open: Fit.correction(@settings, @bed.expected_at(time), moisture),
+    added: proof_only([reading]),
+    last_moisture: moisture,
+    climb: Climb.from_foot(@settings, reading),
   }
 
-  // This compares real readings, so the tolerance can neither hide a watering nor invent one.
-  is_watering = Int(moisture) - Int(@last_moisture) > @settings.watering_threshold
+  // These compare real readings, so the tolerance can neither hide water nor invent it.
   last = open.curve()
+  climbs = @settings.climbs(@last_moisture, moisture)
+  foot = if climbs { @climb.next_foot(@settings, last, @last_moisture) } else { reading }
+  is_watering = @settings.passes_threshold(@last_moisture, moisture)
+  is_soaking = @settings.passes_threshold(foot.moisture, moisture)
+
+  next = Recorder { ..self, last_moisture: moisture, climb: Climb.from_foot(@settings, foot) }
   var learner = @learner
-  if not is_watering {
+  if not is_soaking {
     learner.learn(last.end, time, curve.height_change(@settings, @last_moisture, moisture))
     is_next = time - last.end == @settings.interval
     if is_next and open.extended(@settings, time, moisture) is some(longer) {
@@ -312,9 +328,9 @@ pub fn Recorder.with_reading(self, time: u32, moisture: u16) -> Recorder {
 
   var bed = @bed
   bed.learn(@settings, last)
-  carried = Curve { ..bed.expected_at(time), wobble: learner.revised(last.wobble) }
-  fresh = if is_watering {
-    Fit.watering(@settings, bed, carried, moisture)
+  carried = Curve { ..bed.expected_at(time), is_watering, wobble: learner.revised(last.wobble) }
+  fresh = if is_soaking {
+    Fit.soaking(@settings, bed, carried, foot.time, moisture)
   } else {
     Fit.correction(@settings, carried, moisture)
   }
@@ -335,12 +351,9 @@ fn Recorder.write_ending(self, edit buffer: [u8]) {
   require @size() <= buffer.size
   proved require layout.has_entries(buffer, @settings, contents.curves)
     and @entry_end == layout.end_of(@settings, contents.curves)
-    and contents.ending.suits(@settings, contents.curves.last())
+    and contents.ending.suits(@settings, chain.bed_after(@settings, contents.curves))
     and @prefix.is_of(@settings, buffer)
   claim @is_in(buffer)
 
-  layout.write_ending(edit buffer, @settings, @prefix, @entry_end, Ending {
-    is_full: @is_full,
-    last_moisture: @last_moisture,
-  })
+  layout.write_ending(edit buffer, @settings, @prefix, @entry_end, @ending())
 }

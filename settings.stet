@@ -24,6 +24,15 @@ pub data Settings {
 
 internal fn Settings.has_soak_step(self) -> Bool { @soak_step is not none }
 
+// Whether a rise makes a watering, from one reading to the next, or a soaking, from foot to top.
+internal fn Settings.passes_threshold(self, from: u16, to: u16) -> Bool {
+  Int(to) - Int(from) > @watering_threshold
+}
+
+internal fn Settings.climbs(self, from: u16, to: u16) -> Bool {
+  Int(to) - Int(from) > min(@soak_step else @watering_threshold, @watering_threshold)
+}
+
 // Whether a reading is due at exactly this time.
 internal fn Settings.is_due(self, time: u32) -> Bool {
   @start <= time and (time - @start) % @interval == 0

@@ -41,7 +41,8 @@ pub const empty_size_with_soak_step: Int = empty_size + layout.soak_step_size
 pub const max_capacity: Int = frame.max_log_size
 
 // A log that has this many bytes to spare has room for any reading.
-pub const max_reading_size: Int = entries.max_bits / 8
+pub const max_reading_size: Int = entries.max_plain_bits / 8
+pub const max_reading_size_with_soak_step: Int = entries.max_soak_bits / 8
 
 // The size of a log's working state, whatever its capacity.
 pub const state_size: Int = state.size
@@ -212,7 +213,7 @@ pub fn BedLog.record<capacity>(edit self, time: u32, moisture: u16) fails Refusa
   claim (fails :full) == @is_full()
   claim if (old self).is_full() { @is_full() }
   claim if @is_full() and not (old self).is_full() {
-    (old self).bytes().size + max_reading_size > capacity
+    (old self).bytes().size + entries.max_bits(@contents().settings) / 8 > capacity
       and body_start + (old @recorder).with_reading(time, moisture).contents().size() > capacity
   }
 

@@ -1,6 +1,7 @@
 import crc
 import random
 import ./bed { Bed }
+import ./climb { Climb }
 import ./codes { Reader }
 import ./entries
 import ./layout { Ending, Prefix }
@@ -20,11 +21,23 @@ fn forged(settings: Settings, seed: u32) -> List<u8> {
   }
 
   last_moisture = bed.last.map(last => last.moisture_at(settings, last.end)) else 0
-  ending = Ending { is_full: false, last_moisture }
+  ending = Ending {
+    is_full: false,
+    last_moisture,
+    climb: forged_climb(settings, bed, last_moisture),
+  }
+
+  if not ending.suits(settings, bed) { return forged(settings, seed +% 1) }
   layout.write_ending(edit bytes, settings, Prefix.empty(settings), end, ending)
   var head = [u8(0); body_start]
-  frame.write(edit head, settings, body_start + layout.size_after(end))
+  frame.write(edit head, settings, body_start + layout.size_after(settings, end))
   concat([head, bytes])
+}
+
+fn forged_climb(settings: Settings, bed: Bed, last_moisture: u16) -> Climb {
+  last = bed.last else return Climb {}
+  moisture = if last.ends_in_soaking() { 0 } else { last_moisture }
+  Climb.from_foot(settings, Reading { time: last.next_foot(), moisture })
 }
 
 test "a forged log can be listed, and keeps its readings when it's resumed" (
@@ -136,7 +149,7 @@ fn lengthened(short: [u8], settings: Settings, bit: Size, seed: u32) -> List<u8>
   last = try bed.last
   ending = Ending { is_full: false, last_moisture: last.moisture_at(settings, last.end) }
   layout.write_ending(edit body, settings, Prefix.empty(settings), end, ending)
-  concat([[u8(0xd1)], body[..layout.size_after(end)]])
+  concat([[u8(0xd1)], body[..layout.size_after(settings, end)]])
 }
 
 test "no first-format log reads as a shorter one when a bit is flipped" (

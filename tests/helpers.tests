@@ -19,6 +19,7 @@ pub type Event =
   | drift(i8)
   | rise_by_threshold
   | rise_past_threshold
+  | soak(rise: u8, count: u8)
   | jump(u16)
   | miss(u8)
   | dry_out(u8, seed: u8)
@@ -32,6 +33,12 @@ pub fn readings_of(settings: Settings, events: [Event]) -> List<Reading> {
       :drift(change) => level += change
       :rise_by_threshold => level += settings.watering_threshold
       :rise_past_threshold => level += Int(settings.watering_threshold) + 1
+      :soak(rise, count) => {
+        for _ in 0..count % 12 {
+          level += rise % 48
+          levels.push(level)
+        }
+      }
       :jump(to) => level = to
       :miss(count) => levels.grow_by(count, none)
       :dry_out(count, seed) => {
@@ -84,7 +91,8 @@ pub fn expect_holds(history: History, taken: [Reading]) {
 
 // Returns the positions of each soaking's foot and top.
 pub fn find_soakings(settings: Settings, readings: [Reading]) -> List<(Int, Int)> {
-  step = settings.watering_threshold
+  var step = settings.soak_step else settings.watering_threshold
+  if step > settings.watering_threshold { step = settings.watering_threshold }
   levels = readings.map(reading => Int(reading.moisture))
   var found = List<(Int, Int)>(), foot = 0
   while foot < levels.size {

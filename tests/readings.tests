@@ -96,7 +96,7 @@ test "a reading at a wrong time is refused, and changes nothing" {
 }
 
 test "a full log says so, and keeps what it had" (events: List<Event>) {
-  var log = BedLog<40>.new(hourly), taken = List<Reading>(), was_refused = false
+  var log = BedLog<40>.new(each(hourly, soaked)), taken = List<Reading>(), was_refused = false
   for reading in readings_of(hourly, events) {
     if was_refused {
       expect log.record(reading.time, reading.moisture) fails :full

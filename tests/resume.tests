@@ -1,11 +1,11 @@
 import soilcurve { BedLog, Settings, TooLarge }
 import ../demo/garden
-import ./helpers { Event, expect_holds, hour, hourly, readings_of }
+import ./helpers { Event, expect_holds, hour, hourly, readings_of, soaked }
 
 type Period = Int where 1 <= it <= 40
 
 test "restarts lose nothing" (drawn: Settings, events: List<Event>, period: Period) {
-  settings = each(drawn, hourly)
+  settings = each(drawn, hourly, soaked)
   readings = readings_of(settings, events).first_items(300)
   var log = BedLog<8192>.new(settings)
   for at, reading in readings {

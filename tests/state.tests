@@ -1,6 +1,6 @@
 import soilcurve { BadState, BedLog, Damaged, Settings, TooLarge }
 import ../demo/garden
-import ./helpers { Event, hour, hourly, readings_of, season }
+import ./helpers { Event, hour, hourly, readings_of, season, soaked }
 
 // The logger loses its memory, and goes on from what it saved.
 fn restarted<capacity>(log: BedLog<capacity>) -> BedLog<capacity> {
@@ -35,7 +35,7 @@ test "restarts change no byte of any log, even one that fills up" (
   events: List<Event>,
   restarts: u8,
 ) {
-  settings = each(drawn, hourly)
+  settings = each(drawn, hourly, soaked)
   expect_restarts_change_nothing<4096>(settings, events, restarts)
   expect_restarts_change_nothing<40>(settings, events, restarts)
 }

@@ -1,5 +1,5 @@
 import soilcurve { HalfLives, BedLog, History, Settings }
-import ./helpers { Event, hour, hourly, readings_of }
+import ./helpers { Event, hour, hourly, readings_of, soaked }
 
 // Records one reading an hour, and misses those that are none.
 fn logged(settings: Settings, levels: [u16?]) -> BedLog<512> {
@@ -108,7 +108,7 @@ test "a bed whose readings never fall has no half-lives" (
   events: List<Event>,
   restarts: List<u8>,
 ) {
-  settings = each(drawn, hourly, Settings { ..hourly, interval: 60 })
+  settings = each(drawn, hourly, soaked, Settings { ..hourly, interval: 60 })
   var log = BedLog<65536>.new(settings), highest = u16(0)
   for at, reading in readings_of(settings, events) {
     if restarts.any(restart => restart == at) { log = BedLog<65536>.resume(log.bytes()) }

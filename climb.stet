@@ -1,0 +1,49 @@
+// What a log with a soak step keeps of the climb that it's in, so that a restart doesn't lose it.
+
+import ./bed { Bed }
+import ./curve { Curve, Reading }
+import ./settings { Settings }
+
+// A log with no soak step or no readings has just the defaults.
+pub data Climb {
+  // The latest reading that didn't climb, exactly.
+  foot: Reading = Reading { time: 0, moisture: 0 },
+}
+
+pub fn Climb.from_foot(settings: Settings, foot: Reading) -> Climb {
+  if settings.has_soak_step() { Climb { foot } } else { Climb {} }
+}
+
+// Returns the foot that the next reading has if it climbs.
+pub fn Climb.next_foot(self, settings: Settings, last: Curve, last_moisture: u16) -> Reading {
+  if settings.has_soak_step() { return @foot }
+
+  // One step passes the threshold here, so the last reading's moisture does as well as the foot's.
+  Reading { time: last.next_foot(), moisture: last_moisture }
+}
+
+// Whether a logger could have this, once the bed has learned from all its curves.
+pub fn Climb.suits(self, settings: Settings, bed: Bed, last_moisture: u16) -> Bool {
+  last = bed.last else return self == Climb {}
+  if not settings.has_soak_step() { return self == Climb {} }
+  settings.is_due(@foot.time)
+    and bed.allows_foot(@foot.time)
+    and @foot.moisture <= last_moisture
+    and last.ends_in_soaking() == settings.passes_threshold(@foot.moisture, last_moisture)
+}
+
+// That's the foot's time in 4 bytes, and its moisture in 2.
+pub const saved_size = 6
+
+pub fn Climb.saved(self) -> [u8; saved_size] {
+  var bytes = [u8(0); saved_size]
+  bytes.store_be32(0, @foot.time)
+  bytes.store_be16(4, @foot.moisture)
+  bytes
+}
+
+pub fn Climb.from_saved(bytes: [u8]) -> Climb {
+  require bytes.size == saved_size
+
+  Climb { foot: Reading { time: bytes.load_be32(0), moisture: bytes.load_be16(4) } }
+}
