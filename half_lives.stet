@@ -28,38 +28,37 @@ const slowest_drying = 100 * 24 * 3600
 pub fn of_log(curves: Curves) -> HalfLives {
   claim if curves.hardly_fall() { result == unknown }
 
-  first = Cursor.first(curves) else return unknown
-  of_spells(Spell.starting_at(first, may_drain: false), stops_at_watering: false)
+  var tally = Tally {}, first = Cursor.first(curves) else return unknown
+  loop {
+    decreases first.later.remaining().size
+
+    // If the next foot is before this curve, it's the same soaking, and the bed is still climbing.
+    next = first.next_soaking()
+    until = foot_or_end(next)
+    if first.curve.start <= until { tally.add_stretch(first, until) }
+    first = next else break
+  }
+
+  tally.half_lives()
 }
+
+// `top` is a soaking's last curve, and `next` is the first of the soaking after it.
+pub fn after_soaking(top: Cursor, next: Cursor?) -> HalfLives { of_stretch(top, foot_or_end(next)) }
 
 pub fn after_watering(watering: Cursor) -> HalfLives {
   claim if watering.later.hardly_fall() { result == unknown }
 
-  of_spells(Spell.starting_at(watering, may_drain: true), stops_at_watering: true)
+  of_stretch(watering, u32.max_value())
 }
 
-fn of_spells(first: Spell, stops_at_watering: Bool) -> HalfLives {
-  claim if first.first.later.hardly_fall() { result == unknown }
+fn foot_or_end(soaking: Cursor?) -> u32 { soaking?.curve.foot else u32.max_value() }
 
-  var tally = Tally {}, spell = first
-  loop {
-    invariant spell.first.follows(first.first)
-    invariant if first.first.later.hardly_fall() {
-      tally.draining.weight == 0 and not tally.has_dried
-    }
+fn of_stretch(first: Cursor, until: u32) -> HalfLives {
+  require first.curve.start <= until
 
-    decreases spell.last.later.remaining().size
-
-    tally.add(spell)
-    next = spell.last.next() else break
-    if stops_at_watering and next.curve.is_watering { break }
-    spell = Spell.starting_at(next, may_drain: true)
-  }
-
-  HalfLives {
-    draining: tally.draining.half_life(),
-    drying: if tally.has_dried { tally.drying.half_life() else slowest_drying } else { none },
-  }
+  var tally = Tally {}
+  tally.add_stretch(first, until)
+  tally.half_lives()
 }
 
 type Tally {
@@ -72,36 +71,51 @@ type Tally {
 }
   claim @drying.weight <= @until and @draining.weight <= 255 * @until
 
-fn Tally.add(edit self, spell: Spell) {
-  proved require @until <= spell.first.curve.start
-  claim @until == spell.last.curve.end + 1
-  claim if spell.first.later.hardly_fall() {
-    @draining == old @draining and @has_dried == old @has_dried
+// Adds the readings from this curve up to `until`, or up to the next watering if that's sooner.
+fn Tally.add_stretch(edit self, first: Cursor, until: u32) {
+  require first.curve.start <= until
+
+  if shows_draining(first.settings(), first.curve, min(first.curve.end, until)) {
+    @draining.add(decay.draining_speeds[first.curve.draining], first.curve.excess)
   }
 
-  @until = proof_only(spell.last.curve.end + 1)
-  (first, settings) = (spell.first.curve, spell.first.settings())
-  if shows_draining(settings, first) {
-    @draining.add(decay.draining_speeds[first.draining], first.excess)
-  }
+  var spell = Spell.starting_at(first, until, may_drain: first.curve.is_soaking())
+  loop {
+    decreases spell.last.later.remaining().size
 
-  // A spell with no clear fall still counts, as time in which the bed hardly dried.
-  if spell.drying() is some(drying) {
-    @drying.add(drying.speed, Int(drying.wet_until - first.start) + 1)
-    if spell.fall() > 2 * Int(settings.tolerance) { @has_dried = true }
+    @add_drying(spell)
+    next = spell.last.next() else break
+    if next.curve.is_watering or next.curve.start > until { break }
+    spell = Spell.starting_at(next, until, may_drain: true)
   }
 }
 
-// Whether a watering drained more than the tolerance could hide. If not, its rate may just be
-// inherited.
-fn shows_draining(settings: Settings, curve: Curve) -> Bool {
+// A spell with no clear fall still counts, as time in which the bed hardly dried.
+fn Tally.add_drying(edit self, spell: Spell) {
+  drying = spell.drying() else return
+  @drying.add(drying.speed, Int(drying.wet_until - spell.first.curve.start) + 1)
+  if spell.fall() > 2 * Int(spell.first.settings().tolerance) { @has_dried = true }
+}
+
+fn Tally.half_lives(self) -> HalfLives {
+  HalfLives {
+    draining: @draining.half_life(),
+    drying: if @has_dried { @drying.half_life() else slowest_drying } else { none },
+  }
+}
+
+// Whether a soaking drained more than the tolerance could hide, by `end`. If not, its rate may just
+// be inherited.
+fn shows_draining(settings: Settings, curve: Curve, end: u32) -> Bool {
+  require curve.start <= end
+
   // An excess of a few tolerances fits almost any rate.
-  if not curve.is_watering or curve.excess <= 2 * steps_per_band { return false }
+  if not curve.is_soaking() or curve.excess <= 2 * steps_per_band { return false }
 
   // The readings have to fall too, or the loss may only be making up for the wobble.
-  fall = Int(curve.moisture_at(settings, curve.start)) - Int(curve.moisture_at(settings, curve.end))
+  fall = Int(curve.moisture_at(settings, curve.start)) - Int(curve.moisture_at(settings, end))
   fall > 2 * Int(settings.tolerance)
-    and Int(curve.excess) - Int(curve.continued_at(curve.end).excess) > steps_per_band
+    and Int(curve.excess) - Int(curve.continued_at(end).excess) > steps_per_band
 }
 
 // A weighted mean of speeds.

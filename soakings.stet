@@ -46,7 +46,7 @@ pub Soakings is Iterator {
         time: top.curve.start,
         moisture: top.curve.moisture_at(settings, top.curve.start),
       },
-      half_lives: half_lives.after_watering(top),
+      half_lives: half_lives.after_soaking(top, later),
     }
   }
 }

@@ -15,12 +15,17 @@ pub type Spell {
   pub readonly first: Cursor,
   pub readonly last: Cursor,
 
+  // The time of its last reading. A soaking's foot may be partway through a curve.
+  pub readonly end: u32,
+
   // Only a log's first spell doesn't start with water that may still drain.
   may_drain: Bool,
 }
   claim @last.follows(@first)
 
-pub fn Spell.starting_at(first: Cursor, may_drain: Bool) -> Spell {
+// It has no reading after `until`.
+pub fn Spell.starting_at(first: Cursor, until: u32, may_drain: Bool) -> Spell {
+  require first.curve.start <= until
   claim identical(result.first, first)
 
   var last = first, day_before = first
@@ -28,9 +33,9 @@ pub fn Spell.starting_at(first: Cursor, may_drain: Bool) -> Spell {
     decreases last.later.remaining().size
 
     next = last.next() else break
-    if next.curve.is_watering { break }
+    if next.curve.is_soaking() or next.curve.start > until { break }
 
-    // A shower may be too gentle for a watering, but it would still hide the drying. Looking a
+    // A shower may be too gentle for a soaking, but it would still hide the drying. Looking a
     // day back keeps a wobble that hasn't been learned from being taken for one.
     time = u32(max(Int(next.curve.start) - day, Int(day_before.curve.start)))
     day_before = day_before.moved_to(time)
@@ -39,7 +44,7 @@ pub fn Spell.starting_at(first: Cursor, may_drain: Bool) -> Spell {
     last = next
   }
 
-  Spell { first, last, may_drain }
+  Spell { first, last, end: min(last.curve.end, until), may_drain }
 }
 
 fn first_water(curve: Curve) -> Int { curve.water_at(curve.start) }
@@ -47,7 +52,7 @@ fn first_water(curve: Curve) -> Int { curve.water_at(curve.start) }
 // Returns how far the stored readings fell, from its first to its last.
 pub fn Spell.fall(self) -> Int {
   (first, last, settings) = (@first.curve, @last.curve, @first.settings())
-  Int(first.moisture_at(settings, first.start)) - Int(last.moisture_at(settings, last.end))
+  Int(first.moisture_at(settings, first.start)) - Int(last.moisture_at(settings, @end))
 }
 
 // How fast a bed dried, until the last time that it's known to have been wet.
@@ -55,9 +60,9 @@ pub data Drying { speed: Speed, wet_until: u32 }
 
 // It's none if the bed was already dry, or the spell has just one reading.
 pub fn Spell.drying(self) -> Drying? {
-  claim if result is some(drying) { @first.curve.start <= drying.wet_until <= @last.curve.end }
+  claim if result is some(drying) { @first.curve.start <= drying.wet_until <= @end }
 
-  (start, end, settings) = (@first.curve.start, @last.curve.end, @first.settings())
+  (start, end, settings) = (@first.curve.start, @end, @first.settings())
   if start == end or @first.curve.is_dry_at(settings, start) { return none }
 
   var wet = @first
@@ -76,7 +81,7 @@ pub fn Spell.drying(self) -> Drying? {
     wet = next
   }
 
-  wet_until = wet.curve.wet_until(settings)
+  wet_until = min(wet.curve.wet_until(settings), end)
   Drying { speed: @speed_until(wet_until), wet_until }
 }
 

@@ -2,7 +2,7 @@ import math
 import random
 import soilcurve { BedLog, HalfLives, Reading, Settings }
 import ../demo/garden
-import ./helpers { hour, hourly, left_after, season, sensed }
+import ./helpers { drip, hour, hourly, left_after, season, sensed, soaked }
 
 fn spell(half_life: Int) -> List<Reading> {
   sensed(240, hours => 80.0 + 300.0 * left_after(hours, half_life))
@@ -195,4 +195,37 @@ test "a simulated soil has its own half-life, with gaps or restarts" {
     each<(Gaps, Int?)>((:nights, none), (:a_third_at_random, none), (:unbroken, 24))
   log = logged(with_gaps(garden.season(soil, 180, hour, 1), gaps, 0), restart_hours)
   expect_about(log.history().half_lives(), try (F64(2).ln() / soil.daily_loss * 24.0).to_int())
+}
+
+test "a season of slow soaks drains and dries, and so does each soaking but the last" {
+  (soak_hours, interval) = each((8, hour), (2, hour / 4))
+  log = logged(drip(soak_hours, interval), settings: Settings { ..soaked, interval: u32(interval) })
+  expect log.history().half_lives().draining is not none
+  expect_about(log.history().half_lives(), 120)
+  soakings = log.history().soakings().list()
+  expect soakings.size == 45
+  for soaking in soakings[..44] { expect_about(soaking.half_lives, 120) }
+  expect soakings[44].half_lives == HalfLives { draining: none, drying: none }
+}
+
+test "the time spent climbing in a soaking isn't counted, even before it passes the threshold" {
+  // It dries for four days, and then gains 1 an hour for five, which the tolerance hides at first.
+  readings = sensed(5 * 216, hours => {
+    age = hours % 216
+    80.0 + 240.0 * left_after(min(age, 96), 96) + F64(max(age - 96, 0))
+  })
+
+  settings = Settings { ..hourly, tolerance: 3, watering_threshold: 100, soak_step: 0 }
+  log = logged(readings, each(none, 1), settings)
+  expect_about(log.history().half_lives(), 96)
+  expect log.history().soakings().count() == 5
+  for soaking in log.history().soakings().list()[..4] { expect_about(soaking.half_lives, 96) }
+}
+
+test "a soak step changes no half-life of a bed that's only watered suddenly" {
+  readings = season(each(48, 120, 240))
+  (plain, with_step) = (logged(readings), logged(readings, settings: soaked))
+  expect with_step.history().half_lives() == plain.history().half_lives()
+  expect with_step.history().waterings().list() == plain.history().waterings().list()
+  expect with_step.history().soakings().list() == plain.history().soakings().list()
 }

@@ -126,6 +126,26 @@ pub fn sensed(count: Int, level: fn(Int) -> F64) -> List<Reading> {
 
 pub fn left_after(hours: Int, half_life: Int) -> F64 { F64(0.5).pow(F64(hours) / F64(half_life)) }
 
+// A bed that's just been watered to 400, and drains by half in 3 hours and dries by half in 120.
+pub fn fall(hours: F64) -> F64 {
+  80.0 + 240.0 * F64(0.5).pow(hours / 120.0) + 80.0 * F64(0.5).pow(hours / 3.0)
+}
+
+// 180 days of that bed. In the last hours of every fourth day, it climbs steadily back to 400.
+pub fn drip(soak_hours: Int, interval: Int = hour) -> List<Reading> {
+  foot = F64(96 - soak_hours)
+  List.filled_by(4320 * hour / interval + 1, slot => {
+    age = F64(slot * interval % (96 * hour)) / F64(hour)
+    level = if age <= foot {
+      fall(age)
+    } else {
+      fall(foot) + (400.0 - fall(foot)) * (age - foot) / F64(soak_hours)
+    }
+
+    Reading { time: u32(slot * interval), moisture: u16(level.round().to_int_clamped(0, 65535)) }
+  })
+}
+
 // 180 days of a bed that's watered every fourth day, and dries by half in this many hours.
 pub fn season(half_life: Int, first_age: Int = 0) -> List<Reading> {
   sensed(180 * 24, hours => {
