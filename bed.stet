@@ -4,6 +4,7 @@
 import ./codes { Order }
 import ./curve { Curve, Steps }
 import ./decay { Rate }
+import ./ramp { Ramp }
 import ./settings { Settings }
 
 // Until it has shown otherwise, a bed drains by half in 2 hours, and dries by half in 5.5 days.
@@ -30,11 +31,11 @@ pub fn Bed.learn(edit self, settings: Settings, curve: Curve) {
   claim @last == curve
 
   if curve.is_soaking() or @last is none {
-    (@settled, @drained, @last_top) = (curve.held, curve.excess, curve.start)
+    (@settled, @drained, @last_top) = (curve.held, curve.excess, curve.top)
   }
 
   kind = Int(curve.is_soaking())
-  length = (curve.end - curve.start) / settings.interval
+  length = (curve.end - curve.top) / settings.interval
   @usual_lengths[kind] = u32((3 * Int(@usual_lengths[kind]) + Int(length)) / 4)
   @last = curve
 }
@@ -62,11 +63,15 @@ pub spec fn Bed.can_store(self, settings: Settings, curve: Curve) -> Bool {
   is_on_schedule = settings.has_slot(@due(settings))
     and @due(settings) <= curve.start
     and settings.is_due(curve.start)
+    and settings.is_due(curve.top)
     and settings.is_due(curve.end)
   if not is_on_schedule { return false }
-  carried = @expected_at(curve.start)
+  if curve.start == curve.top and curve.ramp != Ramp {} { return false }
+  if curve.start < curve.top and not settings.has_soak_step() { return false }
+  carried = @expected_at(curve.top)
   foot = curve.foot
     else return not curve.is_watering
+      and not curve.ramp.are_waterings
       and curve.excess == carried.excess
       and curve.draining == carried.draining
 
@@ -91,6 +96,7 @@ pub fn Bed.expected_at(self, time: u32) -> Curve {
   if @last is some(before) { return before.continued_at(time) }
   Curve {
     start: time,
+    top: time,
     end: time,
     is_watering: false,
     held: 0,

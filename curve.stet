@@ -5,10 +5,13 @@
 //
 //   moisture = dry + held * drying(age) + excess * draining(age) + wobble(time of day)
 //
+// The age counts from the curve's top. That's its first reading, unless a ramp leads up to it.
+//
 // Amounts are in steps. The 2 * tolerance + 1 values that may stand for a reading span four steps,
 // so a looser tolerance gives smaller numbers to store.
 
 import ./decay { Rate, fraction_bits, whole }
+import ./ramp { Ramp }
 import ./settings { Settings }
 import ./wobble { Wobble }
 
@@ -25,14 +28,18 @@ type Height = Int where -(1 << 36) <= it <= 1 << 36
 pub data Reading { time: u32, moisture: u16 }
 
 pub data Curve {
-  // The times of its first and last readings.
+  // The times of its first reading, its top and its last reading.
   start: u32,
+  top: u32,
   end: u32,
 
-  // Whether its first reading is a watering.
+  // The readings before the top. If there are none, it has just the defaults.
+  ramp: Ramp = Ramp {},
+
+  // Whether its top is a watering.
   is_watering: Bool,
 
-  // If that reading is in a soaking that has passed the threshold, the time of the soaking's foot.
+  // If its top is in a soaking that has passed the threshold, the time of the soaking's foot.
   // A curve with no foot is a correction of the one before.
   foot: u32? = none,
 
@@ -41,7 +48,7 @@ pub data Curve {
   drying: Rate,
   draining: Rate,
   wobble: Wobble = Wobble {},
-} where start <= end, foot is none or held + excess <= max_steps
+} where start <= top <= end, foot is none or held + excess <= max_steps
 
 // Returns the reading that the curve stands for at `time`.
 pub fn Curve.moisture_at(self, settings: Settings, time: u32) -> u16 {
@@ -49,7 +56,7 @@ pub fn Curve.moisture_at(self, settings: Settings, time: u32) -> u16 {
   claim never panics
 
   // The curve may stray past either end of the sensor's range, but no real reading does.
-  u16(to_moisture(settings, @height_at(time)).clamp(0, 65535))
+  u16(to_moisture(settings, @height_at(settings, time)).clamp(0, 65535))
 }
 
 // Whether the curve covers the reading's time, and is within the tolerance of it there.
@@ -65,38 +72,53 @@ pub spec fn Curve.gives(self, settings: Settings, reading: Reading) -> Bool {
     and reading.moisture == @moisture_at(settings, reading.time)
 }
 
-fn Curve.height_at(self, time: u32) -> Height {
+fn Curve.height_at(self, settings: Settings, time: u32) -> Height {
   require @start <= time
 
-  @water_at(time) + @wobble.height_at(time)
+  @water_at(settings, time) + @wobble.height_at(time)
 }
 
 // Returns the height without the wobble.
-pub fn Curve.water_at(self, time: u32) -> Int {
+pub fn Curve.water_at(self, settings: Settings, time: u32) -> Int {
   require @start <= time
   claim result.abs() <= 1 << 35
 
-  age = time - @start
+  if time < @top {
+    return @ramp.height_at((time - @start) / settings.interval, @ramp_count(settings))
+  }
+
+  age = time - @top
   held = Int(@held) * decay.remaining(decay.drying_speeds[@drying], age)
   excess = Int(@excess) * decay.remaining(decay.draining_speeds[@draining], age)
   held + excess
+}
+
+// Returns how many readings come before its top.
+pub fn Curve.ramp_count(self, settings: Settings) -> u32 {
+  if @start == @top { 0 } else { (@top - @start - 1) / settings.interval + 1 }
+}
+
+// Its waterings are a run of readings, which ends at its top or just before that.
+pub fn Curve.watering_count(self, settings: Settings) -> Int {
+  Int(@is_watering) + if @ramp.are_waterings { Int(@ramp_count(settings)) } else { 0 }
 }
 
 // `dry` is only about what dry soil reads, and within twice the tolerance of it any rate fits.
 pub fn Curve.is_dry_at(self, settings: Settings, time: u32) -> Bool {
   require @start <= time
 
-  to_moisture(settings, @water_at(time)) <= Int(settings.dry) + 2 * Int(settings.tolerance)
+  to_moisture(settings, @water_at(settings, time))
+    <= Int(settings.dry) + 2 * Int(settings.tolerance)
 }
 
 // Returns the last second before the curve gets dry, or its end if it doesn't.
 pub fn Curve.wet_until(self, settings: Settings) -> u32 {
-  claim @start <= result <= @end
+  claim @top <= result <= @end
 
   if not @is_dry_at(settings, @end) { return @end }
-  var wet = @start, dry = @end
+  var wet = @top, dry = @end
   while dry - wet > 1 {
-    invariant @start <= wet <= dry <= @end
+    invariant @top <= wet <= dry <= @end
     decreases dry - wet
 
     middle = wet + (dry - wet) / 2
@@ -108,15 +130,17 @@ pub fn Curve.wet_until(self, settings: Settings) -> u32 {
 
 // Returns a curve that takes over from this one at `time`, with nothing corrected.
 pub fn Curve.continued_at(self, time: u32) -> Curve {
-  require @start <= time
+  require @top <= time
 
-  age = time - @start
+  age = time - @top
   held = nearest_step(Int(@held) * decay.remaining(decay.drying_speeds[@drying], age))
   excess = nearest_step(Int(@excess) * decay.remaining(decay.draining_speeds[@draining], age))
   Curve {
     ..self,
     start: time,
+    top: time,
     end: time,
+    ramp: Ramp {},
     is_watering: false,
     foot: none,
     held: Steps(held),
@@ -127,7 +151,7 @@ pub fn Curve.continued_at(self, time: u32) -> Curve {
 pub fn Curve.is_soaking(self) -> Bool { @foot is not none }
 
 // Whether its last reading is in a soaking, which goes on if the next one climbs.
-pub fn Curve.ends_in_soaking(self) -> Bool { @is_soaking() and @start == @end }
+pub fn Curve.ends_in_soaking(self) -> Bool { @is_soaking() and @top == @end }
 
 // Returns the latest foot that a soaking can have, if it has the next reading.
 pub fn Curve.next_foot(self) -> u32 {
@@ -157,9 +181,9 @@ pub fn Curve.peak(self) -> Int { Int(@held) + Int(@excess) }
 
 // Returns the height of `varied(rate, held)` at `time` without its wobble, as a function of `held`.
 pub fn Curve.line_at(self, rate: Rate, time: u32) -> Line {
-  require @start <= time
+  require @top <= time
 
-  age = time - @start
+  age = time - @top
   drying = decay.remaining(decay.drying_speeds[if @is_soaking() { @drying } else { rate }], age)
   draining =
     decay.remaining(decay.draining_speeds[if @is_soaking() { rate } else { @draining }], age)
@@ -198,14 +222,17 @@ pub proof fn in_band_is_near(
   held: Steps,
   reading: Reading,
 ) {
-  require curve.start <= reading.time <= curve.end
+  require curve.top <= reading.time <= curve.end
   require Band.around(settings, reading.moisture, i32(curve.wobble.height_at(reading.time)))
     .has(curve.line_at(rate, reading.time).at(held))
   claim if curve.varied(rate, held) is some(varied) { varied.reproduces(settings, reading) }
 
   wobble = curve.wobble.height_at(reading.time)
   height = curve.line_at(rate, reading.time).at(held) + wobble
-  prove if curve.varied(rate, held) is some(varied) { varied.height_at(reading.time) == height }
+  prove if curve.varied(rate, held) is some(varied) {
+    varied.height_at(settings, reading.time) == height
+  }
+
   lowest =
     (Int(reading.moisture) - settings.tolerance - settings.dry) * band_height - band_height / 2
   bottom = lowest.ceil_div(window(settings))

@@ -6,6 +6,7 @@ const fine = Settings { start: 0, interval: hour, tolerance: 2, watering_thresho
 // It holds 200 units that halve in a day, and has 80 more that halve in an hour.
 const watered = Curve {
   start: 0,
+  top: 0,
   end: 0,
   is_watering: true,
   held: 160,
@@ -22,14 +23,27 @@ test "a curve drains quickly, and then dries slowly" {
   expect watered.moisture_at(fine, u32.max_value()) == 100
 }
 
+test "a ramp leads up to the top, and the curve dries from there" {
+  soaked = Curve { ..watered, top: 4 * hour, end: 9 * hour, ramp: Ramp { from: 40, to: 200 } }
+  expect [0, 1, 2, 3, 4, 5].map(hours => soaked.moisture_at(fine, u32(hours * hour)))
+    == [150, 200, 250, 300, 380, 334]
+}
+
 test "a curve stays inside the sensor's range" {
   expect Curve { ..watered, held: -1000 }.moisture_at(fine, 0) == 0
   expect Curve { ..watered, held: 100_000 }.moisture_at(fine, 0) == 65535
 }
 
 test "a continued curve has what's left of both kinds of water" {
-  expect watered.continued_at(hour)
-    == Curve { ..watered, start: hour, end: hour, is_watering: false, held: 155, excess: 32 }
+  expect watered.continued_at(hour) == Curve {
+    ..watered,
+    start: hour,
+    top: hour,
+    end: hour,
+    is_watering: false,
+    held: 155,
+    excess: 32,
+  }
 }
 
 test "each step in a reading's band is within the tolerance" (settings: Settings, moisture: u16) {
@@ -63,7 +77,7 @@ test "each rate and each hour of the wobble is still drawn the same" {
     }
 
     for time in 0..100 * 24 * hour by 421 {
-      digest = digest *% 31 +% u64.wrap(curve.height_at(u32(time)))
+      digest = digest *% 31 +% u64.wrap(curve.height_at(fine, u32(time)))
     }
   }
 

@@ -6,7 +6,7 @@
 //   1              or else, for a correction
 //         signed   what the soil holds
 //         signed   the fitted rate
-//         number   how many readings follow the curve's first
+//         number   how many readings follow the curve's top
 //         bits     with a soak step, the suffix that suffix.stet describes
 //
 // Each signed number is a difference from what the Bed expects, so a rate that's reused takes one
@@ -16,6 +16,7 @@ import ./bed { Bed }
 import ./codes { Damaged, Reader, Signed, Writer, number_bits, signed_bits, unary }
 import ./curve { Curve, Steps }
 import ./decay { Rate }
+import ./ramp { Ramp }
 import ./settings { Settings }
 import ./suffix { Suffix }
 import ./wobble { Wobble }
@@ -30,7 +31,7 @@ pub const end_bits = end_tag + 1
 
 // No entry is longer than this.
 pub const max_plain_bits = 464
-pub const max_soak_bits = 536
+pub const max_soak_bits = 576
 
 pub spec fn max_bits(settings: Settings) -> Int {
   if settings.has_soak_step() { max_soak_bits } else { max_plain_bits }
@@ -73,7 +74,7 @@ pub spec fn bits_for(settings: Settings, bed: Bed, curve: Curve) -> [Int] {
 spec fn entry_for(settings: Settings, bed: Bed, curve: Curve) -> Entry {
   require bed.can_store(settings, curve)
 
-  carried = bed.expected_at(curve.start)
+  carried = bed.expected_at(curve.top)
   expected = if curve.foot is some(foot) {
     bed.expected_soaking(carried, foot, Steps(curve.peak()))
   } else {
@@ -89,7 +90,7 @@ spec fn entry_for(settings: Settings, bed: Bed, curve: Curve) -> Entry {
     peak_change: if curve.is_soaking() { curve.peak() - bed.expected_peak() } else { none },
     held_change: Int(curve.held) - expected.held,
     rate_change: Int(curve.fitted_rate()) - expected.fitted_rate(),
-    length: u32((curve.end - curve.start) / settings.interval),
+    length: u32((curve.end - curve.top) / settings.interval),
   }
 }
 
@@ -135,7 +136,7 @@ pub fn write(edit writer: Writer, settings: Settings, bed: Bed, curve: Curve) {
     writer.put_number(u32(missing - 1), gap_order)
   }
 
-  var expected = bed.expected_at(curve.start)
+  var expected = bed.expected_at(curve.top)
   if curve.wobble != expected.wobble {
     put_tag(edit writer, wobble_tag)
     writer.put_signed(Int(curve.wobble.sine) - Int(expected.wobble.sine), wobble_order)
@@ -152,7 +153,7 @@ pub fn write(edit writer: Writer, settings: Settings, bed: Bed, curve: Curve) {
 
   writer.put_signed(Int(curve.held) - Int(expected.held), held_order)
   writer.put_signed(Int(curve.fitted_rate()) - Int(expected.fitted_rate()), rate_order)
-  length = (curve.end - curve.start) / settings.interval
+  length = (curve.end - curve.top) / settings.interval
   writer.put_number(length, bed.length_order(curve.is_soaking()))
   if settings.has_soak_step() { Suffix.of(settings, bed, curve).write(edit writer) }
 }
@@ -268,7 +269,8 @@ fn Entry.curve(self, settings: Settings, bed: Bed, rest: Suffix) -> Curve fails 
   }
 
   start = time_after(settings, bed.due(settings), @missing)
-  var expected = bed.expected_at(start)
+  top = time_after(settings, start, rest.ramp?.count else 0)
+  var expected = bed.expected_at(top)
   expected.wobble = Wobble {
     sine: i8.of(Int(expected.wobble.sine) + @wobble_change.sine) else fail :impossible_value,
     cosine: i8.of(Int(expected.wobble.cosine) + @wobble_change.cosine) else fail :impossible_value,
@@ -283,7 +285,8 @@ fn Entry.curve(self, settings: Settings, bed: Bed, rest: Suffix) -> Curve fails 
   held = Steps.of(Int(expected.held) + @held_change) else fail :impossible_value
   rate = Rate.of(Int(expected.fitted_rate()) + @rate_change) else fail :impossible_value
   curve = expected.varied(rate, held) else fail :impossible_value
-  Curve { ..curve, end: time_after(settings, start, @length) }
+  ramp = if rest.ramp is some(change) { change.ramp(bed, start, curve) } else { Ramp {} }
+  Curve { ..curve, start, end: time_after(settings, top, @length), ramp }
 }
 
 fn time_after(settings: Settings, time: Int, intervals: Size) -> u32 fails Damaged {

@@ -81,3 +81,64 @@ test "impossible entries are refused" {
   late = Settings { ..hourly, start: u32.max_value() }
   expect first_curve(late, [0b1_100_1_100, 0b001_00000]) fails :impossible_value
 }
+
+const soaked = Settings { ..hourly, soak_step: 8 }
+
+data Approach {
+  count: u8,
+  from: Level,
+  to: Level,
+  are_waterings: Bool,
+  is_watering: Bool,
+  hidden: u8,
+}
+
+test "with a soak step, each curve reads back with its ramp and its foot" (
+  plans: List<(Plan, Approach)>,
+) {
+  var bed = Bed.new()
+  for (plan, approach) in plans {
+    var curve = planned(bed, Plan { ..plan, missing: u8(plan.missing % 4 + approach.count % 40) })
+    if approach.count % 40 > 0 {
+      curve.start -= u32(approach.count % 40) * 3600
+      are_waterings = approach.are_waterings and curve.is_soaking()
+      curve.ramp = Ramp { from: approach.from, to: approach.to, are_waterings }
+    }
+
+    if curve.foot is some(foot) {
+      curve.is_watering = approach.is_watering
+      earlier = u32.of(Int(foot) - Int(approach.hidden) * 3600) else foot
+      if bed.allows_foot(earlier) { curve.foot = earlier }
+    }
+
+    var writer = Writer.new(0, 0)
+    write(edit writer, soaked, bed, curve)
+    var reader = Reader.new(writer.bytes())
+    expect read(edit reader, soaked, bed) == curve and reader.position == writer.position
+    bed.learn(soaked, curve)
+  }
+}
+
+fn read_back(bed: Bed, curve: Curve) -> Curve? {
+  var writer = Writer.new(0, 0)
+  write(edit writer, soaked, bed, curve)
+  var reader = Reader.new(writer.bytes())
+  read(edit reader, soaked, bed)
+}
+
+test "soakings that overlap are refused, and so is a watering outside one" {
+  plan = Plan { missing: 1, length: 5, is_watering: true, level: 50, excess: 12, rate: 3 }
+  var bed = Bed.new()
+  for _ in 0..2 { bed.learn(soaked, planned(bed, plan)) }
+  next = planned(bed, plan)
+  expect read_back(bed, Curve { ..next, foot: bed.last_top }) succeeds
+  expect read_back(bed, Curve { ..next, foot: bed.last_top - 3600 }) fails :impossible_value
+
+  correction = planned(bed, Plan { ..plan, is_watering: false })
+  ramp = Ramp { are_waterings: true }
+  expect read_back(bed, Curve {
+    ..correction,
+    start: correction.top - 3600,
+    ramp,
+  }) fails :impossible_value
+}

@@ -35,7 +35,7 @@ pub type Fit {
 
 // Whether every candidate that's left is in the reading's band.
 pub spec fn Fit.matches(self, settings: Settings, reading: Reading) -> Bool {
-  @expected.start <= reading.time <= @expected.end and every rate in 0..rate_count {
+  @expected.top <= reading.time <= @expected.end and every rate in 0..rate_count {
     @spans[rate].lies_in(
       @expected.line_at(Rate(rate), reading.time),
       @base,
@@ -95,20 +95,20 @@ pub proof fn cheapest_is_kept(fit: Fit, settings: Settings, reading: Reading) {
   claim fit.curve().reproduces(settings, reading)
 }
 
-// Starts a curve that corrects `expected`, with a reading at its start.
+// Starts a curve that corrects `expected`, with a reading at its top.
 pub fn Fit.correction(settings: Settings, expected: Curve, moisture: u16) -> Fit {
   require not expected.is_soaking()
-  claim result.matches(settings, Reading { time: expected.start, moisture })
+  claim result.matches(settings, Reading { time: expected.top, moisture })
 
-  base = band_for(settings, expected, expected.start, moisture).lowest_step() - Int(expected.excess)
+  base = band_for(settings, expected, expected.top, moisture).lowest_step() - Int(expected.excess)
   Fit.new(expected, Steps(base), steps_per_band - 1)
 }
 
 // Starts a curve at the top of a soaking. Any of the water above dry soil may turn out to drain.
 pub fn Fit.soaking(settings: Settings, bed: Bed, carried: Curve, foot: u32, moisture: u16) -> Fit {
-  claim result.matches(settings, Reading { time: carried.start, moisture })
+  claim result.matches(settings, Reading { time: carried.top, moisture })
 
-  peak = Steps(band_for(settings, carried, carried.start, moisture).middle_step())
+  peak = Steps(band_for(settings, carried, carried.top, moisture).middle_step())
   most_excess = u8(peak.clamp(0, 255))
   Fit.new(bed.expected_soaking(carried, foot, peak), peak - most_excess, most_excess)
 }

@@ -35,7 +35,7 @@ pub fn of_log(curves: Curves) -> HalfLives {
     // If the next foot is before this curve, it's the same soaking, and the bed is still climbing.
     next = first.next_soaking()
     until = foot_or_end(next)
-    if first.curve.start <= until { tally.add_stretch(first, until) }
+    if first.curve.top <= until { tally.add_stretch(first, until) }
     first = next else break
   }
 
@@ -54,7 +54,7 @@ pub fn after_watering(watering: Cursor) -> HalfLives {
 fn foot_or_end(soaking: Cursor?) -> u32 { soaking?.curve.foot else u32.max_value() }
 
 fn of_stretch(first: Cursor, until: u32) -> HalfLives {
-  require first.curve.start <= until
+  require first.curve.top <= until
 
   var tally = Tally {}
   tally.add_stretch(first, until)
@@ -71,9 +71,10 @@ type Tally {
 }
   claim @drying.weight <= @until and @draining.weight <= 255 * @until
 
-// Adds the readings from this curve up to `until`, or up to the next watering if that's sooner.
+// Adds the readings from this curve's top up to `until`, or up to the next watering if that's
+// sooner.
 fn Tally.add_stretch(edit self, first: Cursor, until: u32) {
-  require first.curve.start <= until
+  require first.curve.top <= until
 
   if shows_draining(first.settings(), first.curve, min(first.curve.end, until)) {
     @draining.add(decay.draining_speeds[first.curve.draining], first.curve.excess)
@@ -85,7 +86,7 @@ fn Tally.add_stretch(edit self, first: Cursor, until: u32) {
 
     @add_drying(spell)
     next = spell.last.next() else break
-    if next.curve.is_watering or next.curve.start > until { break }
+    if next.curve.watering_count(next.settings()) > 0 or next.curve.top > until { break }
     spell = Spell.starting_at(next, until, may_drain: true)
   }
 }
@@ -93,7 +94,7 @@ fn Tally.add_stretch(edit self, first: Cursor, until: u32) {
 // A spell with no clear fall still counts, as time in which the bed hardly dried.
 fn Tally.add_drying(edit self, spell: Spell) {
   drying = spell.drying() else return
-  @drying.add(drying.speed, Int(drying.wet_until - spell.first.curve.start) + 1)
+  @drying.add(drying.speed, Int(drying.wet_until - spell.first.curve.top) + 1)
   if spell.fall() > 2 * Int(spell.first.settings().tolerance) { @has_dried = true }
 }
 
@@ -107,13 +108,13 @@ fn Tally.half_lives(self) -> HalfLives {
 // Whether a soaking drained more than the tolerance could hide, by `end`. If not, its rate may just
 // be inherited.
 fn shows_draining(settings: Settings, curve: Curve, end: u32) -> Bool {
-  require curve.start <= end
+  require curve.top <= end
 
   // An excess of a few tolerances fits almost any rate.
   if not curve.is_soaking() or curve.excess <= 2 * steps_per_band { return false }
 
   // The readings have to fall too, or the loss may only be making up for the wobble.
-  fall = Int(curve.moisture_at(settings, curve.start)) - Int(curve.moisture_at(settings, end))
+  fall = Int(curve.moisture_at(settings, curve.top)) - Int(curve.moisture_at(settings, end))
   fall > 2 * Int(settings.tolerance)
     and Int(curve.excess) - Int(curve.continued_at(end).excess) > steps_per_band
 }

@@ -176,7 +176,12 @@ pub Readings is Iterator {
   }
 }
 
-pub type Waterings { curves: Curves }
+pub type Waterings {
+  curves: Curves,
+
+  // How many waterings are still to come from the curve that was last decoded.
+  left: Size = 0,
+}
 
 // Whether these are that History's waterings.
 pub spec fn Waterings.lists(self, history: History) -> Bool {
@@ -217,23 +222,29 @@ pub Waterings is Iterator {
     claim never allocates
     claim terminates
 
-    loop {
-      invariant @listed() == number
+    settings = @curves.settings
+    var earlier: Curve? = none
+    while @left == 0 {
       decreases @curves.remaining().size
 
-      previous = @curves.bed.last
-      curve = try @curves.next()
-      prove @curves.all[..@curves.count][..@curves.count - 1] == @curves.all[..@curves.count - 1]
-      if not curve.is_watering { continue }
-      before = previous else never
-      proof stored.finds_watering(@curves.settings, @curves.all, @curves.count - 1)
-      return Watering {
-        time: curve.start,
-        previous_time: before.end,
-        peak: curve.moisture_at(@curves.settings, curve.start),
-        previous_moisture: before.moisture_at(@curves.settings, before.end),
-        half_lives: half_lives.after_watering(Cursor.behind(@curves) else never),
-      }
+      earlier = @curves.bed.last
+      @left = (try @curves.next()).watering_count(settings)
+    }
+
+    cursor = Cursor.behind(@curves) else never
+    curve = cursor.curve
+    at = Int(curve.ramp_count(settings)) + Int(curve.is_watering) - @left
+    @left -= 1
+    time = u32(Int(curve.start) + at * Int(settings.interval))
+    before = if at == 0 { earlier else never } else { curve }
+    previous_time = if at == 0 { before.end } else { time - settings.interval }
+    Watering {
+      time,
+      previous_time,
+      peak: curve.moisture_at(settings, time),
+      previous_moisture: before.moisture_at(settings, previous_time),
+      // The bed had no time to dry if the next reading is a watering too.
+      half_lives: if @left > 0 { half_lives.unknown } else { half_lives.after_watering(cursor) },
     }
   }
 }

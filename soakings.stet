@@ -43,8 +43,8 @@ pub Soakings is Iterator {
         moisture: behind.moved_to(foot).curve.moisture_at(settings, foot),
       },
       top: Reading {
-        time: top.curve.start,
-        moisture: top.curve.moisture_at(settings, top.curve.start),
+        time: top.curve.top,
+        moisture: top.curve.moisture_at(settings, top.curve.top),
       },
       half_lives: half_lives.after_soaking(top, later),
     }

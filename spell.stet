@@ -4,13 +4,13 @@
 // a restart or a correction cut short just inherits it. This uses how much water the curves stand
 // for, which doesn't depend on where they start and end.
 
-import ./curve { Curve, band_height }
+import ./curve { band_height }
 import ./curves { Cursor }
 import ./decay { Halvings, Speed }
 
 const day = 24 * 3600
 
-// The curves from one time that the bed got water to the next.
+// The curves from one time that the bed got water to the next. It starts at the first one's top.
 pub type Spell {
   pub readonly first: Cursor,
   pub readonly last: Cursor,
@@ -25,7 +25,7 @@ pub type Spell {
 
 // It has no reading after `until`.
 pub fn Spell.starting_at(first: Cursor, until: u32, may_drain: Bool) -> Spell {
-  require first.curve.start <= until
+  require first.curve.top <= until
   claim identical(result.first, first)
 
   var last = first, day_before = first
@@ -33,26 +33,26 @@ pub fn Spell.starting_at(first: Cursor, until: u32, may_drain: Bool) -> Spell {
     decreases last.later.remaining().size
 
     next = last.next() else break
-    if next.curve.is_soaking() or next.curve.start > until { break }
+    if next.curve.is_soaking() or next.curve.top > until { break }
 
     // A shower may be too gentle for a soaking, but it would still hide the drying. Looking a
     // day back keeps a wobble that hasn't been learned from being taken for one.
-    time = u32(max(Int(next.curve.start) - day, Int(day_before.curve.start)))
+    time = u32(max(Int(next.curve.top) - day, Int(day_before.curve.top)))
     day_before = day_before.moved_to(time)
-    earlier = day_before.curve.water_at(min(time, day_before.curve.end))
-    if first_water(next.curve) > min(earlier, first_water(first.curve)) + band_height { break }
+    earlier = day_before.curve.water_at(first.settings(), min(time, day_before.curve.end))
+    if top_water(next) > min(earlier, top_water(first)) + band_height { break }
     last = next
   }
 
   Spell { first, last, end: min(last.curve.end, until), may_drain }
 }
 
-fn first_water(curve: Curve) -> Int { curve.water_at(curve.start) }
+fn top_water(cursor: Cursor) -> Int { cursor.curve.water_at(cursor.settings(), cursor.curve.top) }
 
 // Returns how far the stored readings fell, from its first to its last.
 pub fn Spell.fall(self) -> Int {
   (first, last, settings) = (@first.curve, @last.curve, @first.settings())
-  Int(first.moisture_at(settings, first.start)) - Int(last.moisture_at(settings, @end))
+  Int(first.moisture_at(settings, first.top)) - Int(last.moisture_at(settings, @end))
 }
 
 // How fast a bed dried, until the last time that it's known to have been wet.
@@ -60,9 +60,9 @@ pub data Drying { speed: Speed, wet_until: u32 }
 
 // It's none if the bed was already dry, or the spell has just one reading.
 pub fn Spell.drying(self) -> Drying? {
-  claim if result is some(drying) { @first.curve.start <= drying.wet_until <= @end }
+  claim if result is some(drying) { @first.curve.top <= drying.wet_until <= @end }
 
-  (start, end, settings) = (@first.curve.start, @end, @first.settings())
+  (start, end, settings) = (@first.curve.top, @end, @first.settings())
   if start == end or @first.curve.is_dry_at(settings, start) { return none }
 
   var wet = @first
@@ -90,10 +90,10 @@ pub fn Spell.drying(self) -> Drying? {
 const sample_count = 32
 
 fn Spell.speed_until(self, end: u32) -> Speed {
-  require @first.curve.start <= end
+  require @first.curve.top <= end
 
   // The line leaves out the draining, which takes up to a day, but it keeps at least half the time.
-  start = @first.curve.start
+  start = @first.curve.top
   from = if @may_drain { start + min(day, (end - start) / 2) } else { start }
   seconds = Int(end - from)
   if seconds == 0 { return 0 }
@@ -116,16 +116,16 @@ fn halvings_left(cursor: Cursor, time: u32) -> Int {
   claim 0 <= result < 64 << 16
 
   curve = cursor.curve
-  if time <= curve.end { return halvings_at(curve, time) }
-  before = halvings_at(curve, curve.end)
-  next = (cursor.next() else return before).curve
-  after = halvings_at(next, next.start)
-  before + (after - before) * Int(time - curve.end) / Int(next.start - curve.end)
+  if time <= curve.end { return halvings_at(cursor, time) }
+  before = halvings_at(cursor, curve.end)
+  next = cursor.next() else return before
+  after = halvings_at(next, next.curve.start)
+  before + (after - before) * Int(time - curve.end) / Int(next.curve.start - curve.end)
 }
 
 // Less water than the tolerance can't be told from none, which would take endless halvings.
-fn halvings_at(curve: Curve, time: u32) -> Halvings {
-  require curve.start <= time
+fn halvings_at(cursor: Cursor, time: u32) -> Halvings {
+  require cursor.curve.start <= time
 
-  decay.halvings_in(u64(max(curve.water_at(time), band_height / 2)))
+  decay.halvings_in(u64(max(cursor.curve.water_at(cursor.settings(), time), band_height / 2)))
 }

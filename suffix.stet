@@ -1,41 +1,95 @@
 // What follows each entry in a log with a soak step, in the codes of codes.stet:
 //
-//   1 bit   for a soaking: whether the curve starts with a watering
+//   number  how many readings come before the curve's top
+//   1 bit   if any do: whether they're waterings
+//   signed  if any do: where their ramp starts, and then where it ends
+//   1 bit   for a soaking: whether its top is a watering
 //   number  for a soaking: how many intervals earlier its foot is than the Bed expects
 //
-// With no soak step, each soaking's curve is a watering, and has the foot that's expected.
+// A ramp is expected to lie on the line from the curve before it to the peak. With no soak step
+// there are no ramps, and each soaking's curve is a watering with the foot that's expected.
 
 import ./bed { Bed }
-import ./codes { Damaged, Reader, Writer, number_bits }
-import ./curve { Curve }
+import ./codes { Damaged, Reader, Signed, Writer, number_bits, signed_bits }
+import ./curve { Curve, Steps }
+import ./ramp { Ramp }
 import ./settings { Settings }
 
+const count_order = 0
+const ramp_order = 0
 const foot_order = 0
 
 // Only a soaking has a rise.
-pub data Suffix { rise: Rise? }
+pub data Suffix { ramp: RampChange?, rise: Rise? }
+
+pub data RampChange { count: u32, are_waterings: Bool, from: Signed, to: Signed } where count > 0
 
 pub data Rise { is_watering: Bool, foot_change: u32 }
 
 pub fn Suffix.of(settings: Settings, bed: Bed, curve: Curve) -> Suffix {
-  Suffix {
-    rise: curve.foot.map(foot => Rise {
-      is_watering: curve.is_watering,
-      foot_change: (bed.expected_foot() - foot) / settings.interval,
-    }),
+  require bed.is_before(curve.start)
+
+  Suffix { ramp: RampChange.of(settings, bed, curve), rise: Rise.of(settings, bed, curve) }
+}
+
+fn RampChange.of(settings: Settings, bed: Bed, curve: Curve) -> RampChange? {
+  require bed.is_before(curve.start)
+
+  count = curve.ramp_count(settings)
+  if count == 0 { return none }
+  RampChange {
+    count,
+    are_waterings: curve.ramp.are_waterings,
+    from: Int(curve.ramp.from) - expected_from(bed, curve.start, count, curve.peak()),
+    to: Int(curve.ramp.to) - curve.peak(),
+  }
+}
+
+fn expected_from(bed: Bed, start: u32, count: u32, peak: Int) -> Int {
+  require bed.is_before(start)
+
+  before = bed.expected_at(start).peak()
+  before + (peak - before) / (Int(count) + 1)
+}
+
+fn Rise.of(settings: Settings, bed: Bed, curve: Curve) -> Rise? {
+  foot = try curve.foot
+  Rise {
+    is_watering: curve.is_watering,
+    foot_change: (bed.expected_foot() - foot) / settings.interval,
   }
 }
 
 pub fn Suffix.implied(is_soaking: Bool) -> Suffix {
-  Suffix { rise: if is_soaking { Rise { is_watering: true, foot_change: 0 } } else { none } }
+  Suffix {
+    ramp: none,
+    rise: if is_soaking { Rise { is_watering: true, foot_change: 0 } } else { none },
+  }
 }
 
-pub spec fn Suffix.bits(self) -> [Int] {
-  rise = @rise else return []
+pub spec fn Suffix.bits(self) -> [Int] { ramp_bits(@ramp) + rise_bits(@rise) }
+
+spec fn ramp_bits(change: RampChange?) -> [Int] {
+  ramp = change else return number_bits(0, count_order)
+  number_bits(ramp.count, count_order)
+    + [Int(ramp.are_waterings)]
+    + signed_bits(ramp.from, ramp_order)
+    + signed_bits(ramp.to, ramp_order)
+}
+
+spec fn rise_bits(change: Rise?) -> [Int] {
+  rise = change else return []
   [Int(rise.is_watering)] + number_bits(rise.foot_change, foot_order)
 }
 
 pub fn Suffix.write(self, edit writer: Writer) {
+  writer.put_number(@ramp?.count else 0, count_order)
+  if @ramp is some(ramp) {
+    writer.put(u64(Int(ramp.are_waterings)), 1)
+    writer.put_signed(ramp.from, ramp_order)
+    writer.put_signed(ramp.to, ramp_order)
+  }
+
   if @rise is some(rise) {
     writer.put(u64(Int(rise.is_watering)), 1)
     writer.put_number(rise.foot_change, foot_order)
@@ -43,9 +97,38 @@ pub fn Suffix.write(self, edit writer: Writer) {
 }
 
 pub fn read(edit reader: Reader, is_soaking: Bool) -> Suffix fails Damaged {
-  if not is_soaking { return Suffix { rise: none } }
   Suffix {
-    rise: Rise { is_watering: reader.get(1) == 1, foot_change: reader.get_number(foot_order) },
+    ramp: read_ramp(edit reader),
+    rise: if is_soaking { read_rise(edit reader) } else { none },
+  }
+}
+
+fn read_ramp(edit reader: Reader) -> RampChange? fails Damaged {
+  count = reader.get_number(count_order)
+  if count == 0 { return none }
+  RampChange {
+    count,
+    are_waterings: reader.get(1) == 1,
+    from: reader.get_signed(ramp_order),
+    to: reader.get_signed(ramp_order),
+  }
+}
+
+fn read_rise(edit reader: Reader) -> Rise fails Damaged {
+  Rise { is_watering: reader.get(1) == 1, foot_change: reader.get_number(foot_order) }
+}
+
+// Returns the ramp that leads from `start` to the top of `curve`.
+pub fn RampChange.ramp(self, bed: Bed, start: u32, curve: Curve) -> Ramp fails Damaged {
+  require bed.is_before(start)
+
+  // Each watering lies in a soaking.
+  if @are_waterings and not curve.is_soaking() { fail :impossible_value }
+  Ramp {
+    from: Steps.of(expected_from(bed, start, @count, curve.peak()) + @from)
+      else fail :impossible_value,
+    to: Steps.of(curve.peak() + @to) else fail :impossible_value,
+    are_waterings: @are_waterings,
   }
 }
 
