@@ -2,12 +2,16 @@
 
 import ./bed { Bed }
 import ./curve { Curve, Reading }
+import ./ramp { Slack }
 import ./settings { Settings }
 
 // A log with no soak step or no readings has just the defaults.
 pub data Climb {
   // The latest reading that didn't climb, exactly.
   foot: Reading = Reading { time: 0, moisture: 0 },
+
+  // That of the last curve's ramp, if it can still grow.
+  slack: Slack = Slack {},
 }
 
 pub fn Climb.from_foot(settings: Settings, foot: Reading) -> Climb {
@@ -32,18 +36,22 @@ pub fn Climb.suits(self, settings: Settings, bed: Bed, last_moisture: u16) -> Bo
     and last.ends_in_soaking() == settings.passes_threshold(@foot.moisture, last_moisture)
 }
 
-// That's the foot's time in 4 bytes, and its moisture in 2.
-pub const saved_size = 6
+// That's the foot's time in 4 bytes and its moisture in 2, and then the slack below and above.
+pub const saved_size = 8
 
 pub fn Climb.saved(self) -> [u8; saved_size] {
   var bytes = [u8(0); saved_size]
   bytes.store_be32(0, @foot.time)
   bytes.store_be16(4, @foot.moisture)
+  (bytes[6], bytes[7]) = (@slack.below, @slack.above)
   bytes
 }
 
 pub fn Climb.from_saved(bytes: [u8]) -> Climb {
   require bytes.size == saved_size
 
-  Climb { foot: Reading { time: bytes.load_be32(0), moisture: bytes.load_be16(4) } }
+  Climb {
+    foot: Reading { time: bytes.load_be32(0), moisture: bytes.load_be16(4) },
+    slack: Slack { below: bytes[6], above: bytes[7] },
+  }
 }

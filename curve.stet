@@ -207,6 +207,10 @@ pub fn Band.around(settings: Settings, moisture: u16, wobble: i32 = 0) -> Band {
   Band { bottom: (lowest * band_height - band_height / 2).ceil_div(window(settings)) - wobble }
 }
 
+pub fn Curve.band_for(self, settings: Settings, time: u32, moisture: u16) -> Band {
+  Band.around(settings, moisture, i32(@wobble.height_at(time)))
+}
+
 pub fn Band.has(self, height: Int) -> Bool { @bottom <= height < @bottom + band_height }
 
 // Returns the lowest of the `steps_per_band` whole steps that are in the band.

@@ -39,7 +39,7 @@ pub spec fn Fit.matches(self, settings: Settings, reading: Reading) -> Bool {
     @spans[rate].lies_in(
       @expected.line_at(Rate(rate), reading.time),
       @base,
-      band_for(settings, @expected, reading.time, reading.moisture),
+      @expected.band_for(settings, reading.time, reading.moisture),
     )
   }
 }
@@ -100,7 +100,7 @@ pub fn Fit.correction(settings: Settings, expected: Curve, moisture: u16) -> Fit
   require not expected.is_soaking()
   claim result.matches(settings, Reading { time: expected.top, moisture })
 
-  base = band_for(settings, expected, expected.top, moisture).lowest_step() - Int(expected.excess)
+  base = expected.band_for(settings, expected.top, moisture).lowest_step() - Int(expected.excess)
   Fit.new(expected, Steps(base), steps_per_band - 1)
 }
 
@@ -108,7 +108,7 @@ pub fn Fit.correction(settings: Settings, expected: Curve, moisture: u16) -> Fit
 pub fn Fit.soaking(settings: Settings, bed: Bed, carried: Curve, foot: u32, moisture: u16) -> Fit {
   claim result.matches(settings, Reading { time: carried.top, moisture })
 
-  peak = Steps(band_for(settings, carried, carried.top, moisture).middle_step())
+  peak = Steps(carried.band_for(settings, carried.top, moisture).middle_step())
   most_excess = u8(peak.clamp(0, 255))
   Fit.new(bed.expected_soaking(carried, foot, peak), peak - most_excess, most_excess)
 }
@@ -173,10 +173,6 @@ pub fn Fit.from_saved(curve: Curve, bytes: [u8]) -> Fit? {
   Fit { expected, base, spans, cheapest }
 }
 
-fn band_for(settings: Settings, curve: Curve, time: u32, moisture: u16) -> Band {
-  Band.around(settings, moisture, i32(curve.wobble.height_at(time)))
-}
-
 fn Fit.new(expected: Curve, base: Steps, high: u8) -> Fit {
   proved require expected.can_hold(base), expected.can_hold(base + high)
 
@@ -205,7 +201,7 @@ pub fn Fit.extended(self, settings: Settings, time: u32, moisture: u16) -> Fit? 
     }
   }
 
-  band = band_for(settings, @expected, time, moisture)
+  band = @expected.band_for(settings, time, moisture)
   var spans = @spans
   for rate, span in @spans {
     // A user's release proves this function with no saved proofs, and needs these to do so.

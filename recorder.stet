@@ -9,6 +9,7 @@ import ./curve { Curve, Reading }
 import ./entries
 import ./fit { Fit }
 import ./layout { Contents, Ending, Outline, Prefix }
+import ./ramp
 import ./settings { Settings }
 import ./stored
 import ./wobble { Learner, Wobble }
@@ -317,32 +318,62 @@ pub fn Recorder.with_reading(self, time: u32, moisture: u16) -> Recorder {
   is_soaking = @settings.passes_threshold(foot.moisture, moisture)
 
   next = Recorder { ..self, last_moisture: moisture, climb: Climb.from_foot(@settings, foot) }
+
+  // Water that's soaking in would be taken for part of the wobble, even before it's a soaking.
   var learner = @learner
-  if not is_soaking {
+  if not is_soaking and Int(moisture) - Int(foot.moisture) <= @settings.tolerance {
     learner.learn(last.end, time, curve.height_change(@settings, @last_moisture, moisture))
-    is_next = time - last.end == @settings.interval
-    if is_next and open.extended(@settings, time, moisture) is some(longer) {
-      return Recorder { ..next, open: longer, added: proof_only(@added + [reading]), learner }
+  }
+
+  // If all of the open curve is in this climb, its top moves on, and the old one joins its ramp.
+  is_next = time - last.end == @settings.interval
+  is_in_climb = @settings.has_soak_step() and last.top == last.end and @bed.allows_foot(foot.time)
+  if is_next
+      and is_in_climb
+      and ramp.grown(@settings, last, @climb.slack, @last_moisture, reading) is some(grown) {
+    carried = Curve {
+      ..@bed.expected_at(time),
+      start: last.start,
+      is_watering,
+      ramp: grown.ramp,
+      wobble: last.wobble,
     }
+
+    return Recorder {
+      ..next,
+      open: fit_from(@settings, @bed, carried, foot, moisture),
+      added: proof_only([reading]),
+      learner,
+      climb: Climb { foot, slack: grown.slack },
+    }
+  }
+
+  if is_next and not is_soaking and open.extended(@settings, time, moisture) is some(longer) {
+    return Recorder { ..next, open: longer, added: proof_only(@added + [reading]), learner }
   }
 
   var bed = @bed
   bed.learn(@settings, last)
   carried = Curve { ..bed.expected_at(time), is_watering, wobble: learner.revised(last.wobble) }
-  fresh = if is_soaking {
-    Fit.soaking(@settings, bed, carried, foot.time, moisture)
-  } else {
-    Fit.correction(@settings, carried, moisture)
-  }
-
   Recorder {
     ..next,
-    open: fresh,
+    open: fit_from(@settings, bed, carried, foot, moisture),
     added: proof_only([reading]),
     learner,
     bed,
     closed: proof_only(@closed + [last]),
     entry_start: @entry_end,
+  }
+}
+
+// Starts a fit with the reading at the top of `carried`.
+fn fit_from(settings: Settings, bed: Bed, carried: Curve, foot: Reading, moisture: u16) -> Fit {
+  require not carried.is_soaking()
+
+  if settings.passes_threshold(foot.moisture, moisture) {
+    Fit.soaking(settings, bed, carried, foot.time, moisture)
+  } else {
+    Fit.correction(settings, carried, moisture)
   }
 }
 

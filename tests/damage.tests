@@ -1,7 +1,7 @@
 import codec
 import soilcurve { BedLog, Settings }
 import ../demo/garden
-import ./helpers { hour, hourly, readings_of, soaked }
+import ./helpers { drip, hour, hourly, readings_of, soaked }
 
 // It has waterings, corrections and a gap.
 fn sample(settings: Settings = hourly) -> List<u8> {
@@ -43,6 +43,15 @@ test "a log is refused if it has another format's id" {
     bytes[0] = id
     expect soilcurve.read(bytes) fails _
   }
+}
+
+test "a log that's partway up a soaking is refused if it's cut short or has a bit flipped" {
+  var log = BedLog<320>.new(soaked)
+  for reading in drip(8)[..=92] { log.record(reading.time, reading.moisture) }
+  expect log.history().soakings().map(soaking => (soaking.foot.time, soaking.top.time))
+    == [(88 * hour, 92 * hour)]
+  for size in 0..log.bytes().size { expect soilcurve.read(log.bytes()[..size]) fails :truncated }
+  expect_flips_refused(log.bytes())
 }
 
 // This has the first format. If the last bit of byte 46 is flipped, these entries end early, and by

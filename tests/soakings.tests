@@ -1,5 +1,5 @@
-import soilcurve { BedLog, HalfLives, Settings }
-import ./helpers { Event, expect_holds, hour, hourly, readings_of, soaked }
+import soilcurve { BedLog, HalfLives, Reading, Settings }
+import ./helpers { Event, drip, expect_holds, fall, hour, hourly, readings_of, sensed, soaked }
 
 // Records one reading an hour, and misses those that are none.
 fn logged(settings: Settings, levels: [u16?]) -> BedLog<512> {
@@ -87,4 +87,90 @@ test "after each reading, a log lists just the soakings so far, however often it
     log.record(reading.time, reading.moisture)
     expect_holds(log.history(), readings[..=at])
   }
+}
+
+fn recorded<capacity>(settings: Settings, readings: [Reading]) -> BedLog<capacity> {
+  var log = BedLog<capacity>.new(settings)
+  for reading in readings { log.record(reading.time, reading.moisture) }
+  expect_holds(log.history(), readings)
+  log
+}
+
+fn every_fourth_day(foot: Int) -> List<(Int, Int)> {
+  List.filled_by(45, cycle => (96 * cycle + foot, 96 * cycle + 96))
+}
+
+test "a season of slow drips fits, and lists each one once" {
+  expect drip(8)[87..=97].map(reading => reading.moisture)
+    == [225, 224, 246, 268, 290, 312, 334, 356, 378, 400, 382]
+  (soak_hours, interval, plain_size) = each((8, hour, 948), (2, hour / 4, 1032))
+  readings = drip(soak_hours, interval)
+  log = recorded<320>(Settings { ..soaked, interval: u32(interval) }, readings)
+  expect watering_hours(log) == [] and soaking_hours(log) == every_fourth_day(96 - soak_hours)
+  expect recorded<2048>(Settings { ..hourly, interval: u32(interval) }, readings).bytes().size
+    == plain_size
+}
+
+test "so does a season of three-hour soaks, with each of their waterings" {
+  (log, plain) = (recorded<320>(soaked, drip(3)), recorded<512>(hourly, drip(3)))
+  expect watering_hours(log).size == 135 and soaking_hours(log) == every_fourth_day(93)
+  expect plain.bytes().size == 377
+  expect watering_hours(plain) == watering_hours(log) and soaking_hours(plain) == soaking_hours(log)
+}
+
+test "a steady soak of any length costs little more than a sudden watering" {
+  sudden = recorded<180>(soaked, sensed(4321, hours => fall(F64(hours % 96))))
+  expect watering_hours(sudden).size == 45 and soaking_hours(sudden) == every_fourth_day(95)
+  expect recorded<320>(soaked, drip(each(1..=16))).bytes().size <= sudden.bytes().size + 45 * 2
+}
+
+fn expect_fills<capacity>(readings: [Reading]) {
+  var log = BedLog<capacity>.new(soaked), count = 0
+  for reading in readings {
+    log.record(reading.time, reading.moisture) catch :full { break }
+    count += 1
+  }
+
+  expect log.is_full()
+  expect_holds(log.history(), readings[..count])
+}
+
+fn expect_four_fill<least>(readings: [Reading]) {
+  expect_fills<least>(readings)
+  expect_fills<least + 1>(readings)
+  expect_fills<least + 2>(readings)
+  expect_fills<least + 3>(readings)
+}
+
+fn expect_sixteen_fill<least>(readings: [Reading]) {
+  expect_four_fill<least>(readings)
+  expect_four_fill<least + 4>(readings)
+  expect_four_fill<least + 8>(readings)
+  expect_four_fill<least + 12>(readings)
+}
+
+test "a log of each capacity up to 100 fills up, and lists the soakings of what it took" {
+  expect soilcurve.empty_size_with_soak_step == 33
+  readings = drip(8)
+  expect_sixteen_fill<33>(readings)
+  expect_sixteen_fill<49>(readings)
+  expect_sixteen_fill<65>(readings)
+  expect_sixteen_fill<81>(readings)
+  expect_four_fill<97>(readings)
+}
+
+test "a restart from the log alone costs nothing partway up a steady soak" {
+  var log = recorded<64>(soaked, drip(8)[..=89])
+  for reading in drip(8)[90..=96] {
+    log = BedLog<64>.resume(log.bytes())
+    log.record(reading.time, reading.moisture)
+  }
+
+  expect log.bytes() == recorded<64>(soaked, drip(8)[..=96]).bytes()
+}
+
+test "one soaking can climb the sensor's whole range, a unit at a time" {
+  settings = Settings { ..hourly, interval: 1, tolerance: each(u16(0), 10), soak_step: 0 }
+  readings = List.filled_by(65536, at => Reading { time: u32(at), moisture: u16(at) })
+  expect recorded<4096>(settings, readings).history().soakings().count() == 1
 }

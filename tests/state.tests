@@ -1,6 +1,6 @@
 import soilcurve { BadState, BedLog, Damaged, Settings, TooLarge }
 import ../demo/garden
-import ./helpers { Event, hour, hourly, readings_of, season, soaked }
+import ./helpers { Event, drip, hour, hourly, readings_of, season, soaked }
 
 // The logger loses its memory, and goes on from what it saved.
 fn restarted<capacity>(log: BedLog<capacity>) -> BedLog<capacity> {
@@ -17,6 +17,16 @@ test "a logger that powers off between readings still fits its season" {
   }
 
   expect solar.bytes().size == 134 and not solar.is_full()
+}
+
+test "so does one whose water soaks in slowly" {
+  var steady = BedLog<320>.new(soaked), solar = BedLog<320>.new(soaked)
+  for reading in drip(8) {
+    solar = restarted(solar)
+    steady.record(reading.time, reading.moisture)
+    solar.record(reading.time, reading.moisture)
+    expect solar.bytes() == steady.bytes()
+  }
 }
 
 // Each bit of `restarts` says whether there's one before a reading, in turn.
