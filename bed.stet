@@ -68,10 +68,11 @@ pub spec fn Bed.can_store(self, settings: Settings, curve: Curve) -> Bool {
   if not is_on_schedule { return false }
   if curve.start == curve.top and curve.ramp != Ramp {} { return false }
   if curve.start < curve.top and not settings.has_soak_step() { return false }
+  if curve.ramp_count(settings) > ramp.max_count { return false }
   carried = @expected_at(curve.top)
   foot = curve.foot
     else return not curve.is_watering
-      and not curve.ramp.are_waterings
+      and not curve.ramp.may_have_waterings()
       and curve.excess == carried.excess
       and curve.draining == carried.draining
 

@@ -27,7 +27,7 @@ pub type Order = Int where 0 <= it <= 32
 pub type Signed = Int where -(1 << 31) < it < 1 << 31
 
 const max_code_bits = 65
-pub const writer_bits = 768
+pub const writer_bits = 800
 
 pub spec fn unary(count: Int) -> [Int] {
   opaque

@@ -98,9 +98,19 @@ pub fn Curve.ramp_count(self, settings: Settings) -> u32 {
   if @start == @top { 0 } else { (@top - @start - 1) / settings.interval + 1 }
 }
 
-// Its waterings are a run of readings, which ends at its top or just before that.
-pub fn Curve.watering_count(self, settings: Settings) -> Int {
-  Int(@is_watering) + if @ramp.are_waterings { Int(@ramp_count(settings)) } else { 0 }
+// Whether the reading at this position in the curve is a watering.
+pub fn Curve.is_watering_at(self, settings: Settings, at: Size) -> Bool {
+  count = @ramp_count(settings)
+  if at < count { @ramp.is_watering_at(at) } else { at == count and @is_watering }
+}
+
+// Returns the position of its first watering from `from` on.
+pub fn Curve.find_watering(self, settings: Settings, from: Size) -> Size? {
+  for at in from..Int(@ramp_count(settings)) + 1 {
+    if @is_watering_at(settings, at) { return at }
+  }
+
+  none
 }
 
 // `dry` is only about what dry soil reads, and within twice the tolerance of it any rate fits.

@@ -31,7 +31,7 @@ pub const end_bits = end_tag + 1
 
 // No entry is longer than this.
 pub const max_plain_bits = 464
-pub const max_soak_bits = 576
+pub const max_soak_bits = 544
 
 pub spec fn max_bits(settings: Settings) -> Int {
   if settings.has_soak_step() { max_soak_bits } else { max_plain_bits }

@@ -89,6 +89,7 @@ data Approach {
   from: Level,
   to: Level,
   are_waterings: Bool,
+  exceptions: u16,
   is_watering: Bool,
   hidden: u8,
 }
@@ -101,8 +102,11 @@ test "with a soak step, each curve reads back with its ramp and its foot" (
     var curve = planned(bed, Plan { ..plan, missing: u8(plan.missing % 4 + approach.count % 40) })
     if approach.count % 40 > 0 {
       curve.start -= u32(approach.count % 40) * 3600
-      are_waterings = approach.are_waterings and curve.is_soaking()
-      curve.ramp = Ramp { from: approach.from, to: approach.to, are_waterings }
+      curve.ramp = Ramp { from: approach.from, to: approach.to }
+      if curve.is_soaking() {
+        (curve.ramp.are_waterings, curve.ramp.exceptions) =
+          (approach.are_waterings, approach.exceptions)
+      }
     }
 
     if curve.foot is some(foot) {
@@ -135,7 +139,7 @@ test "soakings that overlap are refused, and so is a watering outside one" {
   expect read_back(bed, Curve { ..next, foot: bed.last_top - 3600 }) fails :impossible_value
 
   correction = planned(bed, Plan { ..plan, is_watering: false })
-  ramp = Ramp { are_waterings: true }
+  ramp = each(Ramp { are_waterings: true }, Ramp { exceptions: 1 })
   expect read_back(bed, Curve {
     ..correction,
     start: correction.top - 3600,

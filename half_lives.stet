@@ -86,7 +86,7 @@ fn Tally.add_stretch(edit self, first: Cursor, until: u32) {
 
     @add_drying(spell)
     next = spell.last.next() else break
-    if next.curve.watering_count(next.settings()) > 0 or next.curve.top > until { break }
+    if next.curve.find_watering(next.settings(), 0) is not none or next.curve.top > until { break }
     spell = Spell.starting_at(next, until, may_drain: true)
   }
 }

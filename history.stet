@@ -179,8 +179,8 @@ pub Readings is Iterator {
 pub type Waterings {
   curves: Curves,
 
-  // How many waterings are still to come from the curve that was last decoded.
-  left: Size = 0,
+  // How many readings it has passed, in the curve that was last decoded.
+  passed: Size = 0,
 }
 
 // Whether these are that History's waterings.
@@ -222,29 +222,37 @@ pub Waterings is Iterator {
     claim never allocates
     claim terminates
 
-    settings = @curves.settings
     var earlier: Curve? = none
-    while @left == 0 {
+    loop {
       decreases @curves.remaining().size
 
-      earlier = @curves.bed.last
-      @left = (try @curves.next()).watering_count(settings)
-    }
+      if @curves.bed.last is some(curve)
+          and curve.find_watering(@curves.settings, @passed) is some(at) {
+        @passed = at + 1
+        return watering_at(Cursor.behind(@curves) else never, at, earlier)
+      }
 
-    cursor = Cursor.behind(@curves) else never
-    curve = cursor.curve
-    at = Int(curve.ramp_count(settings)) + Int(curve.is_watering) - @left
-    @left -= 1
-    time = u32(Int(curve.start) + at * Int(settings.interval))
-    before = if at == 0 { earlier else never } else { curve }
-    previous_time = if at == 0 { before.end } else { time - settings.interval }
-    Watering {
-      time,
-      previous_time,
-      peak: curve.moisture_at(settings, time),
-      previous_moisture: before.moisture_at(settings, previous_time),
-      // The bed had no time to dry if the next reading is a watering too.
-      half_lives: if @left > 0 { half_lives.unknown } else { half_lives.after_watering(cursor) },
+      earlier = @curves.bed.last
+      _ = try @curves.next()
+      @passed = 0
     }
+  }
+}
+
+// `at` is a position in the cursor's curve. If it's 0, `earlier` has to be the curve before.
+fn watering_at(cursor: Cursor, at: Size, earlier: Curve?) -> Watering {
+  (curve, settings) = (cursor.curve, cursor.settings())
+  time = u32(Int(curve.start) + at * Int(settings.interval))
+  before = if at == 0 { earlier else never } else { curve }
+  previous_time = if at == 0 { before.end } else { time - settings.interval }
+
+  // The bed only climbs between two waterings of one curve.
+  is_last = curve.find_watering(settings, at + 1) is none
+  Watering {
+    time,
+    previous_time,
+    peak: curve.moisture_at(settings, time),
+    previous_moisture: before.moisture_at(settings, previous_time),
+    half_lives: if is_last { half_lives.after_watering(cursor) } else { half_lives.unknown },
   }
 }

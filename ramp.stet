@@ -11,8 +11,28 @@ pub data Ramp {
   from: Steps = 0,
   to: Steps = 0,
 
-  // Either all of its readings are waterings, or none is.
+  // Whether its readings are waterings, and a bit for each of the first few that's an exception.
+  // With those, a soak whose steps are about the threshold doesn't need a curve for each.
   are_waterings: Bool = false,
+  exceptions: u16 = 0,
+}
+
+const max_exceptions = 16
+
+// Each reading is higher than the last, so no climb has more.
+pub const max_count = 65535
+
+pub fn Ramp.is_watering_at(self, at: Size) -> Bool {
+  @are_waterings != (at < max_exceptions and (@exceptions >> at) % 2 == 1)
+}
+
+pub fn Ramp.may_have_waterings(self) -> Bool { @are_waterings or @exceptions != 0 }
+
+// Returns none if that would be an exception, and it's too far along for one.
+fn Ramp.with_reading(self, at: Size, is_watering: Bool) -> Ramp? {
+  if @is_watering_at(at) == is_watering { return self }
+  if at >= max_exceptions { return none }
+  Ramp { ..self, exceptions: @exceptions ^ (u16(1) << at) }
 }
 
 // A slope is in these parts of a step for each reading. This is part of the format.
@@ -60,7 +80,8 @@ pub fn grown(
     return Growing { ramp: first, slack: Slack {} }
   }
 
-  if ramp.are_waterings != curve.is_watering { return none }
+  if count >= max_count { return none }
+  marked = try ramp.with_reading(count, curve.is_watering)
   bottom = top.bottom - Int(ramp.from) * whole
   var least = bottom.ceil_div(count * part_height)
   var most = (bottom + band_height - 1).floor_div(count * part_height)
@@ -75,7 +96,7 @@ pub fn grown(
   least_rise = (least * (count + 1)).ceil_div(parts_per_step)
   most_rise = (most * (count + 1)).floor_div(parts_per_step)
   if least_rise > most_rise { return none }
-  longer = Ramp { ..ramp, to: try Steps.of(Int(ramp.from) + wanted.clamp(least_rise, most_rise)) }
+  longer = Ramp { ..marked, to: try Steps.of(Int(ramp.from) + wanted.clamp(least_rise, most_rise)) }
   slope = longer.slope(count + 1)
   Growing {
     ramp: longer,

@@ -2,6 +2,7 @@
 //
 //   number  how many readings come before the curve's top
 //   1 bit   if any do: whether they're waterings
+//   number  if any do: the exceptions to that, with the first reading's in the lowest bit
 //   signed  if any do: where their ramp starts, and then where it ends
 //   1 bit   for a soaking: whether its top is a watering
 //   number  for a soaking: how many intervals earlier its foot is than the Bed expects
@@ -16,13 +17,15 @@ import ./ramp { Ramp }
 import ./settings { Settings }
 
 const count_order = 0
+const exceptions_order = 0
 const ramp_order = 0
 const foot_order = 0
 
 // Only a soaking has a rise.
 pub data Suffix { ramp: RampChange?, rise: Rise? }
 
-pub data RampChange { count: u32, are_waterings: Bool, from: Signed, to: Signed } where count > 0
+pub data RampChange { count: u16, are_waterings: Bool, exceptions: u16, from: Signed, to: Signed }
+  where count > 0
 
 pub data Rise { is_watering: Bool, foot_change: u32 }
 
@@ -35,17 +38,18 @@ pub fn Suffix.of(settings: Settings, bed: Bed, curve: Curve) -> Suffix {
 fn RampChange.of(settings: Settings, bed: Bed, curve: Curve) -> RampChange? {
   require bed.is_before(curve.start)
 
-  count = curve.ramp_count(settings)
+  count = u16(curve.ramp_count(settings))
   if count == 0 { return none }
   RampChange {
     count,
     are_waterings: curve.ramp.are_waterings,
+    exceptions: curve.ramp.exceptions,
     from: Int(curve.ramp.from) - expected_from(bed, curve.start, count, curve.peak()),
     to: Int(curve.ramp.to) - curve.peak(),
   }
 }
 
-fn expected_from(bed: Bed, start: u32, count: u32, peak: Int) -> Int {
+fn expected_from(bed: Bed, start: u32, count: u16, peak: Int) -> Int {
   require bed.is_before(start)
 
   before = bed.expected_at(start).peak()
@@ -73,6 +77,7 @@ spec fn ramp_bits(change: RampChange?) -> [Int] {
   ramp = change else return number_bits(0, count_order)
   number_bits(ramp.count, count_order)
     + [Int(ramp.are_waterings)]
+    + number_bits(ramp.exceptions, exceptions_order)
     + signed_bits(ramp.from, ramp_order)
     + signed_bits(ramp.to, ramp_order)
 }
@@ -86,6 +91,7 @@ pub fn Suffix.write(self, edit writer: Writer) {
   writer.put_number(@ramp?.count else 0, count_order)
   if @ramp is some(ramp) {
     writer.put(u64(Int(ramp.are_waterings)), 1)
+    writer.put_number(ramp.exceptions, exceptions_order)
     writer.put_signed(ramp.from, ramp_order)
     writer.put_signed(ramp.to, ramp_order)
   }
@@ -104,11 +110,12 @@ pub fn read(edit reader: Reader, is_soaking: Bool) -> Suffix fails Damaged {
 }
 
 fn read_ramp(edit reader: Reader) -> RampChange? fails Damaged {
-  count = reader.get_number(count_order)
+  count = u16.of(reader.get_number(count_order)) else fail :impossible_value
   if count == 0 { return none }
   RampChange {
     count,
     are_waterings: reader.get(1) == 1,
+    exceptions: u16.of(reader.get_number(exceptions_order)) else fail :impossible_value,
     from: reader.get_signed(ramp_order),
     to: reader.get_signed(ramp_order),
   }
@@ -122,14 +129,17 @@ fn read_rise(edit reader: Reader) -> Rise fails Damaged {
 pub fn RampChange.ramp(self, bed: Bed, start: u32, curve: Curve) -> Ramp fails Damaged {
   require bed.is_before(start)
 
-  // Each watering lies in a soaking.
-  if @are_waterings and not curve.is_soaking() { fail :impossible_value }
-  Ramp {
+  ramp = Ramp {
     from: Steps.of(expected_from(bed, start, @count, curve.peak()) + @from)
       else fail :impossible_value,
     to: Steps.of(curve.peak() + @to) else fail :impossible_value,
     are_waterings: @are_waterings,
+    exceptions: @exceptions,
   }
+
+  // Each watering lies in a soaking.
+  if ramp.may_have_waterings() and not curve.is_soaking() { fail :impossible_value }
+  ramp
 }
 
 pub fn Rise.foot(self, settings: Settings, bed: Bed) -> u32 fails Damaged {

@@ -174,3 +174,25 @@ test "one soaking can climb the sensor's whole range, a unit at a time" {
   readings = List.filled_by(65536, at => Reading { time: u32(at), moisture: u16(at) })
   expect recorded<4096>(settings, readings).history().soakings().count() == 1
 }
+
+// Each bit of `steps` says whether one is a watering, in turn.
+test "a steady soak keeps each watering when its steps are about the threshold" (steps: u32) {
+  var levels: List<u16?> = [200], level = u16(200)
+  for at in 0..32 {
+    level += if (steps >> at) % 2 == 1 { 31 } else { 30 }
+    levels.push(level)
+  }
+
+  log = logged(soaked, levels)
+  expect watering_hours(log)
+    == List.filled_by(32, at => at + 1).filter(at => (steps >> (at - 1)) % 2 == 1)
+  expect soaking_hours(log) == [(0, 32)]
+}
+
+test "and takes at most two bytes more for that" {
+  (mixed, even) = (
+    logged(soaked, [200, 230, 261, 291, 322, 352, 383]),
+    logged(soaked, [200, 230, 260, 290, 320, 350, 380]),
+  )
+  expect watering_hours(mixed) == [2, 4, 6] and mixed.bytes().size <= even.bytes().size + 2
+}
