@@ -57,10 +57,19 @@ pub spec fn Bed.leads_to(self, settings: Settings, curve: Curve?) -> Bool {
   @due(settings) <= next.start and settings.is_due(next.end)
 }
 
+// Whether it could have learned from curves that entries held.
+pub spec fn Bed.is_sound(self, settings: Settings) -> Bool {
+  last = @last else return true
+  settings.has_slot(@due(settings))
+    and settings.is_due(last.next_foot())
+    and settings.start <= @last_top
+    and if last.is_soaking() { @last_top == last.top } else { @last_top <= last.top }
+}
+
 // Whether an entry can hold this curve, as the bed's next one. It has to be on the schedule, and to
 // have what an entry leaves out.
 pub spec fn Bed.can_store(self, settings: Settings, curve: Curve) -> Bool {
-  is_on_schedule = settings.has_slot(@due(settings))
+  is_on_schedule = @is_sound(settings)
     and @due(settings) <= curve.start
     and settings.is_due(curve.start)
     and settings.is_due(curve.top)
@@ -69,23 +78,31 @@ pub spec fn Bed.can_store(self, settings: Settings, curve: Curve) -> Bool {
   if curve.start == curve.top and curve.ramp != Ramp {} { return false }
   if curve.start < curve.top and not settings.has_soak_step() { return false }
   if curve.ramp_count(settings) > ramp.max_count { return false }
-  carried = @expected_at(curve.top)
-  foot = curve.foot
-    else return not curve.is_watering
-      and not curve.ramp.may_have_waterings()
-      and curve.excess == carried.excess
-      and curve.draining == carried.draining
-
-  curve.drying == carried.drying
-    and settings.is_due(foot)
+  if not @can_store_shape(curve) { return false }
+  foot = curve.foot else return not curve.is_watering and not curve.ramp.may_have_waterings()
+  settings.is_due(foot)
     and @allows_foot(foot)
     and (settings.has_soak_step() or (curve.is_watering and foot == @expected_foot()))
+}
+
+// Whether the curve has the rate and the excess that an entry leaves out.
+pub spec fn Bed.can_store_shape(self, curve: Curve) -> Bool {
+  require @is_before(curve.top)
+
+  carried = @expected_at(curve.top)
+  if curve.is_soaking() {
+    curve.drying == carried.drying
+  } else {
+    curve.excess == carried.excess and curve.draining == carried.draining
+  }
 }
 
 pub fn Bed.expected_foot(self) -> u32 { @last.map(last => last.next_foot()) else 0 }
 
 // Whether the next curve can have this foot. The first reading has nothing to rise from.
 pub fn Bed.allows_foot(self, foot: u32) -> Bool {
+  claim if result { @last is some(last) and foot <= @expected_foot() <= last.end }
+
   last = @last else return false
   if last.ends_in_soaking() { last.foot == foot } else { @last_top <= foot <= last.end }
 }
@@ -112,6 +129,8 @@ pub fn Bed.expected_peak(self) -> Int { Int(@settled) + Int(@drained) }
 // Turns `carried` into a soaking that reaches `peak`, and settles as near as it can to where the
 // last one did.
 pub fn Bed.expected_soaking(self, carried: Curve, foot: u32, peak: Steps) -> Curve {
+  require foot < carried.start
+
   excess = u8((Int(peak) - Int(@settled)).clamp(0, 255))
   Curve { ..carried, foot, held: peak - excess, excess }
 }

@@ -8,6 +8,8 @@ import ./entries
 import ./settings { Settings }
 
 pub spec fn is_chain(settings: Settings, curves: [Curve]) -> Bool {
+  claim if result { bed_after(settings, curves).is_sound(settings) }
+
   last = curves.last() else return true
   earlier = curves[..curves.size - 1]
   is_chain(settings, earlier) and bed_after(settings, earlier).can_store(settings, last)
@@ -31,6 +33,14 @@ pub spec fn bits_for(settings: Settings, curves: [Curve]) -> [Int] {
   last = curves.last() else return []
   earlier = curves[..curves.size - 1]
   bits_for(settings, earlier) + entries.bits_for(settings, bed_after(settings, earlier), last)
+}
+
+pub proof fn can_store_each(settings: Settings, curves: [Curve], at: Int) {
+  require 0 <= at < curves.size, is_chain(settings, curves)
+  decreases curves.size
+  claim bed_after(settings, curves[..at]).can_store(settings, curves[at])
+
+  if at < curves.size - 1 { can_store_each(settings, curves[..curves.size - 1], at) }
 }
 
 // What a reader of the entries finds when it has read `count` of them.

@@ -40,6 +40,8 @@ pub fn Climb.suits(self, settings: Settings, bed: Bed, last_moisture: u16) -> Bo
 pub const saved_size = 8
 
 pub fn Climb.saved(self) -> [u8; saved_size] {
+  claim Climb.from_saved(result) == self
+
   var bytes = [u8(0); saved_size]
   bytes.store_be32(0, @foot.time)
   bytes.store_be16(4, @foot.moisture)

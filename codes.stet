@@ -42,6 +42,8 @@ pub spec fn number_bits(number: u32, order: Order) -> [Int] {
   opaque
 
   claim 1 <= result.size <= max_code_bits
+  claim if order <= 8 and number < 1 << 16 { result.size <= 33 }
+  claim if order <= 8 and number <= 3 << 20 { result.size <= 43 }
 
   width = code_width(number, order) - 1
   unary(width - order) + binary(number + (1 << order) - (1 << width), width)
@@ -101,6 +103,14 @@ pub fn Writer.put(edit self, value: u64, width: Int) {
   @buffer.store_be64(at, @buffer.load_be64(at) | ((value <<% (64 - width)) >> (@position % 8)))
   proof stored_word_adds_bits(before, @buffer, @position, value, width)
   @position += width
+}
+
+pub fn Writer.put_flag(edit self, flag: Bool) {
+  require @position < writer_bits
+  claim @position == old @position + 1
+  claim @written() == (old self).written() + [Int(flag)]
+
+  @put(u64(Int(flag)), 1)
 }
 
 pub fn Writer.put_number(edit self, number: u32, order: Order) {
@@ -203,6 +213,15 @@ pub fn Reader.get(edit self, width: Int) -> u32 fails Damaged {
 
   @position += width
   u32((word >> 1) >> (63 - width))
+}
+
+pub fn Reader.get_flag(edit self) -> Bool fails Damaged {
+  claim if succeeds { @has_read(old self, [Int(result)]) }
+  claim every flag: Bool {
+    if (old self).is_at([Int(flag)]) { succeeds and result == flag }
+  }
+
+  @get(1) == 1
 }
 
 // Counts the zeros before the next 1, and moves past them all.

@@ -48,7 +48,9 @@ pub data Curve {
   drying: Rate,
   draining: Rate,
   wobble: Wobble = Wobble {},
-} where start <= top <= end, foot is none or held + excess <= max_steps
+}
+  where start <= top <= end,
+    if foot is some(time) { time < start and held + excess <= max_steps } else { true }
 
 // Returns the reading that the curve stands for at `time`.
 pub fn Curve.moisture_at(self, settings: Settings, time: u32) -> u16 {
@@ -57,6 +59,12 @@ pub fn Curve.moisture_at(self, settings: Settings, time: u32) -> u16 {
 
   // The curve may stray past either end of the sensor's range, but no real reading does.
   u16(to_moisture(settings, @height_at(settings, time)).clamp(0, 65535))
+}
+
+pub fn Curve.reading_at(self, settings: Settings, time: u32) -> Reading {
+  require @start <= time
+
+  Reading { time, moisture: @moisture_at(settings, time) }
 }
 
 // Whether the curve covers the reading's time, and is within the tolerance of it there.
@@ -95,6 +103,11 @@ pub fn Curve.water_at(self, settings: Settings, time: u32) -> Int {
 
 // Returns how many readings come before its top.
 pub fn Curve.ramp_count(self, settings: Settings) -> u32 {
+  claim (result == 0) == (@start == @top)
+  claim if settings.is_due(@start) and settings.is_due(@top) {
+    @top == @start + result * settings.interval and result == (@top - @start) / settings.interval
+  }
+
   if @start == @top { 0 } else { (@top - @start - 1) / settings.interval + 1 }
 }
 
@@ -106,6 +119,14 @@ pub fn Curve.is_watering_at(self, settings: Settings, at: Size) -> Bool {
 
 // Returns the position of its first watering from `from` on.
 pub fn Curve.find_watering(self, settings: Settings, from: Size) -> Size? {
+  claim if result is some(at) {
+    from <= at <= @ramp_count(settings) and @is_watering_at(settings, at)
+  }
+
+  claim every at in from..(result else @ramp_count(settings) + 1) {
+    not @is_watering_at(settings, at)
+  }
+
   for at in from..Int(@ramp_count(settings)) + 1 {
     if @is_watering_at(settings, at) { return at }
   }
@@ -156,6 +177,11 @@ pub fn Curve.continued_at(self, time: u32) -> Curve {
     held: Steps(held),
     excess: u8(excess),
   }
+}
+
+// It with just the one reading, and no watering.
+pub spec fn Curve.at_top(self) -> Curve {
+  Curve { ..self, start: @top, end: @top, ramp: Ramp {}, is_watering: false }
 }
 
 pub fn Curve.is_soaking(self) -> Bool { @foot is not none }
@@ -241,12 +267,19 @@ pub proof fn in_band_is_near(
     .has(curve.line_at(rate, reading.time).at(held))
   claim if curve.varied(rate, held) is some(varied) { varied.reproduces(settings, reading) }
 
-  wobble = curve.wobble.height_at(reading.time)
-  height = curve.line_at(rate, reading.time).at(held) + wobble
-  prove if curve.varied(rate, held) is some(varied) {
-    varied.height_at(settings, reading.time) == height
+  if curve.varied(rate, held) is some(varied) {
+    prove varied.water_at(settings, reading.time) == curve.line_at(rate, reading.time).at(held)
+    water_in_band_is_near(settings, varied, reading)
   }
+}
 
+pub proof fn water_in_band_is_near(settings: Settings, curve: Curve, reading: Reading) {
+  require curve.start <= reading.time <= curve.end
+  require curve.band_for(settings, reading.time, reading.moisture)
+    .has(curve.water_at(settings, reading.time))
+  claim curve.reproduces(settings, reading)
+
+  height = curve.height_at(settings, reading.time)
   lowest =
     (Int(reading.moisture) - settings.tolerance - settings.dry) * band_height - band_height / 2
   bottom = lowest.ceil_div(window(settings))

@@ -74,10 +74,21 @@ pub fn Cursor.behind(curves: Curves) -> Cursor? {
   Cursor { curve: try curves.bed.last, later: curves }
 }
 
-// Returns a cursor at the next curve of `curves`.
-pub fn Cursor.first(take curves: Curves) -> Cursor? {
-  curve = try curves.next()
-  Cursor { curve, later: curves }
+// Returns a cursor at a log's first curve.
+pub fn Cursor.first(curves: Curves) -> Cursor? {
+  proved require curves.count == 0
+  claim (result is none) == (curves.all.size == 0)
+  claim if result is some(first) {
+    first.later.settings == curves.settings
+      and first.later.all == curves.all
+      and first.later.count == 1
+      and first.later.bed.last_top == first.curve.top
+      and not first.curve.is_soaking()
+  }
+
+  var later = curves
+  curve = try later.next()
+  Cursor { curve, later }
 }
 
 pub fn Cursor.settings(self) -> Settings { @later.settings }
@@ -104,8 +115,25 @@ pub fn Cursor.next(self) -> Cursor? {
 
 // Returns a cursor at the next curve that has a foot.
 pub fn Cursor.next_soaking(self) -> Cursor? {
+  claim if result is some(next) {
+    next.follows(self) and next.later.count > @later.count and next.curve.start > @curve.end
+  }
+
+  // It's either more of this soaking, or one that starts no earlier than the last one's top.
+  claim if result is some(next) {
+    next.curve.foot is some(foot)
+      and @settings().is_due(foot)
+      and (foot == @curve.foot or foot >= @later.bed.last_top)
+  }
+
   var later = @later
   loop {
+    invariant later.settings == @later.settings
+      and later.all == @later.all
+      and later.count >= @later.count
+    invariant later.bed.last_top == @later.bed.last_top
+    invariant later.bed.last is some(last)
+      and (last == @curve or (not last.is_soaking() and last.end > @curve.end))
     decreases later.remaining().size
 
     curve = try later.next()

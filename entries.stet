@@ -44,8 +44,10 @@ const held_order = 2
 const rate_order = 0
 
 // An entry's numbers, as they're stored.
-data Entry {
-  missing: u32,
+data Entry { missing: u32, shape: Shape, length: u32 }
+
+// Those that say how a curve dries from its top.
+data Shape {
   wobble_change: WobbleChange,
 
   // Only a soaking has this.
@@ -53,7 +55,6 @@ data Entry {
 
   held_change: Signed,
   rate_change: Signed,
-  length: u32,
 }
 
 data WobbleChange { sine: Signed, cosine: Signed }
@@ -74,6 +75,16 @@ pub spec fn bits_for(settings: Settings, bed: Bed, curve: Curve) -> [Int] {
 spec fn entry_for(settings: Settings, bed: Bed, curve: Curve) -> Entry {
   require bed.can_store(settings, curve)
 
+  Entry {
+    missing: u32((curve.start - bed.due(settings)) / settings.interval),
+    shape: shape_for(bed, curve),
+    length: u32((curve.end - curve.top) / settings.interval),
+  }
+}
+
+spec fn shape_for(bed: Bed, curve: Curve) -> Shape {
+  require bed.is_before(curve.top)
+
   carried = bed.expected_at(curve.top)
   expected = if curve.foot is some(foot) {
     bed.expected_soaking(carried, foot, Steps(curve.peak()))
@@ -81,8 +92,7 @@ spec fn entry_for(settings: Settings, bed: Bed, curve: Curve) -> Entry {
     carried
   }
 
-  Entry {
-    missing: u32((curve.start - bed.due(settings)) / settings.interval),
+  Shape {
     wobble_change: WobbleChange {
       sine: Int(curve.wobble.sine) - carried.wobble.sine,
       cosine: Int(curve.wobble.cosine) - carried.wobble.cosine,
@@ -90,17 +100,16 @@ spec fn entry_for(settings: Settings, bed: Bed, curve: Curve) -> Entry {
     peak_change: if curve.is_soaking() { curve.peak() - bed.expected_peak() } else { none },
     held_change: Int(curve.held) - expected.held,
     rate_change: Int(curve.fitted_rate()) - expected.fitted_rate(),
-    length: u32((curve.end - curve.top) / settings.interval),
   }
 }
 
 spec fn Entry.bits(self, bed: Bed) -> [Int] {
   gap_bits(@missing)
-    + @wobble_change.bits()
-    + kind_bits(@peak_change)
-    + signed_bits(@held_change, held_order)
-    + signed_bits(@rate_change, rate_order)
-    + number_bits(@length, bed.length_order(@peak_change is not none))
+    + @shape.wobble_change.bits()
+    + kind_bits(@shape.peak_change)
+    + signed_bits(@shape.held_change, held_order)
+    + signed_bits(@shape.rate_change, rate_order)
+    + number_bits(@length, bed.length_order(@shape.peak_change is not none))
 }
 
 spec fn gap_bits(missing: u32) -> [Int] {
@@ -125,6 +134,7 @@ pub spec fn ending_tag() -> [Int] {
 
 pub fn write(edit writer: Writer, settings: Settings, bed: Bed, curve: Curve) {
   require bed.due(settings) <= curve.start, writer.position < 8
+  require suffix.is_storable(settings, bed, curve)
   claim writer.position > old writer.position
   claim if bed.can_store(settings, curve) {
     writer.written() == (old writer).written() + bits_for(settings, bed, curve)
@@ -195,7 +205,7 @@ pub fn read(edit reader: Reader, settings: Settings, bed: Bed) -> Curve? fails D
   // It returns what the bits spell, and if they spell something, it succeeds and returns that.
   claim if succeeds and result is none { reader.has_read(old reader, ending_tag()) }
   claim if (old reader).is_at(ending_tag()) { succeeds and result is none }
-  claim if succeeds and result is some(curve) and settings.has_slot(bed.due(settings)) {
+  claim if succeeds and result is some(curve) and bed.is_sound(settings) {
     bed.can_store(settings, curve) and reader.has_read(old reader, bits_for(settings, bed, curve))
   }
 
@@ -206,7 +216,7 @@ pub fn read(edit reader: Reader, settings: Settings, bed: Bed) -> Curve? fails D
   }
 
   entry = try read_entry(edit reader, bed)
-  is_soaking = entry.peak_change is not none
+  is_soaking = entry.shape.peak_change is not none
   rest = if settings.has_soak_step() {
     suffix.read(edit reader, is_soaking)
   } else {
@@ -248,49 +258,113 @@ fn read_entry(edit reader: Reader, bed: Bed) -> Entry? fails Damaged {
   if tag != soaking_tag and tag != correction_tag { fail :impossible_value }
   Entry {
     missing,
-    wobble_change,
-    peak_change: if tag == soaking_tag { reader.get_signed(peak_order) } else { none },
-    held_change: reader.get_signed(held_order),
-    rate_change: reader.get_signed(rate_order),
+    shape: Shape {
+      wobble_change,
+      peak_change: if tag == soaking_tag { reader.get_signed(peak_order) } else { none },
+      held_change: reader.get_signed(held_order),
+      rate_change: reader.get_signed(rate_order),
+    },
     length: reader.get_number(bed.length_order(tag == soaking_tag)),
   }
 }
 
 fn Entry.curve(self, settings: Settings, bed: Bed, rest: Suffix) -> Curve fails Damaged {
+  proved require (rest.rise is none) == (@shape.peak_change is none)
+    and (settings.has_soak_step() or rest == Suffix.implied(rest.rise is not none))
   claim if succeeds { bed.due(settings) <= result.start }
   claim if succeeds and settings.has_slot(bed.due(settings)) {
-    bed.can_store(settings, result) and entry_for(settings, bed, result) == self
+    settings.is_due(result.start) and settings.is_due(result.end)
+  }
+
+  claim if succeeds and bed.is_sound(settings) {
+    bed.can_store(settings, result)
+      and entry_for(settings, bed, result) == self
+      and Suffix.of(settings, bed, result) == rest
   }
 
   claim every curve: Curve {
-    if bed.can_store(settings, curve) and entry_for(settings, bed, curve) == self {
+    if bed.can_store(settings, curve)
+        and entry_for(settings, bed, curve) == self
+        and Suffix.of(settings, bed, curve) == rest {
       succeeds and result == curve
     }
   }
 
   start = time_after(settings, bed.due(settings), @missing)
   top = time_after(settings, start, rest.ramp?.count else 0)
+  end = time_after(settings, top, @length)
+  foot = if rest.rise is some(rise) { rise.foot(settings, bed) } else { none }
+  at_top = @shape.curve(bed, top, foot)
+  ramp = if rest.ramp is some(change) { change.ramp(bed, start, at_top) } else { Ramp {} }
+  prove every curve: Curve {
+    if bed.can_store(settings, curve)
+        and entry_for(settings, bed, curve) == self
+        and Suffix.of(settings, bed, curve) == rest {
+      curve.start == start
+        and curve.top == top
+        and curve.end == end
+        and curve.foot == foot
+        and curve.at_top() == at_top
+        and curve.ramp == ramp
+    }
+  }
+
+  Curve { ..at_top, start, end, ramp, is_watering: rest.rise?.is_watering else false }
+}
+
+// Returns a curve that has just its top, and says nothing of waterings.
+fn Shape.curve(self, bed: Bed, top: u32, foot: u32?) -> Curve fails Damaged {
+  require bed.is_before(top), (foot else 0) < top or foot is none
+  proved require (foot is none) == (@peak_change is none)
+  claim if succeeds {
+    result == result.at_top()
+      and result.top == top
+      and result.foot == foot
+      and bed.can_store_shape(result)
+      and shape_for(bed, result) == self
+  }
+
+  claim every curve: Curve {
+    if curve.top == top
+        and curve.foot == foot
+        and bed.can_store_shape(curve)
+        and shape_for(bed, curve) == self {
+      succeeds and result == curve.at_top()
+    }
+  }
+
   var expected = bed.expected_at(top)
   expected.wobble = Wobble {
     sine: i8.of(Int(expected.wobble.sine) + @wobble_change.sine) else fail :impossible_value,
     cosine: i8.of(Int(expected.wobble.cosine) + @wobble_change.cosine) else fail :impossible_value,
   }
 
-  if @peak_change is some(change) and rest.rise is some(rise) {
+  if @peak_change is some(change) and foot is some(time) {
     peak = Steps.of(bed.expected_peak() + change) else fail :impossible_value
-    expected = bed.expected_soaking(expected, rise.foot(settings, bed), peak)
-    expected.is_watering = rise.is_watering
+    expected = bed.expected_soaking(expected, time, peak)
   }
 
   held = Steps.of(Int(expected.held) + @held_change) else fail :impossible_value
   rate = Rate.of(Int(expected.fitted_rate()) + @rate_change) else fail :impossible_value
-  curve = expected.varied(rate, held) else fail :impossible_value
-  ramp = if rest.ramp is some(change) { change.ramp(bed, start, curve) } else { Ramp {} }
-  Curve { ..curve, start, end: time_after(settings, top, @length), ramp }
+  expected.varied(rate, held) else fail :impossible_value
 }
 
 fn time_after(settings: Settings, time: Int, intervals: Size) -> u32 fails Damaged {
-  claim if succeeds { result >= time }
+  claim if succeeds { result >= time and (result == time) == (intervals == 0) }
+  claim if succeeds {
+    result == time + intervals * settings.interval
+      and (result - time) / settings.interval == intervals
+  }
+
+  claim every later: u32 {
+    if settings.has_slot(time)
+        and settings.has_slot(later)
+        and time <= later
+        and (later - time) / settings.interval == intervals {
+      succeeds and result == later
+    }
+  }
+
   claim if succeeds and settings.has_slot(time) { settings.has_slot(result) }
 
   u32.of(i128(time) + i128(intervals) * i128(settings.interval)) else fail :impossible_value

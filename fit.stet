@@ -90,6 +90,12 @@ pub proof fn match_is_kept(fit: Fit, settings: Settings, reading: Reading) {
   }
 }
 
+// The candidates all have the same ramp.
+pub proof fn ramp_is_kept(fit: Fit, settings: Settings, reading: Reading) {
+  require reading.time < fit.expected.top, fit.expected.reproduces(settings, reading)
+  claim fit.keeps(settings, reading)
+}
+
 pub proof fn cheapest_is_kept(fit: Fit, settings: Settings, reading: Reading) {
   require fit.keeps(settings, reading)
   claim fit.curve().reproduces(settings, reading)
@@ -106,6 +112,7 @@ pub fn Fit.correction(settings: Settings, expected: Curve, moisture: u16) -> Fit
 
 // Starts a curve at the top of a soaking. Any of the water above dry soil may turn out to drain.
 pub fn Fit.soaking(settings: Settings, bed: Bed, carried: Curve, foot: u32, moisture: u16) -> Fit {
+  require foot < carried.start
   claim result.matches(settings, Reading { time: carried.top, moisture })
 
   peak = Steps(carried.band_for(settings, carried.top, moisture).middle_step())

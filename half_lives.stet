@@ -5,6 +5,7 @@ import ./curves { Cursor, Curves }
 import ./decay { Speed }
 import ./settings { Settings }
 import ./spell { Spell }
+import ./stored
 
 // In seconds. These are estimates, which get closer with more waterings. README.md says what
 // tolerance they need.
@@ -26,10 +27,14 @@ pub const unknown = HalfLives { draining: none, drying: none }
 const slowest_drying = 100 * 24 * 3600
 
 pub fn of_log(curves: Curves) -> HalfLives {
+  proved require curves.count == 0
   claim if curves.hardly_fall() { result == unknown }
 
   var tally = Tally {}, first = Cursor.first(curves) else return unknown
   loop {
+    invariant first.later.settings == curves.settings and first.later.all == curves.all
+    invariant tally.until <= first.curve.top
+    invariant if curves.hardly_fall() { tally.has_seen_nothing() }
     decreases first.later.remaining().size
 
     // If the next foot is before this curve, it's the same soaking, and the bed is still climbing.
@@ -43,7 +48,13 @@ pub fn of_log(curves: Curves) -> HalfLives {
 }
 
 // `top` is a soaking's last curve, and `next` is the first of the soaking after it.
-pub fn after_soaking(top: Cursor, next: Cursor?) -> HalfLives { of_stretch(top, foot_or_end(next)) }
+pub fn after_soaking(top: Cursor, next: Cursor?) -> HalfLives {
+  require top.curve.top <= foot_or_end(next)
+  proved require is_limit(top.settings(), foot_or_end(next))
+  claim if top.later.hardly_fall() { result == unknown }
+
+  of_stretch(top, foot_or_end(next))
+}
 
 pub fn after_watering(watering: Cursor) -> HalfLives {
   claim if watering.later.hardly_fall() { result == unknown }
@@ -53,8 +64,14 @@ pub fn after_watering(watering: Cursor) -> HalfLives {
 
 fn foot_or_end(soaking: Cursor?) -> u32 { soaking?.curve.foot else u32.max_value() }
 
+spec fn is_limit(settings: Settings, until: u32) -> Bool {
+  until == u32.max_value() or settings.is_due(until)
+}
+
 fn of_stretch(first: Cursor, until: u32) -> HalfLives {
   require first.curve.top <= until
+  proved require is_limit(first.settings(), until)
+  claim if first.later.hardly_fall() { result == unknown }
 
   var tally = Tally {}
   tally.add_stretch(first, until)
@@ -71,30 +88,52 @@ type Tally {
 }
   claim @drying.weight <= @until and @draining.weight <= 255 * @until
 
+spec fn Tally.has_seen_nothing(self) -> Bool { @draining.weight == 0 and not @has_dried }
+
 // Adds the readings from this curve's top up to `until`, or up to the next watering if that's
 // sooner.
 fn Tally.add_stretch(edit self, first: Cursor, until: u32) {
   require first.curve.top <= until
+  proved require @until <= first.curve.top and is_limit(first.settings(), until)
+  claim @until <= until + 1
+  claim if first.later.hardly_fall() { @draining == old @draining and @has_dried == old @has_dried }
 
-  if shows_draining(first.settings(), first.curve, min(first.curve.end, until)) {
-    @draining.add(decay.draining_speeds[first.curve.draining], first.curve.excess)
-  }
-
-  var spell = Spell.starting_at(first, until, may_drain: first.curve.is_soaking())
+  (curve, settings) = (first.curve, first.settings())
+  proof stored.is_in_order(settings, first.later.all)
+  var spell = Spell.starting_at(first, until, may_drain: curve.is_soaking())
   loop {
+    invariant spell.first.follows(first) and spell.end == min(spell.last.curve.end, until)
+    invariant old @until <= @until <= spell.first.curve.top and @draining == old @draining
+    invariant if first.later.hardly_fall() { @has_dried == old @has_dried }
     decreases spell.last.later.remaining().size
 
+    prove settings.is_due(spell.end)
     @add_drying(spell)
     next = spell.last.next() else break
-    if next.curve.find_watering(next.settings(), 0) is not none or next.curve.top > until { break }
+    if next.curve.find_watering(settings, 0) is not none or next.curve.top > until { break }
     spell = Spell.starting_at(next, until, may_drain: true)
+  }
+
+  prove if first.later.hardly_fall() { stored.hardly_falls_to(settings, curve, curve) }
+  if shows_draining(settings, curve, min(curve.end, until)) {
+    @draining.add(decay.draining_speeds[curve.draining], curve.excess)
   }
 }
 
 // A spell with no clear fall still counts, as time in which the bed hardly dried.
 fn Tally.add_drying(edit self, spell: Spell) {
+  spec settings = spell.first.settings()
+  proved require @until <= spell.first.curve.top and settings.is_due(spell.end)
+  claim @until == spell.end + 1 and @draining == old @draining
+  claim if spell.first.later.hardly_fall() { @has_dried == old @has_dried }
+
+  @until = proof_only(spell.end + 1)
   drying = spell.drying() else return
   @drying.add(drying.speed, Int(drying.wet_until - spell.first.curve.top) + 1)
+  prove if spell.first.later.hardly_fall() {
+    stored.hardly_falls_to(settings, spell.first.curve, spell.last.curve)
+  }
+
   if spell.fall() > 2 * Int(spell.first.settings().tolerance) { @has_dried = true }
 }
 

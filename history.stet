@@ -182,6 +182,11 @@ pub type Waterings {
   // How many readings it has passed, in the curve that was last decoded.
   passed: Size = 0,
 }
+  claim if @curves.bed.last is some(last) {
+    0 < @passed <= last.ramp_count(@curves.settings) + 1
+  } else {
+    @passed == 0
+  }
 
 // Whether these are that History's waterings.
 pub spec fn Waterings.lists(self, history: History) -> Bool {
@@ -192,7 +197,7 @@ internal spec fn Waterings.hardly_fall(self) -> Bool { @curves.hardly_fall() }
 
 // How many have been returned.
 pub spec fn Waterings.listed(self) -> Int {
-  stored.waterings_of(@curves.settings, @curves.all[..@curves.count]).size
+  stored.count_waterings(@curves.settings, @curves.all, @curves.count, @passed)
 }
 
 // Whether this is the rise to the reading at this position, from the one before it.
@@ -222,17 +227,42 @@ pub Waterings is Iterator {
     claim never allocates
     claim terminates
 
+    settings = @curves.settings
     var earlier: Curve? = none
     loop {
+      spec all = @curves.all
+      spec count = @curves.count
+
+      invariant @curves.settings == settings and @curves.all == old @curves.all
+      invariant @passed <= (@curves.bed.last.map(last => last.ramp_count(settings) + 1) else 0)
+      invariant @passed > 0 or earlier == all.get(count - 2)
+      invariant stored.count_waterings(settings, all, count, @passed) == number
       decreases @curves.remaining().size
 
-      if @curves.bed.last is some(curve)
-          and curve.find_watering(@curves.settings, @passed) is some(at) {
-        @passed = at + 1
-        return watering_at(Cursor.behind(@curves) else never, at, earlier)
+      if Cursor.behind(@curves) is some(cursor) {
+        curve = cursor.curve
+        spec first = stored.readings_of(settings, all[..count - 1]).size
+        if curve.find_watering(settings, @passed) is some(at) {
+          proof stored.earlier_waterings_come_first(settings, curve, first, @passed, at)
+          proof stored.finds_watering(settings, all, count - 1, at)
+          prove at > 0 or earlier == all[count - 2]
+          @passed = at + 1
+          return watering_at(cursor, at, earlier)
+        }
+
+        proof stored.earlier_waterings_come_first(
+          settings,
+          curve,
+          first,
+          @passed,
+          curve.ramp_count(settings) + 1,
+        )
+        prove all[..count][..count - 1] == all[..count - 1]
+        (earlier, @passed) = (curve, Int(curve.ramp_count(settings)) + 1)
       }
 
-      earlier = @curves.bed.last
+      prove stored.waterings_of(settings, all[..count]).size == number
+      prove earlier == all.get(count - 1)
       _ = try @curves.next()
       @passed = 0
     }
@@ -241,6 +271,9 @@ pub Waterings is Iterator {
 
 // `at` is a position in the cursor's curve. If it's 0, `earlier` has to be the curve before.
 fn watering_at(cursor: Cursor, at: Size, earlier: Curve?) -> Watering {
+  require at <= cursor.curve.ramp_count(cursor.settings()), at > 0 or earlier is not none
+  proved require cursor.curve.start + at * cursor.settings().interval <= cursor.curve.top
+
   (curve, settings) = (cursor.curve, cursor.settings())
   time = u32(Int(curve.start) + at * Int(settings.interval))
   before = if at == 0 { earlier else never } else { curve }

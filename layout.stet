@@ -61,13 +61,24 @@ pub spec data Contents { settings: Settings, curves: List<Curve>, ending: Ending
 pub spec fn Contents.is_in(self, bytes: [u8]) -> Bool {
   has_entries(bytes, @settings, @curves)
     and has_ending(bytes, @settings, end_of(@settings, @curves), @ending)
-    and @ending.suits(@settings, chain.bed_after(@settings, @curves))
+    and @ends_well()
+}
+
+pub spec fn Contents.ends_well(self) -> Bool {
+  @ending.suits(@settings, chain.bed_after(@settings, @curves))
 }
 
 // Whether this is what a log says after it has taken just these readings.
 pub spec fn Contents.holds(self, taken: [Reading]) -> Bool {
   stored.stand_for(@settings, @curves, taken)
     and if taken.last() is some(last) { last.moisture == @ending.last_moisture } else { true }
+    and if @curves.last() is some(curve) {
+      every reading in taken {
+        @ending.climb.slack.keeps(@settings, curve, @ending.last_moisture, reading)
+      }
+    } else {
+      true
+    }
 }
 
 pub spec fn Contents.size(self) -> Int {
@@ -214,6 +225,7 @@ pub fn write_ending(
 ) {
   require prefix.size <= entries_end / 8, size_after(settings, entries_end) <= buffer.size
   proved require prefix.is_of(settings, buffer)
+    and (settings.has_soak_step() or ending.climb == Climb {})
   claim has_ending(buffer, settings, entries_end, ending)
   claim buffer[..entries_end / 8] == (old buffer)[..entries_end / 8]
   claim agree_until(old buffer, buffer, entries_end)

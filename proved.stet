@@ -62,27 +62,37 @@ fn goes_on_exactly<capacity>(settings: Settings, steps: [Step]) -> Bool {
   for step in steps {
     invariant solar.is_like(steady)
 
-    match step {
-      :restart => {
-        proof frame.has_one_spelling(steady.contents(), solar.bytes(), steady.bytes())
-        solar = BedLog<capacity>.resume(solar.bytes())
-        steady = BedLog<capacity>.resume(steady.bytes())
-      }
-      :restart_with_state =>
-        solar = BedLog<capacity>.resume_with_state(solar.bytes(), solar.state())
-      :record(reading) => {
-        spec before = (solar, steady)
-        solar.record(reading.time, reading.moisture) catch _ {}
-        steady.record(reading.time, reading.moisture) catch _ {}
-        proof soilcurve.stay_alike(before.0, before.1, solar, steady, reading)
-      }
-    }
-
-    proof frame.has_one_spelling(steady.contents(), solar.bytes(), steady.bytes())
+    (solar, steady) = both_after(solar, steady, step)
+    proof soilcurve.alike_have_same_bytes(solar, steady)
     if solar.bytes() != steady.bytes() { return false }
   }
 
   true
+}
+
+fn both_after<capacity>(
+  solar: BedLog<capacity>,
+  steady: BedLog<capacity>,
+  step: Step,
+) -> (BedLog<capacity>, BedLog<capacity>) {
+  proved require solar.is_like(steady)
+  claim succeeds and result.0.is_like(result.1)
+
+  match step {
+    :restart => {
+      proof soilcurve.alike_have_same_bytes(solar, steady)
+      (BedLog<capacity>.resume(solar.bytes()), BedLog<capacity>.resume(steady.bytes()))
+    }
+    :restart_with_state =>
+      (BedLog<capacity>.resume_with_state(solar.bytes(), solar.state()), steady)
+    :record(reading) => {
+      var next_solar = copy solar, next_steady = copy steady
+      next_solar.record(reading.time, reading.moisture) catch _ {}
+      next_steady.record(reading.time, reading.moisture) catch _ {}
+      proof soilcurve.stay_alike(solar, steady, next_solar, next_steady, reading)
+      (next_solar, next_steady)
+    }
+  }
 }
 
 // Rules 1 to 4 and 7, after any readings and restarts.

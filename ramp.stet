@@ -1,7 +1,7 @@
 // A straight line through the readings that climb to a curve's top, so that a steady soaking takes
 // one curve. Heights are in steps times `whole`, without the wobble.
 
-import ./curve { Curve, Reading, Steps, band_height }
+import ./curve { Band, Curve, Reading, Steps, band_height, water_in_band_is_near }
 import ./decay { whole }
 import ./settings { Settings }
 
@@ -30,6 +30,12 @@ pub fn Ramp.may_have_waterings(self) -> Bool { @are_waterings or @exceptions != 
 
 // Returns none if that would be an exception, and it's too far along for one.
 fn Ramp.with_reading(self, at: Size, is_watering: Bool) -> Ramp? {
+  claim if result is some(ramp) {
+    ramp.is_watering_at(at) == is_watering
+      and identical(ramp, Ramp { ..self, exceptions: ramp.exceptions })
+      and every earlier in 0..at { ramp.is_watering_at(earlier) == @is_watering_at(earlier) }
+  }
+
   if @is_watering_at(at) == is_watering { return self }
   if at >= max_exceptions { return none }
   Ramp { ..self, exceptions: @exceptions ^ (u16(1) << at) }
@@ -48,6 +54,7 @@ fn Ramp.slope(self, count: Int) -> Int {
 // Returns the height at one of its `count` readings.
 pub fn Ramp.height_at(self, at: u32, count: u32) -> Int {
   require at < count
+  claim -(1 << 34) <= result <= 1 << 34
 
   Int(@from) * whole + @slope(count) * Int(at) * part_height
 }
@@ -55,6 +62,118 @@ pub fn Ramp.height_at(self, at: u32, count: u32) -> Int {
 // How far a ramp's slope may fall or rise, and still match all of its readings. With this, a ramp
 // can grow without keeping them.
 pub data Slack { below: u8 = 0, above: u8 = 0 }
+
+// Whether a reading that the log took agrees with what's known of its last curve, so that it would
+// still be reproduced if the ramp grew.
+pub spec fn Slack.keeps(
+  self,
+  settings: Settings,
+  curve: Curve,
+  last_moisture: u16,
+  reading: Reading,
+) -> Bool {
+  opaque
+
+  if reading.time > curve.end { return false }
+  if reading.time < curve.start or curve.top < curve.end { return true }
+  if reading.time == curve.top { return reading.moisture == last_moisture }
+  reading.time + settings.interval <= curve.top and @matches(settings, curve, reading)
+}
+
+// Whether the ramp matches one of its readings, at the least slope and at the greatest.
+spec fn Slack.matches(self, settings: Settings, curve: Curve, reading: Reading) -> Bool {
+  require curve.start <= reading.time < curve.top
+
+  at = (reading.time - curve.start) / settings.interval
+  slope = curve.ramp.slope(curve.ramp_count(settings))
+  band = curve.band_for(settings, reading.time, reading.moisture)
+  is_in(band, curve.ramp.from, slope - @below, at)
+    and is_in(band, curve.ramp.from, slope + @above, at)
+}
+
+spec fn is_in(band: Band, from: Steps, slope: Int, at: Int) -> Bool {
+  band.bottom <= from * whole + slope * at * part_height < band.bottom + band_height
+}
+
+proof fn is_in_between(band: Band, from: Steps, least: Int, slope: Int, most: Int, at: Int) {
+  require 0 <= at, least <= slope <= most, is_in(band, from, least, at), is_in(band, from, most, at)
+  claim is_in(band, from, slope, at)
+}
+
+// Whether `longer` is `curve` with this ramp, and a top that's one reading later.
+pub spec fn Growing.makes(self, settings: Settings, curve: Curve, longer: Curve) -> Bool {
+  settings.is_due(curve.start)
+    and settings.is_due(curve.top)
+    and curve.top == curve.end
+    and longer.start == curve.start
+    and longer.top == longer.end == curve.top + settings.interval
+    and longer.ramp == @ramp
+    and longer.wobble == curve.wobble
+}
+
+// Whether this ramp keeps the waterings of `curve`, and only has slopes that match both the old
+// ramp's readings and the old top's.
+pub spec fn Growing.follows(
+  self,
+  settings: Settings,
+  curve: Curve,
+  slack: Slack,
+  top_moisture: u16,
+) -> Bool {
+  count = curve.ramp_count(settings)
+  top = curve.band_for(settings, curve.top, top_moisture)
+  (least, most) = (@ramp.slope(count + 1) - @slack.below, @ramp.slope(count + 1) + @slack.above)
+  count < max_count
+    and (every at in 0..count + 1 {
+      @ramp.is_watering_at(at) == curve.is_watering_at(settings, at)
+    })
+    and is_in(top, @ramp.from, least, count)
+    and is_in(top, @ramp.from, most, count)
+    and (count == 0 or @ramp.from == curve.ramp.from)
+    and (count <= 1
+      or (curve.ramp.slope(count) - slack.below <= least
+        and most <= curve.ramp.slope(count) + slack.above))
+}
+
+pub proof fn still_keeps(
+  settings: Settings,
+  curve: Curve,
+  slack: Slack,
+  top_moisture: u16,
+  grown: Growing,
+  longer: Curve,
+  moisture: u16,
+  reading: Reading,
+) {
+  require grown.follows(settings, curve, slack, top_moisture), grown.makes(settings, curve, longer)
+  require slack.keeps(settings, curve, top_moisture, reading)
+  claim grown.slack.keeps(settings, longer, moisture, reading)
+  claim reading.time < curve.start
+    or (reading.time < longer.top and longer.reproduces(settings, reading))
+
+  if reading.time >= curve.start {
+    count = curve.ramp_count(settings)
+    at = (reading.time - curve.start) / settings.interval
+    band = curve.band_for(settings, reading.time, reading.moisture)
+    (from, slope) = (grown.ramp.from, grown.ramp.slope(count + 1))
+    (least, most) = (slope - grown.slack.below, slope + grown.slack.above)
+    prove longer.ramp_count(settings) == count + 1
+    if reading.time == curve.top {
+      prove at == count
+    } else if count > 1 {
+      old_slope = curve.ramp.slope(count)
+      is_in_between(band, from, old_slope - slack.below, least, old_slope + slack.above, at)
+      is_in_between(band, from, old_slope - slack.below, most, old_slope + slack.above, at)
+    } else {
+      prove at == 0
+    }
+
+    prove is_in(band, from, least, at) and is_in(band, from, most, at)
+    is_in_between(band, from, least, slope, most, at)
+    prove band.has(longer.water_at(settings, reading.time))
+    water_in_band_is_near(settings, longer, reading)
+  }
+}
 
 pub data Growing { ramp: Ramp, slack: Slack }
 
@@ -67,6 +186,11 @@ pub fn grown(
   top_moisture: u16,
   next: Reading,
 ) -> Growing? {
+  claim if result is some(grown) { grown.follows(settings, curve, slack, top_moisture) }
+  claim if result is some(grown) and grown.ramp.may_have_waterings() {
+    curve.is_watering or curve.ramp.may_have_waterings()
+  }
+
   top = curve.band_for(settings, curve.top, top_moisture)
   next_top = curve.band_for(settings, next.time, next.moisture)
   (ramp, count) = (curve.ramp, Int(curve.ramp_count(settings)))
@@ -82,24 +206,50 @@ pub fn grown(
 
   if count >= max_count { return none }
   marked = try ramp.with_reading(count, curve.is_watering)
-  bottom = top.bottom - Int(ramp.from) * whole
-  var least = bottom.ceil_div(count * part_height)
-  var most = (bottom + band_height - 1).floor_div(count * part_height)
+  var slopes = Slopes.through(top, ramp.from, count)
 
   // Any slope matches a ramp's first reading.
   if count > 1 {
-    least = max(least, ramp.slope(count) - Int(slack.below))
-    most = min(most, ramp.slope(count) + Int(slack.above))
+    slopes.least = max(slopes.least, ramp.slope(count) - Int(slack.below))
+    slopes.most = min(slopes.most, ramp.slope(count) + Int(slack.above))
   }
 
-  wanted = next_top.middle_step() - Int(ramp.from)
-  least_rise = (least * (count + 1)).ceil_div(parts_per_step)
-  most_rise = (most * (count + 1)).floor_div(parts_per_step)
-  if least_rise > most_rise { return none }
-  longer = Ramp { ..marked, to: try Steps.of(Int(ramp.from) + wanted.clamp(least_rise, most_rise)) }
-  slope = longer.slope(count + 1)
+  slopes.nearest(marked, count + 1, next_top.middle_step())
+}
+
+// These two are included.
+data Slopes { least: Slope, most: Slope }
+
+type Slope = Int where -(1 << 28) <= it <= 1 << 28
+
+// Returns the slopes of the lines that are in this band at the reading `at`.
+fn Slopes.through(band: Band, from: Steps, at: Int) -> Slopes {
+  require 0 < at <= max_count
+  claim every slope in result.least..=result.most { is_in(band, from, slope, at) }
+
+  bottom = band.bottom - Int(from) * whole
+  Slopes {
+    least: bottom.ceil_div(at * part_height),
+    most: (bottom + band_height - 1).floor_div(at * part_height),
+  }
+}
+
+// Gives a ramp of `count` readings one of these slopes, so that it ends nearest to `wanted`.
+fn Slopes.nearest(self, ramp: Ramp, count: Int, wanted: Int) -> Growing? {
+  require 0 < count <= max_count
+  claim if result is some(grown) {
+    identical(grown.ramp, Ramp { ..ramp, to: grown.ramp.to })
+      and @least <= grown.ramp.slope(count) - grown.slack.below
+      and grown.ramp.slope(count) + grown.slack.above <= @most
+  }
+
+  lowest = Int(ramp.from) + (@least * count).ceil_div(parts_per_step)
+  highest = Int(ramp.from) + (@most * count).floor_div(parts_per_step)
+  if lowest > highest { return none }
+  aimed = Ramp { ..ramp, to: try Steps.of(wanted.clamp(lowest, highest)) }
+  slope = aimed.slope(count)
   Growing {
-    ramp: longer,
-    slack: Slack { below: u8(min(slope - least, 255)), above: u8(min(most - slope, 255)) },
+    ramp: aimed,
+    slack: Slack { below: u8(min(slope - @least, 255)), above: u8(min(@most - slope, 255)) },
   }
 }

@@ -9,7 +9,7 @@ import ./curve { Curve, Reading }
 import ./entries
 import ./fit { Fit }
 import ./layout { Contents, Ending, Outline, Prefix }
-import ./ramp
+import ./ramp { Growing }
 import ./settings { Settings }
 import ./stored
 import ./wobble { Learner, Wobble }
@@ -108,7 +108,7 @@ pub spec fn Recorder.is_like(self, other: Recorder) -> Bool {
 pub spec fn Recorder.is_after(self, before: Recorder, reading: Reading, room: Int) -> Bool {
   opaque
 
-  if before.entry_end != layout.end_of(before.settings, before.contents().curves) { return false }
+  if not before.is_sound() { return false }
   is_on_time = before.settings.is_due(reading.time) and before.is_before(reading.time)
   if before.is_full or not is_on_time { return @is_like(before) }
   next = before.with_reading(reading.time, reading.moisture)
@@ -264,7 +264,7 @@ pub spec fn Recorder.open_curve(self) -> Curve? {
 }
 
 // Whether this is `before` with just one more reading, which either starts a new curve or lengthens
-// the open one by an interval. It starts a watering exactly if it rose by more than the threshold.
+// the open one by an interval. It's a watering exactly if it rose by more than the threshold.
 spec fn Recorder.follows(self, before: Recorder, reading: Reading) -> Bool {
   now = @open_curve() else return false
   rose = before.open is not none
@@ -278,13 +278,24 @@ spec fn Recorder.follows(self, before: Recorder, reading: Reading) -> Bool {
   }
 
   last = before.open_curve() else return false
-  not rose
-    and now.start == last.start
-    and now.is_watering == last.is_watering
+  is_longer = now.start == last.start
     and now.end == last.end + @settings.interval
-    and @added == before.added + [reading]
     and @bed == before.bed
     and @closed == before.closed
+  if not is_longer { return false }
+  if now.top == reading.time {
+    grown = Growing { ramp: now.ramp, slack: @climb.slack }
+    return now.is_watering == rose
+      and @added == [reading]
+      and grown.makes(@settings, last, now)
+      and grown.follows(@settings, last, before.climb.slack, before.last_moisture)
+  }
+
+  not rose
+    and now.top == last.top
+    and now.ramp == last.ramp
+    and now.is_watering == last.is_watering
+    and @added == before.added + [reading]
     and @open is some(longer)
     and before.open is some(shorter)
     and every earlier: Reading {
@@ -292,12 +303,25 @@ spec fn Recorder.follows(self, before: Recorder, reading: Reading) -> Bool {
     }
 }
 
+// Whether it's as a log that was written or read leaves it.
+pub spec fn Recorder.is_sound(self) -> Bool {
+  curves = @contents().curves
+  chain.is_chain(@settings, curves)
+    and @entry_end == layout.end_of(@settings, curves)
+    and @has_sound_climb()
+}
+
+spec fn Recorder.has_sound_climb(self) -> Bool {
+  var bed = @bed
+  if @open_curve() is some(last) { bed.learn(@settings, last) }
+  @climb.suits(@settings, bed, @last_moisture)
+}
+
 // Adds a reading to the open curve. If it can't be added, closes that curve and opens another.
 pub fn Recorder.with_reading(self, time: u32, moisture: u16) -> Recorder {
   require @settings.is_due(time), @is_before(time)
-  proved require chain.is_chain(@settings, @contents().curves)
-    and @entry_end == layout.end_of(@settings, @contents().curves)
-  claim result.follows(self, Reading { time, moisture })
+  proved require @is_sound()
+  claim result.follows(self, Reading { time, moisture }) and result.has_sound_climb()
   claim result.settings == @settings and result.is_full == @is_full and result.prefix == @prefix
   claim @entry_start <= result.entry_start <= @entry_end
 
@@ -312,12 +336,8 @@ pub fn Recorder.with_reading(self, time: u32, moisture: u16) -> Recorder {
 
   // These compare real readings, so the tolerance can neither hide water nor invent it.
   last = open.curve()
-  climbs = @settings.climbs(@last_moisture, moisture)
-  foot = if climbs { @climb.next_foot(@settings, last, @last_moisture) } else { reading }
-  is_watering = @settings.passes_threshold(@last_moisture, moisture)
+  foot = @foot_of(last, reading)
   is_soaking = @settings.passes_threshold(foot.moisture, moisture)
-
-  next = Recorder { ..self, last_moisture: moisture, climb: Climb.from_foot(@settings, foot) }
 
   // Water that's soaking in would be taken for part of the wobble, even before it's a soaking.
   var learner = @learner
@@ -325,41 +345,99 @@ pub fn Recorder.with_reading(self, time: u32, moisture: u16) -> Recorder {
     learner.learn(last.end, time, curve.height_change(@settings, @last_moisture, moisture))
   }
 
-  // If all of the open curve is in this climb, its top moves on, and the old one joins its ramp.
-  is_next = time - last.end == @settings.interval
-  is_in_climb = @settings.has_soak_step() and last.top == last.end and @bed.allows_foot(foot.time)
-  if is_next
-      and is_in_climb
-      and ramp.grown(@settings, last, @climb.slack, @last_moisture, reading) is some(grown) {
-    carried = Curve {
-      ..@bed.expected_at(time),
-      start: last.start,
-      is_watering,
-      ramp: grown.ramp,
-      wobble: last.wobble,
-    }
-
-    return Recorder {
-      ..next,
-      open: fit_from(@settings, @bed, carried, foot, moisture),
-      added: proof_only([reading]),
-      learner,
-      climb: Climb { foot, slack: grown.slack },
+  if time - last.end == @settings.interval {
+    if @with_higher_top(last, reading, learner) is some(higher) { return higher }
+    if not is_soaking and open.extended(@settings, time, moisture) is some(longer) {
+      return Recorder {
+        ..self,
+        open: longer,
+        added: proof_only(@added + [reading]),
+        learner,
+        last_moisture: moisture,
+        climb: Climb.from_foot(@settings, foot),
+      }
     }
   }
 
-  if is_next and not is_soaking and open.extended(@settings, time, moisture) is some(longer) {
-    return Recorder { ..next, open: longer, added: proof_only(@added + [reading]), learner }
+  @with_new_curve(last, reading, learner)
+}
+
+// Returns the foot of the climb that the next reading is in. One that doesn't climb is its own.
+fn Recorder.foot_of(self, last: Curve, next: Reading) -> Reading {
+  if not @settings.climbs(@last_moisture, next.moisture) { return next }
+  @climb.next_foot(@settings, last, @last_moisture)
+}
+
+// If all of the open curve is in the reading's climb, its top moves on, and the old one joins its
+// ramp. Returns none if it isn't, or the ramp can't take that.
+fn Recorder.with_higher_top(self, last: Curve, reading: Reading, learner: Learner) -> Recorder? {
+  require @bed.is_before(last.start), last.end < reading.time
+  proved require @is_sound()
+    and @open_curve() == last
+    and reading.time == last.end + @settings.interval
+  claim if result is some(next) {
+    next.follows(self, reading)
+      and next.has_sound_climb()
+      and next.settings == @settings
+      and next.is_full == @is_full
+      and next.prefix == @prefix
+      and next.entry_start == @entry_start
   }
+
+  if not @settings.has_soak_step() or last.top < last.end { return none }
+  foot = @foot_of(last, reading)
+  if not @bed.allows_foot(foot.time) { return none }
+  grown = try ramp.grown(@settings, last, @climb.slack, @last_moisture, reading)
+  carried = Curve {
+    ..@bed.expected_at(reading.time),
+    start: last.start,
+    ramp: grown.ramp,
+    is_watering: @settings.passes_threshold(@last_moisture, reading.moisture),
+    wobble: last.wobble,
+  }
+
+  open = fit_from(@settings, @bed, carried, foot, reading.moisture)
+  prove @settings.is_due(reading.time) and @settings.is_due(foot.time)
+  prove carried.ramp_count(@settings) == last.ramp_count(@settings) + 1
+  prove @bed.can_store(@settings, open.expected)
+  prove grown.makes(@settings, last, open.curve())
+  Recorder {
+    ..self,
+    open,
+    added: proof_only([reading]),
+    learner,
+    last_moisture: reading.moisture,
+    climb: Climb { foot, slack: grown.slack },
+  }
+}
+
+fn Recorder.with_new_curve(self, last: Curve, reading: Reading, learner: Learner) -> Recorder {
+  require last.end < reading.time
+  proved require @is_sound() and @open_curve() == last and @settings.is_due(reading.time)
+  claim result.follows(self, reading) and result.has_sound_climb()
+  claim result.settings == @settings and result.is_full == @is_full and result.prefix == @prefix
+  claim result.entry_start == @entry_end
 
   var bed = @bed
   bed.learn(@settings, last)
-  carried = Curve { ..bed.expected_at(time), is_watering, wobble: learner.revised(last.wobble) }
+  carried = Curve {
+    ..bed.expected_at(reading.time),
+    is_watering: @settings.passes_threshold(@last_moisture, reading.moisture),
+    wobble: learner.revised(last.wobble),
+  }
+
+  foot = @foot_of(last, reading)
+  prove bed == chain.bed_after(@settings, @closed + [last]) and bed.is_sound(@settings)
+  prove foot == reading or (bed.allows_foot(foot.time) and @settings.is_due(foot.time))
+  open = fit_from(@settings, bed, carried, foot, reading.moisture)
+  prove bed.can_store(@settings, open.expected)
   Recorder {
-    ..next,
-    open: fit_from(@settings, bed, carried, foot, moisture),
+    ..self,
+    open,
     added: proof_only([reading]),
     learner,
+    last_moisture: reading.moisture,
+    climb: Climb.from_foot(@settings, foot),
     bed,
     closed: proof_only(@closed + [last]),
     entry_start: @entry_end,
@@ -368,7 +446,23 @@ pub fn Recorder.with_reading(self, time: u32, moisture: u16) -> Recorder {
 
 // Starts a fit with the reading at the top of `carried`.
 fn fit_from(settings: Settings, bed: Bed, carried: Curve, foot: Reading, moisture: u16) -> Fit {
+  spec is_soaking = settings.passes_threshold(foot.moisture, moisture)
+
   require not carried.is_soaking()
+  require foot.time < carried.start or not settings.passes_threshold(foot.moisture, moisture)
+
+  claim result.matches(settings, Reading { time: carried.top, moisture })
+  claim result.expected
+    == if is_soaking {
+      Curve {
+        ..carried,
+        foot: foot.time,
+        held: result.expected.held,
+        excess: result.expected.excess,
+      }
+    } else {
+      carried
+    }
 
   if settings.passes_threshold(foot.moisture, moisture) {
     Fit.soaking(settings, bed, carried, foot.time, moisture)
@@ -382,7 +476,7 @@ fn Recorder.write_ending(self, edit buffer: [u8]) {
   require @size() <= buffer.size
   proved require layout.has_entries(buffer, @settings, contents.curves)
     and @entry_end == layout.end_of(@settings, contents.curves)
-    and contents.ending.suits(@settings, chain.bed_after(@settings, contents.curves))
+    and contents.ends_well()
     and @prefix.is_of(@settings, buffer)
   claim @is_in(buffer)
 

@@ -22,14 +22,16 @@ pub type Spell {
   may_drain: Bool,
 }
   claim @last.follows(@first)
+  claim @first.curve.top <= @end and @last.curve.start <= @end <= @last.curve.end
 
 // It has no reading after `until`.
 pub fn Spell.starting_at(first: Cursor, until: u32, may_drain: Bool) -> Spell {
   require first.curve.top <= until
-  claim identical(result.first, first)
+  claim identical(result.first, first) and result.end == min(result.last.curve.end, until)
 
   var last = first, day_before = first
   loop {
+    invariant last.follows(first) and last.curve.top <= until and first.curve.top <= last.curve.end
     decreases last.later.remaining().size
 
     next = last.next() else break
@@ -67,7 +69,7 @@ pub fn Spell.drying(self) -> Drying? {
 
   var wet = @first
   while wet.curve.end < end and not wet.curve.is_dry_at(settings, wet.curve.end) {
-    invariant wet.follows(@first) and @last.follows(wet)
+    invariant wet.follows(@first) and @last.follows(wet) and start <= wet.curve.top
     decreases wet.later.remaining().size
 
     next = wet.next() else break

@@ -29,7 +29,22 @@ pub spec fn waterings_of(settings: Settings, curves: [Curve]) -> [Int] {
   last = curves.last() else return []
   earlier = curves[..curves.size - 1]
   waterings_of(settings, earlier)
-    + if last.is_watering { [readings_of(settings, earlier).size] } else { [] }
+    + all_waterings_in(settings, last, readings_of(settings, earlier).size)
+}
+
+// Those of one curve, whose first reading has the position `first`.
+pub spec fn all_waterings_in(settings: Settings, curve: Curve, first: Int) -> [Int] {
+  waterings_in(settings, curve, first, curve.ramp_count(settings) + 1)
+}
+
+// Those among its first `count` readings.
+pub spec fn waterings_in(settings: Settings, curve: Curve, first: Int, count: Int) -> [Int] {
+  require count <= 1 << 32
+  decreases count
+
+  if count <= 0 { return [] }
+  waterings_in(settings, curve, first, count - 1)
+    + if curve.is_watering_at(settings, count - 1) { [first + count - 1] } else { [] }
 }
 
 // Whether these curves stand for the readings that a log took. This is rules 1 to 3 of NOTES.md.
@@ -54,13 +69,17 @@ pub spec fn rises_in(settings: Settings, taken: [Reading]) -> [Int] {
   rises_in(settings, taken[..at]) + if rose { [at] } else { [] }
 }
 
-// Whether no curve ends more than twice the tolerance below where it, or an earlier one, starts.
+// Whether no reading is more than twice the tolerance below an earlier top.
 pub spec fn hardly_fall(settings: Settings, curves: [Curve]) -> Bool {
   every a in curves {
-    every b in curves {
-      a.start > b.end
-        or a.moisture_at(settings, a.start) - b.moisture_at(settings, b.end)
-          <= 2 * settings.tolerance
+    every b in curves { hardly_falls_to(settings, a, b) }
+  }
+}
+
+pub spec fn hardly_falls_to(settings: Settings, a: Curve, b: Curve) -> Bool {
+  every time: u32 {
+    if a.top <= time and b.start <= time <= b.end and settings.is_due(time) {
+      a.moisture_at(settings, a.top) - b.moisture_at(settings, time) <= 2 * settings.tolerance
     }
   }
 }
@@ -77,23 +96,36 @@ pub proof fn tolerance_hides_any_fall(settings: Settings, curves: [Curve], taken
 
   is_in_order(settings, curves)
   prove every a in curves {
-    readings_of(settings, curves)
-      .has(Reading { time: a.start, moisture: a.moisture_at(settings, a.start) })
+    every b in curves { hardly_falls_to(settings, a, b) }
   } by {
-    chain_has_reading(settings, curves, Reading {
-      time: a.start,
-      moisture: a.moisture_at(settings, a.start),
-    })
+    tolerance_hides_fall_to(settings, curves, taken, a, b)
   }
+}
 
-  prove every b in curves {
-    readings_of(settings, curves)
-      .has(Reading { time: b.end, moisture: b.moisture_at(settings, b.end) })
+proof fn tolerance_hides_fall_to(
+  settings: Settings,
+  curves: [Curve],
+  taken: [Reading],
+  a: Curve,
+  b: Curve,
+) {
+  require is_chain(settings, curves),
+    are_near(settings, readings_of(settings, curves), taken),
+    never_fall(taken)
+  require curves.has(a), curves.has(b), settings.is_due(a.top)
+  claim hardly_falls_to(settings, a, b)
+
+  top = Reading { time: a.top, moisture: a.moisture_at(settings, a.top) }
+  chain_has_reading(settings, curves, top)
+  prove readings_of(settings, curves).has(top)
+  prove every time: u32 {
+    if a.top <= time and b.start <= time <= b.end and settings.is_due(time) {
+      a.moisture_at(settings, a.top) - b.moisture_at(settings, time) <= 2 * settings.tolerance
+    }
   } by {
-    chain_has_reading(settings, curves, Reading {
-      time: b.end,
-      moisture: b.moisture_at(settings, b.end),
-    })
+    later = Reading { time, moisture: b.moisture_at(settings, time) }
+    chain_has_reading(settings, curves, later)
+    prove readings_of(settings, curves).has(later)
   }
 }
 
@@ -108,7 +140,10 @@ pub proof fn starts_with_first(settings: Settings, curves: [Curve]) {
 pub proof fn is_in_order(settings: Settings, curves: [Curve]) {
   require is_chain(settings, curves)
   decreases curves.size
-  claim every curve in curves { settings.is_due(curve.start) and settings.is_due(curve.end) }
+  claim every curve in curves {
+    settings.is_due(curve.start) and settings.is_due(curve.top) and settings.is_due(curve.end)
+  }
+
   claim every b in 0..curves.size {
     every a in 0..b { curves[a].end < curves[b].start }
   }
@@ -143,30 +178,97 @@ pub proof fn chain_has_reading(settings: Settings, curves: [Curve], reading: Rea
   }
 }
 
-// Where a watering is, among the waterings and among the readings.
-pub proof fn finds_watering(settings: Settings, curves: [Curve], at: Int) {
-  spec (before, curve) = (curves[at - 1], curves[at])
-  spec number = waterings_of(settings, curves[..at]).size
-  spec position = readings_of(settings, curves[..at]).size
-  spec readings = readings_of(settings, curves)
-
-  require is_chain(settings, curves), 0 < at < curves.size, curves[at].is_watering
+// Where one curve's readings and waterings are, among those of all the curves.
+pub proof fn earlier_curves_come_first(settings: Settings, curves: [Curve], count: Int) {
+  require 0 <= count <= curves.size
   decreases curves.size
+  claim readings_of(settings, curves[..count]).is_prefix_of(readings_of(settings, curves))
+  claim waterings_of(settings, curves[..count]).is_prefix_of(waterings_of(settings, curves))
 
+  if count < curves.size {
+    earlier_curves_come_first(settings, curves[..curves.size - 1], count)
+  }
+}
+
+pub proof fn earlier_waterings_come_first(
+  settings: Settings,
+  curve: Curve,
+  first: Int,
+  count: Int,
+  more: Int,
+) {
+  require 0 <= count <= more <= 1 << 32
+  decreases more
+  claim waterings_in(settings, curve, first, count)
+    .is_prefix_of(waterings_in(settings, curve, first, more))
+  claim if every at in count..more { not curve.is_watering_at(settings, at) } {
+    waterings_in(settings, curve, first, count) == waterings_in(settings, curve, first, more)
+  }
+
+  if count < more {
+    earlier_waterings_come_first(settings, curve, first, count, more - 1)
+  }
+}
+
+pub proof fn have_same_waterings(settings: Settings, a: Curve, b: Curve, first: Int, count: Int) {
+  require count <= 1 << 32
+  require every at in 0..count {
+    a.is_watering_at(settings, at) == b.is_watering_at(settings, at)
+  }
+
+  decreases count
+  claim waterings_in(settings, a, first, count) == waterings_in(settings, b, first, count)
+
+  if count > 0 { have_same_waterings(settings, a, b, first, count - 1) }
+}
+
+// How many waterings there are in the first `count` curves, of whose last only `passed` readings
+// are counted.
+pub spec fn count_waterings(settings: Settings, curves: [Curve], count: Int, passed: Int) -> Int {
+  require 0 <= count <= curves.size, passed <= 1 << 32
+
+  if count == 0 { return 0 }
+  earlier = curves[..count - 1]
+  waterings_of(settings, earlier).size
+    + waterings_in(settings, curves[count - 1], readings_of(settings, earlier).size, passed).size
+}
+
+// Where a watering is, among the waterings and among the readings. It's the reading at `at` in the
+// curve at `index`.
+pub proof fn finds_watering(settings: Settings, curves: [Curve], index: Int, at: Int) {
+  spec curve = curves[index]
+  spec number = count_waterings(settings, curves, index + 1, at)
+  spec position = readings_of(settings, curves[..index]).size + at
+  spec readings = readings_of(settings, curves)
+  spec time = curve.start + at * settings.interval
+
+  require is_chain(settings, curves), 0 <= index < curves.size
+  require 0 <= at <= curve.ramp_count(settings), curve.is_watering_at(settings, at)
+
+  claim index > 0 and time <= curve.top
   claim number < waterings_of(settings, curves).size
     and waterings_of(settings, curves)[number] == position
-  claim 0 < position < readings.size
-    and readings[position - 1]
-      == Reading { time: before.end, moisture: before.moisture_at(settings, before.end) }
-    and readings[position]
-      == Reading { time: curve.start, moisture: curve.moisture_at(settings, curve.start) }
+  claim 0 < position < readings.size and readings[position] == curve.reading_at(settings, u32(time))
+  claim readings[position - 1]
+    == if at > 0 {
+      curve.reading_at(settings, u32(time - settings.interval))
+    } else {
+      curves[index - 1].reading_at(settings, curves[index - 1].end)
+    }
 
-  earlier = curves[..curves.size - 1]
-  if at < earlier.size {
-    finds_watering(settings, earlier, at)
-  } else {
-    ends_at_its_end(settings, before)
-  }
+  earlier = curves[..index]
+  first = readings_of(settings, earlier).size
+  chain.can_store_each(settings, curves, index)
+  is_in_order(settings, curves)
+  prove curves[..index + 1] == earlier + [curve]
+  adds_curve(settings, earlier, curve)
+  earlier_curves_come_first(settings, curves, index + 1)
+  earlier_waterings_come_first(settings, curve, first, at + 1, curve.ramp_count(settings) + 1)
+  prove index > 0 and time <= curve.top
+  prove at < readings_from(settings, curve, curve.start).size
+  prove earlier == curves[..index - 1] + [curves[index - 1]]
+  adds_curve(settings, curves[..index - 1], curves[index - 1])
+  ends_at_its_end(settings, curves[index - 1])
 }
 
 pub proof fn ends_at_its_end(settings: Settings, curve: Curve) {
@@ -182,7 +284,7 @@ pub proof fn adds_curve(settings: Settings, curves: [Curve], curve: Curve) {
     == readings_of(settings, curves) + readings_from(settings, curve, curve.start)
   claim waterings_of(settings, curves + [curve])
     == waterings_of(settings, curves)
-      + if curve.is_watering { [readings_of(settings, curves).size] } else { [] }
+      + all_waterings_in(settings, curve, readings_of(settings, curves).size)
 }
 
 // A curve that's an interval longer has one more reading.

@@ -21,6 +21,9 @@ const exceptions_order = 0
 const ramp_order = 0
 const foot_order = 0
 
+// No suffix is longer than five of the longest code, and two more bits.
+pub const max_bits = 5 * 65 + 2
+
 // Only a soaking has a rise.
 pub data Suffix { ramp: RampChange?, rise: Rise? }
 
@@ -29,14 +32,20 @@ pub data RampChange { count: u16, are_waterings: Bool, exceptions: u16, from: Si
 
 pub data Rise { is_watering: Bool, foot_change: u32 }
 
+pub fn is_storable(settings: Settings, bed: Bed, curve: Curve) -> Bool {
+  bed.is_before(curve.start)
+    and curve.ramp_count(settings) <= ramp.max_count
+    and (curve.foot else 0) <= bed.expected_foot()
+}
+
 pub fn Suffix.of(settings: Settings, bed: Bed, curve: Curve) -> Suffix {
-  require bed.is_before(curve.start)
+  require is_storable(settings, bed, curve)
 
   Suffix { ramp: RampChange.of(settings, bed, curve), rise: Rise.of(settings, bed, curve) }
 }
 
 fn RampChange.of(settings: Settings, bed: Bed, curve: Curve) -> RampChange? {
-  require bed.is_before(curve.start)
+  require is_storable(settings, bed, curve)
 
   count = u16(curve.ramp_count(settings))
   if count == 0 { return none }
@@ -50,18 +59,24 @@ fn RampChange.of(settings: Settings, bed: Bed, curve: Curve) -> RampChange? {
 }
 
 fn expected_from(bed: Bed, start: u32, count: u16, peak: Int) -> Int {
-  require bed.is_before(start)
+  require bed.is_before(start), -(1 << 20) < peak < 1 << 20
+  claim -(1 << 20) < result < 1 << 20
 
   before = bed.expected_at(start).peak()
   before + (peak - before) / (Int(count) + 1)
 }
 
 fn Rise.of(settings: Settings, bed: Bed, curve: Curve) -> Rise? {
+  require is_storable(settings, bed, curve)
+
   foot = try curve.foot
-  Rise {
-    is_watering: curve.is_watering,
-    foot_change: (bed.expected_foot() - foot) / settings.interval,
-  }
+  Rise { is_watering: curve.is_watering, foot_change: foot_change(settings, bed, foot) }
+}
+
+fn foot_change(settings: Settings, bed: Bed, foot: u32) -> u32 {
+  require foot <= bed.expected_foot()
+
+  (bed.expected_foot() - foot) / settings.interval
 }
 
 pub fn Suffix.implied(is_soaking: Bool) -> Suffix {
@@ -88,21 +103,36 @@ spec fn rise_bits(change: Rise?) -> [Int] {
 }
 
 pub fn Suffix.write(self, edit writer: Writer) {
+  require writer.position + max_bits <= codes.writer_bits
+  claim writer.position > old writer.position
+  claim writer.written() == (old writer).written() + @bits()
+
   writer.put_number(@ramp?.count else 0, count_order)
   if @ramp is some(ramp) {
-    writer.put(u64(Int(ramp.are_waterings)), 1)
+    writer.put_flag(ramp.are_waterings)
     writer.put_number(ramp.exceptions, exceptions_order)
     writer.put_signed(ramp.from, ramp_order)
     writer.put_signed(ramp.to, ramp_order)
   }
 
   if @rise is some(rise) {
-    writer.put(u64(Int(rise.is_watering)), 1)
+    writer.put_flag(rise.is_watering)
     writer.put_number(rise.foot_change, foot_order)
   }
 }
 
 pub fn read(edit reader: Reader, is_soaking: Bool) -> Suffix fails Damaged {
+  claim reader.bytes == old reader.bytes
+  claim if succeeds {
+    (result.rise is not none) == is_soaking and reader.has_read(old reader, result.bits())
+  }
+
+  claim every suffix: Suffix {
+    if (suffix.rise is not none) == is_soaking and (old reader).is_at(suffix.bits()) {
+      succeeds and result == suffix
+    }
+  }
+
   Suffix {
     ramp: read_ramp(edit reader),
     rise: if is_soaking { read_rise(edit reader) } else { none },
@@ -110,11 +140,17 @@ pub fn read(edit reader: Reader, is_soaking: Bool) -> Suffix fails Damaged {
 }
 
 fn read_ramp(edit reader: Reader) -> RampChange? fails Damaged {
+  claim reader.bytes == old reader.bytes
+  claim if succeeds { reader.has_read(old reader, ramp_bits(result)) }
+  claim every change: RampChange? {
+    if (old reader).is_at(ramp_bits(change)) { succeeds and result == change }
+  }
+
   count = u16.of(reader.get_number(count_order)) else fail :impossible_value
   if count == 0 { return none }
   RampChange {
     count,
-    are_waterings: reader.get(1) == 1,
+    are_waterings: reader.get_flag(),
     exceptions: u16.of(reader.get_number(exceptions_order)) else fail :impossible_value,
     from: reader.get_signed(ramp_order),
     to: reader.get_signed(ramp_order),
@@ -122,7 +158,13 @@ fn read_ramp(edit reader: Reader) -> RampChange? fails Damaged {
 }
 
 fn read_rise(edit reader: Reader) -> Rise fails Damaged {
-  Rise { is_watering: reader.get(1) == 1, foot_change: reader.get_number(foot_order) }
+  claim reader.bytes == old reader.bytes
+  claim if succeeds { reader.has_read(old reader, rise_bits(result)) }
+  claim every rise: Rise {
+    if (old reader).is_at(rise_bits(rise)) { succeeds and result == rise }
+  }
+
+  Rise { is_watering: reader.get_flag(), foot_change: reader.get_number(foot_order) }
 }
 
 // Returns the ramp that leads from `start` to the top of `curve`.
@@ -143,6 +185,21 @@ pub fn RampChange.ramp(self, bed: Bed, start: u32, curve: Curve) -> Ramp fails D
 }
 
 pub fn Rise.foot(self, settings: Settings, bed: Bed) -> u32 fails Damaged {
+  claim if succeeds {
+    bed.allows_foot(result) and foot_change(settings, bed, result) == @foot_change
+  }
+
+  claim if succeeds and @foot_change == 0 { result == bed.expected_foot() }
+  claim if succeeds and bed.is_sound(settings) { settings.is_due(result) }
+  claim every foot: u32 {
+    if bed.is_sound(settings)
+        and settings.is_due(foot)
+        and bed.allows_foot(foot)
+        and foot_change(settings, bed, foot) == @foot_change {
+      succeeds and result == foot
+    }
+  }
+
   earlier = i128(@foot_change) * i128(settings.interval)
   foot = u32.of(i128(bed.expected_foot()) - earlier) else fail :impossible_value
   if not bed.allows_foot(foot) { fail :impossible_value }

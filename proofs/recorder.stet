@@ -4,38 +4,114 @@ proof fn holds_one_more(before: Recorder, after: Recorder, taken: [Reading], rea
   require before.holds(taken), after.follows(before, reading), after.settings == before.settings
   claim after.holds(taken + [reading])
 
-  settings = after.settings
+  keeps_one_more(before, after, taken, reading)
+  is_near_one_more(before, after, taken, reading)
+  waters_one_more(before, after, taken, reading)
+}
+
+// The open curve's candidates match all of its readings, and so does its ramp's slack.
+proof fn keeps_one_more(before: Recorder, after: Recorder, taken: [Reading], reading: Reading) {
+  spec (settings, all) = (after.settings, taken + [reading])
+  spec first = stored.readings_of(settings, after.closed).size
+
+  require before.holds(taken), after.follows(before, reading), after.settings == before.settings
+
+  claim after.open is some(open) and every at in first..all.size { open.keeps(settings, all[at]) }
+  claim after.open_curve() is some(now) and every each in all {
+    after.climb.slack.keeps(settings, now, after.last_moisture, each)
+  }
+
   open = after.open else never
   now = open.curve()
-  all = taken + [reading]
-  prove all[..taken.size] == taken
   fit.match_is_kept(open, settings, reading)
-  fit.cheapest_is_kept(open, settings, reading)
+  if before.open is some(earlier) {
+    last = earlier.curve()
+    stored.adds_curve(settings, before.closed, last)
+    if now.start == reading.time {
+      prove first == taken.size
+    } else if now.top == reading.time {
+      grown = Growing { ramp: now.ramp, slack: after.climb.slack }
+      prove every each in taken {
+        after.climb.slack.keeps(settings, now, after.last_moisture, each)
+          and (each.time < last.start or open.keeps(settings, each))
+      } by {
+        ramp.still_keeps(
+          settings, last, before.climb.slack, before.last_moisture, grown, now, after.last_moisture,
+          each,
+        )
+        if each.time >= last.start { fit.ramp_is_kept(open, settings, each) }
+      }
+
+      prove every at in first..taken.size { taken[at].time >= last.start } by {
+        fit.cheapest_is_kept(earlier, settings, taken[at])
+      }
+    }
+  }
+}
+
+proof fn is_near_one_more(before: Recorder, after: Recorder, taken: [Reading], reading: Reading) {
+  spec (settings, all) = (after.settings, taken + [reading])
+  spec first = stored.readings_of(settings, after.closed).size
+
+  require stored.are_near(settings, stored.readings_of(settings, before.contents().curves), taken)
+  require after.follows(before, reading), after.settings == before.settings
+  require after.open is some(open) and every at in first..all.size { open.keeps(settings, all[at]) }
+
+  claim stored.are_near(settings, stored.readings_of(settings, after.contents().curves), all)
+
+  open = after.open else never
+  now = open.curve()
   stored.adds_curve(settings, after.closed, now)
   if before.open is some(earlier) { stored.adds_curve(settings, before.closed, earlier.curve()) }
-  prove (taken.size > 0) == (before.open is not none)
+  prove every at in first..all.size { now.reproduces(settings, all[at]) } by {
+    fit.cheapest_is_kept(open, settings, all[at])
+  }
 
-  first = stored.readings_of(settings, after.closed).size
   readings = stored.readings_from(settings, now, now.start)
   if now.start == reading.time {
     prove first == taken.size and readings.size == 1
-    prove stored.are_near(settings, stored.readings_of(settings, after.contents().curves), all)
-    prove stored.waterings_of(settings, after.contents().curves) == stored.rises_in(settings, all)
   } else {
     last = before.open_curve() else never
     stored.has_one_more(settings, last, now, now.start)
     stored.ends_at_its_end(settings, now)
     prove first + readings.size == all.size
-    prove every at in first..all.size { open.keeps(settings, all[at]) }
-    prove every at in first..all.size { now.reproduces(settings, all[at]) }
-
     prove every at in first..taken.size {
       stored.readings_from(settings, last, now.start)[at - first].time == all[at].time
     }
 
     prove every at in first..all.size { readings[at - first].time == all[at].time }
-    prove stored.are_near(settings, stored.readings_of(settings, after.contents().curves), all)
-    prove stored.waterings_of(settings, after.contents().curves) == stored.rises_in(settings, all)
+  }
+}
+
+proof fn waters_one_more(before: Recorder, after: Recorder, taken: [Reading], reading: Reading) {
+  spec (settings, all) = (after.settings, taken + [reading])
+
+  require before.contents().holds(taken),
+    after.follows(before, reading),
+    after.settings == before.settings
+
+  claim stored.waterings_of(settings, after.contents().curves) == stored.rises_in(settings, all)
+
+  now = after.open_curve() else never
+  first = stored.readings_of(settings, after.closed).size
+  prove all[..taken.size] == taken
+  stored.adds_curve(settings, after.closed, now)
+  if before.open_curve() is some(last) { stored.adds_curve(settings, before.closed, last) }
+  prove (taken.size > 0) == (before.open is not none)
+  if now.start == reading.time {
+    prove first == taken.size
+    prove stored.all_waterings_in(settings, now, first)
+      == if now.is_watering { [first] } else { [] }
+  } else {
+    last = before.open_curve() else never
+    count = last.ramp_count(settings)
+    if now.top == reading.time {
+      prove now.ramp_count(settings) == count + 1
+      stored.ends_at_its_end(settings, last)
+      prove taken.size == first + count + 1
+    }
+
+    stored.have_same_waterings(settings, last, now, first, count + 1)
   }
 }
 
@@ -71,6 +147,18 @@ pub proof fn stay_alike(
   claim next_a.is_like(next_b)
 
   prove a.closed == b.closed and a.bed == b.bed
+  prove a.settings == b.settings and a.climb == b.climb and a.last_moisture == b.last_moisture
+
+  if a.settings.is_due(reading.time) and a.is_before(reading.time) { take_alike(a, b, reading) }
+}
+
+proof fn take_alike(a: Recorder, b: Recorder, reading: Reading) {
+  require a.is_like(b), a.is_sound(), b.is_sound(), a.closed == b.closed, a.bed == b.bed
+  require a.settings.is_due(reading.time), a.is_before(reading.time)
+  claim a.with_reading(reading.time, reading.moisture)
+    .is_like(b.with_reading(reading.time, reading.moisture))
+
+  if a.open_curve() is some(last) { prove a.foot_of(last, reading) == b.foot_of(last, reading) }
 }
 
 pub proof fn alike_hold_the_same(a: Recorder, b: Recorder, taken: [Reading]) {

@@ -30,3 +30,10 @@ internal proof fn alike_hold_the_same<capacity>(
 
   recorder.alike_hold_the_same(a.recorder, b.recorder, taken)
 }
+
+internal proof fn alike_have_same_bytes<capacity>(a: BedLog<capacity>, b: BedLog<capacity>) {
+  require a.is_like(b)
+  claim a.bytes() == b.bytes()
+
+  frame.has_one_spelling(b.contents(), a.bytes(), b.bytes())
+}
