@@ -4,6 +4,7 @@ import ./bed { Bed }
 import ./curve { Curve, Reading }
 import ./ramp { Slack }
 import ./settings { Settings }
+import ./soaks
 
 // A log with no soak step or no readings has just the defaults.
 pub data Climb {
@@ -34,6 +35,14 @@ pub fn Climb.suits(self, settings: Settings, bed: Bed, last_moisture: u16) -> Bo
     and bed.allows_foot(@foot.time)
     and @foot.moisture <= last_moisture
     and last.ends_in_soaking() == settings.passes_threshold(@foot.moisture, last_moisture)
+}
+
+// Whether it has the foot of the climb that these readings end in. `last` is their last curve.
+pub spec fn Climb.is_after(self, settings: Settings, last: Curve, taken: [Reading]) -> Bool {
+  if taken.size == 0 { return false }
+  foot = taken[soaks.foot_of(settings, taken)]
+  last.ends_in_soaking() == soaks.is_soaking(settings, taken)
+    and if settings.has_soak_step() { @foot == foot } else { last.next_foot() == foot.time }
 }
 
 // That's the foot's time in 4 bytes and its moisture in 2, and then the slack below and above.

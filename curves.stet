@@ -3,10 +3,11 @@
 import ./bed { Bed }
 import ./chain
 import ./codes { Reader }
-import ./curve { Curve }
+import ./curve { Curve, Reading }
 import ./entries
 import ./layout
 import ./settings { Settings }
+import ./soaks { Soak }
 import ./stored
 
 pub type Curves {
@@ -113,6 +114,9 @@ pub fn Cursor.next(self) -> Cursor? {
   Cursor { curve, later }
 }
 
+// The soakings of its curve and those before.
+pub spec fn Cursor.soaks(self) -> [Soak] { soaks.of_curves(@later.all[..@later.count]) }
+
 // Returns a cursor at the next curve that has a foot.
 pub fn Cursor.next_soaking(self) -> Cursor? {
   claim if result is some(next) {
@@ -126,6 +130,14 @@ pub fn Cursor.next_soaking(self) -> Cursor? {
       and (foot == @curve.foot or foot >= @later.bed.last_top)
   }
 
+  claim if result is some(next) and next.curve.foot is some(foot) {
+    next.soaks()
+      == soaks.with_soak(@soaks(), Soak { foot, top: next.curve.top }, foot == @curve.foot)
+  }
+
+  claim if result is none { soaks.of_curves(@later.all) == @soaks() }
+
+  prove @later.bed.is_sound(@settings())
   var later = @later
   loop {
     invariant later.settings == @later.settings
@@ -134,10 +146,16 @@ pub fn Cursor.next_soaking(self) -> Cursor? {
     invariant later.bed.last_top == @later.bed.last_top
     invariant later.bed.last is some(last)
       and (last == @curve or (not last.is_soaking() and last.end > @curve.end))
+    invariant soaks.of_curves(later.all[..later.count]) == @soaks()
     decreases later.remaining().size
 
     curve = try later.next()
-    if curve.foot is not none { return Cursor { curve, later } }
+    prove later.all[..later.count][..later.count - 1] == later.all[..later.count - 1]
+    prove if curve.is_soaking() {
+      soaks.ends_in_one(later.all[..later.count - 1]) == (curve.foot == @curve.foot)
+    }
+
+    if curve.is_soaking() { return Cursor { curve, later } }
   }
 }
 
@@ -163,6 +181,30 @@ pub fn Cursor.moved_to(self, time: u32) -> Cursor {
   }
 
   cursor
+}
+
+// Returns the reading at `time`, or the last one before it if that's missing.
+pub fn Cursor.reading_by(self, time: u32) -> Reading {
+  spec readings = stored.readings_of(@later.settings, @later.all)
+
+  require @curve.start <= time
+  proved require @settings().is_due(time)
+
+  claim readings.has(result) and (time > @curve.end or result.time == time)
+  claim every reading in readings { reading.time != time or result.time == time }
+
+  cursor = @moved_to(time)
+  found = cursor.curve.reading_at(@settings(), min(time, cursor.curve.end))
+  proof {
+    stored.is_in_order(@settings(), @later.all)
+    stored.chain_has_reading(@settings(), @later.all, found)
+    prove @later.all[cursor.later.count - 1].gives(@settings(), found)
+    prove every reading in readings { reading.time != time or found.time == time } by {
+      stored.chain_has_reading(@settings(), @later.all, reading)
+    }
+  }
+
+  found
 }
 
 pub proof fn are_in_order(a: Cursor, b: Cursor) {

@@ -8,6 +8,7 @@ import ./half_lives { HalfLives }
 import ./layout { Contents }
 import ./settings { Settings }
 import ./soakings { Soakings }
+import ./soaks { Soak }
 import ./stored
 
 pub data Watering {
@@ -40,16 +41,34 @@ pub type History {
 pub spec fn History.stored_readings(self) -> [Reading] { stored.readings_of(@settings, @all) }
 pub spec fn History.stored_waterings(self) -> [Int] { stored.waterings_of(@settings, @all) }
 
+// The times of each soaking's foot and top.
+pub spec fn History.stored_soakings(self) -> [Soak] { soaks.of_curves(@all) }
+
 // Whether those are the readings that were taken, within the tolerance, and the rises among them.
 pub spec fn History.holds(self, taken: [Reading]) -> Bool {
   stored.stand_for(@settings, @all, taken)
 }
 
-internal proof fn waterings_hardly_fall(history: History, taken: [Reading]) {
+internal proof fn readings_are_in_order(history: History) {
+  spec readings = history.stored_readings()
+
+  claim every b in 0..readings.size {
+    every a in 0..b { readings[a].time < readings[b].time }
+  }
+
+  stored.readings_are_in_order(history.settings, history.all)
+}
+
+internal proof fn lists_hardly_fall(history: History, taken: [Reading]) {
   require history.holds(taken), stored.never_fall(taken)
-  claim history.waterings().hardly_fall()
+  claim history.waterings().hardly_fall() and history.soakings().hardly_fall()
 
   stored.tolerance_hides_any_fall(history.settings, history.all, taken)
+}
+
+// Whether those are this History's soakings.
+pub spec fn History.is_listed_by(self, list: Soakings) -> Bool {
+  list.settings == @settings and list.all == @all
 }
 
 internal spec fn History.shows(self, contents: Contents) -> Bool {
@@ -122,6 +141,7 @@ pub fn History.waterings(self) -> Waterings {
 
 // Returns each climb that passed the watering threshold, oldest first.
 pub fn History.soakings(self) -> Soakings {
+  claim @is_listed_by(result) and result.listed == 0
   claim never panics
   claim never allocates
   claim terminates

@@ -73,7 +73,7 @@ pub spec fn Contents.holds(self, taken: [Reading]) -> Bool {
   stored.stand_for(@settings, @curves, taken)
     and if taken.last() is some(last) { last.moisture == @ending.last_moisture } else { true }
     and if @curves.last() is some(curve) {
-      every reading in taken {
+      @ending.climb.is_after(@settings, curve, taken) and every reading in taken {
         @ending.climb.slack.keeps(@settings, curve, @ending.last_moisture, reading)
       }
     } else {

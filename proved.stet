@@ -6,6 +6,7 @@
 
 import ./frame
 import ./history
+import ./soaks
 import ./soilcurve { BadState, BedLog, HalfLives, History, Reading, Settings }
 import ./state
 import ./stored
@@ -14,6 +15,9 @@ import ./stored
 pub proof fn limits_are_as_promised() {
   claim soilcurve.empty_size == 23 and soilcurve.max_capacity == 16_777_215
   claim soilcurve.max_reading_size == 58
+  claim soilcurve.empty_size_with_soak_step == 33
+    and soilcurve.max_reading_size_with_soak_step == 68
+  claim soilcurve.state_size == 63
 }
 
 pub type Step = record(Reading) | restart | restart_with_state
@@ -95,7 +99,7 @@ fn both_after<capacity>(
   }
 }
 
-// Rules 1 to 4 and 7, after any readings and restarts.
+// Rules 1 to 4, 7, 10 and 11, after any readings and restarts.
 fn keeps_readings<capacity>(settings: Settings, steps: [Step], time: u32) -> Bool {
   require least_capacity(settings) <= capacity <= soilcurve.max_capacity
   claim succeeds and result
@@ -131,6 +135,7 @@ fn keeps_readings<capacity>(settings: Settings, steps: [Step], time: u32) -> Boo
     and lists_readings(history, taken)
     and finds_reading(history, taken, time)
     and lists_waterings(history, taken)
+    and lists_soakings(history, taken)
     and (has_fall(taken) or has_no_half_lives(history, proof_only(taken)))
 }
 
@@ -186,6 +191,51 @@ fn lists_waterings(history: History, taken: [Reading]) -> Bool {
   waterings.next() is none
 }
 
+fn lists_soakings(log: History, taken: [Reading]) -> Bool {
+  proved require log.holds(taken)
+  claim result
+
+  settings = log.settings
+  var soakings = log.soakings(), foot = 0
+  for at, real in taken {
+    spec so_far = taken[..at]
+
+    invariant log.is_listed_by(soakings) and 0 <= foot <= at
+    invariant at == 0 or foot == soaks.foot_of(settings, so_far)
+    invariant soakings.listed
+        + Int(soaks.is_soaking(settings, so_far) and soaks.climbs_at(settings, taken, at))
+      == soaks.of_readings(settings, so_far).size
+
+    if not climbs_at(settings, taken, at) { foot = at }
+    prove taken[..at + 1][..at] == taken[..at] and foot == soaks.foot_of(settings, taken[..at + 1])
+    if climbs_at(settings, taken, at + 1) { continue }
+    if Int(real.moisture) - Int(taken[foot].moisture) <= settings.watering_threshold { continue }
+
+    proof soaks.later_readings_keep(settings, taken, at + 1)
+    prove soakings.listed < log.stored_soakings().size
+      and log.stored_soakings()[soakings.listed]
+        == soaks.Soak { foot: taken[foot].time, top: real.time }
+    soaking = soakings.next() else return false
+    proof history.readings_are_in_order(log)
+    prove log.stored_readings()[foot].time == taken[foot].time
+      and log.stored_readings()[at].time == real.time
+    prove soaking.foot == log.stored_readings()[foot] and soaking.top == log.stored_readings()[at]
+    if soaking.foot.time != taken[foot].time or soaking.top.time != real.time { return false }
+    if not is_near(log, soaking.foot.moisture, taken[foot]) { return false }
+    if not is_near(log, soaking.top.moisture, real) { return false }
+  }
+
+  soakings.next() is none
+}
+
+fn climbs_at(settings: Settings, taken: [Reading], at: Int) -> Bool {
+  claim result == soaks.climbs_at(settings, taken, at)
+
+  if at <= 0 or at >= taken.size { return false }
+  rise = Int(taken[at].moisture) - Int(taken[at - 1].moisture)
+  rise > settings.watering_threshold or (settings.soak_step is some(step) and rise > step)
+}
+
 // Whether any reading is lower than an earlier one.
 fn has_fall(taken: [Reading]) -> Bool {
   claim result == not stored.never_fall(taken)
@@ -197,12 +247,18 @@ fn has_no_half_lives(log: History, taken: ProofOnly<List<Reading>>) -> Bool {
   proved require log.holds(taken) and stored.never_fall(taken)
   claim result
 
-  proof history.waterings_hardly_fall(log, taken)
+  proof history.lists_hardly_fall(log, taken)
   unknown = HalfLives { draining: none, drying: none }
   var waterings = log.waterings()
   loop {
     watering = waterings.next() else break
     if watering.half_lives != unknown { return false }
+  }
+
+  var soakings = log.soakings()
+  loop {
+    soaking = soakings.next() else break
+    if soaking.half_lives != unknown { return false }
   }
 
   log.half_lives() == unknown

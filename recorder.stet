@@ -11,6 +11,7 @@ import ./fit { Fit }
 import ./layout { Contents, Ending, Outline, Prefix }
 import ./ramp { Growing }
 import ./settings { Settings }
+import ./soaks
 import ./stored
 import ./wobble { Learner, Wobble }
 
@@ -270,6 +271,7 @@ spec fn Recorder.follows(self, before: Recorder, reading: Reading) -> Bool {
   rose = before.open is not none
     and Int(reading.moisture) - before.last_moisture > @settings.watering_threshold
   if now.end != reading.time or @last_moisture != reading.moisture { return false }
+  if not @has_foot_after(before, reading) { return false }
   if now.start == reading.time {
     return now.is_watering == rose
       and @added == [reading]
@@ -287,12 +289,14 @@ spec fn Recorder.follows(self, before: Recorder, reading: Reading) -> Bool {
     grown = Growing { ramp: now.ramp, slack: @climb.slack }
     return now.is_watering == rose
       and @added == [reading]
+      and (if last.is_soaking() { now.is_soaking() } else { not soaks.ends_in_one(@closed) })
       and grown.makes(@settings, last, now)
       and grown.follows(@settings, last, before.climb.slack, before.last_moisture)
   }
 
   not rose
     and now.top == last.top
+    and now.foot == last.foot
     and now.ramp == last.ramp
     and now.is_watering == last.is_watering
     and @added == before.added + [reading]
@@ -300,6 +304,19 @@ spec fn Recorder.follows(self, before: Recorder, reading: Reading) -> Bool {
     and before.open is some(shorter)
     and every earlier: Reading {
       if shorter.keeps(@settings, earlier) { longer.keeps(@settings, earlier) }
+    }
+}
+
+// Whether it has kept the reading's foot, and has marked the open curve if that makes a soaking.
+spec fn Recorder.has_foot_after(self, before: Recorder, reading: Reading) -> Bool {
+  now = @open_curve() else return false
+  foot = if before.open_curve() is some(last) { before.foot_of(last, reading) } else { reading }
+  is_soaking = @settings.passes_threshold(foot.moisture, reading.moisture)
+  @climb.foot == Climb.from_foot(@settings, foot).foot
+    and if now.top == reading.time {
+      now.foot == if is_soaking { foot.time } else { none }
+    } else {
+      not is_soaking
     }
 }
 

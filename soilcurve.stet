@@ -16,8 +16,28 @@ import ./recorder { Recorder }
 import ./settings
 import ./soakings
 import ./state
+import ./soaks
+import ./ramp
+import ./decay
+import ./wobble
 
 part proofs/soilcurve
+
+pub type Line = curve.Line
+
+pub type Band = curve.Band
+
+pub type Wobble = wobble.Wobble
+
+pub type Rate = decay.Rate
+
+pub type Steps = curve.Steps
+
+pub type Ramp = ramp.Ramp
+
+pub type Curve = curve.Curve
+
+pub type Soak = soaks.Soak
 
 pub type Settings = settings.Settings
 pub type Interval = settings.Interval

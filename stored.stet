@@ -3,6 +3,7 @@
 import ./chain { is_chain }
 import ./curve { Curve, Reading }
 import ./settings { Settings }
+import ./soaks
 
 pub spec fn readings_of(settings: Settings, curves: [Curve]) -> [Reading] {
   curves.flat_map(curve => readings_from(settings, curve, curve.start))
@@ -47,10 +48,12 @@ pub spec fn waterings_in(settings: Settings, curve: Curve, first: Int, count: In
     + if curve.is_watering_at(settings, count - 1) { [first + count - 1] } else { [] }
 }
 
-// Whether these curves stand for the readings that a log took. This is rules 1 to 3 of NOTES.md.
+// Whether these curves stand for the readings that a log took. This is rules 1 to 3 and 10 of
+// NOTES.md.
 pub spec fn stand_for(settings: Settings, curves: [Curve], taken: [Reading]) -> Bool {
   are_near(settings, readings_of(settings, curves), taken)
     and waterings_of(settings, curves) == rises_in(settings, taken)
+    and soaks.of_curves(curves) == soaks.of_readings(settings, taken)
 }
 
 // Whether there's one reading for each that was taken, at its time and within the tolerance.
@@ -269,6 +272,29 @@ pub proof fn finds_watering(settings: Settings, curves: [Curve], index: Int, at:
   prove earlier == curves[..index - 1] + [curves[index - 1]]
   adds_curve(settings, curves[..index - 1], curves[index - 1])
   ends_at_its_end(settings, curves[index - 1])
+}
+
+pub proof fn readings_are_in_order(settings: Settings, curves: [Curve]) {
+  spec readings = readings_of(settings, curves)
+
+  require is_chain(settings, curves)
+  decreases curves.size
+
+  claim every reading in readings { curves.last() is some(last) and reading.time <= last.end }
+  claim every b in 0..readings.size {
+    every a in 0..b { readings[a].time < readings[b].time }
+  }
+
+  if curves.last() is some(last) {
+    earlier = curves[..curves.size - 1]
+    readings_are_in_order(settings, earlier)
+    prove curves == earlier + [last]
+    adds_curve(settings, earlier, last)
+    own = readings_from(settings, last, last.start)
+    prove every b in 0..own.size {
+      every a in 0..b { own[a].time < own[b].time }
+    }
+  }
 }
 
 pub proof fn ends_at_its_end(settings: Settings, curve: Curve) {

@@ -7,6 +7,7 @@ proof fn holds_one_more(before: Recorder, after: Recorder, taken: [Reading], rea
   keeps_one_more(before, after, taken, reading)
   is_near_one_more(before, after, taken, reading)
   waters_one_more(before, after, taken, reading)
+  soaks_one_more(before, after, taken, reading)
 }
 
 // The open curve's candidates match all of its readings, and so does its ramp's slack.
@@ -112,6 +113,33 @@ proof fn waters_one_more(before: Recorder, after: Recorder, taken: [Reading], re
     }
 
     stored.have_same_waterings(settings, last, now, first, count + 1)
+  }
+}
+
+proof fn soaks_one_more(before: Recorder, after: Recorder, taken: [Reading], reading: Reading) {
+  spec settings = after.settings
+  spec all = taken + [reading]
+
+  require before.contents().holds(taken),
+    after.follows(before, reading),
+    after.settings == before.settings
+
+  claim soaks.of_curves(after.contents().curves) == soaks.of_readings(settings, all)
+  claim after.open_curve() is some(now) and after.climb.is_after(settings, now, all)
+
+  now = after.open_curve() else never
+  prove all[..taken.size] == taken and (after.closed + [now])[..after.closed.size] == after.closed
+  if before.open_curve() is some(last) {
+    stored.adds_curve(settings, before.closed, last)
+    prove (before.closed + [last])[..before.closed.size] == before.closed
+    prove taken.size > 0
+    foot = before.foot_of(last, reading)
+    prove soaks.is_soaking(settings, all)
+      == settings.passes_threshold(foot.moisture, reading.moisture)
+    prove foot.time == all[soaks.foot_of(settings, all)].time
+    prove soaks.is_soaking(settings, all) == now.ends_in_soaking()
+  } else {
+    prove taken.size == 0
   }
 }
 
