@@ -127,19 +127,14 @@ pub spec fn has_ending(bytes: [u8], settings: Settings, entries_end: Int, ending
   padding = zeros(8 * climb_at - (entries_end + entries.end_bits + 1))
   has_bits(bytes, entries_end, entries.ending_tag() + [Int(ending.is_full)] + padding)
     and size <= bytes.size
-    and ending.climb == climb_in(settings, bytes, climb_at)
+    and ending.climb == climb_in(bytes[climb_at..size - 4])
     and bytes.load_be16(size - 4) == ending.last_moisture
     and bytes.load_be16(size - 2) == checksum.after(first_checksum(settings), bytes[..size - 2])
 }
 
-fn climb_in(settings: Settings, bytes: [u8], at: Size) -> Climb {
-  require at + climb_size(settings) <= bytes.size
-
-  if settings.has_soak_step() {
-    Climb.from_saved(bytes[at..at + climb.saved_size])
-  } else {
-    Climb {}
-  }
+// `saved` is empty if there's no soak step.
+fn climb_in(saved: [u8]) -> Climb {
+  if saved.size == climb.saved_size { Climb.from_saved(saved) } else { Climb {} }
 }
 
 pub fn write_header(edit buffer: [u8], settings: Settings) {
@@ -263,11 +258,7 @@ fn read_ending(take reader: Reader, settings: Settings) -> Ending fails Damaged 
   if end + 4 > bytes.size { fail :truncated }
   expected = checksum.extended(first_checksum(settings), bytes[..end + 2])
   if bytes.load_be16(end + 2) != expected { fail :wrong_checksum }
-  Ending {
-    is_full,
-    last_moisture: bytes.load_be16(end),
-    climb: climb_in(settings, bytes, climb_at),
-  }
+  Ending { is_full, last_moisture: bytes.load_be16(end), climb: climb_in(bytes[climb_at..end]) }
 }
 
 // What one pass over a whole body finds.
