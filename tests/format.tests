@@ -1,5 +1,6 @@
 import codec
 import soilcurve { BedLog, Damaged, TooLarge }
+import ./helpers { hour, hourly, season }
 
 // Thirty days of loam, with waterings, corrections, a gap and a wobble. If this test fails, the
 // format has changed, and it needs a new id so that saved logs aren't misread.
@@ -54,4 +55,43 @@ test "a log in the first format is refused if anything follows it" {
 test "the same log in the present format may be followed by anything" {
   page = concat([try codec.from_hex(saved), [u8(0xff); 500]])
   expect soilcurve.read(page).readings().count() == 717
+}
+
+// These were saved after hour 100, before there were soak steps.
+const early_log = "d20000200000000000000e10000a001e00508791b56840c8d94c8100015ddfe8"
+
+const early_state = "e100057e4002ffffcebe000023d0fffc185c090000003b00000000010001000100"
+  + "0100010034353335323430342f332d322b31272e232c1b260e1ee430749d"
+
+test "a saved state still resumes, and goes on as if the log had never stopped" {
+  var resumed =
+    BedLog<320>.resume_with_state(try codec.from_hex(early_log), try codec.from_hex(early_state))
+  var steady = BedLog<320>.new(hourly)
+  for reading in season(240) {
+    steady.record(reading.time, reading.moisture)
+    if reading.time > 100 * hour { resumed.record(reading.time, reading.moisture) }
+  }
+
+  expect resumed.bytes() == steady.bytes()
+}
+
+// It has a soak step, a gap, and a ramp with some waterings. It ends partway up a third soaking.
+const saved_with_soak_step = "d40000370000000000000e10000a001e005000088791b674516ed9aaa88494afc368"
+  + "ce321ad2ecc0a924100008bbf001812e0e01c77e10"
+
+test "a saved log with a soak step still reads the same, and goes on up its climb" {
+  var log = BedLog<320>.resume(try codec.from_hex(saved_with_soak_step))
+  var weighted_sum = 0
+  for at, reading in log.history().readings().list() {
+    weighted_sum += (at + 1) * Int(reading.moisture)
+  }
+
+  expect log.history().readings().count() == 164 and weighted_sum == 3_984_952
+  expect log.history().waterings().map(watering => watering.time / 3600) == [155, 157]
+
+  log.record(166 * hour, 470)
+  expect log.history()
+      .soakings()
+      .map(soaking => (soaking.foot.time / 3600, soaking.top.time / 3600))
+    == [(88, 96), (152, 157), (159, 166)]
 }
