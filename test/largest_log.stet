@@ -1,39 +1,4 @@
-// Fills the largest log with noise, resumes it, and reads it back.
+import soilcurve
+import ./support/largest
 
-import random
-import soilcurve { BedLog, Reading, Settings }
-
-const exact = Settings { start: 0, interval: 1, tolerance: 0, watering_threshold: 30 }
-
-fn noise(time: Int, edit rng: random.Rng) -> Reading {
-  Reading { time: u32(time), moisture: u16(rng.below(65536)) }
-}
-
-fn main() {
-  var log = BedLog<soilcurve.max_capacity>.new(exact), rng = random.new(1), count = 0
-  loop {
-    reading = noise(count, edit rng)
-    log.record(reading.time, reading.moisture) catch :full { break }
-    count += 1
-  }
-
-  if log.bytes().size + soilcurve.max_reading_size <= soilcurve.max_capacity {
-    panic("it had room")
-  }
-
-  state = log.state()
-  resumed = BedLog<soilcurve.max_capacity>.resume_with_state(log.bytes(), state)
-  if resumed.bytes() != log.bytes() or resumed.state() != state { panic("a restart changed it") }
-
-  history = soilcurve.read(log.bytes())
-  if history.half_lives().drying is none { panic("noise does fall") }
-  if history.waterings().count() < count / 3 { panic("noise rises about half the time") }
-  if not history.is_full { panic("it doesn't say that it's full") }
-
-  var readings = history.readings(), again = random.new(1)
-  for time in 0..count {
-    if readings.next() != noise(time, edit again) { panic("reading {time} changed") }
-  }
-
-  if readings.next() is not none { panic("it has a reading that wasn't taken") }
-}
+fn main() { largest.check(largest.exact, soilcurve.max_reading_size) }
