@@ -27,12 +27,14 @@ None.
 - A climb is a whole run of such readings, and missing readings don't break it. Its foot is the reading before the run, and its top is the run's last. It's a soaking if its top is more than the watering threshold above its foot, so each watering lies in exactly one.
 - A soaking is listed as soon as it passes the threshold, and its top moves on while the readings still climb. In a full log, it ends at the last reading that was taken.
 - A soaking's half-lives are measured as a watering's are, but from its top to the next soaking's foot, or the log's end. With a soak step, the whole log's come from its soakings, and leave out the time spent climbing in them.
-- With a soak step, a steady soaking costs little more room than a sudden watering. Such a log has a format of its own, whose least capacity and spare room for a reading are each at most 16 bytes more.
+- With a soak step, a watering's half-lives still go up to the next watering. If gentler steps follow it, they may be measured from the top of those.
+- A log keeps the soak step that it started with, so a saved log can't be given one.
+- With a soak step, a steady soaking costs little more room than a sudden watering. A gap partway up, or a soak that tapers off, costs more.
 - A full log refuses every later reading as `:full`, even one at a wrong time, and even if it's resumed with more capacity.
 - A log doesn't record readings that are missing after its last one.
-- An empty log takes 23 bytes, which is the least capacity. The most is 16,777,215.
-- A log in the first format, which starts with 0xd1, is still read, but only from exactly its bytes. If anything follows it, it's refused as damaged, with `:impossible_value`. `resume` rewrites it in the present one, which takes 3 more bytes, and fails with `TooLarge` if those don't fit.
-- `read` and `resume` ignore any bytes that follow a log in the present format.
+- An empty log takes 23 bytes, or 33 with a soak step, which is the least capacity. The most is 16,777,215.
+- A log in the first format, which starts with 0xd1, is still read, but only from exactly its bytes. If anything follows it, it's refused as damaged, with `:impossible_value`. `resume` rewrites it in the second, which takes 3 more bytes, and fails with `TooLarge` if those don't fit.
+- `read` and `resume` ignore any bytes that follow a log in any later format.
 - The logger may lose its memory at any time. A log's state takes at most 96 bytes whatever the capacity, and anything after it is ignored. Reading a log never needs it.
 - A state that's cut short, damaged or from other log bytes is refused as `BadState`. A fault in the log is reported first, so after `BadState` the log alone always resumes.
 - A state goes with the bytes that its log gave, so a first-format log has to be saved again beside its first state.
@@ -43,6 +45,6 @@ None.
 - A bed that only drains has a very long drying half-life, and not none. It's 100 days if nothing fell after the draining.
 - A drying half-life is a mean over time, so it's longer if the bed also stood level. It's never under 512 seconds.
 - It leaves out the first day after a watering as draining, or the first half of a stretch that's under two days.
-- Water that comes too gently to be a watering also starts a new stretch, once the bed is more than twice the tolerance wetter than a day before, or than when the stretch began.
+- Water that comes too gently to be a watering or a soaking also starts a new stretch, once the bed is more than twice the tolerance wetter than a day before, or than when the stretch began.
 - Time spent dry isn't counted, and the bed is dry within twice the tolerance of `dry`. If it got dry while readings were missing, it's taken to have dried at least fast enough for that.
-- The wobble takes about ten days to learn, and isn't learned from readings that are over 8 hours apart.
+- The wobble takes about ten days to learn, and isn't learned from readings that are over 8 hours apart. Nor is it learned from a soaking, or a climb that has risen by more than the tolerance.

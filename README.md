@@ -37,6 +37,7 @@ fn main() {
 | `soilcurve.read(bytes)`, `log.history()` | Give a History. It has `is_full` and `settings`, and the calls below |
 | `readings()`, `moisture_at(time)` | The stored readings, within the tolerance. A missing one is left out, or is none |
 | `waterings()` | Each rise above the threshold, with its exact time and how the bed dried after it |
+| `soakings()` | Each time that the bed got water, however many readings that took, with its foot, its top and how the bed dried after it |
 | `half_lives()` | How fast the bed drains and dries, to compare with other beds |
 
 Anything may follow a log, so `read` and `resume` can be given a whole page of flash. But a log in the first format, which starts with 0xd1, doesn't store its size. Give exactly its bytes, or it's refused as damaged. Resuming it and saving it again lifts that.
@@ -77,6 +78,46 @@ fn main() {
 
 A save that's cut off by a power failure leaves damaged bytes, so save to two places in turn.
 
+## Water that soaks in slowly
+A watering is a rise from one reading to the next, so water that takes hours to reach the probe is several waterings, or none. Set `soak_step`, and list the soakings instead.
+
+```stet
+import garden/soilcurve { BedLog, Settings }
+
+fn main() {
+  settings = Settings { start: 0, interval: 3600, tolerance: 10, watering_threshold: 30, dry: 80, soak_step: 8 }
+  var log = BedLog<320>.new(settings)
+  for hour, moisture in [200, 200, 208, 220, 235, 250, 250, 240] {
+    log.record(u32(hour * 3600), u16(moisture))
+  }
+
+  for soaking in log.history().soakings() {
+    Console.print("soaked from {soaking.foot.time} to {soaking.top.time}")
+  }
+}
+```
+
+A reading climbs if it's more than the soak step above the one before. A whole run of those is a soaking if it rises by more than the watering threshold, from its foot, which is the reading before the run, to its top. With no soak step, or one above the threshold, a soaking is a run of waterings, so logs that are already saved list theirs too.
+
+**Choose a soak step** above what noise and the wobble add in one interval, and below what the water does. Hourly noise of 1.5 and a wobble of 10 either way seldom add more than 8, while a drip that adds 180 in eight hours gives 22. A soak that's gentler than the step may be missed, or split into several. With too low a step, a soaking's foot may be early, and a wobble that's larger than the threshold may be listed as one. Readings that come more often need a lower step.
+
+These seasons have 180 days of such readings, at a tolerance of 10 and a threshold of 30, and are watered 45 times. Each cell has the mean size in bytes over ten seasons, and then how many soakings they listed, as bench/soakings.stet measures them. A tapering soak starts twice as fast as a steady one, and slows to nothing.
+
+| Hours to soak in | Steady, step 8 | Tapering, step 8 | Steady, no step | Tapering, no step |
+|-:|-|-|-|-|
+| 1 | 337, 45 | 340, 45 | 334, 45 | 342, 45 |
+| 2 | 361, 45 | 369, 45 | 450, 45 | 396, 45 |
+| 3 | 376, 45 | 426, 45 | 477, 45 | 458, 45 |
+| 4 | 327, 45 | 369, 45 | 513, 45 | 504, 45 |
+| 5 | 304, 45 | 430, 45 | 591, 45 | 550, 45 |
+| 6 | 319, 45 | 467, 45 | 636, 70 to 81 | 624, 45 |
+| 7 | 303, 45 | 513, 45 | 832, 15 to 25 | 694, 45 |
+| 8 | 305, 45 | 539, 45 | 913, 0 to 2 | 775, 45 to 48 |
+
+So with noise and a wobble, allow about 400 bytes for steady soaks and 560 for tapering ones. A step of 20 is too near the steady eight-hour soak, which then gave 47 to 57 soakings. With no noise or wobble, steady soaks of 2 to 8 hours take 208 to 230 bytes, and sudden waterings 163.
+
+A log with a soak step starts with 0xd4, which earlier versions of this package can't read. Its least capacity is 33 bytes, and its state is still 63.
+
 ## The demo
 `stet build demo/main.stet -o tmp/demo && tmp/demo` logs three simulated beds for 180 days. Here's one:
 
@@ -90,7 +131,7 @@ loam: 4290 readings in 228 bytes
 ```
 
 ## How it works
-A curve is water that drains in hours, plus water that dries in days, plus a daily wave for the temperature. The log keeps all the candidate curves that match the readings so far, and stores the one that differs least from the bed's earlier curves. A watering, a gap or a reading that no candidate matches starts a new curve. fit.stet has the fitting, and frame.stet and layout.stet the bytes.
+A curve is water that drains in hours, plus water that dries in days, plus a daily wave for the temperature. The log keeps all the candidate curves that match the readings so far, and stores the one that differs least from the bed's earlier curves. A watering, a gap or a reading that no candidate matches starts a new curve. With a soak step, a curve may begin with a straight ramp up to its top, so a steady soaking takes just one. fit.stet and ramp.stet have the fitting, and frame.stet and layout.stet the bytes.
 
 ## How much room it needs
 These are mean sizes in bytes for 180 days, over ten simulated seasons. No real sensor has been tried.
@@ -102,10 +143,10 @@ These are mean sizes in bytes for 180 days, over ten simulated seasons. No real 
 | Hourly | 0.5% | 470 | 402 | 295 |
 | Every 15 minutes | 1% | 338 | 313 | 241 |
 
-Keep the tolerance well above the sensor's noise, or most readings will need a correction. A BedLog takes about 190 bytes more than its capacity, so a `BedLog<320>` is 512. On a server's core, bench/main.stet records a reading in about 150 ns and reproduces one in 11. Working out the half-lives takes a few microseconds for each watering.
+Keep the tolerance well above the sensor's noise, or most readings will need a correction. A BedLog takes about 255 bytes more than its capacity, so a `BedLog<320>` is 576. On a server's core, bench/main.stet records a reading in about 160 ns and reproduces one in 11. Working out the half-lives takes a few microseconds for each watering.
 
 ## How good the half-lives are
-The drying half-life says how the stored readings fell from one watering to the next, across missing readings, corrections and restarts. It leaves out the wobble, the first day's draining and any time spent dry. It's none unless the readings fell by more than twice the tolerance over such a stretch. The draining one comes from each watering's first curve, and is none unless that drained as much.
+The drying half-life says how the stored readings fell from one watering to the next, across missing readings, corrections and restarts. It leaves out the wobble, the first day's draining and any time spent dry. It's none unless the readings fell by more than twice the tolerance over such a stretch. The draining one comes from each watering's first curve, and is none unless that drained as much. A soaking's half-lives are measured in the same way, from its top to the next soaking's foot. With a soak step, the whole log's come from those stretches.
 
 Both are estimates. These are the least and greatest errors for a whole log, over 180 days of hourly readings at a tolerance of 1%, as bench/half_lives.stet measures them. The 30 simulated beds have weather, showers and noise. The 28 exact ones are watered every fourth day, drain by half in 3 hours, and dry by half in 2 to 10 days.
 
@@ -130,24 +171,25 @@ These make the half-lives worse, though the readings and waterings stay right:
 These hold from `record`, through the bytes, to what a History returns, for any settings, readings and restarts. proved.stet states most of them as short programs that use the package.
 - `readings()` gives each reading that `record` accepted, in order, at its own time and within the tolerance, and gives nothing else. `moisture_at` finds each of them, and is none at any other time.
 - `waterings()` gives each rise above the threshold, at its exact time, and nothing else. Each has the time of the reading before it, and both readings within the tolerance.
-- A bed whose readings never fall has no half-lives, for the log or for any watering.
+- `soakings()` gives each soaking once, in order, and nothing else. Each has the exact times of its foot and its top, and both readings within the tolerance.
+- A bed whose readings never fall has no half-lives, for the log or for any watering or soaking.
 - A log and its History say that it's full exactly when a reading has been refused as `:full`. A refused reading loses nothing that the log had, and nor does a restart.
-- A reading that's on the schedule and after the last one is accepted, unless the log is full or its curves would then need more than its capacity. 58 spare bytes are always enough.
+- A reading that's on the schedule and after the last one is accepted, unless the log is full or its curves would then need more than its capacity. 58 spare bytes are always enough, or 68 with a soak step.
 - `read` accepts the bytes that a log gave, and refuses them if they're cut short or any one bit is flipped. It also refuses any change to one byte after the first, and `resume` refuses whatever `read` does.
 - A log in the first format is also refused if it's cut short or any one bit is flipped, and if anything follows it.
 - A log that's resumed from its bytes and its state has the same bytes, after every later reading, as one that never stopped. That holds for an empty log and a full one too, and whatever follows the log or the state.
 - A state is refused as `BadState` if it's cut short, has any one byte changed, or is from one reading before or after the log. After `BadState`, the log alone always resumes.
-- No call on a BedLog or a History panics or hangs, whatever the readings, the bytes or the state, and nor do `read` or `next` on the two lists. None of them allocates. A log's size never exceeds its capacity.
+- No call on a BedLog or a History panics or hangs, whatever the readings, the bytes or the state, and nor do `read` or `next` on the three lists. None of them allocates. A log's size never exceeds its capacity.
 
 Here's where the proofs stop:
-- The capacity has to be from 23 to 16,777,215 bytes, and `new` panics for any other. So do `resume` and `resume_with_state` for a larger one.
-- The code that records and reads is proved for any capacity, but BedLog's own short methods only for a few, which include 23, 320 and 65,536. To have them proved not to panic at yours, put `claim never panics` on the function that calls them. A release rejects them under `must not panic`, since that doesn't use a package's claims. The damage programs in proved.stet use 320, and rest on lemmas in frame.stet that hold for any size.
+- The capacity has to be from 23 to 16,777,215 bytes, or from 33 with a soak step, and `new` panics for any other. So do `resume` and `resume_with_state` for a larger one.
+- The code that records and reads is proved for any capacity, but BedLog's own short methods only for a few, which include 23, 33, 320 and 65,536. To have them proved not to panic at yours, put `claim never panics` on the function that calls them. A release rejects them under `must not panic`, since that doesn't use a package's claims. The damage programs in proved.stet use 320, and rest on lemmas in frame.stet that hold for any size.
 - The readings are only proved to be within the tolerance if each state that's accepted is one that this log gave.
 - They assume the claims of Stet's `std`, `crc` and `cursor` libraries.
 
 ## What's only tested
 - That wider damage is refused, such as a save that stopped partway. The checksum has 16 bits, so up to about one badly damaged log in 65,536 could pass.
 - That a state with wider damage, or from any other log, is refused. Its checksum has 32 bits, and covers the log's bytes too.
-- That the format hasn't changed, so that logs which are already saved still read the same.
+- That the format hasn't changed, so that logs and states which are already saved still work the same.
 - That another project can add the package and release a program with it. That takes over a minute, so run `sh slow/users_release.sh` yourself after changing BedLog's methods or the examples above.
 - The sizes, the values of the half-lives, that a fall is seen, that the fit chooses its cheapest curve, and the learning of rates and the wobble.

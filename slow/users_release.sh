@@ -25,6 +25,8 @@ release_example 1
 out/main | grep -x 'watered at 14400'
 release_example 2
 out/main | grep -x '48 readings'
+release_example 3
+out/main | grep -x 'soaked from 7200 to 18000'
 
 # Each of BedLog's methods, at a capacity that the package's own proofs don't use.
 cat > src/main.stet <<'END'
