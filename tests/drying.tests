@@ -229,3 +229,17 @@ test "a soak step changes no half-life of a bed that's only watered suddenly" {
   expect with_step.history().waterings().list() == plain.history().waterings().list()
   expect with_step.history().soakings().list() == plain.history().soakings().list()
 }
+
+test "of a soak's three waterings, only the last has half-lives, with a soak step or without" {
+  log = logged(drip(3), settings: each(hourly, soaked))
+  waterings = log.history().waterings().list()
+  for number, soaking in log.history().soakings().list()[..44] {
+    for watering in waterings[3 * number..3 * number + 2] {
+      expect watering.half_lives == HalfLives { draining: none, drying: none }
+    }
+
+    expect waterings[3 * number + 2].half_lives == soaking.half_lives
+    expect soaking.half_lives.draining is not none
+    expect_about(soaking.half_lives, 120)
+  }
+}
