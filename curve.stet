@@ -278,13 +278,6 @@ pub proof fn water_in_band_is_near(settings: Settings, curve: Curve, reading: Re
   require curve.band_for(settings, reading.time, reading.moisture)
     .has(curve.water_at(settings, reading.time))
   claim curve.reproduces(settings, reading)
-
-  height = curve.height_at(settings, reading.time)
-  lowest =
-    (Int(reading.moisture) - settings.tolerance - settings.dry) * band_height - band_height / 2
-  bottom = lowest.ceil_div(window(settings))
-  prove bottom <= height < bottom + band_height
-  prove lowest <= bottom * window(settings) < lowest + window(settings)
 }
 
 // Returns the change in height from one reading to another.

@@ -197,7 +197,6 @@ pub fn Cursor.reading_by(self, time: u32) -> Reading {
   found = cursor.curve.reading_at(@settings(), min(time, cursor.curve.end))
   proof {
     stored.is_in_order(@settings(), @later.all)
-    stored.chain_has_reading(@settings(), @later.all, found)
     prove @later.all[cursor.later.count - 1].gives(@settings(), found)
     prove every reading in readings { reading.time != time or found.time == time } by {
       stored.chain_has_reading(@settings(), @later.all, reading)

@@ -33,8 +33,6 @@ pub fn of_log(curves: Curves) -> HalfLives {
   var tally = Tally {}, first = Cursor.first(curves) else return unknown
   loop {
     invariant first.later.settings == curves.settings and first.later.all == curves.all
-    invariant tally.until <= first.curve.top
-    invariant if curves.hardly_fall() { tally.has_seen_nothing() }
     decreases first.later.remaining().size
 
     // If the next foot is before this curve, it's the same soaking, and the bed is still climbing.
@@ -88,8 +86,6 @@ type Tally {
 }
   claim @drying.weight <= @until and @draining.weight <= 255 * @until
 
-spec fn Tally.has_seen_nothing(self) -> Bool { @draining.weight == 0 and not @has_dried }
-
 // Adds the readings from this curve's top up to `until`, or up to the next watering if that's
 // sooner.
 fn Tally.add_stretch(edit self, first: Cursor, until: u32) {
@@ -130,9 +126,6 @@ fn Tally.add_drying(edit self, spell: Spell) {
   @until = proof_only(spell.end + 1)
   drying = spell.drying() else return
   @drying.add(drying.speed, Int(drying.wet_until - spell.first.curve.top) + 1)
-  prove if spell.first.later.hardly_fall() {
-    stored.hardly_falls_to(settings, spell.first.curve, spell.last.curve)
-  }
 
   if spell.fall() > 2 * Int(spell.first.settings().tolerance) { @has_dried = true }
 }

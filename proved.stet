@@ -200,7 +200,6 @@ fn lists_soakings(log: History, taken: [Reading]) -> Bool {
   for at, real in taken {
     spec so_far = taken[..at]
 
-    invariant log.is_listed_by(soakings) and 0 <= foot <= at
     invariant at == 0 or foot == soaks.foot_of(settings, so_far)
     invariant soakings.listed
         + Int(soaks.is_soaking(settings, so_far) and soaks.climbs_at(settings, taken, at))

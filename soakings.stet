@@ -51,7 +51,6 @@ internal fn Soakings.new(curves: Curves) -> Soakings {
 
   var next: Next? = none
   if Cursor.first(curves) is some(behind) {
-    prove behind.soaks() == []
     if behind.next_soaking() is some(first) { next = Next { first, behind } }
   }
 

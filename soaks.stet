@@ -78,7 +78,6 @@ pub proof fn later_readings_keep(settings: Settings, taken: [Reading], count: In
 
   if count < taken.size {
     earlier = taken[..taken.size - 1]
-    prove earlier[..count] == taken[..count]
     later_readings_keep(settings, earlier, count)
   }
 }

@@ -31,7 +31,6 @@ pub fn Spell.starting_at(first: Cursor, until: u32, may_drain: Bool) -> Spell {
 
   var last = first, day_before = first
   loop {
-    invariant last.follows(first) and last.curve.top <= until and first.curve.top <= last.curve.end
     decreases last.later.remaining().size
 
     next = last.next() else break

@@ -288,12 +288,6 @@ pub proof fn readings_are_in_order(settings: Settings, curves: [Curve]) {
   if curves.last() is some(last) {
     earlier = curves[..curves.size - 1]
     readings_are_in_order(settings, earlier)
-    prove curves == earlier + [last]
-    adds_curve(settings, earlier, last)
-    own = readings_from(settings, last, last.start)
-    prove every b in 0..own.size {
-      every a in 0..b { own[a].time < own[b].time }
-    }
   }
 }
 

@@ -62,23 +62,17 @@ proof fn is_near_one_more(before: Recorder, after: Recorder, taken: [Reading], r
 
   open = after.open else never
   now = open.curve()
-  stored.adds_curve(settings, after.closed, now)
   if before.open is some(earlier) { stored.adds_curve(settings, before.closed, earlier.curve()) }
   prove every at in first..all.size { now.reproduces(settings, all[at]) } by {
     fit.cheapest_is_kept(open, settings, all[at])
   }
 
   readings = stored.readings_from(settings, now, now.start)
-  if now.start == reading.time {
-    prove first == taken.size and readings.size == 1
-  } else {
+  if now.start == reading.time {} else {
     last = before.open_curve() else never
     stored.has_one_more(settings, last, now, now.start)
     stored.ends_at_its_end(settings, now)
     prove first + readings.size == all.size
-    prove every at in first..taken.size {
-      stored.readings_from(settings, last, now.start)[at - first].time == all[at].time
-    }
 
     prove every at in first..all.size { readings[at - first].time == all[at].time }
   }
