@@ -243,3 +243,15 @@ test "of a soak's three waterings, only the last has half-lives, with a soak ste
     expect_about(soaking.half_lives, 120)
   }
 }
+
+test "a gap between a soaking's foot and its first step isn't counted as drying" {
+  // Taken for drying, the twelve level days would make the half-life four times as long.
+  climb = [Reading { time: 400 * hour, moisture: 262 }, Reading { time: 402 * hour, moisture: 400 }]
+  readings =
+    sensed(97, hours => if hours == 0 { 200.0 } else { 80.0 + 300.0 * left_after(hours, 120) })
+  log = logged(readings + climb, settings: soaked)
+  soakings = log.history().soakings().list()
+  expect soakings.map(soaking => soaking.foot.time) == [0, 96 * hour]
+  expect_about(soakings[0].half_lives, 120)
+  expect_about(log.history().half_lives(), 120)
+}
