@@ -68,7 +68,7 @@ proof fn is_near_one_more(before: Recorder, after: Recorder, taken: [Reading], r
   }
 
   readings = stored.readings_from(settings, now, now.start)
-  if now.start == reading.time {} else {
+  if now.start != reading.time {
     last = before.open_curve() else never
     stored.has_one_more(settings, last, now, now.start)
     stored.ends_at_its_end(settings, now)

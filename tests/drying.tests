@@ -245,7 +245,7 @@ test "of a soak's three waterings, only the last has half-lives, with a soak ste
 }
 
 test "a gap between a soaking's foot and its first step isn't counted as drying" {
-  // Taken for drying, the twelve level days would make the half-life four times as long.
+  // Taken for drying, those twelve level days would make the half-life far too long.
   climb = [Reading { time: 400 * hour, moisture: 262 }, Reading { time: 402 * hour, moisture: 400 }]
   readings =
     sensed(97, hours => if hours == 0 { 200.0 } else { 80.0 + 300.0 * left_after(hours, 120) })
