@@ -1,7 +1,7 @@
 # Notes
 
 ## Open questions
-None.
+- **May a repeat with a different moisture succeed?** You asked for every repeat to succeed, and for the first reading to stand. But after 210, a repeat of 900 would then be dropped in silence, against rule 4, and wouldn't come back within the tolerance, against rule 1. Even one that's off by 1 may end up outside it, as later readings move the curve, or may pass the watering threshold where the first didn't, against rule 3. So those rules are kept, and such a repeat is still refused as `:too_early`. A noisy probe will often give one. If it should succeed, say that rules 1, 3 and 4 leave out repeats.
 
 ## Rules that must always hold
 1. Every reading that the log took comes back at its own time, and within my tolerance.
@@ -15,11 +15,14 @@ None.
 9. A first-format log that's cut short or has one bit flipped is always refused.
 10. Every soaking is listed once, with the exact times of its foot and top, and nothing else is, whatever the tolerance and however often my logger restarts.
 11. A soak step never loses me a watering, or puts a reading outside my tolerance.
+12. Recording a time twice never lists it twice, and never fills my log.
+13. A repeat changes nothing in my log or its state, then or later.
 
 ## Other rules
 - A log holds one bed, so a logger with three probes keeps three logs, and each learns its own rates.
 - There's no thermometer. The temperature wobble is learned from the moisture readings, as a wave that repeats every 24 hours.
 - Readings follow a fixed schedule. One that's off it is refused, since storing it would move its time.
+- A reading for the same time as the log's last reading is a repeat, and the first one stands. It succeeds if it has the same moisture as that real reading, however often it comes, and needs no room. With any other moisture it's refused as `:too_early`.
 - A rise across missing readings is a watering. It has the time of the first reading that shows it, and also gives the time of the reading before.
 - The first reading is never a watering, and nor is a slow rise whose steps are each within the threshold.
 - Two rises in a row above the threshold are two waterings, each with its own time.
@@ -30,7 +33,7 @@ None.
 - With a soak step, a watering's half-lives still go up to the next watering. If gentler steps follow it, they may be measured from the top of those.
 - A log keeps the soak step that it started with, so a saved log can't be given one.
 - With a soak step, a steady soaking costs little more room than a sudden watering. A gap partway up, or a soak that tapers off, costs more.
-- A full log refuses every later reading as `:full`, even one at a wrong time, and even if it's resumed with more capacity.
+- A full log refuses every later reading as `:full`, even a repeat or one at a wrong time, and even if it's resumed with more capacity.
 - A log doesn't record readings that are missing after its last one.
 - An empty log takes 23 bytes, or 33 with a soak step, which is the least capacity. The most is 16,777,215.
 - A log in the first format, which starts with 0xd1, is still read, but only from exactly its bytes. If anything follows it, it's refused as damaged, with `:impossible_value`. `resume` rewrites it in the second, which takes 3 more bytes, and fails with `TooLarge` if those don't fit.
