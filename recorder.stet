@@ -179,6 +179,12 @@ pub fn Recorder.is_before(self, time: u32) -> Bool {
   fit.expected.end < time
 }
 
+// Whether this is exactly the last reading that it took.
+pub fn Recorder.ends_with(self, time: u32, moisture: u16) -> Bool {
+  fit = @open else return false
+  fit.expected.end == time and @last_moisture == moisture
+}
+
 pub fn Recorder.record(edit self, edit buffer: [u8], time: u32, moisture: u16) fails Refusal {
   require @size() <= buffer.size
   proved require @is_in(buffer)
@@ -225,6 +231,9 @@ pub fn Recorder.record(edit self, edit buffer: [u8], time: u32, moisture: u16) f
   }
 
   if @is_full { fail :full }
+
+  // A repeat with another moisture is too early. If it succeeded, it would be lost in silence.
+  if @ends_with(time, moisture) { return }
   if time < @settings.start or not @is_before(time) { fail :too_early }
   if not @settings.is_due(time) { fail :off_schedule }
 

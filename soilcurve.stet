@@ -209,6 +209,9 @@ fn BedLog.with_body<capacity>(body: [u8], recorder: Recorder) -> BedLog<capacity
 // Stores a reading. `time` has to be on the schedule, and after the last reading. If the sensor
 // gave nothing, don't call this, and that time will be missing.
 //
+// Repeating the last reading succeeds, and changes nothing. Another moisture for its time is
+// refused as too early, and the first one stands.
+//
 // Once a reading doesn't fit, the log is full for good. It keeps all that it had.
 pub fn BedLog.record<capacity>(edit self, time: u32, moisture: u16) fails Refusal {
   claim never panics
