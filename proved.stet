@@ -41,6 +41,39 @@ pub fn logs_go_on_exactly(settings: Settings, steps: [Step]) -> Bool {
     and goes_on_exactly<65536>(settings, steps)
 }
 
+// Rules 12 and 13. Whatever its moisture, and even across a restart, a repeat leaves a log with the
+// bytes and the state of one that wasn't given it, then and after every later step.
+pub fn repeat_changes_nothing(
+  take log: BedLog<320>,
+  first: Reading,
+  restarts_alone: Bool,
+  moisture: u16,
+  steps: [Step],
+) -> Bool {
+  claim succeeds and result
+
+  log.record(first.time, first.moisture) catch _ { return true }
+  var once = if restarts_alone { BedLog<320>.resume(log.bytes()) } else { log }
+  var twice = BedLog<320>.resume_with_state(once.bytes(), once.state())
+  twice.record(first.time, moisture) catch _ {}
+  if twice.is_full() or not saves_the_same(twice, once) { return false }
+  for step in steps {
+    invariant twice.is_like(once)
+
+    (twice, once) = both_after(twice, once, step)
+    if not saves_the_same(twice, once) { return false }
+  }
+
+  true
+}
+
+fn saves_the_same(a: BedLog<320>, b: BedLog<320>) -> Bool {
+  claim if a.is_like(b) { result }
+
+  proof if a.is_like(b) { soilcurve.alike_have_same_bytes(a, b) }
+  a.bytes() == b.bytes() and a.state() == b.state()
+}
+
 fn least_capacity(settings: Settings) -> Int {
   if settings.soak_step is none {
     soilcurve.empty_size
@@ -99,7 +132,7 @@ fn both_after<capacity>(
   }
 }
 
-// Rules 1 to 4, 7, 10 and 11, after any readings and restarts.
+// Rules 1 to 4, 7 and 10 to 12, after any readings and restarts.
 fn keeps_readings<capacity>(settings: Settings, steps: [Step], time: u32) -> Bool {
   require least_capacity(settings) <= capacity <= soilcurve.max_capacity
   claim succeeds and result
@@ -117,12 +150,19 @@ fn keeps_readings<capacity>(settings: Settings, steps: [Step], time: u32) -> Boo
       }
       :record(reading) => {
         has_room = not was_full and log.bytes().size + spare_room(settings) <= capacity
+        must_repeat = not was_full and taken.last() == reading
         log.record(reading.time, reading.moisture) catch refusal {
           if refusal is :full { was_full = true }
           if has_room and is_next(settings, taken, reading.time) { return false }
+          if must_repeat { return false }
           continue
         }
 
+        // Whatever succeeds has to come back, and no time may come back twice.
+        prove must_repeat == (taken.last() == reading)
+        if must_repeat { continue }
+        prove log.holds(taken + [reading])
+        if not is_next(settings, taken, reading.time) { return false }
         taken.push(reading)
       }
     }
@@ -349,7 +389,26 @@ pub fn refuses_stale_state(before: BedLog<320>, reading: Reading) -> Bool {
     if after.is_full() == before.is_full() { return true }
   }
 
+  // A repeat leaves the same log, so its state is still good.
+  if has_reading_at(before, reading.time) { return true }
   is_state_refused(after, before.state()) and is_state_refused(before, after.state())
+}
+
+fn has_reading_at(log: BedLog<320>, time: u32) -> Bool {
+  spec contents = log.contents()
+
+  claim if contents.curves.last()?.end == time { result }
+
+  proof if contents.curves.last() is some(last) {
+    stored.is_in_order(contents.settings, contents.curves)
+    stored.chain_has_reading(
+      contents.settings,
+      contents.curves,
+      last.reading_at(contents.settings, last.end),
+    )
+  }
+
+  log.history().moisture_at(time) is not none
 }
 
 fn is_state_refused(log: BedLog<320>, saved_state: [u8]) -> Bool {

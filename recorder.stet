@@ -186,6 +186,8 @@ pub fn Recorder.ends_with(self, time: u32, moisture: u16) -> Bool {
 }
 
 pub fn Recorder.record(edit self, edit buffer: [u8], time: u32, moisture: u16) fails Refusal {
+  spec is_repeat = (old self).ends_with(time, moisture)
+
   require @size() <= buffer.size
   proved require @is_in(buffer)
   claim @size() <= buffer.size
@@ -197,26 +199,31 @@ pub fn Recorder.record(edit self, edit buffer: [u8], time: u32, moisture: u16) f
   claim if old @is_full { @is_full }
   claim if not old @is_full {
     (fails :too_early or fails :off_schedule)
-      == not (@settings.is_due(time) and (old self).is_before(time))
+      == not (is_repeat or (@settings.is_due(time) and (old self).is_before(time)))
   }
 
   claim if fails { identical(self, Recorder { ..old self, is_full: @is_full }) }
 
+  // A reading that's no later than the last changes nothing, whether or not it succeeds.
+  claim if not (old self).is_before(time) { identical(self, old self) }
+
   // Otherwise the open curve has it, and is still within the tolerance of all its other readings.
-  claim if succeeds { @follows(old self, Reading { time, moisture }) }
+  claim if succeeds and not is_repeat { @follows(old self, Reading { time, moisture }) }
   claim if succeeds and @open is some(fit) {
     every reading in @added { fit.curve().reproduces(@settings, reading) }
   }
 
   // It never loses a reading that it had.
   claim every taken: List<Reading> {
-    if (old self).holds(taken) and succeeds { @holds(taken + [Reading { time, moisture }]) }
+    if (old self).holds(taken) and succeeds and not is_repeat {
+      @holds(taken + [Reading { time, moisture }])
+    }
   } by {
     holds_one_more(old self, self, taken, Reading { time, moisture })
   }
 
   claim every taken: List<Reading> {
-    if (old self).holds(taken) and fails { @holds(taken) }
+    if (old self).holds(taken) and (fails or is_repeat) { @holds(taken) }
   }
 
   claim @is_after(old self, Reading { time, moisture }, buffer.size)

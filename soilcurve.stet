@@ -214,23 +214,36 @@ fn BedLog.with_body<capacity>(body: [u8], recorder: Recorder) -> BedLog<capacity
 //
 // Once a reading doesn't fit, the log is full for good. It keeps all that it had.
 pub fn BedLog.record<capacity>(edit self, time: u32, moisture: u16) fails Refusal {
+  spec reading = Reading { time, moisture }
+
   claim never panics
   claim never allocates
   claim terminates
 
-  // A reading that's accepted is added to those that it had. One that's refused loses none of them.
+  // A reading that's accepted is added to those that it had, unless it's already the last of them.
+  // One that's refused loses none of them.
   claim every taken: List<Reading> {
     if (old self).holds(taken) {
-      @holds(if succeeds { taken + [Reading { time, moisture }] } else { taken })
+      @holds(if succeeds and taken.last() != reading { taken + [reading] } else { taken })
     }
+  } by {
+    recorder.ends_with_means(old @recorder, taken, time, moisture)
   }
 
   claim @contents().settings == (old self).contents().settings
-  claim if succeeds {
-    @contents().curves.last()?.end == time and (old self).contents().curves.last()?.end != time
+  claim if succeeds { @contents().curves.last()?.end == time }
+
+  // A repeat changes nothing, whatever its moisture.
+  claim if (old self).contents().curves.last()?.end == time { @is_like(old self) }
+
+  // One that has the same moisture needs no room.
+  claim every taken: List<Reading> {
+    if (old self).holds(taken) and taken.last() == reading { succeeds == not (old self).is_full() }
+  } by {
+    recorder.ends_with_means(old @recorder, taken, time, moisture)
   }
 
-  claim @is_after(old self, Reading { time, moisture })
+  claim @is_after(old self, reading)
 
   // It's refused just for its time, or for lack of room.
   claim (fails :full) == @is_full()
@@ -242,9 +255,11 @@ pub fn BedLog.record<capacity>(edit self, time: u32, moisture: u16) fails Refusa
 
   claim every taken: List<Reading> {
     if (old self).holds(taken) and not (old self).is_full() {
-      (fails :too_early or fails :off_schedule) == not is_on_time(@contents().settings, taken, time)
+      (fails :too_early or fails :off_schedule)
+        == not (is_on_time(@contents().settings, taken, time) or taken.last() == reading)
     }
   } by {
+    recorder.ends_with_means(old @recorder, taken, time, moisture)
     recorder.is_before_means(old @recorder, taken, time)
   }
 

@@ -157,6 +157,13 @@ pub proof fn is_before_means(recorder: Recorder, taken: [Reading], time: u32) {
   if recorder.open is some(open) { stored.ends_at_its_end(recorder.settings, open.curve()) }
 }
 
+pub proof fn ends_with_means(recorder: Recorder, taken: [Reading], time: u32, moisture: u16) {
+  require recorder.holds(taken)
+  claim recorder.ends_with(time, moisture) == (taken.last() == Reading { time, moisture })
+
+  if recorder.open is some(open) { stored.ends_at_its_end(recorder.settings, open.curve()) }
+}
+
 pub proof fn stay_alike(
   a: Recorder,
   b: Recorder,
