@@ -29,7 +29,7 @@ fn main() {
 | Call | What it does |
 |-|-|
 | `BedLog<capacity>.new(settings)` | Starts one bed's log. Times are u32 seconds. Moisture is a u16 in any unit where higher is wetter |
-| `log.record(time, moisture)` | Stores a reading, or fails with `:full`, `:too_early` or `:off_schedule`. Pass the time that it was due, which is `start` plus a whole number of intervals |
+| `log.record(time, moisture)` | Stores a reading, or fails with `:full`, `:too_early` or `:off_schedule`. Pass the time that it was due, which is `start` plus a whole number of intervals. Repeating the last reading succeeds, and changes nothing |
 | `log.bytes()`, `log.is_full()` | The whole log up to the latest reading, and whether it has run out of room |
 | `log.state()` | The log's working state, in 63 bytes, to save beside it |
 | `BedLog<capacity>.resume_with_state(bytes, state)` | Goes on as if the log had never stopped, or fails with `Damaged`, `TooLarge` or `BadState` |
@@ -62,8 +62,13 @@ fn wake(edit flash: Flash, time: u32, moisture: u16) {
     BedLog<320>.resume(flash.log)
   }
 
+  log.record(time, moisture) catch refusal {
+    // If the probe read differently on a repeat, the first reading stands.
+    is_repeat = log.history().readings().last()?.time == time
+    if refusal is not :full and not is_repeat { fail refusal }
+  }
+
   // A log that has just filled up is saved too, so that it says so.
-  log.record(time, moisture) catch :full {}
   flash.save(log)
 }
 
@@ -72,11 +77,22 @@ fn main() {
   var flash = Flash { log: [0xff; 320], state: [0xff; soilcurve.state_size] }
   flash.save(BedLog<320>.new(settings))
   for hour in 0..48 { wake(edit flash, u32(hour * 3600), u16(300 - hour)) }
+
+  // The power dips twice in the last hour, and the second time the probe reads a little higher.
+  for moisture in [253, 254] { wake(edit flash, 47 * 3600, u16(moisture)) }
   Console.print("{soilcurve.read(flash.log).readings().count()} readings")
 }
 ```
 
 A save that's cut off by a power failure leaves damaged bytes, so save to two places in turn.
+
+### Recording a time twice
+A logger that starts again within one interval records the same time again. A reading for the time of the log's last reading is a repeat. The first reading stands, so a repeat never changes the log's bytes or its state. It needs no room, and there may be any number in a row, however the log was resumed.
+- **With the same moisture,** it succeeds.
+- **With any other moisture,** it's refused as `:too_early`, since the log couldn't promise to give it back within the tolerance. A noisy probe will often do this. The example above goes on without that reading, but still stops if the clock has gone backwards.
+- **In a full log,** it's refused as `:full`, like any reading.
+
+A time before the last reading's is always too early, and nothing repeats in an empty log.
 
 ## Water that soaks in slowly
 A watering is a rise from one reading to the next, so water that takes hours to reach the probe is several waterings, or none. Set `soak_step`, and list the soakings instead.
@@ -169,21 +185,22 @@ These make the half-lives worse, though the readings and waterings stay right:
 
 ## What's proved
 These hold from `record`, through the bytes, to what a History returns, for any settings, readings and restarts. proved.stet states most of them as short programs that use the package.
-- `readings()` gives each reading that `record` accepted, in order, at its own time and within the tolerance, and gives nothing else. `moisture_at` finds each of them, and is none at any other time.
+- `readings()` gives each reading that `record` accepted, in order, at its own time and within the tolerance, and gives nothing else. One that was repeated is given once. `moisture_at` finds each of them, and is none at any other time.
 - `waterings()` gives each rise above the threshold, at its exact time, and nothing else. Each has the time of the reading before it, and both readings within the tolerance.
 - `soakings()` gives each soaking once, in order, and nothing else. Each has the exact times of its foot and its top, and both readings within the tolerance.
 - A bed whose readings never fall has no half-lives, for the log or for any watering or soaking.
 - A log and its History say that it's full exactly when a reading has been refused as `:full`. A refused reading loses nothing that the log had, and nor does a restart.
 - A reading that's on the schedule and after the last one is accepted, unless the log is full or its curves would then need more than its capacity. 58 spare bytes are always enough, or 68 with a soak step.
+- A repeat with the same moisture is accepted unless the log is full, and one with any other is refused. Neither fills the log, or changes its bytes or its state, then or after any later readings and restarts.
 - `read` accepts the bytes that a log gave, and refuses them if they're cut short or any one bit is flipped. It also refuses any change to one byte after the first, and `resume` refuses whatever `read` does.
 - A log in the first format is also refused if it's cut short or any one bit is flipped, and if anything follows it.
 - A log that's resumed from its bytes and its state has the same bytes, after every later reading, as one that never stopped. That holds for an empty log and a full one too, and whatever follows the log or the state.
-- A state is refused as `BadState` if it's cut short, has any one byte changed, or is from one reading before or after the log. After `BadState`, the log alone always resumes.
+- A state is refused as `BadState` if it's cut short, has any one byte changed, or is from one reading before or after the log, not counting a repeat. After `BadState`, the log alone always resumes.
 - No call on a BedLog or a History panics or hangs, whatever the readings, the bytes or the state, and nor do `read` or `next` on the three lists. None of them allocates. A log's size never exceeds its capacity.
 
 Here's where the proofs stop:
 - The capacity has to be from 23 to 16,777,215 bytes, or from 33 with a soak step, and `new` panics for any other. So do `resume` and `resume_with_state` for a larger one.
-- The code that records and reads is proved for any capacity, but BedLog's own short methods only for a few, which include 23, 33, 320 and 65,536. To have them proved not to panic at yours, put `claim never panics` on the function that calls them. A release rejects them under `must not panic`, since that doesn't use a package's claims. The damage programs in proved.stet use 320, and rest on lemmas in frame.stet that hold for any size.
+- The code that records and reads is proved for any capacity, but BedLog's own short methods only for a few, which include 23, 33, 320 and 65,536. To have them proved not to panic at yours, put `claim never panics` on the function that calls them. A release rejects them under `must not panic`, since that doesn't use a package's claims. The programs in proved.stet for damage and for a repeat use 320, and rest on lemmas in frame.stet and claims in recorder.stet that hold for any size.
 - The readings are only proved to be within the tolerance if each state that's accepted is one that this log gave.
 - They assume the claims of Stet's `std`, `crc` and `cursor` libraries.
 

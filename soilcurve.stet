@@ -293,7 +293,7 @@ pub fn BedLog.bytes<capacity>(self) -> [u8] {
   bytes
 }
 
-// Returns what `resume_with_state` needs beside the bytes. It changes with every reading.
+// Returns what `resume_with_state` needs beside the bytes. It changes with every new reading.
 pub fn BedLog.state<capacity>(self) -> [u8; state_size] {
   claim never panics
   claim never allocates

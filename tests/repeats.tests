@@ -90,6 +90,18 @@ test "a season with each reading repeated after a restart takes the same bytes" 
   expect twice.bytes() == once.bytes() and twice.state() == once.state()
 }
 
+// slow/users_release.sh runs README.md's own version of this.
+test "a logger that saves to flash can wake twice in its last hour" {
+  var log = BedLog<320>.new(hourly)
+  for hours in List.filled_by(48, hours => hours) + [47] {
+    flash = concat([log.bytes(), [u8(0xff); 320]])
+    log = BedLog<320>.resume_with_state(flash[..320], log.state())
+    log.record(u32(hours * hour), u16(300 - hours))
+  }
+
+  expect log.history().readings().count() == 48
+}
+
 test "the last second of the clock can be repeated" {
   var log = BedLog<64>.new(Settings { ..hourly, interval: 1 })
   for _ in 0..2 { log.record(u32.max_value(), 65535) }
