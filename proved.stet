@@ -58,6 +58,7 @@ pub fn repeat_changes_nothing(
   twice.record(first.time, moisture) catch _ {}
   if twice.is_full() or not saves_the_same(twice, once) { return false }
   for step in steps {
+    // Logs that are alike stay so, which is why a repeat can't show up later.
     invariant twice.is_like(once)
 
     (twice, once) = both_after(twice, once, step)
@@ -161,7 +162,6 @@ fn keeps_readings<capacity>(settings: Settings, steps: [Step], time: u32) -> Boo
         // Whatever succeeds has to come back, and no time may come back twice.
         prove must_repeat == (taken.last() == reading)
         if must_repeat { continue }
-        prove log.holds(taken + [reading])
         if not is_next(settings, taken, reading.time) { return false }
         taken.push(reading)
       }

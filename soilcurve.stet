@@ -239,8 +239,6 @@ pub fn BedLog.record<capacity>(edit self, time: u32, moisture: u16) fails Refusa
   // One that has the same moisture needs no room.
   claim every taken: List<Reading> {
     if (old self).holds(taken) and taken.last() == reading { succeeds == not (old self).is_full() }
-  } by {
-    recorder.ends_with_means(old @recorder, taken, time, moisture)
   }
 
   claim @is_after(old self, reading)
@@ -259,7 +257,6 @@ pub fn BedLog.record<capacity>(edit self, time: u32, moisture: u16) fails Refusa
         == not (is_on_time(@contents().settings, taken, time) or taken.last() == reading)
     }
   } by {
-    recorder.ends_with_means(old @recorder, taken, time, moisture)
     recorder.is_before_means(old @recorder, taken, time)
   }
 
