@@ -1,4 +1,4 @@
-// Fills the largest log with noise, resumes it, and reads it back.
+// Fills the largest log with noise that has each reading twice, resumes it, and reads it back.
 
 import random
 import soilcurve { BedLog, Reading, Settings }
@@ -14,6 +14,7 @@ pub fn check(settings: Settings, spare_room: Int) {
   loop {
     reading = noise(count, edit rng)
     log.record(reading.time, reading.moisture) catch :full { break }
+    log.record(reading.time, reading.moisture)
     count += 1
   }
 
