@@ -184,29 +184,31 @@ These make the half-lives worse, though the readings and waterings stay right:
 - **A tolerance that's tiny beside a watering.** A curve can drain at most 64 × (2 × tolerance + 1) units. A bed that drained 1,500 units with a half-life of 4 hours gave 4 hours at a tolerance of 20, but half an hour at 2.
 
 ## What's proved
-These hold from `record`, through the bytes, to what a History returns, for any settings, readings and restarts. proved.stet states most of them as short programs that use the package.
+These hold all the way from `record` to what a History returns, for any settings, readings and restarts. proved.stet states most of them as short programs that use the package.
 - `readings()` gives each reading that `record` accepted, in order, at its own time and within the tolerance, and gives nothing else. One that was repeated is given once. `moisture_at` finds each of them, and is none at any other time.
 - `waterings()` gives each rise above the threshold, at its exact time, and nothing else. Each has the time of the reading before it, and both readings within the tolerance.
 - `soakings()` gives each soaking once, in order, and nothing else. Each has the exact times of its foot and its top, and both readings within the tolerance.
-- A bed whose readings never fall has no half-lives, for the log or for any watering or soaking.
+- If no reading is lower than an earlier one, there are no half-lives, for the log or for any watering or soaking. Nothing is proved about their values.
 - A log and its History say that it's full exactly when a reading has been refused as `:full`. A refused reading loses nothing that the log had, and nor does a restart.
-- A reading that's on the schedule and after the last one is accepted, unless the log is full or its curves would then need more than its capacity. 58 spare bytes are always enough, or 68 with a soak step.
-- A repeat with the same moisture is accepted unless the log is full, and one with any other is refused. Neither fills the log, or changes its bytes or its state, then or after any later readings and restarts.
+- A reading that's on the schedule and after the last one is accepted, unless the log is full or has no room for it. 58 spare bytes are always enough, or 68 with a soak step.
+- A repeat with the same moisture is accepted unless the log is full, and one with another moisture is refused. Neither fills the log, or changes its bytes or its state, then or later.
 - `read` accepts the bytes that a log gave, and refuses them if they're cut short or any one bit is flipped. It also refuses any change to one byte after the first, and `resume` refuses whatever `read` does.
 - A log in the first format is also refused if it's cut short or any one bit is flipped, and if anything follows it.
 - A log that's resumed from its bytes and its state has the same bytes, after every later reading, as one that never stopped. That holds for an empty log and a full one too, and whatever follows the log or the state.
-- A state is refused as `BadState` if it's cut short, has any one byte changed, or is from one reading before or after the log, not counting a repeat. After `BadState`, the log alone always resumes.
-- No call on a BedLog or a History panics or hangs, whatever the readings, the bytes or the state, and nor do `read` or `next` on the three lists. None of them allocates. A log's size never exceeds its capacity.
+- A state is refused as `BadState` if it's cut short, has any one byte changed, or was saved one new reading earlier or later than the log. After `BadState`, the log alone always resumes.
+- Recording, resuming, reading and listing never panic, hang or allocate, whatever the readings, the bytes or the state. A log's size never exceeds its capacity.
 
 Here's where the proofs stop:
 - The capacity has to be from 23 to 16,777,215 bytes, or from 33 with a soak step, and `new` panics for any other. So do `resume` and `resume_with_state` for a larger one.
-- The code that records and reads is proved for any capacity, but BedLog's own short methods only for a few, which include 23, 33, 320 and 65,536. To have them proved not to panic at yours, put `claim never panics` on the function that calls them. A release rejects them under `must not panic`, since that doesn't use a package's claims. The programs in proved.stet for damage and for a repeat use 320, and rest on lemmas in frame.stet and claims in recorder.stet that hold for any size.
-- The readings are only proved to be within the tolerance if each state that's accepted is one that this log gave.
-- They assume the claims of Stet's `std`, `crc` and `cursor` libraries.
+- "Cut short" means that the call is given too few bytes. A save that stopped partway through a page of flash has other bytes after it, and refusing that is only tested.
+- The rules about what comes back assume that a log is only ever given its own state. If two beds' logs have the same bytes, each accepts the other's state, and a reading may then end up outside the tolerance. So keep each state with its log.
+- The code that records and reads is proved for any capacity. BedLog's short methods, which call it, are only proved for a few, including 23, 33, 320 and 65,536. For damage and repeats, the last step is only proved for 320.
+- To prove that BedLog's methods don't panic at your own capacity, put `claim never panics` on the function that calls them. `must not panic` won't do: it doesn't use a package's claims, so your release would be rejected.
+- The proofs assume the claims of Stet's `std`, `crc` and `cursor` libraries.
 
 ## What's only tested
 - That wider damage is refused, such as a save that stopped partway. The checksum has 16 bits, so up to about one badly damaged log in 65,536 could pass.
-- That a state with wider damage, or from any other log, is refused. Its checksum has 32 bits, and covers the log's bytes too.
+- That a state with wider damage, or from a log with other bytes, is refused. Its checksum has 32 bits, and covers the log's bytes too.
 - That the format hasn't changed, so that logs and states which are already saved still work the same.
 - That another project can add the package and release a program with it. That takes over a minute, so run `sh slow/users_release.sh` yourself after changing BedLog's methods or the examples above.
 - The sizes, the values of the half-lives, that a fall is seen, that the fit chooses its cheapest curve, and the learning of rates and the wobble.
