@@ -1,36 +1,12 @@
-import math
-import random
 import soilcurve { BedLog, HalfLives, Reading, Settings }
 import ../demo/garden
-import ./helpers { drip, hour, hourly, left_after, season, sensed, soaked }
+import ./helpers {
+  Gaps, Period, by_day, drip, hour, hour_of_day, hourly, left_after, logged, season, sensed, soaked,
+  wave, with_gaps,
+}
 
 fn spell(half_life: Int) -> List<Reading> {
   sensed(240, hours => 80.0 + 300.0 * left_after(hours, half_life))
-}
-
-fn hour_of_day(reading: Reading) -> Int { Int(reading.time) / hour % 24 }
-
-// A solar logger is off at night.
-fn by_day(readings: [Reading]) -> List<Reading> {
-  readings.filter(reading => 7 <= hour_of_day(reading) <= 19)
-}
-
-// Resumes from the log alone, before each hour that's a multiple of `restart_hours`.
-fn logged(
-  readings: [Reading],
-  restart_hours: Int? = none,
-  settings: Settings = hourly,
-) -> BedLog<8192> {
-  var log = BedLog<8192>.new(settings)
-  for reading in readings {
-    if restart_hours is some(period) and Int(reading.time) / hour % period == 0 {
-      log = BedLog<8192>.resume(log.bytes())
-    }
-
-    log.record(reading.time, reading.moisture)
-  }
-
-  log
 }
 
 fn expect_about(half_lives: HalfLives, hours: Int) {
@@ -71,19 +47,6 @@ test "a level bed has no half-lives when the nights are missing" {
   expect log.history().half_lives() == HalfLives { draining: none, drying: none }
 }
 
-type Gaps = unbroken | nights | all_but_noon | a_third_at_random
-type Period = Int where 1 <= it <= 200
-
-fn with_gaps(readings: [Reading], gaps: Gaps, seed: Int) -> List<Reading> {
-  var rng = random.new(seed)
-  match gaps {
-    :unbroken => copy readings
-    :nights => by_day(readings)
-    :all_but_noon => readings.filter(reading => hour_of_day(reading) == 12)
-    :a_third_at_random => readings.filter(_ => rng.below(3) > 0)
-  }
-}
-
 type HalfLife = Int where 48 <= it <= 400
 type CycleHours = Int where 96 <= it <= 200
 type Excess = Int where 0 <= it <= 200
@@ -120,8 +83,6 @@ test "a stored fall of over twice the tolerance is seen, however it's broken up"
   fall = (stored.first() else 0) - (stored.last() else 0)
   expect (log.history().half_lives().drying is not none) == (fall > 2 * hourly.tolerance)
 }
-
-fn wave(hours: Int) -> F64 { (F64(hours - 9) / 24.0 * math.tau).sin() }
 
 test "a wobble of three times the tolerance isn't taken for drying, or for a shower" {
   half_life = each(48, 120, 240)

@@ -1,5 +1,6 @@
+import math
 import random
-import soilcurve { History, Reading, Settings }
+import soilcurve { BedLog, History, Reading, Settings }
 
 pub const hour = 3600
 
@@ -153,3 +154,43 @@ pub fn season(half_life: Int, first_age: Int = 0) -> List<Reading> {
     80.0 + 240.0 * left_after(age, half_life) + 80.0 * left_after(age, 3)
   })
 }
+
+pub fn hour_of_day(reading: Reading) -> Int { Int(reading.time) / hour % 24 }
+
+// A solar logger is off at night.
+pub fn by_day(readings: [Reading]) -> List<Reading> {
+  readings.filter(reading => 7 <= hour_of_day(reading) <= 19)
+}
+
+// Resumes from the log alone, before each hour that's a multiple of `restart_hours`.
+pub fn logged(
+  readings: [Reading],
+  restart_hours: Int? = none,
+  settings: Settings = hourly,
+) -> BedLog<8192> {
+  var log = BedLog<8192>.new(settings)
+  for reading in readings {
+    if restart_hours is some(period) and Int(reading.time) / hour % period == 0 {
+      log = BedLog<8192>.resume(log.bytes())
+    }
+
+    log.record(reading.time, reading.moisture)
+  }
+
+  log
+}
+
+pub type Gaps = unbroken | nights | all_but_noon | a_third_at_random
+pub type Period = Int where 1 <= it <= 200
+
+pub fn with_gaps(readings: [Reading], gaps: Gaps, seed: Int) -> List<Reading> {
+  var rng = random.new(seed)
+  match gaps {
+    :unbroken => copy readings
+    :nights => by_day(readings)
+    :all_but_noon => readings.filter(reading => hour_of_day(reading) == 12)
+    :a_third_at_random => readings.filter(_ => rng.below(3) > 0)
+  }
+}
+
+pub fn wave(hours: Int) -> F64 { (F64(hours - 9) / 24.0 * math.tau).sin() }
