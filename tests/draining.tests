@@ -1,0 +1,47 @@
+import soilcurve { History, Reading, Settings }
+import ../demo/garden
+import ./helpers { hour, hourly, logged, soaked }
+
+const tight = Settings { ..hourly, tolerance: 5 }
+
+fn sand(seed: Int) -> List<Reading> { garden.season(garden.soils[0], 180, hour, seed) }
+fn clay(seed: Int) -> List<Reading> { garden.season(garden.soils[2], 180, hour, seed) }
+
+fn draining_of(readings: [Reading], settings: Settings) -> Int? {
+  logged(readings, settings: settings).history().half_lives().draining
+}
+
+// A missing reading stays missing.
+fn with_stray(readings: [Reading], hours: Int, moisture: u16) -> List<Reading> {
+  readings.map(reading => {
+    if reading.time == hours * hour { Reading { ..reading, moisture } } else { reading }
+  })
+}
+
+// The soakings' draining half-lives, shortest first.
+fn drainings_in(history: History) -> List<Int> {
+  history.soakings().filter_map(soaking => soaking.half_lives.draining).sorted()
+}
+
+fn expect_median(history: History) {
+  listed = drainings_in(history)
+  expect history.half_lives().draining == listed.get(listed.size / 2)
+}
+
+test "one stray reading hardly moves clay's draining half-life" {
+  expect clay(1).has(Reading { time: 203 * hour, moisture: 381 })
+  settings = Settings { ..each(hourly, soaked), tolerance: each(u16(10), 5) }
+  log = logged(with_stray(clay(1), 203, each(u16(381), 600, 450)), settings: settings)
+  draining = try log.history().half_lives().draining
+  expect 3 * hour <= draining <= 7 * hour
+  expect draining > try draining_of(sand(1), settings)
+  expect_median(log.history())
+}
+
+test "wherever a stray reading is, clay drains more slowly than sand" {
+  seed = each(1..=10)
+  (readings, sands) = (clay(seed), try draining_of(sand(seed), tight))
+  for hours in 203..=4193 by 210 {
+    expect try draining_of(with_stray(readings, hours, 600), tight) > sands
+  }
+}
