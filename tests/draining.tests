@@ -1,6 +1,6 @@
 import soilcurve { History, Reading, Settings }
 import ../demo/garden
-import ./helpers { hour, hourly, logged, soaked }
+import ./helpers { Event, Period, hour, hourly, left_after, logged, readings_of, sensed, soaked }
 
 const tight = Settings { ..hourly, tolerance: 5 }
 
@@ -43,5 +43,46 @@ test "wherever a stray reading is, clay drains more slowly than sand" {
   (readings, sands) = (clay(seed), try draining_of(sand(seed), tight))
   for hours in 203..=4193 by 210 {
     expect try draining_of(with_stray(readings, hours, 600), tight) > sands
+  }
+}
+
+type DrainingHours = Int where 1 <= it <= 10
+
+// A watering, and the hours until the next. With an excess of 0 there's nothing to drain.
+data Cycle { excess: u8, half_life: DrainingHours, hours: Period }
+
+fn watered(cycles: [Cycle]) -> List<Reading> {
+  var levels: List<F64> = [200.0]
+  for cycle in cycles {
+    for age in 0..=cycle.hours {
+      excess = F64(cycle.excess) * left_after(age, cycle.half_life)
+      levels.push(80.0 + 240.0 * left_after(age, 120) + excess)
+    }
+  }
+
+  sensed(levels.size, hours => levels[hours])
+}
+
+test "however a bed was watered, its log has the median of its soakings' draining half-lives" (
+  cycles: List<Cycle>,
+  events: List<Event>,
+  restart_hours: Period?,
+) {
+  settings = each(hourly, soaked, tight)
+  readings = each(watered(cycles), readings_of(settings, events.first_items(60)))
+  expect_median(logged(readings, restart_hours, settings).history())
+}
+
+test "no one soaking takes a log's draining half-life outside those of the others" (
+  cycles: List<Cycle>,
+  stray_hours: u8,
+  stray: u16,
+) {
+  log = logged(with_stray(watered(cycles), stray_hours, stray), settings: each(hourly, soaked))
+  listed = log.history().soakings().map(soaking => soaking.half_lives.draining)
+  draining = log.history().half_lives().draining
+  for odd in 0..listed.size {
+    others = (listed[..odd] + listed[odd + 1..]).filter_map(seconds => seconds)
+    if others.size >= 2 { expect try others.min() <= try draining <= try others.max() }
   }
 }
