@@ -17,6 +17,7 @@
 11. A soak step never loses me a watering, or puts a reading outside my tolerance.
 12. Recording a time twice never lists it twice, and never fills my log.
 13. A repeat changes nothing in my log or its state, then or later.
+14. One odd watering can't take my log's draining half-life outside those of its other soakings, if at least two of them have one.
 
 ## Other rules
 - A log holds one bed, so a logger with three probes keeps three logs, and each learns its own rates.
@@ -30,6 +31,7 @@
 - A climb is a whole run of such readings, and missing readings don't break it. Its foot is the reading before the run, and its top is the run's last. It's a soaking if its top is more than the watering threshold above its foot, so each watering lies in exactly one.
 - A soaking is listed as soon as it passes the threshold, and its top moves on while the readings still climb. In a full log, it ends at the last reading that was taken.
 - A soaking's half-lives are measured as a watering's are, but from its top to the next soaking's foot, or the log's end. With a soak step, the whole log's come from its soakings, and leave out the time spent climbing in them.
+- The whole log's draining half-life is the median of its soakings', among those that have one, with a soak step or without. Of two in the middle, it's the longer. If no soaking has one, nor does the log.
 - With a soak step, a watering's half-lives still go up to the next watering. If gentler steps follow it, they may be measured from the top of those.
 - A log keeps the soak step that it started with, so a saved log can't be given one.
 - With a soak step, a steady soaking costs little more room than a sudden watering. A gap partway up, or a soak that tapers off, costs more.

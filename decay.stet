@@ -43,6 +43,9 @@ fn speeds_of(half_lives: [Int], unit_seconds: Int) -> [Speed; rate_count] {
   speeds
 }
 
+// In seconds.
+pub fn draining_half_life(rate: Rate) -> Int { (1 << 32) / Int(draining_speeds[rate]) }
+
 // Returns the share of the water that's still there after `seconds`.
 pub fn remaining(speed: Speed, seconds: u32) -> Fraction {
   claim if seconds == 0 { result == whole }

@@ -3,6 +3,7 @@
 import ./curve { Curve, steps_per_band }
 import ./curves { Cursor, Curves }
 import ./decay { Speed }
+import ./median { Median }
 import ./settings { Settings }
 import ./spell { Spell }
 import ./stored
@@ -12,7 +13,7 @@ import ./stored
 pub data HalfLives {
   // The time for half of a watering's excess to drain. It's none unless the excess was more than
   // about four times the tolerance and was seen to drain, and it's rough until it's well above
-  // that.
+  // that. A whole log's is the median of its soakings'.
   draining: Int?,
 
   // The time for the soil to get halfway to dry. It's none unless the stored readings fell by more
@@ -77,14 +78,14 @@ fn of_stretch(first: Cursor, until: u32) -> HalfLives {
 }
 
 type Tally {
-  draining: Mean = Mean {},
+  draining: Median = Median.new(),
   drying: Mean = Mean {},
   has_dried: Bool = false,
 
   // The second after the last spell. Spells don't overlap, so this limits the sums.
   until: ProofOnly<Int> = proof_only(0),
 }
-  claim @drying.weight <= @until and @draining.weight <= 255 * @until
+  claim @drying.weight <= @until and @draining.added.size <= @until
 
 // Adds the readings from this curve's top up to `until`, or up to the next watering if that's
 // sooner.
@@ -111,9 +112,7 @@ fn Tally.add_stretch(edit self, first: Cursor, until: u32) {
   }
 
   prove if first.later.hardly_fall() { stored.hardly_falls_to(settings, curve, curve) }
-  if shows_draining(settings, curve, min(curve.end, until)) {
-    @draining.add(decay.draining_speeds[curve.draining], curve.excess)
-  }
+  if shows_draining(settings, curve, min(curve.end, until)) { @draining.add(curve.draining) }
 }
 
 // A spell with no clear fall still counts, as time in which the bed hardly dried.
@@ -132,7 +131,7 @@ fn Tally.add_drying(edit self, spell: Spell) {
 
 fn Tally.half_lives(self) -> HalfLives {
   HalfLives {
-    draining: @draining.half_life(),
+    draining: @draining.rate().map(rate => decay.draining_half_life(rate)),
     drying: if @has_dried { @drying.half_life() else slowest_drying } else { none },
   }
 }
