@@ -1,8 +1,8 @@
-import soilcurve { BedLog, HalfLives, Reading, Settings }
+import soilcurve { BedLog, HalfLives, History, Reading, Settings }
 import ../demo/garden
 import ./helpers {
-  Gaps, Period, by_day, drip, hour, hour_of_day, hourly, left_after, logged, season, sensed, soaked,
-  wave, with_gaps,
+  Gaps, Period, by_day, drip, fall, hour, hour_of_day, hourly, left_after, logged, season, sensed,
+  soaked, wave, with_gaps,
 }
 
 fn spell(half_life: Int) -> List<Reading> {
@@ -215,4 +215,44 @@ test "a gap between a soaking's foot and its first step isn't counted as drying"
   expect soakings.map(soaking => soaking.foot.time) == [0, 96 * hour]
   expect_about(soakings[0].half_lives, 120)
   expect_about(log.history().half_lives(), 120)
+}
+
+// Returns whether the log has a drying half-life, then each watering, and then each soaking.
+fn has_drying(history: History) -> (Bool, List<Bool>, List<Bool>) {
+  (
+    history.half_lives().drying is not none,
+    history.waterings().map(watering => watering.half_lives.drying is not none),
+    history.soakings().map(soaking => soaking.half_lives.drying is not none),
+  )
+}
+
+test "a bed on a daily timer drains, but has no drying half-life" {
+  levels = [380.0, 340.0, 320.0, 310.0, 305.0, 302.0]
+  readings =
+    sensed(180 * 24, hours => if hours % 24 < 18 { 300.0 } else { levels[hours % 24 - 18] })
+  (from, count) = each((0, 180), (18, 179))
+  log = logged(readings[from..], settings: Settings { ..hourly, tolerance: each(u16(10), 0) })
+  expect has_drying(log.history()) == (false, List.filled(count, false), List.filled(count, false))
+  expect log.history().half_lives().draining is not none
+}
+
+test "pausing the timer once gets the bed's drying half-life" {
+  log = logged(sensed(180 * 24, hours => {
+    fall(F64(if 2154 <= hours <= 2273 { hours - 2154 } else { (hours + 6) % 24 }))
+  }))
+
+  waterings = log.history().waterings().list()
+  expect waterings.size == 176
+  expect waterings.filter(found => found.half_lives.drying is not none).map(found => found.time)
+    == [2154 * hour]
+  expect_about(log.history().half_lives(), 120)
+}
+
+test "it takes 36 hours to show drying, with a watering or without" {
+  readings =
+    sensed(38, hours => if hours == 0 { 200.0 } else { 80.0 + 320.0 * left_after(hours - 1, 48) })
+  expect has_drying(logged(readings[..=36]).history()) == (false, [false], [false])
+  expect has_drying(logged(readings[..=37]).history()) == (true, [true], [true])
+  expect has_drying(logged(readings[1..=36]).history()) == (false, [], [])
+  expect has_drying(logged(readings[1..=37]).history()) == (true, [], [])
 }
