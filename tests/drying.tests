@@ -256,3 +256,58 @@ test "it takes 36 hours to show drying, with a watering or without" {
   expect has_drying(logged(readings[1..=36]).history()) == (false, [], [])
   expect has_drying(logged(readings[1..=37]).history()) == (true, [], [])
 }
+
+type GentleSteps = Int where 0 <= it <= 3
+type FallingHours = Int where 24 <= it <= 42
+
+// A fall, and then a watering with some steps on each side that only a soak step counts.
+data Round { hours: FallingHours, before: GentleSteps, after: GentleSteps }
+
+fn readings_in(rounds: [Round], last_hours: FallingHours) -> List<Reading> {
+  var changes = List<Int>()
+  for round in rounds {
+    changes.grow_by(round.hours, -5)
+    changes.grow_by(round.before, 12)
+    changes.push(100)
+    changes.grow_by(round.after, 12)
+  }
+
+  changes.grow_by(last_hours, -5)
+  sensed(changes.size + 1, hours => F64(2000 + changes[..hours].sum()))
+}
+
+// Whether each time from a start to its end is at least 36 hours.
+fn are_long(starts: [u32], ends: [u32]) -> List<Bool> {
+  List.filled_by(starts.size, at => ends[at] - starts[at] >= 36 * hour)
+}
+
+test "just the stretches of 36 hours or more say anything about drying" (
+  rounds: List<Round>,
+  last_hours: FallingHours,
+  restart_hours: Period?,
+  seed: u8,
+) {
+  all = readings_in(rounds.first_items(8), last_hours)
+  readings = with_gaps(all, each(Gaps.unbroken, :a_third_at_random), seed)
+  (first, last) = ((try readings.first()).time, (try readings.last()).time)
+  log = logged(readings, restart_hours, each(hourly, soaked))
+  (waterings, soakings) = (log.history().waterings().list(), log.history().soakings().list())
+  long_waterings = are_long(
+    [first] + waterings.map(watering => watering.time),
+    waterings.map(watering => watering.previous_time) + [last],
+  )
+
+  long_soakings = are_long(
+    [first] + soakings.map(soaking => soaking.top.time),
+    soakings.map(soaking => soaking.foot.time) + [last],
+  )
+
+  expect has_drying(log.history())
+    == (long_soakings.has(true), long_waterings[1..], long_soakings[1..])
+
+  // The short ones don't count toward the log's, so it lies among those of the long ones.
+  listed = soakings.filter_map(soaking => soaking.half_lives.drying)
+  if not long_soakings[0] and log.history().half_lives().drying is some(seconds) {
+    expect try listed.min() <= seconds <= try listed.max()
+  }
+}
