@@ -47,7 +47,8 @@
 - A curve can drain at most 64 × (2 × tolerance + 1) units, and a larger watering gives half-lives that are too short.
 - Until a bed shows otherwise, it's taken to drain by half in 2 hours, and to dry by half in 5.5 days. Draining half-lives go from 10 minutes to 10 hours, and a curve's drying one from 1 day to 100 days, or none.
 - A reported drying half-life says how the stored readings fell, from one watering to the next, across missing readings, corrections and restarts. It's none unless they fell by more than twice the tolerance over one such stretch.
-- A bed that only drains has a very long drying half-life, and not none. It's 100 days if nothing fell after the draining.
+- From a watering to the last reading before the next must be at least 36 hours. If it isn't, that watering has no drying half-life, and the whole log's leaves that time out. The same goes for a soaking, from its top to the next foot, and for the readings before the first watering or after the last. If nothing is left, the log has none.
+- A bed that only drains has a very long drying half-life, and not none, where there are 36 hours to show it. It's 100 days if nothing fell after the draining.
 - A drying half-life is a mean over time, so it's longer if the bed also stood level. It's never under 512 seconds.
 - It leaves out the first day after a watering as draining, or the first half of a stretch that's under two days.
 - Water that comes too gently to be a watering or a soaking also starts a new stretch, once the bed is more than twice the tolerance wetter than a day before, or than when the stretch began.

@@ -17,7 +17,8 @@ pub data HalfLives {
   draining: Int?,
 
   // The time for the soil to get halfway to dry. It's none unless the stored readings fell by more
-  // than twice the tolerance, from one watering to the next. Time that it spent dry isn't counted.
+  // than twice the tolerance, from one watering to the next, and that was at least 36 hours. Time
+  // that it spent dry isn't counted.
   drying: Int?,
 }
 
@@ -26,6 +27,9 @@ pub const unknown = HalfLives { draining: none, drying: none }
 // For a bed whose readings did fall, but not once it had drained. It's the slowest that a curve
 // has.
 const slowest_drying = 100 * 24 * 3600
+
+// A shorter stretch can't tell drying from draining and the wobble.
+const min_drying_seconds = 36 * 3600
 
 pub fn of_log(curves: Curves) -> HalfLives {
   proved require curves.count == 0
@@ -39,7 +43,7 @@ pub fn of_log(curves: Curves) -> HalfLives {
     // If the next foot is before this curve, it's the same soaking, and the bed is still climbing.
     next = first.next_soaking()
     until = foot_or_end(next)
-    if first.curve.top <= until { tally.add_stretch(first, until) }
+    if first.curve.top <= until { tally.add_stretch(first, first.curve.top, until) }
     first = next else break
   }
 
@@ -52,13 +56,14 @@ pub fn after_soaking(top: Cursor, next: Cursor?) -> HalfLives {
   proved require is_limit(top.settings(), foot_or_end(next))
   claim if top.later.hardly_fall() { result == unknown }
 
-  of_stretch(top, foot_or_end(next))
+  of_stretch(top, top.curve.top, foot_or_end(next))
 }
 
-pub fn after_watering(watering: Cursor) -> HalfLives {
+// `time` is that of the last watering in the cursor's curve.
+pub fn after_watering(watering: Cursor, time: u32) -> HalfLives {
   claim if watering.later.hardly_fall() { result == unknown }
 
-  of_stretch(watering, u32.max_value())
+  of_stretch(watering, time, u32.max_value())
 }
 
 fn foot_or_end(soaking: Cursor?) -> u32 { soaking?.curve.foot else u32.max_value() }
@@ -67,13 +72,13 @@ spec fn is_limit(settings: Settings, until: u32) -> Bool {
   until == u32.max_value() or settings.is_due(until)
 }
 
-fn of_stretch(first: Cursor, until: u32) -> HalfLives {
+fn of_stretch(first: Cursor, since: u32, until: u32) -> HalfLives {
   require first.curve.top <= until
   proved require is_limit(first.settings(), until)
   claim if first.later.hardly_fall() { result == unknown }
 
   var tally = Tally {}
-  tally.add_stretch(first, until)
+  tally.add_stretch(first, since, until)
   tally.half_lives()
 }
 
@@ -88,8 +93,8 @@ type Tally {
   claim @drying.weight <= @until and @draining.added.size <= @until
 
 // Adds the readings from this curve's top up to `until`, or up to the next watering if that's
-// sooner.
-fn Tally.add_stretch(edit self, first: Cursor, until: u32) {
+// sooner. The bed got its water at `since`, which may be partway up the curve's ramp.
+fn Tally.add_stretch(edit self, first: Cursor, since: u32, until: u32) {
   require first.curve.top <= until
   proved require @until <= first.curve.top and is_limit(first.settings(), until)
   claim @until <= until + 1
@@ -97,11 +102,45 @@ fn Tally.add_stretch(edit self, first: Cursor, until: u32) {
 
   (curve, settings) = (first.curve, first.settings())
   proof stored.is_in_order(settings, first.later.all)
-  var spell = Spell.starting_at(first, until, may_drain: curve.is_soaking())
+  spell = Spell.starting_at(first, until, may_drain: curve.is_soaking())
+  long_enough = Int(since) + min_drying_seconds
+  if long_enough <= until and lasts_until(first, long_enough) { @add_spells(spell, until) }
+
+  @until = proof_only(max(@until, curve.top + 1))
+  prove if first.later.hardly_fall() { stored.hardly_falls_to(settings, curve, curve) }
+  if shows_draining(settings, curve, min(curve.end, until)) { @draining.add(curve.draining) }
+}
+
+// Whether the readings after this curve's top go on to `time`, before the next watering.
+fn lasts_until(first: Cursor, time: Int) -> Bool {
+  settings = first.settings()
+  var cursor = first
+  while cursor.curve.end < time {
+    decreases cursor.later.remaining().size
+
+    cursor = cursor.next() else return false
+    if cursor.curve.find_watering(settings, 0) is some(at) {
+      return at > 0 and Int(cursor.curve.start) + (at - 1) * Int(settings.interval) >= time
+    }
+  }
+
+  true
+}
+
+// Adds the drying in a stretch's first spell, and in each later one.
+fn Tally.add_spells(edit self, first: Spell, until: u32) {
+  proved require @until <= first.first.curve.top and is_limit(first.first.settings(), until)
+  proved require first.end == min(first.last.curve.end, until)
+  claim first.first.curve.top < @until <= until + 1 and @draining == old @draining
+  claim if first.first.later.hardly_fall() { @has_dried == old @has_dried }
+
+  settings = first.first.settings()
+  proof stored.is_in_order(settings, first.first.later.all)
+  var spell = first
   loop {
-    invariant spell.first.follows(first) and spell.end == min(spell.last.curve.end, until)
+    invariant spell.first.follows(first.first) and spell.end == min(spell.last.curve.end, until)
     invariant old @until <= @until <= spell.first.curve.top and @draining == old @draining
-    invariant if first.later.hardly_fall() { @has_dried == old @has_dried }
+    invariant if first.first.later.hardly_fall() { @has_dried == old @has_dried }
     decreases spell.last.later.remaining().size
 
     prove settings.is_due(spell.end)
@@ -110,9 +149,6 @@ fn Tally.add_stretch(edit self, first: Cursor, until: u32) {
     if next.curve.find_watering(settings, 0) is not none or next.curve.top > until { break }
     spell = Spell.starting_at(next, until, may_drain: true)
   }
-
-  prove if first.later.hardly_fall() { stored.hardly_falls_to(settings, curve, curve) }
-  if shows_draining(settings, curve, min(curve.end, until)) { @draining.add(curve.draining) }
 }
 
 // A spell with no clear fall still counts, as time in which the bed hardly dried.

@@ -306,6 +306,6 @@ fn watering_at(cursor: Cursor, at: Size, earlier: Curve?) -> Watering {
     previous_time,
     peak: curve.moisture_at(settings, time),
     previous_moisture: before.moisture_at(settings, previous_time),
-    half_lives: if is_last { half_lives.after_watering(cursor) } else { half_lives.unknown },
+    half_lives: if is_last { half_lives.after_watering(cursor, time) } else { half_lives.unknown },
   }
 }

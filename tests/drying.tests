@@ -71,7 +71,7 @@ test "however the readings are broken up, each watering has the bed's own half-l
   for watering in log.history().waterings() { expect_about(watering.half_lives, half_life) }
 }
 
-test "a stored fall of over twice the tolerance is seen, however it's broken up" (
+test "a stored fall of over twice the tolerance is seen after 36 hours, however it's broken up" (
   half_life: HalfLife,
   count: u8,
   gaps: Gaps,
@@ -81,7 +81,10 @@ test "a stored fall of over twice the tolerance is seen, however it's broken up"
   log = logged(with_gaps(spell(half_life).first_items(count), gaps, seed), restart_hours)
   stored = log.history().readings().map(reading => Int(reading.moisture))
   fall = (stored.first() else 0) - (stored.last() else 0)
-  expect (log.history().half_lives().drying is not none) == (fall > 2 * hourly.tolerance)
+  times = log.history().readings().map(reading => Int(reading.time))
+  seconds = (times.last() else 0) - (times.first() else 0)
+  expect (log.history().half_lives().drying is not none)
+    == (fall > 2 * hourly.tolerance and seconds >= 36 * hour)
 }
 
 test "a wobble of three times the tolerance isn't taken for drying, or for a shower" {
@@ -142,11 +145,12 @@ test "a fall is seen even if it's over by the time that the bed has drained" {
   expect try log.history().half_lives().drying >= 100 * 24 * hour
 }
 
-test "a spell can be as long as the clock, or as short as a second" {
+test "drying can take as long as the clock, or as little as a second" {
   (seconds, least, most) = each((u32.max_value(), 1 << 27, 1 << 29), (u32(1), 512, 512))
   var log = BedLog<64>.new(Settings { start: 0, interval: 1, tolerance: 0, watering_threshold: 0 })
   log.record(0, 65535)
   log.record(seconds, 0)
+  log.record(max(seconds, 36 * hour), 0)
   expect least <= try log.history().half_lives().drying <= most
 }
 

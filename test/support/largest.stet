@@ -25,7 +25,7 @@ pub fn check(settings: Settings, spare_room: Int) {
   if resumed.bytes() != log.bytes() or resumed.state() != state { panic("a restart changed it") }
 
   history = soilcurve.read(log.bytes())
-  if history.half_lives().drying is none { panic("noise does fall") }
+  if history.half_lives().drying is not none { panic("noise never goes 36 hours unwatered") }
   if history.waterings().count() < count / 3 { panic("noise rises about half the time") }
   if history.soakings().count() < count / 4 { panic("a third of its readings are tops") }
   if not history.is_full { panic("it doesn't say that it's full") }
