@@ -1,6 +1,8 @@
 import soilcurve { History, Reading, Settings }
 import ../demo/garden
-import ./helpers { Event, Period, hour, hourly, left_after, logged, readings_of, sensed, soaked }
+import ./helpers {
+  Event, Period, hour, hourly, left_after, logged, readings_of, season, sensed, soaked,
+}
 
 const tight = Settings { ..hourly, tolerance: 5 }
 
@@ -85,4 +87,20 @@ test "no one soaking takes a log's draining half-life outside those of the other
     others = (listed[..odd] + listed[odd + 1..]).filter_map(seconds => seconds)
     if others.size >= 2 { expect try others.min() <= try draining <= try others.max() }
   }
+}
+
+fn expect_no_draining(history: History) {
+  expect history.half_lives().draining is none
+  for watering in history.waterings() { expect watering.half_lives.draining is none }
+  for soaking in history.soakings() { expect soaking.half_lives.draining is none }
+}
+
+test "a bed that only dries has no draining half-life, whenever its logger started" {
+  first_age = each(0..96)
+  readings = sensed(180 * 24, hours => 80.0 + 320.0 * left_after((hours + first_age) % 96, 48))
+  expect_no_draining(logged(readings, settings: each(hourly, tight)).history())
+}
+
+test "one that dries as fast, but does drain, keeps its draining half-life" {
+  expect 2 * hour <= try draining_of(season(48, each(0, 78)), tight) <= 5 * hour
 }
