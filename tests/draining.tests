@@ -1,7 +1,8 @@
 import soilcurve { History, Reading, Settings }
 import ../demo/garden
 import ./helpers {
-  Event, Period, hour, hourly, left_after, logged, readings_of, season, sensed, soaked,
+  Event, Gaps, Period, hour, hourly, left_after, logged, readings_of, season, sensed, soaked, wave,
+  with_gaps,
 }
 
 const tight = Settings { ..hourly, tolerance: 5 }
@@ -103,4 +104,48 @@ test "a bed that only dries has no draining half-life, whenever its logger start
 
 test "one that dries as fast, but does drain, keeps its draining half-life" {
   expect 2 * hour <= try draining_of(season(48, each(0, 78)), tight) <= 5 * hour
+}
+
+// Anything faster is as fast as draining.
+type DryingHours = Int where 11 <= it <= 120
+type CycleHours = Int where 48 <= it <= 200
+type Water = Int where 300 <= it <= 3000
+
+test "steady drying is never taken for draining, however it's logged" (
+  half_life: DryingHours,
+  water: Water,
+  cycle: CycleHours,
+  first_age: u8,
+  tolerance: u8,
+  gaps: Gaps,
+  restart_hours: Period?,
+  seed: u8,
+) {
+  readings = sensed(
+    4 * cycle,
+    hours => 80.0 + F64(water) * left_after((hours + first_age) % cycle, half_life),
+  )
+  settings = Settings { ..each(hourly, soaked), tolerance: tolerance % 32 }
+  expect_no_draining(logged(with_gaps(readings, gaps, seed), restart_hours, settings).history())
+}
+
+test "nor is steady drying with a wobble, at whatever hour the bed is watered" {
+  (half_life, watering_hour) = (each(48, 120), each(0..24))
+  readings = sensed(30 * 24, hours => {
+    80.0 + 320.0 * left_after((hours + 96 - watering_hour) % 96, half_life) + 10.0 * wave(hours)
+  })
+
+  expect_no_draining(logged(readings, settings: each(hourly, tight)).history())
+}
+
+// Slower draining, in a bed that dries fast, can be within the tolerance of steady drying.
+test "a large excess that drains in a few hours is always seen" (cycle: CycleHours, first_age: u8) {
+  (draining_hours, drying_hours) = (each(1, 4), each(48, 120, 400))
+  readings = sensed(4 * cycle - Int(first_age) % cycle, hours => {
+    age = (hours + first_age) % cycle
+    80.0 + 240.0 * left_after(age, drying_hours) + 200.0 * left_after(age, draining_hours)
+  })
+
+  log = logged(readings, settings: each(hourly, tight))
+  expect drainings_in(log.history()).size == 3
 }
