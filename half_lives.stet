@@ -1,8 +1,8 @@
 // Averages a log's spells into figures that can be compared between beds.
 
-import ./curve { Curve, steps_per_band }
 import ./curves { Cursor, Curves }
 import ./decay { Speed }
+import ./draining
 import ./median { Median }
 import ./settings { Settings }
 import ./spell { Spell }
@@ -12,8 +12,8 @@ import ./stored
 // tolerance they need.
 pub data HalfLives {
   // The time for half of a watering's excess to drain. It's none unless the excess was more than
-  // about four times the tolerance and was seen to drain, and it's rough until it's well above
-  // that. A whole log's is the median of its soakings'.
+  // about four times the tolerance and was seen to drain, as steady drying wouldn't. It's rough
+  // until it's well above that. A whole log's is the median of its soakings'.
   draining: Int?,
 
   // The time for the soil to get halfway to dry. It's none unless the stored readings fell by more
@@ -107,8 +107,7 @@ fn Tally.add_stretch(edit self, first: Cursor, since: u32, until: u32) {
   if long_enough <= until and lasts_until(first, long_enough) { @add_spells(spell, until) }
 
   @until = proof_only(max(@until, curve.top + 1))
-  prove if first.later.hardly_fall() { stored.hardly_falls_to(settings, curve, curve) }
-  if shows_draining(settings, curve, min(curve.end, until)) { @draining.add(curve.draining) }
+  if draining.rate_in(spell) is some(rate) { @draining.add(rate) }
 }
 
 // Whether the readings after this curve's top go on to `time`, before the next watering.
@@ -170,20 +169,6 @@ fn Tally.half_lives(self) -> HalfLives {
     draining: @draining.rate().map(rate => decay.draining_half_life(rate)),
     drying: if @has_dried { @drying.half_life() else slowest_drying } else { none },
   }
-}
-
-// Whether a soaking drained more than the tolerance could hide, by `end`. If not, its rate may just
-// be inherited.
-fn shows_draining(settings: Settings, curve: Curve, end: u32) -> Bool {
-  require curve.top <= end
-
-  // An excess of a few tolerances fits almost any rate.
-  if not curve.is_soaking() or curve.excess <= 2 * steps_per_band { return false }
-
-  // The readings have to fall too, or the loss may only be making up for the wobble.
-  fall = Int(curve.moisture_at(settings, curve.top)) - Int(curve.moisture_at(settings, end))
-  fall > 2 * Int(settings.tolerance)
-    and Int(curve.excess) - Int(curve.continued_at(end).excess) > steps_per_band
 }
 
 // A weighted mean of speeds.

@@ -4,11 +4,11 @@
 // a restart or a correction cut short just inherits it. This uses how much water the curves stand
 // for, which doesn't depend on where they start and end.
 
-import ./curve { band_height }
+import ./curve { Reading, band_height }
 import ./curves { Cursor }
 import ./decay { Halvings, Speed }
 
-const day = 24 * 3600
+pub const day = 24 * 3600
 
 // The curves from one time that the bed got water to the next. It starts at the first one's top.
 pub type Spell {
@@ -54,6 +54,15 @@ fn top_water(cursor: Cursor) -> Int { cursor.curve.water_at(cursor.settings(), c
 pub fn Spell.fall(self) -> Int {
   (first, last, settings) = (@first.curve, @last.curve, @first.settings())
   Int(first.moisture_at(settings, first.top)) - Int(last.moisture_at(settings, @end))
+}
+
+// Returns its last reading that's within this many seconds of its top.
+pub fn Spell.reading_after(self, seconds: Size) -> Reading {
+  settings = @first.settings()
+  due = Int(@first.curve.top) + seconds - seconds % Int(settings.interval)
+  time = u32(min(due, Int(@end)))
+  curve = @first.moved_to(time).curve
+  curve.reading_at(settings, min(time, curve.end))
 }
 
 // How fast a bed dried, until the last time that it's known to have been wet.
