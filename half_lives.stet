@@ -22,6 +22,11 @@ pub data HalfLives {
   drying: Int?,
 }
 
+// Whether a log with these settings may have them. An interval of over six hours shows no draining.
+internal spec fn HalfLives.suits(self, settings: Settings) -> Bool {
+  settings.interval <= 6 * 3600 or @draining is none
+}
+
 pub const unknown = HalfLives { draining: none, drying: none }
 
 // For a bed whose readings did fall, but not once it had drained. It's the slowest that a curve
@@ -34,6 +39,7 @@ const min_drying_seconds = 36 * 3600
 pub fn of_log(curves: Curves) -> HalfLives {
   proved require curves.count == 0
   claim if curves.hardly_fall() { result == unknown }
+  claim result.suits(curves.settings)
 
   var tally = Tally {}, first = Cursor.first(curves) else return unknown
   loop {
@@ -55,6 +61,7 @@ pub fn after_soaking(top: Cursor, next: Cursor?) -> HalfLives {
   require top.curve.top <= foot_or_end(next)
   proved require is_limit(top.settings(), foot_or_end(next))
   claim if top.later.hardly_fall() { result == unknown }
+  claim result.suits(top.settings())
 
   of_stretch(top, top.curve.top, foot_or_end(next))
 }
@@ -62,6 +69,7 @@ pub fn after_soaking(top: Cursor, next: Cursor?) -> HalfLives {
 // `time` is that of the last watering in the cursor's curve.
 pub fn after_watering(watering: Cursor, time: u32) -> HalfLives {
   claim if watering.later.hardly_fall() { result == unknown }
+  claim result.suits(watering.settings())
 
   of_stretch(watering, time, u32.max_value())
 }

@@ -157,6 +157,7 @@ pub fn History.half_lives(self) -> HalfLives {
     stored.tolerance_hides_any_fall(@settings, @all, taken)
   }
 
+  claim result.suits(@settings)
   claim never panics
   claim never allocates
   claim terminates
@@ -243,6 +244,7 @@ pub Waterings is Iterator {
       watering.half_lives == half_lives.unknown
     }
 
+    claim if result is some(watering) { watering.half_lives.suits(@curves.settings) }
     claim never panics
     claim never allocates
     claim terminates

@@ -78,6 +78,7 @@ pub Soakings is Iterator {
     }
 
     claim if result is some(soaking) and @hardly_fall() { soaking.half_lives == half_lives.unknown }
+    claim if result is some(soaking) { soaking.half_lives.suits(@settings) }
 
     claim never panics
     claim never allocates
