@@ -47,6 +47,7 @@
 - A curve can drain at most 64 × (2 × tolerance + 1) units, and a larger watering gives half-lives that are too short.
 - Until a bed shows otherwise, it's taken to drain by half in 2 hours, and to dry by half in 5.5 days. Draining half-lives go from 10 minutes to 10 hours, and a curve's drying one from 1 day to 100 days, or none.
 - Steady drying isn't draining. A watering or a soaking has no draining half-life if its stored readings could be from a bed that only dries toward `dry`, by half in over 10 hours.
+- A log whose interval is over six hours has no draining half-life, and nor have its waterings or soakings.
 - A reported drying half-life says how the stored readings fell, from one watering to the next, across missing readings, corrections and restarts. It's none unless they fell by more than twice the tolerance over one such stretch.
 - From a watering to the last reading before the next must be at least 36 hours. If it isn't, that watering has no drying half-life, and the whole log's leaves that time out. The same goes for a soaking, from its top to the next foot, and for the readings before the first watering or after the last. If nothing is left, the log has none.
 - A bed that only drains has a very long drying half-life, and not none, where there are 36 hours to show it. It's 100 days if nothing fell after the draining.

@@ -6,11 +6,15 @@ import ./settings { Settings }
 import ./spell { Spell, day }
 import ./stored
 
+// Most of the draining would be over between readings that are further apart.
+pub const max_interval = 6 * 3600
+
 // Returns the rate of the spell's first curve, or none if that may not be how the bed drained.
 pub fn rate_in(spell: Spell) -> Rate? {
   proved require spell.first.settings().is_due(spell.end)
   claim if spell.first.later.hardly_fall() { result is none }
 
+  if spell.first.settings().interval > max_interval { return none }
   if has_drained(spell) and outpaces_drying(spell) { spell.first.curve.draining } else { none }
 }
 

@@ -13,7 +13,8 @@ import ./stored
 pub data HalfLives {
   // The time for half of a watering's excess to drain. It's none unless the excess was more than
   // about four times the tolerance and was seen to drain, as steady drying wouldn't. It's rough
-  // until it's well above that. A whole log's is the median of its soakings'.
+  // until it's well above that, and none if the interval is over six hours. A whole log's is the
+  // median of its soakings'.
   draining: Int?,
 
   // The time for the soil to get halfway to dry. It's none unless the stored readings fell by more
