@@ -315,3 +315,15 @@ test "just the stretches of 36 hours or more say anything about drying" (
     expect try listed.min() <= seconds <= try listed.max()
   }
 }
+
+test "a slow drip doesn't hide the drying before it" {
+  // It dries for ten days, and then gains 12 a day.
+  days = each(10, 20, 25, 30)
+  readings = sensed(days * 24 + 1, hours => {
+    if hours <= 240 { 80.0 + 320.0 * left_after(hours, 120) } else { 40.0 + F64(hours) / 2.0 }
+  })
+
+  log = logged(readings)
+  expect log.history().waterings().count() == 0
+  expect_about(log.history().half_lives(), 12 * days)
+}
