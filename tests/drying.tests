@@ -327,3 +327,42 @@ test "a slow drip doesn't hide the drying before it" {
   expect log.history().waterings().count() == 0
   expect_about(log.history().half_lives(), 12 * days)
 }
+
+type Days = Int where 5 <= it <= 12
+type DailyGain = Int where 8 <= it <= 28
+
+// The bed dries for some days, and then a drip wets it for some more.
+data Drip { drying_days: Days, dripping_days: Days, daily_gain: DailyGain }
+
+test "however gentle water comes, the drying half-life is the mean over time" (
+  first: Drip,
+  later: List<Drip>,
+  gaps: Gaps,
+  restart_hours: Period?,
+  seed: u8,
+) {
+  var waters: List<F64> = [1000.0], drying_hours = 0
+  for phase in [first] + later.first_items(2) {
+    for _ in 0..24 * phase.drying_days { waters.push(try waters.last() * left_after(1, 168)) }
+    for _ in 0..24 * phase.dripping_days {
+      waters.push(try waters.last() + F64(phase.daily_gain) / 24.0)
+    }
+
+    drying_hours += 24 * phase.drying_days
+  }
+
+  // It starts either with the drying, or with a watering just before that.
+  is_watered = each(false, true)
+  readings = sensed(waters.size, hours => if is_watered and hours == 0 {
+    200.0
+  } else {
+    80.0 + waters[hours]
+  })
+
+  kept = readings[..1] + with_gaps(readings[1..], gaps, seed)
+  log = logged(kept, restart_hours, Settings { ..hourly, tolerance: each(u16(10), 3) })
+  mean = 168 * waters.size / drying_hours
+  expect_about(log.history().half_lives(), mean)
+  expect log.history().waterings().count() == Int(is_watered)
+  for watering in log.history().waterings() { expect_about(watering.half_lives, mean) }
+}
