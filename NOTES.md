@@ -53,6 +53,6 @@
 - A bed that only drains has a very long drying half-life, and not none, where there are 36 hours to show it. It's 100 days if nothing fell after the draining.
 - A drying half-life is a mean over time, so it's longer if the bed also stood level. It's never under 512 seconds.
 - It leaves out the first day after a watering as draining, or the first half of a stretch that's under two days.
-- Water that comes too gently to be a watering or a soaking also starts a new stretch, once the bed is more than twice the tolerance wetter than a day before, or than when the stretch began.
+- Water that comes too gently to be a watering or a soaking also starts a new stretch, once the bed is more than twice the tolerance wetter than a day before, than when the stretch began, or than at its lowest, at that time of day. The drying before it is measured to that lowest point, if that's a day or more into the stretch, and the time spent getting wetter counts as not drying. Of a gap in which it got wetter, only a day counts.
 - Time spent dry isn't counted, and the bed is dry within twice the tolerance of `dry`. If it got dry while readings were missing, it's taken to have dried at least fast enough for that.
 - The wobble takes about ten days to learn, and isn't learned from readings that are over 8 hours apart. Nor is it learned from a soaking, or a climb that has risen by more than the tolerance.

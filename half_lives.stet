@@ -5,7 +5,7 @@ import ./decay { Speed }
 import ./draining
 import ./median { Median }
 import ./settings { Settings }
-import ./spell { Spell }
+import ./spell { Spell, day }
 import ./stored
 
 // In seconds. These are estimates, which get closer with more waterings. README.md says what
@@ -155,6 +155,7 @@ fn Tally.add_spells(edit self, first: Spell, until: u32) {
     @add_drying(spell)
     next = spell.last.next() else break
     if next.curve.find_watering(settings, 0) is not none or next.curve.top > until { break }
+    if not next.curve.is_soaking() { @add_wetting(spell, next.curve.top) }
     spell = Spell.starting_at(next, until, may_drain: true)
   }
 }
@@ -171,6 +172,17 @@ fn Tally.add_drying(edit self, spell: Spell) {
   @drying.add(drying.speed, Int(drying.wet_until - spell.first.curve.top) + 1)
 
   if spell.fall() > 2 * Int(spell.first.settings().tolerance) { @has_dried = true }
+}
+
+// Gentle water came between this spell and the next, so that's also time in which it didn't dry.
+// Only a day counts, since it may have dried for the rest of a long gap.
+fn Tally.add_wetting(edit self, spell: Spell, next_top: u32) {
+  proved require @until == spell.end + 1 and spell.end < next_top
+  claim @until == next_top and @draining == old @draining and @has_dried == old @has_dried
+
+  @until = proof_only(next_top)
+  if spell.last.curve.is_dry_at(spell.first.settings(), spell.end) { return }
+  @drying.add(0, min(Int(next_top - spell.end) - 1, day))
 }
 
 fn Tally.half_lives(self) -> HalfLives {

@@ -18,10 +18,13 @@ pub type Spell {
   // The time of its last reading. A soaking's foot may be partway through a curve.
   pub readonly end: u32,
 
+  // The curve at whose end the bed stopped drying. It's the last, unless gentle water came.
+  bottom: Cursor,
+
   // Only a log's first spell doesn't start with water that may still drain.
   may_drain: Bool,
 }
-  claim @last.follows(@first)
+  claim @bottom.follows(@first) and @last.follows(@bottom)
   claim @first.curve.top <= @end and @last.curve.start <= @end <= @last.curve.end
 
 // It has no reading after `until`.
@@ -29,7 +32,7 @@ pub fn Spell.starting_at(first: Cursor, until: u32, may_drain: Bool) -> Spell {
   require first.curve.top <= until
   claim identical(result.first, first) and result.end == min(result.last.curve.end, until)
 
-  var last = first, day_before = first
+  var last = first, day_before = first, lowest = first
   loop {
     decreases last.later.remaining().size
 
@@ -41,26 +44,49 @@ pub fn Spell.starting_at(first: Cursor, until: u32, may_drain: Bool) -> Spell {
     time = u32(max(Int(next.curve.top) - day, Int(day_before.curve.top)))
     day_before = day_before.moved_to(time)
     earlier = day_before.curve.water_at(first.settings(), min(time, day_before.curve.end))
-    if top_water(next) > min(earlier, top_water(first)) + band_height { break }
+    is_shower = top_water(next) > min(earlier, top_water(first)) + band_height
+    if is_shower or shows_drip(lowest, last, next, until) {
+      // The water took a while to show. But a low point in the first day may just be the wobble's.
+      bottom = if lowest.curve.end - first.curve.top >= day { lowest } else { last }
+      return Spell { first, last, end: last.curve.end, bottom, may_drain }
+    }
+
+    if end_water(next) < end_water(lowest) { lowest = next }
     last = next
   }
 
-  Spell { first, last, end: min(last.curve.end, until), may_drain }
+  Spell { first, last, end: min(last.curve.end, until), bottom: last, may_drain }
+}
+
+// A drip may add too little in one day to be seen. So this compares the bed's low point with the
+// same time of day, the first time that comes after `last`, if that's by the end of `next`.
+fn shows_drip(lowest: Cursor, last: Cursor, next: Cursor, until: u32) -> Bool {
+  require lowest.curve.end <= last.curve.end
+
+  (settings, low_time) = (lowest.settings(), lowest.curve.end)
+  time = Int(low_time) + (Int(last.curve.end - low_time) / day + 1) * day
+  if time > min(next.curve.end, until) { return false }
+  curve = if time < next.curve.start { last.curve } else { next.curve }
+  low = lowest.curve.moisture_at(settings, low_time)
+  Int(curve.moisture_at(settings, u32(time))) - Int(low) > 2 * Int(settings.tolerance)
 }
 
 fn top_water(cursor: Cursor) -> Int { cursor.curve.water_at(cursor.settings(), cursor.curve.top) }
+fn end_water(cursor: Cursor) -> Int { cursor.curve.water_at(cursor.settings(), cursor.curve.end) }
 
-// Returns how far the stored readings fell, from its first to its last.
+fn Spell.bottom_time(self) -> u32 { min(@bottom.curve.end, @end) }
+
+// Returns how far the stored readings fell, from its top to its bottom.
 pub fn Spell.fall(self) -> Int {
-  (first, last, settings) = (@first.curve, @last.curve, @first.settings())
-  Int(first.moisture_at(settings, first.top)) - Int(last.moisture_at(settings, @end))
+  (first, bottom, settings) = (@first.curve, @bottom.curve, @first.settings())
+  Int(first.moisture_at(settings, first.top)) - Int(bottom.moisture_at(settings, @bottom_time()))
 }
 
-// Returns its last reading that's within this many seconds of its top.
+// Returns its last reading that's within this many seconds of its top, and not past its bottom.
 pub fn Spell.reading_after(self, seconds: Size) -> Reading {
   settings = @first.settings()
   due = Int(@first.curve.top) + seconds - seconds % Int(settings.interval)
-  time = u32(min(due, Int(@end)))
+  time = u32(min(due, Int(@bottom_time())))
   curve = @first.moved_to(time).curve
   curve.reading_at(settings, min(time, curve.end))
 }
@@ -72,16 +98,16 @@ pub data Drying { speed: Speed, wet_until: u32 }
 pub fn Spell.drying(self) -> Drying? {
   claim if result is some(drying) { @first.curve.top <= drying.wet_until <= @end }
 
-  (start, end, settings) = (@first.curve.top, @end, @first.settings())
+  (start, end, settings) = (@first.curve.top, @bottom_time(), @first.settings())
   if start == end or @first.curve.is_dry_at(settings, start) { return none }
 
   var wet = @first
   while wet.curve.end < end and not wet.curve.is_dry_at(settings, wet.curve.end) {
-    invariant wet.follows(@first) and @last.follows(wet) and start <= wet.curve.top
+    invariant wet.follows(@first) and @bottom.follows(wet) and start <= wet.curve.top
     decreases wet.later.remaining().size
 
     next = wet.next() else break
-    proof curves.are_in_order(next, @last)
+    proof curves.are_in_order(next, @bottom)
     if next.curve.is_dry_at(settings, next.curve.start) {
       // It may have got dry at any time in between, so that reading only gives a least speed.
       speed = max(@speed_until(wet.curve.end), @speed_until(next.curve.start))
@@ -91,8 +117,14 @@ pub fn Spell.drying(self) -> Drying? {
     wet = next
   }
 
-  wet_until = min(wet.curve.wet_until(settings), end)
-  Drying { speed: @speed_until(wet_until), wet_until }
+  if wet.curve.is_dry_at(settings, end) {
+    wet_until = min(wet.curve.wet_until(settings), end)
+    return Drying { speed: @speed_until(wet_until), wet_until }
+  }
+
+  // It didn't dry at all from its bottom to its end.
+  speed = Int(@speed_until(end)) * Int(end - start) / Int(@end - start)
+  Drying { speed: Speed(speed), wet_until: @end }
 }
 
 // A stored reading may be out by the tolerance, and a curve's ends often are. So the speed is the
