@@ -45,6 +45,8 @@ pub fn of_log(curves: Curves) -> HalfLives {
   var tally = Tally {}, first = Cursor.first(curves) else return unknown
   loop {
     invariant first.later.settings == curves.settings and first.later.all == curves.all
+    invariant if curves.hardly_fall() { tally.draining.added == [] and not tally.has_dried }
+    invariant curves.settings.interval <= draining.max_interval or tally.draining.added == []
     decreases first.later.remaining().size
 
     // If the next foot is before this curve, it's the same soaking, and the bed is still climbing.
@@ -85,6 +87,7 @@ fn of_stretch(first: Cursor, since: u32, until: u32) -> HalfLives {
   require first.curve.top <= until
   proved require is_limit(first.settings(), until)
   claim if first.later.hardly_fall() { result == unknown }
+  claim result.suits(first.settings())
 
   var tally = Tally {}
   tally.add_stretch(first, since, until)
@@ -108,6 +111,7 @@ fn Tally.add_stretch(edit self, first: Cursor, since: u32, until: u32) {
   proved require @until <= first.curve.top and is_limit(first.settings(), until)
   claim @until <= until + 1
   claim if first.later.hardly_fall() { @draining == old @draining and @has_dried == old @has_dried }
+  claim first.settings().interval <= draining.max_interval or @draining == old @draining
 
   (curve, settings) = (first.curve, first.settings())
   proof stored.is_in_order(settings, first.later.all)
