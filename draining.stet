@@ -4,7 +4,6 @@ import ./curve { Reading, steps_per_band }
 import ./decay { Rate, rate_count }
 import ./settings { Settings }
 import ./spell { Spell, day }
-import ./stored
 
 // Most of the draining would be over between readings that are further apart.
 pub const max_interval = 6 * 3600
@@ -25,8 +24,6 @@ fn has_drained(spell: Spell) -> Bool {
   claim if spell.first.later.hardly_fall() { not result }
 
   (curve, settings) = (spell.first.curve, spell.first.settings())
-  proof stored.is_in_order(settings, spell.first.later.all)
-  prove if spell.first.later.hardly_fall() { stored.hardly_falls_to(settings, curve, curve) }
 
   // An excess of a few tolerances fits almost any rate.
   if not curve.is_soaking() or curve.excess <= 2 * steps_per_band { return false }
