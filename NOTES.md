@@ -1,7 +1,7 @@
 # Notes
 
 ## Open questions
-- **May a repeat with a different moisture succeed?** You asked for every repeat to succeed, and for the first reading to stand. But after 210, a repeat of 900 would then be dropped in silence, against rule 4, and wouldn't come back within the tolerance, against rule 1. Even one that's off by 1 may end up outside it, as later readings move the curve, or may pass the watering threshold where the first didn't, against rule 3. So those rules are kept, and such a repeat is still refused as `:too_early`. A noisy probe will often give one. If it should succeed, say that rules 1, 3 and 4 leave out repeats.
+None.
 
 ## Rules that must always hold
 1. Every reading that the log took comes back at its own time, and within my tolerance.
@@ -23,14 +23,14 @@
 - A log holds one bed, so a logger with three probes keeps three logs, and each learns its own rates.
 - There's no thermometer. The temperature wobble is learned from the moisture readings, as a wave that repeats every 24 hours.
 - Readings follow a fixed schedule. One that's off it is refused, since storing it would move its time.
-- A reading for the same time as the log's last reading is a repeat, and the first one stands. It succeeds if it has the same moisture as that real reading, however often it comes, and needs no room. With any other moisture it's refused as `:too_early`.
+- A reading for the same time as the log's last reading is a repeat, and the first one stands. It succeeds if it has the same moisture as that real reading, however often it comes, and needs no room. With any other moisture it's refused as `:too_early`, since rules 1, 3 and 4 couldn't hold for it.
 - A rise across missing readings is a watering. It has the time of the first reading that shows it, and also gives the time of the reading before.
 - The first reading is never a watering, and nor is a slow rise whose steps are each within the threshold.
 - Two rises in a row above the threshold are two waterings, each with its own time.
 - A reading climbs if it's more than the soak step above the reading before. With no soak step, or one above the watering threshold, the threshold stands in for it. Real readings are compared, and not stored ones.
 - A climb is a whole run of such readings, and missing readings don't break it. Its foot is the reading before the run, and its top is the run's last. It's a soaking if its top is more than the watering threshold above its foot, so each watering lies in exactly one.
 - A soaking is listed as soon as it passes the threshold, and its top moves on while the readings still climb. In a full log, it ends at the last reading that was taken.
-- A soaking's half-lives are measured as a watering's are, but from its top to the next soaking's foot, or the log's end. With a soak step, the whole log's come from its soakings, and leave out the time spent climbing in them.
+- A soaking's half-lives are measured as a watering's are, but from its top to the next soaking's foot, or the log's end. With a soak step, the whole log's drying comes from its soakings, and leaves out the time spent climbing in them.
 - The whole log's draining half-life is the median of its soakings', among those that have one, with a soak step or without. Of two in the middle, it's the longer. If no soaking has one, nor does the log.
 - With a soak step, a watering's half-lives still go up to the next watering. If gentler steps follow it, they may be measured from the top of those.
 - A log keeps the soak step that it started with, so a saved log can't be given one.
@@ -46,7 +46,7 @@
 - A log's checksum has 16 bits. Very rarely a save that stopped partway passes it, which is the limit of rule 6.
 - A curve can drain at most 64 × (2 × tolerance + 1) units, and a larger watering gives half-lives that are too short.
 - Until a bed shows otherwise, it's taken to drain by half in 2 hours, and to dry by half in 5.5 days. Draining half-lives go from 10 minutes to 10 hours, and a curve's drying one from 1 day to 100 days, or none.
-- Steady drying isn't draining. A watering or a soaking has no draining half-life if its stored readings could be from a bed that only dries toward `dry`, by half in over 10 hours.
+- Steady drying isn't draining. A watering or a soaking has no draining half-life if its stored readings could be from a bed that only dries toward `dry`, by half in over 10 hours. Only the first two days are looked at. A faster fall counts as draining, even if it goes all the way to `dry`.
 - A log whose interval is over six hours has no draining half-life, and nor have its waterings or soakings.
 - A reported drying half-life says how the stored readings fell, from one watering to the next, across missing readings, corrections and restarts. It's none unless they fell by more than twice the tolerance over one such stretch.
 - From a watering to the last reading before the next must be at least 36 hours. If it isn't, that watering has no drying half-life, and the whole log's leaves that time out. The same goes for a soaking, from its top to the next foot, and for the readings before the first watering or after the last. If nothing is left, the log has none.

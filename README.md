@@ -139,7 +139,7 @@ A log with a soak step starts with 0xd4, which earlier versions of this package 
 
 ```text
 loam: 4290 readings in 228 bytes
-  drains by half in 2.7 hours
+  drains by half in 2.0 hours
   dries by half in 4.9 days
   watered 37 times
   last on day 179 at 20:00, from 21.1% to 38.0%
@@ -162,33 +162,44 @@ These are mean sizes in bytes for 180 days, over ten simulated seasons. No real 
 Keep the tolerance well above the sensor's noise, or most readings will need a correction. A BedLog takes about 255 bytes more than its capacity, so a `BedLog<320>` is 576. On a server's core, bench/main.stet records a reading in about 160 ns and reproduces one in 11. Working out the half-lives takes a few microseconds for each watering.
 
 ## How good the half-lives are
-The drying half-life says how the stored readings fell from one watering to the next, across missing readings, corrections and restarts. It leaves out the wobble, the first day's draining and any time spent dry. It's none unless the readings fell by more than twice the tolerance over such a stretch. The draining one comes from each watering's first curve, and is none unless that drained as much. A soaking's half-lives are measured in the same way, from its top to the next soaking's foot. With a soak step, the whole log's come from those stretches.
+The drying half-life says how the stored readings fell from one watering to the next, across missing readings, corrections and restarts. It leaves out the wobble, the first day's draining and any time spent dry. It's a mean over time, so gentle water makes it longer: a bed that dries by half in 120 hours, and then spends twice as long under a slow drip, gets about 360. A soaking's half-lives are measured in the same way, from its top to the next soaking's foot. With a soak step, the whole log's drying comes from those stretches.
+
+The draining one comes from each watering's first curve. The whole log's is the median of its soakings', among those that have one, so a stray reading hardly moves it. Of two in the middle, it's the longer.
+
+A half-life that the readings don't show is none:
+- **Drying needs 36 hours,** from a watering to the last reading before the next, or from a soaking's top to the next foot. So do the readings before the first watering and after the last. A shorter stretch has no drying half-life, and the whole log's leaves it out. So a bed on a daily timer has none. **Pause the timer for a few days** to get an answer.
+- **Both need a fall** of more than twice the tolerance, and draining needs an excess of about four times the tolerance.
+- **Draining needs an interval of six hours or less.** With a longer one, the log, its waterings and its soakings have no draining half-life.
+- **Steady drying isn't draining.** There's no draining half-life if the first two days' stored readings could be from a bed that only dries toward `dry`, by half in over 10 hours. They have to sag below such a curve by more than about twice the tolerance. So a small or slow excess may have none, above all in a bed that dries fast, or when little time has passed since the watering.
 
 Both are estimates. These are the least and greatest errors for a whole log, over 180 days of hourly readings at a tolerance of 1%, as bench/half_lives.stet measures them. The 30 simulated beds have weather, showers and noise. The 28 exact ones are watered every fourth day, drain by half in 3 hours, and dry by half in 2 to 10 days.
 
 | Readings | Drying, simulated | Drying, exact | Draining, simulated | Draining, exact |
 |-|-|-|-|-|
-| Unbroken | -8% to +17% | -30% to +10% | -50% to +159% | -53% to -33% |
-| Off from 20:00 to 6:00 | -2% to +28% | -20% to +8% | -5% to +186%, none for 11 | -33% to +33%, none for 7 |
-| One reading a day | -3% to +66% | -15% to +40% | none | none |
-| A third missing at random | -5% to +16% | -15% to +5% | -64% to +186%, none for 2 | -44% to -17% |
-| Resumed each week | -5% to +17% | -30% to +10% | -61% to +88% | -53% to -33% |
-| Resumed each day | -3% to +16% | -17% to +10% | -64% to +130% | -33% to +233% |
-| Resumed before each reading | -3% to +22% | -25% to +10% | -5% to +186%, none for 10 | -33%, none for 24 |
+| Unbroken | -8% to +17% | -30% to +10% | -64% to +186% | -56% to -33% |
+| Off from 20:00 to 6:00 | -2% to +26% | -20% to +8% | -5% to +186%, none for 12 | -33% to +33%, none for 8 |
+| One reading a day | -3% to +68% | -15% to +40% | none | none |
+| A third missing at random | -4% to +15% | -14% to +5% | -64% to +186%, none for 2 | -44% to -17% |
+| Resumed each week | -5% to +17% | -30% to +10% | -64% to +43% | -56% to -33% |
+| Resumed each day | -4% to +16% | -17% to +10% | -64% to +138% | -33% to +233% |
+| Resumed before each reading | -4% to +22% | -25% to +10% | -5% to +186%, none for 10 | -33%, none for 24 |
 
-"Resumed" is from the log alone. At a tolerance of 0.5%, drying was within 17% in every row but one reading a day, where it was within 41%. Unbroken draining was then within 36%, but gaps and daily restarts still put it out by up to 233%. So only compare draining between unbroken logs with a tight tolerance. A gap or a restart just after a watering can leave it at the starting guess of 2 hours.
+"Resumed" is from the log alone. At a tolerance of 0.5%, drying was within 17% in every row but one reading a day, where it was within 41%. Unbroken draining was then within 43%, but gaps and daily restarts still put it out by up to 233%. So only compare draining between unbroken logs with a tight tolerance. A gap or a restart just after a watering can leave it at the starting guess of 2 hours.
 
 These make the half-lives worse, though the readings and waterings stay right:
-- **Frequent waterings.** A short stretch falls little beside the tolerance, and still has some draining in it. With the exact beds watered every second day, drying was out by up to half, and one reading a day told nothing. Watering at the same hour every day is also taken for part of the wobble, and drying was then mostly too short, by up to 89%.
-- **A tolerance below the sensor's noise.** At 0, the simulated beds' draining half-lives were too short by up to 76%.
-- **A tolerance that's tiny beside a watering.** A curve can drain at most 64 × (2 × tolerance + 1) units. A bed that drained 1,500 units with a half-life of 4 hours gave 4 hours at a tolerance of 20, but half an hour at 2.
+- **Frequent waterings.** A short stretch falls little beside the tolerance, and still has some draining in it. With the exact beds watered every second day, drying was out by up to half, and one reading a day mostly gave none. Beds that only drain got as little as 10 days, when watered every 37 to 60 hours. Watering at the same hour every day is taken for part of the wobble, and draining was then out by up to 233%. If missing readings hide a daily watering, the stretch may pass 36 hours, and give a drying half-life that's far out.
+- **Other things that bend the readings.** A bed with nothing to drain may still get a draining half-life if `dry` is well below what dry soil reads, or the wobble is several times the tolerance. So may one with a smaller wobble, if it's watered again within two days.
+- **A tolerance below the sensor's noise.** At 0, the simulated beds' draining half-lives were too short by up to 85%.
+- **A tolerance that's tiny beside a watering.** A curve can drain at most 64 × (2 × tolerance + 1) units. A bed that drained 1,500 units with a half-life of 4 hours gave 4 hours at a tolerance of 20, but 20 minutes at 2.
 
 ## What's proved
 These hold all the way from `record` to what a History returns, for any settings, readings and restarts. proved.stet states most of them as short programs that use the package.
 - `readings()` gives each reading that `record` accepted, in order, at its own time and within the tolerance, and gives nothing else. One that was repeated is given once. `moisture_at` finds each of them, and is none at any other time.
 - `waterings()` gives each rise above the threshold, at its exact time, and nothing else. Each has the time of the reading before it, and both readings within the tolerance.
 - `soakings()` gives each soaking once, in order, and nothing else. Each has the exact times of its foot and its top, and both readings within the tolerance.
-- If no reading is lower than an earlier one, there are no half-lives, for the log or for any watering or soaking. Nothing is proved about their values.
+- If no reading is lower than an earlier one, there are no half-lives, for the log or for any watering or soaking.
+- If the interval is over six hours, there's no draining half-life, for the log or for any watering or soaking.
+- Of the draining rates that a log counts, it takes the median, and the slower of two in the middle. With three or more, no one of them takes it outside the others. That it counts just those that its soakings list is only tested, as are the half-lives' values.
 - A log and its History say that it's full exactly when a reading has been refused as `:full`. A refused reading loses nothing that the log had, and nor does a restart.
 - A reading that's on the schedule and after the last one is accepted, unless the log is full or has no room for it. 58 spare bytes are always enough, or 68 with a soak step.
 - A repeat with the same moisture is accepted unless the log is full, and one with another moisture is refused. Neither fills the log, or changes its bytes or its state, then or later.
@@ -211,4 +222,4 @@ Here's where the proofs stop:
 - That a state with wider damage, or from a log with other bytes, is refused. Its checksum has 32 bits, and covers the log's bytes too.
 - That the format hasn't changed, so that logs and states which are already saved still work the same.
 - That another project can add the package and release a program with it. That takes over a minute, so run `sh slow/users_release.sh` yourself after changing BedLog's methods or the examples above.
-- The sizes, the values of the half-lives, that a fall is seen, that the fit chooses its cheapest curve, and the learning of rates and the wobble.
+- The sizes, the values of the half-lives, that a fall is seen, the 36 hours that drying needs, that steady drying isn't taken for draining, that the fit chooses its cheapest curve, and the learning of rates and the wobble.
