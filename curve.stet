@@ -138,8 +138,8 @@ pub fn Curve.find_watering(self, settings: Settings, from: Size) -> Size? {
 pub fn Curve.is_dry_at(self, settings: Settings, time: u32) -> Bool {
   require @start <= time
 
-  to_moisture(settings, @water_at(settings, time))
-    <= Int(settings.dry) + 2 * Int(settings.tolerance)
+  above_dry = to_moisture(settings, @water_at(settings, time)) - Int(settings.dry)
+  not settings.is_clear_difference(above_dry)
 }
 
 // Returns the last second before the curve gets dry, or its end if it doesn't.

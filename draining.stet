@@ -8,6 +8,13 @@ import ./spell { Spell, day }
 // Most of the draining would be over between readings that are further apart.
 pub const max_interval = 6 * 3600
 
+// How much of a spell is searched for a bend. Over longer, a change in the weather or a wrong `dry`
+// would bend the readings too.
+const two_days = 2 * day
+
+// A reading that's later than this is at about the same time of day as the spell's top.
+const nearly_two_days = two_days - day / 4
+
 // Returns the rate of the spell's first curve, or none if that may not be how the bed drained.
 pub fn rate_in(spell: Spell) -> Rate? {
   proved require spell.first.settings().is_due(spell.end)
@@ -31,16 +38,15 @@ fn has_drained(spell: Spell) -> Bool {
   // The readings have to fall too, or the loss may only be making up for the wobble.
   end = min(curve.end, spell.end)
   fall = Int(curve.moisture_at(settings, curve.top)) - Int(curve.moisture_at(settings, end))
-  fall > 2 * Int(settings.tolerance)
+  settings.is_clear_difference(fall)
     and Int(curve.excess) - Int(curve.continued_at(end).excess) > steps_per_band
 }
 
 // A soaking's curve inherits its drying rate, and fits any faster drying as an excess. So this asks
-// the stored readings instead. It keeps to two days, since over longer, a change in the weather or
-// a wrong `dry` would bend them too.
+// the stored readings instead.
 fn outpaces_drying(spell: Spell) -> Bool {
   settings = spell.first.settings()
-  (top, last) = (spell.reading_after(0), spell.reading_after(2 * day))
+  (top, last) = (spell.reading_after(0), spell.reading_after(two_days))
   seconds = Int(last.time) - Int(top.time)
 
   // The bend is deepest when most of the excess has gone, and most of the time is still to come.
@@ -53,7 +59,7 @@ fn outpaces_drying(spell: Spell) -> Bool {
 
   // A wobble also bends the readings, but not those at about the same time of day. Less of the
   // draining shows in those, so they're only allowed half the error.
-  if seconds <= 2 * day - day / 4 { return true }
+  if seconds <= nearly_two_days { return true }
   is_unsteady(settings, [top, spell.reading_after(day), last], error / 2)
 }
 

@@ -175,7 +175,7 @@ fn Tally.add_drying(edit self, spell: Spell) {
   drying = spell.drying() else return
   @drying.add(drying.speed, Int(drying.wet_until - spell.first.curve.top) + 1)
 
-  if spell.fall() > 2 * Int(spell.first.settings().tolerance) { @has_dried = true }
+  if spell.first.settings().is_clear_difference(spell.fall()) { @has_dried = true }
 }
 
 // Gentle water came between this spell and the next, so that's also time in which it didn't dry.

@@ -33,6 +33,10 @@ internal fn Settings.climbs(self, from: u16, to: u16) -> Bool {
   Int(to) - Int(from) > min(@soak_step else @watering_threshold, @watering_threshold)
 }
 
+// Whether a difference between two stored readings has to be real. Each may be out by the
+// tolerance, so it takes more than twice that.
+internal fn Settings.is_clear_difference(self, units: Int) -> Bool { units > 2 * Int(@tolerance) }
+
 // Whether a reading is due at exactly this time.
 internal fn Settings.is_due(self, time: u32) -> Bool {
   @start <= time and (time - @start) % @interval == 0

@@ -68,7 +68,7 @@ fn shows_drip(lowest: Cursor, last: Cursor, next: Cursor, until: u32) -> Bool {
   if time > min(next.curve.end, until) { return false }
   curve = if time < next.curve.start { last.curve } else { next.curve }
   low = lowest.curve.moisture_at(settings, low_time)
-  Int(curve.moisture_at(settings, u32(time))) - Int(low) > 2 * Int(settings.tolerance)
+  settings.is_clear_difference(Int(curve.moisture_at(settings, u32(time))) - Int(low))
 }
 
 fn top_water(cursor: Cursor) -> Int { cursor.curve.water_at(cursor.settings(), cursor.curve.top) }
