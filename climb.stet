@@ -4,7 +4,7 @@ import ./bed { Bed }
 import ./curve { Curve, Reading }
 import ./ramp { Slack }
 import ./settings { Settings }
-import ./soaks
+import ./soaking_spec
 
 // A log with no soak step or no readings has just the defaults.
 pub data Climb {
@@ -40,8 +40,8 @@ pub fn Climb.suits(self, settings: Settings, bed: Bed, last_moisture: u16) -> Bo
 // Whether it has the foot of the climb that these readings end in. `last` is their last curve.
 pub spec fn Climb.is_after(self, settings: Settings, last: Curve, taken: [Reading]) -> Bool {
   if taken.size == 0 { return false }
-  foot = taken[soaks.foot_of(settings, taken)]
-  last.ends_in_soaking() == soaks.is_soaking(settings, taken)
+  foot = taken[soaking_spec.foot_of(settings, taken)]
+  last.ends_in_soaking() == soaking_spec.is_soaking(settings, taken)
     and if settings.has_soak_step() { @foot == foot } else { last.next_foot() == foot.time }
 }
 

@@ -7,7 +7,7 @@ import ./curve { Curve, Reading }
 import ./entries
 import ./layout
 import ./settings { Settings }
-import ./soaks { Soak }
+import ./soaking_spec { Soak }
 import ./stored
 
 pub type Curves {
@@ -115,7 +115,7 @@ pub fn Cursor.next(self) -> Cursor? {
 }
 
 // The soakings of its curve and those before.
-pub spec fn Cursor.soaks(self) -> [Soak] { soaks.of_curves(@later.all[..@later.count]) }
+pub spec fn Cursor.soaks(self) -> [Soak] { soaking_spec.of_curves(@later.all[..@later.count]) }
 
 // Returns a cursor at the next curve that has a foot.
 pub fn Cursor.next_soaking(self) -> Cursor? {
@@ -132,10 +132,10 @@ pub fn Cursor.next_soaking(self) -> Cursor? {
 
   claim if result is some(next) and next.curve.foot is some(foot) {
     next.soaks()
-      == soaks.with_soak(@soaks(), Soak { foot, top: next.curve.top }, foot == @curve.foot)
+      == soaking_spec.with_soak(@soaks(), Soak { foot, top: next.curve.top }, foot == @curve.foot)
   }
 
-  claim if result is none { soaks.of_curves(@later.all) == @soaks() }
+  claim if result is none { soaking_spec.of_curves(@later.all) == @soaks() }
 
   prove @later.bed.is_sound(@settings())
   var later = @later
@@ -146,13 +146,13 @@ pub fn Cursor.next_soaking(self) -> Cursor? {
     invariant later.bed.last_top == @later.bed.last_top
     invariant later.bed.last is some(last)
       and (last == @curve or (not last.is_soaking() and last.end > @curve.end))
-    invariant soaks.of_curves(later.all[..later.count]) == @soaks()
+    invariant soaking_spec.of_curves(later.all[..later.count]) == @soaks()
     decreases later.remaining().size
 
     curve = try later.next()
     prove later.all[..later.count][..later.count - 1] == later.all[..later.count - 1]
     prove if curve.is_soaking() {
-      soaks.ends_in_one(later.all[..later.count - 1]) == (curve.foot == @curve.foot)
+      soaking_spec.ends_in_one(later.all[..later.count - 1]) == (curve.foot == @curve.foot)
     }
 
     if curve.is_soaking() { return Cursor { curve, later } }

@@ -8,7 +8,7 @@ import ./half_lives { HalfLives }
 import ./layout { Contents }
 import ./settings { Settings }
 import ./soakings { Soakings }
-import ./soaks { Soak }
+import ./soaking_spec { Soak }
 import ./stored
 
 pub data Watering {
@@ -42,7 +42,7 @@ pub spec fn History.stored_readings(self) -> [Reading] { stored.readings_of(@set
 pub spec fn History.stored_waterings(self) -> [Int] { stored.waterings_of(@settings, @all) }
 
 // The times of each soaking's foot and top.
-pub spec fn History.stored_soakings(self) -> [Soak] { soaks.of_curves(@all) }
+pub spec fn History.stored_soakings(self) -> [Soak] { soaking_spec.of_curves(@all) }
 
 // Whether those are the readings that were taken, within the tolerance, and the rises among them.
 pub spec fn History.holds(self, taken: [Reading]) -> Bool {

@@ -6,7 +6,7 @@
 
 import ./frame
 import ./history
-import ./soaks
+import ./soaking_spec
 import ./soilcurve { BadState, BedLog, HalfLives, History, Reading, Settings }
 import ./state
 import ./stored
@@ -239,21 +239,23 @@ fn lists_soakings(log: History, taken: [Reading]) -> Bool {
   var soakings = log.soakings(), foot = 0
   for at, real in taken {
     spec so_far = taken[..at]
+    spec is_partway_up =
+      soaking_spec.is_soaking(settings, so_far) and soaking_spec.climbs_at(settings, taken, at)
 
-    invariant at == 0 or foot == soaks.foot_of(settings, so_far)
-    invariant soakings.listed
-        + Int(soaks.is_soaking(settings, so_far) and soaks.climbs_at(settings, taken, at))
-      == soaks.of_readings(settings, so_far).size
+    invariant at == 0 or foot == soaking_spec.foot_of(settings, so_far)
+    invariant soakings.listed + Int(is_partway_up)
+      == soaking_spec.of_readings(settings, so_far).size
 
     if not climbs_at(settings, taken, at) { foot = at }
-    prove taken[..at + 1][..at] == taken[..at] and foot == soaks.foot_of(settings, taken[..at + 1])
+    prove taken[..at + 1][..at] == taken[..at]
+      and foot == soaking_spec.foot_of(settings, taken[..at + 1])
     if climbs_at(settings, taken, at + 1) { continue }
     if Int(real.moisture) - Int(taken[foot].moisture) <= settings.watering_threshold { continue }
 
-    proof soaks.later_readings_keep(settings, taken, at + 1)
+    proof soaking_spec.later_readings_keep(settings, taken, at + 1)
     prove soakings.listed < log.stored_soakings().size
       and log.stored_soakings()[soakings.listed]
-        == soaks.Soak { foot: taken[foot].time, top: real.time }
+        == soaking_spec.Soak { foot: taken[foot].time, top: real.time }
     soaking = soakings.next() else return false
     proof history.readings_are_in_order(log)
     prove log.stored_readings()[foot].time == taken[foot].time
@@ -268,7 +270,7 @@ fn lists_soakings(log: History, taken: [Reading]) -> Bool {
 }
 
 fn climbs_at(settings: Settings, taken: [Reading], at: Int) -> Bool {
-  claim result == soaks.climbs_at(settings, taken, at)
+  claim result == soaking_spec.climbs_at(settings, taken, at)
 
   if at <= 0 or at >= taken.size { return false }
   rise = Int(taken[at].moisture) - Int(taken[at - 1].moisture)

@@ -11,7 +11,7 @@ import ./fit { Fit }
 import ./layout { Contents, Ending, Outline, Prefix }
 import ./ramp { Growing }
 import ./settings { Settings }
-import ./soaks
+import ./soaking_spec
 import ./stored
 import ./wobble { Learner, Wobble }
 
@@ -305,7 +305,7 @@ spec fn Recorder.follows(self, before: Recorder, reading: Reading) -> Bool {
     grown = Growing { ramp: now.ramp, slack: @climb.slack }
     return now.is_watering == rose
       and @added == [reading]
-      and (if last.is_soaking() { now.is_soaking() } else { not soaks.ends_in_one(@closed) })
+      and (if last.is_soaking() { now.is_soaking() } else { not soaking_spec.ends_in_one(@closed) })
       and grown.makes(@settings, last, now)
       and grown.follows(@settings, last, before.climb.slack, before.last_moisture)
   }

@@ -4,7 +4,7 @@ import ./curve { Curve, Reading }
 import ./curves { Cursor, Curves }
 import ./half_lives { HalfLives }
 import ./settings { Settings }
-import ./soaks { Soak }
+import ./soaking_spec { Soak }
 import ./stored
 
 // One time that the bed got water, however slowly that reached the probe.
@@ -33,7 +33,7 @@ pub type Soakings {
         and next.first.later.all == @all
         and next.first.soaks().size == @listed + 1
     } else {
-      soaks.of_curves(@all).size == @listed
+      soaking_spec.of_curves(@all).size == @listed
     }
 
 // The next soaking's first curve, and a curve from which its foot can be reached.
@@ -67,7 +67,7 @@ pub spec fn Soaking.is_at(self, readings: [Reading], soak: Soak) -> Bool {
 
 pub Soakings is Iterator {
   fn next(edit self) -> Soaking? {
-    spec expected = soaks.of_curves(old @all)
+    spec expected = soaking_spec.of_curves(old @all)
     spec number = old @listed
     claim @settings == old @settings and @all == old @all
     claim @listed == number + Int(result is not none)
@@ -98,7 +98,10 @@ pub Soakings is Iterator {
     }
 
     prove top.soaks()[number] == Soak { foot, top: top.curve.top }
-    proof if later is some(cursor) { soaks.later_curves_keep(@all, cursor.later.count, number) }
+    proof if later is some(cursor) {
+      soaking_spec.later_curves_keep(@all, cursor.later.count, number)
+    }
+
     prove number < expected.size and expected[number] == Soak { foot, top: top.curve.top }
     proof stored.is_in_order(@settings, @all)
     soaking = Soaking {

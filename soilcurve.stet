@@ -16,7 +16,7 @@ import ./recorder { Recorder }
 import ./settings
 import ./soakings
 import ./state
-import ./soaks
+import ./soaking_spec
 import ./ramp
 import ./decay
 import ./wobble
@@ -37,7 +37,7 @@ pub type Ramp = ramp.Ramp
 
 pub type Curve = curve.Curve
 
-pub type Soak = soaks.Soak
+pub type Soak = soaking_spec.Soak
 
 pub type Settings = settings.Settings
 pub type Interval = settings.Interval

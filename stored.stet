@@ -3,7 +3,7 @@
 import ./chain { is_chain }
 import ./curve { Curve, Reading }
 import ./settings { Settings }
-import ./soaks
+import ./soaking_spec
 
 pub spec fn readings_of(settings: Settings, curves: [Curve]) -> [Reading] {
   curves.flat_map(curve => readings_from(settings, curve, curve.start))
@@ -53,7 +53,7 @@ pub spec fn waterings_in(settings: Settings, curve: Curve, first: Int, count: In
 pub spec fn stand_for(settings: Settings, curves: [Curve], taken: [Reading]) -> Bool {
   are_near(settings, readings_of(settings, curves), taken)
     and waterings_of(settings, curves) == rises_in(settings, taken)
-    and soaks.of_curves(curves) == soaks.of_readings(settings, taken)
+    and soaking_spec.of_curves(curves) == soaking_spec.of_readings(settings, taken)
 }
 
 // Whether there's one reading for each that was taken, at its time and within the tolerance.

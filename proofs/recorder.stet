@@ -118,7 +118,7 @@ proof fn soaks_one_more(before: Recorder, after: Recorder, taken: [Reading], rea
     after.follows(before, reading),
     after.settings == before.settings
 
-  claim soaks.of_curves(after.contents().curves) == soaks.of_readings(settings, all)
+  claim soaking_spec.of_curves(after.contents().curves) == soaking_spec.of_readings(settings, all)
   claim after.open_curve() is some(now) and after.climb.is_after(settings, now, all)
 
   now = after.open_curve() else never
@@ -128,10 +128,10 @@ proof fn soaks_one_more(before: Recorder, after: Recorder, taken: [Reading], rea
     prove (before.closed + [last])[..before.closed.size] == before.closed
     prove taken.size > 0
     foot = before.foot_of(last, reading)
-    prove soaks.is_soaking(settings, all)
+    prove soaking_spec.is_soaking(settings, all)
       == settings.passes_threshold(foot.moisture, reading.moisture)
-    prove foot.time == all[soaks.foot_of(settings, all)].time
-    prove soaks.is_soaking(settings, all) == now.ends_in_soaking()
+    prove foot.time == all[soaking_spec.foot_of(settings, all)].time
+    prove soaking_spec.is_soaking(settings, all) == now.ends_in_soaking()
   } else {
     prove taken.size == 0
   }

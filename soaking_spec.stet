@@ -1,5 +1,5 @@
-// The soakings in a list of readings, and those that a chain of curves stands for. None of this is
-// compiled.
+// Says which soakings a list of readings has, and which a chain of curves stands for. Claims use it
+// to judge soakings.stet, which does the listing. None of this is compiled.
 
 import ./curve { Curve, Reading }
 import ./settings { Settings }
