@@ -111,6 +111,13 @@ pub fn Curve.ramp_count(self, settings: Settings) -> u32 {
   if @start == @top { 0 } else { (@top - @start - 1) / settings.interval + 1 }
 }
 
+// Returns the time of the reading at this position, which is on its ramp or is its top.
+pub fn Curve.time_at(self, settings: Settings, at: Size) -> u32 {
+  proved require @start + at * settings.interval <= @top
+
+  u32(Int(@start) + at * Int(settings.interval))
+}
+
 // Whether the reading at this position in the curve is a watering.
 pub fn Curve.is_watering_at(self, settings: Settings, at: Size) -> Bool {
   count = @ramp_count(settings)

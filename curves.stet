@@ -70,11 +70,6 @@ pub Curves is Iterator {
 pub type Cursor { pub readonly curve: Curve, pub readonly later: Curves }
   claim @later.bed.last == @curve
 
-// Returns a cursor at the curve that `curves` last returned, or none if it hasn't returned one.
-pub fn Cursor.behind(curves: Curves) -> Cursor? {
-  Cursor { curve: try curves.bed.last, later: curves }
-}
-
 // Returns a cursor at a log's first curve.
 pub fn Cursor.first(curves: Curves) -> Cursor? {
   proved require curves.count == 0

@@ -2,7 +2,7 @@
 
 import ./codes { Damaged }
 import ./curve { Curve, Reading }
-import ./curves { Cursor, Curves }
+import ./curves { Curves }
 import ./frame
 import ./half_lives { HalfLives }
 import ./layout { Contents }
@@ -10,20 +10,7 @@ import ./settings { Settings }
 import ./soakings { Soakings }
 import ./soaking_spec { Soak }
 import ./stored
-
-pub data Watering {
-  // The time of the reading that rose, and of the reading before it. They're more than an interval
-  // apart if readings are missing, and then the water may have come at any time between them.
-  time: u32,
-  previous_time: u32,
-
-  // Those two readings, within the tolerance.
-  peak: u16,
-  previous_moisture: u16,
-
-  // How the bed dried from here until the next watering.
-  half_lives: HalfLives,
-}
+import ./waterings { Waterings }
 
 // What a log holds. It borrows the log's bytes.
 pub type History {
@@ -33,7 +20,7 @@ pub type History {
   pub readonly is_full: Bool,
 
   body: [u8],
-  all: ProofOnly<List<Curve>>,
+  internal readonly all: ProofOnly<List<Curve>>,
 }
   claim layout.has_all_entries(@body, @settings, @all)
 
@@ -136,7 +123,7 @@ pub fn History.waterings(self) -> Waterings {
   claim never allocates
   claim terminates
 
-  Waterings { curves: @curves() }
+  Waterings.new(@curves())
 }
 
 // Returns each climb that passed the watering threshold, oldest first.
@@ -194,120 +181,5 @@ pub Readings is Iterator {
     interval = @curves.settings.interval
     @rest = if curve.end - time >= interval { Rest { curve, time: time + interval } } else { none }
     Reading { time, moisture: curve.moisture_at(@curves.settings, time) }
-  }
-}
-
-pub type Waterings {
-  curves: Curves,
-
-  // How many readings it has passed, in the curve that was last decoded.
-  passed: Size = 0,
-}
-  claim if @curves.bed.last is some(last) {
-    0 < @passed <= last.ramp_count(@curves.settings) + 1
-  } else {
-    @passed == 0
-  }
-
-// Whether these are that History's waterings.
-pub spec fn Waterings.lists(self, history: History) -> Bool {
-  @curves.settings == history.settings and @curves.all == history.all
-}
-
-internal spec fn Waterings.hardly_fall(self) -> Bool { @curves.hardly_fall() }
-
-// How many have been returned.
-pub spec fn Waterings.listed(self) -> Int {
-  stored.count_waterings(@curves.settings, @curves.all, @curves.count, @passed)
-}
-
-// Whether this is the rise to the reading at this position, from the one before it.
-pub spec fn Watering.is_at(self, readings: [Reading], at: Int) -> Bool {
-  0 < at < readings.size
-    and readings[at - 1] == Reading { time: @previous_time, moisture: @previous_moisture }
-    and readings[at] == Reading { time: @time, moisture: @peak }
-}
-
-pub Waterings is Iterator {
-  fn next(edit self) -> Watering? {
-    spec positions = stored.waterings_of(old @curves.settings, old @curves.all)
-    spec readings = stored.readings_of(old @curves.settings, old @curves.all)
-    spec number = (old self).listed()
-    claim @curves.settings == old @curves.settings and @curves.all == old @curves.all
-    claim @listed() == number + Int(result is not none)
-    claim if result is none { number == positions.size }
-    claim if result is some(watering) {
-      number < positions.size and watering.is_at(readings, positions[number])
-    }
-
-    claim if result is some(watering) and @hardly_fall() {
-      watering.half_lives == half_lives.unknown
-    }
-
-    claim if result is some(watering) { watering.half_lives.suits(@curves.settings) }
-    claim never panics
-    claim never allocates
-    claim terminates
-
-    settings = @curves.settings
-    var earlier: Curve? = none
-    loop {
-      spec all = @curves.all
-      spec count = @curves.count
-
-      invariant @curves.settings == settings and @curves.all == old @curves.all
-      invariant @passed <= (@curves.bed.last.map(last => last.ramp_count(settings) + 1) else 0)
-      invariant @passed > 0 or earlier == all.get(count - 2)
-      invariant stored.count_waterings(settings, all, count, @passed) == number
-      decreases @curves.remaining().size
-
-      if Cursor.behind(@curves) is some(cursor) {
-        curve = cursor.curve
-        spec first = stored.readings_of(settings, all[..count - 1]).size
-        if curve.find_watering(settings, @passed) is some(at) {
-          proof stored.earlier_waterings_come_first(settings, curve, first, @passed, at)
-          proof stored.finds_watering(settings, all, count - 1, at)
-          prove at > 0 or earlier == all[count - 2]
-          @passed = at + 1
-          return watering_at(cursor, at, earlier)
-        }
-
-        proof stored.earlier_waterings_come_first(
-          settings,
-          curve,
-          first,
-          @passed,
-          curve.ramp_count(settings) + 1,
-        )
-        prove all[..count][..count - 1] == all[..count - 1]
-        (earlier, @passed) = (curve, Int(curve.ramp_count(settings)) + 1)
-      }
-
-      prove stored.waterings_of(settings, all[..count]).size == number
-      prove earlier == all.get(count - 1)
-      _ = try @curves.next()
-      @passed = 0
-    }
-  }
-}
-
-// `at` is a position in the cursor's curve. If it's 0, `earlier` has to be the curve before.
-fn watering_at(cursor: Cursor, at: Size, earlier: Curve?) -> Watering {
-  require at <= cursor.curve.ramp_count(cursor.settings()), at > 0 or earlier is not none
-  proved require cursor.curve.start + at * cursor.settings().interval <= cursor.curve.top
-
-  (curve, settings) = (cursor.curve, cursor.settings())
-  time = u32(Int(curve.start) + at * Int(settings.interval))
-  before = if at == 0 { earlier else never } else { curve }
-  previous_time = if at == 0 { before.end } else { time - settings.interval }
-
-  // The bed only climbs between two waterings of one curve.
-  is_last = curve.find_watering(settings, at + 1) is none
-  Watering {
-    time,
-    previous_time,
-    peak: curve.moisture_at(settings, time),
-    previous_moisture: before.moisture_at(settings, previous_time),
-    half_lives: if is_last { half_lives.after_watering(cursor, time) } else { half_lives.unknown },
   }
 }

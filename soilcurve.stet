@@ -19,6 +19,7 @@ import ./state
 import ./soaking_spec
 import ./ramp
 import ./decay
+import ./waterings
 import ./wobble
 
 part proofs/soilcurve
@@ -47,8 +48,8 @@ pub type BadState = state.BadState
 pub type History = history.History
 pub type Reading = curve.Reading
 pub type Readings = history.Readings
-pub type Watering = history.Watering
-pub type Waterings = history.Waterings
+pub type Watering = waterings.Watering
+pub type Waterings = waterings.Waterings
 pub type Soaking = soakings.Soaking
 pub type Soakings = soakings.Soakings
 pub type HalfLives = half_lives.HalfLives
