@@ -12,6 +12,10 @@ import ./stored
 
 pub type Curves {
   pub readonly settings: Settings,
+
+  // The time of the log's last reading, if it has one.
+  pub readonly log_end: u32,
+
   reader: Reader,
   pub readonly bed: Bed = Bed.new(),
   is_done: Bool = false,
@@ -23,16 +27,23 @@ pub type Curves {
   claim 0 <= @count <= @all.size and chain.is_chain(@settings, @all[..@count])
   claim layout.has_all_entries(@reader.bytes, @settings, @all)
   claim @bed == chain.bed_after(@settings, @all[..@count])
+  claim if @all.last() is some(last) { @log_end == last.end }
   claim if @is_done {
     @count == @all.size
   } else {
     @reader.position == layout.end_of(@settings, @all[..@count])
   }
 
-pub fn Curves.new(settings: Settings, body: [u8], all: ProofOnly<List<Curve>>) -> Curves {
+pub fn Curves.new(
+  settings: Settings,
+  body: [u8],
+  log_end: u32,
+  all: ProofOnly<List<Curve>>,
+) -> Curves {
   proved require layout.has_all_entries(body, settings, all)
+  proved require if all.last() is some(last) { log_end == last.end }
 
-  Curves { settings, reader: Reader.new(body, layout.entries_start(settings)), all }
+  Curves { settings, log_end, reader: Reader.new(body, layout.entries_start(settings)), all }
 }
 
 pub spec fn Curves.remaining(self) -> [Curve] { @all[@count..] }

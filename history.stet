@@ -20,9 +20,11 @@ pub type History {
   pub readonly is_full: Bool,
 
   body: [u8],
+  log_end: u32,
   internal readonly all: ProofOnly<List<Curve>>,
 }
   claim layout.has_all_entries(@body, @settings, @all)
+  claim if @all.last() is some(last) { @log_end == last.end }
 
 // The readings that the log has, and the position among them of each watering.
 pub spec fn History.stored_readings(self) -> [Reading] { stored.readings_of(@settings, @all) }
@@ -72,6 +74,7 @@ internal fn read(bytes: [u8]) -> History fails Damaged {
     settings: outline.settings,
     is_full: outline.ending.is_full,
     body: outline.body,
+    log_end: outline.last?.end else 0,
     all: outline.curves,
   }
 }
@@ -152,7 +155,7 @@ pub fn History.half_lives(self) -> HalfLives {
   half_lives.of_log(@curves())
 }
 
-fn History.curves(self) -> Curves { Curves.new(@settings, @body, @all) }
+fn History.curves(self) -> Curves { Curves.new(@settings, @body, @log_end, @all) }
 
 pub type Readings { curves: Curves, rest: Rest? = none }
 

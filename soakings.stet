@@ -6,6 +6,7 @@ import ./half_lives { HalfLives }
 import ./settings { Settings }
 import ./soaking_spec { Soak }
 import ./stored
+import ./stretch { Stretch }
 
 // One time that the bed got water, however slowly that reached the probe.
 pub data Soaking {
@@ -108,7 +109,7 @@ pub Soakings is Iterator {
       // Only forged bytes can put a foot among missing readings.
       foot: behind.reading_by(foot),
       top: top.reading_by(top.curve.top),
-      half_lives: half_lives.after_soaking(top, later),
+      half_lives: half_lives.of_stretch(Stretch.after_top(top, later)),
     }
 
     @next = later.map(cursor => Next { first: cursor, behind: top })

@@ -1,4 +1,6 @@
-// Measures how fast a bed dried, from how its stored readings fell.
+// A spell is a part of a stretch in which the bed got no water, not even water that's too gentle to
+// end the stretch. This finds the spells, and measures how fast each dried, from how its stored
+// readings fell.
 //
 // A curve's own drying rate won't do. It's only the cheapest one that fits, so a curve that a gap,
 // a restart or a correction cut short just inherits it. This uses how much water the curves stand
@@ -7,15 +9,16 @@
 import ./curve { Reading, band_height }
 import ./curves { Cursor }
 import ./decay { Halvings, Speed }
+import ./stretch { Stretch }
 
 pub const day = 24 * 3600
 
-// The curves from one time that the bed got water to the next. It starts at the first one's top.
+// It starts at the top of its first curve.
 pub type Spell {
   pub readonly first: Cursor,
   pub readonly last: Cursor,
 
-  // The time of its last reading. A soaking's foot may be partway through a curve.
+  // The time of its last reading. That's its last curve's end, unless the stretch ends sooner.
   pub readonly end: u32,
 
   // The curve at whose end the bed stopped drying. It's the last, unless gentle water came.
@@ -27,17 +30,22 @@ pub type Spell {
   claim @bottom.follows(@first) and @last.follows(@bottom)
   claim @first.curve.top <= @end and @last.curve.start <= @end <= @last.curve.end
 
-// It has no reading after `until`.
-pub fn Spell.starting_at(first: Cursor, until: u32, may_drain: Bool) -> Spell {
-  require first.curve.top <= until
-  claim identical(result.first, first) and result.end == min(result.last.curve.end, until)
+pub spec fn Spell.is_in(self, stretch: Stretch) -> Bool {
+  @first.follows(stretch.first) and @end == min(@last.curve.end, stretch.end)
+}
 
+// `first` is the stretch's first curve, or the one after an earlier spell's last.
+pub fn Spell.starting_at(stretch: Stretch, first: Cursor) -> Spell {
+  proved require first.follows(stretch.first) and first.curve.top <= stretch.end
+  claim identical(result.first, first) and result.is_in(stretch)
+
+  may_drain = first.curve.is_soaking() or first.curve.start > stretch.first.curve.start
   var last = first, day_before = first, lowest = first
   loop {
     decreases last.later.remaining().size
 
-    next = last.next() else break
-    if next.curve.is_soaking() or next.curve.top > until { break }
+    next = stretch.curve_after(last) else break
+    if next.curve.is_soaking() { break }
 
     // A shower may be too gentle for a soaking, but it would still hide the drying. Looking a
     // day back keeps a wobble that hasn't been learned from being taken for one.
@@ -45,7 +53,7 @@ pub fn Spell.starting_at(first: Cursor, until: u32, may_drain: Bool) -> Spell {
     day_before = day_before.moved_to(time)
     earlier = day_before.curve.water_at(first.settings(), min(time, day_before.curve.end))
     is_shower = top_water(next) > min(earlier, top_water(first)) + band_height
-    if is_shower or shows_drip(lowest, last, next, until) {
+    if is_shower or shows_drip(stretch, lowest, last, next) {
       // The water took a while to show. But a low point in the first day may just be the wobble's.
       bottom = if lowest.curve.end - first.curve.top >= day { lowest } else { last }
       return Spell { first, last, end: last.curve.end, bottom, may_drain }
@@ -55,17 +63,17 @@ pub fn Spell.starting_at(first: Cursor, until: u32, may_drain: Bool) -> Spell {
     last = next
   }
 
-  Spell { first, last, end: min(last.curve.end, until), bottom: last, may_drain }
+  Spell { first, last, end: min(last.curve.end, stretch.end), bottom: last, may_drain }
 }
 
 // A drip may add too little in one day to be seen. So this compares the bed's low point with the
 // same time of day, the first time that comes after `last`, if that's by the end of `next`.
-fn shows_drip(lowest: Cursor, last: Cursor, next: Cursor, until: u32) -> Bool {
+fn shows_drip(stretch: Stretch, lowest: Cursor, last: Cursor, next: Cursor) -> Bool {
   require lowest.curve.end <= last.curve.end
 
   (settings, low_time) = (lowest.settings(), lowest.curve.end)
   time = Int(low_time) + (Int(last.curve.end - low_time) / day + 1) * day
-  if time > min(next.curve.end, until) { return false }
+  if time > min(next.curve.end, stretch.end) { return false }
   curve = if time < next.curve.start { last.curve } else { next.curve }
   low = lowest.curve.moisture_at(settings, low_time)
   settings.is_clear_difference(Int(curve.moisture_at(settings, u32(time))) - Int(low))

@@ -6,6 +6,7 @@ import ./half_lives { HalfLives }
 import ./history { History }
 import ./settings { Settings }
 import ./stored
+import ./stretch { Stretch }
 
 pub data Watering {
   // The time of the reading that rose, and of the reading before it. They're more than an interval
@@ -39,6 +40,7 @@ type Next { cursor: Cursor, at: Size, previous: Reading }
     and @cursor.curve.is_watering_at(@cursor.settings(), @at)
     and stored.readings_of(@cursor.settings(), @cursor.later.all).get(position_of(@cursor, @at) - 1)
       == @previous
+    and @cursor.settings().is_due(@previous.time)
 
 // The position among the whole log's readings, of this one in the cursor's curve.
 spec fn position_of(cursor: Cursor, at: Int) -> Int {
@@ -106,19 +108,12 @@ pub Waterings is Iterator {
     proof stored.finds_watering(settings, @all, cursor.later.count - 1, at)
     time = curve.time_at(settings, at)
     @next = find_next(cursor, at + 1)
-
-    // The bed only climbs between two waterings of one curve.
-    is_last = curve.find_watering(settings, at + 1) is none
     Watering {
       time,
       previous_time: previous.time,
       peak: curve.moisture_at(settings, time),
       previous_moisture: previous.moisture,
-      half_lives: if is_last {
-        half_lives.after_watering(cursor, time)
-      } else {
-        half_lives.unknown
-      },
+      half_lives: half_lives.of_stretch(Stretch.new(cursor, time, @next?.previous.time)),
     }
   }
 }
