@@ -47,13 +47,7 @@ pub fn Spell.starting_at(stretch: Stretch, first: Cursor) -> Spell {
     next = stretch.curve_after(last) else break
     if next.curve.is_soaking() { break }
 
-    // A shower may be too gentle for a soaking, but it would still hide the drying. Looking a
-    // day back keeps a wobble that hasn't been learned from being taken for one.
-    time = u32(max(Int(next.curve.top) - day, Int(day_before.curve.top)))
-    day_before = day_before.moved_to(time)
-    earlier = day_before.curve.water_at(first.settings(), min(time, day_before.curve.end))
-    is_shower = top_water(next) > min(earlier, top_water(first)) + band_height
-    if is_shower or shows_drip(stretch, lowest, last, next) {
+    if shows_shower(first, edit day_before, next) or shows_drip(stretch, lowest, last, next) {
       // The water took a while to show. But a low point in the first day may just be the wobble's.
       bottom = if lowest.curve.end - first.curve.top >= day { lowest } else { last }
       return Spell { first, last, end: last.curve.end, bottom, may_drain }
@@ -64,6 +58,17 @@ pub fn Spell.starting_at(stretch: Stretch, first: Cursor) -> Spell {
   }
 
   Spell { first, last, end: min(last.curve.end, stretch.end), bottom: last, may_drain }
+}
+
+// A shower may be too gentle for a soaking, but it would still hide the drying. So this compares
+// the top of `next` with the spell's own top, and with a day before, to which it moves
+// `day_before`. Looking a whole day back keeps a wobble that hasn't been learned from being taken
+// for a shower.
+fn shows_shower(first: Cursor, edit day_before: Cursor, next: Cursor) -> Bool {
+  time = u32(max(Int(next.curve.top) - day, Int(day_before.curve.top)))
+  day_before = day_before.moved_to(time)
+  earlier = day_before.curve.water_at(first.settings(), min(time, day_before.curve.end))
+  top_water(next) > min(earlier, top_water(first)) + band_height
 }
 
 // A drip may add too little in one day to be seen. So this compares the bed's low point with the
