@@ -120,6 +120,15 @@ pub fn Cursor.next(self) -> Cursor? {
   Cursor { curve, later }
 }
 
+// Moves to the next curve without a copy, or returns false if there's none.
+pub fn Cursor.advance(edit self) -> Bool {
+  claim result == ((old self).later.remaining().size > 0)
+  claim @follows(old self) and @later.count == old @later.count + Int(result)
+
+  @curve = @later.next() else return false
+  true
+}
+
 // The soakings of its curve and those before.
 pub spec fn Cursor.soaks(self) -> [Soak] { soaking_spec.of_curves(@later.all[..@later.count]) }
 

@@ -74,7 +74,7 @@ internal fn read(bytes: [u8]) -> History fails Damaged {
     settings: outline.settings,
     is_full: outline.ending.is_full,
     body: outline.body,
-    log_end: outline.last?.end else 0,
+    log_end: outline.log_end,
     all: outline.curves,
   }
 }

@@ -274,13 +274,16 @@ pub type Outline {
   pub readonly entry_end: Size,
   pub readonly bed: Bed,
 
+  // The time of the last reading, if there's one.
+  pub readonly log_end: u32,
+
   pub readonly ending: Ending,
   pub readonly curves: ProofOnly<List<Curve>>,
 }
   // A user's release needs this for `BedLog.resume`, and can't count on a claim.
   where body.size == size_after(settings, entry_end)
   claim @entry_start <= @entry_end and least_size(@settings) <= @body.size
-  claim @bed.leads_to(@settings, @last)
+  claim @bed.leads_to(@settings, @last) and @log_end == (@last?.end else 0)
   claim Contents { settings: @settings, curves: @curves, ending: @ending }.is_in(@body)
   claim @last == @curves.last() and @entry_end == end_of(@settings, @curves)
   claim chain.is_chain(@settings, all_but_last(@curves))
@@ -363,6 +366,7 @@ pub fn read(bytes: [u8], has_soak_step: Bool) -> Outline fails Damaged {
     entry_start,
     entry_end,
     bed: bed_before,
+    log_end: bed.last?.end else 0,
     ending,
     curves: proof_only(curves),
   }
