@@ -33,36 +33,7 @@ pub type Fit {
     @expected.can_hold(@base) and @expected.can_hold(@base + span.high)
   }
 
-// Whether every candidate that's left is in the reading's band.
-pub spec fn Fit.matches(self, settings: Settings, reading: Reading) -> Bool {
-  @expected.top <= reading.time <= @expected.end and every rate in 0..rate_count {
-    @spans[rate].lies_in(
-      @expected.line_at(Rate(rate), reading.time),
-      @base,
-      @expected.band_for(settings, reading.time, reading.moisture),
-    )
-  }
-}
-
-spec fn Span.lies_in(self, line: Line, base: Steps, band: Band) -> Bool {
-  every offset in Int(@low)..=Int(@high) { band.has(line.at(i32(base + offset))) }
-}
-
-pub proof fn cheapest_reproduces(fit: Fit, settings: Settings, reading: Reading) {
-  require fit.matches(settings, reading)
-  claim fit.curve().reproduces(settings, reading)
-
-  curve.in_band_is_near(
-    settings,
-    fit.expected,
-    fit.cheapest.rate,
-    fit.base + fit.cheapest.offset,
-    reading,
-  )
-}
-
-// Whether every candidate that's left is within the tolerance of the reading. Unlike `matches`,
-// this can be known of a curve that was read back.
+// Whether every candidate that's left is within the tolerance of the reading.
 pub spec fn Fit.keeps(self, settings: Settings, reading: Reading) -> Bool {
   opaque
 
@@ -77,8 +48,37 @@ spec fn Fit.candidate(self, choice: Choice) -> Curve {
   @expected.varied(choice.rate, Steps(@base + choice.offset)) else never
 }
 
-pub proof fn match_is_kept(fit: Fit, settings: Settings, reading: Reading) {
-  require fit.matches(settings, reading)
+// Whether every candidate that's left is in the reading's band. This is only how the fit comes to
+// keep a reading, and other modules don't see it.
+spec fn Fit.is_in_band(self, settings: Settings, reading: Reading) -> Bool {
+  @expected.top <= reading.time <= @expected.end and every rate in 0..rate_count {
+    @spans[rate].lies_in(
+      @expected.line_at(Rate(rate), reading.time),
+      @base,
+      @expected.band_for(settings, reading.time, reading.moisture),
+    )
+  }
+}
+
+spec fn Span.lies_in(self, line: Line, base: Steps, band: Band) -> Bool {
+  every offset in Int(@low)..=Int(@high) { band.has(line.at(i32(base + offset))) }
+}
+
+proof fn cheapest_reproduces(fit: Fit, settings: Settings, reading: Reading) {
+  require fit.is_in_band(settings, reading)
+  claim fit.curve().reproduces(settings, reading)
+
+  curve.in_band_is_near(
+    settings,
+    fit.expected,
+    fit.cheapest.rate,
+    fit.base + fit.cheapest.offset,
+    reading,
+  )
+}
+
+proof fn in_band_is_kept(fit: Fit, settings: Settings, reading: Reading) {
+  require fit.is_in_band(settings, reading)
   claim fit.keeps(settings, reading)
 
   prove every choice: Choice {
@@ -104,7 +104,9 @@ pub proof fn cheapest_is_kept(fit: Fit, settings: Settings, reading: Reading) {
 // Starts a curve that corrects `expected`, with a reading at its top.
 pub fn Fit.correction(settings: Settings, expected: Curve, moisture: u16) -> Fit {
   require not expected.is_soaking()
-  claim result.matches(settings, Reading { time: expected.top, moisture })
+  claim result.keeps(settings, Reading { time: expected.top, moisture }) by {
+    in_band_is_kept(result, settings, Reading { time: expected.top, moisture })
+  }
 
   base = expected.band_for(settings, expected.top, moisture).lowest_step() - Int(expected.excess)
   Fit.new(expected, Steps(base), steps_per_band - 1)
@@ -113,7 +115,9 @@ pub fn Fit.correction(settings: Settings, expected: Curve, moisture: u16) -> Fit
 // Starts a curve at the top of a soaking. Any of the water above dry soil may turn out to drain.
 pub fn Fit.soaking(settings: Settings, bed: Bed, carried: Curve, foot: u32, moisture: u16) -> Fit {
   require foot < carried.start
-  claim result.matches(settings, Reading { time: carried.top, moisture })
+  claim result.keeps(settings, Reading { time: carried.top, moisture }) by {
+    in_band_is_kept(result, settings, Reading { time: carried.top, moisture })
+  }
 
   peak = Steps(carried.band_for(settings, carried.top, moisture).middle_step())
   most_excess = u8(peak.clamp(0, 255))
@@ -195,11 +199,8 @@ pub fn Fit.curve(self) -> Curve {
 // Returns the fit with one more reading, or none if no curve that's left matches it.
 pub fn Fit.extended(self, settings: Settings, time: u32, moisture: u16) -> Fit? {
   require @expected.end <= time
-  claim if result is some(fit) { fit.matches(settings, Reading { time, moisture }) }
-  claim if result is some(fit) {
-    every earlier: Reading {
-      if @matches(settings, earlier) { fit.matches(settings, earlier) }
-    }
+  claim if result is some(fit) { fit.keeps(settings, Reading { time, moisture }) } by {
+    if result is some(fit) { in_band_is_kept(fit, settings, Reading { time, moisture }) }
   }
 
   claim if result is some(fit) {

@@ -41,9 +41,6 @@ pub type Recorder {
   // The curves before the open one.
   closed: ProofOnly<List<Curve>> = proof_only([]),
 
-  // The readings that have been added to the open curve, since any restart.
-  added: ProofOnly<List<Reading>> = proof_only([]),
-
   // The open curve's entry, in bits from the start of the buffer.
   entry_start: Size,
   entry_end: Size,
@@ -57,7 +54,6 @@ pub type Recorder {
 }
   claim 8 * @prefix.size <= @entry_start <= @entry_end
   claim @bed.leads_to(@settings, @open?.expected)
-  claim every reading in @added { @open is some(fit) and fit.matches(@settings, reading) }
   claim chain.is_chain(@settings, @closed)
     and @bed == chain.bed_after(@settings, @closed)
     and @entry_start == layout.end_of(@settings, @closed)
@@ -168,7 +164,7 @@ pub fn Recorder.with_work(self, open: Fit?, learner: Learner) -> Recorder {
     if @is_in(buffer) { result.is_in(buffer) }
   }
 
-  Recorder { ..self, open, learner, added: proof_only([]) }
+  Recorder { ..self, open, learner }
 }
 
 // Returns how many bytes of the buffer are in use.
@@ -207,11 +203,9 @@ pub fn Recorder.record(edit self, edit buffer: [u8], time: u32, moisture: u16) f
   // A reading that's no later than the last changes nothing, whether or not it succeeds.
   claim if not (old self).is_before(time) { identical(self, old self) }
 
-  // Otherwise the open curve has it, and is still within the tolerance of all its other readings.
+  // Otherwise the open curve has it, and is still within the tolerance of its other readings.
+  // That's so even if it was resumed with another log's state, and so `holds` nothing.
   claim if succeeds and not is_repeat { @follows(old self, Reading { time, moisture }) }
-  claim if succeeds and @open is some(fit) {
-    every reading in @added { fit.curve().reproduces(@settings, reading) }
-  }
 
   // It never loses a reading that it had.
   claim every taken: List<Reading> {
@@ -266,10 +260,6 @@ pub fn Recorder.record(edit self, edit buffer: [u8], time: u32, moisture: u16) f
   }
 
   self = Recorder { ..next, entry_end }
-  prove every reading in @added { open.curve().reproduces(@settings, reading) } by {
-    fit.cheapest_reproduces(open, @settings, reading)
-  }
-
   spec before = buffer
   entry.copy_to(edit buffer, @entry_start)
   proof layout.has_entries_still(before, buffer, @settings, @closed)
@@ -283,14 +273,14 @@ pub spec fn Recorder.open_curve(self) -> Curve? {
 // Whether this is `before` with just one more reading, which either starts a new curve or lengthens
 // the open one by an interval. It's a watering exactly if it rose by more than the threshold.
 spec fn Recorder.follows(self, before: Recorder, reading: Reading) -> Bool {
-  now = @open_curve() else return false
+  open = @open else return false
+  now = open.curve()
   rose = before.open is not none
     and Int(reading.moisture) - before.last_moisture > @settings.watering_threshold
   if now.end != reading.time or @last_moisture != reading.moisture { return false }
-  if not @has_foot_after(before, reading) { return false }
+  if not open.keeps(@settings, reading) or not @has_foot_after(before, reading) { return false }
   if now.start == reading.time {
     return now.is_watering == rose
-      and @added == [reading]
       and @bed.last == before.open_curve()
       and @closed == before.contents().curves
   }
@@ -304,7 +294,6 @@ spec fn Recorder.follows(self, before: Recorder, reading: Reading) -> Bool {
   if now.top == reading.time {
     grown = Growing { ramp: now.ramp, slack: @climb.slack }
     return now.is_watering == rose
-      and @added == [reading]
       and (if last.is_soaking() { now.is_soaking() } else { not soaking_spec.ends_in_one(@closed) })
       and grown.makes(@settings, last, now)
       and grown.follows(@settings, last, before.climb.slack, before.last_moisture)
@@ -315,11 +304,9 @@ spec fn Recorder.follows(self, before: Recorder, reading: Reading) -> Bool {
     and now.foot == last.foot
     and now.ramp == last.ramp
     and now.is_watering == last.is_watering
-    and @added == before.added + [reading]
-    and @open is some(longer)
     and before.open is some(shorter)
     and every earlier: Reading {
-      if shorter.keeps(@settings, earlier) { longer.keeps(@settings, earlier) }
+      if shorter.keeps(@settings, earlier) { open.keeps(@settings, earlier) }
     }
 }
 
@@ -362,7 +349,6 @@ pub fn Recorder.with_reading(self, time: u32, moisture: u16) -> Recorder {
   open = @open else return Recorder {
     ..self,
     open: Fit.correction(@settings, @bed.expected_at(time), moisture),
-    added: proof_only([reading]),
     last_moisture: moisture,
     climb: Climb.from_foot(@settings, reading),
   }
@@ -384,7 +370,6 @@ pub fn Recorder.with_reading(self, time: u32, moisture: u16) -> Recorder {
       return Recorder {
         ..self,
         open: longer,
-        added: proof_only(@added + [reading]),
         learner,
         last_moisture: moisture,
         climb: Climb.from_foot(@settings, foot),
@@ -437,7 +422,6 @@ fn Recorder.with_higher_top(self, last: Curve, reading: Reading, learner: Learne
   Recorder {
     ..self,
     open,
-    added: proof_only([reading]),
     learner,
     last_moisture: reading.moisture,
     climb: Climb { foot, slack: grown.slack },
@@ -467,7 +451,6 @@ fn Recorder.with_new_curve(self, last: Curve, reading: Reading, learner: Learner
   Recorder {
     ..self,
     open,
-    added: proof_only([reading]),
     learner,
     last_moisture: reading.moisture,
     climb: Climb.from_foot(@settings, foot),
@@ -484,7 +467,7 @@ fn fit_from(settings: Settings, bed: Bed, carried: Curve, foot: Reading, moistur
   require not carried.is_soaking()
   require foot.time < carried.start or not settings.passes_threshold(foot.moisture, moisture)
 
-  claim result.matches(settings, Reading { time: carried.top, moisture })
+  claim result.keeps(settings, Reading { time: carried.top, moisture })
   claim result.expected
     == if is_soaking {
       Curve {

@@ -24,7 +24,6 @@ proof fn keeps_one_more(before: Recorder, after: Recorder, taken: [Reading], rea
 
   open = after.open else never
   now = open.curve()
-  fit.match_is_kept(open, settings, reading)
   if before.open is some(earlier) {
     last = earlier.curve()
     stored.adds_curve(settings, before.closed, last)
