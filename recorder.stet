@@ -231,38 +231,74 @@ pub fn Recorder.record(edit self, edit buffer: [u8], time: u32, moisture: u16) f
     8 * (buffer.size - old @size()) < entries.max_bits(@settings)
   }
 
-  if @is_full { fail :full }
-
-  // A repeat with another moisture is too early. If it succeeded, it would be lost in silence.
+  if @refusal_of(time, moisture) is some(refusal) { fail refusal }
   if @ends_with(time, moisture) { return }
-  if time < @settings.start or not @is_before(time) { fail :too_early }
-  if not @settings.is_due(time) { fail :off_schedule }
 
   // The work is done on a copy, so a reading that doesn't fit leaves no trace.
-  var next = @with_reading(time, moisture)
-  open = next.open else never
-  at = next.entry_start / 8
-  next.prefix = @prefix.grown_to(buffer, at)
-  var entry = Writer.new(buffer[at], next.entry_start % 8)
-  entries.write(edit entry, @settings, next.bed, open.curve())
-  entry_end = 8 * at + entry.position
-  spec entry_bits = entries.bits_for(@settings, next.bed, open.curve())
-  prove entry.written()[next.entry_start % 8..] == entry_bits
-  prove entry_end == next.entry_start + entry_bits.size
-  prove layout.has_entries(buffer, @settings, next.closed)
-  proof layout.adds_entry(@settings, next.closed, open.curve())
-
-  // It stays full. A later reading might be cheap enough, but this one may have been a watering.
-  if layout.size_after(@settings, entry_end) > buffer.size {
-    @is_full = true
-    @write_ending(edit buffer)
+  if @with_reading(time, moisture).written_to(edit buffer) is some(next) {
+    self = next
+  } else {
+    @mark_full(edit buffer)
     fail :full
   }
+}
 
-  self = Recorder { ..next, entry_end }
+// Returns why a reading can't be taken, however little room it would need.
+fn Recorder.refusal_of(self, time: u32, moisture: u16) -> Refusal? {
+  if @is_full { return :full }
+
+  // A repeat with another moisture is too early. If it succeeded, it would be lost in silence.
+  if @ends_with(time, moisture) { return none }
+  if time < @settings.start or not @is_before(time) { return :too_early }
+  if @settings.is_due(time) { none } else { :off_schedule }
+}
+
+// Writes the open curve's entry and the ending, and returns the Recorder that's then in the buffer.
+// If they don't fit, it writes nothing and returns none.
+fn Recorder.written_to(self, edit buffer: [u8]) -> Recorder? {
+  require @open is not none, @entry_start / 8 < buffer.size
+  proved require layout.has_entries(buffer, @settings, @closed)
+    and @prefix.is_of(@settings, buffer)
+    and @contents().ends_well()
+  claim chain.is_chain(@settings, @contents().curves)
+  claim (result is none) == (@contents().size() > buffer.size)
+  claim if result is some(written) {
+    written.is_in(buffer) and written.size() <= buffer.size and identical(written, Recorder {
+      ..self,
+      entry_end: written.entry_end,
+      prefix: written.prefix,
+    })
+  } else {
+    buffer == old buffer
+  }
+
+  open = @open else never
+  at = @entry_start / 8
+  var entry = Writer.new(buffer[at], @entry_start % 8)
+  entries.write(edit entry, @settings, @bed, open.curve())
+  entry_end = 8 * at + entry.position
+  spec entry_bits = entries.bits_for(@settings, @bed, open.curve())
+  prove entry.written()[@entry_start % 8..] == entry_bits
+  prove entry_end == @entry_start + entry_bits.size
+  proof layout.adds_entry(@settings, @closed, open.curve())
+  if layout.size_after(@settings, entry_end) > buffer.size { return none }
+
+  written = Recorder { ..self, entry_end, prefix: @prefix.grown_to(buffer, at) }
   spec before = buffer
   entry.copy_to(edit buffer, @entry_start)
   proof layout.has_entries_still(before, buffer, @settings, @closed)
+  written.write_ending(edit buffer)
+  written
+}
+
+// It stays full. A later reading might be cheap enough, but the one that didn't fit may have been a
+// watering.
+fn Recorder.mark_full(edit self, edit buffer: [u8]) {
+  require @size() <= buffer.size
+  proved require @is_in(buffer)
+  claim @is_in(buffer) and identical(self, Recorder { ..old self, is_full: true })
+
+  @is_full = true
   @write_ending(edit buffer)
 }
 
