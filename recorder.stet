@@ -30,44 +30,54 @@ Refusal is Shown {
   }
 }
 
+// The curves before the open one, which never change again.
+data Closed {
+  curves: ProofOnly<List<Curve>> = proof_only([]),
+
+  // It has learned from just those.
+  bed: Bed = Bed.new(),
+
+  // Where their entries end and the open curve's starts, in bits from the start of the buffer.
+  end: Size,
+}
+
+spec fn Closed.is_sound(self, settings: Settings) -> Bool {
+  chain.is_chain(settings, @curves)
+    and @bed == chain.bed_after(settings, @curves)
+    and @end == layout.end_of(settings, @curves)
+}
+
 pub type Recorder {
   pub readonly settings: Settings,
+  closed: Closed,
 
-  // The bed has learned from every curve but the open one, which is the last.
-  bed: Bed = Bed.new(),
+  // The last curve, which may still take more readings, and the bit at which its entry ends.
   pub readonly open: Fit? = none,
-  pub readonly learner: Learner = Learner.new(Wobble {}),
-
-  // The curves before the open one.
-  closed: ProofOnly<List<Curve>> = proof_only([]),
-
-  // The open curve's entry, in bits from the start of the buffer.
-  entry_start: Size,
   entry_end: Size,
 
-  // Some of the whole bytes before that entry. Each reading brings it up to date.
+  pub readonly learner: Learner = Learner.new(Wobble {}),
+
+  // Some of the whole bytes before the open curve's entry. Each reading brings it up to date.
   prefix: Prefix,
 
   last_moisture: u16 = 0,
   climb: Climb = Climb {},
   pub readonly is_full: Bool = false,
 }
-  claim 8 * @prefix.size <= @entry_start <= @entry_end
-  claim @bed.leads_to(@settings, @open?.expected)
-  claim chain.is_chain(@settings, @closed)
-    and @bed == chain.bed_after(@settings, @closed)
-    and @entry_start == layout.end_of(@settings, @closed)
+  claim 8 * @prefix.size <= @closed.end <= @entry_end
+  claim @closed.bed.leads_to(@settings, @open?.expected)
+  claim @closed.is_sound(@settings)
   claim if @open is some(fit) {
-    @bed.can_store(@settings, fit.expected)
+    @closed.bed.can_store(@settings, fit.expected)
   } else {
-    @entry_end == @entry_start
+    @entry_end == @closed.end
   }
 
 // What the buffer should say.
 pub spec fn Recorder.contents(self) -> Contents {
   Contents {
     settings: @settings,
-    curves: if @open is some(fit) { @closed + [fit.curve()] } else { @closed },
+    curves: if @open is some(fit) { @closed.curves + [fit.curve()] } else { @closed.curves },
     ending: @ending(),
   }
 }
@@ -90,7 +100,7 @@ pub spec fn Recorder.holds(self, taken: [Reading]) -> Bool {
 
   if not @contents().holds(taken) { return false }
   open = @open else return true
-  every at in stored.readings_of(@settings, @closed).size..taken.size {
+  every at in stored.readings_of(@settings, @closed.curves).size..taken.size {
     open.keeps(@settings, taken[at])
   }
 }
@@ -122,7 +132,7 @@ pub fn Recorder.new(settings: Settings, edit buffer: [u8]) -> Recorder {
   start = layout.entries_start(settings)
   recorder = Recorder {
     settings,
-    entry_start: start,
+    closed: Closed { end: start },
     entry_end: start,
     prefix: Prefix.empty(settings),
   }
@@ -142,11 +152,13 @@ pub fn Recorder.resume(outline: Outline) -> Recorder {
 
   Recorder {
     settings: outline.settings,
-    bed: outline.bed,
+    closed: Closed {
+      curves: proof_only(layout.all_but_last(outline.curves)),
+      bed: outline.bed,
+      end: outline.entry_start,
+    },
     open: outline.last.map(last => Fit.only(last)),
     learner: Learner.new(outline.last?.wobble else Wobble {}),
-    closed: proof_only(layout.all_but_last(outline.curves)),
-    entry_start: outline.entry_start,
     entry_end: outline.entry_end,
     prefix: Prefix.empty(outline.settings),
     last_moisture: outline.ending.last_moisture,
@@ -256,8 +268,8 @@ fn Recorder.refusal_of(self, time: u32, moisture: u16) -> Refusal? {
 // Writes the open curve's entry and the ending, and returns the Recorder that's then in the buffer.
 // If they don't fit, it writes nothing and returns none.
 fn Recorder.written_to(self, edit buffer: [u8]) -> Recorder? {
-  require @open is not none, @entry_start / 8 < buffer.size
-  proved require layout.has_entries(buffer, @settings, @closed)
+  require @open is not none, @closed.end / 8 < buffer.size
+  proved require layout.has_entries(buffer, @settings, @closed.curves)
     and @prefix.is_of(@settings, buffer)
     and @contents().ends_well()
   claim chain.is_chain(@settings, @contents().curves)
@@ -273,20 +285,20 @@ fn Recorder.written_to(self, edit buffer: [u8]) -> Recorder? {
   }
 
   open = @open else never
-  at = @entry_start / 8
-  var entry = Writer.new(buffer[at], @entry_start % 8)
-  entries.write(edit entry, @settings, @bed, open.curve())
+  at = @closed.end / 8
+  var entry = Writer.new(buffer[at], @closed.end % 8)
+  entries.write(edit entry, @settings, @closed.bed, open.curve())
   entry_end = 8 * at + entry.position
-  spec entry_bits = entries.bits_for(@settings, @bed, open.curve())
-  prove entry.written()[@entry_start % 8..] == entry_bits
-  prove entry_end == @entry_start + entry_bits.size
-  proof layout.adds_entry(@settings, @closed, open.curve())
+  spec entry_bits = entries.bits_for(@settings, @closed.bed, open.curve())
+  prove entry.written()[@closed.end % 8..] == entry_bits
+  prove entry_end == @closed.end + entry_bits.size
+  proof layout.adds_entry(@settings, @closed.curves, open.curve())
   if layout.size_after(@settings, entry_end) > buffer.size { return none }
 
   written = Recorder { ..self, entry_end, prefix: @prefix.grown_to(buffer, at) }
   spec before = buffer
-  entry.copy_to(edit buffer, @entry_start)
-  proof layout.has_entries_still(before, buffer, @settings, @closed)
+  entry.copy_to(edit buffer, @closed.end)
+  proof layout.has_entries_still(before, buffer, @settings, @closed.curves)
   written.write_ending(edit buffer)
   written
 }
@@ -317,20 +329,24 @@ spec fn Recorder.follows(self, before: Recorder, reading: Reading) -> Bool {
   if not open.keeps(@settings, reading) or not @has_foot_after(before, reading) { return false }
   if now.start == reading.time {
     return now.is_watering == rose
-      and @bed.last == before.open_curve()
-      and @closed == before.contents().curves
+      and @closed.bed.last == before.open_curve()
+      and @closed.curves == before.contents().curves
   }
 
   last = before.open_curve() else return false
   is_longer = now.start == last.start
     and now.end == last.end + @settings.interval
-    and @bed == before.bed
-    and @closed == before.closed
+    and @closed.bed == before.closed.bed
+    and @closed.curves == before.closed.curves
   if not is_longer { return false }
   if now.top == reading.time {
     grown = Growing { ramp: now.ramp, slack: @climb.slack }
     return now.is_watering == rose
-      and (if last.is_soaking() { now.is_soaking() } else { not soaking_spec.ends_in_one(@closed) })
+      and (if last.is_soaking() {
+        now.is_soaking()
+      } else {
+        not soaking_spec.ends_in_one(@closed.curves)
+      })
       and grown.makes(@settings, last, now)
       and grown.follows(@settings, last, before.climb.slack, before.last_moisture)
   }
@@ -368,7 +384,7 @@ pub spec fn Recorder.is_sound(self) -> Bool {
 }
 
 spec fn Recorder.has_sound_climb(self) -> Bool {
-  var bed = @bed
+  var bed = @closed.bed
   if @open_curve() is some(last) { bed.learn(@settings, last) }
   @climb.suits(@settings, bed, @last_moisture)
 }
@@ -379,14 +395,12 @@ pub fn Recorder.with_reading(self, time: u32, moisture: u16) -> Recorder {
   proved require @is_sound()
   claim result.follows(self, Reading { time, moisture }) and result.has_sound_climb()
   claim result.settings == @settings and result.is_full == @is_full and result.prefix == @prefix
-  claim @entry_start <= result.entry_start <= @entry_end
+  claim @closed.end <= result.closed.end <= @entry_end
 
   reading = Reading { time, moisture }
-  open = @open else return Recorder {
-    ..self,
-    open: Fit.correction(@settings, @bed.expected_at(time), moisture),
-    last_moisture: moisture,
-    climb: Climb.from_foot(@settings, reading),
+  open = @open else {
+    first = Fit.correction(@settings, @closed.bed.expected_at(time), moisture)
+    return @with_open(@closed, first, moisture, Climb.from_foot(@settings, reading), @learner)
   }
 
   // These compare real readings, so the tolerance can neither hide water nor invent it.
@@ -403,13 +417,7 @@ pub fn Recorder.with_reading(self, time: u32, moisture: u16) -> Recorder {
   if time - last.end == @settings.interval {
     if @with_higher_top(last, reading, learner) is some(higher) { return higher }
     if not is_soaking and open.extended(@settings, time, moisture) is some(longer) {
-      return Recorder {
-        ..self,
-        open: longer,
-        learner,
-        last_moisture: moisture,
-        climb: Climb.from_foot(@settings, foot),
-      }
+      return @with_open(@closed, longer, moisture, Climb.from_foot(@settings, foot), learner)
     }
   }
 
@@ -425,7 +433,7 @@ fn Recorder.foot_of(self, last: Curve, next: Reading) -> Reading {
 // If all of the open curve is in the reading's climb, its top moves on, and the old one joins its
 // ramp. Returns none if it isn't, or the ramp can't take that.
 fn Recorder.with_higher_top(self, last: Curve, reading: Reading, learner: Learner) -> Recorder? {
-  require @bed.is_before(last.start), last.end < reading.time
+  require @closed.bed.is_before(last.start), last.end < reading.time
   proved require @is_sound()
     and @open_curve() == last
     and reading.time == last.end + @settings.interval
@@ -435,33 +443,27 @@ fn Recorder.with_higher_top(self, last: Curve, reading: Reading, learner: Learne
       and next.settings == @settings
       and next.is_full == @is_full
       and next.prefix == @prefix
-      and next.entry_start == @entry_start
+      and next.closed.end == @closed.end
   }
 
   if not @settings.has_soak_step() or last.top < last.end { return none }
   foot = @foot_of(last, reading)
-  if not @bed.allows_foot(foot.time) { return none }
+  if not @closed.bed.allows_foot(foot.time) { return none }
   grown = try ramp.grown(@settings, last, @climb.slack, @last_moisture, reading)
   carried = Curve {
-    ..@bed.expected_at(reading.time),
+    ..@closed.bed.expected_at(reading.time),
     start: last.start,
     ramp: grown.ramp,
     is_watering: @settings.passes_threshold(@last_moisture, reading.moisture),
     wobble: last.wobble,
   }
 
-  open = fit_from(@settings, @bed, carried, foot, reading.moisture)
+  open = fit_from(@settings, @closed.bed, carried, foot, reading.moisture)
   prove @settings.is_due(reading.time) and @settings.is_due(foot.time)
   prove carried.ramp_count(@settings) == last.ramp_count(@settings) + 1
-  prove @bed.can_store(@settings, open.expected)
+  prove @closed.bed.can_store(@settings, open.expected)
   prove grown.makes(@settings, last, open.curve())
-  Recorder {
-    ..self,
-    open,
-    learner,
-    last_moisture: reading.moisture,
-    climb: Climb { foot, slack: grown.slack },
-  }
+  @with_open(@closed, open, reading.moisture, Climb { foot, slack: grown.slack }, learner)
 }
 
 fn Recorder.with_new_curve(self, last: Curve, reading: Reading, learner: Learner) -> Recorder {
@@ -469,9 +471,9 @@ fn Recorder.with_new_curve(self, last: Curve, reading: Reading, learner: Learner
   proved require @is_sound() and @open_curve() == last and @settings.is_due(reading.time)
   claim result.follows(self, reading) and result.has_sound_climb()
   claim result.settings == @settings and result.is_full == @is_full and result.prefix == @prefix
-  claim result.entry_start == @entry_end
+  claim result.closed.end == @entry_end
 
-  var bed = @bed
+  var bed = @closed.bed
   bed.learn(@settings, last)
   carried = Curve {
     ..bed.expected_at(reading.time),
@@ -480,20 +482,27 @@ fn Recorder.with_new_curve(self, last: Curve, reading: Reading, learner: Learner
   }
 
   foot = @foot_of(last, reading)
-  prove bed == chain.bed_after(@settings, @closed + [last]) and bed.is_sound(@settings)
+  prove bed == chain.bed_after(@settings, @closed.curves + [last]) and bed.is_sound(@settings)
   prove foot == reading or (bed.allows_foot(foot.time) and @settings.is_due(foot.time))
   open = fit_from(@settings, bed, carried, foot, reading.moisture)
   prove bed.can_store(@settings, open.expected)
-  Recorder {
-    ..self,
-    open,
-    learner,
-    last_moisture: reading.moisture,
-    climb: Climb.from_foot(@settings, foot),
-    bed,
-    closed: proof_only(@closed + [last]),
-    entry_start: @entry_end,
-  }
+  closed = Closed { curves: proof_only(@closed.curves + [last]), bed, end: @entry_end }
+  @with_open(closed, open, reading.moisture, Climb.from_foot(@settings, foot), learner)
+}
+
+// Returns it with all that a reading changes. `open` ends with that reading.
+fn Recorder.with_open(
+  self,
+  closed: Closed,
+  open: Fit,
+  last_moisture: u16,
+  climb: Climb,
+  learner: Learner,
+) -> Recorder {
+  proved require closed.is_sound(@settings) and @closed.end <= closed.end <= @entry_end
+  proved require closed.bed.can_store(@settings, open.expected)
+
+  Recorder { ..self, closed, open, last_moisture, climb, learner }
 }
 
 // Starts a fit with the reading at the top of `carried`.

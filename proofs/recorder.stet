@@ -13,7 +13,7 @@ proof fn holds_one_more(before: Recorder, after: Recorder, taken: [Reading], rea
 // The open curve's candidates match all of its readings, and so does its ramp's slack.
 proof fn keeps_one_more(before: Recorder, after: Recorder, taken: [Reading], reading: Reading) {
   spec (settings, all) = (after.settings, taken + [reading])
-  spec first = stored.readings_of(settings, after.closed).size
+  spec first = stored.readings_of(settings, after.closed.curves).size
 
   require before.holds(taken), after.follows(before, reading), after.settings == before.settings
 
@@ -26,7 +26,7 @@ proof fn keeps_one_more(before: Recorder, after: Recorder, taken: [Reading], rea
   now = open.curve()
   if before.open is some(earlier) {
     last = earlier.curve()
-    stored.adds_curve(settings, before.closed, last)
+    stored.adds_curve(settings, before.closed.curves, last)
     if now.start == reading.time {
       prove first == taken.size
     } else if now.top == reading.time {
@@ -51,7 +51,7 @@ proof fn keeps_one_more(before: Recorder, after: Recorder, taken: [Reading], rea
 
 proof fn is_near_one_more(before: Recorder, after: Recorder, taken: [Reading], reading: Reading) {
   spec (settings, all) = (after.settings, taken + [reading])
-  spec first = stored.readings_of(settings, after.closed).size
+  spec first = stored.readings_of(settings, after.closed.curves).size
 
   require stored.are_near(settings, stored.readings_of(settings, before.contents().curves), taken)
   require after.follows(before, reading), after.settings == before.settings
@@ -61,7 +61,10 @@ proof fn is_near_one_more(before: Recorder, after: Recorder, taken: [Reading], r
 
   open = after.open else never
   now = open.curve()
-  if before.open is some(earlier) { stored.adds_curve(settings, before.closed, earlier.curve()) }
+  if before.open is some(earlier) {
+    stored.adds_curve(settings, before.closed.curves, earlier.curve())
+  }
+
   prove every at in first..all.size { now.reproduces(settings, all[at]) } by {
     fit.cheapest_is_kept(open, settings, all[at])
   }
@@ -87,10 +90,10 @@ proof fn waters_one_more(before: Recorder, after: Recorder, taken: [Reading], re
   claim stored.waterings_of(settings, after.contents().curves) == stored.rises_in(settings, all)
 
   now = after.open_curve() else never
-  first = stored.readings_of(settings, after.closed).size
+  first = stored.readings_of(settings, after.closed.curves).size
   prove all[..taken.size] == taken
-  stored.adds_curve(settings, after.closed, now)
-  if before.open_curve() is some(last) { stored.adds_curve(settings, before.closed, last) }
+  stored.adds_curve(settings, after.closed.curves, now)
+  if before.open_curve() is some(last) { stored.adds_curve(settings, before.closed.curves, last) }
   prove (taken.size > 0) == (before.open is not none)
   if now.start == reading.time {
     prove first == taken.size
@@ -121,10 +124,11 @@ proof fn soaks_one_more(before: Recorder, after: Recorder, taken: [Reading], rea
   claim after.open_curve() is some(now) and after.climb.is_after(settings, now, all)
 
   now = after.open_curve() else never
-  prove all[..taken.size] == taken and (after.closed + [now])[..after.closed.size] == after.closed
+  prove all[..taken.size] == taken
+    and (after.closed.curves + [now])[..after.closed.curves.size] == after.closed.curves
   if before.open_curve() is some(last) {
-    stored.adds_curve(settings, before.closed, last)
-    prove (before.closed + [last])[..before.closed.size] == before.closed
+    stored.adds_curve(settings, before.closed.curves, last)
+    prove (before.closed.curves + [last])[..before.closed.curves.size] == before.closed.curves
     prove taken.size > 0
     foot = before.foot_of(last, reading)
     prove soaking_spec.is_soaking(settings, all)
@@ -143,8 +147,8 @@ pub proof fn resumed_holds(outline: Outline, taken: [Reading]) {
 
   recorder = Recorder.resume(outline)
   if outline.last is some(last) {
-    stored.adds_curve(outline.settings, recorder.closed, last)
-    first = stored.readings_of(outline.settings, recorder.closed).size
+    stored.adds_curve(outline.settings, recorder.closed.curves, last)
+    first = stored.readings_of(outline.settings, recorder.closed.curves).size
     prove every at in first..taken.size { last.reproduces(outline.settings, taken[at]) }
   }
 }
@@ -174,14 +178,15 @@ pub proof fn stay_alike(
   require a.is_like(b), next_a.is_after(a, reading, room), next_b.is_after(b, reading, room)
   claim next_a.is_like(next_b)
 
-  prove a.closed == b.closed and a.bed == b.bed
+  prove a.closed.curves == b.closed.curves and a.closed.bed == b.closed.bed
   prove a.settings == b.settings and a.climb == b.climb and a.last_moisture == b.last_moisture
 
   if a.settings.is_due(reading.time) and a.is_before(reading.time) { take_alike(a, b, reading) }
 }
 
 proof fn take_alike(a: Recorder, b: Recorder, reading: Reading) {
-  require a.is_like(b), a.is_sound(), b.is_sound(), a.closed == b.closed, a.bed == b.bed
+  require a.is_like(b), a.is_sound(), b.is_sound()
+  require a.closed.curves == b.closed.curves, a.closed.bed == b.closed.bed
   require a.settings.is_due(reading.time), a.is_before(reading.time)
   claim a.with_reading(reading.time, reading.moisture)
     .is_like(b.with_reading(reading.time, reading.moisture))
