@@ -1,32 +1,24 @@
 // A log is a frame and then a body.
 //
-//   1 byte   the format, which is 0xd4 if the log has a soak step, and 0xd2 if not
+//   1 byte   the id of the plain format or the soak format, from formats.stet
 //   3 bytes  the size of the whole log, highest byte first
 //   bytes    the body, which layout.stet describes
 //
 // A body shows where it ends, but damage can move that end, and so have other bytes taken for its
 // checksum. The size rules that out. It needs no checksum itself, since the body has to end there.
 //
-// The first format had 0xd1 and then the body, with no size. It's still read, but never written.
-// There the caller's size does that job, so nothing may follow the log.
+// The first format has just its id and then the body. There the caller's size does that job, so
+// nothing may follow the log.
 
 import ./codes { Damaged }
+import ./formats
 import ./layout { Contents, Outline }
 import ./settings { Settings }
-
-// Any two ids differ in two bits, so one flipped bit can't turn one into another.
-const first_format_id = 0xd1
-const plain_format_id = 0xd2
-const soak_format_id = 0xd4
-
-fn format_id(settings: Settings) -> Int {
-  if settings.has_soak_step() { soak_format_id } else { plain_format_id }
-}
 
 pub const body_start = 4
 pub const max_log_size = (1 << 24) - 1
 
-// Whether the bytes start with a log that says this, in a present format.
+// Whether the bytes start with a log that says this, in the plain or the soak format.
 pub spec fn has_log(bytes: [u8], contents: Contents) -> Bool {
   body_start <= bytes.size
     and contents.is_in(bytes[body_start..])
@@ -35,7 +27,7 @@ pub spec fn has_log(bytes: [u8], contents: Contents) -> Bool {
 
 // Whether the bytes are just a log that says this, in the first format.
 pub spec fn is_first_log(bytes: [u8], contents: Contents) -> Bool {
-  bytes.first() == first_format_id
+  bytes.first() == formats.first_id
     and not contents.settings.has_soak_step()
     and contents.is_in(bytes[1..])
     and bytes.size == 1 + contents.size()
@@ -47,7 +39,7 @@ pub spec fn has_any_log(bytes: [u8], contents: Contents) -> Bool {
 
 pub spec fn has_frame(bytes: [u8], settings: Settings, log_size: Int) -> Bool {
   body_start <= bytes.size
-    and bytes[0] == format_id(settings)
+    and bytes[0] == formats.id_for(settings)
     and bytes.load_be32(0) % (1 << 24) == log_size
 }
 
@@ -55,7 +47,7 @@ pub fn write(edit buffer: [u8], settings: Settings, log_size: Int) {
   require buffer.size >= body_start, 0 <= log_size <= max_log_size
   claim has_frame(buffer, settings, log_size) and buffer[body_start..] == (old buffer)[body_start..]
 
-  buffer.store_be32(0, u32((format_id(settings) << 24) + log_size))
+  buffer.store_be32(0, u32((formats.id_for(settings) << 24) + log_size))
 }
 
 // Checks each part of a log.
@@ -66,23 +58,19 @@ pub fn read(bytes: [u8]) -> Outline fails Damaged {
   }
 
   id = bytes.first() else fail :truncated
-  if id == first_format_id {
+  if id == formats.first_id {
     outline = layout.read(bytes[1..], has_soak_step: false)
     if 1 + outline.body.size != bytes.size { fail :impossible_value }
     return outline
   }
 
-  if id != plain_format_id and id != soak_format_id { fail :unknown_format }
+  if id != formats.plain_id and id != formats.soak_id { fail :unknown_format }
 
   log_size = Int(bytes.be32(0) else fail :truncated) % (1 << 24)
   if log_size > bytes.size { fail :truncated }
-  outline = layout.read(bytes[body_start..], has_soak_step: id == soak_format_id)
+  outline = layout.read(bytes[body_start..], has_soak_step: id == formats.soak_id)
   if body_start + outline.body.size != log_size { fail :impossible_value }
   outline
-}
-
-pub spec fn is_an_id(byte: u8) -> Bool {
-  byte == first_format_id or byte == plain_format_id or byte == soak_format_id
 }
 
 // Any change to one byte is refused, unless it turns the id into another format's.
@@ -90,7 +78,7 @@ pub proof fn changed_byte_is_refused(bytes: [u8], contents: Contents, at: Int, d
   require has_log(bytes, contents), 0 <= at < body_start + contents.size()
   require damaged.size == bytes.size, damaged[at] != bytes[at]
   require every other in 0..bytes.size { other == at or damaged[other] == bytes[other] }
-  require at > 0 or not is_an_id(damaged[0])
+  require at > 0 or not formats.is_an_id(damaged[0])
   claim read(damaged) fails _
 
   if read(damaged) returns outline {
@@ -118,7 +106,7 @@ pub proof fn changed_first_log_is_refused(bytes: [u8], contents: Contents, at: I
   require is_first_log(bytes, contents), 0 <= at < bytes.size
   require damaged.size == bytes.size, damaged[at] != bytes[at]
   require every other in 0..bytes.size { other == at or damaged[other] == bytes[other] }
-  require at > 0 or not is_an_id(damaged[0])
+  require at > 0 or not formats.is_an_id(damaged[0])
   claim read(damaged) fails _
 
   if at > 0 and read(damaged) returns outline {

@@ -2,12 +2,12 @@
 //
 //   14 bytes  the settings: start and interval in 4 bytes each, then tolerance, watering threshold
 //             and dry in 2 each
-//   2 bytes   the soak step, if the frame says that there's one
+//   2 bytes   in the soak format, the soak step
 //   bits      the entries, which entries.stet describes
 //   1 bit     whether the log is full, and then zeros up to a whole byte
-//   bytes     with a soak step, the climb that climb.stet describes
+//   bytes     in the soak format, the climb that climb.stet describes
 //   2 bytes   the last reading, exactly, or 0 if there's none
-//   2 bytes   the checksum of the byte 0xd1, or 0xd4 with a soak step, followed by all that's above
+//   2 bytes   the checksum of all that's above, starting from `formats.checksum_seed`
 
 import ./bed { Bed }
 import ./bit_lists { agree_until, has_bits, zeros }
@@ -17,6 +17,7 @@ import ./climb { Climb }
 import ./codes { Damaged, Reader, Writer }
 import ./curve { Curve, Reading }
 import ./entries
+import ./formats { checksum_seed }
 import ./settings { Interval, Settings }
 import ./stored
 
@@ -34,15 +35,6 @@ pub fn entries_start(settings: Settings) -> Int { 8 * header_size(settings.has_s
 
 pub fn least_size(settings: Settings) -> Int {
   empty_size + if settings.has_soak_step() { soak_step_size } else { 0 }
-}
-
-// The first format's checksum covered its id. Starting from that keeps one body for it and the
-// second. The third has its own start, so a log with the wrong id has the wrong checksum.
-const plain_checksum: u16 = checksum.extended(checksum.initial, [0xd1])
-const soak_checksum: u16 = checksum.extended(checksum.initial, [0xd4])
-
-fn first_checksum(settings: Settings) -> u16 {
-  if settings.has_soak_step() { soak_checksum } else { plain_checksum }
 }
 
 // Returns the size in bytes of a body whose last entry ends at this bit.
@@ -129,7 +121,7 @@ pub spec fn has_ending(bytes: [u8], settings: Settings, entries_end: Int, ending
     and size <= bytes.size
     and ending.climb == climb_in(bytes[climb_at..size - 4])
     and bytes.load_be16(size - 4) == ending.last_moisture
-    and bytes.load_be16(size - 2) == checksum.after(first_checksum(settings), bytes[..size - 2])
+    and bytes.load_be16(size - 2) == checksum.after(checksum_seed(settings), bytes[..size - 2])
 }
 
 // `saved` is empty if there's no soak step.
@@ -194,11 +186,11 @@ pub fn Ending.suits(self, settings: Settings, bed: Bed) -> Bool {
 pub data Prefix { size: Size, checksum: u16 }
 
 pub fn Prefix.empty(settings: Settings) -> Prefix {
-  Prefix { size: 0, checksum: first_checksum(settings) }
+  Prefix { size: 0, checksum: checksum_seed(settings) }
 }
 
 pub spec fn Prefix.is_of(self, settings: Settings, buffer: [u8]) -> Bool {
-  @size <= buffer.size and @checksum == checksum.after(first_checksum(settings), buffer[..@size])
+  @size <= buffer.size and @checksum == checksum.after(checksum_seed(settings), buffer[..@size])
 }
 
 pub fn Prefix.grown_to(self, buffer: [u8], size: Size) -> Prefix {
@@ -256,7 +248,7 @@ fn read_ending(take reader: Reader, settings: Settings) -> Ending fails Damaged 
   (bytes, climb_at) = (reader.bytes, reader.position / 8)
   end = climb_at + climb_size(settings)
   if end + 4 > bytes.size { fail :truncated }
-  expected = checksum.extended(first_checksum(settings), bytes[..end + 2])
+  expected = checksum.extended(checksum_seed(settings), bytes[..end + 2])
   if bytes.load_be16(end + 2) != expected { fail :wrong_checksum }
   Ending { is_full, last_moisture: bytes.load_be16(end), climb: climb_in(bytes[climb_at..end]) }
 }

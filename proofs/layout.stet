@@ -26,7 +26,7 @@ pub proof fn changed_byte_shows(a: [u8], b: [u8], in_a: Contents, in_b: Contents
 
   end = in_a.size() - 2
   if at < end {
-    checksum.changed_byte_shows(first_checksum(in_a.settings), a[..end], b[..end], at)
+    checksum.changed_byte_shows(checksum_seed(in_a.settings), a[..end], b[..end], at)
   }
 }
 

@@ -7,11 +7,11 @@ import ./helpers { hour, hourly, season }
 const body = "0000000000000e10000a001e005085df7c9ee78e19e49e71fc2442e84b9526"
   + "efc2b13560a2eca4f3a116e933179b20d32ab3a4c3d2cdf50735b02000efd645"
 
-const saved = "d2000043" + body
+const saved_in_plain_format = "d2000043" + body
 const saved_in_first_format = "d1" + body
 
 test "a saved log still reads the same" {
-  bytes = try codec.from_hex(each(saved, saved_in_first_format))
+  bytes = try codec.from_hex(each(saved_in_plain_format, saved_in_first_format))
   history = soilcurve.read(bytes)
   var count = 0, weighted_sum = 0
   for reading in history.readings() {
@@ -24,7 +24,7 @@ test "a saved log still reads the same" {
 }
 
 test "a saved log lists each of its waterings as a soaking" {
-  bytes = try codec.from_hex(each(saved, saved_in_first_format))
+  bytes = try codec.from_hex(each(saved_in_plain_format, saved_in_first_format))
   history = soilcurve.read(bytes)
   expect history.settings.soak_step is none
   expect history.soakings().map(soaking => soaking.top.time / 3600) == [114, 282, 402, 523, 643]
@@ -32,9 +32,9 @@ test "a saved log lists each of its waterings as a soaking" {
     == history.waterings().map(watering => (watering.previous_time, watering.half_lives))
 }
 
-test "a log in the first format resumes in the present one, which takes three more bytes" {
+test "a log in the first format resumes in the plain format, which takes three more bytes" {
   bytes = try codec.from_hex(saved_in_first_format)
-  expect codec.hex(BedLog<67>.resume(bytes).bytes()) == saved
+  expect codec.hex(BedLog<67>.resume(bytes).bytes()) == saved_in_plain_format
   expect BedLog<66>.resume(bytes) fails TooLarge { size: 67, capacity: 66 }
 }
 
@@ -52,8 +52,8 @@ test "a log in the first format is refused if anything follows it" {
   expect BedLog<320>.resume(bytes) fails Damaged.impossible_value
 }
 
-test "the same log in the present format may be followed by anything" {
-  page = concat([try codec.from_hex(saved), [u8(0xff); 500]])
+test "the same log in the plain format may be followed by anything" {
+  page = concat([try codec.from_hex(saved_in_plain_format), [u8(0xff); 500]])
   expect soilcurve.read(page).readings().count() == 717
 }
 
@@ -75,12 +75,13 @@ test "a saved state still resumes, and goes on as if the log had never stopped" 
   expect resumed.bytes() == steady.bytes()
 }
 
-// It has a soak step, a gap, and a ramp with some waterings. It ends partway up a third soaking.
-const saved_with_soak_step = "d40000370000000000000e10000a001e005000088791b674516ed9aaa88494afc368"
+// This has the soak format, a gap, and a ramp with some waterings. It ends partway up a third
+// soaking.
+const saved_in_soak_format = "d40000370000000000000e10000a001e005000088791b674516ed9aaa88494afc368"
   + "ce321ad2ecc0a924100008bbf001812e0e01c77e10"
 
 test "a saved log with a soak step still reads the same, and goes on up its climb" {
-  var log = BedLog<320>.resume(try codec.from_hex(saved_with_soak_step))
+  var log = BedLog<320>.resume(try codec.from_hex(saved_in_soak_format))
   var weighted_sum = 0
   for at, reading in log.history().readings().list() {
     weighted_sum += (at + 1) * Int(reading.moisture)
