@@ -1,5 +1,5 @@
 // Stores a bed's soil moisture as waterings and drying curves, so that a season fits in a few
-// hundred bytes. README.md shows how to use it, and frame.stet describes the bytes.
+// hundred bytes. README.md shows how to use it, and formats.stet describes the bytes.
 
 pub module
 
@@ -7,38 +7,22 @@ must only panic explicitly
 
 import ./codes
 import ./curve
+import ./decay
 import ./entries
 import ./frame { body_start }
 import ./half_lives
 import ./history
 import ./layout { Contents, Outline }
+import ./ramp
 import ./recorder { Recorder }
 import ./settings
+import ./soaking_spec
 import ./soakings
 import ./state
-import ./soaking_spec
-import ./ramp
-import ./decay
 import ./waterings
 import ./wobble
 
 part proofs/soilcurve
-
-pub type Line = curve.Line
-
-pub type Band = curve.Band
-
-pub type Wobble = wobble.Wobble
-
-pub type Rate = decay.Rate
-
-pub type Steps = curve.Steps
-
-pub type Ramp = ramp.Ramp
-
-pub type Curve = curve.Curve
-
-pub type Soak = soaking_spec.Soak
 
 pub type Settings = settings.Settings
 pub type Interval = settings.Interval
@@ -328,3 +312,15 @@ pub fn read(bytes: [u8]) -> History fails Damaged {
 
   history.read(bytes)
 }
+
+// Users needn't know these types, and no call above takes or returns one. They're public only
+// because Stet exports each type that a public one mentions. The proofs about a History and its
+// Soakings mention Soak and Curve, and a Curve mentions the rest.
+pub type Soak = soaking_spec.Soak
+pub type Curve = curve.Curve
+pub type Band = curve.Band
+pub type Line = curve.Line
+pub type Steps = curve.Steps
+pub type Ramp = ramp.Ramp
+pub type Rate = decay.Rate
+pub type Wobble = wobble.Wobble
