@@ -162,22 +162,65 @@ pub fn by_day(readings: [Reading]) -> List<Reading> {
   readings.filter(reading => 7 <= hour_of_day(reading) <= 19)
 }
 
-// Resumes from the log alone, before each hour that's a multiple of `restart_hours`.
-pub fn logged(
+// Returns a reading for each hour, and misses those that are none.
+pub fn each_hour(levels: [u16?]) -> List<Reading> {
+  var readings = List<Reading>()
+  for hours, level in levels {
+    if level is some(moisture) { readings.push(Reading { time: u32(hours * hour), moisture }) }
+  }
+
+  readings
+}
+
+// Fails if the readings don't fit. It resumes from the log alone, before each hour that's a
+// multiple of `restart_hours`.
+pub fn logged_in<capacity>(
   readings: [Reading],
   restart_hours: Int? = none,
   settings: Settings = hourly,
-) -> BedLog<8192> {
-  var log = BedLog<8192>.new(settings)
+) -> BedLog<capacity> {
+  var log = BedLog<capacity>.new(settings)
   for reading in readings {
     if restart_hours is some(period) and Int(reading.time) / hour % period == 0 {
-      log = BedLog<8192>.resume(log.bytes())
+      log = BedLog<capacity>.resume(log.bytes())
     }
 
     log.record(reading.time, reading.moisture)
   }
 
   log
+}
+
+// The same, with room to spare.
+pub fn logged(
+  readings: [Reading],
+  restart_hours: Int? = none,
+  settings: Settings = hourly,
+) -> BedLog<8192> {
+  logged_in<8192>(readings, restart_hours, settings)
+}
+
+pub type Restart = stay_on | with_state | from_bytes
+
+// The logger loses its memory, and goes on from what it saved.
+pub fn restarted<capacity>(
+  log: BedLog<capacity>,
+  restart: Restart = :with_state,
+) -> BedLog<capacity> {
+  match restart {
+    :stay_on => log
+    :with_state => BedLog<capacity>.resume_with_state(log.bytes(), log.state())
+    :from_bytes => BedLog<capacity>.resume(log.bytes())
+  }
+}
+
+pub fn watering_hours<capacity>(log: BedLog<capacity>) -> List<Int> {
+  log.history().waterings().map(watering => Int(watering.time) / hour)
+}
+
+// Returns the hours of each soaking's foot and top.
+pub fn soaking_hours<capacity>(log: BedLog<capacity>) -> List<(Int, Int)> {
+  log.history().soakings().map(found => (Int(found.foot.time) / hour, Int(found.top.time) / hour))
 }
 
 pub type Gaps = unbroken | nights | all_but_noon | a_third_at_random

@@ -1,35 +1,23 @@
 import soilcurve { BedLog, Reading, Settings }
-import ./helpers { Event, drip, expect_holds, hour, hourly, readings_of, soaked }
-
-type Restart = stay_on | with_state | from_bytes
-
-fn after<capacity>(restart: Restart, log: BedLog<capacity>) -> BedLog<capacity> {
-  match restart {
-    :stay_on => log
-    :with_state => BedLog<capacity>.resume_with_state(log.bytes(), log.state())
-    :from_bytes => BedLog<capacity>.resume(log.bytes())
-  }
+import ./helpers {
+  Event, Restart, drip, expect_holds, hour, hourly, logged, readings_of, restarted, soaked,
+  soaking_hours,
 }
 
-fn logged(readings: [(Int, Int)]) -> BedLog<320> {
-  var log = BedLog<320>.new(hourly)
-  for (hours, moisture) in readings { log.record(u32(hours * hour), u16(moisture)) }
-  log
-}
-
-fn soaking_hours(log: BedLog<320>) -> List<(u32, u32)> {
-  log.history().soakings().map(soaking => (soaking.foot.time / hour, soaking.top.time / hour))
+// Returns a reading for each hour and moisture.
+fn at_hours(pairs: [(Int, Int)]) -> List<Reading> {
+  pairs.map(((hours, moisture)) => Reading { time: u32(hours * hour), moisture: u16(moisture) })
 }
 
 test "a repeat succeeds, and leaves the bytes and the state as they were" {
-  log = logged([(0, 212), (1, 210), (1, 210), (2, 207)])
-  plain = logged([(0, 212), (1, 210), (2, 207)])
+  log = logged(at_hours([(0, 212), (1, 210), (1, 210), (2, 207)]))
+  plain = logged(at_hours([(0, 212), (1, 210), (2, 207)]))
   expect log.history().readings().count() == 3 and log.bytes().size == 25
   expect log.bytes() == plain.bytes() and log.state() == plain.state()
 }
 
 test "a watering that's repeated is listed once" {
-  log = logged([(0, 200), (1, 200), (2, 260), (2, 260), (2, 260), (2, 260), (3, 250)])
+  log = logged(at_hours([(0, 200), (1, 200), (2, 260), (2, 260), (2, 260), (2, 260), (3, 250)]))
   expect log.history().waterings().map(watering => watering.time / hour) == [2]
   expect soaking_hours(log) == [(1, 2)]
 }
@@ -39,7 +27,7 @@ test "repeats don't break a climb, even across restarts" {
   var log = BedLog<320>.new(soaked)
   for hours, moisture in [200, 215, 230, 245, 240] {
     for _ in 0..2 {
-      log = after(restart, log)
+      log = restarted(log, restart)
       log.record(u32(hours * hour), u16(moisture))
     }
   }
@@ -49,7 +37,7 @@ test "repeats don't break a climb, even across restarts" {
 }
 
 test "only the last reading's time can be repeated" {
-  var log = logged([(0, 200), (1, 200), (3, 200)])
+  var log = logged(at_hours([(0, 200), (1, 200), (3, 200)]))
   for time in [hour, 2 * hour, 3 * hour - 1] { expect log.record(u32(time), 200) fails :too_early }
   expect log.record(3 * hour + 1, 200) fails :off_schedule
   expect log.record(3 * hour, 200) succeeds
@@ -82,7 +70,7 @@ test "a season with each reading repeated after a restart takes the same bytes" 
   for reading in drip(8) {
     once.record(reading.time, reading.moisture)
     twice.record(reading.time, reading.moisture)
-    twice = after(:with_state, twice)
+    twice = restarted(twice)
     twice.record(reading.time, reading.moisture)
   }
 
@@ -110,7 +98,7 @@ test "the last second of the clock can be repeated" {
 
 // It's compared with the real reading, so even the moisture that the log gives back may be refused.
 test "a repeat with any other moisture is refused, and the first reading stands" {
-  var log = after(each(Restart.all), logged([(0, 212), (1, 210)]))
+  var log = restarted(logged(at_hours([(0, 212), (1, 210)])), each(Restart.all))
   before = log
   expect log.history().moisture_at(hour) != 210
   for moisture in 0..=65535 {
@@ -127,7 +115,7 @@ fn expect_repeats_change_nothing<capacity>(settings: Settings, events: [Event], 
   for reading in readings_of(settings, events).first_items(100) {
     once.record(reading.time, reading.moisture) catch :full {}
     twice.record(reading.time, reading.moisture) catch :full {}
-    (once, twice) = (after(restart, once), after(restart, twice))
+    (once, twice) = (restarted(once, restart), restarted(twice, restart))
     if once.is_full() {
       expect twice.record(reading.time, reading.moisture) fails :full
     } else {

@@ -1,24 +1,18 @@
 import math
-import soilcurve { BedLog, Reading, Settings }
+import soilcurve { Reading, Settings }
 import ../demo/garden { day }
-import ./helpers { expect_holds, hour, hourly }
-
-fn logged(readings: [Reading], settings: Settings = hourly) -> BedLog<2048> {
-  var log = BedLog<2048>.new(settings)
-  for reading in readings { log.record(reading.time, reading.moisture) }
-  log
-}
+import ./helpers { expect_holds, hour, hourly, logged_in }
 
 test "a whole season comes back from a few hundred bytes" {
   readings = garden.season(garden.soils[each(0..3)], 180, hour, each(1..=3))
-  log = logged(readings)
+  log = logged_in<2048>(readings)
   expect_holds(log.history(), readings)
   expect log.bytes().size <= 360
 }
 
 test "the drying half-life is near the soil's own" {
   soil = garden.soils[each(0..3)]
-  log = logged(garden.season(soil, 180, hour, each(1..=3)))
+  log = logged_in<2048>(garden.season(soil, 180, hour, each(1..=3)))
   true_drying = F64(2).ln() / soil.daily_loss * F64(day)
   expect 0.75 < F64(try log.history().half_lives().drying) / true_drying < 1.25
 }
@@ -28,7 +22,11 @@ test "at a tolerance of 0.5%, the draining half-life tells the soils apart" {
   seed = each(1..=3)
   var draining = List<Int>()
   for soil in garden.soils {
-    log = logged(garden.season(soil, 180, hour, seed), Settings { ..hourly, tolerance: 5 })
+    log = logged_in<2048>(garden.season(soil, 180, hour, seed), settings: Settings {
+      ..hourly,
+      tolerance: 5,
+    })
+
     draining.push(try log.history().half_lives().draining)
   }
 
@@ -44,7 +42,7 @@ test "a daily wobble of three times the tolerance costs little once it's learned
     }
   })
 
-  log = logged(readings)
+  log = logged_in<2048>(readings)
   expect_holds(log.history(), readings)
-  expect log.bytes().size - logged(readings[..30 * 24]).bytes().size <= 10
+  expect log.bytes().size - logged_in<2048>(readings[..30 * 24]).bytes().size <= 10
 }

@@ -1,60 +1,50 @@
 import soilcurve { BedLog, HalfLives, Reading, Settings }
-import ./helpers { Event, drip, expect_holds, fall, hour, hourly, readings_of, sensed, soaked }
-
-// Records one reading an hour, and misses those that are none.
-fn logged(settings: Settings, levels: [u16?]) -> BedLog<512> {
-  var log = BedLog<512>.new(settings)
-  for hours, level in levels {
-    if level is some(moisture) { log.record(u32(hours * hour), moisture) }
-  }
-
-  log
-}
-
-// Returns the hours of each soaking's foot and top.
-fn soaking_hours<capacity>(log: BedLog<capacity>) -> List<(Int, Int)> {
-  log.history().soakings().map(found => (Int(found.foot.time) / hour, Int(found.top.time) / hour))
-}
-
-fn watering_hours<capacity>(log: BedLog<capacity>) -> List<Int> {
-  log.history().waterings().map(watering => Int(watering.time) / hour)
+import ./helpers {
+  Event, drip, each_hour, expect_holds, fall, hour, hourly, logged, logged_in, readings_of, sensed,
+  soaked, soaking_hours, watering_hours,
 }
 
 test "with no soak step, or one above the threshold, a run of waterings is one soaking" {
-  log = logged(each(hourly, Settings { ..hourly, soak_step: 50 }), [200, 210, 260, 300, 312, 305])
+  log = logged(each_hour([200, 210, 260, 300, 312, 305]), settings: each(hourly, Settings {
+    ..hourly,
+    soak_step: 50,
+  }))
+
   expect watering_hours(log) == [2, 3] and soaking_hours(log) == [(1, 3)]
 }
 
 test "missing readings don't break such a run, but a level one does" {
-  expect soaking_hours(logged(hourly, [200, none, 260, none, none, 300, 300, 400]))
+  expect soaking_hours(logged(each_hour([200, none, 260, none, none, 300, 300, 400])))
     == [(0, 5), (6, 7)]
 }
 
 test "a log with no rise has no soakings" {
-  expect soaking_hours(logged(hourly, [])) == [] and soaking_hours(logged(hourly, [900, 100])) == []
+  expect soaking_hours(logged(each_hour([]))) == []
+    and soaking_hours(logged(each_hour([900, 100]))) == []
 }
 
 test "a climb is a soaking if it passes the threshold, whatever the tolerance" {
   settings = Settings { ..soaked, tolerance: each(u16(10), 0, 100) }
-  log = logged(settings, [200, 200, 208, 220, 235, 250, 250, 240])
+  log = logged(each_hour([200, 200, 208, 220, 235, 250, 250, 240]), settings: settings)
   expect soaking_hours(log) == [(2, 5)] and watering_hours(log) == []
-  expect soaking_hours(logged(settings, [200, 210, 220, 230, 225])) == []
-  expect soaking_hours(logged(settings, [200, 210, 220, 231, 225])) == [(0, 3)]
+  expect soaking_hours(logged(each_hour([200, 210, 220, 230, 225]), settings: settings)) == []
+  expect soaking_hours(logged(each_hour([200, 210, 220, 231, 225]), settings: settings)) == [(0, 3)]
 }
 
 test "a soaking takes in the gentler steps around its waterings" {
-  log = logged(soaked, [200, 210, 260, 300, 312, 305])
+  log = logged(each_hour([200, 210, 260, 300, 312, 305]), settings: soaked)
   expect watering_hours(log) == [2, 3] and soaking_hours(log) == [(0, 4)]
 }
 
 test "a rise of just the soak step ends a climb" {
   levels: List<u16?> = [200, 220, 240, 248, 268, 288]
-  expect soaking_hours(logged(soaked, levels)) == [(0, 2), (3, 5)]
-  expect soaking_hours(logged(Settings { ..soaked, soak_step: 0 }, levels)) == [(0, 5)]
+  expect soaking_hours(logged(each_hour(levels), settings: soaked)) == [(0, 2), (3, 5)]
+  expect soaking_hours(logged(each_hour(levels), settings: Settings { ..soaked, soak_step: 0 }))
+    == [(0, 5)]
 }
 
 test "missing readings don't break a climb, and stay missing" {
-  log = logged(soaked, [200, 200, 215, none, none, 230, 245, 240])
+  log = logged(each_hour([200, 200, 215, none, none, 230, 245, 240]), settings: soaked)
   expect soaking_hours(log) == [(1, 6)]
   expect log.history().moisture_at(3 * hour) is none and log.history().moisture_at(4 * hour) is none
 }
@@ -89,9 +79,9 @@ test "after each reading, a log lists just the soakings so far, however often it
   }
 }
 
-fn recorded<capacity>(settings: Settings, readings: [Reading]) -> BedLog<capacity> {
-  var log = BedLog<capacity>.new(settings)
-  for reading in readings { log.record(reading.time, reading.moisture) }
+// Logs the readings, and expects them all back.
+fn checked_log<capacity>(settings: Settings, readings: [Reading]) -> BedLog<capacity> {
+  log = logged_in<capacity>(readings, settings: settings)
   expect_holds(log.history(), readings)
   log
 }
@@ -105,23 +95,23 @@ test "a season of slow drips fits, and lists each one once" {
     == [225, 224, 246, 268, 290, 312, 334, 356, 378, 400, 382]
   (soak_hours, interval, plain_size) = each((8, hour, 948), (2, hour / 4, 1032))
   readings = drip(soak_hours, interval)
-  log = recorded<320>(Settings { ..soaked, interval: u32(interval) }, readings)
+  log = checked_log<320>(Settings { ..soaked, interval: u32(interval) }, readings)
   expect watering_hours(log) == [] and soaking_hours(log) == every_fourth_day(96 - soak_hours)
-  expect recorded<2048>(Settings { ..hourly, interval: u32(interval) }, readings).bytes().size
+  expect checked_log<2048>(Settings { ..hourly, interval: u32(interval) }, readings).bytes().size
     == plain_size
 }
 
 test "so does a season of three-hour soaks, with each of their waterings" {
-  (log, plain) = (recorded<320>(soaked, drip(3)), recorded<512>(hourly, drip(3)))
+  (log, plain) = (checked_log<320>(soaked, drip(3)), checked_log<512>(hourly, drip(3)))
   expect watering_hours(log).size == 135 and soaking_hours(log) == every_fourth_day(93)
   expect plain.bytes().size == 377
   expect watering_hours(plain) == watering_hours(log) and soaking_hours(plain) == soaking_hours(log)
 }
 
 test "a steady soak of any length costs little more than a sudden watering" {
-  sudden = recorded<180>(soaked, sensed(4321, hours => fall(F64(hours % 96))))
+  sudden = checked_log<180>(soaked, sensed(4321, hours => fall(F64(hours % 96))))
   expect watering_hours(sudden).size == 45 and soaking_hours(sudden) == every_fourth_day(95)
-  expect recorded<320>(soaked, drip(each(1..=16))).bytes().size <= sudden.bytes().size + 45 * 2
+  expect checked_log<320>(soaked, drip(each(1..=16))).bytes().size <= sudden.bytes().size + 45 * 2
 }
 
 fn expect_fills<capacity>(readings: [Reading]) {
@@ -160,19 +150,19 @@ test "a log of each capacity up to 100 fills up, and lists the soakings of what 
 }
 
 test "a restart from the log alone costs nothing partway up a steady soak" {
-  var log = recorded<64>(soaked, drip(8)[..=89])
+  var log = checked_log<64>(soaked, drip(8)[..=89])
   for reading in drip(8)[90..=96] {
     log = BedLog<64>.resume(log.bytes())
     log.record(reading.time, reading.moisture)
   }
 
-  expect log.bytes() == recorded<64>(soaked, drip(8)[..=96]).bytes()
+  expect log.bytes() == checked_log<64>(soaked, drip(8)[..=96]).bytes()
 }
 
 test "one soaking can climb the sensor's whole range, a unit at a time" {
   settings = Settings { ..hourly, interval: 1, tolerance: each(u16(0), 10), soak_step: 0 }
   readings = List.filled_by(65536, at => Reading { time: u32(at), moisture: u16(at) })
-  expect recorded<4096>(settings, readings).history().soakings().count() == 1
+  expect checked_log<4096>(settings, readings).history().soakings().count() == 1
 }
 
 // Each bit of `steps` says whether one is a watering, in turn.
@@ -183,7 +173,7 @@ test "a steady soak keeps each watering when its steps are about the threshold" 
     levels.push(level)
   }
 
-  log = logged(soaked, levels)
+  log = logged_in<512>(each_hour(levels), settings: soaked)
   expect watering_hours(log)
     == List.filled_by(32, at => at + 1).filter(at => (steps >> (at - 1)) % 2 == 1)
   expect soaking_hours(log) == [(0, 32)]
@@ -191,8 +181,8 @@ test "a steady soak keeps each watering when its steps are about the threshold" 
 
 test "and takes at most two bytes more for that" {
   (mixed, even) = (
-    logged(soaked, [200, 230, 261, 291, 322, 352, 383]),
-    logged(soaked, [200, 230, 260, 290, 320, 350, 380]),
+    logged(each_hour([200, 230, 261, 291, 322, 352, 383]), settings: soaked),
+    logged(each_hour([200, 230, 260, 290, 320, 350, 380]), settings: soaked),
   )
   expect watering_hours(mixed) == [2, 4, 6] and mixed.bytes().size <= even.bytes().size + 2
 }

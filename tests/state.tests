@@ -1,11 +1,6 @@
 import soilcurve { BadState, BedLog, Damaged, Settings, TooLarge }
 import ../demo/garden
-import ./helpers { Event, drip, hour, hourly, readings_of, season, soaked }
-
-// The logger loses its memory, and goes on from what it saved.
-fn restarted<capacity>(log: BedLog<capacity>) -> BedLog<capacity> {
-  BedLog<capacity>.resume_with_state(log.bytes(), log.state())
-}
+import ./helpers { Event, drip, hour, hourly, logged_in, readings_of, restarted, season, soaked }
 
 test "a logger that powers off between readings still fits its season" {
   var steady = BedLog<320>.new(hourly), solar = BedLog<320>.new(hourly)
@@ -70,9 +65,7 @@ test "an empty log and a full one resume with their states" {
 }
 
 fn after_hour(last: Int, settings: Settings = hourly) -> BedLog<320> {
-  var log = BedLog<320>.new(settings)
-  for reading in season(240)[..=last] { log.record(reading.time, reading.moisture) }
-  log
+  logged_in<320>(season(240)[..=last], settings: settings)
 }
 
 test "a state that's cut short or has a bit flipped is refused" {

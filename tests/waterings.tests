@@ -1,40 +1,27 @@
 import soilcurve { HalfLives, BedLog, History, Settings }
-import ./helpers { Event, hour, hourly, readings_of, soaked }
-
-// Records one reading an hour, and misses those that are none.
-fn logged(settings: Settings, levels: [u16?]) -> BedLog<512> {
-  var log = BedLog<512>.new(settings)
-  for hours, level in levels {
-    if level is some(moisture) { log.record(u32(hours * hour), moisture) }
-  }
-
-  log
-}
-
-fn watering_hours(settings: Settings, levels: [u16?]) -> List<Int> {
-  log = logged(settings, levels)
-  log.history().waterings().map(watering => Int(watering.time) / hour)
+import ./helpers {
+  Event, each_hour, hour, hourly, logged, logged_in, readings_of, soaked, watering_hours,
 }
 
 test "a rise has to be above the threshold" {
-  expect watering_hours(hourly, [200, 230, 230, 261, 261]) == [3]
+  expect watering_hours(logged(each_hour([200, 230, 230, 261, 261]))) == [3]
 }
 
 test "the first reading, a fall and a slow rise aren't waterings" {
-  expect watering_hours(hourly, [900, 100, 120, 140, 160, 180]).is_empty()
+  expect watering_hours(logged(each_hour([900, 100, 120, 140, 160, 180]))).is_empty()
 }
 
 test "each step of a long soak keeps its time" {
-  expect watering_hours(hourly, [200, 250, 300, 350, 340]) == [1, 2, 3]
+  expect watering_hours(logged(each_hour([200, 250, 300, 350, 340]))) == [1, 2, 3]
 }
 
 test "a tolerance that's wider than the threshold hides no watering" {
   loose = Settings { ..hourly, tolerance: 100, watering_threshold: 2 }
-  expect watering_hours(loose, [200, 203, 202, 204, 207]) == [1, 4]
+  expect watering_hours(logged(each_hour([200, 203, 202, 204, 207]), settings: loose)) == [1, 4]
 }
 
 test "a rise across missing readings says how long it went unseen" {
-  log = logged(hourly, [200, 199, none, none, 300])
+  log = logged(each_hour([200, 199, none, none, 300]))
   [watering] = log.history().waterings().list() else panic("there's one")
   expect watering.previous_time == hour and watering.time == 4 * hour
 }
@@ -56,7 +43,7 @@ test "each watering has its own half-lives" {
   var levels: List<u16?> = [100]
   for _ in 0..3 { levels += cycle(1.0, 48.0) }
   for _ in 0..3 { levels += cycle(4.0, 108.0) }
-  log = logged(Settings { ..hourly, tolerance: 3 }, levels)
+  log = logged_in<512>(each_hour(levels), settings: Settings { ..hourly, tolerance: 3 })
   found = log.history().waterings().map(watering => watering.half_lives)
   expect found.size == 6
   expect is_about(found[2].draining, 1) and is_about(found[2].drying, 48)
@@ -68,9 +55,9 @@ test "each watering has its own half-lives" {
 
 test "a rate that wasn't seen isn't reported" {
   unknown = HalfLives { draining: none, drying: none }
-  expect logged(hourly, []).history().half_lives() == unknown
-  expect logged(hourly, [200, 400]).history().half_lives() == unknown
-  expect logged(hourly, List<u16?>.filled(2000, 300)).history().half_lives() == unknown
+  expect logged(each_hour([])).history().half_lives() == unknown
+  expect logged(each_hour([200, 400])).history().half_lives() == unknown
+  expect logged_in<512>(each_hour(List<u16?>.filled(2000, 300))).history().half_lives() == unknown
 }
 
 test "a bed that stays dry, stays level or only gets wetter has no drying half-life" {
@@ -81,7 +68,7 @@ test "a bed that stays dry, stays level or only gets wetter has no drying half-l
     List<u16?>.filled_by(2000, hours => u16(if hours == 0 { 200 } else { 400 })),
   )
 
-  expect logged(hourly, levels).history().half_lives().drying is none
+  expect logged_in<512>(each_hour(levels)).history().half_lives().drying is none
 }
 
 test "a soak that pauses for a few minutes has no draining half-life" {
@@ -93,7 +80,7 @@ test "a soak that pauses for a few minutes has no draining half-life" {
 test "a bed that stood dry for two months before it was planted has its own half-life" {
   var levels = List<u16?>.filled(60 * 24, hourly.dry)
   for _ in 0..7 { levels += cycle(1.0, 24.0) }
-  expect is_about(logged(hourly, levels).history().half_lives().drying, 24)
+  expect is_about(logged_in<512>(each_hour(levels)).history().half_lives().drying, 24)
 }
 
 fn expect_no_half_lives(history: History) {
@@ -137,6 +124,10 @@ test "standing dry for any time doesn't change the drying half-life" (days: u8, 
   (drying_hours, tolerance) = each((24, 10), (48, 10), (276, 3))
   var levels = List<u16?>.filled(Int(days) * 24, hourly.dry - below_dry % 80)
   for _ in 0..7 { levels += cycle(1.0, F64(drying_hours)) }
-  log = logged(Settings { ..hourly, tolerance: u16(tolerance) }, levels)
+  log = logged_in<512>(each_hour(levels), settings: Settings {
+    ..hourly,
+    tolerance: u16(tolerance),
+  })
+
   expect is_about(log.history().half_lives().drying, drying_hours)
 }
