@@ -6,13 +6,10 @@ import ./codes { Reader }
 import ./entries
 import ./layout { Ending, Prefix }
 
-// Makes a log that no logger wrote, from as many entries as can be read out of random bits. It has
-// the right checksum, so it gets further than damaged bytes do.
-fn forged(settings: Settings, seed: u32) -> List<u8> {
-  var rng = random.new(seed)
-  var bytes = rng.bytes(200)
-  layout.write_header(edit bytes, settings)
-  var reader = Reader.new(bytes[..150], layout.entries_start(settings))
+// Reads as many of a body's entries as it can. Returns the bed that has learned from them, and the
+// bit at which they end.
+fn read_entries(body: [u8], settings: Settings) -> (Bed, Size) {
+  var reader = Reader.new(body, layout.entries_start(settings))
   var bed = Bed.new(), end = reader.position
   loop {
     next = entries.read(edit reader, settings, bed) catch _ { break }
@@ -20,6 +17,16 @@ fn forged(settings: Settings, seed: u32) -> List<u8> {
     end = reader.position
   }
 
+  (bed, end)
+}
+
+// Makes a log that no logger wrote, from as many entries as can be read out of random bits. It has
+// the right checksum, so it gets further than damaged bytes do.
+fn forged(settings: Settings, seed: u32) -> List<u8> {
+  var rng = random.new(seed)
+  var bytes = rng.bytes(200)
+  layout.write_header(edit bytes, settings)
+  (bed, end) = read_entries(bytes[..150], settings)
   last_moisture = bed.last.map(last => last.moisture_at(settings, last.end)) else 0
   ending = Ending {
     is_full: false,
@@ -136,15 +143,7 @@ fn lengthened(short: [u8], settings: Settings, bit: Size, seed: u32) -> List<u8>
   var rng = random.new(seed)
   var body = concat([short[1..], rng.bytes(100)])
   body[bit / 8] ^= u8(0x80) >> (bit % 8)
-  var reader = Reader.new(body[..body.size - 10], layout.entries_start(settings))
-  var bed = Bed.new()
-  var end = 0
-  loop {
-    next = entries.read(edit reader, settings, bed) catch _ { break }
-    bed.learn(settings, next else break)
-    end = reader.position
-  }
-
+  (bed, end) = read_entries(body[..body.size - 10], settings)
   if end < 8 * short.size { return none }
   last = try bed.last
   ending = Ending { is_full: false, last_moisture: last.moisture_at(settings, last.end) }

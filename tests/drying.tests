@@ -1,45 +1,43 @@
 import soilcurve { BedLog, HalfLives, History, Reading, Settings }
 import ../demo/garden
 import ./helpers {
-  Gaps, Period, by_day, drip, fall, hour, hour_of_day, hourly, left_after, logged, season, sensed,
-  soaked, wave, with_gaps,
+  Gaps, Period, by_day, drip, expect_about, fall, hour, hour_of_day, hourly, left_after, logged,
+  season, sensed, soaked, wave, with_gaps,
 }
 
 fn spell(half_life: Int) -> List<Reading> {
   sensed(240, hours => 80.0 + 300.0 * left_after(hours, half_life))
 }
 
-fn expect_about(half_lives: HalfLives, hours: Int) {
-  expect half_lives.drying is not none
-  expect 0.75 <= F64(try half_lives.drying) / F64(hours * hour) <= 1.25
-}
-
 test "a dry spell has its half-life when the nights are missing" {
   half_life = each(120, 240)
-  expect_about(logged(by_day(spell(half_life))).history().half_lives(), half_life)
+  expect_about(logged(by_day(spell(half_life))).history().half_lives().drying, half_life)
 }
 
 test "a dry spell has its half-life with one reading a day" {
   readings = spell(120).filter(reading => hour_of_day(reading) == 12)
   expect readings.map(reading => reading.moisture)
     == [360, 324, 292, 265, 241, 220, 202, 186, 172, 160]
-  expect_about(logged(readings).history().half_lives(), 120)
+  expect_about(logged(readings).history().half_lives().drying, 120)
 }
 
 test "a season and each of its waterings have a half-life when the nights are missing" {
   log = logged(by_day(season(120)))
-  expect_about(log.history().half_lives(), 120)
+  expect_about(log.history().half_lives().drying, 120)
   expect log.history().waterings().count() == 44
   for watering in log.history().waterings() { expect watering.half_lives.drying is not none }
 }
 
 test "a restart each day doesn't change the drying half-life" {
   half_life = each(168, 240)
-  expect_about(logged(season(half_life), restart_hours: 24).history().half_lives(), half_life)
+  expect_about(
+    logged(season(half_life), restart_hours: 24).history().half_lives().drying,
+    half_life,
+  )
 }
 
 test "a bed whose curves keep the starting rate still has its own half-life" {
-  expect_about(logged(season(240, first_age: 78)).history().half_lives(), 240)
+  expect_about(logged(season(240, first_age: 78)).history().half_lives().drying, 240)
 }
 
 test "a level bed has no half-lives when the nights are missing" {
@@ -48,13 +46,13 @@ test "a level bed has no half-lives when the nights are missing" {
 }
 
 type HalfLife = Int where 48 <= it <= 400
-type CycleHours = Int where 96 <= it <= 200
+type LongCycleHours = Int where 96 <= it <= 200
 type Excess = Int where 0 <= it <= 200
 
 // The tolerance is small beside each fall, so the stored readings do show the half-life.
 test "however the readings are broken up, each watering has the bed's own half-life" (
   half_life: HalfLife,
-  cycle: CycleHours,
+  cycle: LongCycleHours,
   excess: Excess,
   gaps: Gaps,
   restart_hours: Period?,
@@ -66,9 +64,9 @@ test "however the readings are broken up, each watering has the bed's own half-l
   })
 
   log = logged(with_gaps(readings, gaps, seed), restart_hours, Settings { ..hourly, tolerance: 3 })
-  expect_about(log.history().half_lives(), half_life)
+  expect_about(log.history().half_lives().drying, half_life)
   expect log.history().waterings().count() == 4
-  for watering in log.history().waterings() { expect_about(watering.half_lives, half_life) }
+  for watering in log.history().waterings() { expect_about(watering.half_lives.drying, half_life) }
 }
 
 test "a stored fall of over twice the tolerance is seen after 36 hours, however it's broken up" (
@@ -91,7 +89,7 @@ test "a wobble of three times the tolerance isn't taken for drying, or for a sho
   half_life = each(48, 120, 240)
   readings = sensed(240, hours => 80.0 + 300.0 * left_after(hours, half_life) + 30.0 * wave(hours))
   log = logged(with_gaps(readings, each(Gaps.unbroken, :nights), 0), each(none, 1, 24))
-  expect_about(log.history().half_lives(), half_life)
+  expect_about(log.history().half_lives().drying, half_life)
 }
 
 test "water that comes too gently to be a watering doesn't hide the drying" {
@@ -108,28 +106,28 @@ test "water that comes too gently to be a watering doesn't hide the drying" {
 
   log = logged(showered, each(none, 1))
   expect log.history().waterings().count() == 0
-  expect_about(log.history().half_lives(), 105)
+  expect_about(log.history().half_lives().drying, 105)
 
   // The drip is time in which it didn't dry, so this is a mean of 0 and the bed's own speed.
-  expect_about(logged(dripped).history().half_lives(), 3 * 105)
+  expect_about(logged(dripped).history().half_lives().drying, 3 * 105)
 }
 
 test "time spent dry isn't counted, whether or not it has readings" {
   readings = sensed(100 * 24, hours => 80.0 + 300.0 * left_after(hours, 48))
   (from, to) = each((0, 0), (3, 99), (20, 99))
   kept = readings.filter(reading => not (from * 24 <= Int(reading.time) / hour < to * 24))
-  expect_about(logged(kept, each(none, 24)).history().half_lives(), 48)
+  expect_about(logged(kept, each(none, 24)).history().half_lives().drying, 48)
 }
 
 test "a bed that's dry after a gap dried at least that fast" {
   // Ten days take 320 down to the tolerance, which is five halvings.
   log = logged([Reading { time: 0, moisture: 400 }, Reading { time: 240 * hour, moisture: 80 }])
-  expect_about(log.history().half_lives(), 48)
+  expect_about(log.history().half_lives().drying, 48)
 }
 
 test "a long gap that ends dry doesn't outweigh a season" {
   readings = season(120)[..4230] + [Reading { time: 8000 * hour, moisture: 80 }]
-  expect_about(logged(readings).history().half_lives(), 120)
+  expect_about(logged(readings).history().half_lives().drying, 120)
 }
 
 test "draining isn't taken for drying" {
@@ -159,17 +157,20 @@ test "a simulated soil has its own half-life, with gaps or restarts" {
   (gaps, restart_hours) =
     each<(Gaps, Int?)>((:nights, none), (:a_third_at_random, none), (:unbroken, 24))
   log = logged(with_gaps(garden.season(soil, 180, hour, 1), gaps, 0), restart_hours)
-  expect_about(log.history().half_lives(), try (F64(2).ln() / soil.daily_loss * 24.0).to_int())
+  expect_about(
+    log.history().half_lives().drying,
+    try (F64(2).ln() / soil.daily_loss * 24.0).to_int(),
+  )
 }
 
 test "a season of slow soaks drains and dries, and so does each soaking but the last" {
   (soak_hours, interval) = each((8, hour), (2, hour / 4))
   log = logged(drip(soak_hours, interval), settings: Settings { ..soaked, interval: u32(interval) })
   expect log.history().half_lives().draining is not none
-  expect_about(log.history().half_lives(), 120)
+  expect_about(log.history().half_lives().drying, 120)
   soakings = log.history().soakings().list()
   expect soakings.size == 45
-  for soaking in soakings[..44] { expect_about(soaking.half_lives, 120) }
+  for soaking in soakings[..44] { expect_about(soaking.half_lives.drying, 120) }
   expect soakings[44].half_lives == HalfLives { draining: none, drying: none }
 }
 
@@ -182,9 +183,11 @@ test "the time spent climbing in a soaking isn't counted, even before it passes 
 
   settings = Settings { ..hourly, tolerance: 3, watering_threshold: 100, soak_step: 0 }
   log = logged(readings, each(none, 1), settings)
-  expect_about(log.history().half_lives(), 96)
+  expect_about(log.history().half_lives().drying, 96)
   expect log.history().soakings().count() == 5
-  for soaking in log.history().soakings().list()[..4] { expect_about(soaking.half_lives, 96) }
+  for soaking in log.history().soakings().list()[..4] {
+    expect_about(soaking.half_lives.drying, 96)
+  }
 }
 
 test "a soak step changes no half-life of a bed that's only watered suddenly" {
@@ -205,7 +208,7 @@ test "of a soak's three waterings, only the last has half-lives, with a soak ste
 
     expect waterings[3 * number + 2].half_lives == soaking.half_lives
     expect soaking.half_lives.draining is not none
-    expect_about(soaking.half_lives, 120)
+    expect_about(soaking.half_lives.drying, 120)
   }
 }
 
@@ -217,8 +220,8 @@ test "a gap between a soaking's foot and its first step isn't counted as drying"
   log = logged(readings + climb, settings: soaked)
   soakings = log.history().soakings().list()
   expect soakings.map(soaking => soaking.foot.time) == [0, 96 * hour]
-  expect_about(soakings[0].half_lives, 120)
-  expect_about(log.history().half_lives(), 120)
+  expect_about(soakings[0].half_lives.drying, 120)
+  expect_about(log.history().half_lives().drying, 120)
 }
 
 // Returns whether the log has a drying half-life, then each watering, and then each soaking.
@@ -256,7 +259,7 @@ test "pausing the timer once gets the bed's drying half-life" {
   expect waterings.size == 176
   expect waterings.filter(found => found.half_lives.drying is not none).map(found => found.time)
     == [2154 * hour]
-  expect_about(log.history().half_lives(), 120)
+  expect_about(log.history().half_lives().drying, 120)
 }
 
 test "it takes 36 hours to show drying, with a watering or without" {
@@ -332,7 +335,7 @@ test "a slow drip doesn't hide the drying before it" {
 
   log = logged(readings)
   expect log.history().waterings().count() == 0
-  expect_about(log.history().half_lives(), 12 * days)
+  expect_about(log.history().half_lives().drying, 12 * days)
 }
 
 type Days = Int where 5 <= it <= 12
@@ -369,7 +372,7 @@ test "however gentle water comes, the drying half-life is the mean over time" (
   kept = readings[..1] + with_gaps(readings[1..], gaps, seed)
   log = logged(kept, restart_hours, Settings { ..hourly, tolerance: each(u16(10), 3) })
   mean = 168 * waters.size / drying_hours
-  expect_about(log.history().half_lives(), mean)
+  expect_about(log.history().half_lives().drying, mean)
   expect log.history().waterings().count() == Int(is_watered)
-  for watering in log.history().waterings() { expect_about(watering.half_lives, mean) }
+  for watering in log.history().waterings() { expect_about(watering.half_lives.drying, mean) }
 }

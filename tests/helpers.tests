@@ -237,3 +237,9 @@ pub fn with_gaps(readings: [Reading], gaps: Gaps, seed: Int) -> List<Reading> {
 }
 
 pub fn wave(hours: Int) -> F64 { (F64(hours - 9) / 24.0 * math.tau).sin() }
+
+// Expects a half-life that's within `percent` of this many hours.
+pub fn expect_about(seconds: Int?, hours: Int, percent: Int = 25) {
+  expect seconds is not none
+  expect 100 * (try seconds - hours * hour).abs() <= percent * hours * hour
+}

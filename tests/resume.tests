@@ -1,15 +1,14 @@
 import soilcurve { BedLog, Settings, TooLarge }
 import ../demo/garden
-import ./helpers { Event, expect_holds, hour, hourly, readings_of, soaked }
-
-type Period = Int where 1 <= it <= 40
+import ./helpers { Event, Period, expect_holds, hour, hourly, readings_of, soaked }
 
 test "restarts lose nothing" (drawn: Settings, events: List<Event>, period: Period) {
   settings = each(drawn, hourly, soaked)
   readings = readings_of(settings, events).first_items(300)
+  readings_apart = (period - 1) % 40 + 1
   var log = BedLog<8192>.new(settings)
   for at, reading in readings {
-    if at % period == 0 {
+    if at % readings_apart == 0 {
       saved = copy log.bytes()
       log = BedLog<8192>.resume(saved)
       expect log.bytes() == saved

@@ -1,6 +1,7 @@
 import soilcurve { HalfLives, BedLog, History, Settings }
 import ./helpers {
-  Event, each_hour, hour, hourly, logged, logged_in, readings_of, soaked, watering_hours,
+  Event, each_hour, expect_about, hour, hourly, logged, logged_in, readings_of, soaked,
+  watering_hours,
 }
 
 test "a rise has to be above the threshold" {
@@ -35,10 +36,6 @@ fn cycle(draining_hours: F64, drying_hours: F64) -> List<u16?> {
   })
 }
 
-fn is_about(seconds: Int?, hours: Int) -> Bool {
-  seconds is some(found) and (found - hours * hour).abs() <= hours * hour / 5
-}
-
 test "each watering has its own half-lives" {
   var levels: List<u16?> = [100]
   for _ in 0..3 { levels += cycle(1.0, 48.0) }
@@ -46,11 +43,13 @@ test "each watering has its own half-lives" {
   log = logged_in<512>(each_hour(levels), settings: Settings { ..hourly, tolerance: 3 })
   found = log.history().waterings().map(watering => watering.half_lives)
   expect found.size == 6
-  expect is_about(found[2].draining, 1) and is_about(found[2].drying, 48)
-  expect is_about(found[5].draining, 4) and is_about(found[5].drying, 108)
+  expect_about(found[2].draining, 1, percent: 20)
+  expect_about(found[2].drying, 48, percent: 20)
+  expect_about(found[5].draining, 4, percent: 20)
+  expect_about(found[5].drying, 108, percent: 20)
 
   // The mean of the two drying speeds halves the water in 66 hours.
-  expect is_about(log.history().half_lives().drying, 66)
+  expect_about(log.history().half_lives().drying, 66, percent: 20)
 }
 
 test "a rate that wasn't seen isn't reported" {
@@ -80,7 +79,7 @@ test "a soak that pauses for a few minutes has no draining half-life" {
 test "a bed that stood dry for two months before it was planted has its own half-life" {
   var levels = List<u16?>.filled(60 * 24, hourly.dry)
   for _ in 0..7 { levels += cycle(1.0, 24.0) }
-  expect is_about(logged_in<512>(each_hour(levels)).history().half_lives().drying, 24)
+  expect_about(logged_in<512>(each_hour(levels)).history().half_lives().drying, 24, percent: 20)
 }
 
 fn expect_no_half_lives(history: History) {
@@ -129,5 +128,5 @@ test "standing dry for any time doesn't change the drying half-life" (days: u8, 
     tolerance: u16(tolerance),
   })
 
-  expect is_about(log.history().half_lives().drying, drying_hours)
+  expect_about(log.history().half_lives().drying, drying_hours, percent: 20)
 }
