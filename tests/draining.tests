@@ -1,8 +1,8 @@
 import soilcurve { BedLog, History, Reading, Settings }
 import ../demo/garden
 import ./helpers {
-  Event, Gaps, Period, hour, hourly, left_after, logged, readings_of, season, sensed, soaked, wave,
-  with_gaps,
+  Event, Gaps, Period, hour, hourly, left_after, logged, logged_each, readings_of, season, sensed,
+  soaked, wave, with_gaps,
 }
 
 const tight = Settings { ..hourly, tolerance: 5 }
@@ -150,20 +150,10 @@ test "a large excess that drains in a few hours is always seen" (cycle: CycleHou
   expect drainings_in(log.history()).size == 3
 }
 
-fn logged_each(interval: Int) -> BedLog<8192> {
-  levels = [u16(200), 400, 289, 262, 238, 218]
-  readings = List.filled_by(6, at => Reading { time: u32(at * interval), moisture: levels[at] })
-  logged(readings, settings: Settings { ..hourly, interval: u32(interval) })
-}
-
 test "readings that are over six hours apart show no draining" {
   log = logged_each(each(86_400, 43_200, 21_601))
   expect log.history().waterings().count() == 1 and log.history().soakings().count() == 1
   expect_no_draining(log.history())
-}
-
-test "one reading a day still shows drying" {
-  expect 99 * hour <= try logged_each(86_400).history().half_lives().drying <= 165 * hour
 }
 
 test "readings that are six hours apart still tell sand from clay" {
@@ -171,4 +161,10 @@ test "readings that are six hours apart still tell sand from clay" {
   sands = try draining_of(sand(1).filter(reading => reading.time % (6 * hour) == 0), settings)
   clays = try draining_of(clay(1).filter(reading => reading.time % (6 * hour) == 0), settings)
   expect sands < clays
+}
+
+test "a soak that pauses for a few minutes has no draining half-life" {
+  var log = BedLog<64>.new(Settings { ..hourly, interval: 60 })
+  for minutes, level in [200, 400, 400, 400, 500] { log.record(u32(minutes * 60), u16(level)) }
+  expect log.history().half_lives().draining is none
 }

@@ -1,8 +1,8 @@
 import soilcurve { BedLog, HalfLives, History, Reading, Settings }
 import ../demo/garden
 import ./helpers {
-  Gaps, Period, by_day, drip, expect_about, fall, hour, hour_of_day, hourly, left_after, logged,
-  season, sensed, soaked, wave, with_gaps,
+  Gaps, Period, by_day, cycle_of, drip, each_hour, expect_about, fall, hour, hour_of_day, hourly,
+  left_after, logged, logged_each, logged_in, season, sensed, soaked, wave, with_gaps,
 }
 
 fn spell(half_life: Int) -> List<Reading> {
@@ -19,6 +19,10 @@ test "a dry spell has its half-life with one reading a day" {
   expect readings.map(reading => reading.moisture)
     == [360, 324, 292, 265, 241, 220, 202, 186, 172, 160]
   expect_about(logged(readings).history().half_lives().drying, 120)
+}
+
+test "one reading a day still shows drying" {
+  expect 99 * hour <= try logged_each(86_400).history().half_lives().drying <= 165 * hour
 }
 
 test "a season and each of its waterings have a half-life when the nights are missing" {
@@ -38,11 +42,6 @@ test "a restart each day doesn't change the drying half-life" {
 
 test "a bed whose curves keep the starting rate still has its own half-life" {
   expect_about(logged(season(240, first_age: 78)).history().half_lives().drying, 240)
-}
-
-test "a level bed has no half-lives when the nights are missing" {
-  log = logged(by_day(sensed(30 * 24, _ => 300.0)))
-  expect log.history().half_lives() == HalfLives { draining: none, drying: none }
 }
 
 type HalfLife = Int where 48 <= it <= 400
@@ -110,6 +109,36 @@ test "water that comes too gently to be a watering doesn't hide the drying" {
 
   // The drip is time in which it didn't dry, so this is a mean of 0 and the bed's own speed.
   expect_about(logged(dripped).history().half_lives().drying, 3 * 105)
+}
+
+test "a bed that stays dry, stays level or only gets wetter has no drying half-life" {
+  levels = each(
+    List<u16?>.filled(2000, hourly.dry),
+    List<u16?>.filled(24, 300),
+    List<u16?>.filled_by(200, hours => u16(200 + 2 * hours)),
+    List<u16?>.filled_by(2000, hours => u16(if hours == 0 { 200 } else { 400 })),
+  )
+
+  expect logged_in<512>(each_hour(levels)).history().half_lives().drying is none
+}
+
+test "a bed that stood dry for two months before it was planted has its own half-life" {
+  var levels = List<u16?>.filled(60 * 24, hourly.dry)
+  for _ in 0..7 { levels += cycle_of(1.0, 24.0) }
+  expect_about(logged_in<512>(each_hour(levels)).history().half_lives().drying, 24, percent: 20)
+}
+
+test "standing dry for any time doesn't change the drying half-life" (days: u8, below_dry: u8) {
+  // Over four days, curves of 216 and 276 hours both fit a tolerance of 10.
+  (drying_hours, tolerance) = each((24, 10), (48, 10), (276, 3))
+  var levels = List<u16?>.filled(Int(days) * 24, hourly.dry - below_dry % 80)
+  for _ in 0..7 { levels += cycle_of(1.0, F64(drying_hours)) }
+  log = logged_in<512>(each_hour(levels), settings: Settings {
+    ..hourly,
+    tolerance: u16(tolerance),
+  })
+
+  expect_about(log.history().half_lives().drying, drying_hours, percent: 20)
 }
 
 test "time spent dry isn't counted, whether or not it has readings" {

@@ -155,6 +155,22 @@ pub fn season(half_life: Int, first_age: Int = 0) -> List<Reading> {
   })
 }
 
+// A watering and then four days, from true exponentials.
+pub fn cycle_of(draining_hours: F64, drying_hours: F64) -> List<u16?> {
+  List.filled_by(96, hours => {
+    held = 400.0 * F64(0.5).pow(F64(hours) / drying_hours)
+    excess = 200.0 * F64(0.5).pow(F64(hours) / draining_hours)
+    u16.of((80.0 + held + excess).round().to_int_clamped(0, 65535))
+  })
+}
+
+// A watering and the four readings after it, at any interval.
+pub fn logged_each(interval: Int) -> BedLog<8192> {
+  levels = [u16(200), 400, 289, 262, 238, 218]
+  readings = List.filled_by(6, at => Reading { time: u32(at * interval), moisture: levels[at] })
+  logged(readings, settings: Settings { ..hourly, interval: u32(interval) })
+}
+
 pub fn hour_of_day(reading: Reading) -> Int { Int(reading.time) / hour % 24 }
 
 // A solar logger is off at night.
