@@ -102,7 +102,7 @@ test "a bed that only dries has no draining half-life, whenever its logger start
   expect_no_draining(logged(readings, settings: each(hourly, tight)).history())
 }
 
-test "one that dries as fast, but does drain, keeps its draining half-life" {
+test "a bed that dries fast, and does drain too, keeps its draining half-life" {
   expect 2 * hour <= try draining_of(season(48, each(0, 78)), tight) <= 5 * hour
 }
 
@@ -129,7 +129,7 @@ test "steady drying is never taken for draining, however it's logged" (
   expect_no_draining(logged(with_gaps(readings, gaps, seed), restart_hours, settings).history())
 }
 
-test "nor is steady drying with a wobble, at whatever hour the bed is watered" {
+test "steady drying with a wobble isn't taken for draining, at whatever hour the bed is watered" {
   (half_life, watering_hour) = (each(48, 120), each(0..24))
   readings = sensed(30 * 24, hours => {
     80.0 + 320.0 * left_after((hours + 96 - watering_hour) % 96, half_life) + 10.0 * wave(hours)

@@ -272,14 +272,14 @@ test "a bed on a daily timer drains, but has no drying half-life" {
   expect log.history().half_lives().draining is not none
 }
 
-test "the same bed has a very long one if it's watered every fourth day" {
+test "a bed that only drains has a very long drying half-life if it's watered every fourth day" {
   levels = [380.0, 340.0, 320.0, 310.0, 305.0, 302.0]
   readings = sensed(180 * 24, hours => levels.get(hours % 96 - 18) else 300.0)
   log = logged(readings, settings: Settings { ..hourly, tolerance: each(u16(10), 0) })
   expect try log.history().half_lives().drying >= 30 * 24 * hour
 }
 
-test "pausing the timer once gets the bed's drying half-life" {
+test "pausing a daily timer once gets the bed's drying half-life" {
   log = logged(sensed(180 * 24, hours => {
     fall(F64(if 2154 <= hours <= 2273 { hours - 2154 } else { (hours + 6) % 24 }))
   }))

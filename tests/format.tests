@@ -52,7 +52,7 @@ test "a log in the first format is refused if anything follows it" {
   expect BedLog<320>.resume(bytes) fails Damaged.impossible_value
 }
 
-test "the same log in the plain format may be followed by anything" {
+test "a log in the plain format may be followed by anything" {
   page = concat([try codec.from_hex(saved_in_plain_format), [u8(0xff); 500]])
   expect soilcurve.read(page).readings().count() == 717
 }

@@ -59,7 +59,11 @@ test "a bed whose readings never fall has no half-lives" (
 
 // A rise at the same hour each day is learned as a wobble, and the curves then fall to make up for
 // it.
-test "nor has one that gets a little wetter each day" (rise: u8, hours: u8, tolerance: u8) {
+test "a bed that gets a little wetter each day has no half-lives" (
+  rise: u8,
+  hours: u8,
+  tolerance: u8,
+) {
   settings = Settings { ..hourly, tolerance: tolerance % 16, watering_threshold: 255 }
   var log = BedLog<8192>.new(settings), level = 200
   for slot in 0..30 * 24 {

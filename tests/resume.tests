@@ -2,7 +2,11 @@ import soilcurve { BedLog, Settings, TooLarge }
 import ../demo/garden
 import ./helpers { Event, Period, expect_holds, hour, hourly, readings_of, soaked }
 
-test "restarts lose nothing" (drawn: Settings, events: List<Event>, period: Period) {
+test "restarts from the log alone lose nothing" (
+  drawn: Settings,
+  events: List<Event>,
+  period: Period,
+) {
   settings = each(drawn, hourly, soaked)
   readings = readings_of(settings, events).first_items(300)
   readings_apart = (period - 1) % 40 + 1

@@ -10,7 +10,7 @@ test "a whole season comes back from a few hundred bytes" {
   expect log.bytes().size <= 360
 }
 
-test "the drying half-life is near the soil's own" {
+test "a season's drying half-life is near the soil's own" {
   soil = garden.soils[each(0..3)]
   log = logged_in<2048>(garden.season(soil, 180, hour, each(1..=3)))
   true_drying = F64(2).ln() / soil.daily_loss * F64(day)

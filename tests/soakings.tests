@@ -13,7 +13,7 @@ test "with no soak step, or one above the threshold, a run of waterings is one s
   expect watering_hours(log) == [2, 3] and soaking_hours(log) == [(1, 3)]
 }
 
-test "missing readings don't break such a run, but a level one does" {
+test "missing readings don't break a run of waterings, but a level reading does" {
   expect soaking_hours(logged(each_hour([200, none, 260, none, none, 300, 300, 400])))
     == [(0, 5), (6, 7)]
 }
@@ -101,7 +101,7 @@ test "a season of slow drips fits, and lists each one once" {
     == plain_size
 }
 
-test "so does a season of three-hour soaks, with each of their waterings" {
+test "a season of three-hour soaks fits, and lists each one and its waterings" {
   (log, plain) = (checked_log<320>(soaked, drip(3)), checked_log<512>(hourly, drip(3)))
   expect watering_hours(log).size == 135 and soaking_hours(log) == every_fourth_day(93)
   expect plain.bytes().size == 377
@@ -179,7 +179,7 @@ test "a steady soak keeps each watering when its steps are about the threshold" 
   expect soaking_hours(log) == [(0, 32)]
 }
 
-test "and takes at most two bytes more for that" {
+test "a steady soak takes at most two bytes more when only some of its steps are waterings" {
   (mixed, even) = (
     logged(each_hour([200, 230, 261, 291, 322, 352, 383]), settings: soaked),
     logged(each_hour([200, 230, 260, 290, 320, 350, 380]), settings: soaked),

@@ -14,7 +14,7 @@ test "a logger that powers off between readings still fits its season" {
   expect solar.bytes().size == 134 and not solar.is_full()
 }
 
-test "so does one whose water soaks in slowly" {
+test "a logger that powers off between readings still fits a season of slow soaks" {
   var steady = BedLog<320>.new(soaked), solar = BedLog<320>.new(soaked)
   for reading in drip(8) {
     solar = restarted(solar)
@@ -35,7 +35,7 @@ fn expect_restarts_change_nothing<capacity>(settings: Settings, events: [Event],
   }
 }
 
-test "restarts change no byte of any log, even one that fills up" (
+test "restarts with the state change no byte of any log, even one that fills up" (
   drawn: Settings,
   events: List<Event>,
   restarts: u8,
@@ -45,7 +45,7 @@ test "restarts change no byte of any log, even one that fills up" (
   expect_restarts_change_nothing<40>(settings, events, restarts)
 }
 
-test "nor do they change how the wobble is learned" (seed: u32) {
+test "restarts with the state don't change how the wobble is learned" (seed: u32) {
   var steady = BedLog<320>.new(hourly), solar = BedLog<320>.new(hourly)
   for reading in garden.season(garden.soils[seed % 3], 20, hour, seed) {
     solar = restarted(solar)
