@@ -272,16 +272,16 @@ fn Recorder.written_to(self, edit buffer: [u8]) -> Recorder? {
   proved require layout.has_entries(buffer, @settings, @closed.curves)
     and @prefix.is_of(@settings, buffer)
     and @contents().ends_well()
+
+  // A user's release needs this one, and only uses it if it's short and stands alone.
+  claim if result is some(written) { written.size() <= buffer.size }
+
   claim chain.is_chain(@settings, @contents().curves)
   claim (result is none) == (@contents().size() > buffer.size)
+  claim if result is none { buffer == old buffer }
+  claim if result is some(written) { written.is_in(buffer) }
   claim if result is some(written) {
-    written.is_in(buffer) and written.size() <= buffer.size and identical(written, Recorder {
-      ..self,
-      entry_end: written.entry_end,
-      prefix: written.prefix,
-    })
-  } else {
-    buffer == old buffer
+    identical(written, Recorder { ..self, entry_end: written.entry_end, prefix: written.prefix })
   }
 
   open = @open else never
@@ -308,7 +308,8 @@ fn Recorder.written_to(self, edit buffer: [u8]) -> Recorder? {
 fn Recorder.mark_full(edit self, edit buffer: [u8]) {
   require @size() <= buffer.size
   proved require @is_in(buffer)
-  claim @is_in(buffer) and identical(self, Recorder { ..old self, is_full: true })
+  claim @is_in(buffer)
+  claim identical(self, Recorder { ..old self, is_full: true })
 
   @is_full = true
   @write_ending(edit buffer)
