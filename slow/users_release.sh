@@ -15,18 +15,19 @@ stet new "$work/logger" tool empty
 cd "$work/logger"
 stet add "$package" garden/soilcurve
 
-# The examples in README.md.
-release_example() {
-  awk -v wanted="$1" '/^```/ { inside = $0 == "```stet" && ++count == wanted; next } inside' \
-    "$package/README.md" > src/main.stet
-  stet release
+# Prints the nth block of README.md that's in this language.
+block() {
+  awk -v fence="\`\`\`$1" -v wanted="$2" \
+    '/^```/ { inside = $0 == fence && ++count == wanted; next } inside' "$package/README.md"
 }
-release_example 1
-out/main | grep -x 'watered at 14400'
-release_example 2
-out/main | grep -x '48 readings'
-release_example 3
-out/main | grep -x 'soaked from 7200 to 18000'
+
+# Each example in README.md prints just what's shown after it.
+for example in 1 2 3; do
+  block stet $example > src/main.stet
+  stet release
+  out/main > "$work/printed"
+  block text $example | diff - "$work/printed"
+done
 
 # Each of BedLog's methods, at a capacity that the package's own proofs don't use.
 cat > src/main.stet <<'END'
