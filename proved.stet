@@ -41,7 +41,7 @@ pub fn logs_go_on_exactly(settings: Settings, steps: [Step]) -> Bool {
     and goes_on_exactly<65536>(settings, steps)
 }
 
-// Rules 12 and 13. Whatever its moisture, and even across a restart, a repeat leaves a log with the
+// Rule 10. Whatever its moisture, and even across a restart, a repeat leaves a log with the
 // bytes and the state of one that wasn't given it, then and after every later step.
 pub fn repeat_changes_nothing(
   take log: BedLog<320>,
@@ -133,7 +133,7 @@ fn both_after<capacity>(
   }
 }
 
-// Rules 1 to 4, 7 and 10 to 12, after any readings and restarts.
+// Rules 1 to 4, 7, 9 and 10, after any readings and restarts.
 fn keeps_readings<capacity>(settings: Settings, steps: [Step], time: u32) -> Bool {
   require least_capacity(settings) <= capacity <= soilcurve.max_capacity
   claim succeeds and result
@@ -335,7 +335,7 @@ pub fn refuses_short_log(log: BedLog<320>, size: Size) -> Bool {
   is_refused(log.bytes()[..size])
 }
 
-// The same two for the first format, given any bytes that are read as a log of it.
+// Rule 6 in the first format, given any bytes that are read as a log of it.
 pub fn refuses_flipped_bit_in_first_format(log: [u8], at: Size, bit: Size) -> Bool {
   require log.first() == 0xd1, not is_refused(log), at < log.size, bit < 8
   claim result

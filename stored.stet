@@ -48,7 +48,7 @@ pub spec fn waterings_in(settings: Settings, curve: Curve, first: Int, count: In
     + if curve.is_watering_at(settings, count - 1) { [first + count - 1] } else { [] }
 }
 
-// Whether these curves stand for the readings that a log took. This is rules 1 to 3 and 10 of
+// Whether these curves stand for the readings that a log took. This is rules 1 to 3 and 9 of
 // NOTES.md.
 pub spec fn stand_for(settings: Settings, curves: [Curve], taken: [Reading]) -> Bool {
   are_near(settings, readings_of(settings, curves), taken)
