@@ -41,8 +41,8 @@ pub fn logs_go_on_exactly(settings: Settings, steps: [Step]) -> Bool {
     and goes_on_exactly<65536>(settings, steps)
 }
 
-// Rule 10. Whatever its moisture, and even across a restart, a repeat leaves a log with the
-// bytes and the state of one that wasn't given it, then and after every later step.
+// Rule 10. Whatever its moisture, and even across a restart, a repeat leaves a log with the bytes
+// and the state of one that wasn't given it, then and after every later step.
 pub fn repeat_changes_nothing(
   take log: BedLog<320>,
   first: Reading,

@@ -215,8 +215,8 @@ pub fn Recorder.record(edit self, edit buffer: [u8], time: u32, moisture: u16) f
   // A reading that's no later than the last changes nothing, whether or not it succeeds.
   claim if not (old self).is_before(time) { identical(self, old self) }
 
-  // Otherwise the open curve has it, and is still within the tolerance of its other readings.
-  // That's so even if it was resumed with another log's state, and so `holds` nothing.
+  // Otherwise the open curve has it, and still keeps the readings that it kept. Unlike the claims
+  // about `holds` below, this also covers a log that was resumed with another log's state.
   claim if succeeds and not is_repeat { @follows(old self, Reading { time, moisture }) }
 
   // It never loses a reading that it had.

@@ -22,7 +22,7 @@ pub type Stretch {
   claim @first.curve.top <= @end and @first.settings().is_due(@end)
 
 // `top` is a curve of a soaking, or a log's first curve. `next` is the next curve that has a foot.
-// It's none if that's more of the same soaking.
+// Returns none if that's more of the same soaking.
 pub fn Stretch.after_top(top: Cursor, next: Cursor?) -> Stretch? {
   proved require if next?.curve.foot is some(foot) { top.settings().is_due(foot) }
 
@@ -30,7 +30,7 @@ pub fn Stretch.after_top(top: Cursor, next: Cursor?) -> Stretch? {
 }
 
 // `before_next` is the time of the last reading before the bed's next water. If none comes, the
-// stretch ends with the log. It's none if that water comes before this curve has reached its top.
+// stretch ends with the log. Returns none if that water comes before this curve reaches its top.
 pub fn Stretch.new(first: Cursor, start: u32, before_next: u32?) -> Stretch? {
   proved require if before_next is some(time) { first.settings().is_due(time) }
 
