@@ -155,9 +155,6 @@ pub fn Cursor.next_soaking(self) -> Cursor? {
   prove @later.bed.is_sound(@settings())
   var later = @later
   loop {
-    invariant later.settings == @later.settings
-      and later.all == @later.all
-      and later.count >= @later.count
     invariant later.bed.last_top == @later.bed.last_top
     invariant later.bed.last is some(last)
       and (last == @curve or (not last.is_soaking() and last.end > @curve.end))

@@ -88,7 +88,6 @@ fn Tally.add_stretch(edit self, stretch: Stretch) {
 
   claim stretch.settings().interval <= draining.max_interval or @draining == old @draining
 
-  proof stored.is_in_order(stretch.settings(), stretch.first.later.all)
   spell = Spell.starting_at(stretch, stretch.first)
   if stretch.can_show_drying() { @add_spells(stretch, spell) }
 

@@ -291,7 +291,6 @@ fn Recorder.written_to(self, edit buffer: [u8]) -> Recorder? {
   entry_end = 8 * at + entry.position
   spec entry_bits = entries.bits_for(@settings, @closed.bed, open.curve())
   prove entry.written()[@closed.end % 8..] == entry_bits
-  prove entry_end == @closed.end + entry_bits.size
   proof layout.adds_entry(@settings, @closed.curves, open.curve())
   if layout.size_after(@settings, entry_end) > buffer.size { return none }
 

@@ -4,7 +4,6 @@
 
 import ./curves { Cursor }
 import ./settings { Settings }
-import ./stored
 
 // A shorter stretch can't tell drying from draining and the wobble.
 const min_drying_seconds = 36 * 3600
@@ -34,7 +33,6 @@ pub fn Stretch.after_top(top: Cursor, next: Cursor?) -> Stretch? {
 pub fn Stretch.new(first: Cursor, start: u32, before_next: u32?) -> Stretch? {
   proved require if before_next is some(time) { first.settings().is_due(time) }
 
-  proof stored.is_in_order(first.settings(), first.later.all)
   end = before_next else first.later.log_end
   if first.curve.top <= end { Stretch { first, start, end } } else { none }
 }

@@ -157,7 +157,6 @@ fn find_next(first: Cursor, first_position: Size) -> Next? {
 
     spec end = curve.ramp_count(settings) + 1
     proof stored.earlier_waterings_come_first(settings, curve, start, from, end)
-    prove all[..count][..count - 1] == all[..count - 1]
     prove stored.waterings_of(settings, all[..count]).size == number
     if not cursor.advance() { return none }
     (from, earlier) = (0, curve)

@@ -61,10 +61,6 @@ proof fn is_near_one_more(before: Recorder, after: Recorder, taken: [Reading], r
 
   open = after.open else never
   now = open.curve()
-  if before.open is some(earlier) {
-    stored.adds_curve(settings, before.closed.curves, earlier.curve())
-  }
-
   prove every at in first..all.size { now.reproduces(settings, all[at]) } by {
     fit.cheapest_is_kept(open, settings, all[at])
   }
@@ -96,7 +92,6 @@ proof fn waters_one_more(before: Recorder, after: Recorder, taken: [Reading], re
   if before.open_curve() is some(last) { stored.adds_curve(settings, before.closed.curves, last) }
   prove (taken.size > 0) == (before.open is not none)
   if now.start == reading.time {
-    prove first == taken.size
     prove stored.all_waterings_in(settings, now, first)
       == if now.is_watering { [first] } else { [] }
   } else {
@@ -178,7 +173,6 @@ pub proof fn stay_alike(
   require a.is_like(b), next_a.is_after(a, reading, room), next_b.is_after(b, reading, room)
   claim next_a.is_like(next_b)
 
-  prove a.closed.curves == b.closed.curves and a.closed.bed == b.closed.bed
   prove a.settings == b.settings and a.climb == b.climb and a.last_moisture == b.last_moisture
 
   if a.settings.is_due(reading.time) and a.is_before(reading.time) { take_alike(a, b, reading) }
